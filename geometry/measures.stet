@@ -1,0 +1,25 @@
+// Lengths and areas that stay accurate for long, thin shapes.
+
+import vectors
+import extra/space
+
+pub type Point = vectors.Vec3<F64>
+pub type FlatPoint = vectors.Vec2<F64>
+pub type Bounds = space.Bounds<F64>
+
+// Returns a vector at right angles to `u` and `v`, whose length is the area of their parallelogram.
+// That's their cross product, but when they're nearly parallel, rounding tilts a plain cross
+// product far enough that a sliver's own points seem to be off its plane. So `v` is first made
+// perpendicular to `u`.
+pub fn area_vector(u: Point, v: Point) -> Point {
+  square = u.length_squared()
+  if square == 0.0 { return Point.zero() }
+  u.cross(v - u * (u.dot(v) / square))
+}
+
+// Returns a bound on the length of `a * x + b * y + c * z` for any unit vector (x, y, z). It's
+// exact when the three are at right angles, and otherwise at most 1.74 times too large.
+pub fn largest_stretch(a: Point, b: Point, c: Point) -> F64 {
+  (ab, bc, ca) = (a.dot(b).abs(), b.dot(c).abs(), c.dot(a).abs())
+  max(a.dot(a) + ab + ca, max(b.dot(b) + ab + bc, c.dot(c) + bc + ca)).sqrt()
+}
