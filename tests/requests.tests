@@ -1,0 +1,37 @@
+import random
+import scatter { OutOfAttempts }
+import vectors { vec3 }
+import ./helpers { draw, origin }
+
+test "a request gets all its points, or is told that its budget ran out" (count: u8, budget: u8) {
+  sampler = scatter.ball(origin, 1.0).prepare()
+  var rng = random.new(1)
+  if budget >= count {
+    expect sampler.sample(edit rng, count, max_attempts: Int(budget)).size == count
+  } else {
+    expect sampler.sample(edit rng, count, max_attempts: Int(budget)) fails OutOfAttempts {
+      requested: Int(count),
+      found: Int(budget),
+      attempts: Int(budget),
+    }
+  }
+}
+
+test "a seed gives the same points, however they're split into requests" {
+  region = scatter.ball(origin, 1.0)
+  sampler = region.prepare()
+  var rng = random.new(1)
+  first = sampler.sample(edit rng, 3)
+  expect first + sampler.sample(edit rng, 7) == draw(region, 10)
+}
+
+test "the caller can supply the numbers" {
+  sampler = scatter.box(origin, vec3(2.0, 4.0, 8.0)).prepare()
+  var calls = 0
+  samples = sampler.sample_with(() => {
+    calls += 1
+    0.25
+  }, 2)
+
+  expect calls == 10 and samples.all(sample => sample.point == vec3(0.5, 1.0, 2.0))
+}
