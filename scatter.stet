@@ -10,7 +10,9 @@ import vectors { vec3 }
 import ./geometry/measures
 import ./geometry/shape { Shape, max_coordinate }
 import ./problem
+import ./sampling/layout { Layout }
 import ./sampling/lottery
+import ./sampling/roles { Role, subtract, unite }
 import ./sampling/sampler
 
 pub type Point = measures.Point
@@ -21,12 +23,14 @@ pub type OutOfAttempts = sampler.OutOfAttempts
 pub type Fraction = lottery.Fraction
 
 // A description of where points may fall. Call `prepare` to draw from it.
-pub type Region { shape: Shape }
+pub type Region { shapes: List<Shape>, roles: List<Role> }
+
+fn region_of(take shape: Shape) -> Region { Region { shapes: [shape], roles: [:kept] } }
 
 // A solid box along the axes, between any two opposite corners.
 pub fn box(corner: Point, opposite: Point) -> Region fails Problem {
   check_points([corner, opposite])
-  Region { shape: :box(corner.min(opposite), corner.max(opposite)) }
+  region_of(:box(corner.min(opposite), corner.max(opposite)))
 }
 
 pub fn ball(center: Point, radius: F64) -> Region fails Problem {
@@ -37,13 +41,28 @@ pub fn ball(center: Point, radius: F64) -> Region fails Problem {
 pub fn ellipsoid(center: Point, radii: Point) -> Region fails Problem {
   check_points([center, radii])
   if radii.x < 0.0 or radii.y < 0.0 or radii.z < 0.0 { fail :negative_radius }
-  Region { shape: :ellipsoid(center, radii) }
+  region_of(:ellipsoid(center, radii))
+}
+
+// The points that are in either region. Where they overlap, a point is labeled with a piece of this
+// one.
+pub fn Region.union(take self, take other: Region) -> Region {
+  unite(edit @roles, other.roles)
+  @shapes.append(take other.shapes)
+  self
+}
+
+// The points of this region that aren't in the other.
+pub fn Region.minus(take self, take other: Region) -> Region {
+  subtract(edit @roles, other.roles)
+  @shapes.append(take other.shapes)
+  self
 }
 
 // Does the work that all requests share.
 pub fn Region.prepare(self) -> Sampler fails Problem {
-  if not (@shape.magnitude() <= max_coordinate) { fail :too_large }
-  sampler.prepare(@shape.elements()) else fail :zero_size
+  if not @shapes.all(shape => shape.magnitude() <= max_coordinate) { fail :too_large }
+  sampler.prepare(Layout.new(@shapes, @roles)) else fail :zero_size
 }
 
 fn check_points(points: [Point]) fails Problem {

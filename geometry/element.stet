@@ -23,6 +23,20 @@ pub fn Element.thickness(self) -> F64 {
   }
 }
 
+pub fn Element.bounds(self) -> Bounds {
+  match self {
+    :box(frame) => frame.cube_bounds()
+    :ball(frame) => frame.ball_bounds()
+  }
+}
+
+pub fn Element.holds(self, point: Point) -> Bool {
+  match self {
+    :box(frame) => (frame.locate(point) - 0.5).max_abs_component() <= 0.5
+    :ball(frame) => frame.locate(point).length_squared() <= 1.0
+  }
+}
+
 // Turns uniform numbers from 0 to 1 into a uniform point.
 pub fn Element.draw(self, numbers: [F64; 4]) -> Point? {
   [u, v, w, _] = numbers

@@ -3,11 +3,16 @@
 // same element, or one that often misses would get more than its share.
 
 import random
-import ../geometry/element { Element }
 import ../geometry/measures { Point }
+import ./layout { Hits, Layout }
 import ./lottery { Fraction, Lottery }
 
-pub data Sample { point: Point }
+pub data Sample {
+  point: Point,
+  // The shape that the point came from. Shapes count from 0, from left to right as they were
+  // combined, and those that were subtracted or have zero size count too.
+  piece: Size,
+}
 
 // A request's budget ran out when it had found only some of its points.
 pub data OutOfAttempts { requested: Size, found: Size, attempts: Size }
@@ -19,12 +24,22 @@ OutOfAttempts is Shown {
 }
 
 // A region that's ready to draw from. Drawing doesn't change it.
-pub type Sampler { elements: List<Element>, lottery: Lottery }
+pub type Sampler {
+  layout: Layout,
+  // The patch that each of the lottery's entries stands for.
+  sources: List<Int>,
+  lottery: Lottery,
+}
 
 // Returns none if there's nothing to draw from.
-pub fn prepare(take elements: List<Element>) -> Sampler? {
-  lottery = try Lottery.new(elements.map(element => element.weight()))
-  Sampler { elements, lottery }
+pub fn prepare(take layout: Layout) -> Sampler? {
+  var sources = List<Int>()
+  for index, patch in layout.patches {
+    if layout.is_kept(patch) { sources.push(index) }
+  }
+
+  lottery = try Lottery.new(sources.map(index => layout.patches[index].element.weight()))
+  Sampler { layout, sources, lottery }
 }
 
 // Returns exactly `count` independent, uniform points, or fails. Unless `max_attempts` is given,
@@ -46,7 +61,7 @@ pub fn Sampler.sample_with(
   max_attempts: Size? = none,
 ) -> List<Sample> fails OutOfAttempts {
   budget = max_attempts else default_budget(count)
-  var samples = List<Sample>(), attempts: Size = 0
+  var samples = List<Sample>(), attempts: Size = 0, hits = Hits.new()
   while samples.size < count {
     decreases budget - attempts
 
@@ -55,7 +70,9 @@ pub fn Sampler.sample_with(
     }
 
     attempts += 1
-    if @attempt(next(), [next(), next(), next(), next()]) is some(sample) { samples.push(sample) }
+    choice = next()
+    numbers: [F64; 4] = [next(), next(), next(), next()]
+    if @attempt(choice, numbers, edit hits) is some(sample) { samples.push(sample) }
   }
 
   samples
@@ -65,6 +82,9 @@ fn default_budget(count: Size) -> Size {
   Size(min(1000 * i128(count) + 10_000, 1 << 56))  // No Size is larger.
 }
 
-fn Sampler.attempt(self, choice: Fraction, numbers: [F64; 4]) -> Sample? {
-  Sample { point: try @elements[@lottery.pick(choice)].draw(numbers) }
+fn Sampler.attempt(self, choice: Fraction, numbers: [F64; 4], edit hits: Hits) -> Sample? {
+  drawn = @sources[@lottery.pick(choice)]
+  patch = @layout.patches[drawn]
+  point = try patch.element.draw(numbers)
+  if @layout.owns(drawn, point, edit hits) { Sample { point, piece: patch.piece } } else { none }
 }

@@ -18,6 +18,10 @@ pub fn has_share(samples: [Sample], share: F64, is_in: fn(Point) -> Bool) -> Boo
   is_likely(samples.count(sample => is_in(sample.point)), samples.size, share)
 }
 
+pub fn piece_has_share(samples: [Sample], piece: Int, share: F64) -> Bool {
+  is_likely(samples.count(sample => sample.piece == piece), samples.size, share)
+}
+
 // Whether the points fill a grid evenly. `coordinates` has to take a point to three numbers from 0
 // to 1 that are uniform and independent if the points are uniform.
 pub fn is_even(samples: [Sample], coordinates: fn(Point) -> [F64; 3]) -> Bool {

@@ -35,3 +35,13 @@ test "the caller can supply the numbers" {
 
   expect calls == 10 and samples.all(sample => sample.point == vec3(0.5, 1.0, 2.0))
 }
+
+test "a region with nothing left runs out of attempts, and says so" {
+  ball = scatter.ball(origin, 1.0)
+  var rng = random.new(1)
+  expect ball.minus(ball).prepare().sample(edit rng, 2) fails OutOfAttempts {
+    requested: 2,
+    found: 0,
+    attempts: 12_000,
+  }
+}
