@@ -1,11 +1,23 @@
 // Why a region couldn't be built or prepared.
-pub type Problem = not_finite | negative_radius | too_large | zero_size
+pub type Problem =
+  | not_finite
+  | negative_radius
+  | negative_tolerance
+  // This holds the number of the triangle.
+  | missing_vertex(Size)
+  | mixed_dimensions
+  | too_large
+  | zero_size
 
 Problem is Shown {
   fn text(self) -> Text {
     match self {
       :not_finite => "a number is infinite or NaN"
       :negative_radius => "a radius is negative"
+      :negative_tolerance => "the tolerance is negative"
+      :missing_vertex(triangle) =>
+        "triangle {triangle} refers to a vertex that the mesh doesn't have"
+      :mixed_dimensions => "only regions of equal dimension can be combined"
       :too_large => "a coordinate is beyond 1e60, where sizes would overflow"
       :zero_size => "every piece that points could come from has zero size"
     }

@@ -6,8 +6,8 @@
 
 pub module
 
-import vectors { vec3 }
-import ./geometry/measures
+import vectors { vec2, vec3 }
+import ./geometry/measures { Triangle }
 import ./geometry/shape { Shape, max_coordinate }
 import ./problem
 import ./sampling/layout { Layout }
@@ -16,21 +16,53 @@ import ./sampling/roles { Role, subtract, unite }
 import ./sampling/sampler
 
 pub type Point = measures.Point
+
+// A point in the plane z = 0, where flat shapes lie.
+pub type FlatPoint = measures.FlatPoint
 pub type Problem = problem.Problem
 pub type Sampler = sampler.Sampler
 pub type Sample = sampler.Sample
 pub type OutOfAttempts = sampler.OutOfAttempts
 pub type Fraction = lottery.Fraction
 
-// A description of where points may fall. Call `prepare` to draw from it.
-pub type Region { shapes: List<Shape>, roles: List<Role> }
+// This is 1 for curves, 2 for flat shapes and other surfaces, and 3 for solids.
+pub type Dimension = Int where 1 <= it <= 3
 
-fn region_of(take shape: Shape) -> Region { Region { shapes: [shape], roles: [:kept] } }
+// A description of where points may fall. Call `prepare` to draw from it.
+pub type Region { pub readonly dimension: Dimension, shapes: List<Shape>, roles: List<Role> }
+
+fn region_of(dimension: Dimension, take shape: Shape) -> Region {
+  Region { dimension, shapes: [shape], roles: [:kept] }
+}
+
+pub fn segment(from: Point, to: Point) -> Region fails Problem { polyline([from, to]) }
+
+// The segments from each point to the next.
+pub fn polyline(points: [Point]) -> Region fails Problem {
+  check_points(points)
+  region_of(1, :polyline(points))
+}
+
+pub fn disk(center: FlatPoint, radius: F64) -> Region fails Problem {
+  ellipse(center, vec2(radius, radius))
+}
+
+// A filled ellipse, with a radius along each axis.
+pub fn ellipse(center: FlatPoint, radii: FlatPoint) -> Region fails Problem {
+  check_round(Point.of(center, 0.0), Point.of(radii, 0.0))
+  region_of(2, :ellipse(center, radii))
+}
+
+// Any triangles, each given as three indexes into `vertices`. They may be open, repeated or
+// overlapping.
+pub fn mesh_surface(vertices: [Point], triangles: [[Int; 3]]) -> Region fails Problem {
+  region_of(2, :mesh_surface(look_up(vertices, triangles)))
+}
 
 // A solid box along the axes, between any two opposite corners.
 pub fn box(corner: Point, opposite: Point) -> Region fails Problem {
   check_points([corner, opposite])
-  region_of(:box(corner.min(opposite), corner.max(opposite)))
+  region_of(3, :box(corner.min(opposite), corner.max(opposite)))
 }
 
 pub fn ball(center: Point, radius: F64) -> Region fails Problem {
@@ -39,32 +71,60 @@ pub fn ball(center: Point, radius: F64) -> Region fails Problem {
 
 // A solid ellipsoid, with a radius along each axis.
 pub fn ellipsoid(center: Point, radii: Point) -> Region fails Problem {
-  check_points([center, radii])
-  if radii.x < 0.0 or radii.y < 0.0 or radii.z < 0.0 { fail :negative_radius }
-  region_of(:ellipsoid(center, radii))
+  check_round(center, radii)
+  region_of(3, :ellipsoid(center, radii))
 }
 
 // The points that are in either region. Where they overlap, a point is labeled with a piece of this
 // one.
-pub fn Region.union(take self, take other: Region) -> Region {
+pub fn Region.union(take self, take other: Region) -> Region fails Problem {
+  claim fails == (old @dimension != old other.dimension)
+  claim if succeeds { result.dimension == old @dimension }
+
+  if @dimension != other.dimension { fail :mixed_dimensions }
   unite(edit @roles, other.roles)
   @shapes.append(take other.shapes)
   self
 }
 
 // The points of this region that aren't in the other.
-pub fn Region.minus(take self, take other: Region) -> Region {
+pub fn Region.minus(take self, take other: Region) -> Region fails Problem {
+  claim fails == (old @dimension != old other.dimension)
+  claim if succeeds { result.dimension == old @dimension }
+
+  if @dimension != other.dimension { fail :mixed_dimensions }
   subtract(edit @roles, other.roles)
   @shapes.append(take other.shapes)
   self
 }
 
 // Does the work that all requests share.
-pub fn Region.prepare(self) -> Sampler fails Problem {
+//
+// Curves or surfaces overlap where only rounding keeps them apart. If the data is less exact than
+// an F64, as in a mesh that was saved as F32s, `tolerance` is a further gap to ignore.
+pub fn Region.prepare(self, tolerance: F64 = 0.0) -> Sampler fails Problem {
+  if not tolerance.is_finite() { fail :not_finite }
+  if tolerance < 0.0 { fail :negative_tolerance }
   if not @shapes.all(shape => shape.magnitude() <= max_coordinate) { fail :too_large }
-  sampler.prepare(Layout.new(@shapes, @roles)) else fail :zero_size
+  sampler.prepare(Layout.new(@shapes, @roles, tolerance)) else fail :zero_size
 }
 
 fn check_points(points: [Point]) fails Problem {
   if not points.all(point => point.is_finite()) { fail :not_finite }
+}
+
+fn check_round(center: Point, radii: Point) fails Problem {
+  check_points([center, radii])
+  if radii.x < 0.0 or radii.y < 0.0 or radii.z < 0.0 { fail :negative_radius }
+}
+
+fn look_up(vertices: [Point], triangles: [[Int; 3]]) -> List<Triangle> fails Problem {
+  check_points(vertices)
+  var found = List<Triangle>()
+  for number, [a, b, c] in triangles {
+    if not [a, b, c].all(index => 0 <= index < vertices.size) { fail :missing_vertex(number) }
+    found.push([vertices[a], vertices[b], vertices[c]])
+  }
+
+  found
 }

@@ -3,52 +3,92 @@
 import math { pi, tau }
 import vectors { vec3 }
 import ./frame { Frame }
-import ./measures { Bounds, Point }
+import ./measures { Bounds, Point, area_vector, in_triangle }
 
-// Each is a unit figure in the coordinates of its frame.
-pub type Element = box(Frozen<Frame>) | ball(Frozen<Frame>)
+// Those with a frame are unit figures in its coordinates.
+pub type Element =
+  | segment(Point, Point)
+  | triangle(Point, Point, Point)
+  | disk(Frozen<Frame>)
+  | box(Frozen<Frame>)
+  | ball(Frozen<Frame>)
 
-// Returns the element's share of the attempts, which is its volume.
+// Returns the element's share of the attempts, which is its length, area or volume.
 pub fn Element.weight(self) -> F64 {
   match self {
-    :box(frame) => frame.volume
-    :ball(frame) => frame.volume * 4.0 / 3.0 * pi
+    :segment(a, b) => (b - a).length()
+    :triangle(a, b, c) => area_vector(b - a, c - a).length() / 2.0
+    :disk(frame) => frame.size * pi
+    :box(frame) => frame.size
+    :ball(frame) => frame.size * 4.0 / 3.0 * pi
   }
 }
 
-// Returns the element's least width, to within a small factor.
+// Returns the element's least width in its own dimensions, to within a small factor.
 pub fn Element.thickness(self) -> F64 {
   match self {
-    :box(frame) | :ball(frame) => frame.thickness()
+    :segment(a, b) => (b - a).length()
+    :triangle(a, b, c) => {
+      longest = max((b - a).length(), max((c - b).length(), (a - c).length()))
+      if longest == 0.0 { 0.0 } else { 2.0 * @weight() / longest }
+    }
+    :disk(frame) | :box(frame) | :ball(frame) => frame.thickness
   }
 }
 
 pub fn Element.bounds(self) -> Bounds {
   match self {
+    :segment(a, b) => Bounds.from_points([a, b])
+    :triangle(a, b, c) => Bounds.from_points([a, b, c])
     :box(frame) => frame.cube_bounds()
-    :ball(frame) => frame.ball_bounds()
+    :disk(frame) | :ball(frame) => frame.ball_bounds()
   }
 }
 
-pub fn Element.holds(self, point: Point) -> Bool {
+// Whether the point is in the element. It may be up to `margin` off a curve or a surface, but the
+// margin doesn't extend one past its edge, where it would take points from its neighbor.
+pub fn Element.holds(self, point: Point, margin: F64) -> Bool {
   match self {
+    :segment(a, b) => {
+      along = (point - a).dot(b - a) / (b - a).length_squared()
+      0.0 <= along <= 1.0 and (point - a - (b - a) * along).length() <= margin
+    }
+    :triangle(a, b, c) => {
+      normal = area_vector(b - a, c - a)
+      is_left_of(a, b, point, normal)
+        and is_left_of(b, c, point, normal)
+        and is_left_of(c, a, point, normal)
+        and normal.dot(point - a).abs() <= margin * normal.length()
+    }
+    :disk(frame) => {
+      local = frame.locate(point)
+      local.xy().length_squared() <= 1.0 and local.z.abs() <= margin
+    }
     :box(frame) => (frame.locate(point) - 0.5).max_abs_component() <= 0.5
     :ball(frame) => frame.locate(point).length_squared() <= 1.0
   }
+}
+
+fn is_left_of(from: Point, to: Point, point: Point, up: Point) -> Bool {
+  (to - from).cross(point - from).dot(up) >= 0.0
 }
 
 // Turns uniform numbers from 0 to 1 into a uniform point.
 pub fn Element.draw(self, numbers: [F64; 4]) -> Point? {
   [u, v, w, _] = numbers
   match self {
-    :box(frame) => frame.place(vec3(u, v, w))
-    // The volume within a radius grows with its cube.
+    :segment(a, b) => a + (b - a) * u
+    :triangle(a, b, c) => in_triangle(a, b, c, u, v)
+    // The area within a radius grows with its square, and the volume with its cube.
+    :disk(frame) => frame.place(on_circle(u) * v.sqrt())
     :ball(frame) => frame.place(on_sphere(u, v) * w.cbrt())
+    :box(frame) => frame.place(vec3(u, v, w))
   }
 }
 
+fn on_circle(u: F64) -> Point { vec3((tau * u).cos(), (tau * u).sin(), 0.0) }
+
 // Bands of equal height have equal areas, so it's the height that's uniform and not the latitude.
 fn on_sphere(u: F64, v: F64) -> Point {
-  radius = 2.0 * (u * (1.0 - u)).sqrt()
-  vec3(radius * (tau * v).cos(), radius * (tau * v).sin(), 1.0 - 2.0 * u)
+  on_circle(v) * (2.0 * (u * (1.0 - u)).sqrt()) + vec3(0.0, 0.0, 1.0 - 2.0 * u)
 }

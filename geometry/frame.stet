@@ -10,8 +10,10 @@ pub type Frame {
   pub readonly axes: space.Mat3<F64>,
   // For each of the frame's own coordinates, the direction and the rate of its fastest growth.
   pub readonly gradients: space.Mat3<F64>,
-  // The volume between the three axes.
-  pub readonly volume: F64,
+  // The volume between the axes, or the area if the frame is flat.
+  pub readonly size: F64,
+  // How far apart the closest two opposite sides of the frame's unit cube or square are.
+  pub readonly thickness: F64,
 }
 
 // Returns none if the axes span no volume.
@@ -23,7 +25,24 @@ pub fn Frame.new(origin: Point, x: Point, y: Point, z: Point) -> Frame? {
     z: try gradient_along(z, area_vector(x, y)),
   }
 
-  Frame { origin, axes: space.Mat3 { x, y, z }, gradients, volume: area_vector(x, y).dot(z).abs() }
+  Frame {
+    origin,
+    axes: space.Mat3 { x, y, z },
+    gradients,
+    size: area_vector(x, y).dot(z).abs(),
+    thickness: 1.0 / max(gradients.x.length(), max(gradients.y.length(), gradients.z.length())),
+  }
+}
+
+// A frame for a figure in a plane. A point's z in it is its distance from that plane. Returns none
+// if the axes span no area.
+pub fn Frame.flat(origin: Point, x: Point, y: Point) -> Frame? {
+  frame = try Frame.new(origin, x, y, try area_vector(x, y).normalize())
+  Frame {
+    ..frame,
+    axes: space.Mat3 { x, y, z: Point.zero() },
+    thickness: 1.0 / max(frame.gradients.x.length(), frame.gradients.y.length()),
+  }
 }
 
 fn gradient_along(axis: Point, normal: Point) -> Point? {
@@ -36,11 +55,6 @@ pub fn Frame.place(self, local: Point) -> Point { @origin + @axes.apply(local) }
 // Undoes `place`.
 pub fn Frame.locate(self, point: Point) -> Point { @gradients.transpose().apply(point - @origin) }
 
-// Returns how far apart the closest two opposite faces of the frame's unit cube are.
-pub fn Frame.thickness(self) -> F64 {
-  1.0 / max(@gradients.x.length(), max(@gradients.y.length(), @gradients.z.length()))
-}
-
 // Returns the bounds of the cube from 0 to 1 on each axis.
 pub fn Frame.cube_bounds(self) -> Bounds {
   center = @place(vec3(0.5, 0.5, 0.5))
@@ -48,7 +62,7 @@ pub fn Frame.cube_bounds(self) -> Bounds {
   Bounds { low: center - reach, high: center + reach }
 }
 
-// Returns the bounds of the unit ball.
+// Returns the bounds of the unit ball, or the unit disk if the frame is flat.
 pub fn Frame.ball_bounds(self) -> Bounds {
   reach = (@axes.x * @axes.x + @axes.y * @axes.y + @axes.z * @axes.z).map(F64.sqrt)
   Bounds { low: @origin - reach, high: @origin + reach }

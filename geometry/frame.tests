@@ -9,7 +9,7 @@ test "locate undoes place" (x: i8, y: i8, z: i8) {
 }
 
 test "a sheared and mirrored frame knows its size" {
-  expect sheared().volume == 3.0 and sheared().thickness() == 0.5
+  expect sheared().size == 3.0 and sheared().thickness == 0.5
   expect sheared().cube_bounds() == Bounds { low: vec3(1.0, 2.0, 2.5), high: vec3(4.0, 5.0, 3.0) }
   expect sheared().ball_bounds().high == vec3(1.0 + F64(5).sqrt(), 5.0, 3.5)
 }

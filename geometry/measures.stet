@@ -5,6 +5,7 @@ import extra/space
 
 pub type Point = vectors.Vec3<F64>
 pub type FlatPoint = vectors.Vec2<F64>
+pub type Triangle = [Point; 3]
 pub type Bounds = space.Bounds<F64>
 
 // Returns a vector at right angles to `u` and `v`, whose length is the area of their parallelogram.
@@ -22,4 +23,11 @@ pub fn area_vector(u: Point, v: Point) -> Point {
 pub fn largest_stretch(a: Point, b: Point, c: Point) -> F64 {
   (ab, bc, ca) = (a.dot(b).abs(), b.dot(c).abs(), c.dot(a).abs())
   max(a.dot(a) + ab + ca, max(b.dot(b) + ab + bc, c.dot(c) + bc + ca)).sqrt()
+}
+
+// Turns two uniform numbers from 0 to 1 into a uniform point of a triangle. They pick a point of a
+// parallelogram, whose far half is folded back onto the near one.
+pub fn in_triangle(a: Point, b: Point, c: Point, u: F64, v: F64) -> Point {
+  (s, t) = if u + v > 1.0 { (1.0 - u, 1.0 - v) } else { (u, v) }
+  a + ((b - a) * s + (c - a) * t)
 }

@@ -7,12 +7,18 @@ import ../geometry/shape { Shape }
 import ./roles { Role, owner }
 
 // An element, and where in the region it came from.
-pub data Patch { element: Element, piece: Size }
+pub data Patch { element: Element, piece: Size, part: Size? }
+
+// How far rounding may move a point off its shape, relative to the shape's coordinates.
+const rounding = 64.0 * F64.epsilon()
 
 pub type Layout {
   // These are in the order of their pieces.
   pub readonly patches: List<Patch>,
   roles: List<Role>,
+  // For each piece, how far off it a point may be. Two pieces coincide where the gap between them
+  // is within the sum of their margins.
+  margins: List<F64>,
   tree: bvh.Tree,
 }
 
@@ -21,14 +27,17 @@ pub type Hits { patches: List<Int> = [], terms: List<Size> = [] }
 
 pub fn Hits.new() -> Hits { Hits {} }
 
-pub fn Layout.new(shapes: [Shape], take roles: List<Role>) -> Layout {
+pub fn Layout.new(shapes: [Shape], take roles: List<Role>, tolerance: F64) -> Layout {
   var patches = List<Patch>()
   for piece, shape in shapes {
-    for element in take shape.elements() { patches.push(Patch { element, piece }) }
+    for part in shape.parts() {
+      patches.push(Patch { element: part.element, piece, part: part.number })
+    }
   }
 
-  tree = bvh.new(patches.map(patch => patch.element.bounds()))
-  Layout { patches, roles, tree }
+  margins = shapes.map(shape => rounding * shape.magnitude() + tolerance / 2.0)
+  tree = bvh.new(patches.map(patch => patch.element.bounds().expand(margins[patch.piece])))
+  Layout { patches, roles, margins, tree }
 }
 
 pub fn Layout.is_kept(self, patch: Patch) -> Bool { @roles[patch.piece] is :kept }
@@ -36,10 +45,15 @@ pub fn Layout.is_kept(self, patch: Patch) -> Bool { @roles[patch.piece] is :kept
 // Whether a point that was drawn from a patch belongs to it. Each point of the region belongs to
 // exactly one of the patches that hold it, which is what makes an overlap count once.
 pub fn Layout.owns(self, drawn: Int, point: Point, edit hits: Hits) -> Bool {
-  @tree.query_box(Bounds { low: point, high: point }, edit hits.patches)
+  margin = @margins[@patches[drawn].piece]
+  @tree.query_box(Bounds { low: point, high: point }.expand(margin), edit hits.patches)
 
   // The patch that was drawn from holds the point, whatever rounding did to it.
-  hits.patches.retain(index => index != drawn and @patches[index].element.holds(point))
+  hits.patches.retain(index => {
+    patch = @patches[index]
+    index != drawn and patch.element.holds(point, margin + @margins[patch.piece])
+  })
+
   hits.patches.push(drawn)
   hits.patches.sort()
 

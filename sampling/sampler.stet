@@ -12,6 +12,8 @@ pub data Sample {
   // The shape that the point came from. Shapes count from 0, from left to right as they were
   // combined, and those that were subtracted or have zero size count too.
   piece: Size,
+  // Which triangle of a mesh or segment of a polyline the point is on, if it's on one.
+  part: Size?,
 }
 
 // A request's budget ran out when it had found only some of its points.
@@ -86,5 +88,6 @@ fn Sampler.attempt(self, choice: Fraction, numbers: [F64; 4], edit hits: Hits) -
   drawn = @sources[@lottery.pick(choice)]
   patch = @layout.patches[drawn]
   point = try patch.element.draw(numbers)
-  if @layout.owns(drawn, point, edit hits) { Sample { point, piece: patch.piece } } else { none }
+  if not @layout.owns(drawn, point, edit hits) { return none }
+  Sample { point, piece: patch.piece, part: patch.part }
 }

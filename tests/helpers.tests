@@ -22,10 +22,10 @@ pub fn piece_has_share(samples: [Sample], piece: Int, share: F64) -> Bool {
   is_likely(samples.count(sample => sample.piece == piece), samples.size, share)
 }
 
-// Whether the points fill a grid evenly. `coordinates` has to take a point to three numbers from 0
-// to 1 that are uniform and independent if the points are uniform.
-pub fn is_even(samples: [Sample], coordinates: fn(Point) -> [F64; 3]) -> Bool {
-  var cells = List.filled(64, 0)
+// Whether the points fill a grid evenly. `coordinates` has to take a point to numbers from 0 to 1
+// that are uniform and independent if the points are uniform.
+pub fn is_even(samples: [Sample], coordinates: fn(Point) -> List<F64>) -> Bool {
+  var cells = List.filled(4.pow(coordinates(samples[0].point).size), 0)
   for sample in samples {
     var cell = 0
     for part in coordinates(sample.point) {
@@ -36,7 +36,7 @@ pub fn is_even(samples: [Sample], coordinates: fn(Point) -> [F64; 3]) -> Bool {
     cells[cell] += 1
   }
 
-  cells.all(hits => is_likely(hits, samples.size, 1.0 / 64.0))
+  cells.all(hits => is_likely(hits, samples.size, 1.0 / F64(cells.size)))
 }
 
 // The angle about the z axis, from 0 to 1.

@@ -7,7 +7,7 @@ test "a box is filled evenly, whichever corners are given" {
   expect is_even(samples, p => [(p.x - 1.0) / 2.0, (p.y + 1.0) / 4.0, (p.z - 5.0) * 2.0])
 }
 
-fn ball_coordinates(p: Point) -> [F64; 3] {
+fn ball_coordinates(p: Point) -> List<F64> {
   [p.length().powi(3), (p.z / p.length() + 1.0) / 2.0, turn(p)]
 }
 
