@@ -53,6 +53,20 @@ pub fn ellipse(center: FlatPoint, radii: FlatPoint) -> Region fails Problem {
   region_of(2, :ellipse(center, radii))
 }
 
+// A filled rectangle along the axes, between any two opposite corners.
+pub fn rectangle(corner: FlatPoint, opposite: FlatPoint) -> Region fails Problem {
+  polygon([corner, vec2(opposite.x, corner.y), opposite, vec2(corner.x, opposite.y)])
+}
+
+// All that the outline winds around, apart from what any hole does. Each ring closes by itself, may
+// run either way, and may cross itself or the others.
+pub fn polygon(outline: [FlatPoint], holes: [List<FlatPoint>] = []) -> Region fails Problem {
+  var rings: List<List<FlatPoint>> = [outline]
+  rings.extend(holes)
+  if not rings.all(ring => ring.all(point => point.is_finite())) { fail :not_finite }
+  region_of(2, :polygon(rings))
+}
+
 // Any triangles, each given as three indexes into `vertices`. They may be open, repeated or
 // overlapping.
 pub fn mesh_surface(vertices: [Point], triangles: [[Int; 3]]) -> Region fails Problem {

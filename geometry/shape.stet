@@ -3,6 +3,7 @@
 import vectors { vec3 }
 import ./element { Element }
 import ./frame { Frame }
+import ./polygon { triangulate }
 import ./measures { FlatPoint, Point, Triangle }
 
 // Areas are squared on the way to their lengths, and these keep the results within an F64's range.
@@ -12,6 +13,8 @@ const min_thickness = 1e-60
 pub type Shape =
   | polyline(List<Point>)
   | ellipse(FlatPoint, FlatPoint)
+  // The outline comes first, and then the holes.
+  | polygon(List<List<FlatPoint>>)
   | mesh_surface(List<Triangle>)
   | box(Point, Point)
   | ellipsoid(Point, Point)
@@ -24,6 +27,7 @@ pub fn Shape.magnitude(self) -> F64 {
   reach = match self {
     :polyline(points) => reach_of(points)
     :ellipse(center, radii) => Point.of(center.abs() + radii, 0.0)
+    :polygon(rings) => reach_of(rings.flat_map(ring => ring.map(point => Point.of(point, 0.0))))
     :mesh_surface(triangles) => reach_of(triangles.map(triangle => reach_of(triangle)))
     :box(low, high) => reach_of([low, high])
     :ellipsoid(center, radii) => center.abs() + radii
@@ -47,6 +51,9 @@ pub fn Shape.parts(self) -> List<Part> {
     :ellipse(center, radii) => [
       Part { element: :disk(flat_frame_of(center, radii) else return []) },
     ]
+    :polygon(rings) => triangulate(rings).map(([a, b, c]) => {
+      Part { element: :triangle(Point.of(a, 0.0), Point.of(b, 0.0), Point.of(c, 0.0)) }
+    })
     :mesh_surface(triangles) => List.filled_by(triangles.size, number => {
       [a, b, c] = triangles[number]
       Part { element: :triangle(a, b, c), number }
