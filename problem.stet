@@ -5,6 +5,7 @@ pub type Problem =
   | negative_tolerance
   // This holds the number of the triangle.
   | missing_vertex(Size)
+  | open_mesh
   | mixed_dimensions
   | too_large
   | zero_size
@@ -17,6 +18,8 @@ Problem is Shown {
       :negative_tolerance => "the tolerance is negative"
       :missing_vertex(triangle) =>
         "triangle {triangle} refers to a vertex that the mesh doesn't have"
+      :open_mesh =>
+        "the mesh has no inside, since it has a gap or its triangles don't all face one way"
       :mixed_dimensions => "only regions of equal dimension can be combined"
       :too_large => "a coordinate is beyond 1e60, where sizes would overflow"
       :zero_size => "every piece that points could come from has zero size"

@@ -9,6 +9,7 @@ pub module
 import vectors { vec2, vec3 }
 import ./geometry/measures { Triangle }
 import ./geometry/shape { Shape, max_coordinate }
+import ./geometry/solid_mesh { is_closed }
 import ./problem
 import ./sampling/layout { Layout }
 import ./sampling/lottery
@@ -87,6 +88,16 @@ pub fn ball(center: Point, radius: F64) -> Region fails Problem {
 pub fn ellipsoid(center: Point, radii: Point) -> Region fails Problem {
   check_round(center, radii)
   region_of(3, :ellipsoid(center, radii))
+}
+
+// The inside of a closed mesh, whose triangles all face outward or all face inward. Its shells may
+// overlap, and one that faces the other way is a cavity.
+pub fn mesh_solid(vertices: [Point], triangles: [[Int; 3]]) -> Region fails Problem {
+  found = look_up(vertices, triangles)
+
+  // A ray that left through a gap would take what's inside for outside, and the other way around.
+  if not is_closed(found) { fail :open_mesh }
+  region_of(3, :mesh_solid(found))
 }
 
 // The points that are in either region. Where they overlap, a point is labeled with a piece of this

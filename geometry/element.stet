@@ -2,6 +2,8 @@
 
 import math { pi, tau }
 import vectors { vec3 }
+import ../sampling/lottery { Fraction }
+import ./solid_mesh { SolidMesh }
 import ./frame { Frame }
 import ./measures { Bounds, Point, area_vector, in_triangle }
 
@@ -12,8 +14,10 @@ pub type Element =
   | disk(Frozen<Frame>)
   | box(Frozen<Frame>)
   | ball(Frozen<Frame>)
+  | mesh(Frozen<SolidMesh>)
 
-// Returns the element's share of the attempts, which is its length, area or volume.
+// Returns the element's share of the attempts: its length, area or volume, divided by the chance
+// that `draw` finds a point.
 pub fn Element.weight(self) -> F64 {
   match self {
     :segment(a, b) => (b - a).length()
@@ -21,6 +25,7 @@ pub fn Element.weight(self) -> F64 {
     :disk(frame) => frame.size * pi
     :box(frame) => frame.size
     :ball(frame) => frame.size * 4.0 / 3.0 * pi
+    :mesh(mesh) => mesh.weight
   }
 }
 
@@ -33,6 +38,7 @@ pub fn Element.thickness(self) -> F64 {
       if longest == 0.0 { 0.0 } else { 2.0 * @weight() / longest }
     }
     :disk(frame) | :box(frame) | :ball(frame) => frame.thickness
+    :mesh(mesh) => mesh.thickness
   }
 }
 
@@ -42,6 +48,7 @@ pub fn Element.bounds(self) -> Bounds {
     :triangle(a, b, c) => Bounds.from_points([a, b, c])
     :box(frame) => frame.cube_bounds()
     :disk(frame) | :ball(frame) => frame.ball_bounds()
+    :mesh(mesh) => mesh.bounds()
   }
 }
 
@@ -66,6 +73,7 @@ pub fn Element.holds(self, point: Point, margin: F64) -> Bool {
     }
     :box(frame) => (frame.locate(point) - 0.5).max_abs_component() <= 0.5
     :ball(frame) => frame.locate(point).length_squared() <= 1.0
+    :mesh(mesh) => mesh.holds(point)
   }
 }
 
@@ -73,8 +81,8 @@ fn is_left_of(from: Point, to: Point, point: Point, up: Point) -> Bool {
   (to - from).cross(point - from).dot(up) >= 0.0
 }
 
-// Turns uniform numbers from 0 to 1 into a uniform point.
-pub fn Element.draw(self, numbers: [F64; 4]) -> Point? {
+// Turns uniform numbers from 0 to 1 into a uniform point, or misses.
+pub fn Element.draw(self, numbers: [Fraction; 4]) -> Point? {
   [u, v, w, _] = numbers
   match self {
     :segment(a, b) => a + (b - a) * u
@@ -83,6 +91,7 @@ pub fn Element.draw(self, numbers: [F64; 4]) -> Point? {
     :disk(frame) => frame.place(on_circle(u) * v.sqrt())
     :ball(frame) => frame.place(on_sphere(u, v) * w.cbrt())
     :box(frame) => frame.place(vec3(u, v, w))
+    :mesh(mesh) => mesh.draw(numbers)
   }
 }
 

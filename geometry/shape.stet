@@ -2,6 +2,7 @@
 
 import vectors { vec3 }
 import ./element { Element }
+import ./solid_mesh { SolidMesh }
 import ./frame { Frame }
 import ./polygon { triangulate }
 import ./measures { FlatPoint, Point, Triangle }
@@ -18,6 +19,7 @@ pub type Shape =
   | mesh_surface(List<Triangle>)
   | box(Point, Point)
   | ellipsoid(Point, Point)
+  | mesh_solid(List<Triangle>)
 
 // An element, and its number if it's one of a mesh's triangles or a polyline's segments.
 pub data Part { element: Element, number: Size? = none }
@@ -28,7 +30,8 @@ pub fn Shape.magnitude(self) -> F64 {
     :polyline(points) => reach_of(points)
     :ellipse(center, radii) => Point.of(center.abs() + radii, 0.0)
     :polygon(rings) => reach_of(rings.flat_map(ring => ring.map(point => Point.of(point, 0.0))))
-    :mesh_surface(triangles) => reach_of(triangles.map(triangle => reach_of(triangle)))
+    :mesh_surface(triangles) | :mesh_solid(triangles) =>
+      reach_of(triangles.map(triangle => reach_of(triangle)))
     :box(low, high) => reach_of([low, high])
     :ellipsoid(center, radii) => center.abs() + radii
   }
@@ -60,6 +63,9 @@ pub fn Shape.parts(self) -> List<Part> {
     })
     :box(low, high) => [Part { element: :box(frame_of(low, high - low) else return []) }]
     :ellipsoid(center, radii) => [Part { element: :ball(frame_of(center, radii) else return []) }]
+    :mesh_solid(triangles) => [
+      Part { element: :mesh(Frozen.of(SolidMesh.new(triangles) else return [])) },
+    ]
   }
 
   magnitude = @magnitude()

@@ -9,7 +9,7 @@ pub type Lottery {
   pub readonly total: F64,
 }
 
-// Each weight must be over 0. Returns none if there are no weights.
+// No weight may be negative. Returns none if there are no weights.
 pub fn Lottery.new(weights: [F64]) -> Lottery? {
   claim (result is none) == weights.is_empty()
 

@@ -73,7 +73,7 @@ pub fn Sampler.sample_with(
 
     attempts += 1
     choice = next()
-    numbers: [F64; 4] = [next(), next(), next(), next()]
+    numbers: [Fraction; 4] = [next(), next(), next(), next()]
     if @attempt(choice, numbers, edit hits) is some(sample) { samples.push(sample) }
   }
 
@@ -84,7 +84,7 @@ fn default_budget(count: Size) -> Size {
   Size(min(1000 * i128(count) + 10_000, 1 << 56))  // No Size is larger.
 }
 
-fn Sampler.attempt(self, choice: Fraction, numbers: [F64; 4], edit hits: Hits) -> Sample? {
+fn Sampler.attempt(self, choice: Fraction, numbers: [Fraction; 4], edit hits: Hits) -> Sample? {
   drawn = @sources[@lottery.pick(choice)]
   patch = @layout.patches[drawn]
   point = try patch.element.draw(numbers)

@@ -1,5 +1,6 @@
 import random
 import scatter { Point, Region, Sample }
+import vectors { vec3 }
 
 pub const origin = Point { x: 0.0, y: 0.0, z: 0.0 }
 
@@ -41,3 +42,28 @@ pub fn is_even(samples: [Sample], coordinates: fn(Point) -> List<F64>) -> Bool {
 
 // The angle about the z axis, from 0 to 1.
 pub fn turn(point: Point) -> F64 { point.y.atan2(point.x).to_degrees() / 360.0 + 0.5 }
+
+pub data Mesh { vertices: List<Point> = [], triangles: List<[Int; 3]> = [] }
+
+// The triangles face outward, unless `low` and `high` are swapped on an odd number of axes.
+pub fn Mesh.add_box(edit self, low: Point, high: Point) {
+  start = @vertices.size
+  for z in [low.z, high.z] {
+    for y in [low.y, high.y] {
+      for x in [low.x, high.x] { @vertices.push(vec3(x, y, z)) }
+    }
+  }
+
+  sides = [[0, 2, 3, 1], [4, 5, 7, 6], [0, 1, 5, 4], [2, 6, 7, 3], [0, 4, 6, 2], [1, 3, 7, 5]]
+  for [a, b, c, d] in sides {
+    @triangles.append([[start + a, start + b, start + c], [start + a, start + c, start + d]])
+  }
+}
+
+pub fn box_mesh(low: Point, high: Point) -> Mesh {
+  var mesh = Mesh {}
+  mesh.add_box(low, high)
+  mesh
+}
+
+pub fn Mesh.solid(self) -> Region { scatter.mesh_solid(@vertices, @triangles) }

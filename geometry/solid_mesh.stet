@@ -1,0 +1,136 @@
+// The inside of a closed triangle mesh: all that its surface winds around.
+
+import arrays
+import math
+import vectors { vec2, vec3 }
+import extra/space/bvh
+import extra/space/shapes { Ray }
+import ../sampling/lottery { Fraction, Lottery }
+import ./frame { Frame }
+import ./measures { Bounds, FlatPoint, Point, Triangle, area_vector, in_triangle }
+
+// Points are tried in the bounding box, or in the cones from a central apex to each triangle,
+// whichever has less volume. The cones cover any mesh, and fit a convex one exactly however thin or
+// slanted it is, but they overlap where it has many layers.
+pub type SolidMesh {
+  triangles: List<Triangle>,
+  tree: bvh.Tree,
+  apex: Point,
+  cones: Lottery?,
+  // The volume that points are tried in.
+  pub readonly weight: F64,
+  // That of the thickest cone.
+  pub readonly thickness: F64,
+}
+
+// No real mesh has edges that line up with this.
+const odd_direction = vec3(0.5773184629, 0.3481937561, 0.7385491273)
+
+// Whether each edge is run along as often one way as the other. Corners are matched by position, so
+// triangles needn't share indexes.
+pub fn is_closed(triangles: [Triangle]) -> Bool {
+  var numbers = Map<[u64; 3], Int>(), balances = Map<(Int, Int), Int>()
+  for triangle in triangles {
+    [a, b, c] = arrays.map(triangle, corner => numbers.get_or_insert(key_of(corner), numbers.size))
+    for (from, to) in [(a, b), (b, c), (c, a)] {
+      balances.get_or_insert((min(from, to), max(from, to)), 0) += (to - from).sign()
+    }
+  }
+
+  balances.all((_, balance) => balance == 0)
+}
+
+// Adding 0 turns -0 into 0.
+fn key_of(point: Point) -> [u64; 3] {
+  [(point.x + 0.0).bits(), (point.y + 0.0).bits(), (point.z + 0.0).bits()]
+}
+
+// The triangles must be closed. Returns none if there aren't any.
+pub fn SolidMesh.new(take triangles: List<Triangle>) -> SolidMesh? {
+  tree = bvh.new(triangles.map(triangle => Bounds.from_points(triangle)))
+
+  apex = center_of(triangles)
+  var volumes = List<F64>(), thickness = 0.0
+  for [a, b, c] in triangles {
+    cone = Frame.new(a, b - a, c - a, apex - a)
+    volumes.push((cone?.size else 0.0) / 6.0)
+    thickness = max(thickness, cone?.thickness else 0.0)
+  }
+
+  cones = try Lottery.new(volumes)
+  sides = tree.bounds().size()
+  box_volume = sides.x * sides.y * sides.z
+  weight = min(cones.total, box_volume)
+  SolidMesh {
+    triangles,
+    tree,
+    apex,
+    cones: if weight < box_volume { cones } else { none },
+    weight,
+    thickness,
+  }
+}
+
+// The mean of the corners, which is inside a convex mesh. Exact sums keep it in a flat one's plane.
+fn center_of(triangles: [Triangle]) -> Point {
+  [x, y, z] = arrays.map([0, 1, 2], axis => {
+    math.exact_sum(triangles.map(([a, b, c]) => (a + b + c).component(axis)))
+  })
+
+  vec3(x, y, z) / (3.0 * F64(triangles.size))
+}
+
+pub fn SolidMesh.bounds(self) -> Bounds { @tree.bounds() }
+
+pub fn SolidMesh.holds(self, point: Point) -> Bool { @way_out(point, odd_direction) is not none }
+
+// Turns uniform numbers into a uniform point inside, or misses.
+pub fn SolidMesh.draw(self, numbers: [Fraction; 4]) -> Point? {
+  [u, v, w, choice] = numbers
+  cones = @cones else {
+    point = @bounds().low + @bounds().size() * vec3(u, v, w)
+    return if @holds(point) { point } else { none }
+  }
+
+  chosen = cones.pick(choice)
+  [a, b, c] = @triangles[chosen]
+  point = @apex.mix(in_triangle(a, b, c, u, v), (1.0 - w).cbrt())
+
+  // Of the cones that hold a point, only the one whose base comes next after it keeps it.
+  if @way_out(point, point - @apex) == chosen { point } else { none }
+}
+
+// If the point is inside, returns the first triangle that a ray from it crosses.
+fn SolidMesh.way_out(self, point: Point, direction: Point) -> Int? {
+  ray = try Ray.new(point, try direction.normalize())
+  across = try ray.direction.unit_perpendicular()
+  up = ray.direction.cross(across)
+  var candidates = List<Int>(), winding = 0, first: Int? = none, nearest = F64.infinity()
+  @tree.query_ray(ray, F64.infinity(), edit candidates)
+  for index in candidates {
+    [a, b, c] = @triangles[index]
+    [p, q, r] =
+      arrays.map([a, b, c], corner => vec2((corner - point).dot(across), (corner - point).dot(up)))
+    turns = turn(p, q) + turn(q, r) + turn(r, p)
+    if turns.abs() < 3.0 { continue }
+
+    // Ray.intersect_triangle can't tell which side of a sliver a very close point is on.
+    normal = area_vector(b - a, c - a)
+    distance = normal.dot(a - point) / normal.dot(ray.direction)
+    if not (distance >= 0.0) { continue }
+
+    winding += if turns > 0.0 { 1 } else { -1 }
+    if distance < nearest { (first, nearest) = (index, distance) }
+  }
+
+  if winding == 0 { none } else { first }
+}
+
+// Returns 1 if an edge runs counterclockwise about the origin, and -1 if it runs clockwise. For an
+// edge through the origin, it answers as if the origin were nudged aside. So the two triangles that
+// share an edge always get opposite answers, and a ray can't slip between them.
+fn turn(from: FlatPoint, to: FlatPoint) -> F64 {
+  area = from.cross(to)
+  if area != 0.0 { return area.sign() }
+  if from.y != to.y { (from.y - to.y).sign() } else { (to.x - from.x).sign() }
+}
