@@ -7,6 +7,7 @@ pub type Problem =
   | missing_vertex(Size)
   | open_mesh
   | mixed_dimensions
+  | flattening_transform
   | too_large
   | zero_size
 
@@ -21,6 +22,7 @@ Problem is Shown {
       :open_mesh =>
         "the mesh has no inside, since it has a gap or its triangles don't all face one way"
       :mixed_dimensions => "only regions of equal dimension can be combined"
+      :flattening_transform => "the transform has no inverse"
       :too_large => "a coordinate is beyond 1e60, where sizes would overflow"
       :zero_size => "every piece that points could come from has zero size"
     }

@@ -8,8 +8,9 @@ pub module
 
 import vectors { vec2, vec3 }
 import ./geometry/measures { Triangle }
-import ./geometry/shape { Shape, max_coordinate }
+import ./geometry/shape { Form, Shape, max_coordinate }
 import ./geometry/solid_mesh { is_closed }
+import ./geometry/placement
 import ./problem
 import ./sampling/layout { Layout }
 import ./sampling/lottery
@@ -20,6 +21,9 @@ pub type Point = measures.Point
 
 // A point in the plane z = 0, where flat shapes lie.
 pub type FlatPoint = measures.FlatPoint
+
+// This is extra/space's Affine.
+pub type Transform = placement.Transform
 pub type Problem = problem.Problem
 pub type Sampler = sampler.Sampler
 pub type Sample = sampler.Sample
@@ -32,8 +36,8 @@ pub type Dimension = Int where 1 <= it <= 3
 // A description of where points may fall. Call `prepare` to draw from it.
 pub type Region { pub readonly dimension: Dimension, shapes: List<Shape>, roles: List<Role> }
 
-fn region_of(dimension: Dimension, take shape: Shape) -> Region {
-  Region { dimension, shapes: [shape], roles: [:kept] }
+fn region_of(dimension: Dimension, take form: Form) -> Region {
+  Region { dimension, shapes: [Shape { form }], roles: [:kept] }
 }
 
 pub fn segment(from: Point, to: Point) -> Region fails Problem { polyline([from, to]) }
@@ -120,6 +124,19 @@ pub fn Region.minus(take self, take other: Region) -> Region fails Problem {
   if @dimension != other.dimension { fail :mixed_dimensions }
   subtract(edit @roles, other.roles)
   @shapes.append(take other.shapes)
+  self
+}
+
+// The region after it's been moved, turned, mirrored, stretched or sheared. Points are uniform on
+// the result, which they wouldn't be if the transform were applied to points of a curve or a
+// surface.
+pub fn Region.transformed(take self, transform: Transform) -> Region fails Problem {
+  axes = transform.linear
+  check_points([axes.x, axes.y, axes.z, transform.at])
+
+  // Flattening would lay what was subtracted on top of what was kept.
+  if axes.inverse() is none { fail :flattening_transform }
+  for edit shape in @shapes { shape.placement = shape.placement.followed_by(transform) }
   self
 }
 

@@ -1,6 +1,7 @@
 import random
-import scatter { Point, Region, Sample }
+import scatter { Point, Region, Sample, Transform }
 import vectors { vec3 }
+import extra/space
 
 pub const origin = Point { x: 0.0, y: 0.0, z: 0.0 }
 
@@ -67,3 +68,15 @@ pub fn box_mesh(low: Point, high: Point) -> Mesh {
 }
 
 pub fn Mesh.solid(self) -> Region { scatter.mesh_solid(@vertices, @triangles) }
+
+// Scales, then turns about an axis that lines up with nothing, and then moves.
+pub fn tilt(scale: Point, move: Point = origin) -> Transform {
+  rotation = space.Quat.from_axis_angle(vec3(0.3, -0.5, 0.8), 1.1) else panic("the axis isn't 0")
+  Transform.from_scale_rotation_translation(scale, rotation, move)
+}
+
+pub fn undo(transform: Transform, point: Point) -> Point {
+  (transform.inverse() else panic("tests don't flatten")).transform_point(point)
+}
+
+pub const ones = Point { x: 1.0, y: 1.0, z: 1.0 }

@@ -1,9 +1,7 @@
 import random
-import scatter { Point }
+import scatter
 import vectors { vec3 }
-import ./helpers { Mesh, box_mesh, draw, has_share, is_even, origin, piece_has_share }
-
-const ones = Point { x: 1.0, y: 1.0, z: 1.0 }
+import ./helpers { Mesh, box_mesh, draw, has_share, is_even, ones, origin, piece_has_share }
 
 test "a mesh is filled evenly, whichever way it faces" {
   mesh = each(box_mesh(origin, ones), box_mesh(ones, origin))

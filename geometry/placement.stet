@@ -1,0 +1,48 @@
+// Where a shape has been moved to. Shapes keep the coordinates that they were given in, and are
+// only transformed when a region is prepared.
+
+import extra/space
+import ./frame { Frame }
+import ./measures { FlatPoint, Point, largest_stretch }
+
+pub type Transform = space.Affine<F64>
+
+pub type Placement {
+  transform: Transform,
+  // The total length of the moves so far. They may cancel out, but their rounding errors don't.
+  travel: F64,
+}
+
+pub fn Placement.new() -> Placement { Placement { transform: Transform.identity(), travel: 0.0 } }
+
+pub fn Placement.followed_by(self, next: Transform) -> Placement {
+  stretch = largest_stretch(next.linear.x, next.linear.y, next.linear.z)
+  Placement { transform: next.times(@transform), travel: @travel * stretch + next.at.length() }
+}
+
+// Returns a bound on the numbers that go into placing a point whose coordinates are within `reach`.
+// It's infinite if any of them overflowed.
+pub fn Placement.magnitude(self, reach: Point) -> F64 {
+  axes = @transform.linear
+  bound = axes.x.abs() * reach.x + axes.y.abs() * reach.y + axes.z.abs() * reach.z
+  if bound.is_finite() and @travel.is_finite() {
+    bound.max_abs_component() + @travel
+  } else {
+    F64.infinity()
+  }
+}
+
+pub fn Placement.point(self, point: Point) -> Point { @transform.transform_point(point) }
+
+pub fn Placement.flat_point(self, point: FlatPoint) -> Point { @point(Point.of(point, 0.0)) }
+
+// Places a frame whose axes are along x, y and z and have these lengths.
+pub fn Placement.frame(self, origin: Point, size: Point) -> Frozen<Frame>? {
+  axes = @transform.linear
+  Frozen.of(try Frame.new(@point(origin), axes.x * size.x, axes.y * size.y, axes.z * size.z))
+}
+
+pub fn Placement.flat_frame(self, origin: FlatPoint, size: FlatPoint) -> Frozen<Frame>? {
+  axes = @transform.linear
+  Frozen.of(try Frame.flat(@flat_point(origin), axes.x * size.x, axes.y * size.y))
+}
