@@ -10,8 +10,10 @@ import ./measures { Bounds, Point, area_vector, in_triangle }
 // Those with a frame are unit figures in its coordinates.
 pub type Element =
   | segment(Point, Point)
+  | circle(Frozen<Frame>)
   | triangle(Point, Point, Point)
   | disk(Frozen<Frame>)
+  | sphere(Frozen<Frame>)
   | box(Frozen<Frame>)
   | ball(Frozen<Frame>)
   | mesh(Frozen<SolidMesh>)
@@ -22,7 +24,9 @@ pub fn Element.weight(self) -> F64 {
   match self {
     :segment(a, b) => (b - a).length()
     :triangle(a, b, c) => area_vector(b - a, c - a).length() / 2.0
+    :circle(frame) => frame.size * tau * frame.steepest
     :disk(frame) => frame.size * pi
+    :sphere(frame) => frame.size * 2.0 * tau * frame.steepest
     :box(frame) => frame.size
     :ball(frame) => frame.size * 4.0 / 3.0 * pi
     :mesh(mesh) => mesh.weight
@@ -37,7 +41,7 @@ pub fn Element.thickness(self) -> F64 {
       longest = max((b - a).length(), max((c - b).length(), (a - c).length()))
       if longest == 0.0 { 0.0 } else { 2.0 * @weight() / longest }
     }
-    :disk(frame) | :box(frame) | :ball(frame) => frame.thickness
+    :circle(frame) | :disk(frame) | :sphere(frame) | :box(frame) | :ball(frame) => frame.thickness
     :mesh(mesh) => mesh.thickness
   }
 }
@@ -47,7 +51,7 @@ pub fn Element.bounds(self) -> Bounds {
     :segment(a, b) => Bounds.from_points([a, b])
     :triangle(a, b, c) => Bounds.from_points([a, b, c])
     :box(frame) => frame.cube_bounds()
-    :disk(frame) | :ball(frame) => frame.ball_bounds()
+    :circle(frame) | :disk(frame) | :sphere(frame) | :ball(frame) => frame.ball_bounds()
     :mesh(mesh) => mesh.bounds()
   }
 }
@@ -71,6 +75,11 @@ pub fn Element.holds(self, point: Point, margin: F64) -> Bool {
       local = frame.locate(point)
       local.xy().length_squared() <= 1.0 and local.z.abs() <= margin
     }
+    :circle(frame) => {
+      local = frame.locate(point)
+      is_on_shell(frame, Point.of(local.xy(), 0.0), margin) and local.z.abs() <= margin
+    }
+    :sphere(frame) => is_on_shell(frame, frame.locate(point), margin)
     :box(frame) => (frame.locate(point) - 0.5).max_abs_component() <= 0.5
     :ball(frame) => frame.locate(point).length_squared() <= 1.0
     :mesh(mesh) => mesh.holds(point)
@@ -81,17 +90,34 @@ fn is_left_of(from: Point, to: Point, point: Point, up: Point) -> Bool {
   (to - from).cross(point - from).dot(up) >= 0.0
 }
 
+// Close to the shell, the distance from it is the error in its equation over that error's slope.
+fn is_on_shell(frame: Frame, local: Point, margin: F64) -> Bool {
+  (local.length_squared() - 1.0).abs() <= 2.0 * margin * frame.gradients.apply(local).length()
+}
+
 // Turns uniform numbers from 0 to 1 into a uniform point, or misses.
 pub fn Element.draw(self, numbers: [Fraction; 4]) -> Point? {
   [u, v, w, _] = numbers
   match self {
     :segment(a, b) => a + (b - a) * u
     :triangle(a, b, c) => in_triangle(a, b, c, u, v)
+    :circle(frame) => on_shell(frame, on_circle(u), w)
+    :sphere(frame) => on_shell(frame, on_sphere(u, v), w)
     // The area within a radius grows with its square, and the volume with its cube.
     :disk(frame) => frame.place(on_circle(u) * v.sqrt())
     :ball(frame) => frame.place(on_sphere(u, v) * w.cbrt())
     :box(frame) => frame.place(vec3(u, v, w))
     :mesh(mesh) => mesh.draw(numbers)
+  }
+}
+
+// Stretching a circle or a sphere spreads its points out unevenly, by the length of the gradient at
+// each. Keeping a point with a chance in proportion to that makes them uniform again.
+fn on_shell(frame: Frame, unit: Point, chance: F64) -> Point? {
+  if chance * frame.steepest <= frame.gradients.apply(unit).length() {
+    frame.place(unit)
+  } else {
+    none
   }
 }
 

@@ -3,13 +3,15 @@
 
 import vectors { vec3 }
 import extra/space
-import ./measures { Bounds, Point, area_vector }
+import ./measures { Bounds, Point, area_vector, largest_stretch }
 
 pub type Frame {
   pub readonly origin: Point,
   pub readonly axes: space.Mat3<F64>,
   // For each of the frame's own coordinates, the direction and the rate of its fastest growth.
   pub readonly gradients: space.Mat3<F64>,
+  // A bound on the length of `gradients.apply(unit)`, for any unit vector in the frame's span.
+  pub readonly steepest: F64,
   // The volume between the axes, or the area if the frame is flat.
   pub readonly size: F64,
   // How far apart the closest two opposite sides of the frame's unit cube or square are.
@@ -29,6 +31,7 @@ pub fn Frame.new(origin: Point, x: Point, y: Point, z: Point) -> Frame? {
     origin,
     axes: space.Mat3 { x, y, z },
     gradients,
+    steepest: largest_stretch(gradients.x, gradients.y, gradients.z),
     size: area_vector(x, y).dot(z).abs(),
     thickness: 1.0 / max(gradients.x.length(), max(gradients.y.length(), gradients.z.length())),
   }
@@ -41,6 +44,7 @@ pub fn Frame.flat(origin: Point, x: Point, y: Point) -> Frame? {
   Frame {
     ..frame,
     axes: space.Mat3 { x, y, z: Point.zero() },
+    steepest: largest_stretch(frame.gradients.x, frame.gradients.y, Point.zero()),
     thickness: 1.0 / max(frame.gradients.x.length(), frame.gradients.y.length()),
   }
 }

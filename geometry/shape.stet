@@ -1,6 +1,8 @@
 // A shape as the caller described it, and the elements that it breaks into.
 
 import arrays
+import extra/space { Mat3 }
+import ./frame { Frame }
 import ./element { Element }
 import ./measures { FlatPoint, Point, Triangle }
 import ./placement { Placement }
@@ -67,6 +69,37 @@ pub fn Shape.parts(self) -> List<Part> {
       whole(:mesh(Frozen.of(SolidMesh.new(placed) else return [])))
     }
   })
+}
+
+// Returns the parts of a flat shape's edge or a solid's surface. They may overlap, and a polygon's
+// or a mesh's may be buried in it.
+pub fn Shape.rim(self) -> List<Part> {
+  place = @placement
+  @with_size(match @form {
+    :ellipse(center, radii) => whole(:circle(place.flat_frame(center, radii) else return []))
+    :polygon(rings) => rings.flat_map(ring => List.filled_by(ring.size, at => {
+      Part {
+        element: :segment(place.flat_point(ring[at]), place.flat_point(ring[(at + 1) % ring.size])),
+      }
+    }))
+    :box(low, high) => box_faces(place.frame(low, high - low) else return [])
+    :ellipsoid(center, radii) => whole(:sphere(place.frame(center, radii) else return []))
+    :mesh_solid(triangles) => @mesh_parts(triangles)
+    :polyline(_) | :mesh_surface(_) => panic("Region.boundary refuses these")
+  })
+}
+
+fn box_faces(frame: Frame) -> List<Part> {
+  var faces = List<Part>()
+  Mat3 { x, y, z } = frame.axes
+  for (u, v, across) in [(x, y, z), (y, z, x), (z, x, y)] {
+    for corner in [frame.origin, frame.origin + across] {
+      faces.push(Part { element: :triangle(corner, corner + u, corner + v) })
+      faces.push(Part { element: :triangle(corner + u + v, corner + v, corner + u) })
+    }
+  }
+
+  faces
 }
 
 fn whole(take element: Element) -> List<Part> { [Part { element }] }
