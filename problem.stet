@@ -8,6 +8,7 @@ pub type Problem =
   | open_mesh
   | mixed_dimensions
   | flattening_transform
+  | no_boundary
   | too_large
   | zero_size
 
@@ -23,6 +24,7 @@ Problem is Shown {
         "the mesh has no inside, since it has a gap or its triangles don't all face one way"
       :mixed_dimensions => "only regions of equal dimension can be combined"
       :flattening_transform => "the transform has no inverse"
+      :no_boundary => "only a solid, or flat shapes that lie in one plane, can give a boundary"
       :too_large => "a coordinate is beyond 1e60, where sizes would overflow"
       :zero_size => "every piece that points could come from has zero size"
     }

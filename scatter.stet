@@ -8,11 +8,12 @@ pub module
 
 import vectors { vec2, vec3 }
 import ./geometry/measures { Triangle }
-import ./geometry/shape { Form, Shape, max_coordinate }
+import ./geometry/shape { Form, Shape, share_a_plane }
 import ./geometry/solid_mesh { is_closed }
 import ./geometry/placement
 import ./problem
-import ./sampling/layout { Layout }
+import ./sampling/term { Term }
+import ./sampling/territory { Territory }
 import ./sampling/lottery
 import ./sampling/roles { Role, subtract, unite }
 import ./sampling/sampler
@@ -34,10 +35,10 @@ pub type Fraction = lottery.Fraction
 pub type Dimension = Int where 1 <= it <= 3
 
 // A description of where points may fall. Call `prepare` to draw from it.
-pub type Region { pub readonly dimension: Dimension, shapes: List<Shape>, roles: List<Role> }
+pub type Region { pub readonly dimension: Dimension, terms: List<Term>, roles: List<Role> }
 
 fn region_of(dimension: Dimension, take form: Form) -> Region {
-  Region { dimension, shapes: [Shape { form }], roles: [:kept] }
+  Region { dimension, terms: [:whole(Shape { form })], roles: [:kept] }
 }
 
 pub fn segment(from: Point, to: Point) -> Region fails Problem { polyline([from, to]) }
@@ -50,6 +51,10 @@ pub fn polyline(points: [Point]) -> Region fails Problem {
 
 pub fn disk(center: FlatPoint, radius: F64) -> Region fails Problem {
   ellipse(center, vec2(radius, radius))
+}
+
+pub fn circle(center: FlatPoint, radius: F64) -> Region fails Problem {
+  disk(center, radius).boundary()
 }
 
 // A filled ellipse, with a radius along each axis.
@@ -88,6 +93,10 @@ pub fn ball(center: Point, radius: F64) -> Region fails Problem {
   ellipsoid(center, vec3(radius, radius, radius))
 }
 
+pub fn sphere(center: Point, radius: F64) -> Region fails Problem {
+  ball(center, radius).boundary()
+}
+
 // A solid ellipsoid, with a radius along each axis.
 pub fn ellipsoid(center: Point, radii: Point) -> Region fails Problem {
   check_round(center, radii)
@@ -112,7 +121,7 @@ pub fn Region.union(take self, take other: Region) -> Region fails Problem {
 
   if @dimension != other.dimension { fail :mixed_dimensions }
   unite(edit @roles, other.roles)
-  @shapes.append(take other.shapes)
+  @terms.append(take other.terms)
   self
 }
 
@@ -123,8 +132,23 @@ pub fn Region.minus(take self, take other: Region) -> Region fails Problem {
 
   if @dimension != other.dimension { fail :mixed_dimensions }
   subtract(edit @roles, other.roles)
-  @shapes.append(take other.shapes)
+  @terms.append(take other.terms)
   self
+}
+
+// The surface of a solid, or the edge of flat shapes that lie in one plane. That includes the walls
+// of holes and cuts, and leaves out what's buried where pieces overlap or touch.
+pub fn Region.boundary(take self) -> Region fails Problem {
+  claim if succeeds { result.dimension == old @dimension - 1 }
+
+  var shapes = List<Shape>()
+  for term in take @terms {
+    :whole(shape) = take term else fail :no_boundary
+    shapes.push(shape)
+  }
+
+  if @dimension == 1 or (@dimension == 2 and not share_a_plane(shapes)) { fail :no_boundary }
+  Region { dimension: @dimension - 1, terms: [:boundary(shapes, take @roles)], roles: [:kept] }
 }
 
 // The region after it's been moved, turned, mirrored, stretched or sheared. Points are uniform on
@@ -136,7 +160,7 @@ pub fn Region.transformed(take self, transform: Transform) -> Region fails Probl
 
   // Flattening would lay what was subtracted on top of what was kept.
   if axes.inverse() is none { fail :flattening_transform }
-  for edit shape in @shapes { shape.placement = shape.placement.followed_by(transform) }
+  for edit term in @terms { term.transform(transform) }
   self
 }
 
@@ -147,8 +171,8 @@ pub fn Region.transformed(take self, transform: Transform) -> Region fails Probl
 pub fn Region.prepare(self, tolerance: F64 = 0.0) -> Sampler fails Problem {
   if not tolerance.is_finite() { fail :not_finite }
   if tolerance < 0.0 { fail :negative_tolerance }
-  if not @shapes.all(shape => shape.magnitude() <= max_coordinate) { fail :too_large }
-  sampler.prepare(Layout.new(@shapes, @roles, tolerance)) else fail :zero_size
+  if not @terms.all(term => term.is_in_range()) { fail :too_large }
+  sampler.prepare(Territory.new(@terms, @roles, tolerance)) else fail :zero_size
 }
 
 fn check_points(points: [Point]) fails Problem {

@@ -3,7 +3,7 @@
 
 import extra/space
 import ./frame { Frame }
-import ./measures { FlatPoint, Point, largest_stretch }
+import ./measures { FlatPoint, Point, area_vector, largest_stretch }
 
 pub type Transform = space.Affine<F64>
 
@@ -35,6 +35,12 @@ pub fn Placement.magnitude(self, reach: Point) -> F64 {
 pub fn Placement.point(self, point: Point) -> Point { @transform.transform_point(point) }
 
 pub fn Placement.flat_point(self, point: FlatPoint) -> Point { @point(Point.of(point, 0.0)) }
+
+// Returns the unit normal of the plane that flat shapes are placed in.
+pub fn Placement.up(self) -> Point {
+  area_vector(@transform.linear.x.normalize_or_zero(), @transform.linear.y.normalize_or_zero())
+    .normalize_or_zero()
+}
 
 // Places a frame whose axes are along x, y and z and have these lengths.
 pub fn Placement.frame(self, origin: Point, size: Point) -> Frozen<Frame>? {

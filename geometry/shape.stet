@@ -1,6 +1,7 @@
 // A shape as the caller described it, and the elements that it breaks into.
 
 import arrays
+import vectors { vec3 }
 import extra/space { Mat3 }
 import ./frame { Frame }
 import ./element { Element }
@@ -10,7 +11,7 @@ import ./polygon { triangulate }
 import ./solid_mesh { SolidMesh }
 
 // Areas are squared on the way to their lengths, and these keep the results within an F64's range.
-pub const max_coordinate = 1e60
+const max_coordinate = 1e60
 const min_thickness = 1e-60
 
 pub type Form =
@@ -29,8 +30,34 @@ pub data Shape { form: Form, placement: Placement = Placement.new() }
 pub data Part { element: Element, number: Size? = none }
 
 // Returns a bound on the coordinates that the shape's points are computed from.
-pub fn Shape.magnitude(self) -> F64 {
-  @placement.magnitude(match @form {
+fn Shape.magnitude(self) -> F64 { @placement.magnitude(@reach()) }
+
+pub fn Shape.is_in_range(self) -> Bool { @magnitude() <= max_coordinate }
+
+// Returns how far rounding may move a point off the shape.
+pub fn Shape.rounding(self) -> F64 { 64.0 * F64.epsilon() * @magnitude() }
+
+// Whether the shape is sure to be convex, so that none of its rim is buried.
+pub fn Shape.is_convex(self) -> Bool { @form is :ellipse(_, _) | :box(_, _) | :ellipsoid(_, _) }
+
+// Whether these are all ellipses or polygons, and lie in one plane.
+pub fn share_a_plane(shapes: [Shape]) -> Bool {
+  first = shapes.first() else return true
+  (origin, up, rounding) =
+    (first.placement.point(Point.zero()), first.placement.up(), first.rounding())
+  shapes.all(shape => {
+    reach = shape.reach()
+    limit = (rounding + shape.rounding()) / 4.0
+    shape.form is :ellipse(_, _) | :polygon(_)
+      and [Point.zero(), vec3(reach.x, 0.0, 0.0), vec3(0.0, reach.y, 0.0)].all(corner => {
+        (shape.placement.point(corner) - origin).dot(up).abs() <= limit
+      })
+  })
+}
+
+// Returns the largest size of each coordinate, before the shape is placed.
+fn Shape.reach(self) -> Point {
+  match @form {
     :polyline(points) => reach_of(points)
     :ellipse(center, radii) => Point.of(center.abs() + radii, 0.0)
     :polygon(rings) => reach_of(rings.flat_map(ring => ring.map(point => Point.of(point, 0.0))))
@@ -38,7 +65,7 @@ pub fn Shape.magnitude(self) -> F64 {
       reach_of(triangles.map(triangle => reach_of(triangle)))
     :box(low, high) => reach_of([low, high])
     :ellipsoid(center, radii) => center.abs() + radii
-  })
+  }
 }
 
 fn reach_of(points: [Point]) -> Point {

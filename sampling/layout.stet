@@ -1,64 +1,58 @@
-// A region's elements, indexed so that it's quick to tell which of them a point belongs to.
+// Elements, indexed so that it's quick to tell which of them a point belongs to.
 
 import extra/space/bvh
 import ../geometry/element { Element }
 import ../geometry/measures { Bounds, Point }
-import ../geometry/shape { Shape }
+import ../geometry/shape { Part }
 import ./roles { Role, owner }
 
-// An element, and where in the region it came from.
-pub data Patch { element: Element, piece: Size, part: Size? }
+// One of the caller's shapes. A point may be `margin` off it, and two pieces coincide where the gap
+// between them is within the sum of their margins.
+pub data Piece { term: Size, margin: F64, parts: List<Part> }
 
-// How far rounding may move a point off its shape, relative to the shape's coordinates.
-const rounding = 64.0 * F64.epsilon()
+// An element, and where in the region it came from.
+pub data Patch { element: Element, term: Size, piece: Size, part: Size?, margin: F64 }
 
 pub type Layout {
-  // These are in the order of their pieces.
+  // These are in the order of their pieces, and so of their terms.
   pub readonly patches: List<Patch>,
-  roles: List<Role>,
-  // For each piece, how far off it a point may be. Two pieces coincide where the gap between them
-  // is within the sum of their margins.
-  margins: List<F64>,
+  pub readonly roles: List<Role>,
   tree: bvh.Tree,
 }
 
-// What was found at a point. One is reused for many searches, so that they don't allocate.
-pub type Hits { patches: List<Int> = [], terms: List<Size> = [] }
+// The patches that hold a point. One is reused for many searches, so that they don't allocate.
+pub data Hits { patches: List<Int> = [], terms: List<Size> = [] }
 
-pub fn Hits.new() -> Hits { Hits {} }
-
-pub fn Layout.new(shapes: [Shape], take roles: List<Role>, tolerance: F64) -> Layout {
+pub fn Layout.new(pieces: [Piece], take roles: List<Role>) -> Layout {
   var patches = List<Patch>()
-  for piece, shape in shapes {
-    for part in shape.parts() {
-      patches.push(Patch { element: part.element, piece, part: part.number })
+  for piece, Piece { term, margin, parts } in pieces {
+    for part in parts {
+      patches.push(Patch { element: part.element, term, piece, part: part.number, margin })
     }
   }
 
-  margins = shapes.map(shape => rounding * shape.magnitude() + tolerance / 2.0)
-  tree = bvh.new(patches.map(patch => patch.element.bounds().expand(margins[patch.piece])))
-  Layout { patches, roles, margins, tree }
+  tree = bvh.new(patches.map(patch => patch.element.bounds().expand(patch.margin)))
+  Layout { patches, roles, tree }
 }
 
-pub fn Layout.is_kept(self, patch: Patch) -> Bool { @roles[patch.piece] is :kept }
-
-// Whether a point that was drawn from a patch belongs to it. Each point of the region belongs to
-// exactly one of the patches that hold it, which is what makes an overlap count once.
-pub fn Layout.owns(self, drawn: Int, point: Point, edit hits: Hits) -> Bool {
-  margin = @margins[@patches[drawn].piece]
+// Finds the patches that hold a point, which may be `margin` from where it should be. If it was
+// drawn from one of them, that one holds it whatever rounding did.
+pub fn Layout.find(self, point: Point, margin: F64, drawn: Int?, edit hits: Hits) {
   @tree.query_box(Bounds { low: point, high: point }.expand(margin), edit hits.patches)
-
-  // The patch that was drawn from holds the point, whatever rounding did to it.
   hits.patches.retain(index => {
     patch = @patches[index]
-    index != drawn and patch.element.holds(point, margin + @margins[patch.piece])
+    index != drawn and patch.element.holds(point, margin + patch.margin)
   })
 
-  hits.patches.push(drawn)
+  if drawn is some(index) { hits.patches.push(index) }
   hits.patches.sort()
+}
 
+// Returns the one patch that the point belongs to, or none if it's outside the region. Drawing it
+// from any other is a miss, which is what makes an overlap count once.
+pub fn Layout.owner(self, edit hits: Hits) -> Int? {
   hits.terms.clear()
-  for index in hits.patches { hits.terms.push(@patches[index].piece) }
-  term = owner(@roles, hits.terms) else return false
-  hits.patches.first_where(index => @patches[index].piece == term) == drawn
+  for index in hits.patches { hits.terms.push(@patches[index].term) }
+  term = try owner(@roles, hits.terms)
+  try hits.patches.first_where(index => @patches[index].term == term)
 }

@@ -4,7 +4,7 @@
 
 import random
 import ../geometry/measures { Point }
-import ./layout { Hits, Layout }
+import ./territory { Scratch, Territory }
 import ./lottery { Fraction, Lottery }
 
 pub data Sample {
@@ -27,21 +27,22 @@ OutOfAttempts is Shown {
 
 // A region that's ready to draw from. Drawing doesn't change it.
 pub type Sampler {
-  layout: Layout,
+  territory: Territory,
   // The patch that each of the lottery's entries stands for.
   sources: List<Int>,
   lottery: Lottery,
 }
 
 // Returns none if there's nothing to draw from.
-pub fn prepare(take layout: Layout) -> Sampler? {
+pub fn prepare(take territory: Territory) -> Sampler? {
+  layout = territory.layout
   var sources = List<Int>()
   for index, patch in layout.patches {
-    if layout.is_kept(patch) { sources.push(index) }
+    if layout.roles[patch.term] is :kept { sources.push(index) }
   }
 
   lottery = try Lottery.new(sources.map(index => layout.patches[index].element.weight()))
-  Sampler { layout, sources, lottery }
+  Sampler { territory, sources, lottery }
 }
 
 // Returns exactly `count` independent, uniform points, or fails. Unless `max_attempts` is given,
@@ -63,7 +64,7 @@ pub fn Sampler.sample_with(
   max_attempts: Size? = none,
 ) -> List<Sample> fails OutOfAttempts {
   budget = max_attempts else default_budget(count)
-  var samples = List<Sample>(), attempts: Size = 0, hits = Hits.new()
+  var samples = List<Sample>(), attempts: Size = 0, scratch = Scratch {}
   while samples.size < count {
     decreases budget - attempts
 
@@ -74,7 +75,7 @@ pub fn Sampler.sample_with(
     attempts += 1
     choice = next()
     numbers: [Fraction; 4] = [next(), next(), next(), next()]
-    if @attempt(choice, numbers, edit hits) is some(sample) { samples.push(sample) }
+    if @attempt(choice, numbers, edit scratch) is some(sample) { samples.push(sample) }
   }
 
   samples
@@ -84,10 +85,15 @@ fn default_budget(count: Size) -> Size {
   Size(min(1000 * i128(count) + 10_000, 1 << 56))  // No Size is larger.
 }
 
-fn Sampler.attempt(self, choice: Fraction, numbers: [Fraction; 4], edit hits: Hits) -> Sample? {
+fn Sampler.attempt(
+  self,
+  choice: Fraction,
+  numbers: [Fraction; 4],
+  edit scratch: Scratch,
+) -> Sample? {
   drawn = @sources[@lottery.pick(choice)]
-  patch = @layout.patches[drawn]
+  patch = @territory.layout.patches[drawn]
   point = try patch.element.draw(numbers)
-  if not @layout.owns(drawn, point, edit hits) { return none }
+  if not @territory.counts(drawn, point, edit scratch) { return none }
   Sample { point, piece: patch.piece, part: patch.part }
 }

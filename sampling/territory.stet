@@ -1,0 +1,104 @@
+// Decides whether a point that was drawn from a patch counts.
+//
+// A boundary is drawn from the rims of all the shapes that it encloses. A point of a rim is on the
+// boundary if the enclosed region is on just one side of it, which a short step each way tells.
+
+import ../geometry/measures { Point }
+import ../geometry/shape { Shape }
+import ./layout { Hits, Layout, Patch, Piece }
+import ./term { Term }
+import ./roles { Role }
+
+// What a boundary encloses.
+type Interior {
+  layout: Layout,
+  // The number that its first piece has in the whole region.
+  first_piece: Size,
+  // The normal of its plane, if it's flat.
+  up: Point,
+}
+
+pub type Territory {
+  pub readonly layout: Layout,
+  // There's one for each term, unless all of that term's patches count.
+  interiors: List<Interior?>,
+}
+
+// The space that a search needs.
+pub data Scratch { here: Hits = Hits {}, beside: Hits = Hits {} }
+
+pub fn Territory.new(terms: [Term], take roles: List<Role>, tolerance: F64) -> Territory {
+  var pieces = List<Piece>(), interiors = List<Interior?>()
+  for term, content in terms {
+    match content {
+      :whole(shape) => {
+        pieces.push(piece_of(shape, term, tolerance))
+        interiors.push(none)
+      }
+      :boundary(shapes, inner_roles) => {
+        enclosed = List.filled_by(shapes.size, index => piece_of(shapes[index], index, tolerance))
+        interiors.push(
+          if shapes is [only] and only.is_convex() {
+            none
+          } else {
+            Interior {
+              layout: Layout.new(enclosed, inner_roles),
+              first_piece: pieces.size,
+              up: shapes[0].placement.up(),
+            }
+          }
+        )
+
+        for index, Piece { margin, parts, .. } in enclosed {
+          pieces.push(Piece {
+            term,
+            margin,
+            parts: if parts.is_empty() { [] } else { shapes[index].rim() },
+          })
+        }
+      }
+    }
+  }
+
+  Territory { layout: Layout.new(pieces, roles), interiors }
+}
+
+fn piece_of(shape: Shape, term: Size, tolerance: F64) -> Piece {
+  Piece { term, margin: shape.rounding() + tolerance / 2.0, parts: shape.parts() }
+}
+
+// Whether a point that was drawn from a patch is in the region, and belongs to that patch.
+pub fn Territory.counts(self, drawn: Int, point: Point, edit scratch: Scratch) -> Bool {
+  patches = @layout.patches[..]
+  @layout.find(point, patches[drawn].margin, drawn, edit scratch.here)
+
+  // The step has to cross all the rims that coincide here.
+  var margin = 0.0
+  for index in scratch.here.patches { margin = max(margin, patches[index].margin) }
+  scratch.here.patches.retain(index => {
+    interior = @interiors[patches[index].term] else return true
+    interior.ends_at(patches[index], point, margin, edit scratch.beside)
+  })
+
+  @layout.owner(edit scratch.here) == drawn
+}
+
+// Whether the interior ends at this point of a rim. The rim's own piece has to end there too, so
+// that a buried rim doesn't lend its label to another piece's surface.
+fn Interior.ends_at(self, rim: Patch, point: Point, margin: F64, edit hits: Hits) -> Bool {
+  step = rim.element.normal(point, @up) * (2.0 * margin)
+  piece = rim.piece - @first_piece
+  ahead = @probe(piece, point + step, margin, edit hits)
+  behind = @probe(piece, point - step, margin, edit hits)
+  ahead.is_in_piece != behind.is_in_piece and ahead.is_in_region != behind.is_in_region
+}
+
+data Side { is_in_piece: Bool, is_in_region: Bool }
+
+fn Interior.probe(self, piece: Int, point: Point, margin: F64, edit hits: Hits) -> Side {
+  @layout.find(point, margin, none, edit hits)
+  Side {
+    is_in_piece: hits.patches.any(index => @layout.patches[index].piece == piece),
+    is_in_region: @layout.owner(edit hits) is not none,
+  }
+}

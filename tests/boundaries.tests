@@ -1,0 +1,124 @@
+import math { pi }
+import random
+import scatter
+import vectors { vec2, vec3 }
+import extra/space
+import ./helpers {
+  box_mesh, draw, has_share, is_even, ones, origin, piece_has_share, tilt, turn, undo,
+}
+
+test "a sphere isn't crowded at its poles" {
+  samples = draw(scatter.sphere(origin, 2.0))
+  expect is_even(samples, p => [(p.z + 2.0) / 4.0, turn(p)])
+  expect has_share(samples, 1.0, p => p.length().is_near(2.0, 1e-14))
+}
+
+// The share of a curve's length, or of the area that it sweeps about the z axis, that's below
+// `height`. The curve is half of an ellipse with radii 1 and `tall`, taken as short straight steps.
+fn share_below(height: F64, tall: F64, is_swept: Bool) -> F64 {
+  var below = 0.0, total = 0.0
+  for step in 0..20_000 {
+    (from, to) = (pi * F64(step) / 20_000.0, pi * F64(step + 1) / 20_000.0)
+    length = (to.sin() - from.sin()).hypot(tall * (to.cos() - from.cos()))
+    size = if is_swept { length * (from.sin() + to.sin()) } else { length }
+    total += size
+    if tall * from.cos() < height { below += size }
+  }
+
+  below / total
+}
+
+test "an ellipse and an ellipsoid aren't crowded where they're sharpest" {
+  tall = each(0.1, 8.0)
+  height = tall * each(-0.9, 0.3, 0.7)
+  edge = draw(scatter.ellipse(vec2(0.0, 0.0), vec2(1.0, tall)).boundary())
+  expect has_share(edge, share_below(height, tall, false), p => p.y < height)
+
+  surface = draw(scatter.ellipsoid(origin, vec3(1.0, 1.0, tall)).boundary())
+  expect has_share(surface, share_below(height, tall, true), p => p.z < height)
+
+  // Turning a sphere before it's stretched leaves it with axes that aren't at right angles.
+  stretch = tilt(vec3(1.0, 1.0, tall))
+  skewed = draw(scatter.sphere(origin, 1.0).transformed(tilt(ones)).transformed(stretch))
+  expect has_share(skewed, share_below(height, tall, true), p => undo(stretch, p).z * tall < height)
+}
+
+test "an ellipsoid's surface is weighed by its true area, and counts once if it's given twice" {
+  shell = scatter.ellipsoid(origin, vec3(3.0, 2.0, 1.0)).boundary()
+  turned = scatter.sphere(origin, 1.0).transformed(tilt(ones)).transformed(scatter.Transform {
+    ..tilt(ones),
+    linear: space.Mat3.from_scale(vec3(3.0, 2.0, 1.0)),
+  })
+
+  samples = draw(shell.union(turned).union(scatter.rectangle(vec2(0.0, 0.0), vec2(5.0, 10.0))))
+  expect piece_has_share(samples, 0, 48.882 / 98.882) and piece_has_share(samples, 1, 0.0)
+}
+
+test "the surface of a union leaves out what's buried, and a union of surfaces doesn't" {
+  other = vec3(1.0, 0.0, 0.0)
+  (left, right) = (scatter.ball(origin, 1.0), scatter.ball(other, 1.0))
+  outer = draw(left.union(right).boundary())
+  expect is_even(outer, p => [(p.x + 1.0) / 3.0])
+    and outer.all(s => s.piece == Int(s.point.x > 0.5))
+  expect has_share(draw(left.boundary().union(right.boundary())), 0.5, p => 0.0 < p.x < 1.0)
+}
+
+test "the face that a cut leaves is labeled with the piece that made it" {
+  samples =
+    draw(scatter.ball(origin, 1.0).minus(scatter.box(vec3(-2.0, -2.0, 0.0), ones * 2.0)).boundary())
+  expect piece_has_share(samples, 1, 1.0 / 3.0)
+  expect samples.all(
+    s => s.point.z <= 0.0 and s.point.length() < 1.000001 and (s.point.z == 0.0) == (s.piece == 1)
+  )
+}
+
+test "a tilted region's edge includes its holes" {
+  transform = tilt(ones, ones * each(0.0, 1e6))
+  plate =
+    scatter.rectangle(vec2(0.0, -2.0), vec2(4.0, 2.0)).minus(scatter.disk(vec2(0.0, 0.0), 1.0))
+  samples =
+    draw(each(plate.transformed(transform).boundary(), plate.boundary().transformed(transform)))
+  expect piece_has_share(samples, 1, pi / (14.0 + pi))
+  expect has_share(
+    samples,
+    0.0,
+    p => undo(transform, p).length() < 0.999 or undo(transform, p).x < -0.001,
+  )
+}
+
+test "circles coincide only if they're the same" {
+  circle = scatter.circle(vec2(1.0, 2.0), 3.0)
+  expect piece_has_share(draw(circle.union(circle)), 1, 0.0)
+  expect piece_has_share(draw(circle.union(scatter.circle(vec2(1.0, 2.0), 3.0 + 1e-10))), 1, 0.5)
+}
+
+test "the surface of a mesh of slivers has no gaps, and its triangles are labeled" {
+  transform = tilt(vec3(1.0, 1e-5, 1e-5), ones)
+  var rng = random.new(1)
+  sampler = box_mesh(origin, ones).solid().transformed(transform).boundary().prepare()
+  samples = sampler.sample(edit rng, 5000, max_attempts: 5000)
+  expect samples.all(s => (s.part is some(0 | 1)) == (undo(transform, s.point).z < 1e-9))
+}
+
+test "a tolerance closes a seam that inexact data leaves open" {
+  pair =
+    scatter.box(origin, ones).union(scatter.box(vec3(1.0 + 1e-7, 0.0, 0.0), vec3(2.0, 1.0, 1.0)))
+  (tolerance, share) = each((0.0, 2.0 / 12.0), (1e-6, 0.0))
+  var rng = random.new(1)
+  samples = pair.boundary().prepare(tolerance).sample(edit rng, 5000)
+  expect has_share(samples, share, p => p.x.is_near(1.0, 2e-7))
+}
+
+test "a piece of zero size adds nothing to a boundary" {
+  sheet = scatter.box(origin, vec3(1.0, 1.0, 0.0))
+  expect sheet.boundary().prepare() fails :zero_size
+  expect piece_has_share(draw(sheet.union(scatter.box(origin, ones)).boundary()), 0, 0.0)
+}
+
+test "a region with no sides to tell apart has no boundary" {
+  disk = scatter.disk(vec2(0.0, 0.0), 1.0)
+  expect scatter.segment(origin, ones).boundary() fails :no_boundary
+  expect scatter.sphere(origin, 1.0).boundary() fails :no_boundary
+  expect scatter.mesh_surface([origin], []).boundary() fails :no_boundary
+  expect disk.union(disk.transformed(tilt(ones))).boundary() fails :no_boundary
+}
