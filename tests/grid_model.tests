@@ -1,0 +1,170 @@
+// Builds random combinations of blocks on a small grid, where edges and faces coincide all the
+// time, and compares them with a model that's only a set of cells.
+
+import arrays
+import random
+import scatter { Point, Region, Transform }
+import vectors { vec3 }
+import ./helpers { box_mesh, is_likely, ones, tilt, undo }
+
+// A unit cube, square or segment of the grid, as twice the coordinates of its center.
+type Cell = [Int; 3]
+
+// For each cell of the region, the pieces that a point there may be labeled with.
+type Cells = Map<Cell, List<Int>>
+
+// `blocks` has each piece's own cells.
+data Model { region: Region, cells: Cells, blocks: List<Cells> }
+
+// Some blocks have zero size.
+fn block(dimension: Int, edit rng: random.Rng) -> Model {
+  var low = [0; 3], high = [0; 3]
+  for axis in 0..dimension {
+    low[axis] = rng.below(3)
+    high[axis] = if rng.chance(0.05) { low[axis] } else { rng.between(low[axis] + 1, 3) }
+  }
+
+  var cells = Cells()
+  for index in 0..27 {
+    var cell = [index % 3, index / 3 % 3, index / 9]
+    if any axis in 0..dimension { not (low[axis] <= cell[axis] < high[axis]) } { continue }
+    for axis in 0..3 {
+      cell[axis] = if axis < dimension { 2 * cell[axis] + 1 } else { 0 }
+    }
+
+    cells[cell] = [0]
+  }
+
+  (from, to) = (point_of(low), point_of(high))
+  region = match (dimension, rng.chance(0.5)) {
+    (1, _) => scatter.segment(to, from)
+    (2, _) => scatter.rectangle(from.xy(), to.xy())
+    (_, true) => scatter.box(from, to)
+    (_, false) => box_mesh(from, to).solid()
+  }
+
+  Model { region, cells, blocks: [cells] }
+}
+
+fn point_of(cell: [Int; 3]) -> Point { vec3(F64(cell[0]), F64(cell[1]), F64(cell[2])) }
+
+fn combine(left: Model, right: Model, is_union: Bool) -> Model {
+  var cells = copy left.cells
+  for cell, pieces in right.cells {
+    if not is_union { _ = cells.swap_remove(cell) }
+    if is_union and not cells.has(cell) {
+      cells[cell] = pieces.map(piece => piece + left.blocks.size)
+    }
+  }
+
+  region = if is_union { left.region.union(right.region) } else { left.region.minus(right.region) }
+  Model { region, cells, blocks: left.blocks + right.blocks }
+}
+
+// The sides that belong to just one of the cells.
+fn sides_of(cells: Cells) -> Set<Cell> {
+  var sides = Set<Cell>()
+  for cell, _ in cells {
+    for axis in 0..3 {
+      if cell[axis] % 2 == 0 { continue }
+      for step in [-1, 1] {
+        var side = cell
+        side[axis] += step
+        if sides.has(side) { _ = sides.swap_remove(side) } else { sides.add(side) }
+      }
+    }
+  }
+
+  sides
+}
+
+fn boundary_of(model: Model) -> Model {
+  var cells = Cells()
+  for side in sides_of(model.cells) { cells[side] = [] }
+  for piece, own in model.blocks {
+    for side in sides_of(own) {
+      if edit cells.get(side) is some(pieces) { pieces.push(piece) }
+    }
+  }
+
+  Model { region: model.region.boundary(), cells, blocks: model.blocks }
+}
+
+fn combination(
+  terms: Int,
+  edit rng: random.Rng,
+  term: fn(edit random.Rng) -> Model fails scatter.Problem,
+) -> Model {
+  if terms == 1 { return term(edit rng) }
+  split = rng.between(1, terms - 1)
+  left = combination(split, edit rng, term)
+  right = combination(terms - split, edit rng, term)
+  combine(left, right, rng.chance(0.65))
+}
+
+fn blocks(dimension: Int, edit rng: random.Rng) -> Model {
+  combination(rng.between(1, 6), edit rng, (edit source) => block(dimension, edit source))
+}
+
+fn cell_of(point: Point) -> Cell {
+  arrays.map([point.x, point.y, point.z], x => {
+    doubled = if x.is_near(x.round(), 1e-8) { 2.0 * x.round() } else { 2.0 * x.floor() + 1.0 }
+    doubled.to_int() else panic("a point isn't finite")
+  })
+}
+
+// Returns how the region's points differ from the model, if they do.
+fn mismatch(model: Model, transform: Transform, edit rng: random.Rng) -> Text? {
+  sampler = model.region.transformed(transform).prepare() catch :zero_size {
+    return if model.cells.is_empty() { none } else { "it was said to have zero size" }
+  }
+
+  if model.cells.is_empty() {
+    _ = sampler.sample(edit rng, 1, max_attempts: 2000) catch _ { return none }
+    return "an empty region gave a point"
+  }
+
+  samples = sampler.sample(edit rng, 200 * model.cells.size)
+  var counts = Map<Cell, Int>()
+  for sample in samples {
+    cell = cell_of(undo(transform, sample.point))
+    pieces = model.cells.get(cell) else return "{sample.point} is outside"
+    if not pieces.has(sample.piece) { return "{cell} was labeled {sample.piece}" }
+    counts.increment(cell)
+  }
+
+  for cell, _ in model.cells {
+    hits = counts.get(cell) else 0
+    if not is_likely(hits, samples.size, 1.0 / F64(model.cells.size)) { return "{cell} got {hits}" }
+  }
+
+  none
+}
+
+// Turning and moving the grid leaves its faces only a rounding error apart.
+fn any_transform() -> Transform { each(Transform.identity(), tilt(ones * 0.7, ones * 1234.5)) }
+
+test "unions and differences of blocks cover their cells evenly" {
+  var rng = random.new(each(0..40))
+  expect mismatch(blocks(each(1, 2, 3), edit rng), any_transform(), edit rng) == none
+}
+
+test "boundaries, and their unions and differences, cover their cells evenly" {
+  var rng = random.new(each(0..30))
+  dimension = each(2, 3)
+  model = combination(
+    rng.between(1, 3),
+    edit rng,
+    (edit source) => boundary_of(blocks(dimension, edit source)),
+  )
+  expect mismatch(model, any_transform(), edit rng) == none
+}
+
+test "a boundary can be combined with shapes of its own dimension" {
+  var rng = random.new(each(0..10))
+  dimension = each(2, 3)
+  rim = boundary_of(blocks(dimension, edit rng))
+  flat = blocks(dimension - 1, edit rng)
+  model = each(combine(rim, flat, false), combine(flat, rim, true))
+  expect mismatch(model, any_transform(), edit rng) == none
+}
