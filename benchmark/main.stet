@@ -1,0 +1,83 @@
+// Times how long it takes to prepare some small and large regions, and to draw a million points.
+
+import math { pi, tau }
+import random
+import scatter { FlatPoint, Point, Region }
+import vectors { vec2, vec3 }
+
+const count = 1_000_000
+
+fn time(name: Str, build: fn() -> Region fails scatter.Problem) {
+  var rng = random.new(1)
+  start = Clock.monotonic()
+  sampler = build().prepare()
+  prepared = Clock.monotonic()
+  samples = sampler.sample(edit rng, count)
+  (preparing, drawing) = ((prepared - start).ms(), (Clock.monotonic() - prepared).ms())
+  Console.print("{name.pad_end(44)} prepare {preparing} ms, {samples.size} points {drawing} ms")
+}
+
+// A round outline with ripples, like a coast.
+fn ring(center: FlatPoint, radius: F64, size: Size) -> List<FlatPoint> {
+  List.filled_by(size, i => {
+    angle = tau * F64(i) / F64(size)
+    center + vec2(angle.cos(), angle.sin()) * radius * (1.0 + 0.05 * (angle * 300.0).sin())
+  })
+}
+
+data Mesh { vertices: List<Point>, triangles: List<[Int; 3]> }
+
+fn torus(around: Size, across: Size) -> Mesh {
+  var mesh = Mesh { vertices: [], triangles: [] }
+  for i in 0..around {
+    for j in 0..across {
+      (u, v) = (tau * F64(i) / F64(around), tau * F64(j) / F64(across))
+      mesh.vertices.push(vec3((2.0 + v.cos()) * u.cos(), (2.0 + v.cos()) * u.sin(), v.sin()))
+      (row, next_row, k) = (i * across, (i + 1) % around * across, (j + 1) % across)
+      mesh.triangles.append([
+        [row + j, next_row + j, next_row + k],
+        [row + j, next_row + k, row + k],
+      ])
+    }
+  }
+
+  mesh
+}
+
+fn balls(size: Size) -> Region {
+  var rng = random.new(2), region = scatter.ball(Point.zero(), 0.02)
+  for _ in 1..size {
+    region = region.union(scatter.ball(vec3(rng.float(), rng.float(), rng.float()), 0.02))
+  }
+
+  region
+}
+
+fn main() {
+  time("a ball", () => scatter.ball(Point.zero(), 1.0))
+  time(
+    "an ellipsoid's surface",
+    () => scatter.ellipsoid(Point.zero(), vec3(3.0, 2.0, 1.0)).boundary(),
+  )
+  time("100,000 overlapping balls", () => balls(100_000))
+  time("the surface of 10,000 overlapping balls", () => balls(10_000).boundary())
+
+  coast = ring(FlatPoint.zero(), 100.0, 1_000_000)
+  holes = List.filled_by(
+    10_000,
+    i => ring(vec2(F64(i % 100), F64(i / 100) + F64(i % 97) / 500.0) - 50.0, 0.3, 16),
+  )
+  time("a polygon of 1,000,000 vertices", () => scatter.polygon(coast))
+  time("the edge of that", () => scatter.polygon(coast).boundary())
+  time(
+    "a polygon with 10,000 holes",
+    () => scatter.polygon(ring(FlatPoint.zero(), 100.0, 1000), holes),
+  )
+
+  mesh = torus(1000, 500)
+  time(
+    "the surface of 1,000,000 triangles",
+    () => scatter.mesh_surface(mesh.vertices, mesh.triangles),
+  )
+  time("the inside of that", () => scatter.mesh_solid(mesh.vertices, mesh.triangles))
+}
