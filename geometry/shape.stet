@@ -40,6 +40,9 @@ pub fn Shape.rounding(self) -> F64 { 64.0 * F64.epsilon() * @magnitude() }
 // Whether the shape is sure to be convex, so that none of its rim is buried.
 pub fn Shape.is_convex(self) -> Bool { @form is :ellipse(_, _) | :box(_, _) | :ellipsoid(_, _) }
 
+// Whether the shape's parts are sure not to overlap each other.
+pub fn Shape.is_tiled(self) -> Bool { @form is not (:polyline(_) | :mesh_surface(_)) }
+
 // Whether these are all ellipses or polygons, and lie in one plane.
 pub fn share_a_plane(shapes: [Shape]) -> Bool {
   first = shapes.first() else return true

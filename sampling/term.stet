@@ -20,3 +20,11 @@ pub fn Term.is_in_range(self) -> Bool {
     :boundary(shapes, _) => shapes.all(shape => shape.is_in_range())
   }
 }
+
+// Whether each point of the term's parts is in the term, and in just one of those parts.
+pub fn Term.is_tiled(self) -> Bool {
+  match self {
+    :whole(shape) => shape.is_tiled()
+    :boundary(shapes, _) => shapes is [only] and only.is_convex()
+  }
+}

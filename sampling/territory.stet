@@ -22,6 +22,8 @@ pub type Territory {
   pub readonly layout: Layout,
   // There's one for each term, unless all of that term's patches count.
   interiors: List<Interior?>,
+  // Whether every point that's drawn counts, so that there's no need to search.
+  is_tiled: Bool,
 }
 
 // The space that a search needs.
@@ -38,7 +40,7 @@ pub fn Territory.new(terms: [Term], take roles: List<Role>, tolerance: F64) -> T
       :boundary(shapes, inner_roles) => {
         enclosed = List.filled_by(shapes.size, index => piece_of(shapes[index], index, tolerance))
         interiors.push(
-          if shapes is [only] and only.is_convex() {
+          if content.is_tiled() {
             none
           } else {
             Interior {
@@ -60,7 +62,8 @@ pub fn Territory.new(terms: [Term], take roles: List<Role>, tolerance: F64) -> T
     }
   }
 
-  Territory { layout: Layout.new(pieces, roles), interiors }
+  is_tiled = terms is [only] and only.is_tiled()
+  Territory { layout: Layout.new(pieces, roles), interiors, is_tiled }
 }
 
 fn piece_of(shape: Shape, term: Size, tolerance: F64) -> Piece {
@@ -69,6 +72,7 @@ fn piece_of(shape: Shape, term: Size, tolerance: F64) -> Piece {
 
 // Whether a point that was drawn from a patch is in the region, and belongs to that patch.
 pub fn Territory.counts(self, drawn: Int, point: Point, edit scratch: Scratch) -> Bool {
+  if @is_tiled { return true }
   patches = @layout.patches[..]
   @layout.find(point, patches[drawn].margin, drawn, edit scratch.here)
 
