@@ -53,6 +53,9 @@ pub fn Sampler.sample(
   count: Size,
   max_attempts: Size? = none,
 ) -> List<Sample> fails OutOfAttempts {
+  claim if succeeds { result.size == count }
+  claim if fails OutOfAttempts(report) { report.attempts == budget_for(count, max_attempts) }
+
   @sample_with(() => rng.float(), count, max_attempts)
 }
 
@@ -63,9 +66,25 @@ pub fn Sampler.sample_with(
   count: Size,
   max_attempts: Size? = none,
 ) -> List<Sample> fails OutOfAttempts {
+  spec allowed = budget_for(count, max_attempts)
+
+  claim if succeeds { result.size == count }
+  claim Sampler.attempt.calls.size <= allowed
+
+  // It only gives up once the whole budget is spent.
+  claim if fails OutOfAttempts(report) {
+    report.requested == count
+      and report.found < count
+      and report.attempts == allowed
+      and Sampler.attempt.calls.size == allowed
+  }
+
   budget = max_attempts else default_budget(count)
   var samples = List<Sample>(), attempts: Size = 0, scratch = Scratch {}
   while samples.size < count {
+    invariant attempts == Sampler.attempt.calls.size
+      and attempts <= budget
+      and samples.size <= count
     decreases budget - attempts
 
     if attempts >= budget {
@@ -79,6 +98,10 @@ pub fn Sampler.sample_with(
   }
 
   samples
+}
+
+spec fn budget_for(count: Size, max_attempts: Size?) -> Int {
+  if max_attempts is some(given) { given } else { min(1000 * count + 10_000, 1 << 56) }
 }
 
 fn default_budget(count: Size) -> Size {
