@@ -15,7 +15,7 @@ import ./problem
 import ./sampling/term { Term }
 import ./sampling/territory { Territory }
 import ./sampling/lottery
-import ./sampling/roles { Role, subtract, unite }
+import ./sampling/roles { Role, is_joined, subtract, unite }
 import ./sampling/sampler
 
 pub type Point = measures.Point
@@ -36,6 +36,7 @@ pub type Dimension = Int where 1 <= it <= 3
 
 // A description of where points may fall. Call `prepare` to draw from it.
 pub type Region { pub readonly dimension: Dimension, terms: List<Term>, roles: List<Role> }
+  claim @terms.size == @roles.size
 
 fn region_of(dimension: Dimension, take form: Form) -> Region {
   Region { dimension, terms: [:whole(Shape { form })], roles: [:kept] }
@@ -118,6 +119,7 @@ pub fn mesh_solid(vertices: [Point], triangles: [[Int; 3]]) -> Region fails Prob
 pub fn Region.union(take self, take other: Region) -> Region fails Problem {
   claim fails == (old @dimension != old other.dimension)
   claim if succeeds { result.dimension == old @dimension }
+  claim if succeeds { is_joined(result.roles, old @roles, old other.roles, :kept) }
 
   if @dimension != other.dimension { fail :mixed_dimensions }
   unite(edit @roles, other.roles)
@@ -129,6 +131,9 @@ pub fn Region.union(take self, take other: Region) -> Region fails Problem {
 pub fn Region.minus(take self, take other: Region) -> Region fails Problem {
   claim fails == (old @dimension != old other.dimension)
   claim if succeeds { result.dimension == old @dimension }
+  claim if succeeds {
+    is_joined(result.roles, old @roles, old other.roles, :cuts(0, old @roles.size))
+  }
 
   if @dimension != other.dimension { fail :mixed_dimensions }
   subtract(edit @roles, other.roles)

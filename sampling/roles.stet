@@ -3,19 +3,31 @@
 //
 // A term is *live* at a point if it holds the point and no live term cuts it. The point is in the
 // region if a kept term is live there. In `a - (b - c)`, b cuts a, and c cuts b.
+//
+// roles_proved.stet shows that this gives unions and differences their usual meanings.
 
 // `cuts(from, to)` cuts the terms in `from..to`, which all come before it.
 pub type Role = kept | cuts(Size, Size)
 
-pub fn unite(edit roles: List<Role>, other: [Role]) { append(edit roles, other, :kept) }
+pub fn unite(edit roles: List<Role>, other: [Role]) {
+  claim is_joined(roles, old roles, other, :kept)
+
+  append(edit roles, other, :kept)
+}
 
 pub fn subtract(edit roles: List<Role>, other: [Role]) {
+  claim is_joined(roles, old roles, other, :cuts(0, old roles.size))
+
   append(edit roles, other, :cuts(0, roles.size))
 }
 
 fn append(edit roles: List<Role>, other: [Role], in_place_of_kept: Role) {
+  claim is_joined(roles, old roles, other, in_place_of_kept)
+
   offset = roles.size
-  for role in other {
+  for at, role in other {
+    invariant is_joined(roles, old roles, other[..at], in_place_of_kept)
+
     roles.push(match role {
       :kept => in_place_of_kept
       :cuts(from, to) => :cuts(from + offset, to + offset)
@@ -26,11 +38,69 @@ fn append(edit roles: List<Role>, other: [Role], in_place_of_kept: Role) {
 // Returns the first kept term that's live at a point, or none if the point is outside the region.
 // `holders` are the terms that hold the point, in ascending order, with or without repeats.
 pub fn owner(roles: [Role], holders: [Size]) -> Size? {
-  var first: Size? = none, cutters = List<Role>()
-  for term in reverse holders {
-    if cutters.any(cutter => cutter is :cuts(from, to) and from <= term < to) { continue }
-    if roles[term] is :kept { first = term } else { cutters.push(roles[term]) }
+  require every i in 1..holders.size { holders[i - 1] <= holders[i] }
+
+  claim if result is some(term) { is_source(roles, holders, 0, term) }
+  claim every term in 0..roles.size {
+    if is_source(roles, holders, 0, term) { result is some(first) and first <= term }
+  }
+
+  var first: Size? = none, cutters = List<Size>()
+  for at, term in reverse holders {
+    invariant every later in cutters {
+      holders[at..].has(later) and is_live(roles, holders, 0, later)
+    }
+
+    invariant every later in holders[at..] {
+      if is_live(roles, holders, 0, later) {
+        if roles[later] is :kept {
+          first is some(found) and found <= later
+        } else {
+          cutters.has(later)
+        }
+      }
+    }
+
+    invariant if first is some(found) {
+      is_source(roles, holders, 0, found) and holders[at..].has(found)
+    }
+
+    role = roles[term]
+    if cutters.any(
+      later => later > term and roles[later] is :cuts(from, to) and from <= term < to
+    ) {
+      continue
+    }
+
+    if role is :kept { first = term } else { cutters.push(term) }
   }
 
   first
+}
+
+// In these, `holders` numbers the terms from `base`.
+pub spec fn is_live(roles: [Role], holders: [Size], base: Int, term: Int) -> Bool {
+  decreases roles.size - term
+
+  0 <= term < roles.size
+    and (any holder in holders { holder == base + term })
+    and not any later in term + 1..roles.size {
+      roles[later] is :cuts(from, to) and from <= term < to and is_live(roles, holders, base, later)
+    }
+}
+
+pub spec fn is_source(roles: [Role], holders: [Size], base: Int, term: Int) -> Bool {
+  0 <= term < roles.size and roles[term] is :kept and is_live(roles, holders, base, term)
+}
+
+pub spec fn is_joined(joined: [Role], left: [Role], right: [Role], in_place_of_kept: Role) -> Bool {
+  joined.size == left.size + right.size
+    and (every i in 0..left.size { joined[i] == left[i] })
+    and every i in 0..right.size {
+      match right[i] {
+        :kept => joined[left.size + i] == in_place_of_kept
+        :cuts(from, to) =>
+          joined[left.size + i] is :cuts(a, b) and a == left.size + from and b == left.size + to
+      }
+    }
 }
