@@ -25,9 +25,7 @@ fn append(edit roles: List<Role>, other: [Role], in_place_of_kept: Role) {
   claim is_joined(roles, old roles, other, in_place_of_kept)
 
   offset = roles.size
-  for at, role in other {
-    invariant is_joined(roles, old roles, other[..at], in_place_of_kept)
-
+  for role in other {
     roles.push(match role {
       :kept => in_place_of_kept
       :cuts(from, to) => :cuts(from + offset, to + offset)

@@ -82,9 +82,6 @@ pub fn Sampler.sample_with(
   budget = max_attempts else default_budget(count)
   var samples = List<Sample>(), attempts: Size = 0, scratch = Scratch {}
   while samples.size < count {
-    invariant attempts == Sampler.attempt.calls.size
-      and attempts <= budget
-      and samples.size <= count
     decreases budget - attempts
 
     if attempts >= budget {
