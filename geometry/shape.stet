@@ -32,7 +32,10 @@ pub data Part { element: Element, number: Size? = none }
 // Returns a bound on the coordinates that the shape's points are computed from.
 fn Shape.magnitude(self) -> F64 { @placement.magnitude(@reach()) }
 
-pub fn Shape.is_in_range(self) -> Bool { @magnitude() <= max_coordinate }
+// Whether the coordinates are small enough, both as they were given and once they're placed.
+pub fn Shape.is_in_range(self) -> Bool {
+  @reach().max_abs_component() <= max_coordinate and @magnitude() <= max_coordinate
+}
 
 // Returns how far rounding may move a point off the shape.
 pub fn Shape.rounding(self) -> F64 { 64.0 * F64.epsilon() * @magnitude() }
