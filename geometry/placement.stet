@@ -3,7 +3,7 @@
 
 import extra/space
 import ./frame { Frame }
-import ./measures { FlatPoint, Point, area_vector, largest_stretch }
+import ./measures { FlatPoint, Point, Triangle, area_vector, largest_stretch }
 
 pub type Transform = space.Affine<F64>
 
@@ -35,6 +35,10 @@ pub fn Placement.magnitude(self, reach: Point) -> F64 {
 pub fn Placement.point(self, point: Point) -> Point { @transform.transform_point(point) }
 
 pub fn Placement.flat_point(self, point: FlatPoint) -> Point { @point(Point.of(point, 0.0)) }
+
+pub fn Placement.triangle(self, corners: Triangle) -> Triangle {
+  [@point(corners[0]), @point(corners[1]), @point(corners[2])]
+}
 
 // Returns the unit normal of the plane that flat shapes are placed in.
 pub fn Placement.up(self) -> Point {

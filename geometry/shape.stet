@@ -1,6 +1,5 @@
 // A shape as the caller described it, and the elements that it breaks into.
 
-import arrays
 import vectors { vec3 }
 import extra/space { Mat3 }
 import ./frame { Frame }
@@ -98,7 +97,7 @@ pub fn Shape.parts(self) -> List<Part> {
     :box(low, high) => whole(:box(place.frame(low, high - low) else return []))
     :ellipsoid(center, radii) => whole(:ball(place.frame(center, radii) else return []))
     :mesh_solid(triangles) => {
-      placed = triangles.map(triangle => arrays.map(triangle, corner => place.point(corner)))
+      placed = triangles.map(triangle => place.triangle(triangle))
       whole(:mesh(Frozen.of(SolidMesh.new(placed) else return [])))
     }
   })
@@ -139,7 +138,7 @@ fn whole(take element: Element) -> List<Part> { [Part { element }] }
 
 fn Shape.mesh_parts(self, triangles: [Triangle]) -> List<Part> {
   List.filled_by(triangles.size, number => {
-    [a, b, c] = arrays.map(triangles[number], corner => @placement.point(corner))
+    [a, b, c] = @placement.triangle(triangles[number])
     Part { element: :triangle(a, b, c), number }
   })
 }

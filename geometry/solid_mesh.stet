@@ -1,6 +1,5 @@
 // The inside of a closed triangle mesh: all that its surface winds around.
 
-import arrays
 import math
 import vectors { vec2, vec3 }
 import extra/space/bvh
@@ -31,7 +30,11 @@ const odd_direction = vec3(0.5773184629, 0.3481937561, 0.7385491273)
 pub fn is_closed(triangles: [Triangle]) -> Bool {
   var numbers = Map<[u64; 3], Int>(), balances = Map<(Int, Int), Int>()
   for triangle in triangles {
-    [a, b, c] = arrays.map(triangle, corner => numbers.get_or_insert(key_of(corner), numbers.size))
+    [a, b, c] = [
+      number_of(triangle[0], edit numbers),
+      number_of(triangle[1], edit numbers),
+      number_of(triangle[2], edit numbers),
+    ]
     for (from, to) in [(a, b), (b, c), (c, a)] {
       balances.get_or_insert((min(from, to), max(from, to)), 0) += (to - from).sign()
     }
@@ -40,9 +43,10 @@ pub fn is_closed(triangles: [Triangle]) -> Bool {
   balances.all((_, balance) => balance == 0)
 }
 
-// Adding 0 turns -0 into 0.
-fn key_of(point: Point) -> [u64; 3] {
-  [(point.x + 0.0).bits(), (point.y + 0.0).bits(), (point.z + 0.0).bits()]
+// Gives each position a number of its own. Adding 0 turns -0 into 0.
+fn number_of(point: Point, edit numbers: Map<[u64; 3], Int>) -> Int {
+  key = [(point.x + 0.0).bits(), (point.y + 0.0).bits(), (point.z + 0.0).bits()]
+  numbers.get_or_insert(key, numbers.size)
 }
 
 // The triangles must be closed. Returns none if there aren't any.
@@ -73,11 +77,14 @@ pub fn SolidMesh.new(take triangles: List<Triangle>) -> SolidMesh? {
 
 // The mean of the corners, which is inside a convex mesh. Exact sums keep it in a flat one's plane.
 fn center_of(triangles: [Triangle]) -> Point {
-  [x, y, z] = arrays.map([0, 1, 2], axis => {
-    math.exact_sum(triangles.map(([a, b, c]) => (a + b + c).component(axis)))
-  })
+  var x = math.ExactSum.new(), y = math.ExactSum.new(), z = math.ExactSum.new()
+  for [a, b, c] in triangles {
+    x.add_all([a.x, b.x, c.x])
+    y.add_all([a.y, b.y, c.y])
+    z.add_all([a.z, b.z, c.z])
+  }
 
-  vec3(x, y, z) / (3.0 * F64(triangles.size))
+  vec3(x.value(), y.value(), z.value()) / (3.0 * F64(triangles.size))
 }
 
 pub fn SolidMesh.bounds(self) -> Bounds { @tree.bounds() }
@@ -109,8 +116,11 @@ fn SolidMesh.way_out(self, point: Point, direction: Point) -> Int? {
   @tree.query_ray(ray, F64.infinity(), edit candidates)
   for index in candidates {
     [a, b, c] = @triangles[index]
-    [p, q, r] =
-      arrays.map([a, b, c], corner => vec2((corner - point).dot(across), (corner - point).dot(up)))
+    [p, q, r] = [
+      project(a - point, across, up),
+      project(b - point, across, up),
+      project(c - point, across, up),
+    ]
     turns = turn(p, q) + turn(q, r) + turn(r, p)
     if turns.abs() < 3.0 { continue }
 
@@ -124,6 +134,10 @@ fn SolidMesh.way_out(self, point: Point, direction: Point) -> Int? {
   }
 
   if winding == 0 { none } else { first }
+}
+
+fn project(offset: Point, across: Point, up: Point) -> FlatPoint {
+  vec2(offset.dot(across), offset.dot(up))
 }
 
 // Returns 1 if an edge runs counterclockwise about the origin, and -1 if it runs clockwise. For an

@@ -1,7 +1,6 @@
 // Builds random combinations of blocks on a small grid, where edges and faces coincide all the
 // time, and compares them with a model that's only a set of cells.
 
-import arrays
 import random
 import scatter { Point, Region, Transform }
 import vectors { vec3 }
@@ -106,11 +105,11 @@ fn blocks(dimension: Int, edit rng: random.Rng) -> Model {
   combination(rng.between(1, 6), edit rng, (edit source) => block(dimension, edit source))
 }
 
-fn cell_of(point: Point) -> Cell {
-  arrays.map([point.x, point.y, point.z], x => {
-    doubled = if x.is_near(x.round(), 1e-8) { 2.0 * x.round() } else { 2.0 * x.floor() + 1.0 }
-    doubled.to_int() else panic("a point isn't finite")
-  })
+fn cell_of(point: Point) -> Cell { [doubled(point.x), doubled(point.y), doubled(point.z)] }
+
+fn doubled(x: F64) -> Int {
+  center = if x.is_near(x.round(), 1e-8) { x.round() } else { x.floor() + 0.5 }
+  (2.0 * center).to_int() else panic("a point isn't finite")
 }
 
 // Returns how the region's points differ from the model, if they do.
