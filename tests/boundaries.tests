@@ -122,3 +122,20 @@ test "a region with no sides to tell apart has no boundary" {
   expect scatter.mesh_surface([origin], []).boundary() fails :no_boundary
   expect disk.union(disk.transformed(tilt(ones))).boundary() fails :no_boundary
 }
+
+test "circles that only look the same from above don't coincide" {
+  circle = scatter.circle(vec2(0.0, 0.0), 1.0)
+  shear = space.Mat3 { ..space.Mat3<F64>.identity(), x: vec3(1.0, 0.0, 0.01) }
+  slanted = circle.transformed(scatter.Transform { linear: shear, at: origin })
+  expect piece_has_share(draw(slanted.union(circle)), 1, 0.5)
+}
+
+test "a buried edge doesn't lend its label to another piece's" {
+  // The hole runs along x = 1 outside its polygon, and so does the square's left side.
+  outline = [vec2(-3.0, 0.0), vec2(-2.0, 0.0), vec2(-2.0, 1.0), vec2(-3.0, 1.0)]
+  stray_hole = [vec2(1.0, 0.0), vec2(1.0, 1.0), vec2(0.0, 0.5)]
+  pair =
+    scatter.polygon(outline, [stray_hole]).union(scatter.rectangle(vec2(1.0, 0.0), vec2(2.0, 1.0)))
+  samples = draw(pair.boundary())
+  expect piece_has_share(samples, 1, 0.5) and samples.all(s => s.piece == Int(s.point.x > 0.0))
+}

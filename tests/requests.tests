@@ -45,3 +45,10 @@ test "a region with nothing left runs out of attempts, and says so" {
     attempts: 12_000,
   }
 }
+
+test "failures explain themselves" {
+  report = OutOfAttempts { requested: 9, found: 2, attempts: 50 }
+  expect "{report}" == "max_attempts ran out: 50 attempts found 2 of 9 points"
+  expect "{scatter.Problem.missing_vertex(4)}"
+    == "triangle 4 refers to a vertex that the mesh doesn't have"
+}
