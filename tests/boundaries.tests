@@ -127,7 +127,7 @@ test "circles that only look the same from above don't coincide" {
   circle = scatter.circle(vec2(0.0, 0.0), 1.0)
   shear = space.Mat3 { ..space.Mat3<F64>.identity(), x: vec3(1.0, 0.0, 0.01) }
   slanted = circle.transformed(scatter.Transform { linear: shear, at: origin })
-  expect piece_has_share(draw(slanted.union(circle)), 1, 0.5)
+  expect piece_has_share(draw(circle.union(slanted).transformed(tilt(ones))), 1, 0.5)
 }
 
 test "a buried edge doesn't lend its label to another piece's" {
