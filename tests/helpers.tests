@@ -1,6 +1,6 @@
 import random
-import scatter { Point, Region, Sample, Transform }
-import vectors { vec3 }
+import scatter { FlatPoint, Point, Region, Sample, Transform }
+import vectors { vec2, vec3 }
 import extra/space
 
 pub const origin = Point { x: 0.0, y: 0.0, z: 0.0 }
@@ -43,6 +43,10 @@ pub fn is_even(samples: [Sample], coordinates: fn(Point) -> List<F64>) -> Bool {
 
 // The angle about the z axis, from 0 to 1.
 pub fn turn(point: Point) -> F64 { point.y.atan2(point.x).to_degrees() / 360.0 + 0.5 }
+
+pub fn square(x: F64, y: F64, side: F64) -> List<FlatPoint> {
+  [vec2(x, y), vec2(x + side, y), vec2(x + side, y + side), vec2(x, y + side)]
+}
 
 pub data Mesh { vertices: List<Point> = [], triangles: List<[Int; 3]> = [] }
 

@@ -1,11 +1,7 @@
 import random
-import scatter { FlatPoint }
+import scatter
 import vectors { vec2 }
-import ./helpers { draw, has_share, is_even, piece_has_share }
-
-fn square(x: F64, y: F64, side: F64) -> List<FlatPoint> {
-  [vec2(x, y), vec2(x + side, y), vec2(x + side, y + side), vec2(x, y + side)]
-}
+import ./helpers { draw, has_share, is_even, piece_has_share, square }
 
 test "a rectangle is covered evenly, whichever corners are given" {
   samples = draw(scatter.rectangle(vec2(3.0, -1.0), vec2(1.0, 3.0)))
