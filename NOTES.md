@@ -17,7 +17,7 @@
 - A point may be off its shape by a rounding error.
 - A shape, a mesh's triangle or a polyline's segment has zero size if it's thinner than about 1e-15 of the shape's largest coordinate, or than 1e-60. Such a shape adds nothing to a boundary either.
 - Coordinates beyond 1e60 are refused by `prepare`, since sizes would overflow.
-- Curves or surfaces overlap where they're within about 3e-14 of their largest coordinates, plus `tolerance`. Ones that merely cross lose only a strip that wide, and a boundary leaves out walls and gaps that are thinner than that.
+- Curves or surfaces overlap where they're within about 3e-14 of their largest coordinates, plus `tolerance`. Ones that merely cross lose only a strip that wide, and a boundary leaves out walls and gaps that are thinner than that. The boundary of a single ellipse, box or ellipsoid is always whole.
 - A ring or a mesh that crosses itself holds all that it winds around, so a pentagram's middle is filled. A mesh's inner shell is a cavity only if it faces the other way.
 - A mesh is closed if each edge is run along as often one way as the other. Corners are matched by their exact positions.
 - A region that's subtracted away entirely is still prepared, and its requests run out of attempts.

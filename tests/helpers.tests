@@ -73,6 +73,12 @@ pub fn box_mesh(low: Point, high: Point) -> Mesh {
 
 pub fn Mesh.solid(self) -> Region { scatter.mesh_solid(@vertices, @triangles) }
 
+pub fn move(by: Point) -> Transform { Transform { ..Transform.identity(), at: by } }
+
+pub fn stretch(scale: Point) -> Transform {
+  Transform { linear: space.Mat3.from_scale(scale), at: origin }
+}
+
 // Scales, then turns about an axis that lines up with nothing, and then moves.
 pub fn tilt(scale: Point, move: Point = origin) -> Transform {
   rotation = space.Quat.from_axis_angle(vec3(0.3, -0.5, 0.8), 1.1) else panic("the axis isn't 0")

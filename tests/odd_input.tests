@@ -1,8 +1,7 @@
 import random
-import scatter { Point, Region, Transform }
+import scatter { Point, Region }
 import vectors { vec2, vec3 }
-import extra/space
-import ./helpers { box_mesh, origin }
+import ./helpers { box_mesh, origin, stretch }
 
 type Kind = segment | ellipse | polygon | mesh_surface | box | ellipsoid | mesh_solid
 
@@ -16,10 +15,6 @@ fn build(kind: Kind, a: Point, b: Point) -> Region {
     :ellipsoid => scatter.ellipsoid(a, b.abs())
     :mesh_solid => box_mesh(a, b).solid()
   }
-}
-
-fn stretch(scale: Point) -> Transform {
-  Transform { linear: space.Mat3.from_scale(scale), at: origin }
 }
 
 fn odd_number(edit rng: random.Rng) -> F64 {

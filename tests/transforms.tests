@@ -1,10 +1,8 @@
-import scatter { Transform }
+import scatter
 import vectors { vec2, vec3 }
 import ./helpers {
-  box_mesh, draw, has_share, is_even, ones, origin, piece_has_share, tilt, turn, undo,
+  box_mesh, draw, has_share, is_even, move, ones, origin, piece_has_share, tilt, turn, undo,
 }
-
-fn move(by: scatter.Point) -> Transform { Transform { ..Transform.identity(), at: by } }
 
 test "a box is still filled evenly after it's mirrored and sheared" {
   (first, second) = (tilt(vec3(-2.0, 1.0, 0.5), ones), tilt(vec3(1.0, 7.0, 0.1), -ones))

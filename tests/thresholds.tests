@@ -1,0 +1,97 @@
+// Tries each distance that NOTES.md gives from both sides.
+
+import random
+import scatter { Region, Sample, Transform }
+import vectors { vec2, vec3 }
+import ./helpers { box_mesh, has_share, move, ones, origin, piece_has_share, stretch, tilt, undo }
+
+fn draw_within(tolerance: F64, region: Region) -> List<Sample> {
+  var rng = random.new(1)
+  region.prepare(tolerance).sample(edit rng, 2000)
+}
+
+type Figure = segment | circle | lifted_circle | triangle | disk | sphere
+
+// Returns a figure whose largest coordinate is 1, moved straight off itself by `gap`.
+fn figure(kind: Figure, gap: F64) -> Region {
+  lift = move(vec3(0.0, 0.0, gap))
+  match kind {
+    :segment => scatter.segment(vec3(-1.0, 0.0, gap), vec3(1.0, 0.0, gap))
+    :circle => scatter.circle(vec2(0.0, 0.0), 1.0 + gap)
+    :lifted_circle => scatter.circle(vec2(0.0, 0.0), 1.0).transformed(lift)
+    :triangle => scatter.rectangle(vec2(-1.0, -1.0), vec2(1.0, 1.0)).transformed(lift)
+    :disk => scatter.disk(vec2(0.0, 0.0), 1.0).transformed(lift)
+    :sphere => scatter.sphere(origin, 1.0 + gap)
+  }
+}
+
+test "figures are one if the gap between them is within the tolerance, and otherwise two" {
+  kind = each(Figure.all)
+  (gap, share) = each((0.95e-6, 0.0), (1.05e-6, 0.5))
+  pair = figure(kind, 0.0).union(figure(kind, gap * each(1.0, -1.0)))
+
+  // Once they're tilted, their bounding boxes no longer tell them apart.
+  transform = each(Transform.identity(), tilt(ones))
+  expect piece_has_share(draw_within(1e-6, pair.transformed(transform)), 1, share)
+}
+
+test "a figure only cuts what's within the tolerance" {
+  kind = each(Figure.all)
+  var rng = random.new(1)
+  near = figure(kind, 0.0).minus(figure(kind, 0.95e-6)).transformed(tilt(ones)).prepare(1e-6)
+  expect near.sample(edit rng, 1, max_attempts: 500) fails scatter.OutOfAttempts { .. }
+
+  far = figure(kind, 0.0).minus(figure(kind, 1.05e-6)).transformed(tilt(ones)).prepare(1e-6)
+  expect far.sample(edit rng, 500, max_attempts: 500).size == 500
+}
+
+test "with no tolerance, figures are one within about 3e-14 of their coordinates" {
+  kind = each(Figure.all)
+  (gap, share) = each((2e-14, 0.0), (4e-14, 0.5))
+  scale = stretch(ones * each(1e-30, 1.0, 1e30))
+  pair = figure(kind, 0.0).union(figure(kind, gap)).transformed(scale)
+  expect piece_has_share(draw_within(0.0, pair), 1, share)
+}
+
+test "a boundary leaves out a gap or a wall only if it's thinner than the tolerance" {
+  (width, share) = each((0.95e-6, 0.0), (1.05e-6, 1.0))
+  (cube, transform) = (scatter.box(origin, ones), tilt(ones))
+  gap = cube.union(scatter.box(vec3(1.0 + width, 0.0, 0.0), vec3(2.0, 1.0, 1.0)))
+  wall = cube.union(scatter.box(vec3(2.0, 0.0, 0.0), vec3(2.0 + width, 1.0, 1.0)))
+  (region, x, area) = each((gap, 1.0, 12.0), (wall, 2.0, 8.0))
+
+  // What's counted is the middle quarter of both sides.
+  samples = draw_within(1e-6, region.boundary().transformed(transform))
+  expect has_share(samples, share * 0.5 / area, point => {
+    p = undo(transform, point)
+    p.x.is_near(x, 1e-5) and p.y.is_near(0.5, 0.25) and p.z.is_near(0.5, 0.25)
+  })
+}
+
+test "a lone box keeps its whole surface, however thin it is" {
+  samples = draw_within(1e-6, scatter.box(origin, vec3(1.0, 1.0, 1e-9)).boundary())
+  expect has_share(samples, 0.5, p => p.z == 0.0)
+}
+
+type Slab = segment | rectangle | ellipse | triangle | box | ellipsoid | mesh
+
+// Returns a shape whose largest coordinate is `size`, and which is about `thin` across.
+fn slab(kind: Slab, size: F64, thin: F64) -> Region {
+  corner = vec3(size, thin, size)
+  match kind {
+    :segment => scatter.segment(vec3(size, 0.0, 0.0), vec3(size, thin, 0.0))
+    :rectangle => scatter.rectangle(vec2(0.0, 0.0), corner.xy())
+    :ellipse => scatter.ellipse(vec2(0.0, 0.0), corner.xy())
+    :triangle => scatter.mesh_surface([origin, vec3(0.0, thin, 0.0), corner], [[0, 1, 2]])
+    :box => scatter.box(origin, corner)
+    :ellipsoid => scatter.ellipsoid(origin, corner)
+    :mesh => box_mesh(origin, corner).solid()
+  }
+}
+
+test "a shape has zero size if it's thinner than about 1e-15 of its coordinates, or than 1e-60" {
+  kind = each(Slab.all)
+  (size, limit) = each((1.0, 1e-15), (1e40, 1e25), (1e-55, 1e-60))
+  expect slab(kind, size, limit / 2.0).prepare() fails :zero_size
+  expect draw_within(0.0, slab(kind, size, limit * 3.0)).all(sample => sample.point.is_finite())
+}
