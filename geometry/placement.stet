@@ -40,11 +40,15 @@ pub fn Placement.triangle(self, corners: Triangle) -> Triangle {
   [@point(corners[0]), @point(corners[1]), @point(corners[2])]
 }
 
-// Returns the unit normal of the plane that flat shapes are placed in.
+// Returns the unit normal of the plane that flat shapes are placed in, or zero if that plane has
+// been shrunk to a line or a point.
 pub fn Placement.up(self) -> Point {
-  area_vector(@transform.linear.x.normalize_or_zero(), @transform.linear.y.normalize_or_zero())
+  area_vector(direction_of(@transform.linear.x), direction_of(@transform.linear.y))
     .normalize_or_zero()
 }
+
+// The axis is scaled first, since its square may underflow or overflow.
+fn direction_of(axis: Point) -> Point { (axis / axis.max_abs_component()).normalize_or_zero() }
 
 // Places a frame whose axes are along x, y and z and have these lengths.
 pub fn Placement.frame(self, origin: Point, size: Point) -> Frozen<Frame>? {

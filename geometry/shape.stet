@@ -45,9 +45,14 @@ pub fn Shape.is_convex(self) -> Bool { @form is :ellipse(_, _) | :box(_, _) | :e
 // Whether the shape's parts are sure not to overlap each other.
 pub fn Shape.is_tiled(self) -> Bool { @form is not (:polyline(_) | :mesh_surface(_)) }
 
+// Returns the shape whose plane the others are held to. That's the first that still has one.
+pub fn plane_setter(shapes: [Shape]) -> read Shape {
+  shapes.first_where(shape => shape.placement.up() != Point.zero()) else shapes[0]
+}
+
 // Whether these are all ellipses or polygons, and lie in one plane.
 pub fn share_a_plane(shapes: [Shape]) -> Bool {
-  first = shapes.first() else return true
+  first = plane_setter(shapes)
   (origin, up, rounding) =
     (first.placement.point(Point.zero()), first.placement.up(), first.rounding())
   shapes.all(shape => {

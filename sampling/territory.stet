@@ -4,7 +4,7 @@
 // boundary if the enclosed region is on just one side of it, which a short step each way tells.
 
 import ../geometry/measures { Point }
-import ../geometry/shape { Shape }
+import ../geometry/shape { Shape, plane_setter }
 import ./layout { Hits, Layout, Patch, Piece }
 import ./term { Term }
 import ./roles { Role }
@@ -46,7 +46,7 @@ pub fn Territory.new(terms: [Term], take roles: List<Role>, tolerance: F64) -> T
             Interior {
               layout: Layout.new(enclosed, inner_roles),
               first_piece: pieces.size,
-              up: shapes[0].placement.up(),
+              up: plane_setter(shapes).placement.up(),
             }
           }
         )

@@ -1,10 +1,10 @@
 import math { pi }
 import random
-import scatter
+import scatter { Region }
 import vectors { vec2, vec3 }
 import extra/space
 import ./helpers {
-  box_mesh, draw, has_share, is_even, ones, origin, piece_has_share, tilt, turn, undo,
+  box_mesh, draw, has_share, is_even, ones, origin, piece_has_share, stretch, tilt, turn, undo,
 }
 
 test "a sphere isn't crowded at its poles" {
@@ -138,4 +138,23 @@ test "a buried edge doesn't lend its label to another piece's" {
     scatter.polygon(outline, [stray_hole]).union(scatter.rectangle(vec2(1.0, 0.0), vec2(2.0, 1.0)))
   samples = draw(pair.boundary())
   expect piece_has_share(samples, 1, 0.5) and samples.all(s => s.piece == Int(s.point.x > 0.0))
+}
+
+// Scaling by 1e-100 twice leaves axes whose squares underflow, and four times leaves none at all.
+fn scaled(take region: Region, scale: F64, times: Int) -> Region {
+  for _ in 0..times { region = region.transformed(stretch(ones * scale)) }
+  region
+}
+
+test "a piece that was shrunk to nothing takes no edges from the rest" {
+  tile = scatter.rectangle(vec2(0.0, 0.0), vec2(1.0, 1.0))
+  speck = scaled(tile, 1e-100, each(1, 2, 4))
+  disk = scatter.disk(vec2(5.0, 0.0), 1.0)
+  expect piece_has_share(draw(speck.union(tile).union(disk).boundary()), 1, 2.0 / (2.0 + pi))
+  expect speck.union(tile).union(disk.transformed(tilt(ones))).boundary() fails :no_boundary
+}
+
+test "a tiny polygon that was scaled up has its edge" {
+  tile = scaled(scatter.rectangle(vec2(0.0, 0.0), vec2(1e-160, 1e-160)), 1e80, 2)
+  expect has_share(draw(tile.boundary(), 1000), 0.25, p => p.y == 0.0)
 }
