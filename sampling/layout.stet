@@ -7,7 +7,7 @@ import ../geometry/shape { Part }
 import ./roles { Role, owner }
 
 // One of the caller's shapes. A point may be `margin` off it, and two pieces coincide where the gap
-// between them is within the sum of their margins.
+// between them is within twice the larger of their margins.
 pub data Piece { term: Size, margin: F64, parts: List<Part> }
 
 // An element, and where in the region it came from.
@@ -23,6 +23,9 @@ pub type Layout {
 // The patches that hold a point. One is reused for many searches, so that they don't allocate.
 pub data Hits { patches: List<Int> = [], terms: List<Size> = [] }
 
+// Returns the widest gap that a margin closes.
+pub fn reach(margin: F64) -> F64 { 2.0 * margin }
+
 pub fn Layout.new(pieces: [Piece], take roles: List<Role>) -> Layout {
   var patches = List<Patch>()
   for piece, Piece { term, margin, parts } in pieces {
@@ -31,17 +34,17 @@ pub fn Layout.new(pieces: [Piece], take roles: List<Role>) -> Layout {
     }
   }
 
-  tree = bvh.new(patches.map(patch => patch.element.bounds().expand(patch.margin)))
+  tree = bvh.new(patches.map(patch => patch.element.bounds().expand(reach(patch.margin))))
   Layout { patches, roles, tree }
 }
 
 // Finds the patches that hold a point, which may be `margin` from where it should be. If it was
 // drawn from one of them, that one holds it whatever rounding did.
 pub fn Layout.find(self, point: Point, margin: F64, drawn: Int?, edit hits: Hits) {
-  @tree.query_box(Bounds { low: point, high: point }.expand(margin), edit hits.patches)
+  @tree.query_box(Bounds { low: point, high: point }.expand(reach(margin)), edit hits.patches)
   hits.patches.retain(index => {
     patch = @patches[index]
-    index != drawn and patch.element.holds(point, margin + patch.margin)
+    index != drawn and patch.element.holds(point, reach(max(margin, patch.margin)))
   })
 
   if drawn is some(index) { hits.patches.push(index) }

@@ -5,7 +5,7 @@
 
 import ../geometry/measures { Point }
 import ../geometry/shape { Shape, plane_setter }
-import ./layout { Hits, Layout, Patch, Piece }
+import ./layout { Hits, Layout, Patch, Piece, reach }
 import ./term { Term }
 import ./roles { Role }
 
@@ -76,7 +76,8 @@ pub fn Territory.counts(self, drawn: Int, point: Point, edit scratch: Scratch) -
   patches = @layout.patches[..]
   @layout.find(point, patches[drawn].margin, drawn, edit scratch.here)
 
-  // The step has to cross all the rims that coincide here.
+  // The step has to cross all the rims that coincide here, and no others, which draw their own
+  // points.
   var margin = 0.0
   for index in scratch.here.patches { margin = max(margin, patches[index].margin) }
   scratch.here.patches.retain(index => {
@@ -90,7 +91,7 @@ pub fn Territory.counts(self, drawn: Int, point: Point, edit scratch: Scratch) -
 // Whether the interior ends at this point of a rim. The rim's own piece has to end there too, so
 // that a buried rim doesn't lend its label to another piece's surface.
 fn Interior.ends_at(self, rim: Patch, point: Point, margin: F64, edit hits: Hits) -> Bool {
-  step = rim.element.normal(point, @up) * (2.0 * margin)
+  step = rim.element.normal(point, @up) * reach(margin)
   piece = rim.piece - @first_piece
   ahead = @probe(piece, point + step, margin, edit hits)
   behind = @probe(piece, point - step, margin, edit hits)

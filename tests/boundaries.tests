@@ -158,3 +158,19 @@ test "a tiny polygon that was scaled up has its edge" {
   tile = scaled(scatter.rectangle(vec2(0.0, 0.0), vec2(1e-160, 1e-160)), 1e80, 2)
   expect has_share(draw(tile.boundary(), 1000), 0.25, p => p.y == 0.0)
 }
+
+fn slab(from: F64, to: F64) -> Region { scatter.box(vec3(from, 0.0, 0.0), vec3(to, 1.0, 1.0)) }
+
+test "a face is there once, however nearly a much larger piece's coincides with it" {
+  // These gaps run from inside both pieces' rounding errors to outside them.
+  gap = 1e-13 * F64(each(-8..=8))
+  (small, large) = (slab(0.0, 1.0), slab(-19.0, 1.0 + gap))
+  united = draw(small.union(large).boundary(), 10_000)
+  expect has_share(united, 1.0 / 82.0, p => p.x.is_near(1.0, 1e-9))
+
+  cut = draw(
+    small.minus(scatter.box(vec3(1.0 + gap, -1.0, -1.0), vec3(20.0, 2.0, 2.0))).boundary(),
+    600,
+  )
+  expect has_share(cut, 1.0 / 6.0, p => p.x.is_near(1.0, 1e-9))
+}
