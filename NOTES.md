@@ -1,7 +1,7 @@
 # Notes
 
 ## Open questions
-- **Which piece labels a point where pieces overlap?** The spec doesn't say. It's the first one that was given and hasn't been cut away there.
+- **Which piece labels a point where pieces overlap?** The spec doesn't say. It's the first one that was given and hasn't been cut away there. On a boundary, it's the piece just inside if that ends there, and otherwise the first subtracted shape that does.
 - **What is "on" a combination?** Both readings are offered. The boundary of a union leaves out what's buried, and a union of boundaries keeps it.
 - **Is there a fourth dimension?** No. The spec speaks of lengths, areas and volumes, so points have three coordinates, and flat shapes lie in the plane z = 0.
 

@@ -51,11 +51,10 @@ pub fn Layout.find(self, point: Point, margin: F64, drawn: Int?, edit hits: Hits
   hits.patches.sort()
 }
 
-// Returns the one patch that the point belongs to, or none if it's outside the region. Drawing it
+// Returns the one term that the point belongs to, or none if it's outside the region. Drawing it
 // from any other is a miss, which is what makes an overlap count once.
-pub fn Layout.owner(self, edit hits: Hits) -> Int? {
+pub fn Layout.owner(self, edit hits: Hits) -> Size? {
   hits.terms.clear()
   for index in hits.patches { hits.terms.push(@patches[index].term) }
-  term = try owner(@roles, hits.terms)
-  try hits.patches.first_where(index => @patches[index].term == term)
+  owner(@roles, hits.terms)
 }

@@ -80,30 +80,63 @@ pub fn Territory.counts(self, drawn: Int, point: Point, edit scratch: Scratch) -
   // points.
   var margin = 0.0
   for index in scratch.here.patches { margin = max(margin, patches[index].margin) }
-  scratch.here.patches.retain(index => {
-    interior = @interiors[patches[index].term] else return true
-    interior.ends_at(patches[index], point, margin, edit scratch.beside)
-  })
+  scratch.here.patches.retain(index => @face(index, point, margin, edit scratch.beside) is not none)
 
-  @layout.owner(edit scratch.here) == drawn
+  term = patches[drawn].term
+  if not scratch.here.patches.has(drawn) or @layout.owner(edit scratch.here) != term {
+    return false
+  }
+
+  for rival in scratch.here.patches {
+    if rival == drawn or patches[rival].term != term { continue }
+    ours = @face(drawn, point, margin, edit scratch.beside)
+    theirs = @face(rival, point, margin, edit scratch.beside)
+    if (rank(theirs), rival) < (rank(ours), drawn) { return false }
+  }
+
+  true
 }
 
-// Whether the interior ends at this point of a rim. The rim's own piece has to end there too, so
-// that a buried rim doesn't lend its label to another piece's surface.
-fn Interior.ends_at(self, rim: Patch, point: Point, margin: F64, edit hits: Hits) -> Bool {
+// What a patch is to its term, at a point.
+type Face =
+  // It's part of a shape, or the end of the piece that a boundary has just inside it.
+  | own
+  // It's the rim of a shape that was subtracted.
+  | cut
+  // It's the rim of a kept shape that's been cut away there, or that an earlier one overlaps.
+  | spare
+
+// Where a term's patches coincide, the point goes to the lowest rank, and then to the first patch.
+fn rank(face: Face?) -> Int { Int(face else :spare) }
+
+// Returns none if the patch is a rim, and isn't on its boundary at this point.
+fn Territory.face(self, index: Int, point: Point, margin: F64, edit hits: Hits) -> Face? {
+  patch = @layout.patches[index]
+  interior = @interiors[patch.term] else return :own
+  interior.face(patch, point, margin, edit hits)
+}
+
+// Returns none unless the interior ends at this point of a rim. The rim's own piece has to end
+// there too, so that a buried rim doesn't lend its label to another piece's surface.
+fn Interior.face(self, rim: Patch, point: Point, margin: F64, edit hits: Hits) -> Face? {
   step = rim.element.normal(point, @up) * reach(margin)
   piece = rim.piece - @first_piece
   ahead = @probe(piece, point + step, margin, edit hits)
   behind = @probe(piece, point - step, margin, edit hits)
-  ahead.is_in_piece != behind.is_in_piece and ahead.is_in_region != behind.is_in_region
+  if ahead.is_in_piece == behind.is_in_piece or (ahead.owner is none) == (behind.owner is none) {
+    return none
+  }
+
+  if (ahead.owner else behind.owner) == piece { return :own }
+  if @layout.roles[piece] is :kept { :spare } else { :cut }
 }
 
-data Side { is_in_piece: Bool, is_in_region: Bool }
+data Side { is_in_piece: Bool, owner: Size? }
 
 fn Interior.probe(self, piece: Int, point: Point, margin: F64, edit hits: Hits) -> Side {
   @layout.find(point, margin, none, edit hits)
   Side {
     is_in_piece: hits.patches.any(index => @layout.patches[index].piece == piece),
-    is_in_region: @layout.owner(edit hits) is not none,
+    owner: @layout.owner(edit hits),
   }
 }

@@ -161,6 +161,20 @@ test "a tiny polygon that was scaled up has its edge" {
 
 fn slab(from: F64, to: F64) -> Region { scatter.box(vec3(from, 0.0, 0.0), vec3(to, 1.0, 1.0)) }
 
+test "a peg's surface is its own, and not that of the hole that it fills" {
+  plate = scatter.box(vec3(1.0, -1.0, -1.0), ones * 2.0)
+  samples = draw(plate.minus(slab(0.0, 3.0)).union(slab(0.0, 3.0)).boundary(), 2000)
+  expect samples.all(s => s.piece == if 1.0 <= s.point.x <= 2.0 { 0 } else { 2 })
+}
+
+test "a piece that was cut away labels nothing" {
+  scrap = slab(0.0, 1.0)
+  expect piece_has_share(draw(scrap.minus(scrap).union(scrap).boundary(), 2000), 2, 1.0)
+
+  samples = draw(scrap.union(slab(0.0, 2.0)).minus(scrap).boundary(), 2000)
+  expect samples.all(s => s.piece == if s.point.x == 1.0 { 2 } else { 1 })
+}
+
 test "a face is there once, however nearly a much larger piece's coincides with it" {
   // These gaps run from inside both pieces' rounding errors to outside them.
   gap = 1e-13 * F64(each(-8..=8))

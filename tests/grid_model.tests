@@ -9,11 +9,13 @@ import ./helpers { box_mesh, is_likely, ones, tilt, undo }
 // A unit cube, square or segment of the grid, as twice the coordinates of its center.
 type Cell = [Int; 3]
 
-// For each cell of the region, the pieces that a point there may be labeled with.
-type Cells = Map<Cell, List<Int>>
+// For each cell of the region, the piece that a point there is labeled with.
+type Cells = Map<Cell, Int>
 
-// `blocks` has each piece's own cells.
-data Model { region: Region, cells: Cells, blocks: List<Cells> }
+// A piece's own cells.
+data Block { cells: Cells, is_subtracted: Bool = false }
+
+data Model { region: Region, cells: Cells, blocks: List<Block> }
 
 // Some blocks have zero size.
 fn block(dimension: Int, edit rng: random.Rng) -> Model {
@@ -31,7 +33,7 @@ fn block(dimension: Int, edit rng: random.Rng) -> Model {
       cell[axis] = if axis < dimension { 2 * cell[axis] + 1 } else { 0 }
     }
 
-    cells[cell] = [0]
+    cells[cell] = 0
   }
 
   (from, to) = (point_of(low), point_of(high))
@@ -42,34 +44,33 @@ fn block(dimension: Int, edit rng: random.Rng) -> Model {
     (_, false) => box_mesh(from, to).solid()
   }
 
-  Model { region, cells, blocks: [cells] }
+  Model { region, cells, blocks: [Block { cells }] }
 }
 
 fn point_of(cell: [Int; 3]) -> Point { vec3(F64(cell[0]), F64(cell[1]), F64(cell[2])) }
 
 fn combine(left: Model, right: Model, is_union: Bool) -> Model {
   var cells = copy left.cells
-  for cell, pieces in right.cells {
+  for cell, piece in right.cells {
     if not is_union { _ = cells.swap_remove(cell) }
-    if is_union and not cells.has(cell) {
-      cells[cell] = pieces.map(piece => piece + left.blocks.size)
-    }
+    if is_union and not cells.has(cell) { cells[cell] = piece + left.blocks.size }
   }
 
   region = if is_union { left.region.union(right.region) } else { left.region.minus(right.region) }
-  Model { region, cells, blocks: left.blocks + right.blocks }
+  added = right.blocks.map(own => Block { ..own, is_subtracted: own.is_subtracted or not is_union })
+  Model { region, cells, blocks: left.blocks + added }
 }
 
-// The sides that belong to just one of the cells.
-fn sides_of(cells: Cells) -> Set<Cell> {
-  var sides = Set<Cell>()
-  for cell, _ in cells {
+// The sides that belong to just one of the cells, each with that cell's piece.
+fn sides_of(cells: Cells) -> Cells {
+  var sides = Cells()
+  for cell, piece in cells {
     for axis in 0..3 {
       if cell[axis] % 2 == 0 { continue }
       for step in [-1, 1] {
         var side = cell
         side[axis] += step
-        if sides.has(side) { _ = sides.swap_remove(side) } else { sides.add(side) }
+        if sides.has(side) { _ = sides.swap_remove(side) } else { sides[side] = piece }
       }
     }
   }
@@ -77,12 +78,15 @@ fn sides_of(cells: Cells) -> Set<Cell> {
   sides
 }
 
+// A side goes to its cell's piece if that ends there, and otherwise to the first cutter that does.
 fn boundary_of(model: Model) -> Model {
+  rims = model.blocks.map(own => sides_of(own.cells))
   var cells = Cells()
-  for side in sides_of(model.cells) { cells[side] = [] }
-  for piece, own in model.blocks {
-    for side in sides_of(own) {
-      if edit cells.get(side) is some(pieces) { pieces.push(piece) }
+  for side, piece in sides_of(model.cells) {
+    cells[side] = piece
+    if rims[piece].has(side) { continue }
+    for other in reverse 0..rims.size {
+      if model.blocks[other].is_subtracted and rims[other].has(side) { cells[side] = other }
     }
   }
 
@@ -127,8 +131,8 @@ fn mismatch(model: Model, transform: Transform, edit rng: random.Rng) -> Text? {
   var counts = Map<Cell, Int>()
   for sample in samples {
     cell = cell_of(undo(transform, sample.point))
-    pieces = model.cells.get(cell) else return "{sample.point} is outside"
-    if not pieces.has(sample.piece) { return "{cell} was labeled {sample.piece}" }
+    piece = model.cells.get(cell) else return "{sample.point} is outside"
+    if sample.piece != piece { return "{cell} was labeled {sample.piece}" }
     counts.increment(cell)
   }
 
