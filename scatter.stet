@@ -8,11 +8,11 @@ pub module
 
 import vectors { vec2, vec3 }
 import ./geometry/measures { Triangle }
-import ./geometry/shape { Form, Shape, share_a_plane }
+import ./geometry/shape { Form, Shape, dimension_of, share_a_plane }
 import ./geometry/solid_mesh { is_closed }
 import ./geometry/placement
 import ./problem
-import ./sampling/term { Term }
+import ./sampling/term { Term, has_dimension, is_moved, shapes_of }
 import ./sampling/territory { Territory }
 import ./sampling/lottery
 import ./sampling/roles { Role, is_joined, subtract, unite }
@@ -37,8 +37,12 @@ pub type Dimension = Int where 1 <= it <= 3
 // A description of where points may fall. Call `prepare` to draw from it.
 pub type Region { pub readonly dimension: Dimension, terms: List<Term>, roles: List<Role> }
   claim @terms.size == @roles.size
+  // No region mixes dimensions, however it was built.
+  claim every term in @terms { has_dimension(term, @dimension) }
 
 fn region_of(dimension: Dimension, take form: Form) -> Region {
+  proved require dimension == dimension_of(form)
+
   Region { dimension, terms: [:whole(Shape { form })], roles: [:kept] }
 }
 
@@ -120,6 +124,7 @@ pub fn Region.union(take self, take other: Region) -> Region fails Problem {
   claim fails == (old @dimension != old other.dimension)
   claim if succeeds { result.dimension == old @dimension }
   claim if succeeds { is_joined(result.roles, old @roles, old other.roles, :kept) }
+  claim if succeeds { identical(result.terms, old @terms + old other.terms) }
 
   if @dimension != other.dimension { fail :mixed_dimensions }
   unite(edit @roles, other.roles)
@@ -135,6 +140,8 @@ pub fn Region.minus(take self, take other: Region) -> Region fails Problem {
     is_joined(result.roles, old @roles, old other.roles, :cuts(0, old @roles.size))
   }
 
+  claim if succeeds { identical(result.terms, old @terms + old other.terms) }
+
   if @dimension != other.dimension { fail :mixed_dimensions }
   subtract(edit @roles, other.roles)
   @terms.append(take other.terms)
@@ -145,6 +152,16 @@ pub fn Region.minus(take self, take other: Region) -> Region fails Problem {
 // of holes and cuts, and leaves out what's buried where pieces overlap or touch.
 pub fn Region.boundary(take self) -> Region fails Problem {
   claim if succeeds { result.dimension == old @dimension - 1 }
+  claim if old @dimension == 3 { succeeds }
+
+  // It encloses the same shapes, in the same order and with the same roles.
+  claim if succeeds {
+    result.roles == [:kept]
+      and result.terms is [:boundary(enclosed, inner_roles)]
+      and inner_roles == old @roles
+      and enclosed.size == old @terms.size
+      and every i, term in old @terms { term is :whole(shape) and identical(enclosed[i], shape) }
+  }
 
   var shapes = List<Shape>()
   for term in take @terms {
@@ -160,6 +177,15 @@ pub fn Region.boundary(take self) -> Region fails Problem {
 // the result, which they wouldn't be if the transform were applied to points of a curve or a
 // surface.
 pub fn Region.transformed(take self, transform: Transform) -> Region fails Problem {
+  claim if succeeds {
+    result.dimension == old @dimension and result.roles == old @roles
+  }
+
+  claim if succeeds {
+    result.terms.size == old @terms.size
+      and every i, term in old @terms { is_moved(result.terms[i], term, transform) }
+  }
+
   axes = transform.linear
   check_points([axes.x, axes.y, axes.z, transform.at])
 
@@ -174,6 +200,13 @@ pub fn Region.transformed(take self, transform: Transform) -> Region fails Probl
 // Curves or surfaces overlap where only rounding keeps them apart. If the data is less exact than
 // an F64, as in a mesh that was saved as F32s, `tolerance` is a further gap to ignore.
 pub fn Region.prepare(self, tolerance: F64 = 0.0) -> Sampler fails Problem {
+  claim if succeeds { tolerance.is_finite() and tolerance >= 0.0 }
+  claim if succeeds {
+    every term in @terms {
+      every shape in shapes_of(term) { shape.is_in_range() }
+    }
+  }
+
   if not tolerance.is_finite() { fail :not_finite }
   if tolerance < 0.0 { fail :negative_tolerance }
   if not @terms.all(term => term.is_in_range()) { fail :too_large }

@@ -23,6 +23,14 @@ pub type Form =
   | ellipsoid(Point, Point)
   | mesh_solid(List<Triangle>)
 
+pub spec fn dimension_of(form: Form) -> Int {
+  match form {
+    :polyline(_) => 1
+    :ellipse(_, _) | :polygon(_) | :mesh_surface(_) => 2
+    :box(_, _) | :ellipsoid(_, _) | :mesh_solid(_) => 3
+  }
+}
+
 pub data Shape { form: Form, placement: Placement = Placement.new() }
 
 // An element, and its number if it's one of a mesh's triangles or a polyline's segments.

@@ -1,11 +1,44 @@
 import ../geometry/placement { Transform }
-import ../geometry/shape { Shape }
+import ../geometry/shape { Shape, dimension_of }
 import ./roles { Role }
 
 // What a region unites and subtracts: a shape, or the boundary of a combination of shapes.
 pub type Term = whole(Shape) | boundary(List<Shape>, List<Role>)
 
+pub spec fn shapes_of(term: Term) -> [Shape] {
+  match term {
+    :whole(shape) => [shape]
+    :boundary(shapes, _) => shapes
+  }
+}
+
+pub spec fn has_dimension(term: Term, dimension: Int) -> Bool {
+  match term {
+    :whole(shape) => dimension_of(shape.form) == dimension
+    :boundary(shapes, _) => dimension < 3
+      and every shape in shapes { dimension_of(shape.form) == dimension + 1 }
+  }
+}
+
+// Whether `after` is `before` with each of its shapes transformed, and nothing else changed.
+pub spec fn is_moved(after: Term, before: Term, transform: Transform) -> Bool {
+  match before {
+    :whole(shape) => after is :whole(moved) and is_shape_moved(moved, shape, transform)
+    :boundary(shapes, roles) => after is :boundary(moved, same_roles)
+      and same_roles == roles
+      and moved.size == shapes.size
+      and every i in 0..shapes.size { is_shape_moved(moved[i], shapes[i], transform) }
+  }
+}
+
+spec fn is_shape_moved(after: Shape, before: Shape, transform: Transform) -> Bool {
+  identical(after.form, before.form)
+    and identical(after.placement, before.placement.followed_by(transform))
+}
+
 pub fn Term.transform(edit self, transform: Transform) {
+  claim is_moved(self, old self, transform)
+
   match edit self {
     :whole(shape) => shape.placement = shape.placement.followed_by(transform)
     :boundary(shapes, _) => for edit shape in shapes {
@@ -15,6 +48,8 @@ pub fn Term.transform(edit self, transform: Transform) {
 }
 
 pub fn Term.is_in_range(self) -> Bool {
+  claim result == every shape in shapes_of(self) { shape.is_in_range() }
+
   match self {
     :whole(shape) => shape.is_in_range()
     :boundary(shapes, _) => shapes.all(shape => shape.is_in_range())
