@@ -53,8 +53,11 @@ pub fn Sampler.sample(
   count: Size,
   max_attempts: Size? = none,
 ) -> List<Sample> fails OutOfAttempts {
+  spec allowed = budget_for(count, max_attempts)
+
   claim if succeeds { result.size == count }
-  claim if fails OutOfAttempts(report) { report.attempts == budget_for(count, max_attempts) }
+  claim Sampler.attempt.calls.size <= allowed
+  claim if fails OutOfAttempts(report) { is_true_report(report, count, allowed) }
 
   @sample_with(() => rng.float(), count, max_attempts)
 }
@@ -70,14 +73,7 @@ pub fn Sampler.sample_with(
 
   claim if succeeds { result.size == count }
   claim Sampler.attempt.calls.size <= allowed
-
-  // It only gives up once the whole budget is spent.
-  claim if fails OutOfAttempts(report) {
-    report.requested == count
-      and report.found < count
-      and report.attempts == allowed
-      and Sampler.attempt.calls.size == allowed
-  }
+  claim if fails OutOfAttempts(report) { is_true_report(report, count, allowed) }
 
   budget = max_attempts else default_budget(count)
   var samples = List<Sample>(), attempts: Size = 0, scratch = Scratch {}
@@ -95,6 +91,15 @@ pub fn Sampler.sample_with(
   }
 
   samples
+}
+
+// A request only gives up once the whole budget is spent, and says how many attempts found a point.
+spec fn is_true_report(report: OutOfAttempts, count: Size, allowed: Int) -> Bool {
+  report.requested == count
+    and report.found < count
+    and report.found == Sampler.attempt.calls.count(call => call.result is some(some(_)))
+    and report.attempts == allowed
+    and Sampler.attempt.calls.size == allowed
 }
 
 spec fn budget_for(count: Size, max_attempts: Size?) -> Int {
