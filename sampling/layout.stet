@@ -1,10 +1,10 @@
 // Elements, indexed so that it's quick to tell which of them a point belongs to.
 
-import extra/space/bvh
 import ../geometry/element { Element }
 import ../geometry/measures { Bounds, Point }
 import ../geometry/shape { Part }
-import ./roles { Role, owner }
+import ./box_index { BoxIndex, do_meet }
+import ./roles { Role, first_source, owner }
 
 // One of the caller's shapes. A point may be `margin` off it, and two pieces coincide where the gap
 // between them is within twice the larger of their margins.
@@ -17,14 +17,59 @@ pub type Layout {
   // These are in the order of their pieces, and so of their terms.
   pub readonly patches: List<Patch>,
   pub readonly roles: List<Role>,
-  tree: bvh.Tree,
+  index: BoxIndex,
 }
+  claim @index.boxes.size == @patches.size
+  claim every i, patch in @patches { identical(@index.boxes[i], patch.box()) }
 
 // The patches that hold a point. One is reused for many searches, so that they don't allocate.
 pub data Hits { patches: List<Int> = [], terms: List<Size> = [] }
 
 // Returns the widest gap that a margin closes.
 pub fn reach(margin: F64) -> F64 { 2.0 * margin }
+
+fn Patch.box(self) -> Bounds { @element.bounds().expand(reach(@margin)) }
+
+fn box_around(point: Point, margin: F64) -> Bounds {
+  Bounds { low: point, high: point }.expand(reach(margin))
+}
+
+// Whether a patch holds a point that may be `margin` from where it should be.
+pub spec fn is_held(patch: Patch, point: Point, margin: F64) -> Bool {
+  opaque
+
+  do_meet(patch.box(), box_around(point, margin)) and is_on(patch, point, margin)
+}
+
+spec fn is_on(patch: Patch, point: Point, margin: F64) -> Bool {
+  opaque
+
+  patch.element.holds(point, reach(max(margin, patch.margin)))
+}
+
+fn Patch.holds(self, point: Point, margin: F64) -> Bool {
+  claim result == is_on(self, point, margin)
+
+  @element.holds(point, reach(max(margin, @margin)))
+}
+
+// The patches that hold a point, in order, as a search of them all would find them.
+pub spec fn Layout.holders(self, point: Point, margin: F64, drawn: Int?) -> [Int] {
+  opaque
+
+  claim result.strictly_sorted((a, b) => a < b)
+  claim every index in result { 0 <= index < @patches.size }
+  claim every index, patch in @patches {
+    result.has(index) == (index == drawn or is_held(patch, point, margin))
+  }
+
+  range_list(0, @patches.size)
+    .filter(index => index == drawn or is_held(@patches[index], point, margin))
+}
+
+pub spec fn Layout.terms_of(self, indexes: [Int]) -> [Size] {
+  indexes.map(index => @patches.get(index)?.term else 0)
+}
 
 pub fn Layout.new(pieces: [Piece], take roles: List<Role>) -> Layout {
   var patches = List<Patch>()
@@ -34,27 +79,58 @@ pub fn Layout.new(pieces: [Piece], take roles: List<Role>) -> Layout {
     }
   }
 
-  tree = bvh.new(patches.map(patch => patch.element.bounds().expand(reach(patch.margin))))
-  Layout { patches, roles, tree }
+  index = BoxIndex.new(patches.map(patch => patch.box()))
+  Layout { patches, roles, index }
 }
 
 // Finds the patches that hold a point, which may be `margin` from where it should be. If it was
 // drawn from one of them, that one holds it whatever rounding did.
 pub fn Layout.find(self, point: Point, margin: F64, drawn: Int?, edit hits: Hits) {
-  @tree.query_box(Bounds { low: point, high: point }.expand(reach(margin)), edit hits.patches)
-  hits.patches.retain(index => {
-    patch = @patches[index]
-    index != drawn and patch.element.holds(point, reach(max(margin, patch.margin)))
-  })
+  proved require if drawn is some(index) { 0 <= index < @patches.size }
+
+  claim hits.patches == @holders(point, margin, drawn)
+
+  @index.find(box_around(point, margin), edit hits.patches)
+  prove every index, patch in @patches {
+    hits.patches.has(index) == do_meet(patch.box(), box_around(point, margin))
+  }
+
+  spec near = hits.patches
+  hits.patches.retain(index => index != drawn and @patches[index].holds(point, margin))
+  prove every index in hits.patches {
+    near.has(index)
+      and 0 <= index < @patches.size
+      and index != drawn
+      and is_on(@patches[index], point, margin)
+  }
+
+  prove every index in near {
+    if index != drawn and is_on(@patches[index], point, margin) { hits.patches.has(index) }
+  }
+
+  prove every index, patch in @patches {
+    hits.patches.has(index) == (index != drawn and is_held(patch, point, margin))
+  }
 
   if drawn is some(index) { hits.patches.push(index) }
   hits.patches.sort()
+  hits.patches.dedup()
+  prove every index in hits.patches { 0 <= index < @patches.size }
+  prove every index, patch in @patches {
+    hits.patches.has(index) == (index == drawn or is_held(patch, point, margin))
+  }
+
+  proof same_members_sorted(hits.patches, @holders(point, margin, drawn), (a, b) => a < b)
 }
 
 // Returns the one term that the point belongs to, or none if it's outside the region. Drawing it
 // from any other is a miss, which is what makes an overlap count once.
 pub fn Layout.owner(self, edit hits: Hits) -> Size? {
+  claim hits.patches == old hits.patches
+  claim result == first_source(@roles, @terms_of(hits.patches))
+
   hits.terms.clear()
   for index in hits.patches { hits.terms.push(@patches[index].term) }
+  prove hits.terms == @terms_of(hits.patches)
   owner(@roles, hits.terms)
 }

@@ -43,6 +43,8 @@ pub fn owner(roles: [Role], holders: [Size]) -> Size? {
     if is_source(roles, holders, 0, term) { result is some(first) and first <= term }
   }
 
+  claim result == first_source(roles, holders)
+
   var first: Size? = none, cutters = List<Size>()
   for at, term in reverse holders {
     invariant every later in cutters {
@@ -89,6 +91,17 @@ pub spec fn is_live(roles: [Role], holders: [Size], base: Int, term: Int) -> Boo
 
 pub spec fn is_source(roles: [Role], holders: [Size], base: Int, term: Int) -> Bool {
   0 <= term < roles.size and roles[term] is :kept and is_live(roles, holders, base, term)
+}
+
+pub spec fn first_source(roles: [Role], holders: [Size]) -> Int? {
+  opaque
+
+  claim if result is some(term) { is_source(roles, holders, 0, term) }
+  claim every term in 0..roles.size {
+    if is_source(roles, holders, 0, term) { result is some(first) and first <= term }
+  }
+
+  range_list(0, roles.size).find_where(term => is_source(roles, holders, 0, term))
 }
 
 pub spec fn is_joined(joined: [Role], left: [Role], right: [Role], in_place_of_kept: Role) -> Bool {
