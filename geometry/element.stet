@@ -96,14 +96,14 @@ fn is_on_shell(frame: Frame, local: Point, margin: F64) -> Bool {
 }
 
 // Returns the unit vector that leads straight off a rim, at one of its points. For a segment,
-// that's the one in the plane whose normal is `up`.
-pub fn Element.normal(self, point: Point, up: Point) -> Point {
+// that's the one in the plane whose normal is `up`. Returns none for an element that no rim has.
+pub fn Element.normal(self, point: Point, up: Point) -> Point? {
   direction = match self {
     :segment(a, b) => (b - a).cross(up)
     :triangle(a, b, c) => area_vector(b - a, c - a)
     :circle(frame) => frame.gradients.apply(Point.of(frame.locate(point).xy(), 0.0))
     :sphere(frame) => frame.gradients.apply(frame.locate(point))
-    :disk(_) | :box(_) | :ball(_) | :mesh(_) => panic("no rim has such a part")
+    :disk(_) | :box(_) | :ball(_) | :mesh(_) => return none
   }
 
   direction.normalize_or_zero()

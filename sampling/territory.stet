@@ -3,11 +3,13 @@
 // A boundary is drawn from the rims of all the shapes that it encloses. A point of a rim is on the
 // boundary if the enclosed region is on just one side of it, which a short step each way tells.
 
+part ownership
+
 import ../geometry/measures { Point }
 import ../geometry/shape { Shape, plane_setter }
 import ./layout { Hits, Layout, Patch, Piece, reach }
 import ./term { Term }
-import ./roles { Role }
+import ./roles { Role, first_source }
 
 // What a boundary encloses.
 type Interior {
@@ -72,6 +74,10 @@ fn piece_of(shape: Shape, term: Size, tolerance: F64) -> Piece {
 
 // Whether a point that was drawn from a patch is in the region, and belongs to that patch.
 pub fn Territory.counts(self, drawn: Int, point: Point, edit scratch: Scratch) -> Bool {
+  proved require 0 <= drawn < @layout.patches.size
+
+  claim result == @owns(drawn, point)
+
   if @is_tiled { return true }
   patches = @layout.patches[..]
   @layout.find(point, patches[drawn].margin, drawn, edit scratch.here)
@@ -79,15 +85,25 @@ pub fn Territory.counts(self, drawn: Int, point: Point, edit scratch: Scratch) -
   // The step has to cross all the rims that coincide here, and no others, which draw their own
   // points.
   var margin = 0.0
-  for index in scratch.here.patches { margin = max(margin, patches[index].margin) }
+  for at, index in scratch.here.patches {
+    invariant identical(margin, widest_margin(patches, scratch.here.patches[..at]))
+
+    margin = max(margin, patches[index].margin)
+  }
+
+  spec holders = scratch.here.patches
+  prove identical(margin, widest_margin(patches, holders))
   scratch.here.patches.retain(index => @face(index, point, margin, edit scratch.beside) is not none)
 
+  prove scratch.here.patches == @with_stakes(holders, point, margin)
   term = patches[drawn].term
   if not scratch.here.patches.has(drawn) or @layout.owner(edit scratch.here) != term {
     return false
   }
 
-  for rival in scratch.here.patches {
+  for at, rival in scratch.here.patches {
+    invariant every other in scratch.here.patches[..at] { not @beats(other, drawn, point, margin) }
+
     if rival == drawn or patches[rival].term != term { continue }
     ours = @face(drawn, point, margin, edit scratch.beside)
     theirs = @face(rival, point, margin, edit scratch.beside)
@@ -111,6 +127,8 @@ fn rank(face: Face?) -> Int { Int(face else :spare) }
 
 // Returns none if the patch is a rim, and isn't on its boundary at this point.
 fn Territory.face(self, index: Int, point: Point, margin: F64, edit hits: Hits) -> Face? {
+  claim result == @face_at(index, point, margin)
+
   patch = @layout.patches[index]
   interior = @interiors[patch.term] else return :own
   interior.face(patch, point, margin, edit hits)
@@ -119,7 +137,9 @@ fn Territory.face(self, index: Int, point: Point, margin: F64, edit hits: Hits) 
 // Returns none unless the interior ends at this point of a rim. The rim's own piece has to end
 // there too, so that a buried rim doesn't lend its label to another piece's surface.
 fn Interior.face(self, rim: Patch, point: Point, margin: F64, edit hits: Hits) -> Face? {
-  step = rim.element.normal(point, @up) * reach(margin)
+  claim result == @face_at(rim, point, margin)
+
+  step = (rim.element.normal(point, @up) else panic("no rim has such a part")) * reach(margin)
   piece = rim.piece - @first_piece
   ahead = @probe(piece, point + step, margin, edit hits)
   behind = @probe(piece, point - step, margin, edit hits)
@@ -134,6 +154,9 @@ fn Interior.face(self, rim: Patch, point: Point, margin: F64, edit hits: Hits) -
 data Side { is_in_piece: Bool, owner: Size? }
 
 fn Interior.probe(self, piece: Int, point: Point, margin: F64, edit hits: Hits) -> Side {
+  claim result.is_in_piece == @is_in_piece(piece, point, margin)
+  claim result.owner == @owner_at(point, margin)
+
   @layout.find(point, margin, none, edit hits)
   Side {
     is_in_piece: hits.patches.any(index => @layout.patches[index].piece == piece),
