@@ -3,8 +3,10 @@
 // same element, or one that often misses would get more than its share.
 
 import random
+import ../geometry/element { Element }
 import ../geometry/measures { Point }
 import ./territory { Scratch, Territory }
+import ./layout { Layout, Patch }
 import ./lottery { Fraction, Lottery }
 
 pub data Sample {
@@ -32,6 +34,36 @@ pub type Sampler {
   sources: List<Int>,
   lottery: Lottery,
 }
+  // Each patch of a kept term is in the lottery once, and no subtracted one is.
+  claim @sources == kept_patches(@territory.layout)
+
+spec fn kept_patches(layout: Layout) -> [Int] {
+  range_list(0, layout.patches.size).filter(index => is_kept(layout, layout.patches[index]))
+}
+
+spec fn is_kept(layout: Layout, patch: Patch) -> Bool { layout.roles.get(patch.term) == :kept }
+
+// Whether the sample's point was drawn from a patch that's kept and that owns the point, and the
+// sample has that patch's labels.
+pub spec fn Sampler.is_rightful(self, sample: Sample) -> Bool {
+  opaque
+
+  any index, patch in @territory.layout.patches {
+    is_kept(@territory.layout, patch)
+      and is_drawn_from(patch.element, sample.point)
+      and @territory.owns(index, sample.point)
+      and sample.piece == patch.piece
+      and sample.part == patch.part
+  }
+}
+
+spec fn is_drawn_from(element: Element, point: Point) -> Bool {
+  opaque
+
+  any numbers: [Fraction; 4] {
+    element.draw(numbers) is some(drawn) and identical(drawn, point)
+  }
+}
 
 // Returns none if there's nothing to draw from.
 pub fn prepare(take territory: Territory) -> Sampler? {
@@ -58,6 +90,9 @@ pub fn Sampler.sample(
   claim if succeeds { result.size == count }
   claim Sampler.attempt.calls.size <= allowed
   claim if fails OutOfAttempts(report) { is_true_report(report, count, allowed) }
+  claim if succeeds {
+    every sample in result { @is_rightful(sample) }
+  }
 
   @sample_with(() => rng.float(), count, max_attempts)
 }
@@ -74,6 +109,9 @@ pub fn Sampler.sample_with(
   claim if succeeds { result.size == count }
   claim Sampler.attempt.calls.size <= allowed
   claim if fails OutOfAttempts(report) { is_true_report(report, count, allowed) }
+  claim if succeeds {
+    every sample in result { @is_rightful(sample) }
+  }
 
   budget = max_attempts else default_budget(count)
   var samples = List<Sample>(), attempts: Size = 0, scratch = Scratch {}
@@ -116,6 +154,15 @@ fn Sampler.attempt(
   numbers: [Fraction; 4],
   edit scratch: Scratch,
 ) -> Sample? {
+  claim if result is some(sample) { @is_rightful(sample) }
+
+  // It only misses if the element does, or if the point isn't the patch's own.
+  claim if result is none and @sources.get(@lottery.pick(choice)) is some(index) {
+    if @territory.layout.patches[index].element.draw(numbers) is some(point) {
+      not @territory.owns(index, point)
+    }
+  }
+
   drawn = @sources[@lottery.pick(choice)]
   patch = @territory.layout.patches[drawn]
   point = try patch.element.draw(numbers)
