@@ -17,8 +17,10 @@ pub type Layout {
   // These are in the order of their pieces, and so of their terms.
   pub readonly patches: List<Patch>,
   pub readonly roles: List<Role>,
+  pub readonly pieces: ProofOnly<List<Piece>>,
   index: BoxIndex,
 }
+  claim are_patches_of(@patches, @pieces)
   claim @index.boxes.size == @patches.size
   claim every i, patch in @patches { identical(@index.boxes[i], patch.box()) }
 
@@ -71,16 +73,57 @@ pub spec fn Layout.terms_of(self, indexes: [Int]) -> [Size] {
   indexes.map(index => @patches.get(index)?.term else 0)
 }
 
+// Whether the patches are the pieces' parts, all of them and no others, each with the right labels.
+pub spec fn are_patches_of(patches: [Patch], pieces: [Piece]) -> Bool {
+  opaque
+
+  (every patch in patches { is_in_pieces(patch, pieces) }) and every number, piece in pieces {
+    every part in piece.parts {
+      any patch in patches { is_patch_of(patch, number, piece, part) }
+    }
+  }
+}
+
+pub spec fn is_in_pieces(patch: Patch, pieces: [Piece]) -> Bool {
+  pieces.get(patch.piece) is some(piece)
+    and any part in piece.parts { is_patch_of(patch, patch.piece, piece, part) }
+}
+
+pub spec fn is_patch_of(patch: Patch, number: Int, piece: Piece, part: Part) -> Bool {
+  identical(patch.element, part.element)
+    and identical(patch.margin, piece.margin)
+    and patch.term == piece.term
+    and patch.piece == number
+    and patch.part == part.number
+}
+
 pub fn Layout.new(pieces: [Piece], take roles: List<Role>) -> Layout {
+  claim result.roles == roles and identical(result.pieces, pieces)
+
   var patches = List<Patch>()
   for piece, Piece { term, margin, parts } in pieces {
-    for part in parts {
+    invariant every patch in patches { is_in_pieces(patch, pieces) }
+    invariant every number in 0..piece {
+      every part in pieces[number].parts {
+        any patch in patches { is_patch_of(patch, number, pieces[number], part) }
+      }
+    }
+
+    spec before = patches
+    for at, part in parts {
+      invariant patches.size == before.size + at and identical(patches[..before.size], before)
+      invariant every i in 0..at {
+        is_patch_of(patches[before.size + i], piece, pieces[piece], parts[i])
+      }
+
+      invariant every patch in patches { is_in_pieces(patch, pieces) }
+
       patches.push(Patch { element: part.element, term, piece, part: part.number, margin })
     }
   }
 
   index = BoxIndex.new(patches.map(patch => patch.box()))
-  Layout { patches, roles, index }
+  Layout { patches, roles, pieces: proof_only(pieces), index }
 }
 
 // Finds the patches that hold a point, which may be `margin` from where it should be. If it was

@@ -12,6 +12,17 @@ pub spec fn shapes_of(term: Term) -> [Shape] {
   }
 }
 
+// How many shapes the terms before this one have, which is the number of its first piece.
+pub spec fn shapes_before(terms: [Term], term: Int) -> Int {
+  claim result >= 0
+
+  if 0 < term <= terms.size {
+    shapes_before(terms, term - 1) + shapes_of(terms[term - 1]).size
+  } else {
+    0
+  }
+}
+
 pub spec fn has_dimension(term: Term, dimension: Int) -> Bool {
   match term {
     :whole(shape) => dimension_of(shape.form) == dimension

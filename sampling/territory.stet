@@ -3,12 +3,12 @@
 // A boundary is drawn from the rims of all the shapes that it encloses. A point of a rim is on the
 // boundary if the enclosed region is on just one side of it, which a short step each way tells.
 
-part ownership
+part makeup, ownership
 
 import ../geometry/measures { Point }
-import ../geometry/shape { Shape, plane_setter }
+import ../geometry/shape { Part, Shape, plane_setter }
 import ./layout { Hits, Layout, Patch, Piece, reach }
-import ./term { Term }
+import ./term { Term, shapes_before, shapes_of }
 import ./roles { Role, first_source }
 
 // What a boundary encloses.
@@ -32,8 +32,15 @@ pub type Territory {
 pub data Scratch { here: Hits = Hits {}, beside: Hits = Hits {} }
 
 pub fn Territory.new(terms: [Term], take roles: List<Role>, tolerance: F64) -> Territory {
+  claim result.is_made_of(terms, roles, tolerance)
+
   var pieces = List<Piece>(), interiors = List<Interior?>()
   for term, content in terms {
+    invariant pieces.size == shapes_before(terms, term) and interiors.size == term
+    invariant has_pieces(pieces, terms, term, tolerance)
+    invariant every done in 0..term { is_interior_of(interiors[done], terms, done, tolerance) }
+
+    spec before = pieces
     match content {
       :whole(shape) => {
         pieces.push(piece_of(shape, term, tolerance))
@@ -41,6 +48,10 @@ pub fn Territory.new(terms: [Term], take roles: List<Role>, tolerance: F64) -> T
       }
       :boundary(shapes, inner_roles) => {
         enclosed = List.filled_by(shapes.size, index => piece_of(shapes[index], index, tolerance))
+        prove every index, shape in shapes {
+          is_piece_of(enclosed[index], shape, index, false, tolerance)
+        }
+
         interiors.push(
           if content.is_tiled() {
             none
@@ -53,14 +64,23 @@ pub fn Territory.new(terms: [Term], take roles: List<Role>, tolerance: F64) -> T
           }
         )
 
-        for index, Piece { margin, parts, .. } in enclosed {
-          pieces.push(Piece {
-            term,
-            margin,
-            parts: if parts.is_empty() { [] } else { shapes[index].rim() },
-          })
+        prove is_interior_of(interiors[term], terms, term, tolerance)
+        for index, piece in enclosed {
+          invariant pieces.size == before.size + index and identical(pieces[..before.size], before)
+          invariant every i in 0..index {
+            is_piece_of(pieces[before.size + i], shapes[i], term, true, tolerance)
+          }
+
+          pieces.push(rim_of(piece, shapes[index], term))
         }
       }
+    }
+
+    prove identical(pieces[..before.size], before)
+    prove has_pieces(pieces, terms, term, tolerance)
+    prove every index, shape in shapes_of(content) {
+      pieces.get(before.size + index) is some(piece)
+        and is_piece_of(piece, shape, term, content is :boundary(_, _), tolerance)
     }
   }
 
@@ -69,7 +89,24 @@ pub fn Territory.new(terms: [Term], take roles: List<Role>, tolerance: F64) -> T
 }
 
 fn piece_of(shape: Shape, term: Size, tolerance: F64) -> Piece {
+  claim is_piece_of(result, shape, term, false, tolerance)
+
   Piece { term, margin: shape.rounding() + tolerance / 2.0, parts: shape.parts() }
+}
+
+// `filled` is the shape's own piece.
+fn rim_of(filled: Piece, shape: Shape, term: Size) -> Piece {
+  claim every tolerance: F64 {
+    if is_piece_of(filled, shape, filled.term, false, tolerance) {
+      is_piece_of(result, shape, term, true, tolerance)
+    }
+  }
+
+  Piece {
+    term,
+    margin: filled.margin,
+    parts: if filled.parts.is_empty() { [] } else { shape.rim() },
+  }
 }
 
 // Whether a point that was drawn from a patch is in the region, and belongs to that patch.

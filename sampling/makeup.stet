@@ -1,0 +1,50 @@
+// How a territory stands for a region's terms. `Territory.new` is proved to build it that way.
+
+part of territory
+
+pub spec fn Territory.is_made_of(self, terms: [Term], roles: [Role], tolerance: F64) -> Bool {
+  @layout.roles == roles
+    and @layout.pieces.size == shapes_before(terms, terms.size)
+    and has_pieces(@layout.pieces, terms, terms.size, tolerance)
+    and @interiors.size == terms.size
+    and (every term in 0..terms.size { is_interior_of(@interiors[term], terms, term, tolerance) })
+    and @is_tiled == (terms is [only] and only.is_tiled())
+}
+
+// Whether each shape of the first `count` terms has its piece, numbered from left to right.
+spec fn has_pieces(pieces: [Piece], terms: [Term], count: Int, tolerance: F64) -> Bool {
+  every term in 0..min(count, terms.size) {
+    every index, shape in shapes_of(terms[term]) {
+      pieces.get(shapes_before(terms, term) + index) is some(piece)
+        and is_piece_of(piece, shape, term, terms[term] is :boundary(_, _), tolerance)
+    }
+  }
+}
+
+spec fn is_piece_of(piece: Piece, shape: Shape, term: Int, is_rim: Bool, tolerance: F64) -> Bool {
+  opaque
+
+  piece.term == term
+    and identical(piece.margin, shape.rounding() + tolerance / 2.0)
+    and identical(piece.parts, parts_of(shape, is_rim))
+}
+
+// A shape of zero size has no rim.
+pub spec fn parts_of(shape: Shape, is_rim: Bool) -> [Part] {
+  if is_rim and not shape.parts().is_empty() { shape.rim() } else { shape.parts() }
+}
+
+spec fn is_interior_of(interior: Interior?, terms: [Term], term: Int, tolerance: F64) -> Bool {
+  opaque
+
+  require 0 <= term < terms.size
+
+  :boundary(shapes, roles) = terms[term] else return interior is none
+  inner = interior else return terms[term].is_tiled()
+  inner.first_piece == shapes_before(terms, term)
+    and inner.layout.roles == roles
+    and inner.layout.pieces.size == shapes.size
+    and every index, shape in shapes {
+      is_piece_of(inner.layout.pieces[index], shape, index, false, tolerance)
+    }
+}
