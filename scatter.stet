@@ -200,6 +200,7 @@ pub fn Region.transformed(take self, transform: Transform) -> Region fails Probl
 // Curves or surfaces overlap where only rounding keeps them apart. If the data is less exact than
 // an F64, as in a mesh that was saved as F32s, `tolerance` is a further gap to ignore.
 pub fn Region.prepare(self, tolerance: F64 = 0.0) -> Sampler fails Problem {
+  claim if succeeds { sampler.is_made_of(result, @terms, @roles, tolerance) }
   claim if succeeds { tolerance.is_finite() and tolerance >= 0.0 }
   claim if succeeds {
     every term in @terms {

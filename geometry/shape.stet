@@ -92,8 +92,33 @@ fn reach_of(points: [Point]) -> Point {
   reach
 }
 
+pub spec fn has_size(element: Element) -> Bool {
+  opaque
+
+  element.thickness() > 0.0
+}
+
+// Whether a polyline's segment or a mesh's triangle has its own number, and any other part has
+// none.
+pub spec fn Shape.is_numbered(self, part: Part) -> Bool {
+  match (@form, part.element) {
+    (:polyline(points), :segment(a, b)) => part.number is some(number)
+      and number + 1 < points.size
+      and identical(a, @placement.point(points[number]))
+      and identical(b, @placement.point(points[number + 1]))
+    (:mesh_surface(triangles) | :mesh_solid(triangles), :triangle(a, b, c)) => part.number
+        is some(number)
+      and number < triangles.size
+      and identical([a, b, c], @placement.triangle(triangles[number]))
+    (:polyline(_) | :mesh_surface(_), _) => false
+    else => part.number is none
+  }
+}
+
 // Returns the shape's parts, leaving out any of zero size.
 pub fn Shape.parts(self) -> List<Part> {
+  claim every part in result { has_size(part.element) and @is_numbered(part) }
+
   place = @placement
   @with_size(match @form {
     :polyline(points) => List.filled_by(max(points.size - 1, 0), number => {
@@ -119,6 +144,8 @@ pub fn Shape.parts(self) -> List<Part> {
 // Returns the parts of a flat shape's edge or a solid's surface. They may overlap, and a polygon's
 // or a mesh's may be buried in it.
 pub fn Shape.rim(self) -> List<Part> {
+  claim every part in result { has_size(part.element) and @is_numbered(part) }
+
   place = @placement
   @with_size(match @form {
     :ellipse(center, radii) => whole(:circle(place.flat_frame(center, radii) else return []))
@@ -158,6 +185,10 @@ fn Shape.mesh_parts(self, triangles: [Triangle]) -> List<Part> {
 
 // Rounding gives a flat figure a little thickness, which mustn't be taken for a real one.
 fn Shape.with_size(self, take parts: List<Part>) -> List<Part> {
+  claim every part in result {
+    has_size(part.element) and any given in parts { identical(given, part) }
+  }
+
   noise = max(4.0 * F64.epsilon() * @magnitude(), min_thickness)
   parts.retain(part => part.element.thickness() > noise)
   parts

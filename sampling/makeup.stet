@@ -48,3 +48,44 @@ spec fn is_interior_of(interior: Interior?, terms: [Term], term: Int, tolerance:
       is_piece_of(inner.layout.pieces[index], shape, index, false, tolerance)
     }
 }
+
+pub proof fn patch_is_from_its_shape(
+  territory: Territory,
+  terms: [Term],
+  roles: [Role],
+  tolerance: F64,
+  patch: Patch,
+) {
+  require territory.is_made_of(terms, roles, tolerance),
+    is_in_pieces(patch, territory.layout.pieces)
+
+  claim terms.get(patch.term) is some(term)
+    and shapes_of(term).get(patch.piece - shapes_before(terms, patch.term)) is some(shape)
+    and not shape.parts().is_empty()
+    and any part in parts_of(shape, term is :boundary(_, _)) {
+      has_size(part.element)
+        and part.number == patch.part
+        and identical(part.element, patch.element)
+    }
+
+  number = term_with(terms, terms.size, patch.piece)
+  shape = shapes_of(terms[number])[patch.piece - shapes_before(terms, number)]
+  piece = territory.layout.pieces[patch.piece]
+  prove is_piece_of(piece, shape, number, terms[number] is :boundary(_, _), tolerance)
+  prove patch.term == number
+    and identical(piece.parts, parts_of(shape, terms[number] is :boundary(_, _)))
+}
+
+// Returns which of the first `count` terms has this piece.
+spec fn term_with(terms: [Term], count: Int, piece: Int) -> Int {
+  require 0 <= count <= terms.size, 0 <= piece < shapes_before(terms, count)
+
+  claim 0 <= result < count
+  claim 0 <= piece - shapes_before(terms, result) < shapes_of(terms[result]).size
+
+  if piece >= shapes_before(terms, count - 1) {
+    count - 1
+  } else {
+    term_with(terms, count - 1, piece)
+  }
+}

@@ -2,11 +2,16 @@
 // draws a point from it, and may then miss. The next attempt picks again, and doesn't retry the
 // same element, or one that often misses would get more than its share.
 
+part provenance
+
 import random
 import ../geometry/element { Element }
 import ../geometry/measures { Point }
-import ./territory { Scratch, Territory }
+import ../geometry/shape { has_size }
+import ./territory { Scratch, Territory, parts_of, patch_is_from_its_shape }
 import ./layout { Layout, Patch }
+import ./roles { Role }
+import ./term { Term, shapes_before, shapes_of }
 import ./lottery { Fraction, Lottery }
 
 pub data Sample {
@@ -37,36 +42,11 @@ pub type Sampler {
   // Each patch of a kept term is in the lottery once, and no subtracted one is.
   claim @sources == kept_patches(@territory.layout)
 
-spec fn kept_patches(layout: Layout) -> [Int] {
-  range_list(0, layout.patches.size).filter(index => is_kept(layout, layout.patches[index]))
-}
-
-spec fn is_kept(layout: Layout, patch: Patch) -> Bool { layout.roles.get(patch.term) == :kept }
-
-// Whether the sample's point was drawn from a patch that's kept and that owns the point, and the
-// sample has that patch's labels.
-pub spec fn Sampler.is_rightful(self, sample: Sample) -> Bool {
-  opaque
-
-  any index, patch in @territory.layout.patches {
-    is_kept(@territory.layout, patch)
-      and is_drawn_from(patch.element, sample.point)
-      and @territory.owns(index, sample.point)
-      and sample.piece == patch.piece
-      and sample.part == patch.part
-  }
-}
-
-spec fn is_drawn_from(element: Element, point: Point) -> Bool {
-  opaque
-
-  any numbers: [Fraction; 4] {
-    element.draw(numbers) is some(drawn) and identical(drawn, point)
-  }
-}
-
 // Returns none if there's nothing to draw from.
 pub fn prepare(take territory: Territory) -> Sampler? {
+  claim (result is none) == kept_patches(territory.layout).is_empty()
+  claim if result is some(sampler) { identical(sampler.territory, territory) }
+
   layout = territory.layout
   var sources = List<Int>()
   for index, patch in layout.patches {
@@ -91,7 +71,7 @@ pub fn Sampler.sample(
   claim Sampler.attempt.calls.size <= allowed
   claim if fails OutOfAttempts(report) { is_true_report(report, count, allowed) }
   claim if succeeds {
-    every sample in result { @is_rightful(sample) }
+    every sample in result { is_rightful(self, sample) }
   }
 
   @sample_with(() => rng.float(), count, max_attempts)
@@ -110,7 +90,7 @@ pub fn Sampler.sample_with(
   claim Sampler.attempt.calls.size <= allowed
   claim if fails OutOfAttempts(report) { is_true_report(report, count, allowed) }
   claim if succeeds {
-    every sample in result { @is_rightful(sample) }
+    every sample in result { is_rightful(self, sample) }
   }
 
   budget = max_attempts else default_budget(count)
@@ -154,7 +134,7 @@ fn Sampler.attempt(
   numbers: [Fraction; 4],
   edit scratch: Scratch,
 ) -> Sample? {
-  claim if result is some(sample) { @is_rightful(sample) }
+  claim if result is some(sample) { is_rightful(self, sample) }
 
   // It only misses if the element does, or if the point isn't the patch's own.
   claim if result is none and @sources.get(@lottery.pick(choice)) is some(index) {

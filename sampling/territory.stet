@@ -3,13 +3,13 @@
 // A boundary is drawn from the rims of all the shapes that it encloses. A point of a rim is on the
 // boundary if the enclosed region is on just one side of it, which a short step each way tells.
 
-part makeup, ownership
+part makeup, ownership, ownership_proved
 
 import ../geometry/measures { Point }
-import ../geometry/shape { Part, Shape, plane_setter }
-import ./layout { Hits, Layout, Patch, Piece, reach }
+import ../geometry/shape { Part, Shape, has_size, plane_setter }
+import ./layout { Hits, Layout, Patch, Piece, is_held, is_in_pieces, reach }
 import ./term { Term, shapes_before, shapes_of }
-import ./roles { Role, first_source }
+import ./roles { Role, first_source, is_live }
 
 // What a boundary encloses.
 type Interior {

@@ -1,0 +1,75 @@
+// Where a sample comes from, in the words that the sampler's claims use.
+
+part of sampler
+
+spec fn kept_patches(layout: Layout) -> [Int] {
+  range_list(0, layout.patches.size).filter(index => is_kept(layout, layout.patches[index]))
+}
+
+spec fn is_kept(layout: Layout, patch: Patch) -> Bool { layout.roles.get(patch.term) == :kept }
+
+// Whether the sample's point was drawn from a patch that's kept and that owns the point, and the
+// sample has that patch's labels.
+spec fn is_rightful(sampler: Sampler, sample: Sample) -> Bool {
+  opaque
+
+  any index, patch in sampler.territory.layout.patches {
+    is_kept(sampler.territory.layout, patch)
+      and is_drawn_from(patch.element, sample.point)
+      and sampler.territory.owns(index, sample.point)
+      and sample.piece == patch.piece
+      and sample.part == patch.part
+  }
+}
+
+// Whether a sample is from the shape that its `piece` names, counting all the terms' shapes from
+// left to right, and from the part that its `part` names. That shape's term is kept, and neither
+// the shape nor the part has zero size.
+pub spec fn is_truly_labeled(sample: Sample, terms: [Term], roles: [Role]) -> Bool {
+  any number, term in terms {
+    roles.get(number) == :kept
+      and shapes_of(term).get(sample.piece - shapes_before(terms, number)) is some(shape)
+      and not shape.parts().is_empty()
+      and any part in parts_of(shape, term is :boundary(_, _)) {
+        has_size(part.element)
+          and part.number == sample.part
+          and is_drawn_from(part.element, sample.point)
+      }
+  }
+}
+
+pub spec fn is_made_of(sampler: Sampler, terms: [Term], roles: [Role], tolerance: F64) -> Bool {
+  sampler.territory.is_made_of(terms, roles, tolerance)
+}
+
+// This joins the claims of `Region.prepare` to those of a request.
+pub proof fn labels_are_true(
+  sampler: Sampler,
+  terms: [Term],
+  roles: [Role],
+  tolerance: F64,
+  sample: Sample,
+) {
+  require is_made_of(sampler, terms, roles, tolerance), is_rightful(sampler, sample)
+
+  claim is_truly_labeled(sample, terms, roles)
+
+  prove every patch in sampler.territory.layout.patches {
+    if is_kept(sampler.territory.layout, patch)
+        and is_drawn_from(patch.element, sample.point)
+        and sample.piece == patch.piece
+        and sample.part == patch.part {
+      is_truly_labeled(sample, terms, roles)
+    }
+  } by {
+    patch_is_from_its_shape(sampler.territory, terms, roles, tolerance, patch)
+  }
+}
+
+spec fn is_drawn_from(element: Element, point: Point) -> Bool {
+  opaque
+
+  any numbers: [Fraction; 4] {
+    element.draw(numbers) is some(drawn) and identical(drawn, point)
+  }
+}
