@@ -102,21 +102,9 @@ pub fn Layout.new(pieces: [Piece], take roles: List<Role>) -> Layout {
 
   var patches = List<Patch>()
   for piece, Piece { term, margin, parts } in pieces {
-    invariant every patch in patches { is_in_pieces(patch, pieces) }
-    invariant every number in 0..piece {
-      every part in pieces[number].parts {
-        any patch in patches { is_patch_of(patch, number, pieces[number], part) }
-      }
-    }
-
     spec before = patches
     for at, part in parts {
       invariant patches.size == before.size + at and identical(patches[..before.size], before)
-      invariant every i in 0..at {
-        is_patch_of(patches[before.size + i], piece, pieces[piece], parts[i])
-      }
-
-      invariant every patch in patches { is_in_pieces(patch, pieces) }
 
       patches.push(Patch { element: part.element, term, piece, part: part.number, margin })
     }

@@ -72,8 +72,6 @@ pub proof fn patch_is_from_its_shape(
   shape = shapes_of(terms[number])[patch.piece - shapes_before(terms, number)]
   piece = territory.layout.pieces[patch.piece]
   prove is_piece_of(piece, shape, number, terms[number] is :boundary(_, _), tolerance)
-  prove patch.term == number
-    and identical(piece.parts, parts_of(shape, terms[number] is :boundary(_, _)))
 }
 
 // Returns which of the first `count` terms has this piece.

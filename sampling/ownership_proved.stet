@@ -35,7 +35,6 @@ pub proof fn no_point_is_in_a_cut(territory: Territory, drawn: Int, cutter: Int,
   prove is_live(roles, terms, 0, ours.term)
   if is_held(theirs, point, ours.margin) {
     prove stakes.has(cutter)
-    prove terms.has(theirs.term)
     prove is_live(roles, terms, 0, theirs.term)
   }
 }

@@ -37,8 +37,10 @@ pub fn Territory.new(terms: [Term], take roles: List<Role>, tolerance: F64) -> T
   var pieces = List<Piece>(), interiors = List<Interior?>()
   for term, content in terms {
     invariant pieces.size == shapes_before(terms, term) and interiors.size == term
+
+    // Each term so far has its pieces, and its interior if it needs one.
     invariant has_pieces(pieces, terms, term, tolerance)
-    invariant every done in 0..term { is_interior_of(interiors[done], terms, done, tolerance) }
+      and every done in 0..term { is_interior_of(interiors[done], terms, done, tolerance) }
 
     spec before = pieces
     match content {
@@ -64,9 +66,7 @@ pub fn Territory.new(terms: [Term], take roles: List<Role>, tolerance: F64) -> T
           }
         )
 
-        prove is_interior_of(interiors[term], terms, term, tolerance)
         for index, piece in enclosed {
-          invariant pieces.size == before.size + index and identical(pieces[..before.size], before)
           invariant every i in 0..index {
             is_piece_of(pieces[before.size + i], shapes[i], term, true, tolerance)
           }
@@ -76,12 +76,7 @@ pub fn Territory.new(terms: [Term], take roles: List<Role>, tolerance: F64) -> T
       }
     }
 
-    prove identical(pieces[..before.size], before)
     prove has_pieces(pieces, terms, term, tolerance)
-    prove every index, shape in shapes_of(content) {
-      pieces.get(before.size + index) is some(piece)
-        and is_piece_of(piece, shape, term, content is :boundary(_, _), tolerance)
-    }
   }
 
   is_tiled = terms is [only] and only.is_tiled()
@@ -122,11 +117,7 @@ pub fn Territory.counts(self, drawn: Int, point: Point, edit scratch: Scratch) -
   // The step has to cross all the rims that coincide here, and no others, which draw their own
   // points.
   var margin = 0.0
-  for at, index in scratch.here.patches {
-    invariant identical(margin, widest_margin(patches, scratch.here.patches[..at]))
-
-    margin = max(margin, patches[index].margin)
-  }
+  for index in scratch.here.patches { margin = max(margin, patches[index].margin) }
 
   spec holders = scratch.here.patches
   prove identical(margin, widest_margin(patches, holders))
@@ -138,9 +129,7 @@ pub fn Territory.counts(self, drawn: Int, point: Point, edit scratch: Scratch) -
     return false
   }
 
-  for at, rival in scratch.here.patches {
-    invariant every other in scratch.here.patches[..at] { not @beats(other, drawn, point, margin) }
-
+  for rival in scratch.here.patches {
     if rival == drawn or patches[rival].term != term { continue }
     ours = @face(drawn, point, margin, edit scratch.beside)
     theirs = @face(rival, point, margin, edit scratch.beside)
