@@ -18,3 +18,10 @@ test "axes in one plane make no frame" {
   (x, y) = (vec3(1.0, 0.0, 0.0), vec3(0.0, 1.0, 0.0))
   expect Frame.new(Point.zero(), x, y, each(x + y, x, Point.zero())) is none
 }
+
+test "a frame's thickness is its least, along whichever axis" {
+  (x, y, z) = (vec3(2.0, 0.0, 0.0), vec3(0.0, 0.5, 0.0), vec3(0.0, 0.0, 4.0))
+  (first, second) = each((x, y), (y, x))
+  expect Frame.flat(Point.zero(), first, second)?.thickness == 0.5
+  expect Frame.new(Point.zero(), first, second, z)?.thickness == 0.5
+}
