@@ -49,3 +49,8 @@ test "a comb's triangles grow with its teeth, and not with their square" {
 
   expect triangulate([ring]).size <= 2 * ring.size
 }
+
+test "an edge ends exactly at its vertices" {
+  edge = Edge { low: vec2(0.7, 0.0), high: vec2(0.1, 1.0), ring: 0, winding: 1 }
+  expect edge.x_at(0.0) == 0.7 and edge.x_at(1.0) == 0.1
+}

@@ -188,3 +188,25 @@ test "a face is there once, however nearly a much larger piece's coincides with 
   )
   expect has_share(cut, 1.0 / 6.0, p => p.x.is_near(1.0, 1e-9))
 }
+
+test "flat shapes have no boundary if they're out of one plane by even a little, in any way" {
+  tile = scatter.rectangle(vec2(0.0, 0.0), vec2(1.0, 1.0))
+  off = each(1e-13, -1e-13)
+  var transform = stretch(ones)
+  match each(0..4) {
+    0 => transform.linear.x.z = off
+    1 => transform.linear.y.z = off
+    2 => transform.at.z = off
+    // This leaves all but the first corner of a triangle in the plane.
+    else => (transform.at.z, transform.linear.x.z, transform.linear.y.z) = (off, -off, -off)
+  }
+
+  expect tile.union(tile.transformed(transform)).boundary() fails :no_boundary
+}
+
+test "a flat shape has its edge when it stands upright" {
+  [x, y, z] = [vec3(1.0, 0.0, 0.0), vec3(0.0, 1.0, 0.0), vec3(0.0, 0.0, 1.0)]
+  upright = scatter.Transform { linear: space.Mat3 { x: y, y: z, z: x }, at: origin }
+  tile = scatter.rectangle(vec2(0.0, 0.0), vec2(3.0, 1.0)).transformed(upright)
+  expect has_share(draw(tile.boundary(), 2000), 0.25, p => p.y == 0.0 or p.y == 3.0)
+}
