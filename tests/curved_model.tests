@@ -1,0 +1,124 @@
+// Builds random combinations of round and square shapes, each stretched and turned its own way, and
+// compares them with a model that only knows each shape's equation.
+
+import random
+import scatter { Point, Region, Sample, Transform }
+import vectors { vec3 }
+import extra/space
+import ./helpers { box_mesh, ones, origin, undo }
+
+// The unit ball or the cube around it, after a transform. In a flat model, a disk or a square.
+data Figure { number: Int, is_round: Bool, transform: Transform }
+
+type Model = figure(Figure) | union(Model, Model) | minus(Model, Model)
+
+fn any_point(is_flat: Bool, edit rng: random.Rng) -> Point {
+  vec3(rng.float() - 0.5, rng.float() - 0.5, if is_flat { 0.0 } else { rng.float() - 0.5 })
+}
+
+// Every figure is within 3 of the origin on each axis.
+fn any_figure(number: Int, is_flat: Bool, edit rng: random.Rng) -> Figure {
+  axis = if is_flat { vec3(0.0, 0.0, 1.0) } else { any_point(false, edit rng) }
+  rotation = space.Quat.from_axis_angle(axis, 6.0 * rng.float()) else panic("the axis isn't 0")
+  (scale, move) = (any_point(is_flat, edit rng) * 0.8 + 0.9, any_point(is_flat, edit rng) * 1.4)
+  transform = Transform.from_scale_rotation_translation(scale, rotation, move)
+  Figure { number, is_round: rng.chance(0.6), transform }
+}
+
+fn any_model(figures: [Figure], edit rng: random.Rng) -> Model {
+  if figures is [only] { return :figure(only) }
+  split = rng.between(1, figures.size - 1)
+  (left, right) = (any_model(figures[..split], edit rng), any_model(figures[split..], edit rng))
+  if rng.chance(0.6) { :union(left, right) } else { :minus(left, right) }
+}
+
+fn Model.region(self, is_flat: Bool) -> Region {
+  match self {
+    :union(left, right) => left.region(is_flat).union(right.region(is_flat))
+    :minus(left, right) => left.region(is_flat).minus(right.region(is_flat))
+    :figure(figure) => {
+      unit = match (is_flat, figure.is_round) {
+        (true, true) => scatter.disk(origin.xy(), 1.0)
+        (true, false) => scatter.rectangle(-ones.xy(), ones.xy())
+        (false, true) => scatter.ball(origin, 1.0)
+        (false, false) if figure.number % 2 == 0 => scatter.box(-ones, ones)
+        (false, false) => box_mesh(-ones, ones).solid()
+      }
+
+      unit.transformed(figure.transform)
+    }
+  }
+}
+
+// This is under 1 inside the figure, and 1 on its rim.
+fn Figure.level(self, point: Point) -> F64 {
+  local = undo(@transform, point)
+  if @is_round { local.length() } else { local.max_abs_component() }
+}
+
+fn Model.label(self, point: Point) -> Int? {
+  match self {
+    :figure(figure) => if figure.level(point) < 1.0 { figure.number } else { none }
+    :union(left, right) => left.label(point) else right.label(point)
+    :minus(left, right) => if right.label(point) is none { left.label(point) } else { none }
+  }
+}
+
+// Whether the model has a side in and a side out at a point of a figure's rim.
+fn Model.ends_at(self, figure: Figure, point: Point) -> Bool {
+  step = (point - figure.transform.at) * 1e-9
+  figure.level(point).is_near(1.0, 1e-12)
+    and (@label(point + step) is none) != (@label(point - step) is none)
+}
+
+// Whether two sets of samples fall alike, to five standard deviations, in each octant of each
+// piece.
+fn are_alike(ours: [Sample], theirs: [Sample]) -> Bool {
+  var counts = Map<(Int, Bool, Bool, Bool), [F64; 2]>()
+  for side, samples in [ours, theirs] {
+    for Sample { point, piece, .. } in samples {
+      counts.get_or_insert(
+        (piece, point.x > 0.0, point.y > 0.0, point.z > 0.0),
+        [0.0; 2],
+      )[side] += 1.0
+    }
+  }
+
+  (m, n) = (F64(ours.size), F64(theirs.size))
+  counts.all((_, [a, b]) => (a * n - b * m).abs() <= 5.0 * ((a + b + 1.0) * m * n).sqrt())
+}
+
+test "points fall as they do when they're tried all over space" {
+  var rng = random.new(each(0..12))
+  is_flat = each(true, false)
+  model = any_model(List.filled_by(5, number => any_figure(number, is_flat, edit rng)), edit rng)
+
+  var plain = List<Sample>()
+  for _ in 0..if is_flat { 10_000 } else { 40_000 } {
+    point = any_point(is_flat, edit rng) * 6.0
+    if model.label(point) is some(piece) { plain.push(Sample { point, piece, part: none }) }
+  }
+
+  samples = model.region(is_flat).prepare().sample(edit rng, plain.size)
+  expect samples.all(sample => model.label(sample.point) == sample.piece)
+  expect are_alike(samples, plain)
+}
+
+test "a boundary is the part of the figures' rims where the model ends" {
+  var rng = random.new(each(0..12))
+  is_flat = each(true, false)
+  figures = List.filled_by(5, number => any_figure(number, is_flat, edit rng))
+  model = any_model(figures, edit rng)
+
+  var rims = Model.figure(figures[0]).region(is_flat).boundary()
+  for figure in figures[1..] {
+    rims = rims.union(Model.figure(figure).region(is_flat).boundary())
+  }
+
+  plain =
+    rims.prepare().sample(edit rng, 8000).filter(s => model.ends_at(figures[s.piece], s.point))
+
+  samples = model.region(is_flat).boundary().prepare().sample(edit rng, plain.size)
+  expect samples.all(sample => model.ends_at(figures[sample.piece], sample.point))
+  expect are_alike(samples, plain)
+}
