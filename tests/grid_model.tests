@@ -2,8 +2,8 @@
 // time, and compares them with a model that's only a set of cells.
 
 import random
-import scatter { Point, Region, Transform }
-import vectors { vec3 }
+import scatter { FlatPoint, Point, Region, Transform }
+import vectors { vec2, vec3 }
 import ./helpers { box_mesh, is_likely, ones, tilt, undo }
 
 // A unit cube, square or segment of the grid, as twice the coordinates of its center.
@@ -17,8 +17,10 @@ data Block { cells: Cells, is_subtracted: Bool = false }
 
 data Model { region: Region, cells: Cells, blocks: List<Block> }
 
-// Some blocks have zero size.
-fn block(dimension: Int, edit rng: random.Rng) -> Model {
+data Span { from: Point, to: Point, cells: Cells }
+
+// Some spans have zero size.
+fn span(dimension: Int, edit rng: random.Rng) -> Span {
   var low = [0; 3], high = [0; 3]
   for axis in 0..dimension {
     low[axis] = rng.below(3)
@@ -36,7 +38,11 @@ fn block(dimension: Int, edit rng: random.Rng) -> Model {
     cells[cell] = 0
   }
 
-  (from, to) = (point_of(low), point_of(high))
+  Span { from: point_of(low), to: point_of(high), cells }
+}
+
+fn block(dimension: Int, edit rng: random.Rng) -> Model {
+  Span { from, to, cells } = span(dimension, edit rng)
   region = match (dimension, rng.chance(0.5)) {
     (1, _) => scatter.segment(to, from)
     (2, _) => scatter.rectangle(from.xy(), to.xy())
@@ -44,6 +50,27 @@ fn block(dimension: Int, edit rng: random.Rng) -> Model {
     (_, false) => box_mesh(from, to).solid()
   }
 
+  Model { region, cells, blocks: [Block { cells }] }
+}
+
+fn Span.ring(self) -> List<FlatPoint> {
+  [@from.xy(), vec2(@to.x, @from.y), @to.xy(), vec2(@from.x, @to.y)]
+}
+
+// One shape that buries some of its own rim: a polygon with holes, or a mesh of several shells.
+fn compound(dimension: Int, edit rng: random.Rng) -> Model {
+  first = span(dimension, edit rng)
+  others = List.filled_by(rng.between(1, 3), _ => span(dimension, edit rng))
+  var cells = copy first.cells, mesh = box_mesh(first.from, first.to)
+  for other in others {
+    mesh.add_box(other.from, other.to)
+    for cell, _ in other.cells {
+      if dimension == 2 { _ = cells.swap_remove(cell) } else { cells[cell] = 0 }
+    }
+  }
+
+  holes = others.map(hole => hole.ring())
+  region = if dimension == 2 { scatter.polygon(first.ring(), holes) } else { mesh.solid() }
   Model { region, cells, blocks: [Block { cells }] }
 }
 
@@ -170,4 +197,12 @@ test "a boundary can be combined with shapes of its own dimension" {
   flat = blocks(dimension - 1, edit rng)
   model = each(combine(rim, flat, false), combine(flat, rim, true))
   expect mismatch(model, any_transform(), edit rng) == none
+}
+
+test "polygons with holes and meshes of several shells agree too, alone or combined" {
+  var rng = random.new(each(0..12))
+  dimension = each(2, 3)
+  model =
+    combination(rng.between(1, 3), edit rng, (edit source) => compound(dimension, edit source))
+  expect mismatch(each(model, boundary_of(model)), any_transform(), edit rng) == none
 }
