@@ -115,3 +115,9 @@ test "a triangle's thickness is its least height, whichever corner comes first" 
   triangle = Element.triangle(corners[first], corners[(first + 1) % 3], corners[(first + 2) % 3])
   expect triangle.thickness().is_near(1.0, 1e-12)
 }
+
+test "a convex mesh weighs its volume, as the other solids do" {
+  [o, x, y, z] = [Point.zero(), vec3(3.0, 0.0, 0.0), vec3(0.0, 2.0, 0.0), vec3(0.0, 0.0, 1.0)]
+  mesh = SolidMesh.new([[o, y, x], [o, x, z], [o, z, y], [x, y, z]]) else panic("it has triangles")
+  expect Element.mesh(Frozen.of(mesh)).weight().is_near(1.0, 1e-12)
+}

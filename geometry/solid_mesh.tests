@@ -6,11 +6,6 @@ fn pyramid(corner: Point, side: F64) -> List<Triangle> {
   [[a, c, b], [a, b, d], [a, d, c], [b, c, d]]
 }
 
-test "a convex mesh weighs its volume" {
-  mesh = SolidMesh.new(pyramid(vec3(1.0, 2.0, 3.0), 3.0)) else panic("it has triangles")
-  expect mesh.weight.is_near(4.5, 1e-12)
-}
-
 test "a mesh's weight, times its chance of a hit, is its volume, in cones or in its box" {
   // Repeating a shell adds cones, and no volume.
   copies = each(1, 7, 20)
