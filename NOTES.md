@@ -20,7 +20,7 @@
 - Curves or surfaces overlap where they're within about 3e-14 of their largest coordinates, plus `tolerance`. Ones that merely cross lose only a strip that wide, and a boundary leaves out walls and gaps that are thinner than that. The boundary of a single ellipse, box or ellipsoid is always whole.
 - A ring or a mesh that crosses itself holds all that it winds around, so a pentagram's middle is filled. A mesh's inner shell is a cavity only if it faces the other way.
 - A mesh is closed if each edge is run along as often one way as the other. Corners are matched by their exact positions.
-- A region that's subtracted away entirely is still prepared, and its requests run out of attempts.
+- A region that's subtracted away entirely, or a mesh whose shells cancel out, is still prepared, and its requests run out of attempts.
 - A request that fails returns none of the points that it found.
 - Curves, mesh surfaces and boundaries have no `boundary`.
-- A transform with no inverse is refused.
+- A transform is refused if it has no inverse, or is so extreme that none can be computed, as when it scales every axis by 1e-110.

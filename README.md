@@ -63,10 +63,32 @@ In benchmark/, a million points take about 0.1 s from one shape, 0.5 s from a po
 
 ## What's proved
 
-- A request returns exactly as many points as were asked for, or fails. It makes no more attempts than its budget, and only fails once it has made them all.
-- `union` and `minus` fail exactly when the dimensions differ.
-- Given which pieces hold a point, it's in a union if it's in either side, and in a difference if it's in the left and not the right, however they nest. One piece is chosen for it, the first that isn't cut away there. (A `boundary` counts as one piece here.) Finding the pieces that hold a point, and acting on that choice, are only tested.
+The proofs cover the bookkeeping, from building a region to the samples that you get. They're about calls that return, and rely on the claims of Stet's own libraries.
+
+**Building**
+- `union` and `minus` fail exactly when the dimensions differ, and no region ever mixes dimensions.
+- They keep every shape, in the order given. `transformed` and `boundary` keep the shapes, their order and what's subtracted from what. `transformed` keeps the dimension, and `boundary` lowers it by one.
+- Given which pieces hold a point, it's in a union if it's in either side, and in a difference if it's in the left and not the right, however they nest.
+- `prepare` accepts no tolerance that's negative or not finite, and no region with a shape that fails the range check, even inside a `boundary`.
+
+**Requests,** by `sample` or `sample_with`
+- A request returns exactly as many points as were asked for, or fails. It makes no more attempts than its budget, and only fails once it has made them all. The failure's `requested`, `found` and `attempts` are right.
+- Each point was drawn from the shape that its `piece` names, and from the triangle or segment that its `part` names. Neither was measured to have zero size.
+- That shape wasn't subtracted, unless it's inside a `boundary`, where a cut leaves a face.
+- A point that was drawn is kept exactly if it belongs to the part that it came from, as a search of every part of every shape would decide. It belongs to the first piece that holds it and isn't cut away there, where a `boundary` counts as one piece, and holds it only if the inside ends there. So two parts that agree on what holds a point never both keep it.
+
+**Where the proofs stop**
+- They take the geometry as given: how a shape is transformed and broken into parts, a part's size, bounds and normal, whether it holds a point, the point that it draws, and the range check itself.
+- A region of one shape skips the search, unless it's a polyline or a mesh surface. So does the boundary of one ellipse, box or ellipsoid. That those are the safe cases is only tested.
+- Nothing is proved about chances, so uniformity is only tested.
 
 ## What's only tested
 
-All of the geometry: that points are in the region, uniform and rightly labeled, that overlaps count once, and that pieces of zero size are never chosen. The tests compare counts of points with known lengths, areas and volumes, random combinations of blocks with a model made of grid cells, and tangled polygons with a plain winding test. They also try extreme numbers. Indexes, and the range of the numbers that `next` returns, are checked at run time.
+All of that geometry, and so that points are really in the region, are uniform, and are no denser in overlaps. So are the other refusals, and that valid input is accepted. The tests:
+
+- measure each simple figure's density against its weight to a millionth, and compare counts of points with known lengths, areas and volumes;
+- compare random combinations and their boundaries with two models, one of grid cells and one of each shape's equation, and tangled polygons with a plain winding test;
+- try the tolerance, and the limits for rounding, zero size and range, from both sides;
+- try extreme numbers.
+
+Indexes, and the range of the numbers that `next` returns, are checked at run time.

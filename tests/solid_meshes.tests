@@ -81,3 +81,9 @@ test "round numbers, which aim rays at edges and corners, give no point in a cav
   samples = slanted(mesh, 4.0).solid().prepare().sample_with(() => F64(rng.below(8)) / 8.0, 2000)
   expect has_share(samples, 0.0, p => vec3(p.x, p.y, p.z - 4.0 * p.x).max_abs_component() < 0.999)
 }
+
+test "shells that cancel out leave nothing to find" {
+  var mesh = box_mesh(origin, ones), rng = random.new(1)
+  mesh.add_box(ones, origin)
+  expect mesh.solid().prepare().sample(edit rng, 1) fails scatter.OutOfAttempts { found: 0, .. }
+}

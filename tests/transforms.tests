@@ -1,7 +1,8 @@
 import scatter
 import vectors { vec2, vec3 }
 import ./helpers {
-  box_mesh, draw, has_share, is_even, move, ones, origin, piece_has_share, tilt, turn, undo,
+  box_mesh, draw, has_share, is_even, move, ones, origin, piece_has_share, stretch, tilt, turn,
+  undo,
 }
 
 test "a box is still filled evenly after it's mirrored and sheared" {
@@ -36,6 +37,7 @@ test "pieces still overlap after a long trip that leaves them a rounding error a
 test "a transform that flattens or overflows is refused" {
   ball = scatter.ball(origin, 1.0)
   expect ball.transformed(tilt(vec3(1.0, 1.0, 0.0))) fails :flattening_transform
+  expect ball.transformed(stretch(ones * 1e-110)) fails :flattening_transform
   expect ball.transformed(move(ones * F64.nan())) fails :not_finite
 
   var huge = copy ball
