@@ -44,3 +44,28 @@ test "a transform that flattens or overflows is refused" {
   for _ in 0..each(1, 6) { huge = huge.transformed(tilt(ones * 1e70)) }
   expect huge.prepare() fails :too_large
 }
+
+test "a plot keeps its edges when its map is scaled down in the plane" {
+  plot = scatter.rectangle(vec2(0.0, 0.0), vec2(1.0, 0.1)).transformed(move(vec3(5e6, 5e6, 0.0)))
+  samples = draw(plot.transformed(stretch(vec3(1e-6, 1e-6, 1.0))).boundary(), 2000)
+  expect has_share(samples, 2.0 / 2.2, p => p.x.is_near(5.0 + 0.5e-6, 0.49999e-6))
+}
+
+test "a piece keeps its size when it's stretched and squashed again and again" {
+  square = scatter.rectangle(vec2(0.0, 0.0), vec2(1.0, 1.0))
+  var bounced = square.transformed(move(vec3(1.0, 0.0, 0.0)))
+  for _ in 0..50 {
+    bounced =
+      bounced.transformed(stretch(vec3(2.0, 1.0, 1.0))).transformed(stretch(vec3(0.5, 1.0, 1.0)))
+  }
+
+  expect piece_has_share(draw(bounced.union(square), 2000), 0, 0.5)
+}
+
+test "spheres that coincide count once after they're stretched aslant, and back" {
+  sphere = scatter.sphere(origin, 1.0)
+  there = tilt(vec3(1000.0, 1.0, 1.0))
+  back = there.inverse() else panic("it doesn't flatten")
+  pair = sphere.union(sphere.transformed(tilt(ones))).transformed(there).transformed(back)
+  expect piece_has_share(draw(pair, 2000), 1, 0.0)
+}
