@@ -1,0 +1,63 @@
+// However a region got to where it is, rounding must neither join figures that are well apart nor
+// part figures that coincide.
+
+import random
+import scatter { Point, Region, Transform }
+import vectors { vec2, vec3 }
+import extra/space
+import ./helpers { draw, move, ones, origin, piece_has_share, stretch, tilt }
+
+fn any_point(edit rng: random.Rng) -> Point { vec3(rng.float(), rng.float(), rng.float()) - 0.5 }
+
+fn spin(axis: Point, edit rng: random.Rng) -> Transform {
+  rotation = space.Quat.from_axis_angle(axis, 6.0 * rng.float()) else panic("the axis isn't 0")
+  Transform.from_scale_rotation_translation(ones, rotation, origin)
+}
+
+// Scaling by these rounds nothing.
+fn powers_of_two(edit rng: random.Rng) -> Point {
+  any_point(edit rng).map(x => F64(2).pow((x * 80.0).round()))
+}
+
+test "lines 1e-11 apart stay apart, however often they're moved, turned and scaled" (seed: u32) {
+  var rng = random.new(seed)
+  var pair = scatter.segment(origin, vec3(1.0, 0.0, 0.0))
+  pair = pair.union(pair.transformed(move(vec3(0.0, 1e-11, 0.0))))
+  for _ in 0..rng.below(100) {
+    scale = powers_of_two(edit rng)
+    pair = pair
+      .transformed(spin(vec3(0.0, 0.0, 1.0), edit rng))
+      .transformed(stretch(scale))
+      .transformed(move(Point.of(any_point(edit rng).xy(), 0.0) * scale))
+      .transformed(stretch(ones / scale))
+  }
+
+  // They lie in the plane z = 0, so it doesn't matter what happens to z.
+  Point { x, z, .. } = powers_of_two(edit rng)
+  expect piece_has_share(draw(pair.transformed(stretch(vec3(x, x, z))), 200), 1, 0.5)
+}
+
+// Returns one figure twice. The two were placed differently, so they're rounded differently.
+fn twins(kind: Int, edit rng: random.Rng) -> Region {
+  (figure, symmetry) = match kind {
+    0 => (scatter.sphere(origin, 1.0), tilt(ones))
+    1 => (scatter.circle(vec2(0.0, 0.0), 1.0), spin(vec3(0.0, 0.0, 1.0), edit rng))
+    else => (scatter.disk(vec2(0.0, 0.0), 1.0), spin(vec3(0.0, 0.0, 1.0), edit rng))
+  }
+
+  figure.union(figure.transformed(symmetry))
+}
+
+test "figures that coincide count once, whatever is done to them both" (seed: u32) {
+  var rng = random.new(seed)
+  var pair = twins(each(0..3), edit rng)
+  distance = each(0.0, 1e3)
+  for _ in 0..=rng.below(10) {
+    (turn, away) = (spin(any_point(edit rng), edit rng), move(any_point(edit rng) * distance))
+    scale = any_point(edit rng).map(x => F64(1e4).pow(x))
+    there = turn.times(away).times(stretch(scale))
+    pair = pair.transformed(there).transformed(there.inverse() else panic("it doesn't flatten"))
+  }
+
+  expect piece_has_share(draw(pair, 200), 1, 0.0)
+}
