@@ -43,7 +43,7 @@ pub type Region { pub readonly dimension: Dimension, terms: List<Term>, roles: L
 fn region_of(dimension: Dimension, take form: Form) -> Region {
   proved require dimension == dimension_of(form)
 
-  Region { dimension, terms: [:whole(Shape { form })], roles: [:kept] }
+  Region { dimension, terms: [:whole(Shape.new(form))], roles: [:kept] }
 }
 
 pub fn segment(from: Point, to: Point) -> Region fails Problem { polyline([from, to]) }

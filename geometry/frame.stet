@@ -3,7 +3,7 @@
 
 import vectors { vec3 }
 import extra/space
-import ./measures { Bounds, Point, area_vector, largest_stretch }
+import ./measures { Bounds, Point, area_vector, ellipsoid_reach, largest_stretch }
 
 pub type Frame {
   pub readonly origin: Point,
@@ -68,6 +68,6 @@ pub fn Frame.cube_bounds(self) -> Bounds {
 
 // Returns the bounds of the unit ball, or the unit disk if the frame is flat.
 pub fn Frame.ball_bounds(self) -> Bounds {
-  reach = (@axes.x * @axes.x + @axes.y * @axes.y + @axes.z * @axes.z).map(F64.sqrt)
+  reach = ellipsoid_reach(@axes)
   Bounds { low: @origin - reach, high: @origin + reach }
 }

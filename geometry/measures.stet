@@ -25,6 +25,11 @@ pub fn largest_stretch(a: Point, b: Point, c: Point) -> F64 {
   max(a.dot(a) + ab + ca, max(b.dot(b) + ab + bc, c.dot(c) + bc + ca)).sqrt()
 }
 
+// Returns how far an ellipsoid with these axes reaches from its center, along x, y and z.
+pub fn ellipsoid_reach(axes: space.Mat3<F64>) -> Point {
+  (axes.x * axes.x + axes.y * axes.y + axes.z * axes.z).map(F64.sqrt)
+}
+
 // Turns two uniform numbers from 0 to 1 into a uniform point of a triangle. They pick a point of a
 // parallelogram, whose far half is folded back onto the near one.
 pub fn in_triangle(a: Point, b: Point, c: Point, u: F64, v: F64) -> Point {

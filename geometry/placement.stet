@@ -1,35 +1,73 @@
 // Where a shape has been moved to. Shapes keep the coordinates that they were given in, and are
 // only transformed when a region is prepared.
 
-import extra/space
+import vectors { vec2 }
+import extra/space { Mat3 }
 import ./frame { Frame }
-import ./measures { FlatPoint, Point, Triangle, area_vector, largest_stretch }
+import ./measures { FlatPoint, Point, Triangle, area_vector, ellipsoid_reach }
 
 pub type Transform = space.Affine<F64>
 
 pub type Placement {
   transform: Transform,
-  // The total length of the moves so far. They may cancel out, but their rounding errors don't.
-  travel: F64,
+  // The largest size of each of the shape's own coordinates.
+  pub readonly reach: Point,
+  // Each transform rounds in proportion to the numbers that go into it, and later ones stretch or
+  // shrink that error along with the shape. These are the axes of an ellipsoid that sums up those
+  // numbers. A ball or a box wouldn't do, since it would grow with each stretch or turn, and never
+  // shrink when that was undone.
+  history: Mat3<F64>,
 }
 
-pub fn Placement.new() -> Placement { Placement { transform: Transform.identity(), travel: 0.0 } }
+pub fn Placement.new(reach: Point) -> Placement {
+  Placement { transform: Transform.identity(), reach, history: Mat3.from_scale(Point.zero()) }
+}
 
 pub fn Placement.followed_by(self, next: Transform) -> Placement {
-  stretch = largest_stretch(next.linear.x, next.linear.y, next.linear.z)
-  Placement { transform: next.times(@transform), travel: @travel * stretch + next.at.length() }
+  Placement {
+    transform: next.times(@transform),
+    reach: @reach,
+    history: widened(next.linear.times(@history), extent(next, extent(@transform, @reach))),
+  }
 }
 
-// Returns a bound on the numbers that go into placing a point whose coordinates are within `reach`.
-// It's infinite if any of them overflowed.
-pub fn Placement.magnitude(self, reach: Point) -> F64 {
-  axes = @transform.linear
-  bound = axes.x.abs() * reach.x + axes.y.abs() * reach.y + axes.z.abs() * reach.z
-  if bound.is_finite() and @travel.is_finite() {
-    bound.max_abs_component() + @travel
+// Returns the size of the numbers whose rounding decides where the shape's points are. That's its
+// largest coordinate, unless earlier transforms left a larger error. It's infinite if any of them
+// overflowed.
+pub fn Placement.magnitude(self) -> F64 {
+  // A margin allows for many roundings of this size, and each step of the history only has a few.
+  (now, before) = (extent(@transform, @reach), ellipsoid_reach(@history) / 4.0)
+  if now.is_finite() and before.is_finite() {
+    now.max(before).max_abs_component()
   } else {
     F64.infinity()
   }
+}
+
+// Returns a bound on the numbers that go into transforming a point that's within `reach`.
+fn extent(transform: Transform, reach: Point) -> Point {
+  Mat3 { x, y, z } = transform.linear
+  x.abs() * reach.x + y.abs() * reach.y + z.abs() * reach.z + transform.at.abs()
+}
+
+// Returns the axes of an ellipsoid whose reach in any direction is the hypotenuse of two others'.
+// Those are the one with `axes`, and an upright one with `radii`.
+fn widened(axes: Mat3<F64>, radii: Point) -> Mat3<F64> {
+  Mat3 { x, y, z } = Mat3.from_scale(radii)
+  var sums = [x, y, z]
+  for axis in [axes.x, axes.y, axes.z] {
+    // Rotating a pair of vectors keeps their squares' sum. Each rotation clears one of `rest`'s
+    // coordinates.
+    var rest = axis
+    for at in 0..3 {
+      pair = vec2(sums[at].component(at), rest.component(at))
+      if pair.y == 0.0 { continue }
+      FlatPoint { x: cos, y: sin } = pair / pair.x.hypot(pair.y)
+      (sums[at], rest) = (sums[at] * cos + rest * sin, rest * cos - sums[at] * sin)
+    }
+  }
+
+  Mat3 { x: sums[0], y: sums[1], z: sums[2] }
 }
 
 pub fn Placement.point(self, point: Point) -> Point { @transform.transform_point(point) }

@@ -31,21 +31,24 @@ pub spec fn dimension_of(form: Form) -> Int {
   }
 }
 
-pub data Shape { form: Form, placement: Placement = Placement.new() }
+pub data Shape { form: Form, placement: Placement }
+
+pub fn Shape.new(take form: Form) -> Shape {
+  placement = Placement.new(form.reach())
+  Shape { form, placement }
+}
 
 // An element, and its number if it's one of a mesh's triangles or a polyline's segments.
 pub data Part { element: Element, number: Size? = none }
 
-// Returns a bound on the coordinates that the shape's points are computed from.
-fn Shape.magnitude(self) -> F64 { @placement.magnitude(@reach()) }
-
 // Whether the coordinates are small enough, both as they were given and once they're placed.
 pub fn Shape.is_in_range(self) -> Bool {
-  @reach().max_abs_component() <= max_coordinate and @magnitude() <= max_coordinate
+  @placement.reach.max_abs_component() <= max_coordinate
+    and @placement.magnitude() <= max_coordinate
 }
 
 // Returns how far rounding may move a point off the shape.
-pub fn Shape.rounding(self) -> F64 { 64.0 * F64.epsilon() * @magnitude() }
+pub fn Shape.rounding(self) -> F64 { 64.0 * F64.epsilon() * @placement.magnitude() }
 
 // Whether the shape is sure to be convex, so that none of its rim is buried.
 pub fn Shape.is_convex(self) -> Bool { @form is :ellipse(_, _) | :box(_, _) | :ellipsoid(_, _) }
@@ -64,7 +67,7 @@ pub fn share_a_plane(shapes: [Shape]) -> Bool {
   (origin, up, rounding) =
     (first.placement.point(Point.zero()), first.placement.up(), first.rounding())
   shapes.all(shape => {
-    reach = shape.reach()
+    reach = shape.placement.reach
     limit = (rounding + shape.rounding()) / 4.0
     shape.form is :ellipse(_, _) | :polygon(_)
       and [Point.zero(), vec3(reach.x, 0.0, 0.0), vec3(0.0, reach.y, 0.0)].all(corner => {
@@ -73,9 +76,9 @@ pub fn share_a_plane(shapes: [Shape]) -> Bool {
   })
 }
 
-// Returns the largest size of each coordinate, before the shape is placed.
-fn Shape.reach(self) -> Point {
-  match @form {
+// Returns the largest size of each coordinate.
+fn Form.reach(self) -> Point {
+  match self {
     :polyline(points) => reach_of(points)
     :ellipse(center, radii) => Point.of(center.abs() + radii, 0.0)
     :polygon(rings) => reach_of(rings.flat_map(ring => ring.map(point => Point.of(point, 0.0))))
@@ -189,7 +192,7 @@ fn Shape.with_size(self, take parts: List<Part>) -> List<Part> {
     has_size(part.element) and any given in parts { identical(given, part) }
   }
 
-  noise = max(4.0 * F64.epsilon() * @magnitude(), min_thickness)
+  noise = max(4.0 * F64.epsilon() * @placement.magnitude(), min_thickness)
   parts.retain(part => part.element.thickness() > noise)
   parts
 }

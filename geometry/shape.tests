@@ -6,7 +6,7 @@ import vectors { vec2, vec3 }
 // on the part that it came from.
 fn rim_size(form: Form) -> F64 {
   var rng = random.new(1), size = 0.0
-  for part in Shape { form }.rim() {
+  for part in Shape.new(form).rim() {
     for _ in 0..40_000 {
       point = part.element.draw([rng.float(), rng.float(), rng.float(), rng.float()]) else continue
       if not part.element.holds(point, 1e-13) { panic("{point} is off its element") }
