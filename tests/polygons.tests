@@ -1,3 +1,4 @@
+import math { tau }
 import random
 import scatter
 import vectors { vec2 }
@@ -43,4 +44,20 @@ test "a polygon with no area has no points" {
   expect scatter.polygon([vec2(0.1, 0.3), vec2(0.2, 0.6), vec2(0.3, 0.9)])
     .prepare() fails :zero_size
   expect scatter.polygon(ring, [[vec2(0.0, F64.nan())]]) fails :not_finite
+}
+
+test "a nearly level side of many vertices is part of the edge" {
+  top = List.filled_by(2001, i => vec2(1.0 - F64(i) / 2000.0, 1.0 + 1e-12 * F64(i) / 2000.0))
+  samples = draw(scatter.polygon(square(0.0, 0.0, 1.0)[..2] + top).boundary(), 2000)
+  expect has_share(samples, 0.25, p => p.y >= 1.0)
+}
+
+test "a thin polygon of many vertices isn't crowded along its middle" {
+  ring = List.filled_by(10_000, i => {
+    angle = tau * F64(i) / 10_000.0
+    vec2(angle.cos(), 2e-12 * angle.sin())
+  })
+
+  // Half of an ellipse is within 0.404 of a radius of its axis.
+  expect has_share(draw(scatter.polygon(ring), 2000), 0.5, p => p.y.abs() < 0.404 * 2e-12)
 }
