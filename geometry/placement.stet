@@ -88,6 +88,19 @@ pub fn Placement.up(self) -> Point {
 // The axis is scaled first, since its square may underflow or overflow.
 fn direction_of(axis: Point) -> Point { (axis / axis.max_abs_component()).normalize_or_zero() }
 
+// Returns a frame for the plane that flat shapes are placed in. Its axes are square and of
+// length 1.
+pub fn Placement.plane(self) -> Frozen<Frame>? {
+  across = direction_of(@transform.linear.x)
+  Frozen.of(try Frame.flat(@transform.at, across, @up().cross(across)))
+}
+
+// Places a point in the coordinates of `plane`. Points that are level with each other stay so.
+pub fn Placement.in_plane(self, plane: Frame, point: FlatPoint) -> FlatPoint {
+  Mat3 { x, y, .. } = @transform.linear
+  vec2(x.dot(plane.axes.x) * point.x + y.dot(plane.axes.x) * point.y, y.dot(plane.axes.y) * point.y)
+}
+
 // Places a frame whose axes are along x, y and z and have these lengths.
 pub fn Placement.frame(self, origin: Point, size: Point) -> Frozen<Frame>? {
   axes = @transform.linear

@@ -123,7 +123,7 @@ pub fn Shape.parts(self) -> List<Part> {
   claim every part in result { has_size(part.element) and @is_numbered(part) }
 
   place = @placement
-  @with_size(match @form {
+  with_size(@noise(), match @form {
     :polyline(points) => List.filled_by(max(points.size - 1, 0), number => {
       Part {
         element: :segment(place.point(points[number]), place.point(points[number + 1])),
@@ -131,9 +131,7 @@ pub fn Shape.parts(self) -> List<Part> {
       }
     })
     :ellipse(center, radii) => whole(:disk(place.flat_frame(center, radii) else return []))
-    :polygon(rings) => triangulate(rings).map(([a, b, c]) => {
-      Part { element: :triangle(place.flat_point(a), place.flat_point(b), place.flat_point(c)) }
-    })
+    :polygon(rings) => return @tiles(rings)
     :mesh_surface(triangles) => @mesh_parts(triangles)
     :box(low, high) => whole(:box(place.frame(low, high - low) else return []))
     :ellipsoid(center, radii) => whole(:ball(place.frame(center, radii) else return []))
@@ -150,18 +148,40 @@ pub fn Shape.rim(self) -> List<Part> {
   claim every part in result { has_size(part.element) and @is_numbered(part) }
 
   place = @placement
-  @with_size(match @form {
+  with_size(@noise(), match @form {
     :ellipse(center, radii) => whole(:circle(place.flat_frame(center, radii) else return []))
-    :polygon(rings) => rings.flat_map(ring => List.filled_by(ring.size, at => {
-      Part {
-        element: :segment(place.flat_point(ring[at]), place.flat_point(ring[(at + 1) % ring.size])),
-      }
-    }))
+    :polygon(rings) => @sides(rings)
     :box(low, high) => box_faces(place.frame(low, high - low) else return [])
     :ellipsoid(center, radii) => whole(:sphere(place.frame(center, radii) else return []))
     :mesh_solid(triangles) => @mesh_parts(triangles)
     :polyline(_) | :mesh_surface(_) => panic("Region.boundary refuses these")
   })
+}
+
+// A polygon has zero size only as a whole. Its thin triangles are kept, since they come from
+// vertices at nearly the same height, and many of them may lie side by side.
+fn Shape.tiles(self, rings: [List<FlatPoint>]) -> List<Part> {
+  claim every part in result { has_size(part.element) and part.number is none }
+
+  (place, noise) = (@placement, @noise())
+  plane = place.plane() else return []
+  tiles = with_size(0.0, triangulate(rings).map(([a, b, c]) => {
+    (p, q, r) = (place.in_plane(plane, a), place.in_plane(plane, b), place.in_plane(plane, c))
+    Part { element: :tile(plane, p, q, r) }
+  }))
+
+  is_thick = tiles.any(tile => tile.element.thickness() > noise)
+    or 2.0 * total_weight(tiles) > noise * total_weight(@sides(rings))
+  if is_thick { tiles } else { [] }
+}
+
+fn total_weight(parts: [Part]) -> F64 { parts.sum(part => part.element.weight()) }
+
+fn Shape.sides(self, rings: [List<FlatPoint>]) -> List<Part> {
+  rings.flat_map(ring => List.filled_by(ring.size, at => {
+    (from, to) = (ring[at], ring[(at + 1) % ring.size])
+    Part { element: :segment(@placement.flat_point(from), @placement.flat_point(to)) }
+  }))
 }
 
 fn box_faces(frame: Frame) -> List<Part> {
@@ -187,12 +207,17 @@ fn Shape.mesh_parts(self, triangles: [Triangle]) -> List<Part> {
 }
 
 // Rounding gives a flat figure a little thickness, which mustn't be taken for a real one.
-fn Shape.with_size(self, take parts: List<Part>) -> List<Part> {
+fn Shape.noise(self) -> F64 {
+  max(4.0 * F64.epsilon() * @placement.magnitude(), min_thickness)
+}
+
+fn with_size(noise: F64, take parts: List<Part>) -> List<Part> {
+  proved require not (noise < 0.0)
+
   claim every part in result {
     has_size(part.element) and any given in parts { identical(given, part) }
   }
 
-  noise = max(4.0 * F64.epsilon() * @placement.magnitude(), min_thickness)
   parts.retain(part => part.element.thickness() > noise)
   parts
 }

@@ -10,7 +10,7 @@ fn draw_within(tolerance: F64, region: Region) -> List<Sample> {
   region.prepare(tolerance).sample(edit rng, 2000)
 }
 
-type Figure = segment | circle | lifted_circle | triangle | disk | sphere
+type Figure = segment | circle | lifted_circle | triangle | polygon | disk | sphere
 
 // Returns a figure whose largest coordinate is 1, moved straight off itself by `gap`.
 fn figure(kind: Figure, gap: F64) -> Region {
@@ -19,7 +19,11 @@ fn figure(kind: Figure, gap: F64) -> Region {
     :segment => scatter.segment(vec3(-1.0, 0.0, gap), vec3(1.0, 0.0, gap))
     :circle => scatter.circle(vec2(0.0, 0.0), 1.0 + gap)
     :lifted_circle => scatter.circle(vec2(0.0, 0.0), 1.0).transformed(lift)
-    :triangle => scatter.rectangle(vec2(-1.0, -1.0), vec2(1.0, 1.0)).transformed(lift)
+    :triangle => scatter.mesh_surface(
+      [vec3(-1.0, -1.0, gap), vec3(1.0, -1.0, gap), vec3(0.0, 1.0, gap)],
+      [[0, 1, 2]],
+    )
+    :polygon => scatter.rectangle(vec2(-1.0, -1.0), vec2(1.0, 1.0)).transformed(lift)
     :disk => scatter.disk(vec2(0.0, 0.0), 1.0).transformed(lift)
     :sphere => scatter.sphere(origin, 1.0 + gap)
   }
