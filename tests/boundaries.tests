@@ -210,3 +210,11 @@ test "a flat shape has its edge when it stands upright" {
   tile = scatter.rectangle(vec2(0.0, 0.0), vec2(3.0, 1.0)).transformed(upright)
   expect has_share(draw(tile.boundary(), 2000), 0.25, p => p.y == 0.0 or p.y == 3.0)
 }
+
+test "tilted shapes in one plane have an edge, even if the first was squashed aslant" {
+  tile = scatter.rectangle(vec2(0.0, 0.0), vec2(1.0, 1.0))
+  squash = space.Mat3 { x: vec3(0.8, 6e-5, 0.0), y: vec3(-0.6, 8e-5, 0.0), z: vec3(0.0, 0.0, 1.0) }
+  blade = tile.transformed(scatter.Transform { linear: squash, at: vec3(0.0, -0.5, 0.0) })
+  samples = draw(blade.union(tile).transformed(tilt(ones)).boundary(), 2000)
+  expect piece_has_share(samples, 0, 2.8 / 6.8)
+}
