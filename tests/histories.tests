@@ -61,3 +61,29 @@ test "figures that coincide count once, whatever is done to them both" (seed: u3
 
   expect piece_has_share(draw(pair, 200), 1, 0.0)
 }
+
+// Returns a disk or a square that's been turned, maybe squashed, and moved, all in the plane z = 0.
+fn any_flat_shape(edit rng: random.Rng) -> Region {
+  shape = if rng.chance(0.5) {
+    scatter.disk(vec2(0.0, 0.0), 1.0)
+  } else {
+    scatter.rectangle(vec2(0.0, 0.0), vec2(1.0, 1.0))
+  }
+
+  shape
+    .transformed(spin(vec3(0.0, 0.0, 1.0), edit rng))
+    .transformed(stretch(vec3(1.0, F64(0.1).powi(rng.below(9)), 1.0)))
+    .transformed(spin(vec3(0.0, 0.0, 1.0), edit rng))
+    .transformed(move(Point.of(any_point(edit rng).xy() * 10.0, 0.0)))
+}
+
+test "shapes have an edge if they were placed in one plane, and not if one is lifted" (seed: u32) {
+  var rng = random.new(seed)
+  var region = any_flat_shape(edit rng)
+  for _ in 0..rng.below(4) { region = region.union(any_flat_shape(edit rng)) }
+  turn = spin(any_point(edit rng), edit rng).times(move(any_point(edit rng)))
+  expect region.transformed(turn).boundary().dimension == 1
+
+  lifted = any_flat_shape(edit rng).transformed(move(vec3(0.0, 0.0, 1e-3)))
+  expect region.union(lifted).transformed(turn).boundary() fails :no_boundary
+}
