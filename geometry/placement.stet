@@ -80,9 +80,14 @@ pub fn Placement.triangle(self, corners: Triangle) -> Triangle {
 
 // Returns the unit normal of the plane that flat shapes are placed in, or zero if that plane has
 // been shrunk to a line or a point.
-pub fn Placement.up(self) -> Point {
+pub fn Placement.up(self) -> Point { @unit_area().normalize_or_zero() }
+
+// Returns the sine of the angle between that plane's axes. The smaller it is, the further rounding
+// may tip `up`.
+pub fn Placement.squareness(self) -> F64 { @unit_area().length() }
+
+fn Placement.unit_area(self) -> Point {
   area_vector(direction_of(@transform.linear.x), direction_of(@transform.linear.y))
-    .normalize_or_zero()
 }
 
 // The axis is scaled first, since its square may underflow or overflow.

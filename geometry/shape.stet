@@ -56,22 +56,27 @@ pub fn Shape.is_convex(self) -> Bool { @form is :ellipse(_, _) | :box(_, _) | :e
 // Whether the shape's parts are sure not to overlap each other.
 pub fn Shape.is_tiled(self) -> Bool { @form is not (:polyline(_) | :mesh_surface(_)) }
 
-// Returns the shape whose plane the others are held to. That's the first that still has one.
+// Returns the shape whose plane the others are held to. That's the first whose plane is known about
+// as well as any.
 pub fn plane_setter(shapes: [Shape]) -> read Shape {
-  shapes.first_where(shape => shape.placement.up() != Point.zero()) else shapes[0]
+  var best = 0.0
+  for shape in shapes { best = max(best, shape.placement.squareness()) }
+  shapes.first_where(shape => shape.placement.squareness() >= best / 2.0) else panic("one is best")
 }
 
 // Whether these are all ellipses or polygons, and lie in one plane.
 pub fn share_a_plane(shapes: [Shape]) -> Bool {
-  first = plane_setter(shapes)
-  (origin, up, rounding) =
-    (first.placement.point(Point.zero()), first.placement.up(), first.rounding())
+  setter = plane_setter(shapes)
+  (origin, up) = (setter.placement.point(Point.zero()), setter.placement.up())
+  (rounding, squareness) = (setter.rounding(), setter.placement.squareness())
   shapes.all(shape => {
     reach = shape.placement.reach
     limit = (rounding + shape.rounding()) / 4.0
     shape.form is :ellipse(_, _) | :polygon(_)
       and [Point.zero(), vec3(reach.x, 0.0, 0.0), vec3(0.0, reach.y, 0.0)].all(corner => {
-        (shape.placement.point(corner) - origin).dot(up).abs() <= limit
+        // What's beyond the limit has to be explained by the angle that `up` may be tipped.
+        offset = shape.placement.point(corner) - origin
+        (offset.dot(up).abs() - limit) * squareness <= 8.0 * F64.epsilon() * offset.length()
       })
   })
 }

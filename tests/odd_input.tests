@@ -48,6 +48,16 @@ test "extreme numbers give finite points or a failure, and never a panic" (seed:
   }
 }
 
+test "a flat shape whose axes overflowed is refused" {
+  var region = scatter.disk(vec2(0.0, 0.0), 1.0)
+  for _ in 0..4 {
+    region = region.transformed(stretch(vec3(1e100, 1e100, 1.0)))
+  }
+
+  expect region.prepare() fails :too_large
+  expect region.boundary() fails :no_boundary
+}
+
 test "coordinates that would overflow are refused, even if they're scaled down" {
   var region = scatter.polygon([vec2(-1.7e308, 0.0), vec2(1.7e308, 1e308), vec2(0.0, 1.7e308)])
   for _ in 0..3 {
