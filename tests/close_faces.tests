@@ -40,3 +40,52 @@ test "two faces that both coincide with a much larger piece's make one" {
   three = slab(0.0, 1.0).union(slab(0.0, 1.0 + 2e-13)).union(slab(-19.0, 1.0 + 1e-13))
   expect has_share(edge_of(three, 0.0, 10_000), 1.0 / 82.0, p => p.x >= 1.0)
 }
+
+// A unit square whose right side has been built up and cut back. `cells` says which of the narrow
+// columns from x = 1 are in it.
+data Stack { region: Region, cells: List<Bool> }
+
+// A hole of one point changes nothing but the shape's largest coordinate, and so its margin.
+fn strip(from: F64, to: F64, largest: F64) -> Region {
+  outline = [vec2(from, 0.0), vec2(to, 0.0), vec2(to, 1.0), vec2(from, 1.0)]
+  scatter.polygon(outline, [[vec2(largest, 0.0)]])
+}
+
+fn any_stack(width: F64, sizes: [F64], edit rng: random.Rng) -> Stack {
+  var region = strip(0.0, 1.0, 1.0), cells = List.filled(12, false)
+  for _ in 0..rng.between(2, 6) {
+    (is_kept, is_thin) = (rng.chance(0.6), rng.chance(0.3))
+    at = rng.below(9)
+    (from, to) = if is_thin {
+      (at, at + rng.between(1, 3))
+    } else if is_kept {
+      (0, at)
+    } else {
+      (at, 12)
+    }
+
+    piece = strip(
+      if is_kept and not is_thin { 0.0 } else { 1.0 + width * F64(from) },
+      if to == 12 { 1.5 } else { 1.0 + width * F64(to) },
+      sizes[rng.below(sizes.size)],
+    )
+
+    region = if is_kept { region.union(piece) } else { region.minus(piece) }
+    for cell in from..to { cells[cell] = is_kept }
+  }
+
+  Stack { region, cells }
+}
+
+test "wherever the inside ends there's a face, and never more faces than there really are" {
+  var rng = random.new(each(0..150))
+  (tolerance, width, sizes) = each((1e-6, 0.3e-6, [1.0, 1.0, 1.0]), (0.0, 3e-14, [1.0, 4.0, 16.0]))
+  Stack { region, cells } = any_stack(width, sizes, edit rng)
+  var columns: List<Bool> = [true] + cells
+  columns.dedup()
+
+  // Each of the other three sides is as long as a face.
+  near = edge_of(region, tolerance, 1000).count(sample => sample.point.x > 0.999999)
+  faces = (3.0 * F64(near) / F64(1000 - near)).round()
+  expect 1.0 <= faces <= F64(columns.size - 1)
+}
