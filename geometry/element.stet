@@ -125,6 +125,26 @@ pub fn Element.normal(self, point: Point, up: Point) -> Point? {
   direction.normalize_or_zero()
 }
 
+// Returns the point of a rim that's straight across from one that's close to it. Returns none for
+// an element that no rim has.
+pub fn Element.foot(self, point: Point) -> Point? {
+  match self {
+    :segment(a, b) => a + (b - a) * ((point - a).dot(b - a) / (b - a).length_squared())
+    :triangle(a, b, c) => {
+      normal = area_vector(b - a, c - a)
+      point - normal * (normal.dot(point - a) / normal.length_squared())
+    }
+    :circle(frame) => foot_on_shell(frame, lifted(frame.locate(point).xy()))
+    :sphere(frame) => foot_on_shell(frame, frame.locate(point))
+    :tile(_, _, _, _) | :disk(_) | :box(_) | :ball(_) | :mesh(_) => none
+  }
+}
+
+fn foot_on_shell(frame: Frame, local: Point) -> Point {
+  slope = frame.gradients.apply(local) / local.length()
+  frame.place(local) - slope * ((local.length() - 1.0) / slope.length_squared())
+}
+
 // Turns uniform numbers from 0 to 1 into a uniform point, or misses.
 pub fn Element.draw(self, numbers: [Fraction; 4]) -> Point? {
   [u, v, w, _] = numbers

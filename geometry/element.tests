@@ -109,6 +109,15 @@ test "a rim's normal leads straight off it, and its margin is a true distance" (
   expect element.holds(point + off * 0.99, 1e-6) and not element.holds(point + off * 1.01, 1e-6)
 }
 
+test "a point that's straight off a rim has its foot where it left" (seed: u32) {
+  var rng = random.new(seed)
+  element = skewed(each(Kind.segment, :circle, :triangle, :sphere), edit rng)
+  point = point_at(element, any_numbers(edit rng))
+  normal = element.normal(point, vec3(1.0, 0.0, 0.0)) else panic("a rim has a normal")
+  expect element.foot(point + normal * each(1e-6, -1e-6)) is some(foot)
+    and (foot - point).length() < 1e-10
+}
+
 test "a margin doesn't make a segment longer" {
   (a, b) = (vec3(1.0, 2.0, 3.0), vec3(2.0, 4.0, 5.0))
   expect not Element.segment(a, b).holds(a + (b - a) * each(-1e-9, 1.0 + 1e-9), 1e-6)

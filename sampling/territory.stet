@@ -2,6 +2,8 @@
 //
 // A boundary is drawn from the rims of all the shapes that it encloses. A point of a rim is on the
 // boundary if the enclosed region is on just one side of it, which a short step each way tells.
+// Several rims may pass that test for one face. Each is judged where it lies, and they're put in
+// one order, so the first keeps its points and the rest give way to it.
 
 part makeup, ownership, ownership_proved
 
@@ -29,7 +31,7 @@ pub type Territory {
 }
 
 // The space that a search needs.
-pub data Scratch { here: Hits = Hits {}, beside: Hits = Hits {} }
+pub data Scratch { here: Hits = Hits {}, beside: Hits = Hits {}, rivals: Hits = Hits {} }
 
 pub fn Territory.new(terms: [Term], take roles: List<Role>, tolerance: F64) -> Territory {
   claim result.is_made_of(terms, roles, tolerance)
@@ -112,16 +114,10 @@ pub fn Territory.counts(self, drawn: Int, point: Point, edit scratch: Scratch) -
 
   if @is_tiled { return true }
   patches = @layout.patches[..]
-  @layout.find(point, patches[drawn].margin, drawn, edit scratch.here)
-
-  // The step has to cross all the rims that coincide here, and no others, which draw their own
-  // points.
-  var margin = 0.0
-  for index in scratch.here.patches { margin = max(margin, patches[index].margin) }
+  margin = @find_holders(drawn, point, edit scratch.here)
 
   spec holders = scratch.here.patches
-  prove identical(margin, widest_margin(patches, holders))
-  scratch.here.patches.retain(index => @face(index, point, margin, edit scratch.beside) is not none)
+  scratch.here.patches.retain(index => @has_stake(index, point, margin, edit scratch.beside))
 
   prove scratch.here.patches == @with_stakes(holders, point, margin)
   term = patches[drawn].term
@@ -129,52 +125,135 @@ pub fn Territory.counts(self, drawn: Int, point: Point, edit scratch: Scratch) -
     return false
   }
 
-  for rival in scratch.here.patches {
-    if rival == drawn or patches[rival].term != term { continue }
-    ours = @face(drawn, point, margin, edit scratch.beside)
-    theirs = @face(rival, point, margin, edit scratch.beside)
-    if (rank(theirs), rival) < (rank(ours), drawn) { return false }
-  }
-
-  true
+  if @interiors[term] is not none { return not @gives_way(drawn, point, margin, edit scratch) }
+  not scratch.here.patches.any(rival => rival < drawn and patches[rival].term == term)
 }
 
-// What a patch is to its term, at a point.
+// Finds the patches that hold a point of this one, and returns the widest of their margins. A step
+// has to cross all the rims that coincide there.
+fn Territory.find_holders(self, index: Int, point: Point, edit hits: Hits) -> F64 {
+  proved require 0 <= index < @layout.patches.size
+
+  claim hits.patches == @layout.holders(point, @layout.patches[index].margin, index)
+  claim identical(result, widest_margin(@layout.patches, hits.patches))
+
+  @layout.find(point, @layout.patches[index].margin, index, edit hits)
+  var margin = 0.0
+  for holder in hits.patches { margin = max(margin, @layout.patches[holder].margin) }
+  margin
+}
+
+// Whether another rim of the same boundary stands for the face that this point is on.
+fn Territory.gives_way(self, drawn: Int, point: Point, margin: F64, edit scratch: Scratch) -> Bool {
+  proved require 0 <= drawn < @layout.patches.size
+
+  claim result == any rival in @rivals(drawn, point, margin) { @beats(rival, drawn, point, margin) }
+
+  // A rim with a stake is within a step of where the inside ends, and a rival may be as far beyond.
+  @layout.find(point, 2.0 * margin, drawn, edit scratch.rivals)
+  scratch.rivals.patches.any(rival => @loses_to(rival, drawn, point, margin, edit scratch.beside))
+}
+
+fn Territory.loses_to(
+  self,
+  rival: Int,
+  drawn: Int,
+  point: Point,
+  margin: F64,
+  edit hits: Hits,
+) -> Bool {
+  proved require 0 <= rival < @layout.patches.size
+
+  claim result == @beats(rival, drawn, point, margin)
+
+  patch = @layout.patches[rival]
+  if rival == drawn or patch.term != @layout.patches[drawn].term { return false }
+  foot = patch.element.foot(point) else panic("no rim has such a part")
+  their_margin = @find_holders(rival, foot, edit hits)
+  theirs = @stake(rival, foot, their_margin, edit hits) else return false
+  ours = @stake(drawn, point, margin, edit hits) else panic("only a rim with a stake has rivals")
+  theirs.faces_with(ours)
+    and (theirs.outranks(ours) or (not ours.outranks(theirs) and rival < drawn))
+}
+
+// What a rim is to its boundary, at a point. The first case has the best right to label it.
 type Face =
-  // It's part of a shape, or the end of the piece that a boundary has just inside it.
+  // It's the end of the piece that the boundary has just inside it.
   | own
   // It's the rim of a shape that was subtracted.
   | cut
   // It's the rim of a kept shape that's been cut away there, or that an earlier one overlaps.
   | spare
+  // It's the rim of a shape that's thinner there than the step.
+  | thin
 
-// Where a term's patches coincide, the point goes to the lowest rank, and then to the first patch.
-fn rank(face: Face?) -> Int { Int(face else :spare) }
+// A rim's standing at a point where its boundary's inside ends, as a step of this margin found it.
+data Stake { margin: F64, face: Face, outward: Point }
 
-// Returns none if the patch is a rim, and isn't on its boundary at this point.
-fn Territory.face(self, index: Int, point: Point, margin: F64, edit hits: Hits) -> Face? {
-  claim result == @face_at(index, point, margin)
+// Whether they're within 60 degrees. If not, they're two sides of a wall, a gap or a corner, and
+// each is a face of its own.
+fn Stake.faces_with(self, other: Stake) -> Bool { @outward.dot(other.outward) > 0.5 }
 
-  patch = @layout.patches[index]
-  interior = @interiors[patch.term] else return :own
-  interior.face(patch, point, margin, edit hits)
+// The narrower margin comes first, since that rim might not look far enough to find the other.
+fn Stake.outranks(self, other: Stake) -> Bool {
+  @margin < other.margin or (@margin == other.margin and Int(@face) < Int(other.face))
+}
+
+// Only a rim may have no stake in a point that it holds.
+fn Territory.has_stake(self, index: Int, point: Point, margin: F64, edit hits: Hits) -> Bool {
+  claim result == @has_stake_at(index, point, margin)
+
+  @interiors[@layout.patches[index].term] is none
+    or @stake(index, point, margin, edit hits) is not none
 }
 
 // Returns none unless the interior ends at this point of a rim. The rim's own piece has to end
 // there too, so that a buried rim doesn't lend its label to another piece's surface.
-fn Interior.face(self, rim: Patch, point: Point, margin: F64, edit hits: Hits) -> Face? {
-  claim result == @face_at(rim, point, margin)
+fn Territory.stake(self, rim: Int, point: Point, margin: F64, edit hits: Hits) -> Stake? {
+  claim identical(result, @stake_at(rim, point, margin))
 
-  step = (rim.element.normal(point, @up) else panic("no rim has such a part")) * reach(margin)
-  piece = rim.piece - @first_piece
-  ahead = @probe(piece, point + step, margin, edit hits)
-  behind = @probe(piece, point - step, margin, edit hits)
-  if ahead.is_in_piece == behind.is_in_piece or (ahead.owner is none) == (behind.owner is none) {
-    return none
+  patch = @layout.patches[rim]
+  interior = try @interiors[patch.term]
+  normal = patch.element.normal(point, interior.up) else panic("no rim has such a part")
+  (step, piece) = (normal * reach(margin), patch.piece - interior.first_piece)
+  ahead = interior.probe(piece, point + step, margin, edit hits)
+  behind = interior.probe(piece, point - step, margin, edit hits)
+  if (ahead.owner is none) == (behind.owner is none) { return none }
+
+  face: Face = if ahead.is_in_piece == behind.is_in_piece {
+    if not interior.ends_nearer(piece, point, step, margin, edit hits) { return none }
+    :thin
+  } else if (ahead.owner else behind.owner) == piece {
+    :own
+  } else if interior.layout.roles[piece] is :kept {
+    :spare
+  } else {
+    :cut
   }
 
-  if (ahead.owner else behind.owner) == piece { return :own }
-  if @layout.roles[piece] is :kept { :spare } else { :cut }
+  Stake { margin, face, outward: if ahead.owner is none { normal } else { -normal } }
+}
+
+// The shares of a step that are tried, to find a piece that the whole step jumps over.
+const shorter_steps = [1e-1, 1e-2, 1e-4, 1e-8]
+
+fn Interior.ends_nearer(
+  self,
+  piece: Int,
+  point: Point,
+  step: Point,
+  margin: F64,
+  edit hits: Hits,
+) -> Bool {
+  claim result == any share in shorter_steps { @piece_ends(piece, point, step * share, margin) }
+
+  for share in shorter_steps {
+    ahead = @probe(piece, point + step * share, margin, edit hits)
+    behind = @probe(piece, point - step * share, margin, edit hits)
+    if ahead.is_in_piece != behind.is_in_piece { return true }
+  }
+
+  false
 }
 
 data Side { is_in_piece: Bool, owner: Size? }
