@@ -40,8 +40,24 @@ pub type Region { pub readonly dimension: Dimension, terms: List<Term>, roles: L
   // No region mixes dimensions, however it was built.
   claim every term in @terms { has_dimension(term, @dimension) }
 
+// Returns none unless the region is one shape that's kept.
+spec fn Region.lone_form(self) -> Form? {
+  if @roles == [:kept] and @terms is [:whole(shape)] { shape.form } else { none }
+}
+
+// Whether each triangle has the caller's number, and the vertices that the caller named.
+spec fn is_looked_up(found: [Triangle], vertices: [Point], triangles: [[Int; 3]]) -> Bool {
+  found.size == triangles.size and every number, indexes in triangles {
+    every corner in 0..3 {
+      identical(vertices.get(indexes[corner]), found[number][corner])
+    }
+  }
+}
+
 fn region_of(dimension: Dimension, take form: Form) -> Region {
   proved require dimension == dimension_of(form)
+
+  claim identical(result.lone_form(), form)
 
   Region { dimension, terms: [:whole(Shape.new(form))], roles: [:kept] }
 }
@@ -50,6 +66,10 @@ pub fn segment(from: Point, to: Point) -> Region fails Problem { polyline([from,
 
 // The segments from each point to the next.
 pub fn polyline(points: [Point]) -> Region fails Problem {
+  claim if succeeds {
+    result.lone_form() is some(:polyline(kept)) and identical(kept, points)
+  }
+
   check_points(points)
   region_of(1, :polyline(points))
 }
@@ -85,6 +105,10 @@ pub fn polygon(outline: [FlatPoint], holes: [List<FlatPoint>] = []) -> Region fa
 // Any triangles, each given as three indexes into `vertices`. They may be open, repeated or
 // overlapping.
 pub fn mesh_surface(vertices: [Point], triangles: [[Int; 3]]) -> Region fails Problem {
+  claim if succeeds {
+    result.lone_form() is some(:mesh_surface(found)) and is_looked_up(found, vertices, triangles)
+  }
+
   region_of(2, :mesh_surface(look_up(vertices, triangles)))
 }
 
@@ -111,6 +135,10 @@ pub fn ellipsoid(center: Point, radii: Point) -> Region fails Problem {
 // The inside of a closed mesh, whose triangles all face outward or all face inward. Its shells may
 // overlap, and one that faces the other way is a cavity.
 pub fn mesh_solid(vertices: [Point], triangles: [[Int; 3]]) -> Region fails Problem {
+  claim if succeeds {
+    result.lone_form() is some(:mesh_solid(kept)) and is_looked_up(kept, vertices, triangles)
+  }
+
   found = look_up(vertices, triangles)
 
   // A ray that left through a gap would take what's inside for outside, and the other way around.
@@ -224,6 +252,8 @@ fn check_round(center: Point, radii: Point) fails Problem {
 }
 
 fn look_up(vertices: [Point], triangles: [[Int; 3]]) -> List<Triangle> fails Problem {
+  claim if succeeds { is_looked_up(result, vertices, triangles) }
+
   check_points(vertices)
   var found = List<Triangle>()
   for number, [a, b, c] in triangles {
