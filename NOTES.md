@@ -1,7 +1,10 @@
 # Notes
 
 ## Open questions
-- **Which piece labels a point where pieces overlap?** The spec doesn't say. It's the first one that was given and hasn't been cut away there. On a boundary, it's the piece just inside if that ends there, and otherwise the first subtracted shape that does.
+- **Which piece labels a point where pieces overlap?** The spec doesn't say. It's the first one that was given and hasn't been cut away there. On a boundary, it's the piece just inside if that ends there, and otherwise the first subtracted shape that does. That may be one that cut nothing there: in `a.minus(drill).union(b.minus(drill)).boundary()`, the walls of both holes are piece 1. The alternative is to name the shape that was subtracted from the piece just inside, which is piece 3 for b.
+- **What if surfaces each overlap the next, but not all of each other?** Each point is judged by the surfaces within `tolerance` of it. So with sheets a, b and c at heights of 0, 0.6 and -0.6 tolerances, `a.minus(c).union(b)` has no points: c cuts a, and a still hides b. The alternative is to let a sheet hide another only where it isn't cut itself, at the price of a second search for each overlap. The rims of one `boundary` don't have this problem.
+- **Should the default budget be enough for any region that has some size?** It isn't, and the request says so. It runs out for the surface of a unit ball that's halved by a box 100 wide, a mesh cube whose walls are 1e-4 of its width, and a mesh of two unit cubes 10,000 apart on each axis. The alternative is to clip cutters to what they cut, and to break meshes into tetrahedra.
+- **How large may the input be?** The spec gives no sizes. README.md lists what takes more than linear time.
 - **What is "on" a combination?** Both readings are offered. The boundary of a union leaves out what's buried, and a union of boundaries keeps it.
 - **Is there a fourth dimension?** No. The spec speaks of lengths, areas and volumes, so points have three coordinates, and flat shapes lie in the plane z = 0.
 
@@ -15,12 +18,15 @@
 
 ## Other rules
 - A point may be off its shape by a rounding error.
-- A shape, a mesh's triangle or a polyline's segment has zero size if it's thinner than about 1e-15 of the shape's largest coordinate, or than 1e-60. Such a shape adds nothing to a boundary either.
+- A shape, a mesh's triangle, a polyline's segment or a polygon's side has zero size if it's thinner than about 1e-15 of the shape's largest coordinate, or than 1e-60. A polygon's area is judged as a whole, but a solid mesh has zero size if all its triangles do. Such a shape adds nothing to a boundary either.
+- Where these rules speak of a largest coordinate, it's taken to be larger if earlier transforms lost digits, as a move far away and back does, or a slanted stretch that's undone.
 - Coordinates beyond 1e60 are refused by `prepare`, since sizes would overflow.
-- Curves or surfaces overlap where they're within about 3e-14 of their largest coordinates, plus `tolerance`. Ones that merely cross lose only a strip that wide, and a boundary leaves out walls and gaps that are thinner than that. The boundary of a single ellipse, box or ellipsoid is always whole.
+- Curves or surfaces overlap where they're within about 3e-14 of their largest coordinates, plus `tolerance`. Ones that merely cross lose only a strip about that wide, or wider if they cross at a shallow angle.
+- A boundary leaves out walls and gaps that are thinner than that. Where three or more of its faces are about that close, it keeps at least one, which may carry any of their labels.
+- The boundary of a single ellipse, box or ellipsoid is whole however thin it is. But once a box's is combined with anything, two sides that overlap count once.
 - A ring or a mesh that crosses itself holds all that it winds around, so a pentagram's middle is filled. A mesh's inner shell is a cavity only if it faces the other way.
 - A mesh is closed if each edge is run along as often one way as the other. Corners are matched by their exact positions.
 - A region that's subtracted away entirely, or a mesh whose shells cancel out, is still prepared, and its requests run out of attempts.
 - A request that fails returns none of the points that it found.
-- Curves, mesh surfaces and boundaries have no `boundary`.
+- Curves, mesh surfaces and boundaries have no `boundary`. Flat shapes have one only if they're in one plane to within rounding, whatever the `tolerance`, and one of zero size may count against that.
 - A transform is refused if it has no inverse, or is so extreme that none can be computed, as when it scales every axis by 1e-110.

@@ -77,6 +77,12 @@ test "a lone box keeps its whole surface, however thin it is" {
   expect has_share(samples, 0.5, p => p.z == 0.0)
 }
 
+test "a thin box's two sides count once when its surface is combined with another" {
+  thin = scatter.box(origin, vec3(1.0, 1.0, 1e-9)).boundary()
+  far = scatter.rectangle(vec2(2.0, 0.0), vec2(3.0, 1.0))
+  expect piece_has_share(draw_within(1e-6, thin.union(far)), 0, 0.5)
+}
+
 type Slab = segment | rectangle | ellipse | triangle | box | ellipsoid | mesh
 
 // Returns a shape whose largest coordinate is `size`, and which is about `thin` across.
