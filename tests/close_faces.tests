@@ -31,6 +31,7 @@ test "three faces that are each a little past the last make one" {
 test "a coat that's thinner than the tolerance doesn't take away the face under it" {
   coat = each(
     slab(1.0 + 0.5e-6, 1.0 + 1.3e-6),
+    slab(1.0 + 0.999e-6, 1.0 + 1.001e-6),
     slab(1.0, 1.0 + 7e-7).union(slab(1.0 + 7e-7, 1.0 + 14e-7)),
   )
   expect has_share(edge_of(slab(0.0, 1.0).union(coat), 1e-6), 1.0 / 6.0, p => p.x >= 1.0)
@@ -39,6 +40,11 @@ test "a coat that's thinner than the tolerance doesn't take away the face under 
 test "two faces that both coincide with a much larger piece's make one" {
   three = slab(0.0, 1.0).union(slab(0.0, 1.0 + 2e-13)).union(slab(-19.0, 1.0 + 1e-13))
   expect has_share(edge_of(three, 0.0, 10_000), 1.0 / 82.0, p => p.x >= 1.0)
+}
+
+test "a face counts once when only the one under it coincides with a much larger piece's" {
+  three = slab(0.0, 1.0).union(slab(0.0, 1.0 + 2e-13)).union(slab(-19.0, 1.0 - 4.5e-13))
+  expect has_share(edge_of(three, 0.0, 10_000), 1.0 / 82.0, p => p.x > 0.999999)
 }
 
 // A unit square whose right side has been built up and cut back. `cells` says which of the narrow

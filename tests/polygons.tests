@@ -53,11 +53,17 @@ test "a nearly level side of many vertices is part of the edge" {
 }
 
 test "a thin polygon of many vertices isn't crowded along its middle" {
+  height = each(2e-12, 1e-13)
   ring = List.filled_by(10_000, i => {
     angle = tau * F64(i) / 10_000.0
-    vec2(angle.cos(), 2e-12 * angle.sin())
+    vec2(angle.cos(), height * angle.sin())
   })
 
   // Half of an ellipse is within 0.404 of a radius of its axis.
-  expect has_share(draw(scatter.polygon(ring), 2000), 0.5, p => p.y.abs() < 0.404 * 2e-12)
+  expect has_share(draw(scatter.polygon(ring), 2000), 0.5, p => p.y.abs() < 0.404 * height)
+}
+
+test "a tiny polygon has its area, however long a tail it has" {
+  ring = square(0.0, 0.0, 1e-9) + [vec2(0.0, 0.0), vec2(-1.0, -1.0), vec2(0.0, 0.0)]
+  expect is_even(draw(scatter.polygon(ring)), p => [p.x * 1e9, p.y * 1e9])
 }
