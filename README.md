@@ -61,6 +61,8 @@ An attempt draws a point from one piece, and misses if that point was subtracted
 
 In benchmark/, a million points take about 0.1 s from one shape, 0.5 s from a polygon of a million vertices, and 2 to 4 s on or in a mesh of a million triangles. Each is prepared in about 2 s or less. A polygon takes longer to prepare the more edges a level line crosses at once, up to the square of its size for one that's all long spikes (18 s for 100,000 vertices), and up to the cube if its edges cross each other (6 s for 2,000 random vertices). `a.union(b)` and `a.minus(b)` take time for each shape in `b`, so grow a large region as `region.union(piece)`. The other way around takes 12 s for 40,000 pieces.
 
+An attempt takes time for each shape, triangle or segment whose bounding box holds its point. So it's slow where many are nested (0.1 ms among 1,000 rings, one inside the next), or are long and slanted (1 ms on a mesh that's a fan of 100,000 slivers).
+
 ## What's proved
 
 The proofs cover the bookkeeping, from building a region to the samples that you get. They're about calls that return, and rely on the claims of Stet's own libraries.

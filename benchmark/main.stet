@@ -4,6 +4,7 @@ import math { pi, tau }
 import random
 import scatter { FlatPoint, Point, Region }
 import vectors { vec2, vec3 }
+import extra/space
 
 const count = 1_000_000
 
@@ -53,6 +54,11 @@ fn balls(size: Size) -> Region {
   region
 }
 
+fn turn() -> scatter.Transform {
+  linear = space.Mat3 { x: vec3(0.8, 0.6, 0.0), y: vec3(-0.6, 0.8, 0.0), z: vec3(0.0, 0.0, 1.0) }
+  scatter.Transform { linear, at: Point.zero() }
+}
+
 fn main() {
   time("a ball", () => scatter.ball(Point.zero(), 1.0))
   time(
@@ -69,6 +75,7 @@ fn main() {
   )
   time("a polygon of 1,000,000 vertices", () => scatter.polygon(coast))
   time("the edge of that", () => scatter.polygon(coast).boundary())
+  time("that edge, turned", () => scatter.polygon(coast).boundary().transformed(turn()))
   time(
     "a polygon with 10,000 holes",
     () => scatter.polygon(ring(FlatPoint.zero(), 100.0, 1000), holes),

@@ -4,17 +4,16 @@ import math { pi, tau }
 import vectors { vec3 }
 import ../sampling/lottery { Fraction }
 import ./solid_mesh { SolidMesh }
+import ./tiling { Tiling }
 import ./frame { Frame }
-import ./measures { Bounds, FlatPoint, Point, area_vector, in_triangle }
+import ./measures { Bounds, Point, area_vector, in_triangle, least_height }
 
 // Those with only a frame are unit figures in its coordinates.
 pub type Element =
   | segment(Point, Point)
   | circle(Frozen<Frame>)
   | triangle(Point, Point, Point)
-  // One of a polygon's triangles, counterclockwise in a flat frame whose axes are square and of
-  // length 1. It may be thinner than a rounding error, so it couldn't find its own plane.
-  | tile(Frozen<Frame>, FlatPoint, FlatPoint, FlatPoint)
+  | polygon(Frozen<Tiling>)
   | disk(Frozen<Frame>)
   | sphere(Frozen<Frame>)
   | box(Frozen<Frame>)
@@ -27,7 +26,7 @@ pub fn Element.weight(self) -> F64 {
   match self {
     :segment(a, b) => (b - a).length()
     :triangle(a, b, c) => area_vector(b - a, c - a).length() / 2.0
-    :tile(_, a, b, c) => (b - a).cross(c - a) / 2.0
+    :polygon(tiling) => tiling.areas.total
     :circle(frame) => frame.size * tau * frame.steepest
     :disk(frame) => frame.size * pi
     :sphere(frame) => frame.size * 2.0 * tau * frame.steepest
@@ -41,26 +40,18 @@ pub fn Element.weight(self) -> F64 {
 pub fn Element.thickness(self) -> F64 {
   match self {
     :segment(a, b) => (b - a).length()
-    :triangle(a, b, c) => least_height(@weight(), a, b, c)
-    :tile(_, a, b, c) => least_height(@weight(), lifted(a), lifted(b), lifted(c))
+    :triangle(a, b, c) => least_height(@weight(), [a, b, c])
+    :polygon(tiling) => tiling.thickness
     :circle(frame) | :disk(frame) | :sphere(frame) | :box(frame) | :ball(frame) => frame.thickness
     :mesh(mesh) => mesh.thickness
   }
 }
 
-fn least_height(area: F64, a: Point, b: Point, c: Point) -> F64 {
-  longest = max((b - a).length(), max((c - b).length(), (a - c).length()))
-  if longest == 0.0 { 0.0 } else { 2.0 * area / longest }
-}
-
-fn lifted(point: FlatPoint) -> Point { Point.of(point, 0.0) }
-
 pub fn Element.bounds(self) -> Bounds {
   match self {
     :segment(a, b) => Bounds.from_points([a, b])
     :triangle(a, b, c) => Bounds.from_points([a, b, c])
-    :tile(frame, a, b, c) =>
-      Bounds.from_points([frame.place(lifted(a)), frame.place(lifted(b)), frame.place(lifted(c))])
+    :polygon(tiling) => tiling.bounds
     :box(frame) => frame.cube_bounds()
     :circle(frame) | :disk(frame) | :sphere(frame) | :ball(frame) => frame.ball_bounds()
     :mesh(mesh) => mesh.bounds()
@@ -82,11 +73,7 @@ pub fn Element.holds(self, point: Point, margin: F64) -> Bool {
         and is_left_of(c, a, point, normal)
         and normal.dot(point - a).abs() <= margin * normal.length()
     }
-    :tile(frame, a, b, c) => {
-      local = frame.locate(point)
-      [(a, b), (b, c), (c, a)].all(((from, to)) => (to - from).cross(local.xy() - from) >= 0.0)
-        and local.z.abs() <= margin
-    }
+    :polygon(tiling) => tiling.holds(point, margin)
     :disk(frame) => {
       local = frame.locate(point)
       local.xy().length_squared() <= 1.0 and local.z.abs() <= margin
@@ -119,7 +106,7 @@ pub fn Element.normal(self, point: Point, up: Point) -> Point? {
     :triangle(a, b, c) => area_vector(b - a, c - a)
     :circle(frame) => frame.gradients.apply(Point.of(frame.locate(point).xy(), 0.0))
     :sphere(frame) => frame.gradients.apply(frame.locate(point))
-    :tile(_, _, _, _) | :disk(_) | :box(_) | :ball(_) | :mesh(_) => return none
+    :polygon(_) | :disk(_) | :box(_) | :ball(_) | :mesh(_) => return none
   }
 
   direction.normalize_or_zero()
@@ -134,9 +121,9 @@ pub fn Element.foot(self, point: Point) -> Point? {
       normal = area_vector(b - a, c - a)
       point - normal * (normal.dot(point - a) / normal.length_squared())
     }
-    :circle(frame) => foot_on_shell(frame, lifted(frame.locate(point).xy()))
+    :circle(frame) => foot_on_shell(frame, Point.of(frame.locate(point).xy(), 0.0))
     :sphere(frame) => foot_on_shell(frame, frame.locate(point))
-    :tile(_, _, _, _) | :disk(_) | :box(_) | :ball(_) | :mesh(_) => none
+    :polygon(_) | :disk(_) | :box(_) | :ball(_) | :mesh(_) => none
   }
 }
 
@@ -151,7 +138,7 @@ pub fn Element.draw(self, numbers: [Fraction; 4]) -> Point? {
   match self {
     :segment(a, b) => a + (b - a) * u
     :triangle(a, b, c) => in_triangle(a, b, c, u, v)
-    :tile(frame, a, b, c) => frame.place(in_triangle(lifted(a), lifted(b), lifted(c), u, v))
+    :polygon(tiling) => tiling.draw(numbers)
     :circle(frame) => on_shell(frame, on_circle(u), w)
     :sphere(frame) => on_shell(frame, on_sphere(u, v), w)
     // The area within a radius grows with its square, and the volume with its cube.

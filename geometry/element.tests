@@ -3,12 +3,12 @@
 
 import random
 
-type Kind = segment | circle | triangle | tile | disk | sphere | box | ball
+type Kind = segment | circle | triangle | polygon | disk | sphere | box | ball
 
 fn Kind.dimension(self) -> Int {
   match self {
     :segment | :circle => 1
-    :triangle | :tile | :disk | :sphere => 2
+    :triangle | :polygon | :disk | :sphere => 2
     :box | :ball => 3
   }
 }
@@ -29,10 +29,11 @@ fn skewed(kind: Kind, edit rng: random.Rng) -> Element {
     :segment => :segment(origin, origin + x)
     :circle => :circle(flat)
     :triangle => :triangle(origin, origin + x, origin + y)
-    :tile => {
+    :polygon => {
       (u, v) = (x.normalize_or_zero(), x.cross(y).normalize_or_zero())
       plane = Frame.flat(origin, u, v) else panic("the axes are square")
-      :tile(Frozen.of(plane), origin.xy(), z.xy(), y.xy() + z.xy())
+      tile = [Point.of(origin.xy(), 0.0), Point.of(z.xy(), 0.0), Point.of((y + z).xy(), 0.0)]
+      :polygon(Frozen.of(Tiling.new(plane, [tile], 20.0) else panic("it has an area")))
     }
     :disk => :disk(flat)
     :sphere => :sphere(solid)
@@ -81,7 +82,7 @@ test "every element gives the same density of points for its weight, everywhere"
     spread = [du.length(), du.cross(dv).length(), du.cross(dv).dot(dw).abs()][kind.dimension() - 1]
 
     // Two cells of numbers are folded onto each spot of a triangle.
-    layers = if kind is :triangle | :tile { 2.0 } else { 1.0 }
+    layers = if kind is :triangle | :polygon { 2.0 } else { 1.0 }
     expect (element.weight() * layers * chance_at(element, numbers) / spread).is_near(1.0, 1e-6)
   }
 }

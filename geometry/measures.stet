@@ -18,6 +18,12 @@ pub fn area_vector(u: Point, v: Point) -> Point {
   u.cross(v - u * (u.dot(v) / square))
 }
 
+pub fn least_height(area: F64, corners: Triangle) -> F64 {
+  [a, b, c] = corners
+  longest = max((b - a).length(), max((c - b).length(), (a - c).length()))
+  if longest == 0.0 { 0.0 } else { 2.0 * area / longest }
+}
+
 // Returns a bound on the length of `a * x + b * y + c * z` for any unit vector (x, y, z). It's
 // exact when the three are at right angles, and otherwise at most 1.74 times too large.
 pub fn largest_stretch(a: Point, b: Point, c: Point) -> F64 {

@@ -1,7 +1,7 @@
 // Where a shape has been moved to. Shapes keep the coordinates that they were given in, and are
 // only transformed when a region is prepared.
 
-import vectors { vec2 }
+import vectors { vec2, vec3 }
 import extra/space { Mat3 }
 import ./frame { Frame }
 import ./measures { FlatPoint, Point, Triangle, area_vector, ellipsoid_reach }
@@ -95,15 +95,16 @@ fn direction_of(axis: Point) -> Point { (axis / axis.max_abs_component()).normal
 
 // Returns a frame for the plane that flat shapes are placed in. Its axes are square and of
 // length 1.
-pub fn Placement.plane(self) -> Frozen<Frame>? {
+pub fn Placement.plane(self) -> Frame? {
   across = direction_of(@transform.linear.x)
-  Frozen.of(try Frame.flat(@transform.at, across, @up().cross(across)))
+  Frame.flat(@transform.at, across, @up().cross(across))
 }
 
 // Places a point in the coordinates of `plane`. Points that are level with each other stay so.
-pub fn Placement.in_plane(self, plane: Frame, point: FlatPoint) -> FlatPoint {
+pub fn Placement.in_plane(self, plane: Frame, point: FlatPoint) -> Point {
   Mat3 { x, y, .. } = @transform.linear
-  vec2(x.dot(plane.axes.x) * point.x + y.dot(plane.axes.x) * point.y, y.dot(plane.axes.y) * point.y)
+  across = x.dot(plane.axes.x) * point.x + y.dot(plane.axes.x) * point.y
+  vec3(across, y.dot(plane.axes.y) * point.y, 0.0)
 }
 
 // Places a frame whose axes are along x, y and z and have these lengths.

@@ -8,6 +8,7 @@ import ./measures { FlatPoint, Point, Triangle }
 import ./placement { Placement }
 import ./polygon { triangulate }
 import ./solid_mesh { SolidMesh }
+import ./tiling { Tiling }
 
 // Areas are squared on the way to their lengths, and these keep the results within an F64's range.
 const max_coordinate = 1e60
@@ -136,7 +137,7 @@ pub fn Shape.parts(self) -> List<Part> {
       }
     })
     :ellipse(center, radii) => whole(:disk(place.flat_frame(center, radii) else return []))
-    :polygon(rings) => return @tiles(rings)
+    :polygon(rings) => whole(:polygon(Frozen.of(@tiling(rings) else return [])))
     :mesh_surface(triangles) => @mesh_parts(triangles)
     :box(low, high) => whole(:box(place.frame(low, high - low) else return []))
     :ellipsoid(center, radii) => whole(:ball(place.frame(center, radii) else return []))
@@ -163,24 +164,15 @@ pub fn Shape.rim(self) -> List<Part> {
   })
 }
 
-// A polygon has zero size only as a whole. Its thin triangles are kept, since they come from
-// vertices at nearly the same height, and many of them may lie side by side.
-fn Shape.tiles(self, rings: [List<FlatPoint>]) -> List<Part> {
-  claim every part in result { has_size(part.element) and part.number is none }
+fn Shape.tiling(self, rings: [List<FlatPoint>]) -> Tiling? {
+  place = @placement
+  plane = try place.plane()
+  tiles = triangulate(rings).map(([a, b, c]) => {
+    [place.in_plane(plane, a), place.in_plane(plane, b), place.in_plane(plane, c)]
+  })
 
-  (place, noise) = (@placement, @noise())
-  plane = place.plane() else return []
-  tiles = with_size(0.0, triangulate(rings).map(([a, b, c]) => {
-    (p, q, r) = (place.in_plane(plane, a), place.in_plane(plane, b), place.in_plane(plane, c))
-    Part { element: :tile(plane, p, q, r) }
-  }))
-
-  is_thick = tiles.any(tile => tile.element.thickness() > noise)
-    or 2.0 * total_weight(tiles) > noise * total_weight(@sides(rings))
-  if is_thick { tiles } else { [] }
+  Tiling.new(plane, tiles, @sides(rings).sum(side => side.element.weight()))
 }
-
-fn total_weight(parts: [Part]) -> F64 { parts.sum(part => part.element.weight()) }
 
 fn Shape.sides(self, rings: [List<FlatPoint>]) -> List<Part> {
   rings.flat_map(ring => List.filled_by(ring.size, at => {

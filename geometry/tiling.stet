@@ -1,0 +1,60 @@
+// A polygon's inside, as triangles that don't overlap.
+//
+// They stay in the coordinates of the polygon's plane, where most are long, level strips. There,
+// few of their bounding boxes meet at any point, and one that's thinner than a rounding error still
+// has its right area. Neither would be so once they were turned.
+
+import extra/space/bvh
+import ../sampling/lottery { Fraction, Lottery }
+import ./frame { Frame }
+import ./measures { Bounds, Point, Triangle, in_triangle, least_height }
+
+pub type Tiling {
+  // Its axes are square and of length 1.
+  plane: Frame,
+  // These run counterclockwise, at z = 0.
+  tiles: List<Triangle>,
+  tree: bvh.Tree,
+  pub readonly areas: Lottery,
+  pub readonly bounds: Bounds,
+  // That of the thickest tile, or the polygon's mean width if that's more, since many thin tiles
+  // may lie side by side.
+  pub readonly thickness: F64,
+}
+
+// Returns none if no tile has any area.
+pub fn Tiling.new(plane: Frame, take tiles: List<Triangle>, perimeter: F64) -> Tiling? {
+  tiles.retain(tile => area_of(tile) > 0.0)
+  areas = try Lottery.new(tiles.map(area_of))
+  var bounds = Bounds.empty(), thickness = 2.0 * areas.total / perimeter
+  for tile in tiles {
+    for corner in tile { bounds = bounds.expand_to_point(plane.place(corner)) }
+    thickness = max(thickness, least_height(area_of(tile), tile))
+  }
+
+  tree = bvh.new(tiles.map(tile => Bounds.from_points(tile)))
+  Tiling { plane, tiles, tree, areas, bounds, thickness }
+}
+
+fn area_of(tile: Triangle) -> F64 { (tile[1] - tile[0]).cross(tile[2] - tile[0]).z / 2.0 }
+
+// The point may be up to `margin` off the plane.
+pub fn Tiling.holds(self, point: Point, margin: F64) -> Bool {
+  local = @plane.locate(point)
+  if not (local.z.abs() <= margin) { return false }
+
+  flat = Point { ..local, z: 0.0 }
+  var near = List<Int>()
+  @tree.query_box(Bounds { low: flat, high: flat }, edit near)
+  near.any(index => {
+    [a, b, c] = @tiles[index]
+    [(a, b), (b, c), (c, a)].all(((from, to)) => (to - from).cross(flat - from).z >= 0.0)
+  })
+}
+
+// Turns uniform numbers into a uniform point.
+pub fn Tiling.draw(self, numbers: [Fraction; 4]) -> Point {
+  [u, v, _, choice] = numbers
+  [a, b, c] = @tiles[@areas.pick(choice)]
+  @plane.place(in_triangle(a, b, c, u, v))
+}
