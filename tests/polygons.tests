@@ -2,7 +2,7 @@ import math { tau }
 import random
 import scatter
 import vectors { vec2 }
-import ./helpers { draw, has_share, is_even, piece_has_share, square }
+import ./helpers { draw, has_share, is_even, move, ones, piece_has_share, square }
 
 test "a rectangle is covered evenly, whichever corners are given" {
   samples = draw(scatter.rectangle(vec2(3.0, -1.0), vec2(1.0, 3.0)))
@@ -66,4 +66,9 @@ test "a thin polygon of many vertices isn't crowded along its middle" {
 test "a tiny polygon has its area, however long a tail it has" {
   ring = square(0.0, 0.0, 1e-9) + [vec2(0.0, 0.0), vec2(-1.0, -1.0), vec2(0.0, 0.0)]
   expect is_even(draw(scatter.polygon(ring)), p => [p.x * 1e9, p.y * 1e9])
+}
+
+test "a polygon has no points once it's moved so far that its vertices are one point" {
+  speck = scatter.polygon(square(0.0, 0.0, 1e-20)).transformed(move(ones))
+  expect speck.prepare() fails :zero_size
 }
