@@ -105,3 +105,9 @@ test "a shape has zero size if it's thinner than about 1e-15 of its coordinates,
   expect slab(kind, size, limit / 2.0).prepare() fails :zero_size
   expect draw_within(0.0, slab(kind, size, limit * 3.0)).all(sample => sample.point.is_finite())
 }
+
+test "a shape of any kind has zero size once it's moved 1e16 times its size away, or further" {
+  size = each(1e-16, 1e-17, 1e-20, 1e-59)
+  placement = each(move(ones), tilt(ones, ones))
+  expect slab(each(Slab.all), size, size).transformed(placement).prepare() fails :zero_size
+}
