@@ -171,7 +171,15 @@ fn Shape.tiling(self, rings: [List<FlatPoint>]) -> Tiling? {
     [place.in_plane(plane, a), place.in_plane(plane, b), place.in_plane(plane, c)]
   })
 
-  Tiling.new(plane, tiles, @sides(rings).sum(side => side.element.weight()))
+  // It's measured where the area is, since a move far away may round the sides to nothing.
+  perimeter = rings.sum(ring => length_around(ring.map(point => place.in_plane(plane, point))))
+  Tiling.new(plane, tiles, perimeter)
+}
+
+fn length_around(ring: [Point]) -> F64 {
+  var length = 0.0
+  for at, from in ring { length += (ring[(at + 1) % ring.size] - from).length() }
+  length
 }
 
 fn Shape.sides(self, rings: [List<FlatPoint>]) -> List<Part> {
