@@ -2,9 +2,9 @@
 // on a seam, but round ones often do, as in a Sobol sequence.
 
 import random
-import scatter { OutOfAttempts, Region }
+import scatter { OutOfAttempts, Point, Region, Transform }
 import vectors { vec2, vec3 }
-import ./helpers { ones, tilt }
+import ./helpers { Mesh, box_mesh, ones, tilt }
 
 fn is_empty_for_round_numbers(region: Region, edit rng: random.Rng) -> Bool {
   _ = region.prepare().sample_with(() => F64(rng.below(8)) / 8.0, 1, 300) catch OutOfAttempts(_) {
@@ -36,4 +36,52 @@ test "round numbers find nothing in a solid mesh that's only two fins" {
   fins = scatter.mesh_solid(corners, [[0, 1, 2], [2, 1, 0], [0, 1, 3], [3, 1, 0]])
   var rng = random.new(1)
   expect is_empty_for_round_numbers(fins, edit rng)
+}
+
+fn any_point(edit rng: random.Rng) -> Point { vec3(rng.float(), rng.float(), rng.float()) - 0.5 }
+
+fn any_transform(edit rng: random.Rng) -> Transform {
+  tilt(any_point(edit rng) + 1.0, any_point(edit rng) * each(0.0, 1e3))
+}
+
+type Cover = polyline | zigzag | polygon | keyhole | sheet | shell | shells
+
+// Returns a figure, minus one of several parts that reaches past it on all sides.
+fn covered(cover: Cover, edit rng: random.Rng) -> Region {
+  square = scatter.rectangle(vec2(-1.0, -1.0), vec2(1.0, 1.0))
+  corners = [vec2(-2.0, -2.0), vec2(3.0, -2.0), vec2(3.0, 3.0), vec2(-2.0, 3.0)]
+  match cover {
+    :polyline => scatter.segment(-ones, ones)
+      .minus(scatter.polyline([-2.0, -0.5, 0.0, 0.25, 0.75, 2.0].map(at => ones * at)))
+    :zigzag => {
+      points = List.filled_by(6, _ => any_point(edit rng))
+      scatter.polyline(points[1..5]).minus(scatter.polyline(points.reversed()))
+    }
+    :polygon => square.minus(scatter.polygon(corners))
+    :keyhole => square.minus(scatter.polygon(corners + [corners[0], vec2(2.5, 2.5), corners[0]]))
+    :sheet =>
+      square.minus(scatter.mesh_surface(corners.map(p => Point.of(p, 0.0)), [[0, 1, 3], [1, 2, 3]]))
+    :shell => {
+      Mesh { vertices, triangles } = box_mesh(-ones, ones)
+      bent = vertices.map(vertex => vertex + any_point(edit rng))
+      scatter.mesh_surface(bent, triangles[..5]).minus(scatter.mesh_surface(bent, triangles))
+    }
+    :shells => {
+      var mesh = box_mesh(ones * -2.0, vec3(0.0, 2.0, 2.0))
+      mesh.add_box(vec3(0.0, -3.0, -3.0), ones * 3.0)
+      scatter.box(-ones, ones).minus(mesh.solid())
+    }
+  }
+}
+
+test "a shape of any kind of parts cuts all that it covers, even at its seams" (seed: u32) {
+  var rng = random.new(seed)
+  region = covered(each(Cover.all), edit rng).transformed(any_transform(edit rng))
+  expect is_empty_for_round_numbers(region, edit rng)
+}
+
+test "a mesh whose shells cancel out has no points, even on its triangles" (seed: u32) {
+  var rng = random.new(seed), mesh = box_mesh(-ones, ones)
+  mesh.add_box(ones, -ones)
+  expect is_empty_for_round_numbers(mesh.solid().transformed(any_transform(edit rng)), edit rng)
 }
