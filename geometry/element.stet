@@ -6,7 +6,9 @@ import ../sampling/lottery { Fraction }
 import ./solid_mesh { SolidMesh }
 import ./tiling { Tiling }
 import ./frame { Frame }
-import ./measures { Bounds, Point, area_vector, in_triangle, least_height }
+import ./measures {
+  Bounds, Point, area_vector, in_triangle, is_over, leads_along, least_height, slack_of,
+}
 
 // Those with only a frame are unit figures in its coordinates.
 pub type Element =
@@ -63,14 +65,14 @@ pub fn Element.bounds(self) -> Bounds {
 pub fn Element.holds(self, point: Point, margin: F64) -> Bool {
   match self {
     :segment(a, b) => {
-      along = (point - a).dot(b - a) / (b - a).length_squared()
-      0.0 <= along <= 1.0 and (point - a - (b - a) * along).length() <= margin
+      (along, slack) = ((point - a).dot(b - a) / (b - a).length_squared(), slack_of([a, b]))
+      leads_along(b - a, point - a, slack)
+        and leads_along(a - b, point - b, slack)
+        and (point - a - (b - a) * along).length() <= margin
     }
     :triangle(a, b, c) => {
       normal = area_vector(b - a, c - a)
-      is_left_of(a, b, point, normal)
-        and is_left_of(b, c, point, normal)
-        and is_left_of(c, a, point, normal)
+      is_over([a, b, c], normal, point, slack_of([a, b, c]))
         and normal.dot(point - a).abs() <= margin * normal.length()
     }
     :polygon(tiling) => tiling.holds(point, margin)
@@ -87,10 +89,6 @@ pub fn Element.holds(self, point: Point, margin: F64) -> Bool {
     :ball(frame) => frame.locate(point).length_squared() <= 1.0
     :mesh(mesh) => mesh.holds(point)
   }
-}
-
-fn is_left_of(from: Point, to: Point, point: Point, up: Point) -> Bool {
-  (to - from).cross(point - from).dot(up) >= 0.0
 }
 
 // Close to the shell, the distance from it is the error in its equation over that error's slope.

@@ -36,6 +36,31 @@ pub fn ellipsoid_reach(axes: space.Mat3<F64>) -> Point {
   (axes.x * axes.x + axes.y * axes.y + axes.z * axes.z).map(F64.sqrt)
 }
 
+// Returns the largest size of each coordinate.
+pub fn reach_of(points: [Point]) -> Point {
+  var reach = Point.zero()
+  for point in points { reach = reach.max(point.abs()) }
+  reach
+}
+
+// Returns how far rounding may move a point between these corners, along each axis. A part reaches
+// that far past its ends, or a point on a seam could be outside both of the parts that meet there.
+pub fn slack_of(corners: [Point]) -> Point { reach_of(corners) * (4.0 * F64.epsilon()) }
+
+// Whether `offset` leads along `direction`, or would if it were moved by `slack`.
+pub fn leads_along(direction: Point, offset: Point, slack: Point) -> Bool {
+  direction.dot(offset) >= -direction.abs().dot(slack)
+}
+
+// Whether a point is over a triangle that runs counterclockwise about `up`, or within `slack` of
+// it.
+pub fn is_over(corners: Triangle, up: Point, point: Point, slack: Point) -> Bool {
+  [a, b, c] = corners
+  leads_along(up.cross(b - a), point - a, slack)
+    and leads_along(up.cross(c - b), point - b, slack)
+    and leads_along(up.cross(a - c), point - c, slack)
+}
+
 // Turns two uniform numbers from 0 to 1 into a uniform point of a triangle. They pick a point of a
 // parallelogram, whose far half is folded back onto the near one.
 pub fn in_triangle(a: Point, b: Point, c: Point, u: F64, v: F64) -> Point {

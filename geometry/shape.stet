@@ -4,7 +4,7 @@ import vectors { vec3 }
 import extra/space { Mat3 }
 import ./frame { Frame }
 import ./element { Element }
-import ./measures { FlatPoint, Point, Triangle }
+import ./measures { FlatPoint, Point, Triangle, reach_of }
 import ./placement { Placement }
 import ./polygon { triangulate }
 import ./solid_mesh { SolidMesh }
@@ -93,12 +93,6 @@ fn Form.reach(self) -> Point {
     :box(low, high) => reach_of([low, high])
     :ellipsoid(center, radii) => center.abs() + radii
   }
-}
-
-fn reach_of(points: [Point]) -> Point {
-  var reach = Point.zero()
-  for point in points { reach = reach.max(point.abs()) }
-  reach
 }
 
 pub spec fn has_size(element: Element) -> Bool {

@@ -6,7 +6,9 @@ import extra/space/bvh
 import extra/space/shapes { Ray }
 import ../sampling/lottery { Fraction, Lottery }
 import ./frame { Frame }
-import ./measures { Bounds, FlatPoint, Point, Triangle, area_vector, in_triangle }
+import ./measures {
+  Bounds, FlatPoint, Point, Triangle, area_vector, in_triangle, leads_along, slack_of,
+}
 
 // Points are tried in the bounding box, or in the cones from a central apex to each triangle,
 // whichever has less volume. The cones cover any mesh, and fit a convex one exactly however thin or
@@ -126,8 +128,12 @@ fn SolidMesh.way_out(self, point: Point, direction: Point) -> Int? {
 
     // Ray.intersect_triangle can't tell which side of a sliver a very close point is on.
     normal = area_vector(b - a, c - a)
-    distance = normal.dot(a - point) / normal.dot(ray.direction)
-    if not (distance >= 0.0) { continue }
+    approach = normal.dot(ray.direction)
+
+    // A point that's on a wall is taken to be before it, so that its two sides cancel out.
+    if not leads_along(normal * approach.sign(), a - point, slack_of([a, b, c])) { continue }
+
+    distance = normal.dot(a - point) / approach
 
     winding += if turns > 0.0 { 1 } else { -1 }
     if distance < nearest { (first, nearest) = (index, distance) }

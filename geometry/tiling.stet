@@ -4,10 +4,11 @@
 // few of their bounding boxes meet at any point, and one that's thinner than a rounding error still
 // has its right area. Neither would be so once they were turned.
 
+import vectors { vec3 }
 import extra/space/bvh
 import ../sampling/lottery { Fraction, Lottery }
 import ./frame { Frame }
-import ./measures { Bounds, Point, Triangle, in_triangle, least_height }
+import ./measures { Bounds, Point, Triangle, in_triangle, is_over, least_height, slack_of }
 
 pub type Tiling {
   // Its axes are square and of length 1.
@@ -15,6 +16,7 @@ pub type Tiling {
   // These run counterclockwise, at z = 0.
   tiles: List<Triangle>,
   tree: bvh.Tree,
+  slack: Point,
   pub readonly areas: Lottery,
   pub readonly bounds: Bounds,
   // That of the thickest tile, or the polygon's mean width if that's more, since many thin tiles
@@ -33,7 +35,8 @@ pub fn Tiling.new(plane: Frame, take tiles: List<Triangle>, perimeter: F64) -> T
   }
 
   tree = bvh.new(tiles.map(tile => Bounds.from_points(tile)))
-  Tiling { plane, tiles, tree, areas, bounds, thickness }
+  slack = slack_of([tree.bounds().low, tree.bounds().high])
+  Tiling { plane, tiles, tree, slack, areas, bounds, thickness }
 }
 
 fn area_of(tile: Triangle) -> F64 { (tile[1] - tile[0]).cross(tile[2] - tile[0]).z / 2.0 }
@@ -45,11 +48,8 @@ pub fn Tiling.holds(self, point: Point, margin: F64) -> Bool {
 
   flat = Point { ..local, z: 0.0 }
   var near = List<Int>()
-  @tree.query_box(Bounds { low: flat, high: flat }, edit near)
-  near.any(index => {
-    [a, b, c] = @tiles[index]
-    [(a, b), (b, c), (c, a)].all(((from, to)) => (to - from).cross(flat - from).z >= 0.0)
-  })
+  @tree.query_box(Bounds { low: flat - @slack, high: flat + @slack }, edit near)
+  near.any(index => is_over(@tiles[index], vec3(0.0, 0.0, 1.0), flat, @slack))
 }
 
 // Turns uniform numbers into a uniform point.

@@ -85,3 +85,11 @@ test "a mesh whose shells cancel out has no points, even on its triangles" (seed
   mesh.add_box(ones, -ones)
   expect is_empty_for_round_numbers(mesh.solid().transformed(any_transform(edit rng)), edit rng)
 }
+
+test "closing the seams takes little from slivers that lie side by side" {
+  rails = List.filled_by(102, i => vec3(F64(i % 2), 1.0 + 1e-13 * F64(i / 2), 0.0))
+  strip = scatter.mesh_surface(rails, List.filled_by(100, i => [i, i + 1, i + 2]))
+  var rng = random.new(1)
+  sampler = strip.transformed(each(Transform.identity(), tilt(ones))).prepare()
+  expect sampler.sample(edit rng, 2000, max_attempts: 2100).size == 2000
+}
