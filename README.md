@@ -96,6 +96,7 @@ All of that geometry, and so that points are really in the region, are uniform, 
 - compare stacks of nearly coinciding faces with a row of cells, and finely divided polygons with plain ones;
 - check that long chains of transforms neither join nor part figures;
 - try the tolerance, and the limits for rounding, zero size and range, from both sides;
+- aim round numbers at the seams between a shape's parts;
 - try extreme numbers.
 
 Indexes, and the range of the numbers that `next` returns, are checked at run time.
