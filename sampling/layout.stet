@@ -122,22 +122,7 @@ pub fn Layout.find(self, point: Point, margin: F64, drawn: Int?, edit hits: Hits
   claim hits.patches == @holders(point, margin, drawn)
 
   @index.find(box_around(point, margin), edit hits.patches)
-  prove every index, patch in @patches {
-    hits.patches.has(index) == do_meet(patch.box(), box_around(point, margin))
-  }
-
-  spec near = hits.patches
   hits.patches.retain(index => index != drawn and @patches[index].holds(point, margin))
-  prove every index in hits.patches {
-    near.has(index)
-      and 0 <= index < @patches.size
-      and index != drawn
-      and is_on(@patches[index], point, margin)
-  }
-
-  prove every index in near {
-    if index != drawn and is_on(@patches[index], point, margin) { hits.patches.has(index) }
-  }
 
   prove every index, patch in @patches {
     hits.patches.has(index) == (index != drawn and is_held(patch, point, margin))
