@@ -90,3 +90,9 @@ pub fn undo(transform: Transform, point: Point) -> Point {
 }
 
 pub const ones = Point { x: 1.0, y: 1.0, z: 1.0 }
+
+// Fails if it takes more than 20 attempts for each point.
+pub fn draw_briskly(region: Region, tolerance: F64 = 0.0, count: Size = 10_000) -> List<Sample> {
+  var rng = random.new(1)
+  region.prepare(tolerance).sample(edit rng, count, max_attempts: 20 * count)
+}
