@@ -28,7 +28,8 @@
 - The boundary of a single ellipse, box or ellipsoid is whole however thin it is. But once a box's is combined with anything, two sides that overlap count once.
 - A ring or a mesh that crosses itself holds all that it winds around, so a pentagram's middle is filled. A mesh's inner shell is a cavity only if it faces the other way.
 - A mesh is closed if each edge is run along as often one way as the other. Corners are matched by their exact positions.
-- A region that's subtracted away entirely, or a mesh whose shells cancel out, is still prepared, and its requests run out of attempts.
+- A solid mesh's canceled triangles count for nothing: not for attempts, its bounding box or its largest coordinate. They're matched as they were given, before any transform. A triangle that repeats a corner is its own opposite.
+- A region that's subtracted away entirely, or a mesh whose shells cancel out though its triangles don't, is still prepared, and its requests run out of attempts.
 - A request that fails returns none of the points that it found.
 - Curves, mesh surfaces and boundaries have no `boundary`. Flat shapes have one only if they're in one plane to within rounding, whatever the `tolerance`, and one of zero size may count against that.
 - A transform is refused if it has no inverse, or is so extreme that none can be computed, as when it scales every axis by 1e-110.

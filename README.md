@@ -38,7 +38,7 @@ For a picture, run `stet build demo/main.stet -o tmp/demo && tmp/demo > tmp/poin
 | 2 | `rectangle(corner, opposite)`, `disk(center, radius)`, `ellipse(center, radii)`, `polygon(outline, holes)`, `sphere(center, radius)`, `mesh_surface(vertices, triangles)` |
 | 3 | `box(corner, opposite)`, `ball(center, radius)`, `ellipsoid(center, radii)`, `mesh_solid(vertices, triangles)` |
 
-Circles, rectangles, disks, ellipses and polygons take `Vec2`s and lie in the plane z = 0. Everything else is a `Vec3`. A polygon's rings may run either way, touch and cross. A `mesh_solid` has to be closed, with its triangles facing one way.
+Circles, rectangles, disks, ellipses and polygons take `Vec2`s and lie in the plane z = 0. Everything else is a `Vec3`. A polygon's rings may run either way, touch and cross. A `mesh_solid` has to be closed, with its triangles facing one way. Two of them that have exactly the same three corner positions and face opposite ways cancel, pair by pair, the latest first. The others keep their numbers, and if none is left, the mesh has zero size.
 
 | Call | Gives |
 |-|-|
@@ -57,7 +57,7 @@ These fail with a `Problem` if the input has no meaning, and `prepare` fails wit
 - `piece`, the shape that it came from. Shapes count from 0, left to right as you combined them, including subtracted ones. An overlap goes to the first, and the face that a cut leaves goes to the first subtracted shape that ends there.
 - `part`, the number of the triangle or segment, for a point on a mesh or a polyline.
 
-An attempt draws a point from one piece, and misses if that point was subtracted, is buried or belongs to an earlier piece. The budget is `max_attempts`, or by default 1,000 for each point and 10,000 more. It runs out if little or nothing is left of the pieces. A `boundary` also tries the whole surface of each subtracted shape, so make those no larger than they need to be. A solid mesh is tried in its bounding box or in cones from its middle, so it misses often if it's mostly hollow, or if its shells are far apart.
+An attempt draws a point from one piece, and misses if that point was subtracted, is buried or belongs to an earlier piece. The budget is `max_attempts`, or by default 1,000 for each point and 10,000 more. It runs out if little or nothing is left of the pieces. A `boundary` also tries the whole surface of each subtracted shape, so make those no larger than they need to be. A solid mesh is tried in its bounding box or in cones from its middle, so it misses often if it's mostly hollow, or if its shells are far apart. Shells that cancel in any other way than triangle by triangle still take attempts, and may use them all up.
 
 In benchmark/, a million points take about 0.1 s from one shape, 0.5 s from a polygon of a million vertices, and 2 to 4 s on or in a mesh of a million triangles. Each is prepared in about 2 s or less. A polygon takes longer to prepare the more edges a level line crosses at once, up to the square of its size for one that's all long spikes (18 s for 100,000 vertices), and up to the cube if its edges cross each other (6 s for 2,000 random vertices). `a.union(b)` and `a.minus(b)` take time for each shape in `b`, so grow a large region as `region.union(piece)`. The other way around takes 12 s for 40,000 pieces.
 

@@ -9,7 +9,7 @@ pub module
 import vectors { vec2, vec3 }
 import ./geometry/measures { Triangle }
 import ./geometry/shape { Form, Shape, dimension_of, share_a_plane }
-import ./geometry/solid_mesh { is_closed }
+import ./geometry/solid_mesh { corners_of, is_closed, uncanceled }
 import ./geometry/placement
 import ./problem
 import ./sampling/term { Term, has_dimension, is_moved, shapes_of }
@@ -133,17 +133,19 @@ pub fn ellipsoid(center: Point, radii: Point) -> Region fails Problem {
 }
 
 // The inside of a closed mesh, whose triangles all face outward or all face inward. Its shells may
-// overlap, and one that faces the other way is a cavity.
+// overlap, and one that faces the other way is a cavity. Two triangles that have the same corners
+// and face opposite ways cancel.
 pub fn mesh_solid(vertices: [Point], triangles: [[Int; 3]]) -> Region fails Problem {
   claim if succeeds {
-    result.lone_form() is some(:mesh_solid(kept)) and is_looked_up(kept, vertices, triangles)
+    result.lone_form() is some(:mesh_solid(kept, _)) and is_looked_up(kept, vertices, triangles)
   }
 
   found = look_up(vertices, triangles)
+  corners = corners_of(found)
 
   // A ray that left through a gap would take what's inside for outside, and the other way around.
-  if not is_closed(found) { fail :open_mesh }
-  region_of(3, :mesh_solid(found))
+  if not is_closed(corners) { fail :open_mesh }
+  region_of(3, :mesh_solid(found, uncanceled(corners)))
 }
 
 // The points that are in either region. Where they overlap, a point is labeled with a piece of this

@@ -22,13 +22,14 @@ pub type Form =
   | mesh_surface(List<Triangle>)
   | box(Point, Point)
   | ellipsoid(Point, Point)
-  | mesh_solid(List<Triangle>)
+  // All the triangles, and the numbers of those that no other cancels.
+  | mesh_solid(List<Triangle>, List<Size>)
 
 pub spec fn dimension_of(form: Form) -> Int {
   match form {
     :polyline(_) => 1
     :ellipse(_, _) | :polygon(_) | :mesh_surface(_) => 2
-    :box(_, _) | :ellipsoid(_, _) | :mesh_solid(_) => 3
+    :box(_, _) | :ellipsoid(_, _) | :mesh_solid(_, _) => 3
   }
 }
 
@@ -88,8 +89,8 @@ fn Form.reach(self) -> Point {
     :polyline(points) => reach_of(points)
     :ellipse(center, radii) => Point.of(center.abs() + radii, 0.0)
     :polygon(rings) => reach_of(rings.flat_map(ring => ring.map(point => Point.of(point, 0.0))))
-    :mesh_surface(triangles) | :mesh_solid(triangles) =>
-      reach_of(triangles.map(triangle => reach_of(triangle)))
+    :mesh_surface(triangles) => reach_of(triangles.map(triangle => reach_of(triangle)))
+    :mesh_solid(triangles, numbers) => reach_of(numbers.map(number => reach_of(triangles[number])))
     :box(low, high) => reach_of([low, high])
     :ellipsoid(center, radii) => center.abs() + radii
   }
@@ -109,7 +110,7 @@ pub spec fn Shape.is_numbered(self, part: Part) -> Bool {
       and number + 1 < points.size
       and identical(a, @placement.point(points[number]))
       and identical(b, @placement.point(points[number + 1]))
-    (:mesh_surface(triangles) | :mesh_solid(triangles), :triangle(a, b, c)) => part.number
+    (:mesh_surface(triangles) | :mesh_solid(triangles, _), :triangle(a, b, c)) => part.number
         is some(number)
       and number < triangles.size
       and identical([a, b, c], @placement.triangle(triangles[number]))
@@ -132,11 +133,12 @@ pub fn Shape.parts(self) -> List<Part> {
     })
     :ellipse(center, radii) => whole(:disk(place.flat_frame(center, radii) else return []))
     :polygon(rings) => whole(:polygon(Frozen.of(@tiling(rings) else return [])))
-    :mesh_surface(triangles) => @mesh_parts(triangles)
+    :mesh_surface(triangles) =>
+      List.filled_by(triangles.size, number => @mesh_part(triangles, number))
     :box(low, high) => whole(:box(place.frame(low, high - low) else return []))
     :ellipsoid(center, radii) => whole(:ball(place.frame(center, radii) else return []))
-    :mesh_solid(triangles) => {
-      placed = triangles.map(triangle => place.triangle(triangle))
+    :mesh_solid(triangles, numbers) => {
+      placed = numbers.map(number => place.triangle(triangles[number]))
       whole(:mesh(Frozen.of(SolidMesh.new(placed) else return [])))
     }
   })
@@ -153,7 +155,7 @@ pub fn Shape.rim(self) -> List<Part> {
     :polygon(rings) => @sides(rings)
     :box(low, high) => box_faces(place.frame(low, high - low) else return [])
     :ellipsoid(center, radii) => whole(:sphere(place.frame(center, radii) else return []))
-    :mesh_solid(triangles) => @mesh_parts(triangles)
+    :mesh_solid(triangles, numbers) => numbers.map(number => @mesh_part(triangles, number))
     :polyline(_) | :mesh_surface(_) => panic("Region.boundary refuses these")
   })
 }
@@ -198,11 +200,9 @@ fn box_faces(frame: Frame) -> List<Part> {
 
 fn whole(take element: Element) -> List<Part> { [Part { element }] }
 
-fn Shape.mesh_parts(self, triangles: [Triangle]) -> List<Part> {
-  List.filled_by(triangles.size, number => {
-    [a, b, c] = @placement.triangle(triangles[number])
-    Part { element: :triangle(a, b, c), number }
-  })
+fn Shape.mesh_part(self, triangles: [Triangle], number: Size) -> Part {
+  [a, b, c] = @placement.triangle(triangles[number])
+  Part { element: :triangle(a, b, c), number }
 }
 
 // Rounding gives a flat figure a little thickness, which mustn't be taken for a real one.

@@ -27,16 +27,27 @@ pub type SolidMesh {
 // No real mesh has edges that line up with this.
 const odd_direction = vec3(0.5773184629, 0.3481937561, 0.7385491273)
 
-// Whether each edge is run along as often one way as the other. Corners are matched by position, so
-// triangles needn't share indexes.
-pub fn is_closed(triangles: [Triangle]) -> Bool {
-  var numbers = Map<[u64; 3], Int>(), balances = Map<(Int, Int), Int>()
-  for triangle in triangles {
-    [a, b, c] = [
-      number_of(triangle[0], edit numbers),
-      number_of(triangle[1], edit numbers),
-      number_of(triangle[2], edit numbers),
-    ]
+// A triangle, as a number for the position of each corner.
+pub type Corners = [Int; 3]
+
+// Corners are matched by position, so triangles needn't share indexes.
+pub fn corners_of(triangles: [Triangle]) -> List<Corners> {
+  var numbers = Map<[u64; 3], Int>()
+  triangles.map(([a, b, c]) => {
+    [number_of(a, edit numbers), number_of(b, edit numbers), number_of(c, edit numbers)]
+  })
+}
+
+// Gives each position a number of its own. Adding 0 turns -0 into 0.
+fn number_of(point: Point, edit numbers: Map<[u64; 3], Int>) -> Int {
+  key = [(point.x + 0.0).bits(), (point.y + 0.0).bits(), (point.z + 0.0).bits()]
+  numbers.get_or_insert(key, numbers.size)
+}
+
+// Whether each edge is run along as often one way as the other.
+pub fn is_closed(triangles: [Corners]) -> Bool {
+  var balances = Map<(Int, Int), Int>()
+  for [a, b, c] in triangles {
     for (from, to) in [(a, b), (b, c), (c, a)] {
       balances.get_or_insert((min(from, to), max(from, to)), 0) += (to - from).sign()
     }
@@ -45,11 +56,29 @@ pub fn is_closed(triangles: [Triangle]) -> Bool {
   balances.all((_, balance) => balance == 0)
 }
 
-// Gives each position a number of its own. Adding 0 turns -0 into 0.
-fn number_of(point: Point, edit numbers: Map<[u64; 3], Int>) -> Int {
-  key = [(point.x + 0.0).bits(), (point.y + 0.0).bits(), (point.z + 0.0).bits()]
-  numbers.get_or_insert(key, numbers.size)
+// Returns the numbers of the triangles that are left once opposite ones have canceled in pairs.
+// The latest cancel first, so what's left is the earliest of those that face the commoner way.
+pub fn uncanceled(triangles: [Corners]) -> List<Size> {
+  var counts = Map<Corners, Int>(), left = List<Size>()
+  for [a, b, c] in triangles { counts.increment(least_rotation(a, b, c)) }
+  for number, [a, b, c] in triangles {
+    (front, back) = (least_rotation(a, b, c), least_rotation(c, b, a))
+    opposites = counts.get(back) else 0
+    edit count = counts.get(front) else panic("each triangle was counted")
+
+    // A triangle that repeats a corner is its own opposite.
+    surplus = if front == back { count % 2 } else { count - opposites }
+    if surplus > 0 {
+      left.push(number)
+      count -= 1
+    }
+  }
+
+  left
 }
+
+// This is the same whichever corner a triangle starts at.
+fn least_rotation(a: Int, b: Int, c: Int) -> Corners { min([a, b, c], min([b, c, a], [c, a, b])) }
 
 // The triangles must be closed. Returns none if there aren't any.
 pub fn SolidMesh.new(take triangles: List<Triangle>) -> SolidMesh? {

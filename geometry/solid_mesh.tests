@@ -25,18 +25,21 @@ test "a mesh's weight, times its chance of a hit, is its volume, in cones or in 
 test "a triangle of no area doesn't make a mesh flat, wherever it's listed" {
   var triangles = pyramid(Point.zero(), 3.0)
   triangles.insert(each(0, 4), [Point.zero(), Point.zero(), Point.zero()])
-  expect is_closed(triangles) and SolidMesh.new(triangles) is some(mesh) and mesh.thickness > 0.1
+  expect is_closed(corners_of(triangles))
+    and SolidMesh.new(triangles) is some(mesh)
+    and mesh.thickness > 0.1
 }
 
 test "a mesh is open if any triangle is missing, or any corner is a hair off on any axis" {
   var triangles = pyramid(vec3(1.0, 1.0, 1.0), 1.0)
   at = each(0..4)
-  expect is_closed(triangles) and not is_closed(triangles[..at] + triangles[at + 1..])
-  expect not is_closed([triangles[at]])
+  expect is_closed(corners_of(triangles))
+    and not is_closed(corners_of(triangles[..at] + triangles[at + 1..]))
+  expect not is_closed(corners_of([triangles[at]]))
 
   triangles[at][each(0..3)] += each(vec3(1.0, 0.0, 0.0), vec3(0.0, 1.0, 0.0), vec3(0.0, 0.0, 1.0))
     * 1e-15
-  expect not is_closed(triangles)
+  expect not is_closed(corners_of(triangles))
 }
 
 test "an edge turns the other way for its other triangle, even if the ray runs through it" {

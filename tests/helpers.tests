@@ -71,6 +71,18 @@ pub fn box_mesh(low: Point, high: Point) -> Mesh {
   mesh
 }
 
+// Two shells that face opposite ways. Their sides are split along different diagonals, so no two
+// triangles cancel.
+pub fn hollow_mesh(low: Point, high: Point) -> Mesh {
+  var mesh = box_mesh(low, high)
+  for side in 0..6 {
+    ([a, b, c], [_, _, d]) = (mesh.triangles[2 * side], mesh.triangles[2 * side + 1])
+    mesh.triangles.append([[a, d, b], [b, d, c]])
+  }
+
+  mesh
+}
+
 pub fn Mesh.solid(self) -> Region { scatter.mesh_solid(@vertices, @triangles) }
 
 pub fn move(by: Point) -> Transform { Transform { ..Transform.identity(), at: by } }

@@ -4,7 +4,7 @@
 import random
 import scatter { OutOfAttempts, Point, Region, Transform }
 import vectors { vec2, vec3 }
-import ./helpers { Mesh, box_mesh, ones, tilt }
+import ./helpers { Mesh, box_mesh, hollow_mesh, ones, tilt }
 
 fn is_empty_for_round_numbers(region: Region, edit rng: random.Rng) -> Bool {
   _ = region.prepare().sample_with(() => F64(rng.below(8)) / 8.0, 1, 300) catch OutOfAttempts(_) {
@@ -34,8 +34,19 @@ test "round numbers find nothing in a closed surface that's subtracted from itse
 test "round numbers find nothing in a solid mesh that's only two fins" {
   corners = [vec3(0.1, 0.2, 0.3), vec3(1.0, 0.1, 0.0), vec3(0.0, 1.3, 0.1), vec3(0.2, 0.0, 1.1)]
   fins = scatter.mesh_solid(corners, [[0, 1, 2], [2, 1, 0], [0, 1, 3], [3, 1, 0]])
+  expect fins.prepare() fails :zero_size
+
+  // Each fin's back is split in two, so that it doesn't cancel the front.
+  split = scatter.mesh_solid(corners + [corners[0].mix(corners[1], 0.5)], [
+    [0, 1, 2],
+    [2, 1, 4],
+    [2, 4, 0],
+    [3, 1, 0],
+    [0, 4, 3],
+    [4, 1, 3],
+  ])
   var rng = random.new(1)
-  expect is_empty_for_round_numbers(fins, edit rng)
+  expect is_empty_for_round_numbers(split, edit rng)
 }
 
 fn any_point(edit rng: random.Rng) -> Point { vec3(rng.float(), rng.float(), rng.float()) - 0.5 }
@@ -81,8 +92,8 @@ test "a shape of any kind of parts cuts all that it covers, even at its seams" (
 }
 
 test "a mesh whose shells cancel out has no points, even on its triangles" (seed: u32) {
-  var rng = random.new(seed), mesh = box_mesh(-ones, ones)
-  mesh.add_box(ones, -ones)
+  var rng = random.new(seed)
+  mesh = hollow_mesh(-ones, ones)
   expect is_empty_for_round_numbers(mesh.solid().transformed(any_transform(edit rng)), edit rng)
 }
 

@@ -1,7 +1,9 @@
 import random
 import scatter
 import vectors { vec3 }
-import ./helpers { Mesh, box_mesh, draw, has_share, is_even, ones, origin, piece_has_share }
+import ./helpers {
+  Mesh, box_mesh, draw, has_share, hollow_mesh, is_even, ones, origin, piece_has_share,
+}
 
 test "a mesh is filled evenly, whichever way it faces" {
   mesh = each(box_mesh(origin, ones), box_mesh(ones, origin))
@@ -85,5 +87,8 @@ test "round numbers, which aim rays at edges and corners, give no point in a cav
 test "shells that cancel out leave nothing to find" {
   var mesh = box_mesh(origin, ones), rng = random.new(1)
   mesh.add_box(ones, origin)
-  expect mesh.solid().prepare().sample(edit rng, 1) fails scatter.OutOfAttempts { found: 0, .. }
+  expect mesh.solid().prepare() fails :zero_size
+
+  hollow = hollow_mesh(origin, ones).solid()
+  expect hollow.prepare().sample(edit rng, 1) fails scatter.OutOfAttempts { found: 0, .. }
 }
