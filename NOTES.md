@@ -2,7 +2,6 @@
 
 ## Open questions
 - **Which piece labels a point where pieces overlap?** The spec doesn't say. It's the first one that was given and hasn't been cut away there. On a boundary, it's the piece just inside if that ends there, and otherwise the first subtracted shape that does. That may be one that cut nothing there: in `a.minus(drill).union(b.minus(drill)).boundary()`, the walls of both holes are piece 1. The alternative is to name the shape that was subtracted from the piece just inside, which is piece 3 for b.
-- **What if surfaces each overlap the next, but not all of each other?** Each point is judged by the surfaces within `tolerance` of it. So with sheets a, b and c at heights of 0, 0.6 and -0.6 tolerances, `a.minus(c).union(b)` has no points: c cuts a, and a still hides b. The alternative is to let a sheet hide another only where it isn't cut itself, at the price of a second search for each overlap. The rims of one `boundary` don't have this problem.
 - **Should the tolerance reach around a crease?** It's measured straight off each triangle or segment, so just outside a crease there's a wedge that neither side covers. Take a torus of 3,600 triangles from one that's half a tolerance of 1e-3 fatter, and 0.06% of that one is left, along its edges. The alternative is to widen each part past its ends, which would also take a strip from its neighbors, unless a mesh's shared edges were found first.
 - **Should the default budget be enough for any region that has some size?** It isn't, and the request says so. It runs out for the surface of a unit ball that's halved by a box 100 wide, a mesh cube whose walls are 1e-4 of its width, and a mesh of two unit cubes 10,000 apart on each axis. The alternative is to clip cutters to what they cut, and to break meshes into tetrahedra.
 - **How large may the input be?** The spec gives no sizes. README.md lists what takes more than linear time. Long, slanted slivers in a mesh and deeply nested shapes would need a search that isn't by bounding boxes.
@@ -12,7 +11,7 @@
 ## Rules that must always hold
 1. Every point is in the region that I built, and none is in a hole or in what I subtracted.
 2. Equal lengths, areas or volumes are equally likely, however a shape is curved or stretched.
-3. Where pieces overlap, points are no denser than anywhere else.
+3. Where pieces overlap, the overlap counts once: never twice, and never not at all.
 4. A point's label names a piece that the point is in, and never a piece of zero size.
 5. I get exactly as many points as I asked for, or I'm told that the attempt budget ran out, and no more attempts are made than the budget allows.
 6. Regions of different dimensions are never combined, and input that has no meaning is refused.
@@ -23,6 +22,7 @@
 - Where these rules speak of a largest coordinate, it's taken to be larger if earlier transforms lost digits, as a move far away and back does, or a slanted stretch that's undone.
 - Coordinates beyond 1e60 are refused by `prepare`, since sizes would overflow.
 - Curves or surfaces overlap where they're within about 3e-14 of their largest coordinates, plus `tolerance`. Ones that merely cross lose only a strip about that wide, or wider if they cross at a shallow angle.
+- An earlier curve or surface hides a later one that overlaps it exactly where the earlier one isn't itself cut away, even if it's hidden in turn. That goes for the parts of one shape too, and a face of a boundary that's cut away hides no other face of it.
 - A segment or a triangle reaches about 1e-15 of its coordinates past its ends, so that no point slips through a seam. A solid mesh's walls may be as far from where they were given.
 - A boundary leaves out walls and gaps that are thinner than that. Where three or more of its faces are about that close, it keeps at least one, which may carry any of their labels.
 - The boundary of a single ellipse, box or ellipsoid is whole however thin it is. But once a box's is combined with anything, two sides that overlap count once.

@@ -78,7 +78,7 @@ The proofs cover the bookkeeping, from building a region to the samples that you
 - A request returns exactly as many points as were asked for, or fails. It makes no more attempts than its budget, and only fails once it has made them all. The failure's `requested`, `found` and `attempts` are right.
 - Each point was drawn from the shape that its `piece` names, and from the triangle or segment that its `part` names. Neither was measured to have zero size.
 - That shape wasn't subtracted, unless it's inside a `boundary`, where a cut leaves a face.
-- A point that was drawn is kept exactly if it belongs to the part that it came from, as a search of every part of every shape would decide. It belongs to the first piece that holds it and isn't cut away there, where a `boundary` counts as one piece, and holds it only if the inside ends there. So two parts that agree on what holds a point never both keep it, unless they're in the same `boundary`.
+- A point that was drawn is kept exactly if it belongs to the part that it came from, as a search of every part of every shape would decide. It belongs to the first piece that holds it and isn't cut away there, where a `boundary` counts as one piece, and holds it only if the inside ends there. Where curves or surfaces lie a little apart, whether an earlier one is cut away is judged at its own point, straight across. So two parts that agree on what holds a point, and aren't cut away at their own points, never both keep it, unless they're in the same `boundary`.
 - Two parts of one `boundary` that find each other, and face the same way, never both keep points that are exactly across from each other.
 
 **Where the proofs stop**
@@ -94,6 +94,7 @@ All of that geometry, and so that points are really in the region, are uniform, 
 - measure each simple figure's density against its weight to a millionth, and compare counts of points with known lengths, areas and volumes;
 - compare random combinations and their boundaries with two models, one of grid cells and one of each shape's equation, and tangled polygons with a plain winding test;
 - compare stacks of nearly coinciding faces with a row of cells, and finely divided polygons with plain ones;
+- compare stacks of close curves and surfaces, some of them subtracted, with a model of their heights, and meshes that have opposite triangles with ones that don't;
 - check that long chains of transforms neither join nor part figures;
 - try the tolerance, and the limits for rounding, zero size and range, from both sides;
 - aim round numbers at the seams between a shape's parts;

@@ -110,8 +110,8 @@ pub fn Element.normal(self, point: Point, up: Point) -> Point? {
   direction.normalize_or_zero()
 }
 
-// Returns the point of a rim that's straight across from one that's close to it. Returns none for
-// an element that no rim has.
+// Returns the point of a curve or a surface that's straight across from one that's close to it.
+// Returns none for a solid.
 pub fn Element.foot(self, point: Point) -> Point? {
   match self {
     :segment(a, b) => a + (b - a) * ((point - a).dot(b - a) / (b - a).length_squared())
@@ -119,9 +119,11 @@ pub fn Element.foot(self, point: Point) -> Point? {
       normal = area_vector(b - a, c - a)
       point - normal * (normal.dot(point - a) / normal.length_squared())
     }
+    :polygon(tiling) => tiling.plane.onto_plane(point)
+    :disk(frame) => frame.onto_plane(point)
     :circle(frame) => foot_on_shell(frame, Point.of(frame.locate(point).xy(), 0.0))
     :sphere(frame) => foot_on_shell(frame, frame.locate(point))
-    :polygon(_) | :disk(_) | :box(_) | :ball(_) | :mesh(_) => none
+    :box(_) | :ball(_) | :mesh(_) => none
   }
 }
 

@@ -119,6 +119,14 @@ test "a point that's straight off a rim has its foot where it left" (seed: u32) 
     and (foot - point).length() < 1e-10
 }
 
+test "a point that's straight off a flat shape has its foot where it left" (seed: u32) {
+  var rng = random.new(seed)
+  (element, numbers) = (skewed(each(Kind.polygon, :disk), edit rng), any_numbers(edit rng))
+  (point, along) = (point_at(element, numbers), slopes(element, numbers))
+  off = along[0].cross(along[1]).normalize_or_zero() * each(1e-6, -1e-6)
+  expect element.foot(point + off) is some(foot) and (foot - point).length() < 1e-10
+}
+
 test "a margin doesn't make a segment longer" {
   (a, b) = (vec3(1.0, 2.0, 3.0), vec3(2.0, 4.0, 5.0))
   expect not Element.segment(a, b).holds(a + (b - a) * each(-1e-9, 1.0 + 1e-9), 1e-6)

@@ -59,6 +59,11 @@ pub fn Frame.place(self, local: Point) -> Point { @origin + @axes.apply(local) }
 // Undoes `place`.
 pub fn Frame.locate(self, point: Point) -> Point { @gradients.transpose().apply(point - @origin) }
 
+// Returns the closest point of a flat frame's plane.
+pub fn Frame.onto_plane(self, point: Point) -> Point {
+  point - @gradients.z * @gradients.z.dot(point - @origin)
+}
+
 // Returns the bounds of the cube from 0 to 1 on each axis.
 pub fn Frame.cube_bounds(self) -> Bounds {
   center = @place(vec3(0.5, 0.5, 0.5))

@@ -12,7 +12,7 @@ import ./measures { Bounds, Point, Triangle, in_triangle, is_over, least_height,
 
 pub type Tiling {
   // Its axes are square and of length 1.
-  plane: Frame,
+  pub readonly plane: Frame,
   // These run counterclockwise, at z = 0.
   tiles: List<Triangle>,
   tree: bvh.Tree,

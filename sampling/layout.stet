@@ -4,7 +4,7 @@ import ../geometry/element { Element }
 import ../geometry/measures { Bounds, Point }
 import ../geometry/shape { Part }
 import ./box_index { BoxIndex, do_meet }
-import ./roles { Role, first_source, owner }
+import ./roles { Role, first_source, is_left, is_source, owner }
 
 // One of the caller's shapes. A point may be `margin` off it, and two pieces coincide where the gap
 // between them is within twice the larger of their margins.
@@ -17,10 +17,12 @@ pub type Layout {
   // These are in the order of their pieces, and so of their terms.
   pub readonly patches: List<Patch>,
   pub readonly roles: List<Role>,
+  pub readonly has_cutters: Bool,
   pub readonly pieces: ProofOnly<List<Piece>>,
   index: BoxIndex,
 }
   claim are_patches_of(@patches, @pieces)
+  claim @has_cutters == any role in @roles { role is not :kept }
   claim @index.boxes.size == @patches.size
   claim every i, patch in @patches { identical(@index.boxes[i], patch.box()) }
 
@@ -53,6 +55,20 @@ fn Patch.holds(self, point: Point, margin: F64) -> Bool {
   claim result == is_on(self, point, margin)
 
   @element.holds(point, reach(max(margin, @margin)))
+}
+
+// Whether a point is more than the margin off a curve or a surface. Two patches that hold a point
+// and aren't clear of it are sure to overlap each other.
+pub fn Patch.is_clear_of(self, point: Point) -> Bool {
+  claim result == is_clear(self, point)
+
+  @element.foot(point) is some(foot) and (foot - point).length() > @margin
+}
+
+pub spec fn is_clear(patch: Patch, point: Point) -> Bool {
+  opaque
+
+  patch.element.foot(point) is some(foot) and (foot - point).length() > patch.margin
 }
 
 // The patches that hold a point, in order, as a search of them all would find them.
@@ -111,7 +127,8 @@ pub fn Layout.new(pieces: [Piece], take roles: List<Role>) -> Layout {
   }
 
   index = BoxIndex.new(patches.map(patch => patch.box()))
-  Layout { patches, roles, pieces: proof_only(pieces), index }
+  has_cutters = roles.any(role => role is not :kept)
+  Layout { patches, roles, has_cutters, pieces: proof_only(pieces), index }
 }
 
 // Finds the patches that hold a point, which may be `margin` from where it should be. If it was
@@ -145,8 +162,22 @@ pub fn Layout.owner(self, edit hits: Hits) -> Size? {
   claim hits.patches == old hits.patches
   claim result == first_source(@roles, @terms_of(hits.patches))
 
+  @list_terms(edit hits)
+  owner(@roles, hits.terms)
+}
+
+// Whether a term is kept, holds the point and isn't cut away there.
+pub fn Layout.leaves(self, term: Size, edit hits: Hits) -> Bool {
+  claim hits.patches == old hits.patches
+  claim result == is_source(@roles, @terms_of(hits.patches), 0, term)
+
+  @list_terms(edit hits)
+  is_left(@roles, hits.terms, term)
+}
+
+fn Layout.list_terms(self, edit hits: Hits) {
+  claim hits.patches == old hits.patches and hits.terms == @terms_of(hits.patches)
+
   hits.terms.clear()
   for index in hits.patches { hits.terms.push(@patches[index].term) }
-  prove hits.terms == @terms_of(hits.patches)
-  owner(@roles, hits.terms)
 }

@@ -10,24 +10,86 @@ pub spec fn Territory.owns(self, drawn: Int, point: Point) -> Bool {
   0 <= drawn < @layout.patches.size and (@is_tiled or @wins(drawn, point))
 }
 
-// The patch has a stake in the point, its term is the first that's kept and isn't cut away there,
-// and no other patch of that term comes before it.
+// The patch is in the region there, no earlier one hides it, and no rim of its own boundary does.
 spec fn Territory.wins(self, drawn: Int, point: Point) -> Bool {
   require 0 <= drawn < @layout.patches.size
 
-  patch = @layout.patches[drawn]
-  holders = @layout.holders(point, patch.margin, drawn)
-  margin = widest_margin(@layout.patches, holders)
-  stakes = @with_stakes(holders, point, margin)
-  stakes.has(drawn)
-    and first_source(@layout.roles, @layout.terms_of(stakes)) == patch.term
+  margin = @margin_at(drawn, point)
+  @stands(drawn, point)
+    and not @is_hidden(drawn, point)
     and if @is_rim(drawn) {
       every rival in @rivals(drawn, point, margin) { not @beats(rival, drawn, point, margin) }
-    } else {
-      every rival in stakes {
-        rival >= drawn or @layout.patches.get(rival)?.term != patch.term
-      }
     }
+}
+
+// The patch has a stake in the point, and its term is kept and isn't cut away there.
+spec fn Territory.stands(self, index: Int, point: Point) -> Bool {
+  opaque
+
+  require 0 <= index < @layout.patches.size
+
+  stakes = @stakes_at(index, point)
+  stakes.has(index)
+    and is_source(@layout.roles, @layout.terms_of(stakes), 0, @layout.patches[index].term)
+}
+
+spec fn Territory.stands_across(self, index: Int, point: Point) -> Bool {
+  opaque
+
+  @layout.patches.get(index) is some(patch) and @stands(index, patch.element.foot(point) else point)
+}
+
+spec fn Territory.is_hidden(self, drawn: Int, point: Point) -> Bool {
+  opaque
+
+  require 0 <= drawn < @layout.patches.size
+
+  (patch, earlier) = (@layout.patches[drawn], @earlier_holders(drawn, point))
+  if earlier.is_empty() {
+    false
+  } else if @is_layered(earlier, point, @margin_at(drawn, point)) {
+    any rival in earlier { @stands_across(rival, point) }
+  } else {
+    first_source(@layout.roles, @layout.terms_of(@stakes_at(drawn, point))) != patch.term
+      or any rival in earlier { @layout.patches.get(rival)?.term == patch.term }
+  }
+}
+
+spec fn Territory.earlier_holders(self, drawn: Int, point: Point) -> [Int] {
+  require 0 <= drawn < @layout.patches.size
+
+  holders = @layout.holders(point, @layout.patches[drawn].margin, drawn)
+  holders.filter(rival => @is_earlier(rival, drawn))
+}
+
+spec fn Territory.is_earlier(self, rival: Int, drawn: Int) -> Bool {
+  opaque
+
+  @layout.patches.get(rival)?.term is some(theirs)
+    and @layout.patches.get(drawn)?.term is some(ours)
+    and (theirs < ours or (theirs == ours and rival < drawn and not @is_rim(drawn)))
+    and @layout.roles.get(theirs) == :kept
+}
+
+spec fn Territory.is_layered(self, earlier: [Int], point: Point, margin: F64) -> Bool {
+  opaque
+
+  may_differ = any rival in earlier {
+    (@layout.has_cutters or @is_rim(rival))
+      and @layout.patches.get(rival) is some(patch)
+      and patch.element.foot(point) is not none
+  }
+
+  may_differ and any index in @layout.holders(point, 2.0 * margin, none) {
+    is_clear(@layout.patches[index], point)
+  }
+}
+
+spec fn Territory.stakes_at(self, index: Int, point: Point) -> [Int] {
+  require 0 <= index < @layout.patches.size
+
+  holders = @layout.holders(point, @layout.patches[index].margin, index)
+  @with_stakes(holders, point, @margin_at(index, point))
 }
 
 spec fn widest_margin(patches: [Patch], indexes: [Int]) -> F64 {
@@ -67,6 +129,7 @@ spec fn Territory.beats(self, rival: Int, drawn: Int, point: Point, margin: F64)
     and @stake_at(drawn, point, margin) is some(ours)
     and theirs.faces_with(ours)
     and (theirs.outranks(ours) or (not ours.outranks(theirs) and rival < drawn))
+    and (not @layout.has_cutters or @stands_across(rival, point))
 }
 
 spec fn Territory.margin_at(self, index: Int, point: Point) -> F64 {

@@ -13,7 +13,22 @@ pub proof fn no_point_has_two_owners(territory: Territory, a: Int, b: Int, point
   require not territory.is_rim(a)
     or territory.layout.patches[a].term != territory.layout.patches[b].term
 
+  // If the point is a little off one of them, that one isn't cut away where it really lies.
+  require territory.stands_across(a, point), territory.stands_across(b, point)
+
   claim a == b
+
+  prove not territory.is_earlier(a, b) by { hides_later(territory, a, b, point) }
+  prove not territory.is_earlier(b, a) by { hides_later(territory, b, a, point) }
+}
+
+proof fn hides_later(territory: Territory, a: Int, b: Int, point: Point) {
+  require 0 <= a < territory.layout.patches.size, 0 <= b < territory.layout.patches.size
+  require territory.layout.holders(point, territory.layout.patches[a].margin, a)
+    == territory.layout.holders(point, territory.layout.patches[b].margin, b)
+  require territory.stands(a, point), territory.stands_across(a, point)
+
+  claim if territory.is_earlier(a, b) { territory.is_hidden(b, point) }
 }
 
 // A boundary's face counts once: two of its rims that find each other, and that face the same way,

@@ -38,12 +38,28 @@ fn append(edit roles: List<Role>, other: [Role], in_place_of_kept: Role) {
 pub fn owner(roles: [Role], holders: [Size]) -> Size? {
   require every i in 1..holders.size { holders[i - 1] <= holders[i] }
 
-  claim if result is some(term) { is_source(roles, holders, 0, term) }
-  claim every term in 0..roles.size {
+  claim result == first_source(roles, holders)
+
+  owner_from(roles, holders, 0)
+}
+
+// Whether a term is kept and is live at a point.
+pub fn is_left(roles: [Role], holders: [Size], term: Size) -> Bool {
+  require every i in 1..holders.size { holders[i - 1] <= holders[i] }
+
+  claim result == is_source(roles, holders, 0, term)
+
+  owner_from(roles, holders, term) == term
+}
+
+// Leaves out the terms before `start`, which can't cut any of the others.
+fn owner_from(roles: [Role], holders: [Size], start: Size) -> Size? {
+  require every i in 1..holders.size { holders[i - 1] <= holders[i] }
+
+  claim if result is some(term) { start <= term and is_source(roles, holders, 0, term) }
+  claim every term in start..roles.size {
     if is_source(roles, holders, 0, term) { result is some(first) and first <= term }
   }
-
-  claim result == first_source(roles, holders)
 
   var first: Size? = none, cutters = List<Size>()
   for at, term in reverse holders {
@@ -62,9 +78,10 @@ pub fn owner(roles: [Role], holders: [Size]) -> Size? {
     }
 
     invariant if first is some(found) {
-      is_source(roles, holders, 0, found) and holders[at..].has(found)
+      start <= found and is_source(roles, holders, 0, found) and holders[at..].has(found)
     }
 
+    if term < start { break }
     role = roles[term]
     if cutters.any(
       later => later > term and roles[later] is :cuts(from, to) and from <= term < to

@@ -1,5 +1,10 @@
 // Decides whether a point that was drawn from a patch counts.
 //
+// It does if its patch isn't cut away there, and no earlier one hides it. Curves or surfaces that
+// overlap may be a little apart, so a cutter may reach one and not the other. Whether the earlier
+// one is cut away is therefore judged at its own point, straight across from the one that was
+// drawn.
+//
 // A boundary is drawn from the rims of all the shapes that it encloses. A point of a rim is on the
 // boundary if the enclosed region is on just one side of it, which a short step each way tells.
 // Several rims may pass that test for one face. Each is judged where it lies, and they're put in
@@ -9,9 +14,9 @@ part makeup, ownership, ownership_proved
 
 import ../geometry/measures { Point }
 import ../geometry/shape { Part, Shape, has_size, plane_setter }
-import ./layout { Hits, Layout, Patch, Piece, is_held, is_in_pieces, reach }
+import ./layout { Hits, Layout, Patch, Piece, is_clear, is_held, is_in_pieces, reach }
 import ./term { Term, shapes_before, shapes_of }
-import ./roles { Role, first_source, is_live }
+import ./roles { Role, first_source, is_live, is_source }
 
 // What a boundary encloses.
 type Interior {
@@ -113,20 +118,115 @@ pub fn Territory.counts(self, drawn: Int, point: Point, edit scratch: Scratch) -
   claim result == @owns(drawn, point)
 
   if @is_tiled { return true }
-  patches = @layout.patches[..]
   margin = @find_holders(drawn, point, edit scratch.here)
+  earlier = scratch.here.patches.filter(rival => @precedes(rival, drawn))
+  prove earlier == @earlier_holders(drawn, point)
+  if not @is_left(drawn, point, margin, edit scratch.here, edit scratch.beside) { return false }
+  if @is_hidden_by(earlier, drawn, point, margin, edit scratch) { return false }
+  not @has_interior(drawn) or not @gives_way(drawn, point, margin, edit scratch)
+}
 
-  spec holders = scratch.here.patches
-  scratch.here.patches.retain(index => @has_stake(index, point, margin, edit scratch.beside))
+fn Territory.is_hidden_by(
+  self,
+  earlier: [Int],
+  drawn: Int,
+  point: Point,
+  margin: F64,
+  edit scratch: Scratch,
+) -> Bool {
+  proved require 0 <= drawn < @layout.patches.size
+  proved require earlier == @earlier_holders(drawn, point)
+  proved require identical(margin, @margin_at(drawn, point))
+  proved require scratch.here.patches == @stakes_at(drawn, point)
 
-  prove scratch.here.patches == @with_stakes(holders, point, margin)
-  term = patches[drawn].term
-  if not scratch.here.patches.has(drawn) or @layout.owner(edit scratch.here) != term {
-    return false
+  claim result == @is_hidden(drawn, point)
+
+  if earlier.is_empty() { return false }
+  if @finds_layers(earlier, point, margin, edit scratch.rivals) {
+    return earlier.any(
+      rival => @is_left_across(rival, point, edit scratch.here, edit scratch.beside)
+    )
   }
 
-  if @interiors[term] is not none { return not @gives_way(drawn, point, margin, edit scratch) }
-  not scratch.here.patches.any(rival => rival < drawn and patches[rival].term == term)
+  term = @layout.patches[drawn].term
+  @layout.owner(edit scratch.here) != term
+    or earlier.any(rival => @layout.patches[rival].term == term)
+}
+
+fn Territory.has_interior(self, index: Int) -> Bool {
+  claim result == @is_rim(index)
+
+  @interiors[@layout.patches[index].term] is not none
+}
+
+// Whether a patch is kept and comes first. The rims of one boundary have an order of their own.
+fn Territory.precedes(self, rival: Int, drawn: Int) -> Bool {
+  claim result == @is_earlier(rival, drawn)
+
+  (theirs, ours) = (@layout.patches[rival].term, @layout.patches[drawn].term)
+  (theirs < ours or (theirs == ours and rival < drawn and not @has_interior(drawn)))
+    and @layout.roles[theirs] is :kept
+}
+
+// Whether a patch is in the region at one of its points. `holders` and `margin` are from
+// `find_holders`, and the holders that have no stake in the point are dropped.
+fn Territory.is_left(
+  self,
+  index: Int,
+  point: Point,
+  margin: F64,
+  edit holders: Hits,
+  edit beside: Hits,
+) -> Bool {
+  proved require 0 <= index < @layout.patches.size
+  proved require holders.patches == @layout.holders(point, @layout.patches[index].margin, index)
+  proved require identical(margin, @margin_at(index, point))
+
+  claim holders.patches == @stakes_at(index, point)
+  claim result == @stands(index, point)
+
+  holders.patches.retain(holder => @has_stake(holder, point, margin, edit beside))
+  prove holders.patches == @stakes_at(index, point)
+  holders.patches.has(index) and @layout.leaves(@layout.patches[index].term, edit holders)
+}
+
+// Whether a patch is in the region straight across from a point that's close to it.
+fn Territory.is_left_across(
+  self,
+  index: Int,
+  point: Point,
+  edit holders: Hits,
+  edit beside: Hits,
+) -> Bool {
+  proved require 0 <= index < @layout.patches.size
+
+  claim result == @stands_across(index, point)
+
+  foot = @layout.patches[index].element.foot(point) else point
+  margin = @find_holders(index, foot, edit holders)
+  @is_left(index, foot, margin, edit holders, edit beside)
+}
+
+// Whether the earlier patches may fare differently at their own points than at this one. They can't
+// if they're solids, if nothing could remove them, or if all that's near is so close to the point
+// that it all overlaps. That saves a search for each, and there may be thousands in one plane.
+fn Territory.finds_layers(
+  self,
+  earlier: [Int],
+  point: Point,
+  margin: F64,
+  edit near: Hits,
+) -> Bool {
+  claim result == @is_layered(earlier, point, margin)
+
+  may_differ = earlier.any(rival => {
+    (@layout.has_cutters or @has_interior(rival))
+      and @layout.patches[rival].element.foot(point) is not none
+  })
+
+  if not may_differ { return false }
+  @layout.find(point, 2.0 * margin, none, edit near)
+  near.patches.any(index => @layout.patches[index].is_clear_of(point))
 }
 
 // Finds the patches that hold a point of this one, and returns the widest of their margins. A step
@@ -151,7 +251,9 @@ fn Territory.gives_way(self, drawn: Int, point: Point, margin: F64, edit scratch
 
   // A rim with a stake is within a step of where the inside ends, and a rival may be as far beyond.
   @layout.find(point, 2.0 * margin, drawn, edit scratch.rivals)
-  scratch.rivals.patches.any(rival => @loses_to(rival, drawn, point, margin, edit scratch.beside))
+  scratch.rivals.patches.any(rival => {
+    @loses_to(rival, drawn, point, margin, edit scratch.here, edit scratch.beside)
+  })
 }
 
 fn Territory.loses_to(
@@ -161,6 +263,7 @@ fn Territory.loses_to(
   point: Point,
   margin: F64,
   edit hits: Hits,
+  edit beside: Hits,
 ) -> Bool {
   proved require 0 <= rival < @layout.patches.size
 
@@ -174,6 +277,7 @@ fn Territory.loses_to(
   ours = @stake(drawn, point, margin, edit hits) else panic("only a rim with a stake has rivals")
   theirs.faces_with(ours)
     and (theirs.outranks(ours) or (not ours.outranks(theirs) and rival < drawn))
+    and (not @layout.has_cutters or @is_left_across(rival, point, edit hits, edit beside))
 }
 
 // What a rim is to its boundary, at a point. The first case has the best right to label it.
