@@ -5,7 +5,7 @@ import random
 import scatter { Point, Region, Sample, Transform }
 import vectors { vec3 }
 import extra/space
-import ./helpers { box_mesh, ones, origin, undo }
+import ./helpers { are_alike, box_mesh, ones, origin, undo }
 
 // The unit ball or the cube around it, after a transform. In a flat model, a disk or a square.
 data Figure { number: Int, is_round: Bool, transform: Transform }
@@ -69,23 +69,6 @@ fn Model.ends_at(self, figure: Figure, point: Point) -> Bool {
   step = (point - figure.transform.at) * 1e-9
   figure.level(point).is_near(1.0, 1e-12)
     and (@label(point + step) is none) != (@label(point - step) is none)
-}
-
-// Whether two sets of samples fall alike, to five standard deviations, in each octant of each
-// piece.
-fn are_alike(ours: [Sample], theirs: [Sample]) -> Bool {
-  var counts = Map<(Int, Bool, Bool, Bool), [F64; 2]>()
-  for side, samples in [ours, theirs] {
-    for Sample { point, piece, .. } in samples {
-      counts.get_or_insert(
-        (piece, point.x > 0.0, point.y > 0.0, point.z > 0.0),
-        [0.0; 2],
-      )[side] += 1.0
-    }
-  }
-
-  (m, n) = (F64(ours.size), F64(theirs.size))
-  counts.all((_, [a, b]) => (a * n - b * m).abs() <= 5.0 * ((a + b + 1.0) * m * n).sqrt())
 }
 
 test "points fall as they do when they're tried all over space" {

@@ -108,3 +108,21 @@ pub fn draw_briskly(region: Region, tolerance: F64 = 0.0, count: Size = 10_000) 
   var rng = random.new(1)
   region.prepare(tolerance).sample(edit rng, count, max_attempts: 20 * count)
 }
+
+// Whether two sets of samples fall alike, to five standard deviations, in each octant of each
+// piece.
+pub fn are_alike(ours: [Sample], theirs: [Sample]) -> Bool {
+  var counts = Map<(Int, Bool, Bool, Bool), [F64; 2]>()
+  for side, samples in [ours, theirs] {
+    for Sample { point, piece, .. } in samples {
+      counts.get_or_insert(
+        (piece, point.x > 0.0, point.y > 0.0, point.z > 0.0),
+        [0.0; 2],
+      )[side] += 1.0
+    }
+  }
+
+  (m, n) = (F64(ours.size), F64(theirs.size))
+  counts.all((_, [a, b]) => (a * n - b * m).abs() <= 5.0 * ((a + b + 1.0) * m * n).sqrt())
+}
+

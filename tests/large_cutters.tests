@@ -1,9 +1,13 @@
 // A boundary takes no more attempts however far a cutter reaches beyond what it cuts.
 
-import math { pi }
-import scatter { Region }
+import math { pi, tau }
+import random
+import scatter { Point, Region, Sample, Transform }
 import vectors { vec2, vec3 }
-import ./helpers { box_mesh, draw_briskly, has_share, ones, origin, piece_has_share, tilt }
+import extra/space
+import ./helpers {
+  are_alike, box_mesh, draw_briskly, has_share, move, ones, origin, piece_has_share, stretch, tilt,
+}
 
 fn ball() -> Region { scatter.ball(origin, 1.0) }
 
@@ -51,4 +55,150 @@ test "a huge shape can be subtracted from a huge cutter" {
   q = scatter.box(vec3(-200.0, -200.0, 0.0), ones * 200.0)
   samples = draw_briskly(ball().minus(p.minus(q)).boundary())
   expect piece_has_share(samples, 0, 2.0 / 3.0) and piece_has_share(samples, 2, 1.0 / 3.0)
+}
+
+test "a cutter only takes attempts near what it's subtracted from, whatever else there is" {
+  halved = ball().minus(scatter.box(ones * -1e6, vec3(1e6, 1e6, 0.0)))
+  other = scatter.ball(vec3(1e4, 1e4, 0.0), 1.0)
+  expect piece_has_share(draw_briskly(halved.union(other).boundary(), count: 2000), 1, 1.0 / 7.0)
+  expect piece_has_share(draw_briskly(other.union(halved).boundary(), count: 2000), 2, 1.0 / 7.0)
+}
+
+test "the first cutter that ends at a face labels it, even far from what that one cuts" {
+  (tolerance, gap) = each((0.0, 0.0), (1e-3, 4e-4))
+  var region = ball().minus(box_mesh(ones * -1e4, vec3(1e4, 1e4, 0.0)).solid())
+  for x in [-50.0, 50.0] {
+    other = scatter.ball(vec3(x, 0.0, 0.0), 1.0)
+    region = region.union(other.minus(scatter.box(ones * -1e3, vec3(1e3, 1e3, gap))))
+  }
+
+  samples = draw_briskly(region.boundary(), tolerance, 3000)
+  expect piece_has_share(samples, 1, 1.0 / 3.0)
+
+  expect samples.count(s => s.piece is 3 | 5) == 0
+
+  faces = samples.filter(sample => sample.piece == 1)
+  expect has_share(faces, 1.0 / 3.0, p => p.x > 1.0)
+    and has_share(faces, 1.0 / 3.0, p => p.x < -1.0)
+  expect faces.all(s => s.point.z.abs() < 1e-12 and s.part == 2 + Int(s.point.y > s.point.x))
+}
+
+type Kind = ellipse | rectangle | ellipsoid | box | mesh
+
+// The unit ball or the cube around it, or a disk or a square, after `transform`.
+data Cutter { kind: Kind, transform: Transform, inverse: Transform }
+
+fn Kind.is_flat(self) -> Bool { self is :ellipse | :rectangle }
+
+fn Kind.is_round(self) -> Bool { self is :ellipse | :ellipsoid }
+
+fn any_direction(kind: Kind, edit rng: random.Rng) -> Point {
+  (z, angle) = (if kind.is_flat() { 0.0 } else { 2.0 * rng.float() - 1.0 }, tau * rng.float())
+  Point.of(vec2(angle.cos(), angle.sin()) * (1.0 - z * z).sqrt(), z)
+}
+
+fn any_turn(kind: Kind, edit rng: random.Rng) -> Transform {
+  axis = if kind.is_flat() { vec3(0.0, 0.0, 1.0) } else { any_direction(kind, edit rng) }
+  angle = if rng.chance(0.3) { 0.0 } else { tau * rng.float() }
+  rotation = space.Quat.from_axis_angle(axis, angle) else panic("the axis isn't 0")
+  Transform.from_scale_rotation_translation(ones, rotation, origin)
+}
+
+// It's `reach` long on one, two or three axes, and its rim passes near the origin.
+fn any_cutter(kind: Kind, reach: F64, edit rng: random.Rng) -> Cutter {
+  long = rng.between(1, 7)
+  [x, y, z] = [1, 2, 4].map(bit => if (long & bit) == 0 { 0.4 } else { reach }) else panic("three")
+  (spin, scale, turn) = (any_turn(kind, edit rng), vec3(x, y, z), any_turn(kind, edit rng))
+
+  // The end of an axis is a needle's tip, or on a pancake's edge.
+  toward = if rng.chance(0.3) {
+    spin.linear.transpose().x * if rng.chance(0.5) { 1.0 } else { -1.0 }
+  } else {
+    any_direction(kind, edit rng)
+  }
+
+  on_rim = if kind.is_round() { toward } else { toward / toward.max_abs_component() }
+  linear = turn.times(stretch(scale)).times(spin)
+  at = any_direction(kind, edit rng) * 0.4 - linear.transform_point(on_rim)
+  var inverse = Transform.identity()
+  for step in [spin, stretch(scale), turn, move(at)] {
+    inverse = inverse.times(step.inverse() else panic("no step flattens"))
+  }
+
+  Cutter { kind, transform: move(at).times(linear), inverse }
+}
+
+fn Cutter.region(self) -> Region {
+  unit = match @kind {
+    :ellipse => disk()
+    :rectangle => scatter.rectangle(-ones.xy(), ones.xy())
+    :ellipsoid => ball()
+    :box => scatter.box(-ones, ones)
+    :mesh => box_mesh(-ones, ones).solid()
+  }
+
+  unit.transformed(@transform)
+}
+
+// Returns how far along from one point to another their line enters and leaves the cutter.
+fn Cutter.span(self, from: Point, to: Point) -> [F64; 2]? {
+  (start, step) = (@inverse.transform_point(from), @inverse.linear.apply(to - from))
+  if @kind.is_round() {
+    middle = -start.dot(step) / step.dot(step)
+    square = (1.0 - (start + step * middle).length_squared()) / step.dot(step)
+    return if square > 0.0 { [middle - square.sqrt(), middle + square.sqrt()] } else { none }
+  }
+
+  (a, b) = ((-ones - start) / step, (ones - start) / step)
+  (near, far) = (a.min(b), a.max(b))
+  (enter, leave) = (max(near.x, max(near.y, near.z)), min(far.x, min(far.y, far.z)))
+  if enter < leave { [enter, leave] } else { none }
+}
+
+// Returns the ends of a uniform line through the unit ball or disk.
+fn any_chord(kind: Kind, edit rng: random.Rng) -> (Point, Point) {
+  from = any_direction(kind, edit rng)
+  if not kind.is_flat() { return (from, any_direction(kind, edit rng)) }
+  offset = rng.float()
+  half = vec3(-from.y, from.x, 0.0) * (1.0 - offset * offset).sqrt()
+  (from * offset - half, from * offset + half)
+}
+
+// Uniform lines cross any surface at uniform points. This is the surface of the part of the unit
+// ball or disk that's outside the cutter, or else of the part that's inside.
+fn crossings(cutter: Cutter, is_inside: Bool, edit rng: random.Rng) -> List<Sample> {
+  var found = List<Sample>()
+  for _ in 0..1000 {
+    (from, to) = any_chord(cutter.kind, edit rng)
+    [enter, leave] = (cutter.span(from, to) else [2.0, 2.0])
+    for at in [0.0, 1.0] {
+      if (enter < at < leave) == is_inside {
+        found.push(Sample { point: from.mix(to, at), piece: 0, part: none })
+      }
+    }
+
+    for at in [enter, leave] {
+      if 0.0 < at < 1.0 {
+        found.push(Sample { point: from.mix(to, at), piece: 1 + Int(is_inside), part: none })
+      }
+    }
+  }
+
+  found
+}
+
+test "any cutter's face is covered evenly in few attempts, however far it reaches" {
+  (kind, digits, is_nested) = (each(Kind.all), each(0, 1, 3, 7), each(false, true))
+  var rng = random.new(1000 * Int(kind) + 100 * digits + 50 * Int(is_nested) + each(0..4))
+  cutter = any_cutter(kind, 10.0.powi(digits), edit rng)
+  unit = if kind.is_flat() { disk() } else { ball() }
+  subtracted = if is_nested {
+    unit.transformed(stretch(ones * 1e6)).minus(cutter.region())
+  } else {
+    cutter.region()
+  }
+
+  plain = crossings(cutter, is_nested, edit rng)
+  sampler = unit.minus(subtracted).boundary().prepare()
+  expect are_alike(sampler.sample(edit rng, plain.size, max_attempts: 20_000), plain)
 }
