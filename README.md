@@ -57,7 +57,7 @@ These fail with a `Problem` if the input has no meaning, and `prepare` fails wit
 - `piece`, the shape that it came from. Shapes count from 0, left to right as you combined them, including subtracted ones. An overlap goes to the first, and the face that a cut leaves goes to the first subtracted shape that ends there.
 - `part`, the number of the triangle or segment, for a point on a mesh or a polyline.
 
-An attempt draws a point from one piece, and misses if that point was subtracted, is buried or belongs to an earlier piece. The budget is `max_attempts`, or by default 1,000 for each point and 10,000 more. It runs out if little or nothing is left of the pieces. A `boundary` also tries the whole surface of each subtracted shape, so make those no larger than they need to be. A solid mesh is tried in its bounding box or in cones from its middle, so it misses often if it's mostly hollow, or if its shells are far apart. Shells that cancel in any other way than triangle by triangle still take attempts, and may use them all up.
+An attempt draws a point from one piece, and misses if that point was subtracted, is buried or belongs to an earlier piece. The budget is `max_attempts`, or by default 1,000 for each point and 10,000 more. It runs out if little or nothing is left of the pieces. A `boundary` only tries a subtracted shape's surface about the bounding box of what it's subtracted from, so a huge box will do for a half-space. But rounding grows with a shape's coordinates, so keep a cutter's within about 1e12 times the width of what it cuts. At 1e13 it blurs the cut's edge, and at 1e14 it hides the whole boundary. A solid mesh is tried in its bounding box or in cones from its middle, so it misses often if it's mostly hollow, or if its shells are far apart. Shells that cancel in any other way than triangle by triangle still take attempts, and may use them all up.
 
 In benchmark/, a million points take about 0.1 s from one shape, 0.5 s from a polygon of a million vertices, and 2 to 4 s on or in a mesh of a million triangles. Each is prepared in about 2 s or less. A polygon takes longer to prepare the more edges a level line crosses at once, up to the square of its size for one that's all long spikes (18 s for 100,000 vertices), and up to the cube if its edges cross each other (6 s for 2,000 random vertices). `a.union(b)` and `a.minus(b)` take time for each shape in `b`, so grow a large region as `region.union(piece)`. The other way around takes 12 s for 40,000 pieces.
 
@@ -76,13 +76,13 @@ The proofs cover the bookkeeping, from building a region to the samples that you
 
 **Requests,** by `sample` or `sample_with`
 - A request returns exactly as many points as were asked for, or fails. It makes no more attempts than its budget, and only fails once it has made them all. The failure's `requested`, `found` and `attempts` are right.
-- Each point was drawn from the shape that its `piece` names, and from the triangle or segment that its `part` names. Neither was measured to have zero size.
+- Each point was drawn from the shape that its `piece` names, and from the triangle or segment that its `part` names. Neither was measured to have zero size. Or else, where a cutter labels a face that it isn't tried on, the point was drawn from another rim of that boundary, and moved straight across onto the shape and the part that it names.
 - That shape wasn't subtracted, unless it's inside a `boundary`, where a cut leaves a face.
-- A point that was drawn is kept exactly if it belongs to the part that it came from, as a search of every part of every shape would decide. It belongs to the first piece that holds it and isn't cut away there, where a `boundary` counts as one piece, and holds it only if the inside ends there. Where curves or surfaces lie a little apart, whether an earlier one is cut away is judged at its own point, straight across. So two parts that agree on what holds a point, and aren't cut away at their own points, never both keep it, unless they're in the same `boundary`.
+- A point that was drawn is kept exactly if it belongs to the part that it came from, as a search of every part of every shape would decide. A cutter's rim only keeps points where it's tried. A point belongs to the first piece that holds it and isn't cut away there, where a `boundary` counts as one piece, and holds it only if the inside ends there. Where curves or surfaces lie a little apart, whether an earlier one is cut away is judged at its own point, straight across. So two parts that agree on what holds a point, and aren't cut away at their own points, never both keep it, unless they're in the same `boundary`.
 - Two parts of one `boundary` that find each other, and face the same way, never both keep points that are exactly across from each other.
 
 **Where the proofs stop**
-- They take the geometry as given: how the other shapes are built, how a shape is transformed and broken into parts, its margin for rounding, a part's size, bounds and normal, whether it holds a point, which of its points is across from another, the point that it draws, and the range check itself.
+- They take the geometry as given: how the other shapes are built, how a shape is transformed and broken into parts, its margin for rounding, a part's size, bounds and normal, whether it holds a point, which of its points is across from another, the point that it draws, where a cutter is tried, and the range check itself.
 - They don't say that every part of a shape is kept, or that some part keeps each point of the region. That nothing is left out is only tested.
 - A region of one shape skips the search, unless it's a polyline or a mesh surface. So does the boundary of one ellipse, box or ellipsoid. That those are the safe cases is only tested.
 - Nothing is proved about chances, so uniformity is only tested.
@@ -94,6 +94,7 @@ All of that geometry, and so that points are really in the region, are uniform, 
 - measure each simple figure's density against its weight to a millionth, and compare counts of points with known lengths, areas and volumes;
 - compare random combinations and their boundaries with two models, one of grid cells and one of each shape's equation, and tangled polygons with a plain winding test;
 - compare stacks of nearly coinciding faces with a row of cells, and finely divided polygons with plain ones;
+- compare the faces that huge cutters leave with where random lines cross them, within a small budget;
 - compare stacks of close curves and surfaces, some of them subtracted, with a model of their heights, and meshes that have opposite triangles with ones that don't;
 - check that long chains of transforms neither join nor part figures;
 - try the tolerance, and the limits for rounding, zero size and range, from both sides;

@@ -54,10 +54,44 @@ fn gradient_along(axis: Point, normal: Point) -> Point? {
   if gradient.is_finite() { gradient } else { none }
 }
 
+pub fn Frame.is_flat(self) -> Bool { @axes.z == Point.zero() }
+
+// Returns a frame that has the same unit ball or disk, and whose axes are about at right angles.
+// Turning two axes in the frame's own coordinates leaves the ball as it is, and squaring each pair
+// in turn soon squares them all, as in Jacobi's method.
+pub fn Frame.squared(self) -> Frame {
+  var axes = [@axes.x, @axes.y, @axes.z]
+  for turn in 0..30 {
+    (i, j) = (turn % 3, (turn + 1) % 3)
+    (a, b) = (axes[i], axes[j])
+    if a.dot(b).abs() <= 1e-3 * a.length() * b.length() { continue }
+    angle = (2.0 * a.dot(b) / (a.dot(a) - b.dot(b))).atan() / 2.0
+    (axes[i], axes[j]) = (a * angle.cos() + b * angle.sin(), b * angle.cos() - a * angle.sin())
+  }
+
+  [x, y, z] = axes
+  squared = if @is_flat() { Frame.flat(@origin, x, y) } else { Frame.new(@origin, x, y, z) }
+  squared else self  // Rounding may flatten one that's barely thicker than it.
+}
+
 pub fn Frame.place(self, local: Point) -> Point { @origin + @axes.apply(local) }
 
 // Undoes `place`.
 pub fn Frame.locate(self, point: Point) -> Point { @gradients.transpose().apply(point - @origin) }
+
+// Returns the matrix that takes an offset to the frame's own coordinates. Unlike `locate`, it
+// ignores any distance from a flat frame's plane.
+pub fn Frame.measure(self) -> space.Mat3<F64> {
+  space.Mat3 { ..@gradients, z: if @is_flat() { Point.zero() } else { @gradients.z } }.transpose()
+}
+
+// Returns the bounds of a box, as `measure` finds them.
+pub fn Frame.locate_bounds(self, box: Bounds) -> Bounds {
+  (center, half) = (@measure().apply(box.center() - @origin), box.size() / 2.0)
+  space.Mat3 { x, y, z } = @measure().transpose()
+  reach = vec3(x.abs().dot(half), y.abs().dot(half), z.abs().dot(half))
+  Bounds { low: center - reach, high: center + reach }
+}
 
 // Returns the closest point of a flat frame's plane.
 pub fn Frame.onto_plane(self, point: Point) -> Point {

@@ -36,6 +36,11 @@ pub fn ellipsoid_reach(axes: space.Mat3<F64>) -> Point {
   (axes.x * axes.x + axes.y * axes.y + axes.z * axes.z).map(F64.sqrt)
 }
 
+// Returns none if the boxes don't meet.
+pub fn overlap(a: Bounds, b: Bounds) -> Bounds? {
+  if a.intersects(b) { Bounds { low: a.low.max(b.low), high: a.high.min(b.high) } } else { none }
+}
+
 // Returns the largest size of each coordinate.
 pub fn reach_of(points: [Point]) -> Point {
   var reach = Point.zero()

@@ -10,12 +10,14 @@ pub spec fn Territory.owns(self, drawn: Int, point: Point) -> Bool {
   0 <= drawn < @layout.patches.size and (@is_tiled or @wins(drawn, point))
 }
 
-// The patch is in the region there, no earlier one hides it, and no rim of its own boundary does.
+// The patch is tried there and is in the region. No earlier one hides it, and no rim of its own
+// boundary does.
 spec fn Territory.wins(self, drawn: Int, point: Point) -> Bool {
   require 0 <= drawn < @layout.patches.size
 
   margin = @margin_at(drawn, point)
-  @stands(drawn, point)
+  @is_tried(drawn, point)
+    and @stands(drawn, point)
     and not @is_hidden(drawn, point)
     and if @is_rim(drawn) {
       every rival in @rivals(drawn, point, margin) { not @beats(rival, drawn, point, margin) }
@@ -117,8 +119,39 @@ spec fn Territory.rivals(self, drawn: Int, point: Point, margin: F64) -> [Int] {
   @layout.holders(point, 2.0 * margin, drawn)
 }
 
-// A rival is judged at its own point, just as it would be if that point had been drawn.
+spec fn Territory.window_of(self, patch: Patch) -> Bounds? {
+  opaque
+
+  interior = try (try @interiors.get(patch.term))
+  try interior.windows.get(patch.piece - interior.first_piece)
+}
+
+spec fn Territory.is_tried(self, index: Int, point: Point) -> Bool {
+  opaque
+
+  patch = @layout.patches.get(index) else return false
+  window = @window_of(patch) else return true
+  window.contains_point(point)
+}
+
+// A point keeps its patch, or goes straight across to one of the same term that isn't tried there.
+pub spec fn Territory.may_label(self, spot: Spot, drawn: Int, point: Point) -> Bool {
+  @layout.patches.get(spot.patch) is some(patch)
+    and @layout.patches.get(drawn)?.term == patch.term
+    and ((spot.patch == drawn and identical(spot.point, point))
+      or (not @is_tried(spot.patch, spot.point)
+        and identical(patch.element.foot(point), spot.point)))
+}
+
 spec fn Territory.beats(self, rival: Int, drawn: Int, point: Point, margin: F64) -> Bool {
+  @layout.patches.get(rival) is some(patch)
+    and patch.element.foot(point) is some(foot)
+    and @is_tried(rival, foot)
+    and @comes_before(rival, drawn, point, margin)
+}
+
+// A rival is judged at its own point, just as it would be if that point had been drawn.
+spec fn Territory.comes_before(self, rival: Int, drawn: Int, point: Point, margin: F64) -> Bool {
   opaque
 
   rival != drawn

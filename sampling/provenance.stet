@@ -8,17 +8,30 @@ spec fn kept_patches(layout: Layout) -> [Int] {
 
 spec fn is_kept(layout: Layout, patch: Patch) -> Bool { layout.roles.get(patch.term) == :kept }
 
-// Whether the sample's point was drawn from a patch that's kept and that owns the point, and the
-// sample has that patch's labels.
+// Whether the sample comes of a point that was drawn from a patch that's kept and that owns it, and
+// has the labels of a patch that may label that point.
 spec fn is_rightful(sampler: Sampler, sample: Sample) -> Bool {
   opaque
 
-  any index, patch in sampler.territory.layout.patches {
-    is_kept(sampler.territory.layout, patch)
-      and is_drawn_from(patch.element, sample.point)
-      and sampler.territory.owns(index, sample.point)
+  territory = sampler.territory
+  any index, patch in territory.layout.patches {
+    is_kept(territory.layout, patch)
+      and is_point_of(patch.element, sample.point)
       and sample.piece == patch.piece
       and sample.part == patch.part
+      and is_earned(territory, Spot { patch: index, point: sample.point })
+  }
+}
+
+spec fn is_earned(territory: Territory, spot: Spot) -> Bool {
+  opaque
+
+  any drawn, patch in territory.layout.patches {
+    any point: Point {
+      is_drawn_from(patch.element, point)
+        and territory.owns(drawn, point)
+        and territory.may_label(spot, drawn, point)
+    }
   }
 }
 
@@ -33,7 +46,7 @@ pub spec fn is_truly_labeled(sample: Sample, terms: [Term], roles: [Role]) -> Bo
       and any part in parts_of(shape, term is :boundary(_, _)) {
         has_size(part.element)
           and part.number == sample.part
-          and is_drawn_from(part.element, sample.point)
+          and is_point_of(part.element, sample.point)
       }
   }
 }
@@ -56,7 +69,7 @@ pub proof fn labels_are_true(
 
   prove every patch in sampler.territory.layout.patches {
     if is_kept(sampler.territory.layout, patch)
-        and is_drawn_from(patch.element, sample.point)
+        and is_point_of(patch.element, sample.point)
         and sample.piece == patch.piece
         and sample.part == patch.part {
       is_truly_labeled(sample, terms, roles)
@@ -66,10 +79,27 @@ pub proof fn labels_are_true(
   }
 }
 
+// Whether the point was drawn from the element, or was moved straight across onto it.
+spec fn is_point_of(element: Element, point: Point) -> Bool {
+  opaque
+
+  is_drawn_from(element, point) or any near: Point { identical(element.foot(near), point) }
+}
+
 spec fn is_drawn_from(element: Element, point: Point) -> Bool {
   opaque
 
   any numbers: [Fraction; 4] {
-    element.draw(numbers) is some(drawn) and identical(drawn, point)
+    identical(element.draw(numbers), point) or any crop: Frozen<Crop> {
+      is_crop_of(crop, element) and identical(crop.draw(numbers), point)
+    }
+  }
+}
+
+spec fn is_crop_of(crop: Frozen<Crop>, element: Element) -> Bool {
+  opaque
+
+  any window: Bounds {
+    Crop.new(element, window) is some(made) and identical(made, crop)
   }
 }

@@ -5,10 +5,11 @@
 part provenance
 
 import random
+import ../geometry/crop { Crop }
 import ../geometry/element { Element }
-import ../geometry/measures { Point }
+import ../geometry/measures { Bounds, Point }
 import ../geometry/shape { has_size }
-import ./territory { Scratch, Territory, parts_of, patch_is_from_its_shape }
+import ./territory { Scratch, Spot, Territory, parts_of, patch_is_from_its_shape }
 import ./layout { Layout, Patch }
 import ./roles { Role }
 import ./term { Term, shapes_before, shapes_of }
@@ -37,10 +38,16 @@ pub type Sampler {
   territory: Territory,
   // The patch that each of the lottery's entries stands for.
   sources: List<Int>,
+  // For each patch, what's drawn from in its place, if only a part of it is.
+  crops: List<Frozen<Crop>?>,
   lottery: Lottery,
 }
   // Each patch of a kept term is in the lottery once, and no subtracted one is.
   claim @sources == kept_patches(@territory.layout)
+  claim @crops.size == @territory.layout.patches.size
+  claim every index, patch in @territory.layout.patches {
+    if @crops[index] is some(crop) { is_crop_of(crop, patch.element) }
+  }
 
 // Returns none if there's nothing to draw from.
 pub fn prepare(take territory: Territory) -> Sampler? {
@@ -53,8 +60,18 @@ pub fn prepare(take territory: Territory) -> Sampler? {
     if layout.roles[patch.term] is :kept { sources.push(index) }
   }
 
-  lottery = try Lottery.new(sources.map(index => layout.patches[index].element.weight()))
-  Sampler { territory, sources, lottery }
+  crops = layout.patches.map(patch => crop_of(patch.element, territory.range_of(patch)))
+  lottery = try Lottery.new(sources.map(index => {
+    if crops[index] is some(crop) { crop.weight() } else { layout.patches[index].element.weight() }
+  }))
+
+  Sampler { territory, sources, crops, lottery }
+}
+
+fn crop_of(element: Element, range: Bounds?) -> Frozen<Crop>? {
+  claim if result is some(crop) { is_crop_of(crop, element) }
+
+  Crop.new(element, try range)
 }
 
 // Returns exactly `count` independent, uniform points, or fails. Unless `max_attempts` is given,
@@ -138,14 +155,22 @@ fn Sampler.attempt(
 
   // It only misses if the element does, or if the point isn't the patch's own.
   claim if result is none and @sources.get(@lottery.pick(choice)) is some(index) {
-    if @territory.layout.patches[index].element.draw(numbers) is some(point) {
-      not @territory.owns(index, point)
-    }
+    if @draw(index, numbers) is some(point) { not @territory.owns(index, point) }
   }
 
   drawn = @sources[@lottery.pick(choice)]
-  patch = @territory.layout.patches[drawn]
-  point = try patch.element.draw(numbers)
-  if not @territory.counts(drawn, point, edit scratch) { return none }
-  Sample { point, piece: patch.piece, part: patch.part }
+  spot = try @territory.settle(drawn, try @draw(drawn, numbers), edit scratch)
+  patch = @territory.layout.patches[spot.patch]
+  Sample { point: spot.point, piece: patch.piece, part: patch.part }
+}
+
+fn Sampler.draw(self, index: Int, numbers: [Fraction; 4]) -> Point? {
+  proved require 0 <= index < @territory.layout.patches.size
+
+  claim if result is some(point) {
+    is_drawn_from(@territory.layout.patches[index].element, point)
+  }
+
+  if @crops[index] is some(crop) { return crop.draw(numbers) }
+  @territory.layout.patches[index].element.draw(numbers)
 }

@@ -9,14 +9,18 @@
 // boundary if the enclosed region is on just one side of it, which a short step each way tells.
 // Several rims may pass that test for one face. Each is judged where it lies, and they're put in
 // one order, so the first keeps its points and the rest give way to it.
+//
+// A subtracted shape's rim is only tried in its window, so no rim gives way to it elsewhere. If it
+// comes first there, it still labels the point.
 
 part makeup, ownership, ownership_proved
 
-import ../geometry/measures { Point }
+import ../geometry/measures { Bounds, Point }
 import ../geometry/shape { Part, Shape, has_size, plane_setter }
 import ./layout { Hits, Layout, Patch, Piece, is_clear, is_held, is_in_pieces, reach }
 import ./term { Term, shapes_before, shapes_of }
 import ./roles { Role, first_source, is_live, is_source }
+import ./windows { windows_of }
 
 // What a boundary encloses.
 type Interior {
@@ -25,6 +29,8 @@ type Interior {
   first_piece: Size,
   // The normal of its plane, if it's flat.
   up: Point,
+  // There's one for each piece that's subtracted.
+  windows: List<Bounds?>,
 }
 
 pub type Territory {
@@ -36,7 +42,12 @@ pub type Territory {
 }
 
 // The space that a search needs.
-pub data Scratch { here: Hits = Hits {}, beside: Hits = Hits {}, rivals: Hits = Hits {} }
+pub data Scratch {
+  here: Hits = Hits {},
+  beside: Hits = Hits {},
+  rivals: Hits = Hits {},
+  earlier: List<Int> = [],
+}
 
 pub fn Territory.new(terms: [Term], take roles: List<Role>, tolerance: F64) -> Territory {
   claim result.is_made_of(terms, roles, tolerance)
@@ -69,6 +80,7 @@ pub fn Territory.new(terms: [Term], take roles: List<Role>, tolerance: F64) -> T
               layout: Layout.new(enclosed, inner_roles),
               first_piece: pieces.size,
               up: plane_setter(shapes).placement.up(),
+              windows: windows_of(enclosed, inner_roles),
             }
           }
         )
@@ -111,36 +123,91 @@ fn rim_of(filled: Piece, shape: Shape, term: Size) -> Piece {
   }
 }
 
+// Returns none if all of the patch is tried.
+fn Territory.window(self, patch: Patch) -> Bounds? {
+  claim identical(result, @window_of(patch))
+
+  interior = try @interiors[patch.term]
+  interior.windows[patch.piece - interior.first_piece]
+}
+
+// Returns a box that has all the points of a patch that may count, with room for rounding, or none
+// if any may.
+pub fn Territory.range_of(self, patch: Patch) -> Bounds? {
+  (try @window(patch)).expand(patch.margin)
+}
+
+// Whether a patch is tried at one of its points.
+fn Territory.tries(self, index: Int, point: Point) -> Bool {
+  claim result == @is_tried(index, point)
+
+  window = @window(@layout.patches[index]) else return true
+  window.contains_point(point)
+}
+
+// A point, and the patch that labels it.
+pub data Spot { patch: Int, point: Point }
+
+// Returns none unless a point that was drawn from a patch counts.
+pub fn Territory.settle(self, drawn: Int, point: Point, edit scratch: Scratch) -> Spot? {
+  proved require 0 <= drawn < @layout.patches.size
+
+  claim (result is not none) == @owns(drawn, point)
+  claim if result is some(spot) { @may_label(spot, drawn, point) }
+
+  if not @counts(drawn, point, edit scratch) { return none }
+  var best = Spot { patch: drawn, point }
+  if @is_tiled or @window(@layout.patches[drawn]) is none { return best }
+
+  // `counts` ended by finding this rim's rivals, and none that's tried here came before it.
+  for rival in scratch.rivals.patches {
+    invariant @may_label(best, drawn, point)
+
+    foot = @layout.patches[rival].element.foot(point) else panic("a rim has no solid for a rival")
+    if @tries(rival, foot) { continue }
+    margin = @find_holders(best.patch, best.point, edit scratch.here)
+    if @loses_to(rival, best.patch, best.point, margin, edit scratch.here, edit scratch.beside) {
+      best = Spot { patch: rival, point: foot }
+    }
+  }
+
+  best
+}
+
 // Whether a point that was drawn from a patch is in the region, and belongs to that patch.
-pub fn Territory.counts(self, drawn: Int, point: Point, edit scratch: Scratch) -> Bool {
+fn Territory.counts(self, drawn: Int, point: Point, edit scratch: Scratch) -> Bool {
   proved require 0 <= drawn < @layout.patches.size
 
   claim result == @owns(drawn, point)
 
   if @is_tiled { return true }
+  if not @tries(drawn, point) { return false }
   margin = @find_holders(drawn, point, edit scratch.here)
-  earlier = scratch.here.patches.filter(rival => @precedes(rival, drawn))
-  prove earlier == @earlier_holders(drawn, point)
+  scratch.earlier.clear()
+  scratch.earlier.extend(scratch.here.patches)
+  scratch.earlier.retain(rival => @precedes(rival, drawn))
+  prove scratch.earlier == @earlier_holders(drawn, point)
   if not @is_left(drawn, point, margin, edit scratch.here, edit scratch.beside) { return false }
-  if @is_hidden_by(earlier, drawn, point, margin, edit scratch) { return false }
+  if @is_covered(drawn, point, margin, edit scratch) { return false }
   not @has_interior(drawn) or not @gives_way(drawn, point, margin, edit scratch)
 }
 
-fn Territory.is_hidden_by(
+// Whether an earlier patch hides this point.
+fn Territory.is_covered(
   self,
-  earlier: [Int],
   drawn: Int,
   point: Point,
   margin: F64,
   edit scratch: Scratch,
 ) -> Bool {
   proved require 0 <= drawn < @layout.patches.size
-  proved require earlier == @earlier_holders(drawn, point)
+  proved require scratch.earlier == @earlier_holders(drawn, point)
   proved require identical(margin, @margin_at(drawn, point))
   proved require scratch.here.patches == @stakes_at(drawn, point)
 
   claim result == @is_hidden(drawn, point)
 
+  earlier = scratch.earlier[..]
   if earlier.is_empty() { return false }
   if @finds_layers(earlier, point, margin, edit scratch.rivals) {
     return earlier.any(
@@ -252,7 +319,9 @@ fn Territory.gives_way(self, drawn: Int, point: Point, margin: F64, edit scratch
   // A rim with a stake is within a step of where the inside ends, and a rival may be as far beyond.
   @layout.find(point, 2.0 * margin, drawn, edit scratch.rivals)
   scratch.rivals.patches.any(rival => {
-    @loses_to(rival, drawn, point, margin, edit scratch.here, edit scratch.beside)
+    @layout.patches[rival].element.foot(point) is some(foot)
+      and @tries(rival, foot)
+      and @loses_to(rival, drawn, point, margin, edit scratch.here, edit scratch.beside)
   })
 }
 
@@ -267,7 +336,10 @@ fn Territory.loses_to(
 ) -> Bool {
   proved require 0 <= rival < @layout.patches.size
 
-  claim result == @beats(rival, drawn, point, margin)
+  claim result == @comes_before(rival, drawn, point, margin)
+  claim if result {
+    @layout.patches.get(drawn)?.term == @layout.patches[rival].term
+  }
 
   patch = @layout.patches[rival]
   if rival == drawn or patch.term != @layout.patches[drawn].term { return false }

@@ -125,4 +125,3 @@ pub fn are_alike(ours: [Sample], theirs: [Sample]) -> Bool {
   (m, n) = (F64(ours.size), F64(theirs.size))
   counts.all((_, [a, b]) => (a * n - b * m).abs() <= 5.0 * ((a + b + 1.0) * m * n).sqrt())
 }
-

@@ -83,6 +83,51 @@ test "the first cutter that ends at a face labels it, even far from what that on
   expect faces.all(s => s.point.z.abs() < 1e-12 and s.part == 2 + Int(s.point.y > s.point.x))
 }
 
+test "a long, thin rod can be cut across or along by a huge, turned ball" {
+  rod = scatter.box(vec3(-500.0, -0.5, -0.5), vec3(500.0, 0.5, 0.5))
+  (center, share) =
+    each((vec3(1e9, 0.0, 0.0), 1.0 / 2002.0), (vec3(0.0, 0.0, 1e9), 1000.0 / 3001.0))
+  cut = rod.minus(ball().transformed(tilt(ones * 1e9, center)))
+  expect piece_has_share(draw_briskly(cut.boundary()), 1, share)
+}
+
+test "many long, slanted needles take few attempts" {
+  var region = ball()
+  for i in -20..=20 {
+    needle = ball().transformed(tilt(ones)).transformed(stretch(vec3(1e-3, 1e-3, 1e6)))
+    region = region.minus(needle.transformed(move(vec3(F64(i) / 400.0, 0.0, 0.0))))
+  }
+
+  // Each hole's wall has a thousandth of the ball's area.
+  samples = draw_briskly(region.transformed(tilt(ones)).boundary(), count: 2000)
+  expect piece_has_share(samples, 0, 1.0 / 1.041)
+}
+
+test "a cutter leaves a face on every piece that it's subtracted from" {
+  below = scatter.box(ones * -1e6, vec3(1e6, 1e6, 0.0))
+  (left, right) = (ball().minus(scatter.ball(origin, 0.5)), scatter.ball(vec3(3.0, 0.0, 0.0), 1.0))
+  samples = draw_briskly(left.union(right).minus(below).boundary())
+  expect piece_has_share(samples, 3, 1.75 / 6.25)
+}
+
+test "a cutter 1e11 times as wide leaves its whole face, at any scale" {
+  (w, scale) = (1e11, each(1e-40, 1.0, 1e40))
+  (region, share) = each(
+    (ball().minus(scatter.box(ones * -w, vec3(w, w, 0.0))), 1.0 / 3.0),
+    (ball().minus(ball().transformed(tilt(ones * w, vec3(0.0, 0.0, -w)))), 1.0 / 3.0),
+    (disk().minus(scatter.rectangle(vec2(-w, -w), vec2(w, 0.0))), 2.0 / (2.0 + pi)),
+    (disk().minus(scatter.disk(vec2(0.6, 0.8) * w, w)), 2.0 / (2.0 + pi)),
+  )
+  placed = region.transformed(each(stretch(ones * scale), tilt(ones * scale)))
+  expect piece_has_share(draw_briskly(placed.boundary(), count: 2000), 1, share)
+}
+
+test "a cutter of nothing gives no points" {
+  var rng = random.new(1)
+  sampler = scatter.ball(origin, 0.0).minus(ball()).boundary().prepare()
+  expect sampler.sample(edit rng, 1, max_attempts: 100) fails scatter.OutOfAttempts { .. }
+}
+
 type Kind = ellipse | rectangle | ellipsoid | box | mesh
 
 // The unit ball or the cube around it, or a disk or a square, after `transform`.

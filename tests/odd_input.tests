@@ -36,6 +36,10 @@ test "extreme numbers give finite points or a failure, and never a panic" (seed:
         region = region.union(build(kind, origin, odd_point(edit rng)))
       }
 
+      if rng.chance(0.3) {
+        region = region.minus(build(kind, odd_point(edit rng), odd_point(edit rng)))
+      }
+
       if rng.chance(0.3) { region = region.transformed(stretch(odd_point(edit rng))) }
       if rng.chance(0.3) { region = region.boundary() }
       tolerance = if rng.chance(0.2) { odd_number(edit rng) } else { 0.0 }
