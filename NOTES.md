@@ -11,7 +11,7 @@
 ## Rules that must always hold
 1. Every point is in the region that I built, and none is in a hole or in what I subtracted.
 2. Equal lengths, areas or volumes are equally likely, however a shape is curved or stretched, and none of a cut's face is left out, however large the cutter.
-3. Where pieces overlap, the overlap counts once: never twice, and never not at all.
+3. Where pieces overlap, the overlap counts once: never twice, and never not at all. Of a boundary's rims that face the same way and all overlap each other, exactly one counts, however many there are.
 4. A point's label names a piece that the point is in, and never a piece of zero size.
 5. I get exactly as many points as I asked for, or I'm told that the attempt budget ran out, and no more attempts are made than the budget allows.
 6. Regions of different dimensions are never combined, and input that has no meaning is refused.
@@ -24,7 +24,7 @@
 - Curves or surfaces overlap where they're within about 3e-14 of their largest coordinates, plus `tolerance`. Ones that merely cross lose only a strip about that wide, or wider if they cross at a shallow angle.
 - An earlier curve or surface hides a later one that overlaps it exactly where the earlier one isn't itself cut away, even if it's hidden in turn. That goes for the parts of one shape too, and a face of a boundary that's cut away hides no other face of it.
 - A segment or a triangle reaches about 1e-15 of its coordinates past its ends, so that no point slips through a seam. A solid mesh's walls may be as far from where they were given.
-- A boundary leaves out walls and gaps that are thinner than that. Where three or more of its faces are about that close, it keeps at least one, which may carry any of their labels.
+- A boundary leaves out walls and gaps that are thinner than that. Where three or more of its faces are each about that close to the next, but don't all overlap, it keeps at least one. A face that stands for three or more may carry any of their labels.
 - The bounding box of what a cutter is subtracted from is along the axes, after all transforms. It's one box around all of those shapes, as they were before anything was subtracted from them.
 - The boundary of a single ellipse, box or ellipsoid is whole however thin it is. But once a box's is combined with anything, two sides that overlap count once.
 - A ring or a mesh that crosses itself holds all that it winds around, so a pentagram's middle is filled. A mesh's inner shell is a cavity only if it faces the other way.

@@ -3,15 +3,17 @@
 
 part of territory
 
-// An overlap counts once: two patches that find the same holders at a point don't both own it. The
-// next proof is about two rims of one boundary.
+// An overlap counts once: two patches that find the same holders at a point don't both own it. Two
+// rims of one boundary have to face the same way, or they're the two sides of a wall or a gap.
 pub proof fn no_point_has_two_owners(territory: Territory, a: Int, b: Int, point: Point) {
   require not territory.is_tiled, territory.owns(a, point), territory.owns(b, point)
   require 0 <= a < territory.layout.patches.size, 0 <= b < territory.layout.patches.size
   require territory.layout.holders(point, territory.layout.patches[a].margin, a)
     == territory.layout.holders(point, territory.layout.patches[b].margin, b)
-  require not territory.is_rim(a)
-    or territory.layout.patches[a].term != territory.layout.patches[b].term
+  require if territory.is_rim(a)
+      and territory.layout.patches[a].term == territory.layout.patches[b].term {
+    territory.sees(a, point, b, point) and territory.sees(b, point, a, point)
+  }
 
   // If the point is a little off one of them, that one isn't cut away where it really lies.
   require territory.stands_across(a, point), territory.stands_across(b, point)
@@ -20,6 +22,11 @@ pub proof fn no_point_has_two_owners(territory: Territory, a: Int, b: Int, point
 
   prove not territory.is_earlier(a, b) by { hides_later(territory, a, b, point) }
   prove not territory.is_earlier(b, a) by { hides_later(territory, b, a, point) }
+
+  if territory.is_rim(a) and territory.layout.patches[a].term == territory.layout.patches[b].term {
+    order_decides(territory, Spot { patch: a, point }, Spot { patch: b, point })
+    order_decides(territory, Spot { patch: b, point }, Spot { patch: a, point })
+  }
 }
 
 proof fn hides_later(territory: Territory, a: Int, b: Int, point: Point) {
@@ -29,6 +36,115 @@ proof fn hides_later(territory: Territory, a: Int, b: Int, point: Point) {
   require territory.stands(a, point), territory.stands_across(a, point)
 
   claim if territory.is_earlier(a, b) { territory.is_hidden(b, point) }
+}
+
+// Whether one rim finds another of its boundary that faces the same way, and judges it as that one
+// is judged at its own point. Rounding may keep that point from being exactly straight across.
+spec fn Territory.sees(self, a: Int, on_a: Point, b: Int, on_b: Point) -> Bool {
+  opaque
+
+  @layout.patches.get(a) is some(ours)
+    and @layout.patches.get(b) is some(theirs)
+    and ours.term == theirs.term
+    and @rivals(a, on_a, @margin_at(a, on_a)).has(b)
+    and theirs.element.foot(on_a) is some(foot)
+    and @is_tried(b, foot) == @is_tried(b, on_b)
+    and @stands_across(b, on_a) == @stands(b, on_b)
+    and @own_stake(a, on_a) is some(own)
+    and @own_stake(b, foot) is some(seen)
+    and @own_stake(b, on_b) is some(real)
+    and seen.faces_with(own)
+    and seen.margin == real.margin
+    and seen.face == real.face
+}
+
+// Whether a rim would own its point, if it weren't for the other rims of its boundary.
+spec fn Territory.contends(self, spot: Spot) -> Bool {
+  @is_rim(spot.patch)
+    and @is_tried(spot.patch, spot.point)
+    and @stands(spot.patch, spot.point)
+    and not @is_hidden(spot.patch, spot.point)
+}
+
+spec fn Territory.leads(self, a: Spot, b: Spot) -> Bool {
+  0 <= a.patch < @layout.patches.size
+    and 0 <= b.patch < @layout.patches.size
+    and @own_stake(a.patch, a.point) is some(first)
+    and @own_stake(b.patch, b.point) is some(second)
+    and (first.outranks(second)
+      or (first.margin == second.margin and first.face == second.face and a.patch < b.patch))
+}
+
+proof fn order_decides(territory: Territory, a: Spot, b: Spot) {
+  require territory.contends(a), territory.contends(b)
+  require territory.sees(a.patch, a.point, b.patch, b.point)
+
+  spec margin = territory.margin_at(a.patch, a.point)
+
+  claim territory.rivals(a.patch, a.point, margin).has(b.patch)
+  claim if a.patch != b.patch and territory.sees(b.patch, b.point, a.patch, a.point) {
+    territory.beats(b.patch, a.patch, a.point, margin) == territory.leads(b, a)
+      and territory.leads(a, b) != territory.leads(b, a)
+  }
+}
+
+// Of any number of rims that face the same way and all overlap each other, exactly one counts,
+// unless a rim that isn't among them comes first.
+pub proof fn a_stack_has_one_owner(territory: Territory, stack: [Spot]) {
+  require not territory.is_tiled, not stack.is_empty()
+  require every spot in stack { territory.contends(spot) }
+  require every i, a in stack {
+    every j, b in stack {
+      i == j or (a.patch != b.patch and territory.sees(a.patch, a.point, b.patch, b.point))
+    }
+  }
+
+  require every spot in stack {
+    every rival in territory.rivals(
+      spot.patch,
+      spot.point,
+      territory.margin_at(spot.patch, spot.point),
+    ) {
+      if territory.beats(
+        rival,
+        spot.patch,
+        spot.point,
+        territory.margin_at(spot.patch, spot.point),
+      ) {
+        any other in stack { other.patch == rival }
+      }
+    }
+  }
+
+  claim any first in 0..stack.size {
+    every i, spot in stack { territory.owns(spot.patch, spot.point) == (i == first) }
+  }
+
+  first = territory.leader(stack, stack.size)
+  top = stack[first]
+  prove every i, spot in stack {
+    not territory.beats(spot.patch, top.patch, top.point, territory.margin_at(top.patch, top.point))
+      and (i == first or not territory.owns(spot.patch, spot.point))
+  } by {
+    if i != first {
+      order_decides(territory, spot, top)
+      order_decides(territory, top, spot)
+    }
+  }
+
+  prove territory.owns(top.patch, top.point)
+}
+
+// Returns one of the first `count` that none of them leads.
+spec fn Territory.leader(self, stack: [Spot], count: Int) -> Int {
+  require 1 <= count <= stack.size
+
+  claim 0 <= result < count
+  claim every i in 0..count { not @leads(stack[i], stack[result]) }
+
+  if count == 1 { return 0 }
+  so_far = @leader(stack, count - 1)
+  if @leads(stack[count - 1], stack[so_far]) { count - 1 } else { so_far }
 }
 
 // A boundary's face counts once: two of its rims that find each other, and that face the same way,

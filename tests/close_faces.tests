@@ -1,10 +1,11 @@
-// Faces that are each close enough to the next to coincide with it, though not all with each other.
+// Faces that are each close enough to the next to coincide with it. If they all coincide with
+// each other, exactly one counts.
 
 import math { tau }
 import random
-import scatter { Region, Sample }
+import scatter { Region, Sample, Transform }
 import vectors { vec2, vec3 }
-import ./helpers { has_share }
+import ./helpers { box_mesh, draw_briskly, has_share, ones, origin, tilt }
 
 fn edge_of(take region: Region, tolerance: F64, count: Size = 2000) -> List<Sample> {
   var rng = random.new(1)
@@ -94,4 +95,58 @@ test "wherever the inside ends there's a face, and never more faces than there r
   near = edge_of(region, tolerance, 1000).count(sample => sample.point.x > 0.999999)
   faces = (3.0 * F64(near) / F64(1000 - near)).round()
   expect 1.0 <= faces <= F64(columns.size - 1)
+}
+
+test "five boxes that all end within the tolerance have one face there, in any order" {
+  var rng = random.new(each(0..6)), ends = List.filled_by(5, k => 1.0 + F64(k) * 2e-7)
+  rng.shuffle(edit ends)
+  var region = slab(0.0, ends[0])
+  for end in ends[1..] { region = region.union(slab(0.0, end)) }
+  expect has_share(draw_briskly(region.boundary(), 1e-6), 1.0 / 6.0, p => p.x >= 1.0)
+}
+
+test "coats and cuts that are all within the tolerance leave exactly one face" {
+  var rng = random.new(each(0..60))
+  (tolerance, width, sizes) = each((1e-6, 0.08e-6, [1.0, 1.0, 1.0]), (0.0, 2e-15, [1.0, 4.0, 16.0]))
+  region = any_stack(width, sizes, edit rng).region
+  expect has_share(edge_of(region, tolerance, 500), 0.25, p => p.x > 0.999999)
+}
+
+type Solid = box | mesh | ball
+
+// Each kind reaches to x = `end`.
+fn solid(kind: Solid, end: F64) -> Region {
+  match kind {
+    :box => scatter.box(-ones, vec3(end, 1.0, 1.0))
+    :mesh => box_mesh(-ones, vec3(end, 1.0, 1.0)).solid()
+    :ball => scatter.ball(origin, end)
+  }
+}
+
+test "of any number of rims that all overlap, exactly one keeps each point" {
+  (kind, count) = (each(Solid.all), each(2, 3, 7, 20))
+  var rng = random.new(100 * count + each(0..3)), region = solid(kind, 1.0 + 0.9e-6 * rng.float())
+  for _ in 1..count {
+    region = region.union(solid(kind, 1.0 + 0.9e-6 * rng.float()))
+  }
+
+  transform = each(Transform.identity(), tilt(ones, ones))
+  sampler = region.boundary().transformed(transform).prepare(1e-6)
+
+  // The first number picks a rim. With the others fixed, each gives a point across from the rest.
+  for _ in 0..10 {
+    var numbers = List.filled_by(5, _ => rng.float()), keepers = 0
+    offset = numbers[0]
+    for piece in 0..count {
+      numbers[0] = (F64(piece) + offset) / F64(count)
+      var rest = numbers.reversed()
+      _ = sampler.sample_with(() => rest.pop() else panic("it takes five"), 1, 1) catch _ {
+        continue
+      }
+
+      keepers += 1
+    }
+
+    expect keepers == 1
+  }
 }
