@@ -1,12 +1,8 @@
 # Notes
 
 ## Open questions
-- **Which piece labels a point where pieces overlap?** The spec doesn't say. It's the first one that was given and hasn't been cut away there. On a boundary, it's the piece just inside if that ends there, and otherwise the first subtracted shape that does. That may be one that cut nothing there: in `a.minus(drill).union(b.minus(drill)).boundary()`, the walls of both holes are piece 1. The alternative is to name the shape that was subtracted from the piece just inside, which is piece 3 for b.
-- **Should the tolerance reach around a crease?** It's measured straight off each triangle or segment, so just outside a crease there's a wedge that neither side covers. Take a torus of 3,600 triangles from one that's half a tolerance of 1e-3 fatter, and 0.06% of that one is left, along its edges. The alternative is to widen each part past its ends, which would also take a strip from its neighbors, unless a mesh's shared edges were found first.
 - **Should a cutter's rounding be judged only near what it cuts?** A cut's face is to be whole however large the cutter, but a boundary also leaves out what's thinner than about 3e-14 of a cutter's largest coordinate. Where they clash, rounding wins: a unit ball is halved rightly by a box that reaches to 1e12, loses some of its face at 1e13, and runs out of attempts at 1e14. The alternative is exact arithmetic, or to shrink a cutter before it's placed, which would only be simple for boxes.
-- **How large may the input be?** The spec gives no sizes. README.md lists what takes more than linear time. Long, slanted slivers in a mesh and deeply nested shapes would need a search that isn't by bounding boxes.
-- **What is "on" a combination?** Both readings are offered. The boundary of a union leaves out what's buried, and a union of boundaries keeps it.
-- **Is there a fourth dimension?** No. The spec speaks of lengths, areas and volumes, so points have three coordinates, and flat shapes lie in the plane z = 0.
+- **Should a sheet that's subtracted from a cutter be judged at the cutter's own point?** The rule for hiding doesn't cover it, so both are judged at the point that's being cut. With sheets a, c and d at heights of 0, 0.6 and 1.2 tolerances, `a.minus(c.minus(d))` has no points, though `c.minus(d)` has none either. The alternative is a further search for each level of cutters.
 
 ## Rules that must always hold
 1. Every point is in the region that I built, and none is in a hole or in what I subtracted.
@@ -17,6 +13,10 @@
 6. Regions of different dimensions are never combined, and input that has no meaning is refused.
 
 ## Other rules
+- Points have three coordinates, and there's no fourth dimension.
+- Where pieces overlap, the label is the first one that was given and hasn't been cut away there. On a boundary, it's the piece just inside if that ends there, and otherwise the first subtracted shape that does. That may be one that cut nothing there: in `a.minus(drill).union(b.minus(drill)).boundary()`, the walls of both holes are piece 1.
+- The default budget needn't be enough for every region, but neither a cutter's reach nor a mesh's canceled triangles may use it up.
+- There's no limit on the size of the input.
 - A point may be off its shape by a rounding error.
 - A shape, a mesh's triangle, a polyline's segment or a polygon's side has zero size if it's thinner than about 1e-15 of the shape's largest coordinate, or than 1e-60. A polygon's area is judged as a whole, but a solid mesh has zero size if all its triangles do. Such a shape adds nothing to a boundary either.
 - Where these rules speak of a largest coordinate, it's taken to be larger if earlier transforms lost digits, as a move far away and back does, or a slanted stretch that's undone.

@@ -47,7 +47,9 @@ Circles, rectangles, disks, ellipses and polygons take `Vec2`s and lie in the pl
 | `a.transformed(affine)` | The region moved, turned or stretched by an `Affine` of extra/space. Points are uniform on the result |
 | `a.prepare()` | A `Sampler`. If surfaces are meant to coincide but the data is inexact, pass `tolerance`, the largest gap to ignore |
 
-These fail with a `Problem` if the input has no meaning, and `prepare` fails with `:zero_size` if no piece that points could come from has any size.
+The tolerance is measured straight off each triangle or segment, so it doesn't reach around a crease. Just outside one there's a wedge that neither side covers, and a mesh that's subtracted from a slightly fatter one leaves thin strips along its edges.
+
+These calls fail with a `Problem` if the input has no meaning, and `prepare` fails with `:zero_size` if no piece that points could come from has any size.
 
 ## Drawing points
 
@@ -61,7 +63,7 @@ An attempt draws a point from one piece, and misses if that point was subtracted
 
 In benchmark/, a million points take about 0.1 s from one shape, 0.5 s from a polygon of a million vertices, and 2 to 4 s on or in a mesh of a million triangles. Each is prepared in about 2 s or less. A polygon takes longer to prepare the more edges a level line crosses at once, up to the square of its size for one that's all long spikes (18 s for 100,000 vertices), and up to the cube if its edges cross each other (6 s for 2,000 random vertices). `a.union(b)` and `a.minus(b)` take time for each shape in `b`, so grow a large region as `region.union(piece)`. The other way around takes 12 s for 40,000 pieces.
 
-An attempt takes time for each shape, triangle or segment whose bounding box holds its point. So it's slow where many are nested (0.1 ms among 1,000 rings, one inside the next), or are long and slanted (1 ms on a mesh that's a fan of 100,000 slivers).
+An attempt takes time for each shape, triangle or segment whose bounding box holds its point. So it's slow where many are nested (0.1 ms among 1,000 rings, one inside the next), or are long and slanted (1 ms on a mesh that's a fan of 100,000 slivers). If curves or surfaces are subtracted, an attempt in an overlap takes a second search, and if they lie a little apart there, up to one more for each that overlaps.
 
 ## What's proved
 
