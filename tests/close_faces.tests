@@ -150,3 +150,39 @@ test "of any number of rims that all overlap, exactly one keeps each point" {
     expect keepers == 1
   }
 }
+
+// Narrow strips near x = 1, in any nesting, so that a cutter's window may end among the faces.
+fn any_coat(strips: Int, edit rng: random.Rng) -> Stack {
+  if strips == 1 {
+    from = rng.below(20)
+    to = rng.between(from + 1, 24)
+    region = strip(1.0 + 0.3e-6 * F64(from), 1.0 + 0.3e-6 * F64(to), 1.0)
+    return Stack { region, cells: List.filled_by(25, cell => from <= cell < to) }
+  }
+
+  split = rng.between(1, strips - 1)
+  (left, right) = (any_coat(split, edit rng), any_coat(strips - split, edit rng))
+  is_union = rng.chance(0.5)
+  Stack {
+    region: if is_union {
+      left.region.union(right.region)
+    } else {
+      left.region.minus(right.region)
+    },
+    cells: List.filled_by(25, cell => if right.cells[cell] { is_union } else { left.cells[cell] }),
+  }
+}
+
+test "no face is lost or added where a cutter's window ends" {
+  var rng = random.new(each(0..100))
+  Stack { region, cells } = any_coat(rng.between(2, 6), edit rng)
+  var columns: List<Bool> = [true] + cells
+  columns.dedup()
+
+  samples = edge_of(strip(0.0, 1.0, 1.0).union(region), 1e-6, 600)
+  near = F64(samples.count(sample => sample.point.x > 0.999999))
+  faces = F64(columns.size - 1)
+
+  // That's five standard deviations.
+  expect 600.0 / 4.0 - 61.0 <= near <= 600.0 * faces / (faces + 3.0) + 61.0
+}
