@@ -20,6 +20,7 @@ pub proof fn no_point_has_two_owners(territory: Territory, a: Int, b: Int, point
 
   claim a == b
 
+  // Whichever came first would hide the other.
   prove not territory.is_earlier(a, b) by { hides_later(territory, a, b, point) }
   prove not territory.is_earlier(b, a) by { hides_later(territory, b, a, point) }
 
@@ -126,10 +127,7 @@ pub proof fn a_stack_has_one_owner(territory: Territory, stack: [Spot]) {
     not territory.beats(spot.patch, top.patch, top.point, territory.margin_at(top.patch, top.point))
       and (i == first or not territory.owns(spot.patch, spot.point))
   } by {
-    if i != first {
-      order_decides(territory, spot, top)
-      order_decides(territory, top, spot)
-    }
+    if i != first { order_decides(territory, spot, top) }
   }
 
   prove territory.owns(top.patch, top.point)

@@ -77,10 +77,6 @@ fn owner_from(roles: [Role], holders: [Size], start: Size) -> Size? {
       }
     }
 
-    invariant if first is some(found) {
-      start <= found and is_source(roles, holders, 0, found) and holders[at..].has(found)
-    }
-
     if term < start { break }
     role = roles[term]
     if cutters.any(

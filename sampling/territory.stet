@@ -161,8 +161,6 @@ pub fn Territory.settle(self, drawn: Int, point: Point, edit scratch: Scratch) -
 
   // `counts` ended by finding this rim's rivals, and none that's tried here came before it.
   for rival in scratch.rivals.patches {
-    invariant @may_label(best, drawn, point)
-
     foot = @layout.patches[rival].element.foot(point) else panic("a rim has no solid for a rival")
     if @tries(rival, foot) { continue }
     margin = @find_holders(best.patch, best.point, edit scratch.here)
@@ -253,7 +251,6 @@ fn Territory.is_left(
   claim result == @stands(index, point)
 
   holders.patches.retain(holder => @has_stake(holder, point, margin, edit beside))
-  prove holders.patches == @stakes_at(index, point)
   holders.patches.has(index) and @layout.leaves(@layout.patches[index].term, edit holders)
 }
 
