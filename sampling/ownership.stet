@@ -144,6 +144,8 @@ pub spec fn Territory.may_label(self, spot: Spot, drawn: Int, point: Point) -> B
 }
 
 spec fn Territory.beats(self, rival: Int, drawn: Int, point: Point, margin: F64) -> Bool {
+  opaque
+
   @layout.patches.get(rival) is some(patch)
     and patch.element.foot(point) is some(foot)
     and @is_tried(rival, foot)

@@ -316,10 +316,25 @@ fn Territory.gives_way(self, drawn: Int, point: Point, margin: F64, edit scratch
   // A rim with a stake is within a step of where the inside ends, and a rival may be as far beyond.
   @layout.find(point, 2.0 * margin, drawn, edit scratch.rivals)
   scratch.rivals.patches.any(rival => {
-    @layout.patches[rival].element.foot(point) is some(foot)
-      and @tries(rival, foot)
-      and @loses_to(rival, drawn, point, margin, edit scratch.here, edit scratch.beside)
+    @gives_way_to(rival, drawn, point, margin, edit scratch.here, edit scratch.beside)
   })
+}
+
+fn Territory.gives_way_to(
+  self,
+  rival: Int,
+  drawn: Int,
+  point: Point,
+  margin: F64,
+  edit hits: Hits,
+  edit beside: Hits,
+) -> Bool {
+  proved require 0 <= rival < @layout.patches.size
+
+  claim result == @beats(rival, drawn, point, margin)
+
+  foot = @layout.patches[rival].element.foot(point) else panic("a rim has no solid for a rival")
+  @tries(rival, foot) and @loses_to(rival, drawn, point, margin, edit hits, edit beside)
 }
 
 fn Territory.loses_to(
