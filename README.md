@@ -78,14 +78,14 @@ The proofs cover the bookkeeping, from building a region to the samples that you
 
 **Requests,** by `sample` or `sample_with`
 - A request returns exactly as many points as were asked for, or fails. It makes no more attempts than its budget, and only fails once it has made them all. The failure's `requested`, `found` and `attempts` are right.
-- Each point was drawn from the shape that its `piece` names, and from the triangle or segment that its `part` names. Neither was measured to have zero size. Or else, where a cutter labels a face that it isn't tried on, the point was drawn from another rim of that boundary, and moved straight across onto the shape and the part that it names.
+- Each point was drawn from the shape that its `piece` names, and from the triangle or segment that its `part` names. Neither was measured to have zero size. Or else, where a rim labels a face that it isn't tried on, the point was drawn from another rim of that boundary, and moved straight across onto the shape and the part that it names.
 - That shape wasn't subtracted, unless it's inside a `boundary`, where a cut leaves a face.
 - A point that was drawn is kept exactly if it belongs to the part that it came from, as a search of every part of every shape would decide. A cutter's rim only keeps points where it's tried. A point belongs to the first piece that holds it and isn't cut away there, where a `boundary` counts as one piece, and holds it only if the inside ends there. Where curves or surfaces lie a little apart, whether an earlier one is cut away is judged at its own point, straight across. So two parts that agree on what holds a point, and aren't cut away at their own points, never both keep it. That includes two rims of one `boundary`, if they face the same way and *agree*: each finds the other, and judges it as it judges itself.
 - Of any number of rims of one `boundary` that face the same way and all agree, exactly one keeps its point, so long as each would if it were alone, and no other rim comes first.
 - Two parts of one `boundary` that find each other, and face the same way, never both keep points that are exactly across from each other.
 
 **Where the proofs stop**
-- They take the geometry as given: how the other shapes are built, how a shape is transformed and broken into parts, its margin for rounding, a part's size, bounds and normal, whether it holds a point, which of its points is across from another, the point that it draws, where a cutter is tried, and the range check itself.
+- They take the geometry as given: how the other shapes are built, which of a mesh's triangles cancel, how a shape is transformed and broken into parts, its margin for rounding, a part's size, bounds and normal, whether it holds a point, which of its points is across from another, the point that it draws, where a rim is tried, and the range check itself.
 - They don't say that every part of a shape is kept, or that some part keeps each point of the region. That nothing is left out is only tested.
 - That rims which all overlap really do agree depends on the geometry, so it's only tested, with up to 20 at a time. Rims that face opposite ways are left out.
 - Where every curve or surface near a point is within half the tolerance of it, they're all judged at that point. That this comes to the same is only tested. So is which cutter labels a point that's moved across.
