@@ -15,7 +15,7 @@ import ./problem
 import ./sampling/term { Term, has_dimension, is_moved, shapes_of }
 import ./sampling/territory { Territory }
 import ./sampling/lottery
-import ./sampling/roles { Role, is_joined, subtract, unite }
+import ./sampling/roles { Role, intersect, is_joined, subtract, unite }
 import ./sampling/sampler
 
 pub type Point = measures.Point
@@ -37,6 +37,7 @@ pub type Dimension = Int where 1 <= it <= 3
 // A description of where points may fall. Call `prepare` to draw from it.
 pub type Region { pub readonly dimension: Dimension, terms: List<Term>, roles: List<Role> }
   claim @terms.size == @roles.size
+  claim @roles.first() == :kept
   // No region mixes dimensions, however it was built.
   claim every term in @terms { has_dimension(term, @dimension) }
 
@@ -175,6 +176,22 @@ pub fn Region.minus(take self, take other: Region) -> Region fails Problem {
   if @dimension != other.dimension { fail :mixed_dimensions }
   subtract(edit @roles, other.roles)
   @terms.append(take other.terms)
+  self
+}
+
+// The part of this region that's in the mask. Points keep the labels that they have in this region.
+pub fn Region.within(take self, take mask: Region) -> Region fails Problem {
+  claim fails == (old @dimension != old mask.dimension)
+  claim if succeeds { result.dimension == old @dimension }
+  claim if succeeds {
+    is_joined(result.roles, old @roles, old mask.roles, :masks(0, old @roles.size))
+  }
+
+  claim if succeeds { identical(result.terms, old @terms + old mask.terms) }
+
+  if @dimension != mask.dimension { fail :mixed_dimensions }
+  intersect(edit @roles, mask.roles)
+  @terms.append(take mask.terms)
   self
 }
 

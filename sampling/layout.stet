@@ -4,7 +4,7 @@ import ../geometry/element { Element }
 import ../geometry/measures { Bounds, Point }
 import ../geometry/shape { Part }
 import ./box_index { BoxIndex, do_meet }
-import ./roles { Role, first_source, is_left, is_source, owner }
+import ./roles { Role, are_masks_of, first_source, is_left, is_source, nearest_masks, owner }
 
 // One of the caller's shapes. A point may be `margin` off it, and two pieces coincide where the gap
 // between them is within twice the larger of their margins.
@@ -17,11 +17,14 @@ pub type Layout {
   // These are in the order of their pieces, and so of their terms.
   pub readonly patches: List<Patch>,
   pub readonly roles: List<Role>,
+  masks: List<Size>,
+  // Whether any term cuts or masks another.
   pub readonly has_cutters: Bool,
   pub readonly pieces: ProofOnly<List<Piece>>,
   index: BoxIndex,
 }
   claim are_patches_of(@patches, @pieces)
+  claim are_masks_of(@masks, @roles)
   claim @has_cutters == any role in @roles { role is not :kept }
   claim @index.boxes.size == @patches.size
   claim every i, patch in @patches { identical(@index.boxes[i], patch.box()) }
@@ -128,7 +131,8 @@ pub fn Layout.new(pieces: [Piece], take roles: List<Role>) -> Layout {
 
   index = BoxIndex.new(patches.map(patch => patch.box()))
   has_cutters = roles.any(role => role is not :kept)
-  Layout { patches, roles, has_cutters, pieces: proof_only(pieces), index }
+  masks = nearest_masks(roles)
+  Layout { patches, roles, masks, has_cutters, pieces: proof_only(pieces), index }
 }
 
 // Finds the patches that hold a point, which may be `margin` from where it should be. If it was
@@ -163,7 +167,7 @@ pub fn Layout.owner(self, edit hits: Hits) -> Size? {
   claim result == first_source(@roles, @terms_of(hits.patches))
 
   @list_terms(edit hits)
-  owner(@roles, hits.terms)
+  owner(@roles, @masks, hits.terms)
 }
 
 // Whether a term is kept, holds the point and isn't cut away there.
@@ -172,7 +176,7 @@ pub fn Layout.leaves(self, term: Size, edit hits: Hits) -> Bool {
   claim result == is_source(@roles, @terms_of(hits.patches), 0, term)
 
   @list_terms(edit hits)
-  is_left(@roles, hits.terms, term)
+  is_left(@roles, @masks, hits.terms, term)
 }
 
 fn Layout.list_terms(self, edit hits: Hits) {

@@ -1,13 +1,16 @@
-// Any nesting of unions and differences, as a flat list with a role for each term. A point is
-// judged by just the few terms that hold it, however many there are and however deeply they nest.
+// Any nesting of unions, differences and masks, as a flat list with a role for each term. A point
+// is judged by just the few terms that hold it, however many there are and however deeply they
+// nest.
 //
-// A term is *live* at a point if it holds the point and no live term cuts it. The point is in the
-// region if a kept term is live there. In `a - (b - c)`, b cuts a, and c cuts b.
+// A term is *live* at a point if it holds the point, no live term cuts it, and its nearest mask, if
+// it has one, has a live term. The point is in the region if a kept term is live there. In
+// `a - (b - c)`, b cuts a, and c cuts b. In `(a within b) within c`, a needs b, and b needs c.
 //
-// roles_proved.stet shows that this gives unions and differences their usual meanings.
+// roles_proved.stet shows that this gives all three their usual meanings.
 
-// `cuts(from, to)` cuts the terms in `from..to`, which all come before it.
-pub type Role = kept | cuts(Size, Size)
+// A term cuts or masks the terms in `from..to`, which all come before it. A mask is all the terms
+// that have the same role, and the first of them is term `to`.
+pub type Role = kept | cuts(Size, Size) | masks(Size, Size)
 
 pub fn unite(edit roles: List<Role>, other: [Role]) {
   claim is_joined(roles, old roles, other, :kept)
@@ -21,6 +24,12 @@ pub fn subtract(edit roles: List<Role>, other: [Role]) {
   append(edit roles, other, :cuts(0, roles.size))
 }
 
+pub fn intersect(edit roles: List<Role>, other: [Role]) {
+  claim is_joined(roles, old roles, other, :masks(0, old roles.size))
+
+  append(edit roles, other, :masks(0, roles.size))
+}
+
 fn append(edit roles: List<Role>, other: [Role], in_place_of_kept: Role) {
   claim is_joined(roles, old roles, other, in_place_of_kept)
 
@@ -29,31 +38,61 @@ fn append(edit roles: List<Role>, other: [Role], in_place_of_kept: Role) {
     roles.push(match role {
       :kept => in_place_of_kept
       :cuts(from, to) => :cuts(from + offset, to + offset)
+      :masks(from, to) => :masks(from + offset, to + offset)
     })
   }
 }
 
+// Returns the first term of each term's nearest mask, or `roles.size` for a term that has none.
+pub fn nearest_masks(roles: [Role]) -> List<Size> {
+  claim are_masks_of(result, roles)
+
+  var masks: List<Size> = List.filled(roles.size, roles.size)
+  for term in reverse 0..roles.size {
+    invariant masks.size == roles.size
+    invariant every done in term..roles.size { is_nearest(roles, masks[done], done) }
+
+    var head: Size = term + 1
+    while roles.get(head) is some(role)
+        and not (role is :masks(from, to) and from <= term and to == head) {
+      invariant term < head <= roles.size
+      invariant every nearer in term + 1..head { not starts_mask(roles, nearer, term) }
+      decreases roles.size - head
+
+      // A later mask of this term is also one of every term in between.
+      head = masks[head]
+    }
+
+    masks[term] = head
+  }
+
+  masks
+}
+
 // Returns the first kept term that's live at a point, or none if the point is outside the region.
 // `holders` are the terms that hold the point, in ascending order, with or without repeats.
-pub fn owner(roles: [Role], holders: [Size]) -> Size? {
+pub fn owner(roles: [Role], masks: [Size], holders: [Size]) -> Size? {
+  proved require are_masks_of(masks, roles)
   require every i in 1..holders.size { holders[i - 1] <= holders[i] }
 
   claim result == first_source(roles, holders)
 
-  owner_from(roles, holders, 0)
+  owner_from(roles, masks, holders, 0)
 }
 
 // Whether a term is kept and is live at a point.
-pub fn is_left(roles: [Role], holders: [Size], term: Size) -> Bool {
+pub fn is_left(roles: [Role], masks: [Size], holders: [Size], term: Size) -> Bool {
+  proved require are_masks_of(masks, roles)
   require every i in 1..holders.size { holders[i - 1] <= holders[i] }
 
   claim result == is_source(roles, holders, 0, term)
 
-  owner_from(roles, holders, term) == term
+  owner_from(roles, masks, holders, term) == term
 }
 
-// Leaves out the terms before `start`, which can't cut any of the others.
-fn owner_from(roles: [Role], holders: [Size], start: Size) -> Size? {
+// Leaves out the terms before `start`, which can't cut or mask any of the others.
+fn owner_from(roles: [Role], masks: [Size], holders: [Size], start: Size) -> Size? {
+  proved require are_masks_of(masks, roles)
   require every i in 1..holders.size { holders[i - 1] <= holders[i] }
 
   claim if result is some(term) { start <= term and is_source(roles, holders, 0, term) }
@@ -61,18 +100,19 @@ fn owner_from(roles: [Role], holders: [Size], start: Size) -> Size? {
     if is_source(roles, holders, 0, term) { result is some(first) and first <= term }
   }
 
-  var first: Size? = none, cutters = List<Size>()
+  var first: Size? = none, cutters = List<Size>(), maskers = List<Size>()
   for at, term in reverse holders {
     invariant every later in cutters {
       holders[at..].has(later) and is_live(roles, holders, 0, later)
     }
 
+    invariant every later in maskers { is_live(roles, holders, 0, later) }
     invariant every later in holders[at..] {
       if is_live(roles, holders, 0, later) {
-        if roles[later] is :kept {
-          first is some(found) and found <= later
-        } else {
-          cutters.has(later)
+        match roles[later] {
+          :kept => first is some(found) and found <= later
+          :cuts(_, _) => cutters.has(later)
+          :masks(_, _) => maskers.has(later)
         }
       }
     }
@@ -85,7 +125,18 @@ fn owner_from(roles: [Role], holders: [Size], start: Size) -> Size? {
       continue
     }
 
-    if role is :kept { first = term } else { cutters.push(term) }
+    // In a long chain of masks, the nearest is the last that was found.
+    head = masks[term]
+    if roles.get(head) is some(needed)
+        and maskers.find_last_where(later => later >= head and roles[later] == needed) is none {
+      continue
+    }
+
+    match role {
+      :kept => first = term
+      :cuts(_, _) => cutters.push(term)
+      :masks(_, _) => maskers.push(term)
+    }
   }
 
   first
@@ -100,6 +151,30 @@ pub spec fn is_live(roles: [Role], holders: [Size], base: Int, term: Int) -> Boo
     and not any later in term + 1..roles.size {
       roles[later] is :cuts(from, to) and from <= term < to and is_live(roles, holders, base, later)
     }
+    and every head in term + 1..roles.size {
+      if is_nearest(roles, head, term) {
+        any later in head..roles.size {
+          roles[later] == roles[head] and is_live(roles, holders, base, later)
+        }
+      }
+    }
+}
+
+pub spec fn starts_mask(roles: [Role], head: Int, term: Int) -> Bool {
+  roles.get(head) is some(:masks(from, to)) and from <= term and to == head
+}
+
+// Whether a term's nearest mask starts at `head`, or else it has none and `head` is the end.
+pub spec fn is_nearest(roles: [Role], head: Int, term: Int) -> Bool {
+  term < head
+    and (head == roles.size or starts_mask(roles, head, term))
+    and every nearer in term + 1..head { not starts_mask(roles, nearer, term) }
+}
+
+pub spec fn are_masks_of(masks: [Size], roles: [Role]) -> Bool {
+  opaque
+
+  masks.size == roles.size and every term, head in masks { is_nearest(roles, head, term) }
 }
 
 pub spec fn is_source(roles: [Role], holders: [Size], base: Int, term: Int) -> Bool {
@@ -125,6 +200,8 @@ pub spec fn is_joined(joined: [Role], left: [Role], right: [Role], in_place_of_k
         :kept => joined[left.size + i] == in_place_of_kept
         :cuts(from, to) =>
           joined[left.size + i] is :cuts(a, b) and a == left.size + from and b == left.size + to
+        :masks(from, to) =>
+          joined[left.size + i] is :masks(a, b) and a == left.size + from and b == left.size + to
       }
     }
 }

@@ -1,10 +1,12 @@
-type Tree = term | union(Tree, Tree) | minus(Tree, Tree)
+type Tree = term | union(Tree, Tree) | minus(Tree, Tree) | within(Tree, Tree)
 
 fn roles_of(tree: Tree) -> List<Role> {
-  (:union(left, right) | :minus(left, right)) = tree else return [:kept]
+  (:union(left, right) | :minus(left, right) | :within(left, right)) = tree else return [:kept]
   var roles = roles_of(left)
   if tree is :union(_, _) {
     unite(edit roles, roles_of(right))
+  } else if tree is :within(_, _) {
+    intersect(edit roles, roles_of(right))
   } else {
     subtract(edit roles, roles_of(right))
   }
@@ -14,7 +16,7 @@ fn roles_of(tree: Tree) -> List<Role> {
 
 // Reads the tree as it's written. `next` is the number of its first term.
 fn plain_owner(tree: Tree, holders: [Size], edit next: Size) -> Size? {
-  (:union(left, right) | :minus(left, right)) = tree else {
+  (:union(left, right) | :minus(left, right) | :within(left, right)) = tree else {
     next += 1
     return if holders.has(next - 1) { next - 1 } else { none }
   }
@@ -23,7 +25,7 @@ fn plain_owner(tree: Tree, holders: [Size], edit next: Size) -> Size? {
   in_right = plain_owner(right, holders, edit next)
   if tree is :union(_, _) {
     in_left else in_right
-  } else if in_right is none {
+  } else if (in_right is none) == (tree is :minus(_, _)) {
     in_left
   } else {
     none
@@ -35,7 +37,7 @@ fn all_trees(terms: Int) -> List<Tree> {
   for split in 1..terms {
     for left in all_trees(split) {
       for right in all_trees(terms - split) {
-        trees.append([:union(left, right), :minus(left, right)])
+        trees.append([:union(left, right), :minus(left, right), :within(left, right)])
       }
     }
   }
@@ -47,13 +49,14 @@ test "the flat list means what the tree does, for every tree of up to six terms"
   terms = each(1..=6)
   for tree in all_trees(terms) {
     roles = roles_of(tree)
+    masks = nearest_masks(roles)
     for bits in 0..(1 << terms) {
       var holders = List<Size>(), next: Size = 0
       for term in 0..terms {
         if ((bits >> term) & 1) == 1 { holders.push(term) }
       }
 
-      expect owner(roles, holders) == plain_owner(tree, holders, edit next)
+      expect owner(roles, masks, holders) == plain_owner(tree, holders, edit next)
     }
   }
 }

@@ -368,7 +368,7 @@ fn Territory.loses_to(
 type Face =
   // It's the end of the piece that the boundary has just inside it.
   | own
-  // It's the rim of a shape that was subtracted.
+  // It's the rim of a shape that was subtracted, or is in a mask.
   | cut
   // It's the rim of a kept shape that's been cut away there, or that an earlier one overlaps.
   | spare

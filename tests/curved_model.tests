@@ -10,7 +10,7 @@ import ./helpers { are_alike, box_mesh, ones, origin, undo }
 // The unit ball or the cube around it, after a transform. In a flat model, a disk or a square.
 data Figure { number: Int, is_round: Bool, transform: Transform }
 
-type Model = figure(Figure) | union(Model, Model) | minus(Model, Model)
+type Model = figure(Figure) | union(Model, Model) | minus(Model, Model) | within(Model, Model)
 
 fn any_point(is_flat: Bool, edit rng: random.Rng) -> Point {
   vec3(rng.float() - 0.5, rng.float() - 0.5, if is_flat { 0.0 } else { rng.float() - 0.5 })
@@ -32,10 +32,19 @@ fn any_model(figures: [Figure], edit rng: random.Rng) -> Model {
   if rng.chance(0.6) { :union(left, right) } else { :minus(left, right) }
 }
 
+// Turns some of the model's differences into intersections.
+fn Model.masked(self, edit rng: random.Rng) -> Model {
+  (:union(left, right) | :minus(left, right)) = self else return self
+  (ours, theirs) = (left.masked(edit rng), right.masked(edit rng))
+  if self is :union(_, _) { return :union(ours, theirs) }
+  if rng.chance(0.7) { :within(ours, theirs) } else { :minus(ours, theirs) }
+}
+
 fn Model.region(self, is_flat: Bool) -> Region {
   match self {
     :union(left, right) => left.region(is_flat).union(right.region(is_flat))
     :minus(left, right) => left.region(is_flat).minus(right.region(is_flat))
+    :within(left, right) => left.region(is_flat).within(right.region(is_flat))
     :figure(figure) => {
       unit = match (is_flat, figure.is_round) {
         (true, true) => scatter.disk(origin.xy(), 1.0)
@@ -61,6 +70,7 @@ fn Model.label(self, point: Point) -> Int? {
     :figure(figure) => if figure.level(point) < 1.0 { figure.number } else { none }
     :union(left, right) => left.label(point) else right.label(point)
     :minus(left, right) => if right.label(point) is none { left.label(point) } else { none }
+    :within(left, right) => if right.label(point) is none { none } else { left.label(point) }
   }
 }
 
@@ -74,7 +84,9 @@ fn Model.ends_at(self, figure: Figure, point: Point) -> Bool {
 test "points fall as they do when they're tried all over space" {
   var rng = random.new(each(0..12))
   is_flat = each(true, false)
-  model = any_model(List.filled_by(5, number => any_figure(number, is_flat, edit rng)), edit rng)
+  var model =
+    any_model(List.filled_by(5, number => any_figure(number, is_flat, edit rng)), edit rng)
+  if each(false, true) { model = model.masked(edit rng) }
 
   var plain = List<Sample>()
   for _ in 0..if is_flat { 10_000 } else { 40_000 } {
@@ -91,7 +103,8 @@ test "a boundary is the part of the figures' rims where the model ends" {
   var rng = random.new(each(0..12))
   is_flat = each(true, false)
   figures = List.filled_by(5, number => any_figure(number, is_flat, edit rng))
-  model = any_model(figures, edit rng)
+  var model = any_model(figures, edit rng)
+  if each(false, true) { model = model.masked(edit rng) }
 
   var rims = Model.figure(figures[0]).region(is_flat).boundary()
   for figure in figures[1..] {
