@@ -22,9 +22,11 @@ Problem is Shown {
         "triangle {triangle} refers to a vertex that the mesh doesn't have"
       :open_mesh =>
         "the mesh has no inside, since it has a gap or its triangles don't all face one way"
-      :mixed_dimensions => "only regions of equal dimension can be combined"
+      :mixed_dimensions =>
+        "a union or a difference needs equal dimensions, and a mask can't have a lower one"
       :flattening_transform => "the transform has no inverse"
-      :no_boundary => "only a solid, or flat shapes that lie in one plane, can give a boundary"
+      :no_boundary =>
+        "only a solid, or flat shapes that lie in one plane with their masks, can give a boundary"
       :too_large => "a coordinate is beyond 1e60, where sizes would overflow"
       :zero_size => "every piece that points could come from has zero size"
     }

@@ -179,20 +179,51 @@ pub fn Region.minus(take self, take other: Region) -> Region fails Problem {
   self
 }
 
-// The part of this region that's in the mask. Points keep the labels that they have in this region.
+// The part of this region that's in the mask, which may be of a higher dimension. Points keep the
+// labels that they have in this region.
 pub fn Region.within(take self, take mask: Region) -> Region fails Problem {
-  claim fails == (old @dimension != old mask.dimension)
-  claim if succeeds { result.dimension == old @dimension }
+  claim fails == (old @dimension > old mask.dimension)
   claim if succeeds {
-    is_joined(result.roles, old @roles, old mask.roles, :masks(0, old @roles.size))
+    is_masked(result, old self, old mask, :masks(0, old @roles.size))
   }
 
-  claim if succeeds { identical(result.terms, old @terms + old mask.terms) }
-
-  if @dimension != mask.dimension { fail :mixed_dimensions }
-  intersect(edit @roles, mask.roles)
-  @terms.append(take mask.terms)
+  if @dimension > mask.dimension { fail :mixed_dimensions }
+  other = mask.lowered_to(@dimension)
+  intersect(edit @roles, other.roles)
+  @terms.append(take other.terms)
   self
+}
+
+// The part of this region that isn't `within` the mask.
+pub fn Region.outside(take self, take mask: Region) -> Region fails Problem {
+  claim fails == (old @dimension > old mask.dimension)
+  claim if succeeds {
+    is_masked(result, old self, old mask, :cuts(0, old @roles.size))
+  }
+
+  if @dimension > mask.dimension { fail :mixed_dimensions }
+  other = mask.lowered_to(@dimension)
+  @minus(other)
+}
+
+// A mask of higher dimension becomes a single term.
+fn Region.lowered_to(take self, dimension: Dimension) -> Region {
+  proved require dimension <= @dimension
+
+  if dimension == @dimension { return self }
+  Region { dimension, terms: [:mask(take @terms, take @roles)], roles: [:kept] }
+}
+
+// Whether `masked` has the region's terms and then the mask's, which play this role.
+spec fn is_masked(masked: Region, region: Region, mask: Region, role: Role) -> Bool {
+  masked.dimension == region.dimension
+    and if mask.dimension == region.dimension {
+      is_joined(masked.roles, region.roles, mask.roles, role)
+        and identical(masked.terms, region.terms + mask.terms)
+    } else {
+      is_joined(masked.roles, region.roles, [:kept], role)
+        and identical(masked.terms, region.terms + [Term.mask(mask.terms, mask.roles)])
+    }
 }
 
 // The surface of a solid, or the edge of flat shapes that lie in one plane. That includes the walls

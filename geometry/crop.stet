@@ -65,7 +65,8 @@ fn scraps_of(element: Element, window: Bounds) -> List<Scrap> {
       choices = cages(frame, window).map(cage => beams(frame, Frozen.of(cage)))
       choices.min_by(scraps => scraps.sum(scrap => scrap.weight())) else []
     }
-    :polygon(_) | :disk(_) | :box(_) | :ball(_) | :mesh(_) => panic("no rim has such a part")
+    :polygon(_) | :disk(_) | :box(_) | :ball(_) | :mesh(_) | :zone(_) =>
+      panic("no rim has such a part")
   }
 }
 

@@ -21,6 +21,8 @@ pub type Element =
   | box(Frozen<Frame>)
   | ball(Frozen<Frame>)
   | mesh(Frozen<SolidMesh>)
+  // The bounding box of a mask of higher dimension, which stands in for it in searches.
+  | zone(Bounds)
 
 // Returns the element's share of the attempts: its length, area or volume, divided by the chance
 // that `draw` finds a point.
@@ -35,6 +37,7 @@ pub fn Element.weight(self) -> F64 {
     :box(frame) => frame.size
     :ball(frame) => frame.size * 4.0 / 3.0 * pi
     :mesh(mesh) => mesh.weight
+    :zone(_) => 0.0
   }
 }
 
@@ -46,6 +49,7 @@ pub fn Element.thickness(self) -> F64 {
     :polygon(tiling) => tiling.thickness
     :circle(frame) | :disk(frame) | :sphere(frame) | :box(frame) | :ball(frame) => frame.thickness
     :mesh(mesh) => mesh.thickness
+    :zone(_) => 0.0
   }
 }
 
@@ -57,6 +61,7 @@ pub fn Element.bounds(self) -> Bounds {
     :box(frame) => frame.cube_bounds()
     :circle(frame) | :disk(frame) | :sphere(frame) | :ball(frame) => frame.ball_bounds()
     :mesh(mesh) => mesh.bounds()
+    :zone(bounds) => bounds
   }
 }
 
@@ -88,6 +93,7 @@ pub fn Element.holds(self, point: Point, margin: F64) -> Bool {
     :box(frame) => (frame.locate(point) - 0.5).max_abs_component() <= 0.5
     :ball(frame) => frame.locate(point).length_squared() <= 1.0
     :mesh(mesh) => mesh.holds(point)
+    :zone(bounds) => bounds.expand(margin).contains_point(point)
   }
 }
 
@@ -104,7 +110,7 @@ pub fn Element.normal(self, point: Point, up: Point) -> Point? {
     :triangle(a, b, c) => area_vector(b - a, c - a)
     :circle(frame) => frame.gradients.apply(Point.of(frame.locate(point).xy(), 0.0))
     :sphere(frame) => frame.gradients.apply(frame.locate(point))
-    :polygon(_) | :disk(_) | :box(_) | :ball(_) | :mesh(_) => return none
+    :polygon(_) | :disk(_) | :box(_) | :ball(_) | :mesh(_) | :zone(_) => return none
   }
 
   direction.normalize_or_zero()
@@ -123,7 +129,7 @@ pub fn Element.foot(self, point: Point) -> Point? {
     :disk(frame) => frame.onto_plane(point)
     :circle(frame) => foot_on_shell(frame, Point.of(frame.locate(point).xy(), 0.0))
     :sphere(frame) => foot_on_shell(frame, frame.locate(point))
-    :box(_) | :ball(_) | :mesh(_) => none
+    :box(_) | :ball(_) | :mesh(_) | :zone(_) => none
   }
 }
 
@@ -146,6 +152,7 @@ pub fn Element.draw(self, numbers: [Fraction; 4]) -> Point? {
     :ball(frame) => frame.place(on_sphere(u, v) * w.cbrt())
     :box(frame) => frame.place(vec3(u, v, w))
     :mesh(mesh) => mesh.draw(numbers)
+    :zone(_) => none
   }
 }
 

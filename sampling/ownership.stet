@@ -76,6 +76,7 @@ spec fn Territory.is_earlier(self, rival: Int, drawn: Int) -> Bool {
 spec fn Territory.is_layered(self, earlier: [Int], point: Point, margin: F64) -> Bool {
   opaque
 
+  if not @masks.is_empty() { return true }
   may_differ = any rival in earlier {
     (@layout.has_cutters or @is_rim(rival))
       and @layout.patches.get(rival) is some(patch)
@@ -91,7 +92,18 @@ spec fn Territory.stakes_at(self, index: Int, point: Point) -> [Int] {
   require 0 <= index < @layout.patches.size
 
   holders = @layout.holders(point, @layout.patches[index].margin, index)
-  @with_stakes(holders, point, @margin_at(index, point))
+  stakes = @with_stakes(holders, point, @margin_at(index, point))
+  if @masks.is_empty() { return stakes }
+  stakes.filter(holder => @is_passed(holder, point, @layout.patches[index].margin))
+}
+
+// A mask of higher dimension has to hold the point itself, and not just have it in its zone.
+spec fn Territory.is_passed(self, index: Int, point: Point, margin: F64) -> Bool {
+  opaque
+
+  patch = @layout.patches.get(index) else return false
+  mask = @masks.get(patch.term) else return true
+  mask.holds(point, margin)
 }
 
 spec fn widest_margin(patches: [Patch], indexes: [Int]) -> F64 {

@@ -18,7 +18,7 @@ import ./lottery { Fraction, Lottery }
 pub data Sample {
   point: Point,
   // The shape that the point came from. Shapes count from 0, from left to right as they were
-  // combined, and those that were subtracted or have zero size count too.
+  // combined, and those that were subtracted, are in a mask or have zero size count too.
   piece: Size,
   // Which triangle of a mesh or segment of a polyline the point is on, if it's on one.
   part: Size?,

@@ -2,13 +2,25 @@ import ../geometry/placement { Transform }
 import ../geometry/shape { Shape, dimension_of }
 import ./roles { Role }
 
-// What a region unites and subtracts: a shape, or the boundary of a combination of shapes.
-pub type Term = whole(Shape) | boundary(List<Shape>, List<Role>)
+// What a region combines: a shape, the boundary of a combination of shapes, or a mask that's a
+// whole region of a higher dimension. So terms nest at most three deep.
+pub type Term = whole(Shape) | boundary(List<Shape>, List<Role>) | mask(List<Term>, List<Role>)
 
 pub spec fn shapes_of(term: Term) -> [Shape] {
   match term {
     :whole(shape) => [shape]
     :boundary(shapes, _) => shapes
+    :mask(terms, _) => terms.flat_map(inner => shapes_of(inner))
+  }
+}
+
+pub fn Term.shape_count(self) -> Size {
+  claim result == shapes_of(self).size
+
+  match self {
+    :whole(_) => 1
+    :boundary(shapes, _) => shapes.size
+    :mask(terms, _) => terms.sum(inner => inner.shape_count())
   }
 }
 
@@ -28,6 +40,9 @@ pub spec fn has_dimension(term: Term, dimension: Int) -> Bool {
     :whole(shape) => dimension_of(shape.form) == dimension
     :boundary(shapes, _) => dimension < 3
       and every shape in shapes { dimension_of(shape.form) == dimension + 1 }
+    :mask(terms, _) => any higher in dimension + 1..4 {
+      every inner in terms { has_dimension(inner, higher) }
+    }
   }
 }
 
@@ -39,6 +54,10 @@ pub spec fn is_moved(after: Term, before: Term, transform: Transform) -> Bool {
       and same_roles == roles
       and moved.size == shapes.size
       and every i in 0..shapes.size { is_shape_moved(moved[i], shapes[i], transform) }
+    :mask(terms, roles) => after is :mask(moved, same_roles)
+      and same_roles == roles
+      and moved.size == terms.size
+      and every i in 0..terms.size { is_moved(moved[i], terms[i], transform) }
   }
 }
 
@@ -55,6 +74,7 @@ pub fn Term.transform(edit self, transform: Transform) {
     :boundary(shapes, _) => for edit shape in shapes {
       shape.placement = shape.placement.followed_by(transform)
     }
+    :mask(terms, _) => for edit inner in terms { inner.transform(transform) }
   }
 }
 
@@ -64,6 +84,7 @@ pub fn Term.is_in_range(self) -> Bool {
   match self {
     :whole(shape) => shape.is_in_range()
     :boundary(shapes, _) => shapes.all(shape => shape.is_in_range())
+    :mask(terms, _) => terms.all(inner => inner.is_in_range())
   }
 }
 
@@ -72,5 +93,6 @@ pub fn Term.is_tiled(self) -> Bool {
   match self {
     :whole(shape) => shape.is_tiled()
     :boundary(shapes, _) => shapes is [only] and only.is_convex()
+    :mask(_, _) => false
   }
 }

@@ -12,12 +12,15 @@
 //
 // A subtracted shape's rim is only tried in its window, so no rim gives way to it elsewhere. If it
 // comes first there, it still labels the point.
+//
+// A mask of higher dimension has one patch, its zone, and is only asked about points in that.
 
 part makeup, ownership, ownership_proved
 
 import ../geometry/measures { Bounds, Point }
 import ../geometry/shape { Part, Shape, has_size, plane_setter }
 import ./layout { Hits, Layout, Patch, Piece, is_clear, is_held, is_in_pieces, reach }
+import ./mask { Mask }
 import ./term { Term, shapes_before, shapes_of }
 import ./roles { Role, first_source, is_live, is_source }
 import ./windows { windows_of }
@@ -37,6 +40,8 @@ pub type Territory {
   pub readonly layout: Layout,
   // There's one for each term, unless all of that term's patches count.
   interiors: List<Interior?>,
+  // These are the masks of higher dimension, by their terms.
+  masks: Map<Size, Mask>,
   // Whether every point that's drawn counts, so that there's no need to search.
   is_tiled: Bool,
 }
@@ -52,7 +57,7 @@ pub data Scratch {
 pub fn Territory.new(terms: [Term], take roles: List<Role>, tolerance: F64) -> Territory {
   claim result.is_made_of(terms, roles, tolerance)
 
-  var pieces = List<Piece>(), interiors = List<Interior?>()
+  var pieces = List<Piece>(), interiors = List<Interior?>(), masks = Map<Size, Mask>()
   for term, content in terms {
     invariant pieces.size == shapes_before(terms, term) and interiors.size == term
 
@@ -93,13 +98,22 @@ pub fn Territory.new(terms: [Term], take roles: List<Role>, tolerance: F64) -> T
           pieces.push(rim_of(piece, shapes[index], term))
         }
       }
+      :mask(inner_terms, inner_roles) => {
+        mask = Mask.new(inner_terms, inner_roles, tolerance)
+        for index in 0..content.shape_count() {
+          pieces.push(Piece { term, margin: 0.0, parts: if index == 0 { mask.zone() } else { [] } })
+        }
+
+        interiors.push(none)
+        masks[term] = mask
+      }
     }
 
     prove has_pieces(pieces, terms, term, tolerance)
   }
 
   is_tiled = terms is [only] and only.is_tiled()
-  Territory { layout: Layout.new(pieces, roles), interiors, is_tiled }
+  Territory { layout: Layout.new(pieces, roles), interiors, masks, is_tiled }
 }
 
 fn piece_of(shape: Shape, term: Size, tolerance: F64) -> Piece {
@@ -145,6 +159,26 @@ fn Territory.tries(self, index: Int, point: Point) -> Bool {
   window.contains_point(point)
 }
 
+// Whether the region has a point, which may be `margin` from where it should be.
+pub fn Territory.contains(self, point: Point, margin: F64) -> Bool {
+  var holders = Hits {}, beside = Hits {}, widest = margin
+  @layout.find(point, margin, none, edit holders)
+  for holder in holders.patches { widest = max(widest, @layout.patches[holder].margin) }
+  holders.patches.retain(holder => {
+    @has_stake(holder, point, widest, edit beside) and @passes(holder, point, margin)
+  })
+
+  @layout.owner(edit holders) is not none
+}
+
+// Only a zone may fail to pass a point that it holds.
+fn Territory.passes(self, index: Int, point: Point, margin: F64) -> Bool {
+  claim result == @is_passed(index, point, margin)
+
+  mask = @masks.get(@layout.patches[index].term) else return true
+  mask.holds(point, margin)
+}
+
 // A point, and the patch that labels it.
 pub data Spot { patch: Int, point: Point }
 
@@ -161,7 +195,7 @@ pub fn Territory.settle(self, drawn: Int, point: Point, edit scratch: Scratch) -
 
   // `counts` ended by finding this rim's rivals, and none that's tried here came before it.
   for rival in scratch.rivals.patches {
-    foot = @layout.patches[rival].element.foot(point) else panic("a rim has no solid for a rival")
+    foot = @layout.patches[rival].element.foot(point) else continue  // It's a zone.
     if @tries(rival, foot) { continue }
     margin = @find_holders(best.patch, best.point, edit scratch.here)
     if @loses_to(rival, best.patch, best.point, margin, edit scratch.here, edit scratch.beside) {
@@ -251,6 +285,10 @@ fn Territory.is_left(
   claim result == @stands(index, point)
 
   holders.patches.retain(holder => @has_stake(holder, point, margin, edit beside))
+  if not @masks.is_empty() {
+    holders.patches.retain(holder => @passes(holder, point, @layout.patches[index].margin))
+  }
+
   holders.patches.has(index) and @layout.leaves(@layout.patches[index].term, edit holders)
 }
 
@@ -273,7 +311,8 @@ fn Territory.is_left_across(
 
 // Whether the earlier patches may fare differently at their own points than at this one. They can't
 // if they're solids, if nothing could remove them, or if all that's near is so close to the point
-// that it all overlaps. That saves a search for each, and there may be thousands in one plane.
+// that it all overlaps. That saves a search for each, and there may be thousands in one plane. But
+// the walls of a mask of higher dimension aren't among the patches, so one may always be near.
 fn Territory.finds_layers(
   self,
   earlier: [Int],
@@ -283,6 +322,7 @@ fn Territory.finds_layers(
 ) -> Bool {
   claim result == @is_layered(earlier, point, margin)
 
+  if not @masks.is_empty() { return true }
   may_differ = earlier.any(rival => {
     (@layout.has_cutters or @has_interior(rival))
       and @layout.patches[rival].element.foot(point) is not none
@@ -333,7 +373,7 @@ fn Territory.gives_way_to(
 
   claim result == @beats(rival, drawn, point, margin)
 
-  foot = @layout.patches[rival].element.foot(point) else panic("a rim has no solid for a rival")
+  foot = @layout.patches[rival].element.foot(point) else return false  // It's a zone.
   @tries(rival, foot) and @loses_to(rival, drawn, point, margin, edit hits, edit beside)
 }
 

@@ -1,10 +1,18 @@
 // What `within` and `outside` keep, and how it's labeled.
 
-import scatter { Region }
+import scatter { Region, Transform }
 import vectors { vec2, vec3 }
-import ./helpers { draw_briskly, has_share, origin, piece_has_share }
+import ./helpers { draw_briskly, has_share, move, ones, origin, piece_has_share, tilt }
 
 fn ball() -> Region { scatter.ball(origin, 1.0) }
+
+fn sphere() -> Region { scatter.sphere(origin, 1.0) }
+
+fn disk() -> Region { scatter.disk(origin.xy(), 1.0) }
+
+fn lid() -> Region { scatter.box(vec3(-2.0, -2.0, 0.5), ones * 2.0) }
+
+fn on_x(x: F64) -> scatter.Point { vec3(x, 0.0, 0.0) }
 
 fn slab(from: F64, to: F64) -> Region { scatter.box(vec3(from, 0.0, 0.0), vec3(to, 1.0, 1.0)) }
 
@@ -23,4 +31,70 @@ test "a mask only labels a face where the piece inside doesn't end" {
   samples = draw_briskly(slab(0.0, 2.0).within(slab(1.0, 3.0)).boundary())
   expect piece_has_share(samples, 1, 1.0 / 6.0)
   expect samples.all(s => s.piece == Int(s.point.x == 1.0))
+}
+
+test "a box parts a sphere into a cap and the rest" {
+  (cap, rest) = (sphere().within(lid()), sphere().outside(lid()))
+  (above, below) = (draw_briskly(cap), draw_briskly(rest))
+  expect piece_has_share(above, 0, 1.0)
+  expect has_share(above, 1.0, p => p.z >= 0.5) and has_share(above, 0.5, p => p.z > 0.75)
+  expect has_share(below, 1.0, p => p.z <= 0.5) and has_share(below, 2.0 / 3.0, p => p.z < 0.0)
+
+  whole = draw_briskly(cap.union(rest).transformed(each(Transform.identity(), tilt(ones, ones))))
+  expect piece_has_share(whole, 0, 0.25) and piece_has_share(whole, 2, 0.75)
+}
+
+test "a masked region can be united and subtracted" {
+  s = scatter.segment(origin, on_x(10.0))
+  m = s.within(scatter.ball(on_x(2.0), 2.0).union(scatter.ball(on_x(4.0), 2.0)))
+  alone = draw_briskly(m)
+  expect has_share(alone, 1.0, p => 0.0 <= p.x <= 6.0)
+  expect has_share(alone, 1.0 / 3.0, p => 2.0 <= p.x <= 4.0)
+
+  united = draw_briskly(m.union(scatter.segment(on_x(5.0), on_x(8.0))))
+  expect piece_has_share(united, 0, 0.75)
+  expect united.all(sample => sample.piece == if 6.0 <= sample.point.x <= 8.0 { 3 } else { 0 })
+  expect has_share(draw_briskly(s.minus(m)), 1.0, p => 6.0 <= p.x <= 10.0)
+}
+
+test "a masked region can be masked again, or be a mask" {
+  s = scatter.segment(origin, on_x(10.0))
+  (p, q) = (scatter.ball(on_x(2.0), 2.0), scatter.ball(on_x(4.0), 2.0))
+  both = each(s.within(p.within(q)), s.within(p).within(q))
+  expect has_share(draw_briskly(both), 1.0, point => 2.0 <= point.x <= 4.0)
+
+  rest = draw_briskly(s.outside(p.within(q)))
+  expect has_share(rest, 0.25, point => point.x < 2.0)
+  expect has_share(rest, 0.0, point => 2.0 <= point.x <= 4.0)
+}
+
+test "a sheet hides another exactly where it isn't itself masked away" {
+  sheet = scatter.rectangle(vec2(0.0, 0.0), vec2(1.0, 1.0))
+  (floor, height, piece) = each((0.0008, -0.0004, 0), (0.0012, 0.0004, 2))
+  mask = slab(0.0, 1.0).transformed(move(vec3(0.0, 0.0, floor - 0.001)))
+  pair = sheet.within(mask).union(sheet.transformed(move(vec3(0.0, 0.0, height))))
+  expect piece_has_share(draw_briskly(pair, 0.001, 500), piece, 1.0)
+}
+
+test "a mask can't have a lower dimension, and its own doesn't carry over" {
+  expect ball().within(disk()) fails :mixed_dimensions
+  expect disk().outside(scatter.circle(origin.xy(), 1.0)) fails :mixed_dimensions
+  expect ball().union(sphere().within(lid())) fails :mixed_dimensions
+  expect sphere().minus(ball()) fails :mixed_dimensions
+  expect disk().within(ball()).dimension == 2
+}
+
+test "what's masked by a higher dimension has no boundary" {
+  masked = each(disk().within(ball()), disk().outside(lid()))
+  expect each(masked, disk().minus(masked), disk().within(masked)).boundary() fails :no_boundary
+}
+
+test "a shape that's too large is refused, however deep it is in a mask" {
+  mask = disk().outside(scatter.ball(origin, 1.01e60))
+  expect scatter.segment(origin, ones).within(mask).prepare() fails :too_large
+}
+
+test "with equal dimensions, outside gives the same points as minus" {
+  (ours, theirs) = (ball().outside(lid()).boundary(), ball().minus(lid()).boundary())
+  expect draw_briskly(ours, count: 100) == draw_briskly(theirs, count: 100)
 }
