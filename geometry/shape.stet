@@ -52,6 +52,8 @@ pub fn Shape.is_in_range(self) -> Bool {
 // Returns how far rounding may move a point off the shape.
 pub fn Shape.rounding(self) -> F64 { 64.0 * F64.epsilon() * @placement.magnitude() }
 
+pub fn Shape.is_solid(self) -> Bool { @form is :box(_, _) | :ellipsoid(_, _) | :mesh_solid(_, _) }
+
 // Whether the shape is sure to be convex, so that none of its rim is buried.
 pub fn Shape.is_convex(self) -> Bool { @form is :ellipse(_, _) | :box(_, _) | :ellipsoid(_, _) }
 

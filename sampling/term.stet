@@ -14,13 +14,14 @@ pub spec fn shapes_of(term: Term) -> [Shape] {
   }
 }
 
-pub fn Term.shape_count(self) -> Size {
-  claim result == shapes_of(self).size
+// Returns how far rounding may move a point off each of the term's shapes.
+pub fn Term.roundings(self) -> List<F64> {
+  claim result.size == shapes_of(self).size
 
   match self {
-    :whole(_) => 1
-    :boundary(shapes, _) => shapes.size
-    :mask(terms, _) => terms.sum(inner => inner.shape_count())
+    :whole(shape) => [shape.rounding()]
+    :boundary(shapes, _) => shapes.map(shape => shape.rounding())
+    :mask(terms, _) => terms.flat_map(inner => inner.roundings())
   }
 }
 
@@ -87,6 +88,8 @@ pub fn Term.is_in_range(self) -> Bool {
     :mask(terms, _) => terms.all(inner => inner.is_in_range())
   }
 }
+
+pub fn Term.is_solid(self) -> Bool { self is :whole(shape) and shape.is_solid() }
 
 // Whether each point of the term's parts is in the term, and in just one of those parts.
 pub fn Term.is_tiled(self) -> Bool {

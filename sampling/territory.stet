@@ -100,7 +100,7 @@ pub fn Territory.new(terms: [Term], take roles: List<Role>, tolerance: F64) -> T
       }
       :mask(inner_terms, inner_roles) => {
         mask = Mask.new(inner_terms, inner_roles, tolerance)
-        for index in 0..content.shape_count() {
+        for index in 0..content.roundings().size {
           pieces.push(Piece { term, margin: 0.0, parts: if index == 0 { mask.zone() } else { [] } })
         }
 

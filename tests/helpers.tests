@@ -109,6 +109,14 @@ pub fn draw_briskly(region: Region, tolerance: F64 = 0.0, count: Size = 10_000) 
   region.prepare(tolerance).sample(edit rng, count, max_attempts: 20 * count)
 }
 
+// Whether the region has zero size, or this many attempts find nothing.
+pub fn has_no_points(region: Region, tolerance: F64 = 0.0, attempts: Size = 5000) -> Bool {
+  var rng = random.new(1)
+  sampler = region.prepare(tolerance) catch :zero_size { return true }
+  _ = sampler.sample(edit rng, 1, attempts) catch _ { return true }
+  false
+}
+
 // Whether two sets of samples fall alike, to five standard deviations, in each octant of each
 // piece.
 pub fn are_alike(ours: [Sample], theirs: [Sample]) -> Bool {

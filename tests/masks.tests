@@ -71,7 +71,7 @@ test "a masked region can be masked again, or be a mask" {
 test "a sheet hides another exactly where it isn't itself masked away" {
   sheet = scatter.rectangle(vec2(0.0, 0.0), vec2(1.0, 1.0))
   (floor, height, piece) = each((0.0008, -0.0004, 0), (0.0012, 0.0004, 2))
-  mask = slab(0.0, 1.0).transformed(move(vec3(0.0, 0.0, floor - 0.001)))
+  mask = slab(0.0, 1.0).transformed(move(vec3(0.0, 0.0, floor)))
   pair = sheet.within(mask).union(sheet.transformed(move(vec3(0.0, 0.0, height))))
   expect piece_has_share(draw_briskly(pair, 0.001, 500), piece, 1.0)
 }
