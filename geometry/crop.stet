@@ -4,6 +4,7 @@
 import vectors { vec3 }
 import extra/space { Mat3 }
 import ../sampling/lottery { Fraction, Lottery }
+import ./clip { clipped }
 import ./element { Element }
 import ./frame { Frame }
 import ./measures { Bounds, Point, overlap }
@@ -68,28 +69,6 @@ fn scraps_of(element: Element, window: Bounds) -> List<Scrap> {
     :polygon(_) | :disk(_) | :box(_) | :ball(_) | :mesh(_) | :zone(_) =>
       panic("no rim has such a part")
   }
-}
-
-// Returns the part of a convex ring that's in the window.
-fn clipped(take ring: List<Point>, window: Bounds) -> List<Point> {
-  for axis in 0..3 {
-    ring = part_below(ring, point => window.low.component(axis) - point.component(axis))
-    ring = part_below(ring, point => point.component(axis) - window.high.component(axis))
-  }
-
-  ring
-}
-
-fn part_below(ring: [Point], height_of: fn(Point) -> F64) -> List<Point> {
-  var kept = List<Point>()
-  for at, from in ring {
-    to = ring[(at + 1) % ring.size]
-    (start, end) = (height_of(from), height_of(to))
-    if start <= 0.0 { kept.push(from) }
-    if (start <= 0.0) != (end <= 0.0) { kept.push(from + (to - from) * (start / (start - end))) }
-  }
-
-  kept
 }
 
 // Returns boxes that each hold all of a round rim that's in the window. One is along the rim's own

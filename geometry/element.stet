@@ -3,11 +3,12 @@
 import math { pi, tau }
 import vectors { vec3 }
 import ../sampling/lottery { Fraction }
+import ./clip { ball_bounds_in, clipped, cube_in }
 import ./solid_mesh { SolidMesh }
 import ./tiling { Tiling }
 import ./frame { Frame }
 import ./measures {
-  Bounds, Point, area_vector, in_triangle, is_over, leads_along, least_height, slack_of,
+  Bounds, Point, area_vector, in_triangle, is_over, leads_along, least_height, overlap, slack_of,
 }
 
 // Those with only a frame are unit figures in its coordinates.
@@ -62,6 +63,34 @@ pub fn Element.bounds(self) -> Bounds {
     :circle(frame) | :disk(frame) | :sphere(frame) | :ball(frame) => frame.ball_bounds()
     :mesh(mesh) => mesh.bounds()
     :zone(bounds) => bounds
+  }
+}
+
+// Returns the bounds of the part that's in a window, to within rounding. They may be empty. A
+// circle or a sphere is taken to be filled.
+pub fn Element.bounds_in(self, window: Bounds) -> Bounds {
+  bounds = @bounds()
+  if window.contains_bounds(bounds) { return bounds }
+  common = overlap(bounds, window) else return Bounds.empty()
+  match self {
+    :segment(a, b) => Bounds.from_points(clipped([a, b], window))
+    :triangle(a, b, c) => Bounds.from_points(clipped([a, b, c], window))
+    :polygon(tiling) => {
+      var found = Bounds.empty()
+      tiling.visit_in(window, ring => {
+        for corner in ring { found = found.expand_to_point(tiling.plane.place(corner)) }
+      })
+
+      found
+    }
+    :box(frame) => {
+      var found = Bounds.empty()
+      for cell in cube_in(frame, window) { found = found.union(Bounds.from_points(cell)) }
+      found
+    }
+    :circle(frame) | :disk(frame) | :sphere(frame) | :ball(frame) => ball_bounds_in(frame, window)
+    :mesh(mesh) => Bounds.from_points(mesh.corners_in(window))
+    :zone(_) => common
   }
 }
 

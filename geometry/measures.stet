@@ -6,6 +6,7 @@ import extra/space
 pub type Point = vectors.Vec3<F64>
 pub type FlatPoint = vectors.Vec2<F64>
 pub type Triangle = [Point; 3]
+pub type Tetrahedron = [Point; 4]
 pub type Bounds = space.Bounds<F64>
 
 // Returns a vector at right angles to `u` and `v`, whose length is the area of their parallelogram.

@@ -5,6 +5,7 @@ import vectors { vec2, vec3 }
 import extra/space/bvh
 import extra/space/shapes { Ray }
 import ../sampling/lottery { Fraction, Lottery }
+import ./clip { clipped }
 import ./frame { Frame }
 import ./measures {
   Bounds, FlatPoint, Point, Triangle, area_vector, in_triangle, leads_along, slack_of,
@@ -121,6 +122,33 @@ fn center_of(triangles: [Triangle]) -> Point {
 pub fn SolidMesh.bounds(self) -> Bounds { @tree.bounds() }
 
 pub fn SolidMesh.holds(self, point: Point) -> Bool { @way_out(point, odd_direction) is not none }
+
+// Returns the corners of the part of the solid that's in the window.
+pub fn SolidMesh.corners_in(self, window: Bounds) -> List<Point> {
+  // `holds` is unsure of a corner of the window that's on a wall, so that wall has to be found.
+  slack = slack_of([@bounds().low, @bounds().high]) * 4.0
+  wider = Bounds { low: window.low - slack, high: window.high + slack }
+  var near = List<Int>(), corners = List<Point>()
+  @tree.query_box(wider, edit near)
+  for index in near {
+    triangle = @triangles[index]
+    if wider.contains_bounds(Bounds.from_points(triangle)) {
+      corners.extend(triangle)
+    } else {
+      corners.append(clipped(triangle, wider))
+    }
+  }
+
+  for x in [window.low.x, window.high.x] {
+    for y in [window.low.y, window.high.y] {
+      for z in [window.low.z, window.high.z] {
+        if @holds(vec3(x, y, z)) { corners.push(vec3(x, y, z)) }
+      }
+    }
+  }
+
+  corners
+}
 
 // Turns uniform numbers into a uniform point inside, or misses.
 pub fn SolidMesh.draw(self, numbers: [Fraction; 4]) -> Point? {

@@ -4,9 +4,11 @@
 // few of their bounding boxes meet at any point, and one that's thinner than a rounding error still
 // has its right area. Neither would be so once they were turned.
 
+import arrays
 import vectors { vec3 }
 import extra/space/bvh
 import ../sampling/lottery { Fraction, Lottery }
+import ./clip { clipped_by }
 import ./frame { Frame }
 import ./measures { Bounds, Point, Triangle, in_triangle, is_over, least_height, slack_of }
 
@@ -50,6 +52,18 @@ pub fn Tiling.holds(self, point: Point, margin: F64) -> Bool {
   var near = List<Int>()
   @tree.query_box(Bounds { low: flat - @slack, high: flat + @slack }, edit near)
   near.any(index => is_over(@tiles[index], vec3(0.0, 0.0, 1.0), flat, @slack))
+}
+
+// Visits the part of each tile that's in the window, as a convex ring in the plane's coordinates.
+pub fn Tiling.visit_in(self, window: Bounds, visit: fn([Point])) {
+  for tile in @tiles {
+    bounds = Bounds.from_points(arrays.map(tile, corner => @plane.place(corner)))
+    if window.contains_bounds(bounds) {
+      visit(tile)
+    } else if window.intersects(bounds) {
+      visit(clipped_by(tile, window, point => @plane.place(point)))
+    }
+  }
 }
 
 // Turns uniform numbers into a uniform point.
