@@ -289,7 +289,8 @@ pub fn Region.prepare(self, tolerance: F64 = 0.0) -> Sampler fails Problem {
   if not tolerance.is_finite() { fail :not_finite }
   if tolerance < 0.0 { fail :negative_tolerance }
   if not @terms.all(term => term.is_in_range()) { fail :too_large }
-  sampler.prepare(Territory.new(@terms, @roles, tolerance)) else fail :zero_size
+  territory = Territory.new(@terms, @roles, tolerance).limited(@dimension == 3, tolerance)
+  sampler.prepare(territory) else fail :zero_size
 }
 
 fn check_points(points: [Point]) fails Problem {

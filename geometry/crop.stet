@@ -22,6 +22,7 @@ data Beam { frame: Frozen<Frame>, cage: Frozen<Frame>, axis: Int, is_leaving: Bo
 // Returns none if it's as quick to draw from the whole element.
 pub fn Crop.new(element: Element, window: Bounds) -> Frozen<Crop>? {
   if window.contains_bounds(element.bounds()) { return none }
+  if element is :polygon(_) | :disk(_) | :box(_) | :ball(_) | :mesh(_) { return none }
   scraps = if window.intersects(element.bounds()) { scraps_of(element, window) } else { [] }
   crop = Crop { lottery: Lottery.new(scraps.map(scrap => scrap.weight())), scraps }
   if crop.weight() < element.weight() { Frozen.of(crop) } else { none }

@@ -94,6 +94,31 @@ pub fn Element.bounds_in(self, window: Bounds) -> Bounds {
   }
 }
 
+// Returns false if the element's bounds miss the window, or if all that's in it is a layer no wider
+// than `blur`, and the element is much wider.
+pub fn Element.reaches_into(self, window: Bounds, blur: F64) -> Bool {
+  bounds = @bounds()
+  common = overlap(bounds, window) else return false
+  (depth, least) = (common.size(), @slopes() * blur)
+  every axis in 0..3 {
+    depth.component(axis) >= least.component(axis) or bounds.size().component(axis) < 100.0 * blur
+  }
+}
+
+// Returns how fast each coordinate can change along the element, wherever one is on it.
+fn Element.slopes(self) -> Point {
+  normal = match self {
+    :segment(a, b) => return (b - a).normalize_or_zero().abs()
+    :circle(_) | :sphere(_) => return Point.zero()
+    :triangle(a, b, c) => area_vector(b - a, c - a).normalize_or_zero()
+    :polygon(tiling) => tiling.plane.gradients.z
+    :disk(frame) => frame.gradients.z
+    :box(_) | :ball(_) | :mesh(_) | :zone(_) => return vec3(1.0, 1.0, 1.0)
+  }
+
+  vec3(normal.y.hypot(normal.z), normal.z.hypot(normal.x), normal.x.hypot(normal.y))
+}
+
 // Whether the point is in the element. It may be up to `margin` off a curve or a surface, but the
 // margin doesn't extend one past its edge, where it would take points from its neighbor.
 pub fn Element.holds(self, point: Point, margin: F64) -> Bool {

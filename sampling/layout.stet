@@ -17,7 +17,8 @@ pub type Layout {
   // These are in the order of their pieces, and so of their terms.
   pub readonly patches: List<Patch>,
   pub readonly roles: List<Role>,
-  masks: List<Size>,
+  // The first term of each term's nearest mask.
+  pub readonly masks: List<Size>,
   // Whether any term cuts or masks another.
   pub readonly has_cutters: Bool,
   pub readonly pieces: ProofOnly<List<Piece>>,
@@ -133,6 +134,20 @@ pub fn Layout.new(pieces: [Piece], take roles: List<Role>) -> Layout {
   has_cutters = roles.any(role => role is not :kept)
   masks = nearest_masks(roles)
   Layout { patches, roles, masks, has_cutters, pieces: proof_only(pieces), index }
+}
+
+pub fn Layout.has_masks(self) -> Bool { @roles.any(role => role is :masks(_, _)) }
+
+pub fn Layout.patches_of(self, term: Size) -> [Patch] {
+  from = @patches.partition_point(patch => patch.term < term)
+  @patches[from..@patches.partition_point(patch => patch.term <= term)]
+}
+
+pub fn Layout.widest_margin_in(self, bounds: Bounds) -> F64 {
+  var near = List<Int>(), widest = 0.0
+  @index.find(bounds, edit near)
+  for index in near { widest = max(widest, @patches[index].margin) }
+  widest
 }
 
 // Finds the patches that hold a point, which may be `margin` from where it should be. If it was

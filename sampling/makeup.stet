@@ -11,6 +11,10 @@ pub spec fn Territory.is_made_of(self, terms: [Term], roles: [Role], tolerance: 
     and @is_tiled == (terms is [only] and only.is_tiled())
 }
 
+pub spec fn Territory.has_same_makeup(self, other: Territory) -> Bool {
+  identical(self, Territory { ..other, limits: @limits })
+}
+
 // Whether each shape of the first `count` terms has its piece, numbered from left to right.
 spec fn has_pieces(pieces: [Piece], terms: [Term], count: Int, tolerance: F64) -> Bool {
   every term in 0..min(count, terms.size) {

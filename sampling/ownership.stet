@@ -134,6 +134,7 @@ spec fn Territory.rivals(self, drawn: Int, point: Point, margin: F64) -> [Int] {
 spec fn Territory.window_of(self, patch: Patch) -> Bounds? {
   opaque
 
+  if @limits.get(patch.piece) is some(limit) { return limit.bounds }
   interior = try (try @interiors.get(patch.term))
   try interior.windows.get(patch.piece - interior.first_piece)
 }

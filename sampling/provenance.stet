@@ -2,8 +2,11 @@
 
 part of sampler
 
-spec fn kept_patches(layout: Layout) -> [Int] {
-  range_list(0, layout.patches.size).filter(index => is_kept(layout, layout.patches[index]))
+spec fn source_patches(territory: Territory) -> [Int] {
+  layout = territory.layout
+  range_list(0, layout.patches.size).filter(index => {
+    is_kept(layout, layout.patches[index]) and not territory.is_off_limits(layout.patches[index])
+  })
 }
 
 spec fn is_kept(layout: Layout, patch: Patch) -> Bool { layout.roles.get(patch.term) == :kept }

@@ -42,8 +42,8 @@ pub type Sampler {
   crops: List<Frozen<Crop>?>,
   lottery: Lottery,
 }
-  // Each patch of a kept term is in the lottery once, and no subtracted one is.
-  claim @sources == kept_patches(@territory.layout)
+  // Each patch of a kept term is in the lottery once, unless it's off limits, and no other one is.
+  claim @sources == source_patches(@territory)
   claim @crops.size == @territory.layout.patches.size
   claim every index, patch in @territory.layout.patches {
     if @crops[index] is some(crop) { is_crop_of(crop, patch.element) }
@@ -51,16 +51,23 @@ pub type Sampler {
 
 // Returns none if there's nothing to draw from.
 pub fn prepare(take territory: Territory) -> Sampler? {
-  claim (result is none) == kept_patches(territory.layout).is_empty()
+  claim (result is none) == source_patches(territory).is_empty()
   claim if result is some(sampler) { identical(sampler.territory, territory) }
 
   layout = territory.layout
   var sources = List<Int>()
   for index, patch in layout.patches {
-    if layout.roles[patch.term] is :kept { sources.push(index) }
+    if layout.roles[patch.term] is :kept and not territory.is_off_limits(patch) {
+      sources.push(index)
+    }
   }
 
-  crops = layout.patches.map(patch => crop_of(patch.element, territory.range_of(patch)))
+  var crops: List<Frozen<Crop>?> = List.filled(layout.patches.size, none)
+  for index in sources {
+    patch = layout.patches[index]
+    crops[index] = crop_of(patch.element, territory.range_of(patch))
+  }
+
   lottery = try Lottery.new(sources.map(index => {
     if crops[index] is some(crop) { crop.weight() } else { layout.patches[index].element.weight() }
   }))

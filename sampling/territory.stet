@@ -11,14 +11,17 @@
 // one order, so the first keeps its points and the rest give way to it.
 //
 // A subtracted shape's rim is only tried in its window, so no rim gives way to it elsewhere. If it
-// comes first there, it still labels the point.
+// comes first there, it still labels the point. In a region that has a `within`, every piece has a
+// window, which is its limit.
 //
 // A mask of higher dimension has one patch, its zone, and is only asked about points in that.
 
-part makeup, ownership, ownership_proved
+part limits, makeup, ownership, ownership_proved
 
+import vectors { vec3 }
 import ../geometry/measures { Bounds, Point }
 import ../geometry/shape { Part, Shape, has_size, plane_setter }
+import ./extents { Extent, extents_of }
 import ./layout { Hits, Layout, Patch, Piece, is_clear, is_held, is_in_pieces, reach }
 import ./mask { Mask }
 import ./term { Term, shapes_before, shapes_of }
@@ -42,6 +45,8 @@ pub type Territory {
   interiors: List<Interior?>,
   // These are the masks of higher dimension, by their terms.
   masks: Map<Size, Mask>,
+  // There's one for each piece, or else there are none.
+  limits: List<Limit> = [],
   // Whether every point that's drawn counts, so that there's no need to search.
   is_tiled: Bool,
 }
@@ -141,6 +146,7 @@ fn rim_of(filled: Piece, shape: Shape, term: Size) -> Piece {
 fn Territory.window(self, patch: Patch) -> Bounds? {
   claim identical(result, @window_of(patch))
 
+  if @limits.get(patch.piece) is some(limit) { return limit.bounds }
   interior = try @interiors[patch.term]
   interior.windows[patch.piece - interior.first_piece]
 }
@@ -148,6 +154,7 @@ fn Territory.window(self, patch: Patch) -> Bounds? {
 // Returns a box that has all the points of a patch that may count, with room for rounding, or none
 // if any may.
 pub fn Territory.range_of(self, patch: Patch) -> Bounds? {
+  if @limits.get(patch.piece) is some(limit) { return limit.bounds.expand(limit.blur / 6.0) }
   (try @window(patch)).expand(patch.margin)
 }
 
@@ -191,7 +198,9 @@ pub fn Territory.settle(self, drawn: Int, point: Point, edit scratch: Scratch) -
 
   if not @counts(drawn, point, edit scratch) { return none }
   var best = Spot { patch: drawn, point }
-  if @is_tiled or @window(@layout.patches[drawn]) is none { return best }
+  if @is_tiled or not @has_interior(drawn) or @window(@layout.patches[drawn]) is none {
+    return best
+  }
 
   // `counts` ended by finding this rim's rivals, and none that's tried here came before it.
   for rival in scratch.rivals.patches {

@@ -1,7 +1,8 @@
 // A subtracted shape can only leave a face within the bounding box of what it's subtracted from.
 // That's its *window*, and its rim is only tried there.
 
-import ../geometry/measures { Bounds, overlap }
+import ../geometry/measures { Bounds }
+import ./extents { Extent, Runs }
 import ./layout { Piece, reach }
 import ./roles { Role }
 
@@ -10,28 +11,21 @@ pub fn windows_of(pieces: [Piece], roles: [Role]) -> List<Bounds?> {
   if roles.all(role => role is :kept) { return List.filled(roles.size, none) }
 
   // A cutter's extent stops at its window, so that one which cuts it doesn't reach any further.
-  var windows = List<Bounds?>(), extents = List<Bounds>(), runs = Map<Size, Run>()
+  var windows = List<Bounds?>(), extents = List<Extent>(), runs = Runs {}
   for number, piece in pieces {
     var extent = Bounds.empty()
     for part in piece.parts {
       extent = extent.union(part.element.bounds().expand(reach(piece.margin)))
     }
 
-    if roles[number] is :cuts(from, to) {
-      edit run = runs.get_or_insert(from, Run { end: from, bounds: Bounds.empty() })
-      for cut in run.end..to { run.bounds = run.bounds.union(extents[cut]) }
-      run.end = to
-      windows.push(run.bounds.expand(reach(piece.margin)))
-      extents.push(overlap(extent, run.bounds) else Bounds.empty())
+    if runs.target_of(roles[number], extents) is some(target) {
+      windows.push(target.bounds.expand(reach(piece.margin)))
+      extents.push(Extent { bounds: extent }.within(target))
     } else {
       windows.push(none)
-      extents.push(extent)
+      extents.push(Extent { bounds: extent })
     }
   }
 
   windows
 }
-
-// The bounds of the extents from some piece up to `end`. In `a - b - c`, c cuts all that b does, so
-// it carries on from b's run, and a long chain takes linear time.
-data Run { end: Size, bounds: Bounds }

@@ -1,0 +1,81 @@
+// What happens when a mask leaves nothing.
+
+import random
+import scatter { Region, Transform }
+import vectors { vec2, vec3 }
+import extra/space
+import ./helpers {
+  box_mesh, draw_briskly, has_no_points, has_share, move, ones, origin, piece_has_share, tilt,
+}
+
+fn ball() -> Region { scatter.ball(origin, 1.0) }
+
+fn disk() -> Region { scatter.disk(origin.xy(), 1.0) }
+
+fn cube() -> Region { scatter.box(origin, ones) }
+
+// Each reaches to x = 1.
+fn any_region() -> Region {
+  each(
+    ball(),
+    disk(),
+    cube().boundary(),
+    ball().union(cube()).boundary(),
+    scatter.circle(origin.xy(), 1.0),
+    scatter.segment(origin, ones),
+  )
+}
+
+test "a ball within a box that's far away has zero size, and takes no attempts in a union" {
+  nothing = ball().within(scatter.box(ones * 10.0, ones * 11.0))
+  expect each(nothing, nothing.boundary()).prepare() fails :zero_size
+
+  var rng = random.new(1)
+  united = nothing.union(scatter.ball(vec3(5.0, 0.0, 0.0), 1.0))
+  samples = each(united, united.boundary()).prepare().sample(edit rng, 100, max_attempts: 100)
+  expect piece_has_share(samples, 2, 1.0)
+}
+
+test "anything has zero size within a mask whose bounding box is beyond the tolerance" {
+  (tolerance, gap) = each((0.0, 1e-12), (0.001, 0.0011))
+  mask = scatter.box(vec3(1.0 + gap, -2.0, -2.0), ones * 2.0)
+  expect any_region().within(mask).prepare(tolerance) fails :zero_size
+}
+
+test "anything has zero size within a mask of zero size" {
+  flat = scatter.box(vec3(-2.0, -2.0, 0.0), vec3(2.0, 2.0, 0.0))
+  mask = each(flat, flat.minus(ball()), ball().within(scatter.box(ones * 2.0, ones * 3.0)))
+  expect any_region().within(mask).prepare(each(0.0, 0.1)) fails :zero_size
+}
+
+test "a disk outside a flat box is the whole disk" {
+  flat = scatter.box(vec3(-2.0, -2.0, 0.0), vec3(2.0, 2.0, 0.0))
+  expect draw_briskly(disk().outside(flat)) == draw_briskly(disk())
+}
+
+test "solids that only touch share no points and no boundary" {
+  offset = each(vec3(1.0, 0.0, 0.0), vec3(1.0, 1.0, 0.0), ones)
+  other = each(cube(), box_mesh(origin, ones).solid(), scatter.box(origin, ones * 1e6))
+  common = cube().within(other.transformed(move(offset)))
+  placed = common.transformed(each(Transform.identity(), move(ones * 0.1), tilt(ones, ones)))
+  expect has_no_points(each(placed, placed.boundary()), each(0.0, 1e-12, 0.001), 1000)
+}
+
+test "nor do solids where an edge touches a slanted face" {
+  linear = space.Mat3 { x: vec3(0.6, 0.8, 0.0), y: vec3(-0.8, 0.6, 0.0), z: vec3(0.0, 0.0, 1.0) }
+  other =
+    each(scatter.box(vec3(0.0, -5.0, -5.0), ones * 5.0), scatter.ball(vec3(2.0, 0.0, 0.0), 2.0))
+  common = cube().within(other.transformed(Transform { linear, at: vec3(1.0, 1.0, 0.5) }))
+  expect has_no_points(common, 0.0, 200_000) and has_no_points(common.boundary())
+}
+
+test "a sheet or a segment that only ends at a mask has no points within it" {
+  figure =
+    each(scatter.rectangle(vec2(1.0, 0.0), vec2(2.0, 1.0)), scatter.segment(ones, ones * 2.0))
+  expect has_no_points(figure.within(each(cube(), scatter.rectangle(origin.xy(), ones.xy()))))
+}
+
+test "a box that stands on a huge globe has all the ground under it" {
+  globe = scatter.sphere(vec3(0.0, 0.0, -1e9), 1e9)
+  expect has_share(draw_briskly(globe.within(cube()), count: 1000), 0.25, p => p.x < 0.25)
+}
