@@ -94,14 +94,14 @@ pub fn Element.bounds_in(self, window: Bounds) -> Bounds {
   }
 }
 
-// Returns false if the element's bounds miss the window, or if all that's in it is a layer no wider
-// than `blur`, and the element is much wider.
-pub fn Element.reaches_into(self, window: Bounds, blur: F64) -> Bool {
+// Whether the element meets the window in just a layer that's narrower than `blur`, though the
+// element itself is much wider.
+pub fn Element.only_touches(self, window: Bounds, blur: F64) -> Bool {
   bounds = @bounds()
   common = overlap(bounds, window) else return false
   (depth, least) = (common.size(), @slopes() * blur)
-  every axis in 0..3 {
-    depth.component(axis) >= least.component(axis) or bounds.size().component(axis) < 100.0 * blur
+  any axis in 0..3 {
+    depth.component(axis) < least.component(axis) and bounds.size().component(axis) > 100.0 * blur
   }
 }
 

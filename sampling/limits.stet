@@ -2,21 +2,18 @@
 
 part of territory
 
-// Where a piece is tried. What reaches no more than `blur` into the bounds only touches them.
-data Limit { bounds: Bounds, blur: F64 }
+// A piece is tried in `bounds`, which leave room for all that coincides with a mask. Its `core` is
+// found with far less room for rounding, and what reaches no more than `blur` into that only
+// touches a mask.
+data Limit { bounds: Bounds, core: Bounds, blur: F64 }
 
-// How much room extents leave around shapes.
-data Padding { is_solid: Bool, tolerance: F64 }
+// Extents leave room around shapes for a `gap`, and for a `share` of their rounding.
+data Padding { gap: F64, share: F64, tolerance: F64 }
 
-// Solids never coincide, so they only need room for the rounding of the bounds themselves.
-fn Padding.around(self, margin: F64) -> F64 {
-  if @is_solid { (reach(margin) - @tolerance) / 16.0 } else { reach(margin) }
-}
+// This is enough for the rounding of the bounds themselves.
+const least_share = 1.0 / 16.0
 
-fn Padding.limit_of(self, extent: Extent) -> Limit {
-  rounding = max(reach(extent.margin) - @tolerance, 0.0)  // An empty extent has no margin.
-  Limit { bounds: extent.bounds, blur: if @is_solid { rounding } else { 3.0 * rounding } }
-}
+fn Padding.around(self, margin: F64) -> F64 { @gap + @share * (reach(margin) - @tolerance) }
 
 // Gives each piece its limit, unless there's no `within` to set any.
 pub fn Territory.limited(take self, is_solid: Bool, tolerance: F64) -> Territory {
@@ -24,32 +21,59 @@ pub fn Territory.limited(take self, is_solid: Bool, tolerance: F64) -> Territory
 
   has_within = @layout.has_masks()
     or @interiors.any(interior => interior is some(own) and own.layout.has_masks())
-  if has_within { @limits = @find_limits(Padding { is_solid, tolerance }) }
+  if has_within { @limits = @find_limits(is_solid, tolerance) }
   self
 }
 
-fn Territory.find_limits(self, padding: Padding) -> List<Limit> {
+fn Territory.find_limits(self, is_solid: Bool, tolerance: F64) -> List<Limit> {
+  gap = if is_solid { 0.0 } else { tolerance }
+  cores = @piece_extents(Padding { gap, share: least_share, tolerance })
+  if is_solid {
+    // Solids never coincide, so they need no more room than that.
+    return cores.map(core => {
+      Limit { bounds: core.bounds, core: core.bounds, blur: reach(core.margin) - tolerance }
+    })
+  }
+
+  extents = @piece_extents(Padding { gap: tolerance, share: 1.0, tolerance })
+  List.filled_by(extents.size, piece => limit_of(extents[piece], cores[piece].bounds, tolerance))
+}
+
+fn limit_of(extent: Extent, core: Bounds, tolerance: F64) -> Limit {
+  (bounds, blur) = (extent.bounds, 3.0 * (reach(extent.margin) - tolerance))
+
+  // Rounding widens bounds the most where a sphere touches a plane, by its square root. A core
+  // that's lost more than that has missed something that coincides with a mask.
+  if not core.expand(1e8 * blur).contains_bounds(bounds) {
+    return Limit { bounds, core: bounds, blur }
+  }
+
+  is_one_point = 3.0 * core.size().length() < bounds.size().length()
+  Limit { bounds: if is_one_point { Bounds.empty() } else { bounds }, core, blur }
+}
+
+fn Territory.piece_extents(self, padding: Padding) -> List<Extent> {
   far = vec3(F64.infinity(), F64.infinity(), F64.infinity())
   everywhere = Extent { bounds: Bounds { low: -far, high: far } }
   extents = @extents(everywhere, padding)
 
-  // Pieces that have no patches need no limits.
+  // Pieces that have no patches need no extents.
   last = @layout.patches.last() else return []
-  var limits = List.filled(last.piece + 1, padding.limit_of(Extent {}))
+  var found = List.filled(last.piece + 1, Extent {})
   for term, extent in extents {
     patches = @layout.patches_of(term)
     if @interiors[term] is some(interior) {
       room = if @layout.masks[term] < extents.size { extent } else { everywhere }
       inner = interior.extents(room, padding)
       for patch in patches {
-        limits[patch.piece] = padding.limit_of(inner[patch.piece - interior.first_piece])
+        found[patch.piece] = inner[patch.piece - interior.first_piece]
       }
     } else {
-      for patch in patches { limits[patch.piece] = padding.limit_of(extent) }
+      for patch in patches { found[patch.piece] = extent }
     }
   }
 
-  limits
+  found
 }
 
 fn Territory.extents(self, room: Extent, padding: Padding) -> List<Extent> {
@@ -74,7 +98,7 @@ fn Territory.measure(self, term: Size, room: Extent, padding: Padding) -> Extent
 
   // A mask of higher dimension also holds points that are a step away from it.
   Extent { bounds, margin } = widened(extent, mask.territory.layout)
-  step = 1.5 * reach(margin)
+  step = 1.5 * padding.around(margin)
   inner = mask.territory.extents(Extent { bounds: bounds.expand(step), margin }, padding)
   found = kept_extent(mask.territory.layout, inner)
   Extent { ..found, bounds: found.bounds.expand(step) }.within(extent)
@@ -107,6 +131,6 @@ fn extent_of(patches: [Patch], room: Extent, padding: Padding) -> Extent {
 // Whether a patch misses its limit, or only touches it. To draw from just where it touches would
 // find points that only rounding lets in.
 pub fn Territory.is_off_limits(self, patch: Patch) -> Bool {
-  limit = @limits.get(patch.piece) else return false
-  not patch.element.reaches_into(limit.bounds, limit.blur)
+  Limit { bounds, core, blur } = @limits.get(patch.piece) else return false
+  not bounds.intersects(patch.element.bounds()) or patch.element.only_touches(core, blur)
 }

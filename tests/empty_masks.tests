@@ -72,7 +72,17 @@ test "nor do solids where an edge touches a slanted face" {
 test "a sheet or a segment that only ends at a mask has no points within it" {
   figure =
     each(scatter.rectangle(vec2(1.0, 0.0), vec2(2.0, 1.0)), scatter.segment(ones, ones * 2.0))
-  expect has_no_points(figure.within(each(cube(), scatter.rectangle(origin.xy(), ones.xy()))))
+  common = figure.within(each(cube(), scatter.rectangle(origin.xy(), ones.xy())))
+  var rng = random.new(each(0..12))
+  axis = each(vec3(0.0, 1.0, 0.0), vec3(rng.float(), rng.float(), rng.float()))
+  turn = space.Quat.from_axis_angle(axis, 6.0 * rng.float()) else panic("the axis isn't 0")
+  turned = common.transformed(Transform.from_scale_rotation_translation(ones, turn, ones))
+  expect has_no_points(common) and has_no_points(turned, 0.0, 300)
+}
+
+test "a cap of no height has no points" {
+  round = each(ball(), disk()).boundary()
+  expect has_no_points(round.within(scatter.box(vec3(1.0, -2.0, -2.0), ones * 2.0)))
 }
 
 test "a box that stands on a huge globe has all the ground under it" {

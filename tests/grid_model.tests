@@ -88,6 +88,25 @@ fn combine(left: Model, right: Model, is_union: Bool) -> Model {
   Model { region, cells, blocks: left.blocks + added }
 }
 
+// Whether one cell is the other, or one of its sides or edges.
+fn is_part_of(cell: Cell, other: Cell) -> Bool {
+  every axis in 0..3 { (cell[axis] - other[axis]).abs() <= other[axis] % 2 }
+}
+
+fn masked(model: Model, mask: Model, is_within: Bool) -> Model {
+  var cells = copy model.cells
+  cells.retain((cell, _) => mask.cells.any((other, _) => is_part_of(cell, other)) == is_within)
+  Model {
+    region: if is_within {
+      model.region.within(mask.region)
+    } else {
+      model.region.outside(mask.region)
+    },
+    cells,
+    blocks: model.blocks + mask.blocks.map(own => Block { ..own, is_subtracted: true }),
+  }
+}
+
 // The sides that belong to just one of the cells, each with that cell's piece.
 fn sides_of(cells: Cells) -> Cells {
   var sides = Cells()
@@ -134,6 +153,34 @@ fn combination(
 
 fn blocks(dimension: Int, edit rng: random.Rng) -> Model {
   combination(rng.between(1, 6), edit rng, (edit source) => block(dimension, edit source))
+}
+
+// A curve along the edge of a masked surface may go to either result, so such a surface isn't made
+// for a curve's mask. `highest` is the highest dimension that a mask may have.
+fn with_masks(dimension: Int, highest: Int, terms: Int, edit rng: random.Rng) -> Model {
+  if dimension < 3 and highest > dimension and rng.chance(0.2) {
+    return boundary_of(with_masks(dimension + 1, dimension + 1, terms, edit rng))
+  }
+
+  if terms == 1 {
+    is_compound = dimension > 1 and rng.chance(0.3)
+    return if is_compound { compound(dimension, edit rng) } else { block(dimension, edit rng) }
+  }
+
+  split = rng.between(1, terms - 1)
+  left = with_masks(dimension, highest, split, edit rng)
+  if rng.chance(0.4) {
+    return combine(left, with_masks(dimension, highest, terms - split, edit rng), true)
+  }
+
+  theirs = rng.between(dimension, highest)
+  mask = if dimension < theirs < highest and rng.chance(0.4) {
+    boundary_of(with_masks(3, 3, terms - split, edit rng))
+  } else {
+    with_masks(theirs, if theirs > dimension { theirs } else { highest }, terms - split, edit rng)
+  }
+
+  masked(left, mask, rng.chance(0.6))
 }
 
 fn cell_of(point: Point) -> Cell { [doubled(point.x), doubled(point.y), doubled(point.z)] }
@@ -205,4 +252,11 @@ test "polygons with holes and meshes of several shells agree too, alone or combi
   model =
     combination(rng.between(1, 3), edit rng, (edit source) => compound(dimension, edit source))
   expect mismatch(each(model, boundary_of(model)), any_transform(), edit rng) == none
+}
+
+test "masks of any dimension keep just their cells, however they nest" {
+  dimension = each(1, 2, 3)
+  var rng = random.new(10_000 * dimension + each(0..50))
+  model = with_masks(dimension, 3, rng.between(2, 7), edit rng)
+  expect mismatch(model, any_transform(), edit rng) == none
 }

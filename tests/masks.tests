@@ -98,3 +98,14 @@ test "with equal dimensions, outside gives the same points as minus" {
   (ours, theirs) = (ball().outside(lid()).boundary(), ball().minus(lid()).boundary())
   expect draw_briskly(ours, count: 100) == draw_briskly(theirs, count: 100)
 }
+
+test "the first subtracted or masking shape that ends at a face labels it, wherever it acts" {
+  far = scatter.box(vec3(0.0, 5.0, 0.0), vec3(2.0, 6.0, 1.0))
+  (left, right) =
+    (scatter.box(ones * -9.0, vec3(1.0, 9.0, 9.0)), scatter.box(vec3(1.0, -9.0, -9.0), ones * 9.0))
+  region = each(
+    far.minus(left).union(slab(0.0, 2.0).within(right)),
+    far.within(right).union(slab(0.0, 2.0).minus(left)),
+  )
+  expect piece_has_share(draw_briskly(region.boundary(), count: 2000), 1, 1.0 / 6.0)
+}
