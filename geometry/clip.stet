@@ -36,6 +36,12 @@ fn part_below(ring: [Point], height_of: fn(Point) -> F64) -> List<Point> {
   kept
 }
 
+// Returns the part of a flat frame's unit square that's in the window.
+pub fn square_in(frame: Frame, window: Bounds) -> List<Point> {
+  (corner, Mat3 { x, y, .. }) = (frame.origin, frame.axes)
+  clipped([corner, corner + x, corner + x + y, corner + y], window)
+}
+
 // Returns tetrahedra that fill the part of a frame's unit cube that's in the window.
 pub fn cube_in(frame: Frame, window: Bounds) -> List<Tetrahedron> {
   (corner, Mat3 { x, y, z }) = (frame.origin, frame.axes)

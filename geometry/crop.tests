@@ -1,12 +1,5 @@
 import random
-
-fn any_point(edit rng: random.Rng) -> Point {
-  vec3(rng.float(), rng.float(), rng.float()) * 2.0 - 1.0
-}
-
-fn any_numbers(edit rng: random.Rng) -> [Fraction; 4] {
-  [rng.float(), rng.float(), rng.float(), rng.float()]
-}
+import ./figures { Kind, any_element, any_numbers, any_point, any_window }
 
 fn any_rim(edit rng: random.Rng) -> Element {
   (origin, x) = (any_point(edit rng), any_point(edit rng) * 3.0)
@@ -42,12 +35,32 @@ test "in its window, a crop's points are on its element, and as dense as the ele
     if crop.draw(any_numbers(edit rng)) is some(point) { expect element.holds(point, 1e-13) }
   }
 
+  expect is_as_dense(crop, element, window, edit rng)
+}
+
+test "that goes for every kind of element, and for thin and long windows" {
+  var rng = random.new(each(0..6))
+  element = any_element(each(Kind.all), edit rng)
+  window = any_window(
+    element,
+    each(vec3(1.0, 1.0, 1.0), vec3(9.0, 9.0, 0.2), vec3(0.3, 9.0, 0.3)),
+    edit rng,
+  )
+  crop = Crop.new(element, window) else return
+  for _ in 0..100 {
+    if crop.draw(any_numbers(edit rng)) is some(point) { expect element.holds(point, 1e-13) }
+  }
+
+  expect is_as_dense(crop, element, window, edit rng)
+}
+
+fn is_as_dense(crop: Crop, element: Element, window: Bounds, edit rng: random.Rng) -> Bool {
   ours = tally(window, () => crop.draw(any_numbers(edit rng)))
   theirs = tally(window, () => element.draw(any_numbers(edit rng)))
   ratio = crop.weight() / element.weight()
-  for at, count in ours {
+  every at, count in ours {
     deviation = ((count * ratio + 1.0) * (1.0 + ratio)).sqrt()
-    expect (count * ratio).is_near(theirs[at], 5.0 * deviation)
+    (count * ratio).is_near(theirs[at], 5.0 * deviation)
   }
 }
 

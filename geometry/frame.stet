@@ -49,6 +49,41 @@ pub fn Frame.flat(origin: Point, x: Point, y: Point) -> Frame? {
   }
 }
 
+// Returns a frame whose unit cube or square fits around the points, however they're slanted, unless
+// it would have no size. Its first axis is along their greatest length, and its second is across.
+pub fn Frame.around(points: [Point], is_flat: Bool) -> Frame? {
+  first = try points.first()
+  start = try points.max_by(point => (point - first).length_squared())
+  end = try points.max_by(point => (point - start).length_squared())
+  x = try (end - start).normalize()
+  widest = try points.max_by(point => area_vector(x, point - start).length_squared())
+  z = try area_vector(x, widest - start).normalize()
+  turn = space.Mat3 { x, y: z.cross(x), z }
+
+  var box = Bounds.empty()
+  for point in points {
+    box = box.expand_to_point(turn.transpose().apply(point - start))
+  }
+
+  (corner, sides) = (start + turn.apply(box.low), turn.times(space.Mat3.from_scale(box.size())))
+  if is_flat {
+    Frame.flat(corner, sides.x, sides.y)
+  } else {
+    Frame.new(corner, sides.x, sides.y, sides.z)
+  }
+}
+
+pub fn Frame.upright(box: Bounds) -> Frame? {
+  space.Mat3 { x, y, z } = space.Mat3.from_scale(box.size())
+  Frame.new(box.low, x, y, z)
+}
+
+// Returns the frame of a box that's given in this one's coordinates.
+pub fn Frame.inner(self, box: Bounds) -> Frame? {
+  space.Mat3 { x, y, z } = @axes.times(space.Mat3.from_scale(box.size()))
+  if @is_flat() { Frame.flat(@place(box.low), x, y) } else { Frame.new(@place(box.low), x, y, z) }
+}
+
 fn gradient_along(axis: Point, normal: Point) -> Point? {
   gradient = normal / normal.dot(axis)
   if gradient.is_finite() { gradient } else { none }

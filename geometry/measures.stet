@@ -67,9 +67,20 @@ pub fn is_over(corners: Triangle, up: Point, point: Point, slack: Point) -> Bool
     and leads_along(up.cross(a - c), point - c, slack)
 }
 
+pub fn volume_of(corners: Tetrahedron) -> F64 {
+  [a, b, c, d] = corners
+  area_vector(b - a, c - a).dot(d - a).abs() / 6.0
+}
+
 // Turns two uniform numbers from 0 to 1 into a uniform point of a triangle. They pick a point of a
 // parallelogram, whose far half is folded back onto the near one.
 pub fn in_triangle(a: Point, b: Point, c: Point, u: F64, v: F64) -> Point {
   (s, t) = if u + v > 1.0 { (1.0 - u, 1.0 - v) } else { (u, v) }
   a + ((b - a) * s + (c - a) * t)
+}
+
+// The same for a tetrahedron. The volume within a distance of its last corner grows with the cube.
+pub fn in_tetrahedron(corners: Tetrahedron, u: F64, v: F64, w: F64) -> Point {
+  [a, b, c, apex] = corners
+  apex.mix(in_triangle(a, b, c, u, v), (1.0 - w).cbrt())
 }

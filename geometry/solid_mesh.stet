@@ -8,7 +8,8 @@ import ../sampling/lottery { Fraction, Lottery }
 import ./clip { clipped }
 import ./frame { Frame }
 import ./measures {
-  Bounds, FlatPoint, Point, Triangle, area_vector, in_triangle, leads_along, slack_of,
+  Bounds, FlatPoint, Point, Tetrahedron, Triangle, area_vector, in_tetrahedron, leads_along,
+  slack_of,
 }
 
 // Points are tried in the bounding box, or in the cones from a central apex to each triangle,
@@ -159,11 +160,23 @@ pub fn SolidMesh.draw(self, numbers: [Fraction; 4]) -> Point? {
   }
 
   chosen = cones.pick(choice)
-  [a, b, c] = @triangles[chosen]
-  point = @apex.mix(in_triangle(a, b, c, u, v), (1.0 - w).cbrt())
+  point = in_tetrahedron(@cone(chosen), u, v, w)
+  if @cone_keeps(chosen, point) { point } else { none }
+}
 
-  // Of the cones that hold a point, only the one whose base comes next after it keeps it.
-  if @way_out(point, point - @apex) == chosen { point } else { none }
+// This is 0 if points are tried in the bounding box.
+pub fn SolidMesh.cone_count(self) -> Size {
+  if @cones is none { 0 } else { @triangles.size }
+}
+
+pub fn SolidMesh.cone(self, index: Int) -> Tetrahedron {
+  [a, b, c] = @triangles[index]
+  [a, b, c, @apex]
+}
+
+// Of the cones that hold a point inside, only the one whose base comes next after it keeps it.
+pub fn SolidMesh.cone_keeps(self, index: Int, point: Point) -> Bool {
+  @way_out(point, point - @apex) == index
 }
 
 // If the point is inside, returns the first triangle that a ray from it crosses.

@@ -89,3 +89,9 @@ test "a box that stands on a huge globe has all the ground under it" {
   globe = scatter.sphere(vec3(0.0, 0.0, -1e9), 1e9)
   expect has_share(draw_briskly(globe.within(cube()), count: 1000), 0.25, p => p.x < 0.25)
 }
+
+test "solids that overlap by a little more than rounding share that" {
+  other = cube().transformed(move(vec3(1.0 - 2e-13, 0.0, 0.0)))
+  samples = draw_briskly(cube().within(other), each(0.0, 0.001), 1000)
+  expect has_share(samples, 0.5, p => p.x < 1.0 - 1e-13)
+}

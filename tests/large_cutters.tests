@@ -247,3 +247,29 @@ test "any cutter's face is covered evenly in few attempts, however far it reache
   sampler = unit.minus(subtracted).boundary().prepare()
   expect are_alike(sampler.sample(edit rng, plain.size, max_attempts: 20_000), plain)
 }
+
+test "so is the boundary of an intersection with it, whichever of the two is the mask" {
+  (kind, digits, is_mask) = (each(Kind.all), each(0, 1, 3, 7), each(false, true))
+  var rng = random.new(1000 * Int(kind) + 100 * digits + 50 * Int(is_mask) + each(0..4))
+  cutter = any_cutter(kind, 10.0.powi(digits), edit rng)
+  unit = if kind.is_flat() { disk() } else { ball() }
+  common = if is_mask { unit.within(cutter.region()) } else { cutter.region().within(unit) }
+
+  plain =
+    crossings(cutter, true, edit rng).map(s => Sample { ..s, piece: Int((s.piece > 0) == is_mask) })
+  expect are_alike(draw_briskly(common.boundary(), count: 1000), plain)
+}
+
+test "and so is the inside of that intersection" {
+  (kind, digits) = (each(Kind.all), each(0, 1, 3, 7))
+  var rng = random.new(1000 * Int(kind) + 100 * digits + each(0..6)), plain = List<Sample>()
+  cutter = any_cutter(kind, 10.0.powi(digits), edit rng)
+  unit = if kind.is_flat() { disk() } else { ball() }
+  for sample in draw_briskly(unit, count: 4000) {
+    local = cutter.inverse.transform_point(sample.point)
+    level = if kind.is_round() { local.length() } else { local.max_abs_component() }
+    if level < 1.0 { plain.push(sample) }
+  }
+
+  expect are_alike(draw_briskly(cutter.region().within(each(unit, ball())), count: 1000), plain)
+}

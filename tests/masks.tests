@@ -10,7 +10,7 @@ fn sphere() -> Region { scatter.sphere(origin, 1.0) }
 
 fn disk() -> Region { scatter.disk(origin.xy(), 1.0) }
 
-fn lid() -> Region { scatter.box(vec3(-2.0, -2.0, 0.5), ones * 2.0) }
+fn lid(w: F64 = 2.0) -> Region { scatter.box(vec3(-w, -w, 0.5), ones * w) }
 
 fn on_x(x: F64) -> scatter.Point { vec3(x, 0.0, 0.0) }
 
@@ -34,7 +34,8 @@ test "a mask only labels a face where the piece inside doesn't end" {
 }
 
 test "a box parts a sphere into a cap and the rest" {
-  (cap, rest) = (sphere().within(lid()), sphere().outside(lid()))
+  mask = lid(each(2.0, 1e6))
+  (cap, rest) = (sphere().within(mask), sphere().outside(mask))
   (above, below) = (draw_briskly(cap), draw_briskly(rest))
   expect piece_has_share(above, 0, 1.0)
   expect has_share(above, 1.0, p => p.z >= 0.5) and has_share(above, 0.5, p => p.z > 0.75)
