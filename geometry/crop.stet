@@ -1,9 +1,8 @@
 // Draws from just the part of an element that's in a window, at a weight that doesn't grow with how
 // far the element reaches beyond it.
 
-import vectors { vec3 }
-import extra/space { Mat3 }
 import ../sampling/lottery { Fraction, Lottery }
+import ./beam { Beam, beams, even_shares, lean_shares }
 import ./clip { clipped, cube_in, square_in, tetrahedron_in }
 import ./element { Element }
 import ./frame { Frame }
@@ -30,15 +29,14 @@ type Scrap =
   // A part of the mesh's cone that has this number.
   | cone(Tetrahedron, Frozen<SolidMesh>, Int)
 
-// The lines through a box, the cage, along one of its axes, and the points where they enter or
-// leave a frame's unit ball or disk. A cage has beams along every axis, so one of them meets the
-// rim steeply wherever it is.
-data Beam { frame: Frozen<Frame>, cage: Frozen<Frame>, axis: Int, is_leaving: Bool }
+// A close fit tries more ways to draw from a round rim. Regions without masks do without it, since
+// it would change their points for a seed.
+pub type Fit = plain | close
 
 // Returns none if it's as quick to draw from the whole element.
-pub fn Crop.new(element: Element, window: Bounds) -> Frozen<Crop>? {
+pub fn Crop.new(element: Element, window: Bounds, fit: Fit = :plain) -> Frozen<Crop>? {
   if window.contains_bounds(element.bounds()) { return none }
-  scraps = if window.intersects(element.bounds()) { scraps_of(element, window) } else { [] }
+  scraps = if window.intersects(element.bounds()) { scraps_of(element, window, fit) } else { [] }
   sieve: Element? = if element is :disk(_) | :ball(_) | :mesh(_) { element } else { none }
   crop = Crop { lottery: Lottery.new(scraps.map(scrap => scrap.weight())), scraps, sieve }
   if crop.weight() < element.weight() { Frozen.of(crop) } else { none }
@@ -78,7 +76,7 @@ fn Scrap.weight(self) -> F64 {
   }
 }
 
-fn scraps_of(element: Element, window: Bounds) -> List<Scrap> {
+fn scraps_of(element: Element, window: Bounds, fit: Fit) -> List<Scrap> {
   match element {
     :segment(a, b) => {
       ends = clipped([a, b], window)
@@ -87,8 +85,7 @@ fn scraps_of(element: Element, window: Bounds) -> List<Scrap> {
       [:straight(:segment(from, to))]
     }
     :triangle(a, b, c) => flat_scraps(clipped([a, b, c], window))
-    :circle(frame) | :sphere(frame) =>
-      lightest(cages(frame, window).map(cage => beams(frame, Frozen.of(cage))))
+    :circle(frame) | :sphere(frame) => round_scraps(frame, window, fit)
     :polygon(tiling) => {
       var scraps = List<Scrap>()
       tiling.visit_in(window, ring => {
@@ -141,6 +138,32 @@ fn hull(frame: Frame, window: Bounds) -> Frame? {
   square.inner(try about_ball(square.locate_bounds(window)))
 }
 
+fn round_scraps(frame: Frozen<Frame>, window: Bounds, fit: Fit) -> List<Scrap> {
+  var boxes = cages(frame, window), choices = List<List<Scrap>>()
+
+  // The rim and the window may both be thin, and cross at a slant.
+  if fit is :close and boxes.first() is some(own) {
+    corners = if own.is_flat() {
+      square_in(own, window)
+    } else {
+      cube_in(own, window).flat_map(cell => cell)
+    }
+
+    if Frame.around(corners, own.is_flat()) is some(slanted) { boxes.push(slanted) }
+  }
+
+  for box in boxes {
+    cage = Frozen.of(box)
+    var mixes: List<Point> = [even_shares]
+    if fit is :close { mixes.append(lean_shares(frame, cage)) }
+    for shares in mixes {
+      choices.push(beams(frame, cage, shares).map(one => Scrap.round(one)))
+    }
+  }
+
+  lightest(choices)
+}
+
 // Returns boxes that each hold all of a round rim that's in the window. One is along the rim's own
 // axes, in case that's thin, and one is along the window's, in case that is. A circle needs only
 // the first, since turning a rectangle adds little to the perimeter of its bounds.
@@ -169,56 +192,4 @@ fn about_ball(box: Bounds) -> Bounds? {
   // A coordinate is largest where the other two are smallest.
   reach = nearest.map(own => (1.0 - nearest.length_squared() + own * own).sqrt())
   overlap(box, Bounds { low: -reach, high: reach })
-}
-
-fn beams(frame: Frozen<Frame>, cage: Frozen<Frame>) -> List<Scrap> {
-  var scraps = List<Scrap>()
-  center = frame.measure().apply(cage.place(vec3(0.5, 0.5, 0.5)) - frame.origin)
-  Mat3 { x, y, z } = frame.measure().times(cage.axes)
-  for axis, edge in [x, y, z] {
-    if edge == Point.zero() { continue }  // A flat cage has two axes.
-
-    // A line can only leave where it leads away from the frame's origin, and enter where it
-    // doesn't.
-    spread = (x.dot(edge).abs() + y.dot(edge).abs() + z.dot(edge).abs()) / 2.0
-    if center.dot(edge) > -spread {
-      scraps.push(:round(Beam { frame, cage, axis, is_leaving: true }))
-    }
-
-    if center.dot(edge) < spread {
-      scraps.push(:round(Beam { frame, cage, axis, is_leaving: false }))
-    }
-  }
-
-  scraps
-}
-
-// That's the size of the side of the cage that its lines start from.
-fn Beam.weight(self) -> F64 { @cage.size * @slopes().component(@axis) }
-
-fn Beam.slopes(self) -> Point {
-  Mat3 { x, y, z } = @cage.gradients
-  vec3(x.length(), y.length(), z.length())
-}
-
-fn Beam.draw(self, numbers: [Fraction; 4]) -> Point? {
-  [u, v, chance, _] = numbers
-  (on_side, along) = match @axis {
-    0 => (vec3(0.0, u, v), @cage.axes.x)
-    1 => (vec3(u, 0.0, v), @cage.axes.y)
-    else => (vec3(u, v, 0.0), @cage.axes.z)
-  }
-
-  start = @frame.measure().apply(@cage.place(on_side) - @frame.origin)
-  direction = @frame.measure().apply(along).normalize_or_zero()
-  middle = start - direction * direction.dot(start)
-  if middle.length_squared() > 1.0 { return none }
-  half = direction * (1.0 - middle.length_squared()).sqrt()
-  unit = if @is_leaving { middle + half } else { middle - half }
-
-  // Each beam's points are denser the more squarely it meets the rim. A cage's beams together are
-  // 1 to 1.74 times too dense, and this thins them out again.
-  normal = @frame.gradients.apply(unit)
-  density = @cage.axes.transpose().apply(normal).abs().dot(@slopes())
-  if chance * density <= normal.length() { @frame.place(unit) } else { none }
 }

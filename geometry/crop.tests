@@ -1,4 +1,6 @@
 import random
+import vectors { vec3 }
+import extra/space { Mat3 }
 import ./figures { Kind, any_element, any_numbers, any_point, any_window }
 
 fn any_rim(edit rng: random.Rng) -> Element {
@@ -46,7 +48,7 @@ test "that goes for every kind of element, and for thin and long windows" {
     each(vec3(1.0, 1.0, 1.0), vec3(9.0, 9.0, 0.2), vec3(0.3, 9.0, 0.3)),
     edit rng,
   )
-  crop = Crop.new(element, window) else return
+  crop = Crop.new(element, window, :close) else return
   for _ in 0..100 {
     if crop.draw(any_numbers(edit rng)) is some(point) { expect element.holds(point, 1e-13) }
   }

@@ -25,6 +25,8 @@ pub fn Territory.limited(take self, is_solid: Bool, tolerance: F64) -> Territory
   self
 }
 
+pub fn Territory.has_limits(self) -> Bool { not @limits.is_empty() }
+
 fn Territory.find_limits(self, is_solid: Bool, tolerance: F64) -> List<Limit> {
   gap = if is_solid { 0.0 } else { tolerance }
   cores = @piece_extents(Padding { gap, share: least_share, tolerance })

@@ -103,6 +103,8 @@ spec fn is_crop_of(crop: Frozen<Crop>, element: Element) -> Bool {
   opaque
 
   any window: Bounds {
-    Crop.new(element, window) is some(made) and identical(made, crop)
+    any fit: Fit {
+      Crop.new(element, window, fit) is some(made) and identical(made, crop)
+    }
   }
 }

@@ -5,7 +5,7 @@
 part provenance
 
 import random
-import ../geometry/crop { Crop }
+import ../geometry/crop { Crop, Fit }
 import ../geometry/element { Element }
 import ../geometry/measures { Bounds, Point }
 import ../geometry/shape { has_size }
@@ -62,10 +62,11 @@ pub fn prepare(take territory: Territory) -> Sampler? {
     }
   }
 
+  fit: Fit = if territory.has_limits() { :close } else { :plain }
   var crops: List<Frozen<Crop>?> = List.filled(layout.patches.size, none)
   for index in sources {
     patch = layout.patches[index]
-    crops[index] = crop_of(patch.element, territory.range_of(patch))
+    crops[index] = crop_of(patch.element, territory.range_of(patch), fit)
   }
 
   lottery = try Lottery.new(sources.map(index => {
@@ -75,10 +76,10 @@ pub fn prepare(take territory: Territory) -> Sampler? {
   Sampler { territory, sources, crops, lottery }
 }
 
-fn crop_of(element: Element, range: Bounds?) -> Frozen<Crop>? {
+fn crop_of(element: Element, range: Bounds?, fit: Fit) -> Frozen<Crop>? {
   claim if result is some(crop) { is_crop_of(crop, element) }
 
-  Crop.new(element, try range)
+  Crop.new(element, try range, fit)
 }
 
 // Returns exactly `count` independent, uniform points, or fails. Unless `max_attempts` is given,

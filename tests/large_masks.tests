@@ -6,7 +6,7 @@ import vectors { vec2, vec3 }
 import extra/space
 import ./helpers {
   box_mesh, draw_briskly, has_share, is_even, is_likely, ones, origin, piece_has_share, square,
-  stretch, tilt, undo,
+  stretch, tilt, turn, undo,
 }
 
 fn ball() -> Region { scatter.ball(origin, 1.0) }
@@ -104,4 +104,26 @@ test "small plots that are far apart take few attempts if each is a mask of its 
   [near, far] = [scatter.polygon(square(0.0, 0.0, 1.0)), scatter.polygon(square(9e3, 9e3, 2.0))]
   samples = draw_briskly(field(1e4).within(near).union(field(1e4).within(far)))
   expect piece_has_share(samples, 0, 0.2) and piece_has_share(samples, 2, 0.8)
+}
+
+test "a thin band of a huge sphere takes few attempts at any height" {
+  (globe, z) = (ball().boundary().transformed(tilt(ones * 1e6)), each(0.0, 7e5, 999_990.0))
+  band = globe.within(scatter.box(vec3(-2e6, -2e6, z), vec3(2e6, 2e6, z + 1.0)))
+  expect is_even(draw_briskly(band, count: 2000), p => [p.z - z, turn(p)])
+}
+
+test "so do the two places where a narrow column passes through a huge sphere or circle" {
+  spin = space.Mat3 { x: vec3(0.6, 0.8, 0.0), y: vec3(-0.8, 0.6, 0.0), z: vec3(0.0, 0.0, 1.0) }
+  round = each(scatter.sphere(origin, 1e6), scatter.circle(origin.xy(), 1e6))
+  y = each(0.0, 7e5, 999_000.0)
+  column = scatter.box(vec3(-2e6, y, -0.5), vec3(2e6, y + 1.0, 0.5))
+  spun = round.transformed(Transform { linear: spin, at: origin })
+  samples = draw_briskly(spun.within(column), count: 2000)
+  expect has_share(samples, 0.5, p => p.x > 0.0) and is_even(samples, p => [p.y - y])
+}
+
+test "so does the surface of a huge, slanted pancake in a thin slab" {
+  pancake = ball().boundary().transformed(tilt(vec3(1e6, 1e6, 1e-3)))
+  slab = scatter.box(vec3(-1.0, -1.0, 0.0), vec3(1.0, 1.0, 1e-3))
+  expect has_share(draw_briskly(pancake.within(slab), count: 2000), 0.25, p => p.z < 0.25e-3)
 }
