@@ -87,4 +87,13 @@ fn main() {
     () => scatter.mesh_surface(mesh.vertices, mesh.triangles),
   )
   time("the inside of that", () => scatter.mesh_solid(mesh.vertices, mesh.triangles))
+
+  surface = scatter.mesh_surface(mesh.vertices, mesh.triangles)
+  solid = scatter.mesh_solid(mesh.vertices, mesh.triangles)
+  (plot, sheet) = (scatter.ball(vec3(3.0, 0.0, 0.0), 0.1), scatter.disk(FlatPoint.zero(), 1e6))
+  time("that surface within a small ball", () => surface.within(plot))
+  time("that inside within a small ball", () => solid.within(plot))
+  time("a huge disk within that inside", () => sheet.within(solid))
+  time("a huge disk within the polygon", () => sheet.within(scatter.polygon(coast)))
+  time("a huge disk within 100,000 balls", () => sheet.within(balls(100_000)))
 }

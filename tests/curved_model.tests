@@ -5,7 +5,7 @@ import random
 import scatter { Point, Region, Sample, Transform }
 import vectors { vec3 }
 import extra/space
-import ./helpers { are_alike, box_mesh, ones, origin, undo }
+import ./helpers { Mesh, are_alike, box_mesh, ones, origin, undo }
 
 // The unit ball or the cube around it, after a transform. In a flat model, a disk or a square.
 data Figure { number: Int, is_round: Bool, transform: Transform }
@@ -117,4 +117,38 @@ test "a boundary is the part of the figures' rims where the model ends" {
   samples = model.region(is_flat).boundary().prepare().sample(edit rng, plain.size)
   expect samples.all(sample => model.ends_at(figures[sample.piece], sample.point))
   expect are_alike(samples, plain)
+}
+
+// Returns a curve or a surface, which is in the plane z = 0 if `is_flat`.
+fn any_thin_region(is_flat: Bool, edit rng: random.Rng) -> Region {
+  points = List.filled_by(8, _ => any_point(is_flat, edit rng) * 3.0)
+  Mesh { triangles, .. } = box_mesh(origin, ones)
+  region = match each(0..if is_flat { 2 } else { 7 }) {
+    0 => scatter.polyline(points)
+    1 => scatter.circle(origin.xy(), 1.0)
+    2 => scatter.disk(origin.xy(), 2.0)
+    3 => scatter.polygon(points.map(point => point.xy()))
+    4 => scatter.sphere(origin, 1.0)
+    5 => scatter.mesh_surface(points, triangles)
+    else => scatter.ball(origin, 1.0).minus(scatter.box(origin, ones * 1e3)).boundary()
+  }
+
+  region.transformed(any_figure(0, is_flat, edit rng).transform)
+}
+
+test "within and outside split a curve or a surface where the model does" {
+  var rng = random.new(each(0..8))
+  is_flat = each(true, false)
+  figures = List.filled_by(4, number => any_figure(number, is_flat, edit rng))
+  model = any_model(figures, edit rng).masked(edit rng)
+  (region, mask) = (any_thin_region(is_flat, edit rng), model.region(is_flat))
+  plain = region.prepare().sample(edit rng, 1500)
+
+  for (kept, is_within) in [(region.within(mask), true), (region.outside(mask), false)] {
+    theirs = plain.filter(sample => (model.label(sample.point) is not none) == is_within)
+    if theirs.size < 10 { continue }
+    ours = kept.prepare().sample(edit rng, theirs.size)
+    expect ours.all(sample => (model.label(sample.point) is not none) == is_within)
+    expect are_alike(ours, theirs)
+  }
 }
