@@ -139,29 +139,24 @@ fn hull(frame: Frame, window: Bounds) -> Frame? {
 }
 
 fn round_scraps(frame: Frozen<Frame>, window: Bounds, fit: Fit) -> List<Scrap> {
-  var boxes = cages(frame, window), choices = List<List<Scrap>>()
+  var boxes = cages(frame, window)
+  if fit is :plain { return lightest(boxes.map(cage => beam_scraps(frame, cage, even_shares))) }
 
   // The rim and the window may both be thin, and cross at a slant.
-  if fit is :close and boxes.first() is some(own) {
-    corners = if own.is_flat() {
-      square_in(own, window)
-    } else {
-      cube_in(own, window).flat_map(cell => cell)
-    }
+  own = boxes.first() else return []
+  corners = if own.is_flat() { square_in(own, window) } else { cube_in(own, window).flat_map(cell => cell) }
+  if Frame.around(corners, own.is_flat()) is some(slanted) { boxes.push(slanted) }
 
-    if Frame.around(corners, own.is_flat()) is some(slanted) { boxes.push(slanted) }
-  }
+  // If a thin rim's axes are all long, rounding would slide its points out of the window.
+  square = Frozen.of(frame.squared())
+  lightest(boxes.flat_map(cage => {
+    mixes = [even_shares] + lean_shares(square, cage)
+    mixes.map(shares => beam_scraps(square, cage, shares))
+  }))
+}
 
-  for box in boxes {
-    cage = Frozen.of(box)
-    var mixes: List<Point> = [even_shares]
-    if fit is :close { mixes.append(lean_shares(frame, cage)) }
-    for shares in mixes {
-      choices.push(beams(frame, cage, shares).map(one => Scrap.round(one)))
-    }
-  }
-
-  lightest(choices)
+fn beam_scraps(frame: Frozen<Frame>, cage: Frame, shares: Point) -> List<Scrap> {
+  beams(frame, Frozen.of(cage), shares).map(one => Scrap.round(one))
 }
 
 // Returns boxes that each hold all of a round rim that's in the window. One is along the rim's own

@@ -123,7 +123,8 @@ test "so do the two places where a narrow column passes through a huge sphere or
 }
 
 test "so does the surface of a huge, slanted pancake in a thin slab" {
-  pancake = ball().boundary().transformed(tilt(vec3(1e6, 1e6, 1e-3)))
+  (spin, reach) = (each(Transform.identity(), tilt(ones)), each(1e6, 1e8))
+  pancake = ball().boundary().transformed(spin).transformed(tilt(vec3(reach, reach, 1e-3)))
   slab = scatter.box(vec3(-1.0, -1.0, 0.0), vec3(1.0, 1.0, 1e-3))
   expect has_share(draw_briskly(pancake.within(slab), count: 2000), 0.25, p => p.z < 0.25e-3)
 }
