@@ -140,11 +140,18 @@ fn hull(frame: Frame, window: Bounds) -> Frame? {
 
 fn round_scraps(frame: Frozen<Frame>, window: Bounds, fit: Fit) -> List<Scrap> {
   var boxes = cages(frame, window)
-  if fit is :plain { return lightest(boxes.map(cage => beam_scraps(frame, cage, even_shares))) }
+  if fit is :plain {
+    return lightest(boxes.map(cage => beam_scraps(frame, cage, even_shares)))
+  }
 
   // The rim and the window may both be thin, and cross at a slant.
   own = boxes.first() else return []
-  corners = if own.is_flat() { square_in(own, window) } else { cube_in(own, window).flat_map(cell => cell) }
+  corners = if own.is_flat() {
+    square_in(own, window)
+  } else {
+    cube_in(own, window).flat_map(cell => cell)
+  }
+
   if Frame.around(corners, own.is_flat()) is some(slanted) { boxes.push(slanted) }
 
   // If a thin rim's axes are all long, rounding would slide its points out of the window.

@@ -94,14 +94,11 @@ pub fn Element.bounds_in(self, window: Bounds) -> Bounds {
   }
 }
 
-// Whether the element meets the window in just a layer that's narrower than `blur`, though the
-// element itself is much wider.
-pub fn Element.only_touches(self, window: Bounds, blur: F64) -> Bool {
-  bounds = @bounds()
-  common = overlap(bounds, window) else return false
-  (depth, least) = (common.size(), @slopes() * blur)
+// Whether a part that has these bounds is narrower than `blur`, though the element is much wider.
+pub fn Element.is_fringe(self, part: Bounds, blur: F64) -> Bool {
+  (depth, least, whole) = (part.size(), @slopes() * blur, @bounds().size())
   any axis in 0..3 {
-    depth.component(axis) < least.component(axis) and bounds.size().component(axis) > 100.0 * blur
+    depth.component(axis) < least.component(axis) and whole.component(axis) > 100.0 * blur
   }
 }
 

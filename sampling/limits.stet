@@ -33,7 +33,7 @@ fn Territory.find_limits(self, is_solid: Bool, tolerance: F64) -> List<Limit> {
   if is_solid {
     // Solids never coincide, so they need no more room than that.
     return cores.map(core => {
-      Limit { bounds: core.bounds, core: core.bounds, blur: reach(core.margin) - tolerance }
+      Limit { bounds: core.bounds, core: core.bounds, blur: core.margin - tolerance / 2.0 }
     })
   }
 
@@ -42,16 +42,15 @@ fn Territory.find_limits(self, is_solid: Bool, tolerance: F64) -> List<Limit> {
 }
 
 fn limit_of(extent: Extent, core: Bounds, tolerance: F64) -> Limit {
-  (bounds, blur) = (extent.bounds, 3.0 * (reach(extent.margin) - tolerance))
+  (bounds, blur) = (extent.bounds, reach(extent.margin) - tolerance)
 
   // Rounding widens bounds the most where a sphere touches a plane, by its square root. A core
   // that's lost more than that has missed something that coincides with a mask.
-  if not core.expand(1e8 * blur).contains_bounds(bounds) {
-    return Limit { bounds, core: bounds, blur }
+  Limit {
+    bounds,
+    core: if core.expand(1e8 * blur).contains_bounds(bounds) { core } else { bounds },
+    blur,
   }
-
-  is_one_point = 3.0 * core.size().length() < bounds.size().length()
-  Limit { bounds: if is_one_point { Bounds.empty() } else { bounds }, core, blur }
 }
 
 fn Territory.piece_extents(self, padding: Padding) -> List<Extent> {
@@ -134,5 +133,10 @@ fn extent_of(patches: [Patch], room: Extent, padding: Padding) -> Extent {
 // find points that only rounding lets in.
 pub fn Territory.is_off_limits(self, patch: Patch) -> Bool {
   Limit { bounds, core, blur } = @limits.get(patch.piece) else return false
-  not bounds.intersects(patch.element.bounds()) or patch.element.only_touches(core, blur)
+  (outer, inner) = (patch.element.bounds_in(bounds), patch.element.bounds_in(core))
+  if outer.is_empty() { return true }
+  if inner.is_empty() { return false }
+
+  // Where it touches at one point, all that's there shrinks with the room that's left for rounding.
+  3.0 * inner.size().length() < outer.size().length() or patch.element.is_fringe(inner, blur)
 }

@@ -154,7 +154,7 @@ fn Territory.window(self, patch: Patch) -> Bounds? {
 // Returns a box that has all the points of a patch that may count, with room for rounding, or none
 // if any may.
 pub fn Territory.range_of(self, patch: Patch) -> Bounds? {
-  if @limits.get(patch.piece) is some(limit) { return limit.bounds.expand(limit.blur / 6.0) }
+  if @limits.get(patch.piece) is some(limit) { return limit.bounds.expand(limit.blur / 2.0) }
   (try @window(patch)).expand(patch.margin)
 }
 

@@ -80,6 +80,19 @@ test "a sheet or a segment that only ends at a mask has no points within it" {
   expect has_no_points(common) and has_no_points(turned, 0.0, 300)
 }
 
+test "nor do two edges that both end at one, however they're turned" {
+  edge = scatter.rectangle(vec2(1.0, 2.0), vec2(3.0, 3.0)).boundary()
+  rails = edge.within(edge.transformed(move(vec3(-1.0, 0.0, 0.0))))
+  common = rails.within(scatter.box(vec3(2.0, 1.0, 0.0), vec3(3.0, 3.0, 2.0)))
+  turn = space.Quat.from_axis_angle(vec3(0.0, 0.0, 1.0), 0.05 * F64(each(0..32)))
+    else panic("the axis isn't 0")
+  expect has_no_points(
+    common.transformed(Transform.from_scale_rotation_translation(ones, turn, ones)),
+    0.0,
+    100,
+  )
+}
+
 test "a cap of no height has no points" {
   round = each(ball(), disk()).boundary()
   expect has_no_points(round.within(scatter.box(vec3(1.0, -2.0, -2.0), ones * 2.0)))

@@ -128,3 +128,10 @@ test "so does the surface of a huge, slanted pancake in a thin slab" {
   slab = scatter.box(vec3(-1.0, -1.0, 0.0), vec3(1.0, 1.0, 1e-3))
   expect has_share(draw_briskly(pancake.within(slab), count: 2000), 0.25, p => p.z < 0.25e-3)
 }
+
+test "a thin slab keeps its slice however wide it is, until rounding wins" {
+  slab = scatter.box(vec3(-1e12, -1e12, 0.0), vec3(1e12, 1e12, 0.05))
+  region = each(ball(), scatter.segment(-ones, ones), scatter.box(-ones, ones).boundary())
+  slice = region.transformed(stretch(ones * 100.0)).within(slab)
+  expect has_share(draw_briskly(slice, count: 1000), 0.5, p => p.z > 0.025)
+}
