@@ -38,6 +38,10 @@ pub type Dimension = Int where 1 <= it <= 3
 pub type Region { pub readonly dimension: Dimension, terms: List<Term>, roles: List<Role> }
   claim @terms.size == @roles.size
   claim @roles.first() == :kept
+  // No points come from a mask of higher dimension.
+  claim every i, term in @terms {
+    if term is :mask(_, _) { @roles[i] != :kept }
+  }
   // No region mixes dimensions, however it was built.
   claim every term in @terms { has_dimension(term, @dimension) }
 
@@ -188,9 +192,9 @@ pub fn Region.within(take self, take mask: Region) -> Region fails Problem {
   }
 
   if @dimension > mask.dimension { fail :mixed_dimensions }
-  other = mask.lowered_to(@dimension)
-  intersect(edit @roles, other.roles)
-  @terms.append(take other.terms)
+  (added, their_roles) = mask.lowered_to(@dimension)
+  intersect(edit @roles, their_roles)
+  @terms.append(added)
   self
 }
 
@@ -202,16 +206,18 @@ pub fn Region.outside(take self, take mask: Region) -> Region fails Problem {
   }
 
   if @dimension > mask.dimension { fail :mixed_dimensions }
-  other = mask.lowered_to(@dimension)
-  @minus(other)
+  (added, their_roles) = mask.lowered_to(@dimension)
+  subtract(edit @roles, their_roles)
+  @terms.append(added)
+  self
 }
 
 // A mask of higher dimension becomes a single term.
-fn Region.lowered_to(take self, dimension: Dimension) -> Region {
+fn Region.lowered_to(take self, dimension: Dimension) -> (List<Term>, List<Role>) {
   proved require dimension <= @dimension
 
-  if dimension == @dimension { return self }
-  Region { dimension, terms: [:mask(take @terms, take @roles)], roles: [:kept] }
+  if dimension == @dimension { return (take @terms, take @roles) }
+  ([:mask(take @terms, take @roles)], [:kept])
 }
 
 // Whether `masked` has the region's terms and then the mask's, which play this role.

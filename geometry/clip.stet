@@ -116,6 +116,8 @@ fn Ellipsoid.furthest(self, way: Point, window: Bounds, count: Int) -> Point? {
   }
 
   axis = count - 1
+
+  // allow(deep-input): there's a level for each of the three axes.
   free = try @furthest(way, window, axis)
   level = window.closest_point(free).component(axis)
   if level == free.component(axis) { return free }

@@ -132,7 +132,19 @@ fn extent_of(patches: [Patch], room: Extent, padding: Padding) -> Extent {
 // Whether a patch misses its limit, or only touches it. To draw from just where it touches would
 // find points that only rounding lets in.
 pub fn Territory.is_off_limits(self, patch: Patch) -> Bool {
-  Limit { bounds, core, blur } = @limits.get(patch.piece) else return false
+  claim result == @is_left_out(patch)
+
+  @limits.get(patch.piece) is some(limit) and limit.excludes(patch)
+}
+
+pub spec fn Territory.is_left_out(self, patch: Patch) -> Bool {
+  opaque
+
+  @limits.get(patch.piece) is some(limit) and limit.excludes(patch)
+}
+
+fn Limit.excludes(self, patch: Patch) -> Bool {
+  Limit { bounds, core, blur } = self
   (outer, inner) = (patch.element.bounds_in(bounds), patch.element.bounds_in(core))
   if outer.is_empty() { return true }
   if inner.is_empty() { return false }

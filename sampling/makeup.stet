@@ -8,6 +8,7 @@ pub spec fn Territory.is_made_of(self, terms: [Term], roles: [Role], tolerance: 
     and has_pieces(@layout.pieces, terms, terms.size, tolerance)
     and @interiors.size == terms.size
     and (every term in 0..terms.size { is_interior_of(@interiors[term], terms, term, tolerance) })
+    and has_masks_of(@masks, terms, terms.size, tolerance)
     and @is_tiled == (terms is [only] and only.is_tiled())
 }
 
@@ -15,12 +16,31 @@ pub spec fn Territory.has_same_makeup(self, other: Territory) -> Bool {
   identical(self, Territory { ..other, limits: @limits })
 }
 
-// Whether each shape of the first `count` terms has its piece, numbered from left to right.
+// Whether these are just the masks of the first `count` terms, each made of its own terms.
+spec fn has_masks_of(masks: Map<Size, Mask>, terms: [Term], count: Int, tolerance: F64) -> Bool {
+  opaque
+
+  (every term, _ in masks { term < count and terms.get(term) is some(:mask(_, _)) })
+    and every term, content in terms {
+      if term < count and content is :mask(inner, roles) {
+        Size.of(term) is some(key)
+          and masks.get(key) is some(mask)
+          and mask.territory.is_made_of(inner, roles, tolerance)
+      }
+    }
+}
+
+// Whether each shape of the first `count` terms has its piece, numbered from left to right. Those
+// of a mask of higher dimension only take up their numbers.
 spec fn has_pieces(pieces: [Piece], terms: [Term], count: Int, tolerance: F64) -> Bool {
   every term in 0..min(count, terms.size) {
     every index, shape in shapes_of(terms[term]) {
       pieces.get(shapes_before(terms, term) + index) is some(piece)
-        and is_piece_of(piece, shape, term, terms[term] is :boundary(_, _), tolerance)
+        and if terms[term] is :mask(_, _) {
+          piece.term == term
+        } else {
+          is_piece_of(piece, shape, term, terms[term] is :boundary(_, _), tolerance)
+        }
     }
   }
 }
@@ -62,6 +82,7 @@ pub proof fn patch_is_from_its_shape(
 ) {
   require territory.is_made_of(terms, roles, tolerance),
     is_in_pieces(patch, territory.layout.pieces)
+  require terms.get(patch.term) is not some(:mask(_, _))
 
   claim terms.get(patch.term) is some(term)
     and shapes_of(term).get(patch.piece - shapes_before(terms, patch.term)) is some(shape)

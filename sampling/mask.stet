@@ -20,6 +20,8 @@ const overshoot = 0.6139
 const sidestep = 1.0731
 
 pub fn Mask.new(terms: [Term], roles: [Role], tolerance: F64) -> Mask {
+  claim result.territory.is_made_of(terms, roles, tolerance)
+
   territory = Territory.new(terms, roles, tolerance)
   Mask { walls: Walls.new(terms, territory.layout), territory, tolerance }
 }

@@ -94,7 +94,11 @@ spec fn Territory.stakes_at(self, index: Int, point: Point) -> [Int] {
   holders = @layout.holders(point, @layout.patches[index].margin, index)
   stakes = @with_stakes(holders, point, @margin_at(index, point))
   if @masks.is_empty() { return stakes }
-  stakes.filter(holder => @is_passed(holder, point, @layout.patches[index].margin))
+  @passed(stakes, point, @layout.patches[index].margin)
+}
+
+spec fn Territory.passed(self, holders: [Int], point: Point, margin: F64) -> [Int] {
+  holders.filter(holder => @is_passed(holder, point, margin))
 }
 
 // A mask of higher dimension has to hold the point itself, and not just have it in its zone.

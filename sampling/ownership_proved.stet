@@ -178,7 +178,7 @@ pub proof fn no_face_has_two_owners(
 }
 
 // A point never counts inside a shape that was subtracted from its own, unless something was
-// subtracted from that shape in turn.
+// subtracted from that shape in turn, or its nearest mask is another than the point's.
 pub proof fn no_point_is_in_a_cut(territory: Territory, drawn: Int, cutter: Int, point: Point) {
   require not territory.is_tiled, territory.owns(drawn, point)
   require 0 <= drawn < territory.layout.patches.size, 0 <= cutter < territory.layout.patches.size
@@ -190,15 +190,53 @@ pub proof fn no_point_is_in_a_cut(territory: Territory, drawn: Int, cutter: Int,
   require territory.interiors.get(theirs.term) is some(none)
   require roles.get(theirs.term) is some(:cuts(from, to)) and from <= ours.term < to <= theirs.term
   require not any role in roles { role is :cuts(from, to) and from <= theirs.term < to }
+  require every head in 0..roles.size {
+    if is_nearest(roles, head, theirs.term) { is_nearest(roles, head, ours.term) }
+  }
 
-  claim not is_held(theirs, point, ours.margin)
+  // A mask of higher dimension has to hold the point, as well as its zone.
+  claim not (is_held(theirs, point, ours.margin)
+    and territory.is_passed(cutter, point, ours.margin))
 
-  holders = territory.layout.holders(point, ours.margin, drawn)
-  stakes = territory.with_stakes(holders, point, widest_margin(territory.layout.patches, holders))
+  stakes = territory.stakes_at(drawn, point)
   terms = territory.layout.terms_of(stakes)
   prove is_live(roles, terms, 0, ours.term)
-  if is_held(theirs, point, ours.margin) {
+  if is_held(theirs, point, ours.margin) and territory.is_passed(cutter, point, ours.margin) {
     prove stakes.has(cutter)
     prove is_live(roles, terms, 0, theirs.term)
+  }
+}
+
+// A point never counts unless a shape of its nearest mask holds it.
+pub proof fn no_point_is_outside_its_mask(
+  territory: Territory,
+  drawn: Int,
+  head: Int,
+  point: Point,
+) {
+  require not territory.is_tiled, territory.owns(drawn, point)
+  require 0 <= drawn < territory.layout.patches.size
+
+  spec roles = territory.layout.roles
+  spec ours = territory.layout.patches[drawn]
+
+  require 0 <= head < roles.size, is_nearest(roles, head, ours.term)
+
+  claim any index, theirs in territory.layout.patches {
+    roles.get(theirs.term) == roles[head]
+      and is_held(theirs, point, ours.margin)
+      and territory.is_passed(index, point, ours.margin)
+  }
+
+  stakes = territory.stakes_at(drawn, point)
+  prove is_source(roles, territory.layout.terms_of(stakes), 0, ours.term)
+  prove every index in stakes {
+    territory.layout.patches.get(index) is some(theirs)
+      and (index == drawn or is_held(theirs, point, ours.margin))
+      and territory.is_passed(index, point, ours.margin)
+  }
+
+  prove any index in stakes {
+    roles.get(territory.layout.patches[index].term) == roles[head]
   }
 }

@@ -5,7 +5,7 @@ part of sampler
 spec fn source_patches(territory: Territory) -> [Int] {
   layout = territory.layout
   range_list(0, layout.patches.size).filter(index => {
-    is_kept(layout, layout.patches[index]) and not territory.is_off_limits(layout.patches[index])
+    is_kept(layout, layout.patches[index]) and not territory.is_left_out(layout.patches[index])
   })
 }
 
@@ -55,7 +55,9 @@ pub spec fn is_truly_labeled(sample: Sample, terms: [Term], roles: [Role]) -> Bo
 }
 
 pub spec fn is_made_of(sampler: Sampler, terms: [Term], roles: [Role], tolerance: F64) -> Bool {
-  sampler.territory.is_made_of(terms, roles, tolerance)
+  sampler.territory.is_made_of(terms, roles, tolerance) and every i, term in terms {
+    if term is :mask(_, _) { roles.get(i) != :kept }
+  }
 }
 
 // This joins the claims of `Region.prepare` to those of a request.

@@ -1,7 +1,7 @@
-// The laws of unions and differences, for any regions and any point. `holders` are the terms that
-// hold the point, and those of the right-hand region are numbered after those of the left.
+// The laws of unions, differences and masks, for any regions and any point. `holders` are the terms
+// that hold the point, and those of the right-hand region are numbered after those of the left.
 
-import ./roles { Role, is_joined, is_live, is_source }
+import ./roles { Role, is_joined, is_live, is_nearest, is_source, starts_mask }
 
 spec fn is_inside(roles: [Role], holders: [Size], base: Int) -> Bool {
   any term in 0..roles.size { is_source(roles, holders, base, term) }
@@ -46,6 +46,92 @@ pub proof fn difference_removes_right(
   }
 }
 
+// A term can give a point within a mask exactly if it's on the left and could give it there, and
+// the point is in the mask.
+pub proof fn mask_keeps_what_is_in_it(
+  kept: [Role],
+  left: [Role],
+  right: [Role],
+  mask: Role,
+  holders: [Size],
+) {
+  require mask is :masks(0, end) and end == left.size, is_joined(kept, left, right, mask)
+  require not left.is_empty(), right.first() == :kept
+
+  claim every term in 0..kept.size {
+    is_source(kept, holders, 0, term)
+      == (is_source(left, holders, 0, term) and is_inside(right, holders, left.size))
+  }
+
+  if is_inside(right, holders, left.size) {
+    left_is_unchanged(kept, left, right, mask, holders, 0)
+  } else {
+    left_is_masked_away(kept, left, right, mask, holders, 0)
+  }
+}
+
+// `within` and `outside` split a region. Whatever gives a point of it gives that point in exactly
+// one of them, and nothing else gives one in either.
+pub proof fn a_mask_splits_a_region(
+  within: [Role],
+  outside: [Role],
+  left: [Role],
+  right: [Role],
+  mask: Role,
+  cut: Role,
+  holders: [Size],
+) {
+  require mask is :masks(0, end) and end == left.size, is_joined(within, left, right, mask)
+  require cut is :cuts(0, last) and last == left.size, is_joined(outside, left, right, cut)
+  require not left.is_empty(), right.first() == :kept
+
+  claim every term in 0..left.size + right.size {
+    Int(is_source(within, holders, 0, term)) + Int(is_source(outside, holders, 0, term))
+      == Int(is_source(left, holders, 0, term))
+  }
+
+  mask_keeps_what_is_in_it(within, left, right, mask, holders)
+  difference_removes_right(outside, left, right, cut, holders)
+}
+
+proof fn left_is_masked_away(
+  joined: [Role],
+  left: [Role],
+  right: [Role],
+  mask: Role,
+  holders: [Size],
+  from: Int,
+) {
+  require mask is :masks(0, end) and end == left.size, is_joined(joined, left, right, mask)
+  require right.first() == :kept, not is_inside(right, holders, left.size), 0 <= from <= left.size
+  decreases left.size - from
+
+  claim every term in from..left.size { not is_live(joined, holders, 0, term) }
+
+  if from < left.size {
+    right_is_unchanged(joined, left, right, mask, holders, 0)
+    left_is_masked_away(joined, left, right, mask, holders, from + 1)
+    head = nearest_from(joined, from, from + 1)
+    prove starts_mask(joined, left.size, from)
+    prove head <= left.size and is_nearest(joined, head, from)
+    prove not is_live(joined, holders, 0, from)
+  }
+}
+
+spec fn nearest_from(roles: [Role], term: Int, start: Int) -> Int {
+  require start <= roles.size
+  decreases roles.size - start
+
+  claim start <= result and (result == roles.size or starts_mask(roles, result, term))
+  claim every nearer in start..result { not starts_mask(roles, nearer, term) }
+
+  if start == roles.size or starts_mask(roles, start, term) {
+    start
+  } else {
+    nearest_from(roles, term, start + 1)
+  }
+}
+
 proof fn right_is_unchanged(
   joined: [Role],
   left: [Role],
@@ -55,7 +141,7 @@ proof fn right_is_unchanged(
   from: Int,
 ) {
   require is_joined(joined, left, right, role), 0 <= from <= right.size
-  require if role is :cuts(_, end) { end <= left.size }
+  require if role is :cuts(_, end) | :masks(_, end) { end <= left.size }
   decreases right.size - from
 
   claim every term in from..right.size {
@@ -78,6 +164,10 @@ proof fn left_is_unchanged(
   require is_joined(joined, left, right, role), 0 <= from <= left.size
   require if role is :cuts(_, end) {
     end <= left.size and not is_inside(right, holders, left.size)
+  }
+
+  require if role is :masks(_, end) {
+    end == left.size and right.first() == :kept and is_inside(right, holders, left.size)
   }
 
   decreases left.size - from

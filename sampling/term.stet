@@ -10,7 +10,16 @@ pub spec fn shapes_of(term: Term) -> [Shape] {
   match term {
     :whole(shape) => [shape]
     :boundary(shapes, _) => shapes
-    :mask(terms, _) => terms.flat_map(inner => shapes_of(inner))
+    :mask(terms, _) => shapes_in(terms, terms.size)
+  }
+}
+
+// The shapes of the first `count` terms.
+spec fn shapes_in(terms: [Term], count: Int) -> [Shape] {
+  if 0 < count <= terms.size {
+    shapes_in(terms, count - 1) + shapes_of(terms[count - 1])
+  } else {
+    []
   }
 }
 
@@ -21,7 +30,16 @@ pub fn Term.roundings(self) -> List<F64> {
   match self {
     :whole(shape) => [shape.rounding()]
     :boundary(shapes, _) => shapes.map(shape => shape.rounding())
-    :mask(terms, _) => terms.flat_map(inner => inner.roundings())
+    :mask(terms, _) => {
+      var found = List<F64>()
+      for done, inner in terms {
+        invariant found.size == shapes_in(terms, done).size
+
+        found.append(inner.roundings())
+      }
+
+      found
+    }
   }
 }
 
@@ -68,6 +86,7 @@ spec fn is_shape_moved(after: Shape, before: Shape, transform: Transform) -> Boo
 }
 
 pub fn Term.transform(edit self, transform: Transform) {
+  claim terminates
   claim is_moved(self, old self, transform)
 
   match edit self {
@@ -75,6 +94,7 @@ pub fn Term.transform(edit self, transform: Transform) {
     :boundary(shapes, _) => for edit shape in shapes {
       shape.placement = shape.placement.followed_by(transform)
     }
+    // allow(deep-input): each level has a higher dimension.
     :mask(terms, _) => for edit inner in terms { inner.transform(transform) }
   }
 }
@@ -85,7 +105,16 @@ pub fn Term.is_in_range(self) -> Bool {
   match self {
     :whole(shape) => shape.is_in_range()
     :boundary(shapes, _) => shapes.all(shape => shape.is_in_range())
-    :mask(terms, _) => terms.all(inner => inner.is_in_range())
+    :mask(terms, _) => {
+      var are_all = true
+      for done, inner in terms {
+        invariant are_all == every shape in shapes_in(terms, done) { shape.is_in_range() }
+
+        if not inner.is_in_range() { are_all = false }
+      }
+
+      are_all
+    }
   }
 }
 

@@ -25,7 +25,7 @@ import ./extents { Extent, extents_of }
 import ./layout { Hits, Layout, Patch, Piece, is_clear, is_held, is_in_pieces, reach }
 import ./mask { Mask }
 import ./term { Term, shapes_before, shapes_of }
-import ./roles { Role, first_source, is_live, is_source }
+import ./roles { Role, first_source, is_live, is_nearest, is_source }
 import ./windows { windows_of }
 
 // What a boundary encloses.
@@ -69,6 +69,7 @@ pub fn Territory.new(terms: [Term], take roles: List<Role>, tolerance: F64) -> T
     // Each term so far has its pieces, and its interior if it needs one.
     invariant has_pieces(pieces, terms, term, tolerance)
       and every done in 0..term { is_interior_of(interiors[done], terms, done, tolerance) }
+    invariant has_masks_of(masks, terms, term, tolerance)
 
     spec before = pieces
     match content {
@@ -106,6 +107,8 @@ pub fn Territory.new(terms: [Term], take roles: List<Role>, tolerance: F64) -> T
       :mask(inner_terms, inner_roles) => {
         mask = Mask.new(inner_terms, inner_roles, tolerance)
         for index in 0..content.roundings().size {
+          invariant every i in 0..index { pieces[before.size + i].term == term }
+
           pieces.push(Piece { term, margin: 0.0, parts: if index == 0 { mask.zone() } else { [] } })
         }
 
@@ -172,7 +175,9 @@ pub fn Territory.contains(self, point: Point, margin: F64) -> Bool {
   @layout.find(point, margin, none, edit holders)
   for holder in holders.patches { widest = max(widest, @layout.patches[holder].margin) }
   holders.patches.retain(holder => {
-    @has_stake(holder, point, widest, edit beside) and @passes(holder, point, margin)
+    mask = @masks.get(@layout.patches[holder].term)
+      else return @has_stake(holder, point, widest, edit beside)
+    mask.holds(point, margin)
   })
 
   @layout.owner(edit holders) is not none
@@ -293,12 +298,30 @@ fn Territory.is_left(
   claim holders.patches == @stakes_at(index, point)
   claim result == @stands(index, point)
 
-  holders.patches.retain(holder => @has_stake(holder, point, margin, edit beside))
+  @keep_stakes(edit holders.patches, point, margin, edit beside)
   if not @masks.is_empty() {
-    holders.patches.retain(holder => @passes(holder, point, @layout.patches[index].margin))
+    @keep_passed(edit holders.patches, point, @layout.patches[index].margin)
   }
 
   holders.patches.has(index) and @layout.leaves(@layout.patches[index].term, edit holders)
+}
+
+fn Territory.keep_stakes(
+  self,
+  edit holders: List<Int>,
+  point: Point,
+  margin: F64,
+  edit beside: Hits,
+) {
+  claim holders == @with_stakes(old holders, point, margin)
+
+  holders.retain(holder => @has_stake(holder, point, margin, edit beside))
+}
+
+fn Territory.keep_passed(self, edit holders: List<Int>, point: Point, margin: F64) {
+  claim holders == @passed(old holders, point, margin)
+
+  holders.retain(holder => @passes(holder, point, margin))
 }
 
 // Whether a patch is in the region straight across from a point that's close to it.
