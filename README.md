@@ -25,6 +25,13 @@ fn main() {
   shell = egg.minus(scatter.ball(vec3(3.0, 0.0, 0.0), 1.0)).boundary().prepare()
   specks = shell.sample(edit rng, 1000, max_attempts: 5000)
   Console.print("{specks.count(speck => speck.piece == 1)} of {specks.size} are in the bite")
+
+  // The part of a hillside that's in a 20 m plot, away from a well. The hillside is piece 0.
+  corners = [vec3(0.0, 0.0, 0.0), vec3(1e4, 0.0, 0.0), vec3(1e4, 1e4, 0.0), vec3(0.0, 1e4, 2e3)]
+  terrain = scatter.mesh_surface(corners, [[0, 1, 2], [0, 2, 3]])
+  plot = scatter.box(vec3(5000.0, 5000.0, -1e6), vec3(5020.0, 5020.0, 1e6))
+  lawn = terrain.within(plot).outside(scatter.ball(vec3(5010.0, 5010.0, 0.0), 2.0))
+  for daisy in lawn.prepare().sample(edit rng, 5) { Console.print("{daisy.point}") }
 }
 ```
 
@@ -43,6 +50,7 @@ Circles, rectangles, disks, ellipses and polygons take `Vec2`s and lie in the pl
 | Call | Gives |
 |-|-|
 | `a.union(b)`, `a.minus(b)` | The union or the difference of two regions of equal dimension |
+| `a.within(mask)`, `a.outside(mask)` | The part of `a` that's in the mask, or the rest of `a`. The mask is any region of `a`'s dimension or a higher one |
 | `a.boundary()` | The surface of a solid, or the edge of flat shapes in one plane, without what's buried. For the whole of two surfaces, use `a.boundary().union(b.boundary())` |
 | `a.transformed(affine)` | The region moved, turned or stretched by an `Affine` of extra/space. Points are uniform on the result |
 | `a.prepare()` | A `Sampler`. If surfaces are meant to coincide but the data is inexact, pass `tolerance`, the largest gap to ignore |
@@ -51,19 +59,29 @@ The tolerance is measured straight off each triangle or segment, so it doesn't r
 
 These calls fail with a `Problem` if the input has no meaning, and `prepare` fails with `:zero_size` if no piece that points could come from has any size.
 
+## Masks
+
+A masked region has `a`'s dimension, and its points keep the piece and the part that they have in `a`. It can be united, subtracted, transformed, masked again or used as a mask. With equal dimensions, `within` is an intersection and `outside` is `minus`. Solids masked by solids have a `boundary`, and so do flat shapes masked by flat shapes in their plane. Anything masked by a higher dimension has none.
+
+**Ties.** A curve or a surface that runs along the boundary of a mask of higher dimension is within it. That includes the walls of holes and cuts, and the seams where the mask's pieces touch, but not a face that was cut away. It's judged by the same rounding and tolerance as overlaps, and so is lying on a mask that's a curve or a surface. What merely crosses has a strip about that wide within the mask. A curve along a crease, or along the edge of a surface that has no `boundary`, may go to either result, but only one.
+
+**Attempts.** `within` and its boundary only try each side about the bounding box of the other's part that it can reach. So a small plot in a huge terrain takes few attempts, and so does a huge box as a half-space, up to about 1e12 times the width of what's kept. But that's one box along the axes, so a mask of small shapes that are far apart may run out of attempts, and so may a thin, slanted one. Then mask by each shape, or by each short stretch, and unite the results: `a.within(p).union(a.within(q))` in place of `a.within(p.union(q))`. Each copy of `a` has its own piece numbers. `outside` tries all of `a`, as `minus` does.
+
+**Nothing left.** A mask's shape of zero size holds nothing. If the mask has zero size, or the two bounding boxes are clearly further apart than the tolerance, `within` has zero size: it takes no attempts in a union, and can't be prepared alone. Any other empty result may do the same, or run out of attempts. Solids that only touch share no points and no boundary.
+
 ## Drawing points
 
 `sampler.sample(edit rng, count)` returns exactly `count` samples, or fails with `OutOfAttempts { requested, found, attempts }`. `sample_with(next, count)` takes its numbers, each at least 0 and under 1, from your own function. A `Sample` has:
 
 - `point`, a `Vec3`.
-- `piece`, the shape that it came from. Shapes count from 0, left to right as you combined them, including subtracted ones. An overlap goes to the first, and the face that a cut leaves goes to the first subtracted shape that ends there.
+- `piece`, the shape that it came from. Shapes count from 0, left to right as you combined them, including subtracted ones and those of masks. An overlap goes to the first. The face that a cut or a mask leaves goes to the piece just inside if that ends there, and otherwise to the first subtracted or masking shape that does.
 - `part`, the number of the triangle or segment, for a point on a mesh or a polyline.
 
-An attempt draws a point from one piece, and misses if that point was subtracted, is buried or belongs to an earlier piece. The budget is `max_attempts`, or by default 1,000 for each point and 10,000 more. It runs out if little or nothing is left of the pieces. A `boundary` only tries a subtracted shape's surface about the bounding box of what it's subtracted from, so a huge box will do for a half-space. But rounding grows with a shape's coordinates, so keep a cutter's within about 1e12 times the width of what it cuts. At 1e13 it blurs the cut's edge, and at 1e14 it hides the whole boundary. A solid mesh is tried in its bounding box or in cones from its middle, so it misses often if it's mostly hollow, or if its shells are far apart. Shells that cancel in any other way than triangle by triangle still take attempts, and may use them all up.
+An attempt draws a point from one piece, and misses if that point was subtracted or masked away, is buried or belongs to an earlier piece. The budget is `max_attempts`, or by default 1,000 for each point and 10,000 more. It runs out if little or nothing is left of the pieces. A `boundary` only tries a subtracted shape's surface about the bounding box of what it's subtracted from, so a huge box will do for a half-space. But rounding grows with a shape's coordinates, so keep a cutter's within about 1e12 times the width of what it cuts. At 1e13 it blurs the cut's edge, and at 1e14 it hides the whole boundary. A solid mesh is tried in its bounding box or in cones from its middle, so it misses often if it's mostly hollow, or if its shells are far apart. Shells that cancel in any other way than triangle by triangle still take attempts, and may use them all up.
 
-In benchmark/, a million points take about 0.1 s from one shape, 0.5 s from a polygon of a million vertices, and 2 to 4 s on or in a mesh of a million triangles. Each is prepared in about 2 s or less. A polygon takes longer to prepare the more edges a level line crosses at once, up to the square of its size for one that's all long spikes (18 s for 100,000 vertices), and up to the cube if its edges cross each other (6 s for 2,000 random vertices). `a.union(b)` and `a.minus(b)` take time for each shape in `b`, so grow a large region as `region.union(piece)`. The other way around takes 12 s for 40,000 pieces.
+In benchmark/, a million points take about 0.1 s from one shape, 0.5 s from a polygon of a million vertices, and 2 to 4 s on or in a mesh of a million triangles. Each is prepared in about 2 s or less. Masking one of those, or using it as a mask, takes up to about twice as long. A polygon takes longer to prepare the more edges a level line crosses at once, up to the square of its size for one that's all long spikes (18 s for 100,000 vertices), and up to the cube if its edges cross each other (6 s for 2,000 random vertices). Combining `a` with `b` takes time for each shape in `b`, so grow a large region as `region.union(piece)`. The other way around takes 12 s for 40,000 pieces.
 
-An attempt takes time for each shape, triangle or segment whose bounding box holds its point. So it's slow where many are nested (0.1 ms among 1,000 rings, one inside the next), or are long and slanted (1 ms on a mesh that's a fan of 100,000 slivers). If curves or surfaces are subtracted, an attempt in an overlap takes a second search, and if they lie a little apart there, up to one more for each that overlaps.
+An attempt takes time for each shape, triangle or segment whose bounding box holds its point. So it's slow where many are nested (0.1 ms among 1,000 rings, one inside the next), or are long and slanted (1 ms on a mesh that's a fan of 100,000 slivers). If curves or surfaces are subtracted, an attempt in an overlap takes a second search, and if they lie a little apart there, up to one more for each that overlaps. With a mask of higher dimension, it may take those in any overlap.
 
 ## What's proved
 
@@ -71,24 +89,30 @@ The proofs cover the bookkeeping, from building a region to the samples that you
 
 **Building**
 - A polyline or a mesh keeps the corners that it was given, with its segments or triangles in their order.
-- `union` and `minus` fail exactly when the dimensions differ, and no region ever mixes dimensions.
+- `union` and `minus` fail exactly when the dimensions differ, and no region ever mixes dimensions, apart from a mask's being higher.
 - They keep every shape, in the order given. `transformed` and `boundary` keep the shapes, their order and what's subtracted from what. `transformed` keeps the dimension, and `boundary` lowers it by one.
 - Given which pieces hold a point, it's in a union if it's in either side, and in a difference if it's in the left and not the right, however they nest.
-- `prepare` accepts no tolerance that's negative or not finite, and no region with a shape that fails the range check, even inside a `boundary`.
+- `prepare` accepts no tolerance that's negative or not finite, and no region with a shape that fails the range check, even inside a `boundary` or a mask.
+
+**Masks**
+- `within` and `outside` fail exactly when the mask's dimension is lower. They keep `a`'s dimension, and every shape in the order given.
+- Given which pieces hold a point, it's within a mask if it's in both sides, and outside if it's in the left and not the mask, however they nest. So each piece that has the point in `a` has it in exactly one of the two, and no other piece has it in either. A mask of higher dimension counts as one piece here.
+- A point only counts if a piece of its nearest mask holds it, unless that mask is inside a `boundary`.
+- Whether a mask of higher dimension holds a point is only tested, and that includes all ties. So is where each piece of a region that has a `within` is tried: that it leaves nothing out, that it takes few attempts, and when it has zero size.
 
 **Requests,** by `sample` or `sample_with`
 - A request returns exactly as many points as were asked for, or fails. It makes no more attempts than its budget, and only fails once it has made them all. The failure's `requested`, `found` and `attempts` are right.
 - Each point was drawn from the shape that its `piece` names, and from the triangle or segment that its `part` names. Neither was measured to have zero size. Or else, where a rim labels a face that it isn't tried on, the point was drawn from another rim of that boundary, and moved straight across onto the shape and the part that it names.
-- That shape wasn't subtracted, unless it's inside a `boundary`, where a cut leaves a face.
-- A point that was drawn is kept exactly if it belongs to the part that it came from, as a search of every part of every shape would decide. A cutter's rim only keeps points where it's tried. A point belongs to the first piece that holds it and isn't cut away there, where a `boundary` counts as one piece, and holds it only if the inside ends there. Where curves or surfaces lie a little apart, whether an earlier one is cut away is judged at its own point, straight across. So two parts that agree on what holds a point, and aren't cut away at their own points, never both keep it. That includes two rims of one `boundary`, if they face the same way and *agree*: each finds the other, and judges it as it judges itself.
+- That shape wasn't subtracted and isn't in a mask, unless it's inside a `boundary`, where those leave faces.
+- A point that was drawn is kept exactly if it belongs to the part that it came from, as a search of every part of every shape would decide. A cutter's rim, or any piece of a region that has a `within`, only keeps points where it's tried. A point belongs to the first piece that holds it and isn't cut or masked away there, where a `boundary` counts as one piece, and holds it only if the inside ends there. Where curves or surfaces lie a little apart, whether an earlier one is cut away is judged at its own point, straight across. So two parts that agree on what holds a point, and aren't cut away at their own points, never both keep it. That includes two rims of one `boundary`, if they face the same way and *agree*: each finds the other, and judges it as it judges itself.
 - Of any number of rims of one `boundary` that face the same way and all agree, exactly one keeps its point, so long as each would if it were alone, and no other rim comes first.
 - Two parts of one `boundary` that find each other, and face the same way, never both keep points that are exactly across from each other.
 
 **Where the proofs stop**
-- They take the geometry as given: how the other shapes are built, which of a mesh's triangles cancel, how a shape is transformed and broken into parts, its margin for rounding, a part's size, bounds and normal, whether it holds a point, which of its points is across from another, the point that it draws, where a rim is tried, and the range check itself.
+- They take the geometry as given: how the other shapes are built, which of a mesh's triangles cancel, how a shape is transformed and broken into parts, its margin for rounding, a part's size, bounds and normal, whether it holds a point, which of its points is across from another, the point that it draws, where a piece is tried, and the range check itself.
 - They don't say that every part of a shape is kept, or that some part keeps each point of the region. That nothing is left out is only tested.
 - That rims which all overlap really do agree depends on the geometry, so it's only tested, with up to 20 at a time. Rims that face opposite ways are left out.
-- Where every curve or surface near a point is within half the tolerance of it, they're all judged at that point. That this comes to the same is only tested. So is which cutter labels a point that's moved across.
+- Where every curve or surface near a point is within half the tolerance of it, and there's no mask of higher dimension, they're all judged at that point. That this comes to the same is only tested. So is which cutter labels a point that's moved across.
 - A region of one shape skips the search, unless it's a polyline or a mesh surface. So does the boundary of one ellipse, box or ellipsoid. That those are the safe cases is only tested.
 - Nothing is proved about chances, so uniformity is only tested.
 
@@ -97,12 +121,12 @@ The proofs cover the bookkeeping, from building a region to the samples that you
 All of that geometry, and so that points are really in the region, are uniform, and are no denser in overlaps. So are the other refusals, and that valid input is accepted. The tests:
 
 - measure each simple figure's density against its weight to a millionth, and compare counts of points with known lengths, areas and volumes;
-- compare random combinations and their boundaries with two models, one of grid cells and one of each shape's equation, and tangled polygons with a plain winding test;
+- compare random combinations, their masks and their boundaries with two models, one of grid cells and one of each shape's equation, and tangled polygons with a plain winding test;
 - compare stacks of nearly coinciding faces with a row of cells, and finely divided polygons with plain ones;
-- compare the faces that huge cutters leave with where random lines cross them, within a small budget;
+- compare the faces that huge cutters and masks leave with where random lines cross them, within a small budget;
 - compare stacks of close curves and surfaces, some of them subtracted, with a model of their heights, and meshes that have opposite triangles with ones that don't;
 - check that long chains of transforms neither join nor part figures;
-- try the tolerance, and the limits for rounding, zero size and range, from both sides;
+- try the tolerance, for overlaps and for ties with masks, and the limits for rounding, zero size and range, from both sides;
 - aim round numbers at the seams between a shape's parts;
 - try extreme numbers.
 
