@@ -65,7 +65,7 @@ A masked region has `a`'s dimension, and its points keep the piece and the part 
 
 **Ties.** A curve or a surface that runs along the boundary of a mask of higher dimension is within it. That includes the walls of holes and cuts, and the seams where the mask's pieces touch, but not a face that was cut away. It's judged by the same rounding and tolerance as overlaps, and so is lying on a mask that's a curve or a surface. What merely crosses has a strip about that wide within the mask. A curve along a crease, or along the edge of a surface that has no `boundary`, may go to either result, but only one.
 
-**Attempts.** `within` and its boundary only try each side about the bounding box of the other's part that it can reach. So a small plot in a huge terrain takes few attempts, and so does a huge box as a half-space, up to about 1e12 times the width of what's kept. But that's one box along the axes, so a mask of small shapes that are far apart may run out of attempts, and so may a thin, slanted one. Then mask by each shape, or by each short stretch, and unite the results: `a.within(p).union(a.within(q))` in place of `a.within(p.union(q))`. Each copy of `a` has its own piece numbers. `outside` tries all of `a`, as `minus` does.
+**Attempts.** `within` and its boundary only try each side about the bounding box of the other's part that it can reach. So a small plot in a huge terrain takes few attempts, and so does a huge box as a half-space, up to about 1e12 times the width of what's kept. But that's one box along the axes, so a mask of small shapes that are far apart may run out of attempts, and so may a thin, slanted one. Then mask by each shape, or by each short stretch, and unite the results: `a.within(p).union(a.within(q))` in place of `a.within(p.union(q))`. Each copy of `a` has its own piece numbers, and adds to the memory and to the time for an attempt. `outside` tries all of `a`, as `minus` does.
 
 **Nothing left.** A mask's shape of zero size holds nothing. If the mask has zero size, or the two bounding boxes are clearly further apart than the tolerance, `within` has zero size: it takes no attempts in a union, and can't be prepared alone. Any other empty result may do the same, or run out of attempts. Solids that only touch share no points and no boundary.
 

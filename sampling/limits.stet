@@ -129,6 +129,15 @@ fn extent_of(patches: [Patch], room: Extent, padding: Padding) -> Extent {
   Extent { bounds: bounds.expand(padding.around(margin)), margin }.within(room)
 }
 
+// Returns false if a patch is masked away all around a point, as its limit shows. That saves a
+// search for each copy, where a region is masked by many shapes in turn and the results are united.
+fn Territory.is_in_reach(self, index: Int, point: Point, margin: F64) -> Bool {
+  claim result == @may_reach(index, point, margin)
+
+  limit = @limits.get(@layout.patches[index].piece) else return true
+  @tries(index, point) or limit.bounds.expand(reach(margin)).contains_point(point)
+}
+
 // Whether a patch misses its limit, or only touches it. To draw from just where it touches would
 // find points that only rounding lets in.
 pub fn Territory.is_off_limits(self, patch: Patch) -> Bool {

@@ -50,11 +50,21 @@ spec fn Territory.is_hidden(self, drawn: Int, point: Point) -> Bool {
   if earlier.is_empty() {
     false
   } else if @is_layered(earlier, point, @margin_at(drawn, point)) {
-    any rival in earlier { @stands_across(rival, point) }
+    any rival in earlier {
+      @may_reach(rival, point, @margin_at(drawn, point)) and @stands_across(rival, point)
+    }
   } else {
     first_source(@layout.roles, @layout.terms_of(@stakes_at(drawn, point))) != patch.term
       or any rival in earlier { @layout.patches.get(rival)?.term == patch.term }
   }
+}
+
+spec fn Territory.may_reach(self, index: Int, point: Point, margin: F64) -> Bool {
+  opaque
+
+  patch = @layout.patches.get(index) else return false
+  limit = @limits.get(patch.piece) else return true
+  @is_tried(index, point) or limit.bounds.expand(reach(margin)).contains_point(point)
 }
 
 spec fn Territory.earlier_holders(self, drawn: Int, point: Point) -> [Int] {

@@ -34,6 +34,7 @@ proof fn hides_later(territory: Territory, a: Int, b: Int, point: Point) {
   require 0 <= a < territory.layout.patches.size, 0 <= b < territory.layout.patches.size
   require territory.layout.holders(point, territory.layout.patches[a].margin, a)
     == territory.layout.holders(point, territory.layout.patches[b].margin, b)
+  require territory.is_tried(a, point)
   require territory.stands(a, point), territory.stands_across(a, point)
 
   claim if territory.is_earlier(a, b) { territory.is_hidden(b, point) }

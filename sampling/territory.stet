@@ -257,7 +257,8 @@ fn Territory.is_covered(
   if earlier.is_empty() { return false }
   if @finds_layers(earlier, point, margin, edit scratch.rivals) {
     return earlier.any(
-      rival => @is_left_across(rival, point, edit scratch.here, edit scratch.beside)
+      rival => @is_in_reach(rival, point, margin)
+        and @is_left_across(rival, point, edit scratch.here, edit scratch.beside)
     )
   }
 

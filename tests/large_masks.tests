@@ -135,3 +135,13 @@ test "a thin slab keeps its slice however wide it is, until rounding wins" {
   slice = region.transformed(stretch(ones * 100.0)).within(slab)
   expect has_share(draw_briskly(slice, count: 1000), 0.5, p => p.z > 0.025)
 }
+
+test "a thousand such plots don't take a search for each" {
+  land = field(1e4)
+  var plots = land.within(ball())
+  for i in 1..1000 {
+    plots = plots.union(land.within(scatter.ball(vec3(9.0 * F64(i), 0.0, 0.0), 1.0)))
+  }
+
+  expect has_share(draw_briskly(plots, count: 300), 0.5, p => p.x < 4495.0)
+}
