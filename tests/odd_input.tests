@@ -1,7 +1,7 @@
 import random
 import scatter { Point, Region }
 import vectors { vec2, vec3 }
-import ./helpers { box_mesh, origin, stretch }
+import ./helpers { box_mesh, ones, origin, stretch, tilt }
 
 type Kind = segment | ellipse | polygon | mesh_surface | box | ellipsoid | mesh_solid
 
@@ -43,6 +43,33 @@ test "extreme numbers give finite points or a failure, and never a panic" (seed:
       if rng.chance(0.3) { region = region.transformed(stretch(odd_point(edit rng))) }
       if rng.chance(0.3) { region = region.boundary() }
       tolerance = if rng.chance(0.2) { odd_number(edit rng) } else { 0.0 }
+      region.prepare(tolerance).sample(edit rng, 3, max_attempts: 20)
+    } catch _ {
+      continue
+    }
+
+    expect samples.size == 3 and samples.all(sample => sample.point.is_finite())
+  }
+}
+
+fn any_odd_region(masks: Int, edit rng: random.Rng) -> Region {
+  kind = Kind.all[rng.below(Kind.all.size)]
+  var region =
+    build(kind, odd_point(edit rng).map(x => x % 3e59), odd_point(edit rng).map(x => x % 3e59))
+  if rng.chance(0.2) { region = region.boundary() }
+  if masks == 0 { return region }
+  mask = any_odd_region(masks - 1, edit rng)
+  if rng.chance(0.7) { region.within(mask) } else { region.outside(mask) }
+}
+
+test "the same goes for masks" (seed: u32) {
+  var rng = random.new(seed)
+  for _ in 0..100 {
+    samples = {
+      var region = any_odd_region(rng.between(1, 2), edit rng)
+      if rng.chance(0.3) { region = region.transformed(tilt(ones)) }
+      if rng.chance(0.2) { region = region.boundary() }
+      tolerance = if rng.chance(0.3) { odd_number(edit rng).abs() } else { 0.0 }
       region.prepare(tolerance).sample(edit rng, 3, max_attempts: 20)
     } catch _ {
       continue
