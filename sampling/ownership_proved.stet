@@ -131,6 +131,7 @@ pub proof fn a_stack_has_one_owner(territory: Territory, stack: [Spot]) {
     if i != first { order_decides(territory, spot, top) }
   }
 
+  // None of them beats the leader, and no other rim does, so it keeps its point.
   prove territory.owns(top.patch, top.point)
 }
 

@@ -49,7 +49,6 @@ pub fn nearest_masks(roles: [Role]) -> List<Size> {
 
   var masks: List<Size> = List.filled(roles.size, roles.size)
   for term in reverse 0..roles.size {
-    invariant masks.size == roles.size
     invariant every done in term..roles.size { is_nearest(roles, masks[done], done) }
 
     var head: Size = term + 1

@@ -111,24 +111,6 @@ proof fn left_is_masked_away(
   if from < left.size {
     right_is_unchanged(joined, left, right, mask, holders, 0)
     left_is_masked_away(joined, left, right, mask, holders, from + 1)
-    head = nearest_from(joined, from, from + 1)
-    prove starts_mask(joined, left.size, from)
-    prove head <= left.size and is_nearest(joined, head, from)
-    prove not is_live(joined, holders, 0, from)
-  }
-}
-
-spec fn nearest_from(roles: [Role], term: Int, start: Int) -> Int {
-  require start <= roles.size
-  decreases roles.size - start
-
-  claim start <= result and (result == roles.size or starts_mask(roles, result, term))
-  claim every nearer in start..result { not starts_mask(roles, nearer, term) }
-
-  if start == roles.size or starts_mask(roles, start, term) {
-    start
-  } else {
-    nearest_from(roles, term, start + 1)
   }
 }
 

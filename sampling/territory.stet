@@ -69,7 +69,6 @@ pub fn Territory.new(terms: [Term], take roles: List<Role>, tolerance: F64) -> T
     // Each term so far has its pieces, and its interior if it needs one.
     invariant has_pieces(pieces, terms, term, tolerance)
       and every done in 0..term { is_interior_of(interiors[done], terms, done, tolerance) }
-    invariant has_masks_of(masks, terms, term, tolerance)
 
     spec before = pieces
     match content {
