@@ -1,6 +1,5 @@
 // Cuts convex figures down to a window, which is a box along the axes.
 
-import arrays
 import extra/space { Mat3 }
 import ./frame { Frame }
 import ./measures { Bounds, Point, Tetrahedron }
@@ -68,7 +67,8 @@ pub fn tetrahedron_in(corners: Tetrahedron, window: Bounds) -> List<Tetrahedron>
 fn cells_below(cells: [Tetrahedron], height_of: fn(Point) -> F64) -> List<Tetrahedron> {
   var kept = List<Tetrahedron>()
   for cell in cells {
-    var corners = arrays.map(cell, at => Corner { at, height: height_of(at) })
+    var corners = [Corner { at: cell[0], height: 0.0 }; 4]
+    for i, at in cell { corners[i] = Corner { at, height: height_of(at) } }
     corners.sort_with((p, q) => p.height < q.height)
     [a, b, c, d] = corners
     match corners.count(corner => corner.height <= 0.0) {

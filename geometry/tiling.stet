@@ -4,7 +4,6 @@
 // few of their bounding boxes meet at any point, and one that's thinner than a rounding error still
 // has its right area. Neither would be so once they were turned.
 
-import arrays
 import vectors { vec3 }
 import extra/space/bvh
 import ../sampling/lottery { Fraction, Lottery }
@@ -57,7 +56,8 @@ pub fn Tiling.holds(self, point: Point, margin: F64) -> Bool {
 // Visits the part of each tile that's in the window, as a convex ring in the plane's coordinates.
 pub fn Tiling.visit_in(self, window: Bounds, visit: fn([Point])) {
   for tile in @tiles {
-    bounds = Bounds.from_points(arrays.map(tile, corner => @plane.place(corner)))
+    [a, b, c] = tile
+    bounds = Bounds.from_points([@plane.place(a), @plane.place(b), @plane.place(c)])
     if window.contains_bounds(bounds) {
       visit(tile)
     } else if window.intersects(bounds) {
