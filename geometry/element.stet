@@ -102,6 +102,21 @@ pub fn Element.is_fringe(self, part: Bounds, blur: F64) -> Bool {
   }
 }
 
+// Whether a polygon or a mesh reaches less than half of `blur` in through a window's sides. One may
+// wrap around a corner, and then the bounds of its part don't show how thin that is.
+pub fn Element.only_skirts(self, window: Bounds, blur: F64) -> Bool {
+  if self is not (:polygon(_) | :mesh(_)) { return false }
+  (whole, inset) = (@bounds(), @slopes() * (blur / 2.0))
+
+  // Only the sides that it passes through are moved in.
+  middle = Bounds {
+    low: window.low + (window.low - whole.low).max(Point.zero()).min(inset),
+    high: window.high - (whole.high - window.high).max(Point.zero()).min(inset),
+  }
+
+  not middle.is_empty() and @bounds_in(middle).is_empty()
+}
+
 // Returns how fast each coordinate can change along the element, wherever one is on it.
 fn Element.slopes(self) -> Point {
   normal = match self {

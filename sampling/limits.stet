@@ -159,5 +159,7 @@ fn Limit.excludes(self, patch: Patch) -> Bool {
   if inner.is_empty() { return false }
 
   // Where it touches at one point, all that's there shrinks with the room that's left for rounding.
-  3.0 * inner.size().length() < outer.size().length() or patch.element.is_fringe(inner, blur)
+  3.0 * inner.size().length() < outer.size().length()
+    or patch.element.is_fringe(inner, blur)
+    or patch.element.only_skirts(core, blur)
 }

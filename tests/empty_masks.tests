@@ -5,7 +5,8 @@ import scatter { Region, Transform }
 import vectors { vec2, vec3 }
 import extra/space
 import ./helpers {
-  box_mesh, draw_briskly, has_no_points, has_share, move, ones, origin, piece_has_share, tilt,
+  box_mesh, draw, draw_briskly, has_no_points, has_share, move, ones, origin, piece_has_share,
+  square, tilt,
 }
 
 fn ball() -> Region { scatter.ball(origin, 1.0) }
@@ -67,6 +68,26 @@ test "nor do solids where an edge touches a slanted face" {
     each(scatter.box(vec3(0.0, -5.0, -5.0), ones * 5.0), scatter.ball(vec3(2.0, 0.0, 0.0), 2.0))
   common = cube().within(other.transformed(Transform { linear, at: vec3(1.0, 1.0, 0.5) }))
   expect has_no_points(common, 0.0, 200_000) and has_no_points(common.boundary())
+}
+
+// It has the cube in its corner, once that's moved to x = 2 and y = 1.
+fn bracket() -> Region {
+  var mesh = box_mesh(vec3(0.0, 2.0, 0.0), ones * 3.0)
+  mesh.add_box(vec3(1.0, 1.0, 1.0), vec3(2.0, 3.0, 2.0))
+  mesh.add_box(vec3(0.0, 1.0, 0.0), ones * 2.0)
+  mesh.solid()
+}
+
+test "nor does a mesh or a polygon that touches a mask on two sides" {
+  corner = move(vec3(2.0, 1.0, 0.0))
+  notched = scatter.polygon(square(0.0, 0.0, 3.0), [square(2.0, 0.0, 2.0)])
+  tile = scatter.polygon(square(0.0, 0.0, 1.0))
+  (region, mask) = each((bracket(), cube()), (notched, cube()), (notched, tile))
+  expect has_no_points(region.within(mask.transformed(corner)))
+
+  // If it reaches in a little further than rounding, it keeps a strip along each side.
+  pushed = mask.transformed(corner).transformed(move(vec3(-1e-12, 1e-12, 0.0)))
+  expect has_share(draw(region.within(pushed), 200), 0.5, p => p.y < 2.0)
 }
 
 test "a sheet or a segment that only ends at a mask has no points within it" {
