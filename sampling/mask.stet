@@ -79,10 +79,15 @@ fn Mask.is_beside(self, tie: Tie, wall: Wall, ways: [Point]) -> Bool {
   foot = wall.foot(point)
   if ways.any(way => @has_both(point + way * step, foot + way * step, margin)) { return true }
 
+  // A nudge from a boundary's crease leaves the point on the next face too. That face is judged by
+  // steps along this one, so rounding would decide unless they were lifted off it.
+  lift = if @walls.is_solid { Point.zero() } else { wall.up * (nudge / 2.0) }
+  (near, on) = (point + lift, foot + lift)
+
   // What's thinner than a step holds what's really inside it. If it's a whole shape, it holds
   // what's on it too. If it's what an inexact cut left behind, that face was meant to be cut away.
-  if ways.any(way => @has_both(point + way * nudge, point - way * nudge, margin)) { return true }
-  ways.any(way => @territory.contains(foot + way * nudge, margin))
+  if ways.any(way => @has_both(near + way * nudge, near - way * nudge, margin)) { return true }
+  ways.any(way => @territory.contains(on + way * nudge, margin))
     and not ways.any(way => @is_in_term(wall.term, foot + way * step, margin))
 }
 

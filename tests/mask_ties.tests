@@ -1,7 +1,9 @@
 // A curve or a surface that runs along the boundary of a mask of higher dimension is within it.
 
+import random
 import scatter { Point, Region, Sample, Transform }
 import vectors { vec2, vec3 }
+import extra/space
 import ./helpers {
   box_mesh, draw_briskly, has_no_points, has_share, is_likely, move, ones, origin, tilt, undo,
 }
@@ -136,6 +138,13 @@ test "a mask that's thinner than the tolerance holds what's in it, and a shape w
   expect goes(true, ground(height), mask, tolerance, any_transform())
 }
 
+test "so does a strip that's narrower than the tolerance" {
+  y = each(0.0001, 0.0, -0.0005)
+  road = scatter.segment(vec3(0.1, y, 0.0), vec3(0.9, y, 0.0))
+  strip = scatter.rectangle(origin.xy(), vec2(1.0, 0.0002))
+  expect goes(true, road, strip, tolerance, any_transform())
+}
+
 test "a road along the foot of a box is within it, unless that edge was cut away" {
   road = scatter.segment(origin, vec3(4.0, 0.0, 0.0))
   placed = any_transform()
@@ -144,6 +153,16 @@ test "a road along the foot of a box is within it, unless that edge was cut away
   expect units_have_shares(samples.map(s => Sample { ..s, point: undo(placed, s.point) }), [
     0.5, 0.0, 0.5, 0.0,
   ])
+}
+
+test "nor is it within a boundary where that edge was cut away" {
+  var rng = random.new(each(0..20))
+  axis = vec3(rng.float(), rng.float(), rng.float())
+  turn = space.Quat.from_axis_angle(axis, 6.0 * rng.float()) else panic("the axis isn't 0")
+  placed = Transform.from_scale_rotation_translation(ones, turn, ones)
+  solid = each(block(0.0, 3.0), box_mesh(origin, vec3(3.0, 1.0, 1.0)).solid())
+  road = scatter.segment(vec3(1.1, 0.0, 0.0), vec3(1.9, 0.0, 0.0))
+  expect goes(false, road, solid.minus(block(1.0, 2.0)).boundary(), each(0.0, tolerance), placed)
 }
 
 test "a curve along a crease, or the edge of a masked surface, goes to just one result" {
