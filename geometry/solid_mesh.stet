@@ -133,6 +133,8 @@ pub fn SolidMesh.corners_in(self, window: Bounds) -> List<Point> {
   @tree.query_box(wider, edit near)
   for index in near {
     triangle = @triangles[index]
+    [a, b, c] = triangle
+    if area_vector(b - a, c - a) == Point.zero() { continue }  // It needn't be near the solid.
     if wider.contains_bounds(Bounds.from_points(triangle)) {
       corners.extend(triangle)
     } else {

@@ -90,6 +90,12 @@ test "nor does a mesh or a polygon that touches a mask on two sides" {
   expect has_share(draw(region.within(pushed), 200), 0.5, p => p.y < 2.0)
 }
 
+test "nor does a mesh whose triangles of no area reach into a mask" {
+  var mesh = box_mesh(vec3(0.0, 0.0, 2.0), vec3(3.0, 2.0, 2.0))
+  mesh.add_box(vec3(1.0, 0.0, 0.0), vec3(2.0, 1.0, 2.0))
+  expect has_no_points(mesh.solid().within(cube().transformed(move(ones))))
+}
+
 test "a sheet or a segment that only ends at a mask has no points within it" {
   figure =
     each(scatter.rectangle(vec2(1.0, 0.0), vec2(2.0, 1.0)), scatter.segment(ones, ones * 2.0))
