@@ -79,7 +79,7 @@ A masked region has `a`'s dimension, and its points keep the piece and the part 
 
 An attempt draws a point from one piece, and misses if that point was subtracted or masked away, is buried or belongs to an earlier piece. The budget is `max_attempts`, or by default 1,000 for each point and 10,000 more. It runs out if little or nothing is left of the pieces. A `boundary` only tries a subtracted shape's surface about the bounding box of what it's subtracted from, so a huge box will do for a half-space. But rounding grows with a shape's coordinates, so keep a cutter's within about 1e12 times the width of what it cuts. At 1e13 it blurs the cut's edge, and at 1e14 it hides the whole boundary. A solid mesh is tried in its bounding box or in cones from its middle, so it misses often if it's mostly hollow, or if its shells are far apart. Shells that cancel in any other way than triangle by triangle still take attempts, and may use them all up.
 
-In benchmark/, a million points take about 0.1 s from one shape, 0.5 s from a polygon of a million vertices, and 2 to 4 s on or in a mesh of a million triangles. Each is prepared in about 2 s or less. Masking one of those, or using it as a mask, takes up to about twice as long. A polygon takes longer to prepare the more edges a level line crosses at once, up to the square of its size for one that's all long spikes (18 s for 100,000 vertices), and up to the cube if its edges cross each other (6 s for 2,000 random vertices). Combining `a` with `b` takes time for each shape in `b`, so grow a large region as `region.union(piece)`. The other way around takes 12 s for 40,000 pieces.
+In benchmark/, a million points take about 0.1 s from one shape, 0.5 s from a polygon of a million vertices, and 2 to 4 s on or in a mesh of a million triangles. Each is prepared in about 2 s or less. Masking one of those, or using it as a mask, takes up to two or three times as long. A polygon takes longer to prepare the more edges a level line crosses at once, up to the square of its size for one that's all long spikes (18 s for 100,000 vertices), and up to the cube if its edges cross each other (6 s for 2,000 random vertices). Combining `a` with `b` takes time for each shape in `b`, so grow a large region as `region.union(piece)`. The other way around takes 12 s for 40,000 pieces.
 
 An attempt takes time for each shape, triangle or segment whose bounding box holds its point. So it's slow where many are nested (0.1 ms among 1,000 rings, one inside the next), or are long and slanted (1 ms on a mesh that's a fan of 100,000 slivers). If curves or surfaces are subtracted, an attempt in an overlap takes a second search, and if they lie a little apart there, up to one more for each that overlaps. With a mask of higher dimension, it may take those in any overlap.
 
@@ -97,7 +97,7 @@ The proofs cover the bookkeeping, from building a region to the samples that you
 **Masks**
 - `within` and `outside` fail exactly when the mask's dimension is lower. They keep `a`'s dimension, and every shape in the order given.
 - Given which pieces hold a point, it's within a mask if it's in both sides, and outside if it's in the left and not the mask, however they nest. So each piece that has the point in `a` has it in exactly one of the two, and no other piece has it in either. A mask of higher dimension counts as one piece here.
-- A point only counts if a piece of its nearest mask holds it, unless that mask is inside a `boundary`.
+- If a shape was put `within` masks, its point only counts if a piece of the first of them holds it. That leaves out a mask that's inside a `boundary`.
 - Whether a mask of higher dimension holds a point is only tested, and that includes all ties. So is where each piece of a region that has a `within` is tried: that it leaves nothing out, that it takes few attempts, and when it has zero size.
 
 **Requests,** by `sample` or `sample_with`
