@@ -1,16 +1,18 @@
 # Notes
 
 ## Open questions
-None.
+1. **May a snapped point leave the region?** The nearest grid point may be outside it, in a hole or masked away, and rule 1 forbids that. So such an attempt misses, and the other grid points keep their chances in proportion. A flat shape that's tilted, or lies between two levels of the grid, then only gives the grid points that are in its plane, and runs out of attempts if there are none. To get those points anyway, rules 1 and 4 would need an exception.
+2. **Is a grid point on the edge of a subtracted shape subtracted?** It's taken to be, since that's the safe side of rule 1, and `within` and `outside` then never share a grid point.
 
 ## Rules that must always hold
 1. Every point is in the region that I built, and none is in a hole, in what I subtracted or in what I masked away.
-2. Equal lengths, areas or volumes are equally likely, however a shape is curved or stretched and however a mask's pieces overlap, and none of a cut's face is left out, however large the cutter.
+2. Equal lengths, areas or volumes are equally likely, however a shape is curved or stretched and however a mask's pieces overlap, and none of a cut's face is left out, however large the cutter. With a step, chances are judged before snapping.
 3. Where pieces overlap, the overlap counts once: never twice, and never not at all. Of a boundary's rims that face the same way and all overlap each other, exactly one counts, however many there are.
 4. A point's label names a piece that the point is in, and never a piece of zero size.
 5. I get exactly as many points as I asked for, or I'm told that the attempt budget ran out, and no more attempts are made than the budget allows.
 6. Regions of different dimensions are never united or subtracted, nothing is masked by a lower dimension, and input that has no meaning is refused.
 7. `within` and `outside` split a region: each bit of its length, area or volume is in exactly one of the two.
+8. With a step, every coordinate of every point is a whole multiple of it. Without one, nothing is snapped.
 
 ## Other rules
 - Points have three coordinates, and there's no fourth dimension.
@@ -20,7 +22,7 @@ None.
 - A cutter's or a mask's own cutters and masks are judged at the point that's being cut. With sheets a, c and d at heights of 0, 0.6 and 1.2 tolerances, `a.minus(c.minus(d))` has no points, though `c.minus(d)` has none either.
 - A curve or a surface is within a mask of higher dimension where it's inside the mask, or overlaps its boundary or a seam between its pieces. A face that was cut away doesn't count, even if the cut falls short of it by less than the tolerance. A wall that's left that thin only holds what's really inside it, but a whole shape that thin holds what's on it too.
 - What only reaches into a mask by about 3e-14 of their largest coordinates may be in neither result. With a tolerance, a curve or a surface that ends at a mask of higher dimension, or crosses a curve or a surface, may give points from a strip that wide.
-- A mask's shape of zero size holds nothing. `within` has zero size if its mask has, or if the two bounding boxes are clearly further apart than the tolerance. Any other empty result may have zero size or run out of attempts. Solids that only touch share no points and no boundary.
+- A mask's shape of zero size holds nothing. `within` has zero size if its mask has, or if the two bounding boxes are clearly further apart than the tolerance. Any other empty result may have zero size or run out of attempts. Solids that only touch share no boundary, and no points but snapped ones.
 - There's no limit on the size of the input.
 - A point may be off its shape by a rounding error.
 - A shape, a mesh's triangle, a polyline's segment or a polygon's side has zero size if it's thinner than about 1e-15 of the shape's largest coordinate, or than 1e-60. A polygon's area is judged as a whole, but a solid mesh has zero size if all its triangles do. Such a shape adds nothing to a boundary either.
@@ -39,3 +41,7 @@ None.
 - A request that fails returns none of the points that it found.
 - Curves, mesh surfaces, boundaries and anything that's masked by a higher dimension have no `boundary`. Flat shapes have one only if they and their masks are in one plane to within rounding, whatever the `tolerance`, and one of zero size may count against that.
 - A transform is refused if it has no inverse, or is so extreme that none can be computed, as when it scales every axis by 1e-110.
+- With a step, each coordinate goes to the nearest multiple, after all transforms, and exactly halfway may go either way. A multiple is right to within rounding, and is the very number that its decimals would be read as if the step is 0.1, 0.01 or 0.001. Zero is never negative. A step that's too fine to change a coordinate leaves it as it is.
+- A step that's negative or not finite is refused. So is any step but 0 for a region that keeps a curve, a sphere, a mesh surface or a boundary, even one of zero size.
+- A snapped point is labeled where it lands, which needn't be in the piece that it was drawn from. Two points may land on the same spot.
+- For a snapped point, each shape includes its edge, to within about 2e-15 of its largest coordinate, and a polygon includes the edges of its holes. The tolerance never lets a snapped point be off the shape that labels it, but it applies to cutters and masks as usual.
