@@ -93,6 +93,7 @@ The proofs cover the bookkeeping, from building a region to the samples that you
 - They keep every shape, in the order given. `transformed` and `boundary` keep the shapes, their order and what's subtracted from what. `transformed` keeps the dimension, and `boundary` lowers it by one.
 - Given which pieces hold a point, it's in a union if it's in either side, and in a difference if it's in the left and not the right, however they nest.
 - `prepare` accepts no tolerance that's negative or not finite, and no region with a shape that fails the range check, even inside a `boundary` or a mask.
+- In a region that has no `within`, every part of every kept shape takes part in the draw, with its own labels. For a `boundary`, that's every part of each shape's rim. Such a region is only refused for zero size if it has no such part. The weight that each part gets is only tested.
 
 **Masks**
 - `within` and `outside` fail exactly when the mask's dimension is lower. They keep `a`'s dimension, and every shape in the order given.
@@ -110,7 +111,7 @@ The proofs cover the bookkeeping, from building a region to the samples that you
 
 **Where the proofs stop**
 - They take the geometry as given: how the other shapes are built, which of a mesh's triangles cancel, how a shape is transformed and broken into parts, its margin for rounding, a part's size, bounds and normal, whether it holds a point, which of its points is across from another, the point that it draws, where a piece is tried, and the range check itself.
-- They don't say that every part of a shape is kept, or that some part keeps each point of the region. That nothing is left out is only tested.
+- They don't say that a shape's parts cover all of it, or that some part keeps each point of the region. That no point is left out is only tested.
 - That rims which all overlap really do agree depends on the geometry, so it's only tested, with up to 20 at a time. Rims that face opposite ways are left out.
 - Where every curve or surface near a point is within half the tolerance of it, and there's no mask of higher dimension, they're all judged at that point. That this comes to the same is only tested. So is which cutter labels a point that's moved across.
 - A region of one shape skips the search, unless it's a polyline or a mesh surface. So does the boundary of one ellipse, box or ellipsoid. That those are the safe cases is only tested.

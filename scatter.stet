@@ -12,8 +12,8 @@ import ./geometry/shape { Form, Shape, dimension_of, share_a_plane }
 import ./geometry/solid_mesh { corners_of, is_closed, uncanceled }
 import ./geometry/placement
 import ./problem
-import ./sampling/term { Term, has_dimension, is_moved, shapes_of }
-import ./sampling/territory { Territory }
+import ./sampling/term { Term, has_dimension, has_within, is_moved, shapes_of }
+import ./sampling/territory { Territory, only_within_needs_limits }
 import ./sampling/lottery
 import ./sampling/roles { Role, intersect, is_joined, subtract, unite }
 import ./sampling/sampler
@@ -292,10 +292,24 @@ pub fn Region.prepare(self, tolerance: F64 = 0.0) -> Sampler fails Problem {
     }
   }
 
+  // Only `within` may leave a part of a kept shape out of the draw.
+  claim if not has_within(@terms, @roles) {
+    (if succeeds { sampler.draws_every_part(result, @terms, @roles) })
+      and if fails Problem(problem) and problem is :zero_size {
+        not sampler.has_kept_part(@terms, @roles)
+      }
+  }
+
   if not tolerance.is_finite() { fail :not_finite }
   if tolerance < 0.0 { fail :negative_tolerance }
   if not @terms.all(term => term.is_in_range()) { fail :too_large }
-  territory = Territory.new(@terms, @roles, tolerance).limited(@dimension == 3, tolerance)
+  whole = Territory.new(@terms, @roles, tolerance)
+  proof only_within_needs_limits(whole, @terms, @roles, tolerance)
+  territory = whole.limited(@dimension == 3, tolerance)
+  proof if not has_within(@terms, @roles) {
+    sampler.no_part_is_left_out(territory, @terms, @roles, tolerance)
+  }
+
   sampler.prepare(territory) else fail :zero_size
 }
 

@@ -18,11 +18,26 @@ fn Padding.around(self, margin: F64) -> F64 { @gap + @share * (reach(margin) - @
 // Gives each piece its limit, unless there's no `within` to set any.
 pub fn Territory.limited(take self, is_solid: Bool, tolerance: F64) -> Territory {
   claim result.has_same_makeup(old self)
+  claim if not (old self).needs_limits() { identical(result, old self) }
 
-  has_within = @layout.has_masks()
-    or @interiors.any(interior => interior is some(own) and own.layout.has_masks())
-  if has_within { @limits = @find_limits(is_solid, tolerance) }
+  if @needs_limits() { @limits = @find_limits(is_solid, tolerance) }
   self
+}
+
+pub fn Territory.needs_limits(self) -> Bool {
+  @layout.has_masks()
+    or @interiors.any(interior => interior is some(own) and own.layout.has_masks())
+}
+
+pub proof fn only_within_needs_limits(
+  territory: Territory,
+  terms: [Term],
+  roles: [Role],
+  tolerance: F64,
+) {
+  require territory.is_made_of(terms, roles, tolerance)
+
+  claim if territory.needs_limits() { has_within(terms, roles) }
 }
 
 pub fn Territory.has_limits(self) -> Bool { not @limits.is_empty() }

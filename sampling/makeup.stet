@@ -99,6 +99,30 @@ pub proof fn patch_is_from_its_shape(
   prove is_piece_of(piece, shape, number, terms[number] is :boundary(_, _), tolerance)
 }
 
+// The other way around: no part of a shape is without its patch.
+pub proof fn every_part_has_a_patch(
+  territory: Territory,
+  terms: [Term],
+  roles: [Role],
+  tolerance: F64,
+) {
+  require territory.is_made_of(terms, roles, tolerance)
+
+  claim every number, term in terms {
+    term is :mask(_, _) or every index, shape in shapes_of(term) {
+      every part in parts_of(shape, term is :boundary(_, _)) {
+        any patch in territory.layout.patches {
+          patch.term == number and stands_for(patch, shapes_before(terms, number) + index, part)
+        }
+      }
+    }
+  }
+}
+
+pub spec fn stands_for(patch: Patch, piece: Int, part: Part) -> Bool {
+  patch.piece == piece and patch.part == part.number and identical(patch.element, part.element)
+}
+
 // Returns which of the first `count` terms has this piece.
 spec fn term_with(terms: [Term], count: Int, piece: Int) -> Int {
   require 0 <= count <= terms.size, 0 <= piece < shapes_before(terms, count)

@@ -11,6 +11,52 @@ spec fn source_patches(territory: Territory) -> [Int] {
 
 spec fn is_kept(layout: Layout, patch: Patch) -> Bool { layout.roles.get(patch.term) == :kept }
 
+// Whether each part of each kept shape is in the lottery, with its own labels.
+pub spec fn draws_every_part(sampler: Sampler, terms: [Term], roles: [Role]) -> Bool {
+  has_every_part(sampler.territory.layout, sampler.sources, terms, roles)
+}
+
+spec fn has_every_part(layout: Layout, sources: [Int], terms: [Term], roles: [Role]) -> Bool {
+  every number, term in terms {
+    roles.get(number) != :kept or every index, shape in shapes_of(term) {
+      every part in parts_of(shape, term is :boundary(_, _)) {
+        any source in sources {
+          layout.patches.get(source) is some(patch)
+            and stands_for(patch, shapes_before(terms, number) + index, part)
+        }
+      }
+    }
+  }
+}
+
+pub spec fn has_kept_part(terms: [Term], roles: [Role]) -> Bool {
+  any number, term in terms {
+    roles.get(number) == :kept
+      and any shape in shapes_of(term) { not parts_of(shape, term is :boundary(_, _)).is_empty() }
+  }
+}
+
+// Only a limit can keep a part out of the lottery.
+pub proof fn no_part_is_left_out(
+  territory: Territory,
+  terms: [Term],
+  roles: [Role],
+  tolerance: F64,
+) {
+  require territory.is_made_of(terms, roles, tolerance), not territory.has_limits()
+  require every i, term in terms {
+    if term is :mask(_, _) { roles.get(i) != :kept }
+  }
+
+  claim has_every_part(territory.layout, source_patches(territory), terms, roles)
+  claim if has_kept_part(terms, roles) { not source_patches(territory).is_empty() }
+
+  every_part_has_a_patch(territory, terms, roles, tolerance)
+  prove every index, patch in territory.layout.patches {
+    if is_kept(territory.layout, patch) { source_patches(territory).has(index) }
+  }
+}
+
 // Whether the sample comes of a point that was drawn from a patch that's kept and that owns it, and
 // has the labels of a patch that may label that point.
 spec fn is_rightful(sampler: Sampler, sample: Sample) -> Bool {

@@ -9,7 +9,9 @@ import ../geometry/crop { Crop, Fit }
 import ../geometry/element { Element }
 import ../geometry/measures { Bounds, Point }
 import ../geometry/shape { has_size }
-import ./territory { Scratch, Spot, Territory, parts_of, patch_is_from_its_shape }
+import ./territory {
+  Scratch, Spot, Territory, every_part_has_a_patch, parts_of, patch_is_from_its_shape, stands_for,
+}
 import ./layout { Layout, Patch }
 import ./roles { Role }
 import ./term { Term, shapes_before, shapes_of }

@@ -65,6 +65,13 @@ pub spec fn has_dimension(term: Term, dimension: Int) -> Bool {
   }
 }
 
+// Whether `within` was used on the region, or on what one of its boundaries encloses.
+pub spec fn has_within(terms: [Term], roles: [Role]) -> Bool {
+  (any role in roles { role is :masks(_, _) }) or any term in terms {
+    term is :boundary(_, inner) and any role in inner { role is :masks(_, _) }
+  }
+}
+
 // Whether `after` is `before` with each of its shapes transformed, and nothing else changed.
 pub spec fn is_moved(after: Term, before: Term, transform: Transform) -> Bool {
   match before {

@@ -24,7 +24,7 @@ import ../geometry/shape { Part, Shape, has_size, plane_setter }
 import ./extents { Extent, extents_of }
 import ./layout { Hits, Layout, Patch, Piece, is_clear, is_held, is_in_pieces, reach }
 import ./mask { Mask }
-import ./term { Term, shapes_before, shapes_of }
+import ./term { Term, has_within, shapes_before, shapes_of }
 import ./roles { Role, first_source, is_live, is_nearest, is_source }
 import ./windows { windows_of }
 
@@ -60,7 +60,7 @@ pub data Scratch {
 }
 
 pub fn Territory.new(terms: [Term], take roles: List<Role>, tolerance: F64) -> Territory {
-  claim result.is_made_of(terms, roles, tolerance)
+  claim result.is_made_of(terms, roles, tolerance) and not result.has_limits()
 
   var pieces = List<Piece>(), interiors = List<Interior?>(), masks = Map<Size, Mask>()
   for term, content in terms {
