@@ -9,6 +9,7 @@ import ./tiling { Tiling }
 import ./frame { Frame }
 import ./measures {
   Bounds, Point, area_vector, in_triangle, is_over, leads_along, least_height, overlap, slack_of,
+  touches_triangle,
 }
 
 // Those with only a frame are unit figures in its coordinates.
@@ -161,6 +162,32 @@ pub fn Element.holds(self, point: Point, margin: F64) -> Bool {
     :mesh(mesh) => mesh.holds(point)
     :zone(bounds) => bounds.expand(margin).contains_point(point)
   }
+}
+
+// Like `holds`, but it takes in the element's edge, and about `slack` beyond. A random point is
+// hardly ever on an edge, but a grid's points often are, and rounding mustn't decide for them.
+pub fn Element.touches(self, point: Point, margin: F64, slack: F64) -> Bool {
+  match self {
+    :triangle(a, b, c) => touches_triangle([a, b, c], point, margin, slack)
+    :polygon(tiling) => tiling.holds(point, margin, slack)
+    :disk(frame) => {
+      local = frame.locate(point)
+      touches_ball(frame, Point.of(local.xy(), 0.0), slack) and local.z.abs() <= margin
+    }
+    :box(frame) => {
+      (past, gradients) = ((frame.locate(point) - 0.5).abs() - 0.5, frame.gradients)
+      past.x <= slack * gradients.x.length()
+        and past.y <= slack * gradients.y.length()
+        and past.z <= slack * gradients.z.length()
+    }
+    :ball(frame) => touches_ball(frame, frame.locate(point), slack)
+    :mesh(mesh) => mesh.touches(point, slack)
+    :segment(_, _) | :circle(_) | :sphere(_) | :zone(_) => @holds(point, margin)
+  }
+}
+
+fn touches_ball(frame: Frame, local: Point, slack: F64) -> Bool {
+  local.length_squared() <= 1.0 or is_on_shell(frame, local, slack)
 }
 
 // Close to the shell, the distance from it is the error in its equation over that error's slope.

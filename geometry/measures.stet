@@ -67,6 +67,14 @@ pub fn is_over(corners: Triangle, up: Point, point: Point, slack: Point) -> Bool
     and leads_along(up.cross(a - c), point - c, slack)
 }
 
+// Whether a point is within `margin` of a triangle's plane, and about `slack` of being over it.
+pub fn touches_triangle(corners: Triangle, point: Point, margin: F64, slack: F64) -> Bool {
+  [a, b, c] = corners
+  normal = area_vector(b - a, c - a)
+  is_over(corners, normal, point, Point { x: slack, y: slack, z: slack })
+    and normal.dot(point - a).abs() <= margin * normal.length()
+}
+
 pub fn volume_of(corners: Tetrahedron) -> F64 {
   [a, b, c, d] = corners
   area_vector(b - a, c - a).dot(d - a).abs() / 6.0

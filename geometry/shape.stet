@@ -14,6 +14,10 @@ import ./tiling { Tiling }
 const max_coordinate = 1e60
 const min_thickness = 1e-60
 
+// A grid's point is on a shape's edge if it's within this share of the shape's rounding. It's
+// small, since a point that's let in may be that far outside.
+pub const slack_share = 1.0 / 8.0
+
 pub type Form =
   | polyline(List<Point>)
   | ellipse(FlatPoint, FlatPoint)

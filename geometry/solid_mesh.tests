@@ -49,3 +49,10 @@ test "an edge turns the other way for its other triangle, even if the ray runs t
     expect turn(from, to).abs() == 1.0 and turn(to, from) == -turn(from, to)
   }
 }
+
+test "a mesh doesn't touch the walls of shells that cancel" {
+  inverted = pyramid(Point.zero(), 3.0).map(([a, b, c]) => [c, b, a])
+  mesh = SolidMesh.new(pyramid(Point.zero(), 3.0) + inverted) else panic("it has triangles")
+  point = each(Point.zero(), vec3(1.0, 0.0, 0.0), vec3(1.0, 1.0, 0.0), vec3(1.0, 1.0, 1.0))
+  expect not mesh.touches(point, 1e-14)
+}

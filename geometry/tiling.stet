@@ -42,15 +42,15 @@ pub fn Tiling.new(plane: Frame, take tiles: List<Triangle>, perimeter: F64) -> T
 
 fn area_of(tile: Triangle) -> F64 { (tile[1] - tile[0]).cross(tile[2] - tile[0]).z / 2.0 }
 
-// The point may be up to `margin` off the plane.
-pub fn Tiling.holds(self, point: Point, margin: F64) -> Bool {
+// The point may be up to `margin` off the plane, and about `beyond` past an edge.
+pub fn Tiling.holds(self, point: Point, margin: F64, beyond: F64 = 0.0) -> Bool {
   local = @plane.locate(point)
   if not (local.z.abs() <= margin) { return false }
 
-  flat = Point { ..local, z: 0.0 }
+  (flat, slack) = (Point { ..local, z: 0.0 }, @slack + vec3(beyond, beyond, beyond))
   var near = List<Int>()
-  @tree.query_box(Bounds { low: flat - @slack, high: flat + @slack }, edit near)
-  near.any(index => is_over(@tiles[index], vec3(0.0, 0.0, 1.0), flat, @slack))
+  @tree.query_box(Bounds { low: flat - slack, high: flat + slack }, edit near)
+  near.any(index => is_over(@tiles[index], vec3(0.0, 0.0, 1.0), flat, slack))
 }
 
 // Visits the part of each tile that's in the window, as a convex ring in the plane's coordinates.
