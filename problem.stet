@@ -11,6 +11,8 @@ pub type Problem =
   | no_boundary
   | too_large
   | zero_size
+  | negative_step
+  | cannot_snap
 
 Problem is Shown {
   fn text(self) -> Text {
@@ -29,6 +31,10 @@ Problem is Shown {
         "only a solid, or flat shapes that lie in one plane with their masks, can give a boundary"
       :too_large => "a coordinate is beyond 1e60, where sizes would overflow"
       :zero_size => "every piece that points could come from has zero size"
+      :negative_step => "the step is negative"
+      :cannot_snap =>
+        "a step is only for solids and flat shapes, since snapping would take points off a curve, "
+          + "a sphere, a mesh surface or a boundary"
     }
   }
 }

@@ -283,7 +283,11 @@ pub fn Region.transformed(take self, transform: Transform) -> Region fails Probl
 //
 // Curves or surfaces overlap where only rounding keeps them apart. If the data is less exact than
 // an F64, as in a mesh that was saved as F32s, `tolerance` is a further gap to ignore.
-pub fn Region.prepare(self, tolerance: F64 = 0.0) -> Sampler fails Problem {
+//
+// With a `step` above 0, each coordinate of a point is snapped to the nearest multiple of it, and
+// an attempt misses if that takes its point out of the region. Only solids and flat shapes take
+// one.
+pub fn Region.prepare(self, tolerance: F64 = 0.0, step: F64 = 0.0) -> Sampler fails Problem {
   claim if succeeds { sampler.is_made_of(result, @terms, @roles, tolerance) }
   claim if succeeds { tolerance.is_finite() and tolerance >= 0.0 }
   claim if succeeds {
@@ -300,8 +304,10 @@ pub fn Region.prepare(self, tolerance: F64 = 0.0) -> Sampler fails Problem {
       }
   }
 
-  if not tolerance.is_finite() { fail :not_finite }
+  if not (tolerance.is_finite() and step.is_finite()) { fail :not_finite }
   if tolerance < 0.0 { fail :negative_tolerance }
+  if step < 0.0 { fail :negative_step }
+  if step > 0.0 and not @can_snap() { fail :cannot_snap }
   if not @terms.all(term => term.is_in_range()) { fail :too_large }
   whole = Territory.new(@terms, @roles, tolerance)
   proof only_within_needs_limits(whole, @terms, @roles, tolerance)
@@ -310,7 +316,14 @@ pub fn Region.prepare(self, tolerance: F64 = 0.0) -> Sampler fails Problem {
     sampler.no_part_is_left_out(territory, @terms, @roles, tolerance)
   }
 
-  sampler.prepare(territory) else fail :zero_size
+  snapping: sampler.Snapping? = if step > 0.0 { sampler.Snapping.new(step, @terms) } else { none }
+  sampler.prepare(territory, snapping) else fail :zero_size
+}
+
+fn Region.can_snap(self) -> Bool {
+  every i, term in @terms {
+    @roles[i] != :kept or (term is :whole(shape) and (shape.is_solid() or shape.is_flat()))
+  }
 }
 
 fn check_points(points: [Point]) fails Problem {

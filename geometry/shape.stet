@@ -58,6 +58,8 @@ pub fn Shape.rounding(self) -> F64 { 64.0 * F64.epsilon() * @placement.magnitude
 
 pub fn Shape.is_solid(self) -> Bool { @form is :box(_, _) | :ellipsoid(_, _) | :mesh_solid(_, _) }
 
+pub fn Shape.is_flat(self) -> Bool { @form is :ellipse(_, _) | :polygon(_) }
+
 // Whether the shape is sure to be convex, so that none of its rim is buried.
 pub fn Shape.is_convex(self) -> Bool { @form is :ellipse(_, _) | :box(_, _) | :ellipsoid(_, _) }
 
@@ -80,7 +82,7 @@ pub fn share_a_plane(shapes: [Shape]) -> Bool {
   shapes.all(shape => {
     reach = shape.placement.reach
     limit = (rounding + shape.rounding()) / 4.0
-    shape.form is :ellipse(_, _) | :polygon(_)
+    shape.is_flat()
       and [Point.zero(), vec3(reach.x, 0.0, 0.0), vec3(0.0, reach.y, 0.0)].all(corner => {
         // What's beyond the limit has to be explained by the angle that `up` may be tipped.
         offset = shape.placement.point(corner) - origin

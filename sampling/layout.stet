@@ -175,6 +175,21 @@ pub fn Layout.find(self, point: Point, margin: F64, drawn: Int?, edit hits: Hits
   proof same_members_sorted(hits.patches, @holders(point, margin, drawn), (a, b) => a < b)
 }
 
+// Finds the patches that have a snapped point in them or on their edges, in order.
+pub fn Layout.find_touched(self, point: Point, margin: F64, slacks: [F64], edit hits: Hits) {
+  @index.find(box_around(point, margin), edit hits.patches)
+  hits.patches.retain(index => @touches(@patches[index], point, margin, slacks))
+  hits.patches.sort()
+  hits.patches.dedup()
+}
+
+// The tolerance lets a cutter or a mask reach a point. It doesn't let a point leave its own shape.
+fn Layout.touches(self, patch: Patch, point: Point, margin: F64, slacks: [F64]) -> Bool {
+  slack = slacks[patch.piece]
+  gap = if @roles[patch.term] is :kept { slack } else { reach(max(margin, patch.margin)) }
+  patch.element.touches(point, gap, slack)
+}
+
 // Returns the one term that the point belongs to, or none if it's outside the region. Drawing it
 // from any other is a miss, which is what makes an overlap count once.
 pub fn Layout.owner(self, edit hits: Hits) -> Size? {

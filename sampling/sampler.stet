@@ -1,14 +1,17 @@
 // Turns random numbers into points, by rejection: an attempt picks an element by its weight and
 // draws a point from it, and may then miss. The next attempt picks again, and doesn't retry the
 // same element, or one that often misses would get more than its share.
+//
+// With a step, the point is then snapped. If that takes it out of the region, the attempt misses.
 
 part provenance
 
 import random
 import ../geometry/crop { Crop, Fit }
 import ../geometry/element { Element }
+import ../geometry/grid { Grid }
 import ../geometry/measures { Bounds, Point }
-import ../geometry/shape { has_size }
+import ../geometry/shape { has_size, slack_share }
 import ./territory {
   Scratch, Spot, Territory, every_part_has_a_patch, parts_of, patch_is_from_its_shape, stands_for,
 }
@@ -43,6 +46,7 @@ pub type Sampler {
   // For each patch, what's drawn from in its place, if only a part of it is.
   crops: List<Frozen<Crop>?>,
   lottery: Lottery,
+  snapping: Snapping?,
 }
   // Each patch of a kept term is in the lottery once, unless it's off limits, and no other one is.
   claim @sources == source_patches(@territory)
@@ -51,8 +55,16 @@ pub type Sampler {
     if @crops[index] is some(crop) { is_crop_of(crop, patch.element) }
   }
 
+// A grid, and for each piece, how far past its edge a point of that grid may be.
+pub type Snapping { grid: Grid, slacks: List<F64> }
+
+pub fn Snapping.new(step: F64, terms: [Term]) -> Snapping {
+  roundings = terms.flat_map(term => term.roundings())
+  Snapping { grid: Grid.new(step), slacks: roundings.map(rounding => rounding * slack_share) }
+}
+
 // Returns none if there's nothing to draw from.
-pub fn prepare(take territory: Territory) -> Sampler? {
+pub fn prepare(take territory: Territory, take snapping: Snapping?) -> Sampler? {
   claim (result is none) == source_patches(territory).is_empty()
   claim if result is some(sampler) { identical(sampler.territory, territory) }
 
@@ -75,7 +87,7 @@ pub fn prepare(take territory: Territory) -> Sampler? {
     if crops[index] is some(crop) { crop.weight() } else { layout.patches[index].element.weight() }
   }))
 
-  Sampler { territory, sources, crops, lottery }
+  Sampler { territory, sources, crops, lottery, snapping }
 }
 
 fn crop_of(element: Element, range: Bounds?, fit: Fit) -> Frozen<Crop>? {
@@ -169,9 +181,18 @@ fn Sampler.attempt(
   }
 
   drawn = @sources[@lottery.pick(choice)]
-  spot = try @territory.settle(drawn, try @draw(drawn, numbers), edit scratch)
+  var spot = try @territory.settle(drawn, try @draw(drawn, numbers), edit scratch)
+  if @snapping is some(snapping) { spot = try snapping.snap(spot, @territory, edit scratch) }
   patch = @territory.layout.patches[spot.patch]
   Sample { point: spot.point, piece: patch.piece, part: patch.part }
+}
+
+// Returns none if the grid's nearest point isn't in the region. It may be in another piece.
+fn Snapping.snap(self, spot: Spot, territory: Territory, edit scratch: Scratch) -> Spot? {
+  point = @grid.snap(spot.point)
+  if point == spot.point { return Spot { ..spot, point } }
+  margin = territory.layout.patches[spot.patch].margin
+  Spot { patch: try territory.home_of(point, margin, @slacks, edit scratch), point }
 }
 
 fn Sampler.draw(self, index: Int, numbers: [Fraction; 4]) -> Point? {

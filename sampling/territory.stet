@@ -16,7 +16,7 @@
 //
 // A mask of higher dimension has one patch, its zone, and is only asked about points in that.
 
-part limits, makeup, ownership, ownership_proved
+part landing, limits, makeup, ownership, ownership_proved
 
 import vectors { vec3 }
 import ../geometry/measures { Bounds, Point }
@@ -374,8 +374,14 @@ fn Territory.find_holders(self, index: Int, point: Point, edit hits: Hits) -> F6
   claim identical(result, widest_margin(@layout.patches, hits.patches))
 
   @layout.find(point, @layout.patches[index].margin, index, edit hits)
+  @widest_of(hits.patches)
+}
+
+fn Territory.widest_of(self, holders: [Int]) -> F64 {
+  claim identical(result, widest_margin(@layout.patches, holders))
+
   var margin = 0.0
-  for holder in hits.patches { margin = max(margin, @layout.patches[holder].margin) }
+  for holder in holders { margin = max(margin, @layout.patches[holder].margin) }
   margin
 }
 

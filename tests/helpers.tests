@@ -133,3 +133,19 @@ pub fn are_alike(ours: [Sample], theirs: [Sample]) -> Bool {
   (m, n) = (F64(ours.size), F64(theirs.size))
   counts.all((_, [a, b]) => (a * n - b * m).abs() <= 5.0 * ((a + b + 1.0) * m * n).sqrt())
 }
+
+pub fn rectangle(left: F64, bottom: F64, right: F64, top: F64) -> Region {
+  scatter.rectangle(vec2(left, bottom), vec2(right, top))
+}
+
+pub fn snapped(region: Region, step: F64 = 1.0, tolerance: F64 = 0.0) -> List<Sample> {
+  var rng = random.new(1)
+  region.prepare(tolerance, step).sample(edit rng, 10_000, max_attempts: 200_000)
+}
+
+// Whether the samples are on exactly these spots, each as often as its weight says.
+pub fn has_spots(samples: [Sample], spots: [(Point, F64)]) -> Bool {
+  total = spots.sum(spot => spot.1)
+  samples.all(sample => spots.any(spot => spot.0 == sample.point))
+    and spots.all(((spot, weight)) => has_share(samples, weight / total, point => point == spot))
+}
