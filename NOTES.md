@@ -44,4 +44,5 @@
 - With a step, each coordinate goes to the nearest multiple, after all transforms, and exactly halfway may go either way. A multiple is right to within rounding, and is the very number that its decimals would be read as if the step is 0.1, 0.01 or 0.001. Zero is never negative. A step that's too fine to change a coordinate leaves it as it is.
 - A step that's negative or not finite is refused. So is any step but 0 for a region that keeps a curve, a sphere, a mesh surface or a boundary, even one of zero size.
 - A snapped point is labeled where it lands, which needn't be in the piece that it was drawn from. Two points may land on the same spot.
-- For a snapped point, each shape includes its edge, to within about 2e-15 of its largest coordinate, and a polygon includes the edges of its holes. The tolerance never lets a snapped point be off the shape that labels it, but it applies to cutters and masks as usual.
+- For a snapped point, each shape includes its edge, to within about 2e-15 of its largest coordinate, and a polygon includes the edges of its holes. A solid that masks a flat shape has its usual ties, and its corners too. On a crease of a boundary that's subtracted or is a mask, a point may go to either result.
+- The tolerance never lets a snapped point be off the shape that labels it, but it applies to cutters and masks as usual.

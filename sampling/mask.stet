@@ -55,6 +55,12 @@ pub fn Mask.holds(self, point: Point, margin: F64) -> Bool {
   walls.any(wall => @is_beside(tie, wall, ways_off(wall.normal(point), crease)))
 }
 
+// Whether walls meet at a point. At a corner or a sharp crease, all of `holds`'s steps may miss.
+pub fn Mask.has_crease_at(self, point: Point, margin: F64) -> Bool {
+  walls = @walls.at(point, margin)
+  not walls.is_empty() and crease_of(walls, point) is not none
+}
+
 // A point that's on some walls. A step crosses all of them, and a nudge only outdoes their
 // rounding.
 data Tie { point: Point, margin: F64, step: F64, nudge: F64 }

@@ -1,0 +1,99 @@
+// Snapping mustn't take a point out of the region, or out of the piece that labels it.
+
+import random
+import scatter { OutOfAttempts, Region }
+import vectors { vec2, vec3 }
+import extra/space
+import ./helpers { box_mesh, has_spots, move, ones, origin, rectangle, snapped, square, stretch }
+
+fn strip() -> Region { rectangle(-0.5, -0.5, 2.5, 0.5) }
+
+fn has_weights(region: Region, weights: [F64], tolerance: F64 = 0.0) -> Bool {
+  spots = List.filled_by(weights.size, x => (vec3(F64(x), 0.0, 0.0), weights[x]))
+  has_spots(snapped(region, 1.0, tolerance), spots)
+}
+
+fn runs_out(region: Region, tolerance: F64 = 0.0) -> Bool {
+  var rng = random.new(1)
+  _ = region.prepare(tolerance, 1.0).sample(edit rng, 1, 1000) catch OutOfAttempts(report) {
+    return report.found == 0 and report.attempts == 1000
+  }
+
+  false
+}
+
+test "no point is snapped past the region's edge" {
+  expect has_weights(rectangle(-0.25, -0.5, each(1.75, 2.0 - 1e-13), 0.5), [3.0, 4.0, 0.0])
+}
+
+test "no point is snapped into a hole, a cut or what's masked away" {
+  outline = [vec2(-0.5, -0.5), vec2(2.5, -0.5), vec2(2.5, 0.5), vec2(-0.5, 0.5)]
+  (pond, pit) = (scatter.disk(vec2(1.0, 0.0), 0.01), scatter.ball(vec3(1.0, 0.0, 0.0), 0.01))
+  region = each(
+    scatter.polygon(outline, [square(0.99, -0.01, 0.02)]),
+    strip().minus(pond),
+    strip().outside(pit),
+    strip().within(scatter.ball(origin, 9.0).minus(pit)),
+    strip().minus(scatter.sphere(vec3(1.0, 0.0, 1.0), 1.0)),
+    strip().outside(scatter.box(vec3(0.9, -0.1, 0.0), vec3(1.1, 0.1, 1.0)).boundary()),
+    scatter.box(ones * -0.5, vec3(2.5, 0.5, 0.5)).minus(pit),
+  )
+  expect has_weights(region, [1.0, 0.0, 1.0])
+}
+
+test "a shape's edge is in it, so within and outside share no grid point" {
+  mask = each(rectangle(1.0, -1.0, 9.0, 1.0), scatter.box(vec3(1.0, -1.0, -1.0), ones * 9.0))
+  expect has_weights(strip().within(mask), [0.0, 1.0, 2.0])
+  expect has_weights(strip().outside(mask), [1.0, 0.0, 0.0])
+}
+
+test "a solid mask holds its corners" {
+  (low, high) = (vec3(0.1, 0.1, 0.0), vec3(0.3, 0.3, each(0.7, -0.7)))
+  mask = each(scatter.box(low, high), box_mesh(low, high).solid())
+  floor = rectangle(0.0, 0.0, 0.4, 0.4)
+  (lines, shares) = ([0.1, 0.2, 0.3], [1.0, 2.0, 1.0])
+  spots = List.filled_by(9, i => {
+    (vec3(lines[i % 3], lines[i / 3], 0.0), shares[i % 3] * shares[i / 3])
+  })
+
+  expect has_spots(snapped(floor.within(mask), 0.1), spots)
+  expect snapped(floor.outside(mask), 0.1).all(s => not spots.any(spot => spot.0 == s.point))
+}
+
+test "a polygon has the edges of its holes, but not where they reach outside it" {
+  outline = [vec2(0.0, -0.5), vec2(2.9, -0.5), vec2(2.9, 0.5), vec2(0.0, 0.5)]
+  holes: List<List<scatter.FlatPoint>> = [square(1.0, -0.25, 0.5), square(3.0, -1.0, 2.0)]
+  expect has_weights(scatter.polygon(outline, holes), [0.5, 0.75, 1.0, 0.0])
+}
+
+test "a point is labeled with the first piece that it lands in" {
+  (dot, left) = (scatter.disk(vec2(1.0, 0.0), 0.01), rectangle(-0.5, -0.5, 1.9, 0.5))
+  samples = snapped(dot.union(left).union(strip()))
+  expect has_spots(samples, [0.0, 1.0, 2.0].map(x => (vec3(x, 0.0, 0.0), 1.0)))
+  expect samples.all(sample => sample.piece == [1, 0, 2][sample.point.x.to_int_clamped()])
+}
+
+test "a piece of zero size labels no point, and cuts none" {
+  line = rectangle(-9.0, 0.0, 9.0, 0.0)
+  region = line.union(strip()).minus(line)
+  expect has_weights(region, [1.0, 1.0, 1.0]) and snapped(region).all(sample => sample.piece == 1)
+}
+
+test "a region that has no grid point runs out of attempts, whatever the tolerance" {
+  region = each(scatter.ball(ones * 0.5, 0.8), strip().transformed(move(vec3(0.0, 0.0, 1e-9))))
+  expect runs_out(region, each(0.0, 0.5))
+}
+
+test "a tilted shape gives the grid points that are in its plane" {
+  ramp = space.Mat3 { ..space.Mat3.from_scale(ones), x: vec3(1.0, 0.0, 0.5) }
+  region = strip().transformed(scatter.Transform { linear: ramp, at: origin })
+  expect has_spots(snapped(region), [(origin, 1.0), (vec3(2.0, 0.0, 1.0), 1.0)])
+}
+
+test "the tolerance lets a cutter reach a snapped point, but not a label" {
+  above = move(vec3(0.0, 0.0, 0.001))
+  cutter = scatter.disk(vec2(1.0, 0.0), 0.01).transformed(above)
+  expect has_weights(strip().minus(cutter), [1.0, 1.0, 1.0])
+  expect has_weights(strip().minus(cutter), [1.0, 0.0, 1.0], 0.01)
+  expect snapped(strip().transformed(above).union(strip()), 1.0, 0.01).all(s => s.piece == 1)
+}
