@@ -8,10 +8,10 @@ import extra/space
 
 const count = 1_000_000
 
-fn time(name: Str, build: fn() -> Region fails scatter.Problem) {
+fn time(name: Str, build: fn() -> Region fails scatter.Problem, step: F64 = 0.0) {
   var rng = random.new(1)
   start = Clock.monotonic()
-  sampler = build().prepare()
+  sampler = build().prepare(step: step)
   prepared = Clock.monotonic()
   samples = sampler.sample(edit rng, count)
   (preparing, drawing) = ((prepared - start).ms(), (Clock.monotonic() - prepared).ms())
@@ -96,4 +96,10 @@ fn main() {
   time("a huge disk within that inside", () => sheet.within(solid))
   time("a huge disk within the polygon", () => sheet.within(scatter.polygon(coast)))
   time("a huge disk within 100,000 balls", () => sheet.within(balls(100_000)))
+
+  time("a ball, snapped", () => scatter.ball(Point.zero(), 1.0), 0.01)
+  time("100,000 overlapping balls, snapped", () => balls(100_000), 0.01)
+  time("the polygon, snapped", () => scatter.polygon(coast), 0.01)
+  time("the inside of the triangles, snapped", () => copy solid, 0.01)
+  time("a huge disk within that inside, snapped", () => sheet.within(solid), 0.01)
 }

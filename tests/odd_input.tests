@@ -1,5 +1,5 @@
 import random
-import scatter { Point, Region }
+import scatter { Point, Region, Sample }
 import vectors { vec2, vec3 }
 import ./helpers { box_mesh, ones, origin, stretch, tilt }
 
@@ -76,6 +76,29 @@ test "the same goes for masks" (seed: u32) {
     }
 
     expect samples.size == 3 and samples.all(sample => sample.point.is_finite())
+  }
+}
+
+test "the same goes for steps" (seed: u32) {
+  var rng = random.new(seed)
+  for _ in 0..100 {
+    step = odd_number(edit rng).abs()
+    samples = {
+      var region = any_odd_region(rng.between(0, 2), edit rng)
+      if rng.chance(0.3) { region = region.transformed(tilt(ones)) }
+      tolerance = if rng.chance(0.3) { odd_number(edit rng).abs() } else { 0.0 }
+      region.prepare(tolerance, step).sample(edit rng, 3, max_attempts: 20)
+    } catch _ {
+      continue
+    }
+
+    expect samples.size == 3 and samples.all(sample => sample.point.is_finite())
+    for Sample { point, .. } in samples {
+      expect step == 0.0 or [point.x, point.y, point.z].all(x => {
+        past = x.abs() % step
+        min(past, step - past) <= 2.0 * F64.epsilon() * x.abs()
+      })
+    }
   }
 }
 
