@@ -296,6 +296,17 @@ pub fn Region.prepare(self, tolerance: F64 = 0.0, step: F64 = 0.0) -> Sampler fa
     }
   }
 
+  // It snaps exactly if it's given a step, and to that step.
+  claim if succeeds { step.is_finite() and step >= 0.0 }
+  claim if succeeds {
+    if sampler.step_of(result) is some(own) { step > 0.0 and own == step } else { step == 0.0 }
+  }
+
+  claim if succeeds and step > 0.0 { keeps_only_solids_or_flats(@terms, @roles) }
+  claim if fails Problem(problem) and problem is :cannot_snap {
+    step > 0.0 and not keeps_only_solids_or_flats(@terms, @roles)
+  }
+
   // Only `within` may leave a part of a kept shape out of the draw.
   claim if not has_within(@terms, @roles) {
     (if succeeds { sampler.draws_every_part(result, @terms, @roles) })
@@ -323,6 +334,13 @@ pub fn Region.prepare(self, tolerance: F64 = 0.0, step: F64 = 0.0) -> Sampler fa
 fn Region.can_snap(self) -> Bool {
   every i, term in @terms {
     @roles[i] != :kept or (term is :whole(shape) and (shape.is_solid() or shape.is_flat()))
+  }
+}
+
+spec fn keeps_only_solids_or_flats(terms: [Term], roles: [Role]) -> Bool {
+  every i, term in terms {
+    roles.get(i) != :kept
+      or (term is :whole(shape) and shape.form is not (:polyline(_) | :mesh_surface(_)))
   }
 }
 

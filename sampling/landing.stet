@@ -14,10 +14,15 @@ pub fn Territory.home_of(
   slacks: [F64],
   edit scratch: Scratch,
 ) -> Int? {
+  spec found = @holders_of_snapped(point, margin, slacks)
+
+  claim (result is none) == (first_source(@layout.roles, @layout.terms_of(found)) is none)
+  claim if result is some(index) { @is_home(index, point, margin, slacks) }
+
   @layout.find_touched(point, margin, slacks, edit scratch.here)
   widest = max(margin, @widest_of(scratch.here.patches))
   @keep_stakes(edit scratch.here.patches, point, widest, edit scratch.beside)
-  scratch.here.patches.retain(index => @admits(index, point, margin, slacks))
+  @keep_admitted(edit scratch.here.patches, point, margin, slacks)
   term = try @layout.owner(edit scratch.here)
   for index in scratch.here.patches {
     if @layout.patches[index].term == term { return index }
@@ -26,8 +31,22 @@ pub fn Territory.home_of(
   panic("an owner is one of the holders")
 }
 
+fn Territory.keep_admitted(
+  self,
+  edit holders: List<Int>,
+  point: Point,
+  margin: F64,
+  slacks: [F64],
+) {
+  claim holders == @admitted(old holders, point, margin, slacks)
+
+  holders.retain(holder => @admits(holder, point, margin, slacks))
+}
+
 // Like `passes`, but a mask also holds its corners, where a grid's points often are.
 fn Territory.admits(self, index: Int, point: Point, margin: F64, slacks: [F64]) -> Bool {
+  claim result == @is_admitted(index, point, margin, slacks)
+
   patch = @layout.patches[index]
   mask = @masks.get(patch.term) else return true
   if mask.holds(point, margin) { return true }
@@ -37,4 +56,83 @@ fn Territory.admits(self, index: Int, point: Point, margin: F64, slacks: [F64]) 
   var hits = Hits {}
   mask.territory.layout.find_touched(point, margin, slacks[patch.piece..], edit hits)
   mask.territory.layout.owner(edit hits) is not none
+}
+
+// Whether a patch has the point, and its term is the first that's kept and is left there.
+pub spec fn Territory.is_home(self, index: Int, point: Point, margin: F64, slacks: [F64]) -> Bool {
+  opaque
+
+  holders = @holders_of_snapped(point, margin, slacks)
+  @layout.patches.get(index) is some(patch)
+    and @layout.roles.get(patch.term) == :kept
+    and @layout.is_touched(patch, point, margin, slacks)
+    and first_source(@layout.roles, @layout.terms_of(holders)) == patch.term
+}
+
+pub spec fn Territory.holders_of_snapped(self, point: Point, margin: F64, slacks: [F64]) -> [Int] {
+  touched = @layout.touchers(point, margin, slacks)
+  widest = max(margin, widest_margin(@layout.patches, touched))
+  @admitted(@with_stakes(touched, point, widest), point, margin, slacks)
+}
+
+spec fn Territory.admitted(
+  self,
+  holders: [Int],
+  point: Point,
+  margin: F64,
+  slacks: [F64],
+) -> [Int] {
+  holders.filter(holder => @is_admitted(holder, point, margin, slacks))
+}
+
+spec fn Territory.is_admitted(self, index: Int, point: Point, margin: F64, slacks: [F64]) -> Bool {
+  opaque
+
+  patch = @layout.patches.get(index) else return false
+  mask = @masks.get(patch.term) else return true
+  if mask.holds(point, margin) { return true }
+  layout = mask.territory.layout
+  mask.has_crease_at(point, margin)
+    and patch.piece <= slacks.size
+    and first_source(
+      layout.roles,
+      layout.terms_of(layout.touchers(point, margin, slacks[patch.piece..])),
+    ) is not none
+}
+
+// A snapped point is never in a shape that was subtracted from the one that labels it, or on its
+// edge, unless something was subtracted from that shape in turn, or it has a mask of its own.
+pub proof fn no_snapped_point_is_in_a_cut(
+  territory: Territory,
+  home: Int,
+  cutter: Int,
+  point: Point,
+  margin: F64,
+  slacks: [F64],
+) {
+  require territory.is_home(home, point, margin, slacks)
+  require 0 <= home < territory.layout.patches.size, 0 <= cutter < territory.layout.patches.size
+
+  spec roles = territory.layout.roles
+  spec ours = territory.layout.patches[home]
+  spec theirs = territory.layout.patches[cutter]
+
+  require territory.interiors.get(theirs.term) is some(none)
+  require roles.get(theirs.term) is some(:cuts(from, to)) and from <= ours.term < to <= theirs.term
+  require not any role in roles { role is :cuts(from, to) and from <= theirs.term < to }
+  require every head in 0..roles.size {
+    if is_nearest(roles, head, theirs.term) { is_nearest(roles, head, ours.term) }
+  }
+
+  claim not (territory.layout.is_touched(theirs, point, margin, slacks)
+    and territory.is_admitted(cutter, point, margin, slacks))
+
+  holders = territory.holders_of_snapped(point, margin, slacks)
+  terms = territory.layout.terms_of(holders)
+  prove is_live(roles, terms, 0, ours.term)
+  if territory.layout.is_touched(theirs, point, margin, slacks)
+      and territory.is_admitted(cutter, point, margin, slacks) {
+    prove holders.has(cutter)
+    prove is_live(roles, terms, 0, theirs.term)
+  }
 }

@@ -177,14 +177,83 @@ pub fn Layout.find(self, point: Point, margin: F64, drawn: Int?, edit hits: Hits
 
 // Finds the patches that have a snapped point in them or on their edges, in order.
 pub fn Layout.find_touched(self, point: Point, margin: F64, slacks: [F64], edit hits: Hits) {
+  claim hits.patches == @touchers(point, margin, slacks)
+
   @index.find(box_around(point, margin), edit hits.patches)
+  spec near = hits.patches
+  prove every index, patch in @patches {
+    near.has(index) == do_meet(patch.box(), box_around(point, margin))
+  }
+
   hits.patches.retain(index => @touches(@patches[index], point, margin, slacks))
+  prove every index in hits.patches { near.has(index) and 0 <= index < @patches.size }
+  prove every index, patch in @patches {
+    hits.patches.has(index) == (near.has(index) and @is_within_slack(patch, point, margin, slacks))
+  }
+
+  prove every index, patch in @patches {
+    hits.patches.has(index) == @is_touched(patch, point, margin, slacks)
+  }
+
   hits.patches.sort()
   hits.patches.dedup()
+  prove every index in hits.patches { 0 <= index < @patches.size }
+  prove every index, patch in @patches {
+    hits.patches.has(index) == @is_touched(patch, point, margin, slacks)
+  }
+
+  proof same_members_sorted(hits.patches, @touchers(point, margin, slacks), (a, b) => a < b)
+}
+
+// The same, as a search of them all would find them.
+pub spec fn Layout.touchers(self, point: Point, margin: F64, slacks: [F64]) -> [Int] {
+  opaque
+
+  claim result.strictly_sorted((a, b) => a < b)
+  claim every index in result { 0 <= index < @patches.size }
+  claim every index, patch in @patches {
+    result.has(index) == @is_touched(patch, point, margin, slacks)
+  }
+
+  range_list(0, @patches.size).filter(index => @is_touched(@patches[index], point, margin, slacks))
+}
+
+pub spec fn Layout.is_touched(
+  self,
+  patch: Patch,
+  point: Point,
+  margin: F64,
+  slacks: [F64],
+) -> Bool {
+  opaque
+
+  do_meet(patch.box(), box_around(point, margin)) and @is_within_slack(patch, point, margin, slacks)
+}
+
+spec fn Layout.is_within_slack(
+  self,
+  patch: Patch,
+  point: Point,
+  margin: F64,
+  slacks: [F64],
+) -> Bool {
+  opaque
+
+  slack = slacks.get(patch.piece) else return false
+  gap = if @roles.get(patch.term) == :kept { slack } else { reach(max(margin, patch.margin)) }
+  is_touching(patch.element, point, gap, slack)
+}
+
+pub spec fn is_touching(element: Element, point: Point, gap: F64, slack: F64) -> Bool {
+  opaque
+
+  element.touches(point, gap, slack) returns _ and element.touches(point, gap, slack)
 }
 
 // The tolerance lets a cutter or a mask reach a point. It doesn't let a point leave its own shape.
 fn Layout.touches(self, patch: Patch, point: Point, margin: F64, slacks: [F64]) -> Bool {
+  claim result == @is_within_slack(patch, point, margin, slacks)
+
   slack = slacks[patch.piece]
   gap = if @roles[patch.term] is :kept { slack } else { reach(max(margin, patch.margin)) }
   patch.element.touches(point, gap, slack)

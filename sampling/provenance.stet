@@ -58,18 +58,86 @@ pub proof fn no_part_is_left_out(
 }
 
 // Whether the sample comes of a point that was drawn from a patch that's kept and that owns it, and
-// has the labels of a patch that may label that point.
+// has the labels of a patch that may label that point. With a step, it's that point once it's
+// snapped.
 spec fn is_rightful(sampler: Sampler, sample: Sample) -> Bool {
   opaque
 
   territory = sampler.territory
   any index, patch in territory.layout.patches {
     is_kept(territory.layout, patch)
-      and is_point_of(patch.element, sample.point)
+      and is_placed(sampler, patch.piece, patch.element, sample.point)
       and sample.piece == patch.piece
       and sample.part == patch.part
-      and is_earned(territory, Spot { patch: index, point: sample.point })
+      and is_outcome(sampler, Spot { patch: index, point: sample.point })
   }
+}
+
+spec fn is_outcome(sampler: Sampler, spot: Spot) -> Bool {
+  opaque
+
+  snapping = sampler.snapping else return is_earned(sampler.territory, spot)
+  any before: Spot {
+    is_earned(sampler.territory, before) and snapping.moves(sampler.territory, before, spot)
+  }
+}
+
+// A spot goes to the grid's nearest point. If that's elsewhere, it's labeled by where it lands.
+spec fn Snapping.moves(self, territory: Territory, before: Spot, after: Spot) -> Bool {
+  identical(after.point, @grid.snap(before.point))
+    and territory.layout.patches.get(before.patch) is some(patch)
+    and if after.point == before.point {
+      after.patch == before.patch
+    } else {
+      territory.is_home(after.patch, after.point, patch.margin, @slacks)
+    }
+}
+
+proof fn snapping_keeps_rights(sampler: Sampler, before: Spot, after: Spot) {
+  spec layout = sampler.territory.layout
+
+  require sampler.snapping is some(snapping) and snapping.moves(sampler.territory, before, after)
+  require is_earned(sampler.territory, before)
+  require layout.patches.get(before.patch) is some(patch)
+    and is_kept(layout, patch)
+    and is_point_of(patch.element, before.point)
+
+  claim is_outcome(sampler, after)
+  claim layout.patches.get(after.patch) is some(patch)
+    and is_kept(layout, patch)
+    and is_placed(sampler, patch.piece, patch.element, after.point)
+}
+
+// Whether snapping moves a spot to where no kept shape is left.
+spec fn Snapping.loses(self, territory: Territory, spot: Spot) -> Bool {
+  opaque
+
+  (point, layout) = (@grid.snap(spot.point), territory.layout)
+  patch = layout.patches.get(spot.patch) else return false
+  holders = territory.holders_of_snapped(point, patch.margin, @slacks)
+  point != spot.point and first_source(layout.roles, layout.terms_of(holders)) is none
+}
+
+spec fn is_snapped_out(sampler: Sampler, drawn: Int, point: Point) -> Bool {
+  sampler.snapping is some(snapping) and any spot: Spot {
+    sampler.territory.may_label(spot, drawn, point) and snapping.loses(sampler.territory, spot)
+  }
+}
+
+spec fn is_on_grid(sampler: Sampler, point: Point) -> Bool {
+  if sampler.snapping is some(snapping) { snapping.grid.has(point) }
+}
+
+// Returns none if the sampler doesn't snap.
+pub spec fn step_of(sampler: Sampler) -> F64? { sampler.snapping?.grid.step }
+
+// Whether the point is one of the element's own, or was snapped and is still in it or on its edge.
+spec fn is_placed(sampler: Sampler, piece: Int, element: Element, point: Point) -> Bool {
+  opaque
+
+  snapping = sampler.snapping else return is_point_of(element, point)
+  (any same: Point { same == point and is_point_of(element, same) })
+    or (snapping.slacks.get(piece) is some(slack) and is_touching(element, point, slack, slack))
 }
 
 spec fn is_earned(territory: Territory, spot: Spot) -> Bool {
@@ -87,7 +155,12 @@ spec fn is_earned(territory: Territory, spot: Spot) -> Bool {
 // Whether a sample is from the shape that its `piece` names, counting all the terms' shapes from
 // left to right, and from the part that its `part` names. That shape's term is kept, and neither
 // the shape nor the part has zero size.
-pub spec fn is_truly_labeled(sample: Sample, terms: [Term], roles: [Role]) -> Bool {
+pub spec fn is_truly_labeled(
+  sampler: Sampler,
+  sample: Sample,
+  terms: [Term],
+  roles: [Role],
+) -> Bool {
   any number, term in terms {
     roles.get(number) == :kept
       and shapes_of(term).get(sample.piece - shapes_before(terms, number)) is some(shape)
@@ -95,7 +168,7 @@ pub spec fn is_truly_labeled(sample: Sample, terms: [Term], roles: [Role]) -> Bo
       and any part in parts_of(shape, term is :boundary(_, _)) {
         has_size(part.element)
           and part.number == sample.part
-          and is_point_of(part.element, sample.point)
+          and is_placed(sampler, sample.piece, part.element, sample.point)
       }
   }
 }
@@ -116,14 +189,14 @@ pub proof fn labels_are_true(
 ) {
   require is_made_of(sampler, terms, roles, tolerance), is_rightful(sampler, sample)
 
-  claim is_truly_labeled(sample, terms, roles)
+  claim is_truly_labeled(sampler, sample, terms, roles)
 
   prove every patch in sampler.territory.layout.patches {
     if is_kept(sampler.territory.layout, patch)
-        and is_point_of(patch.element, sample.point)
+        and is_placed(sampler, patch.piece, patch.element, sample.point)
         and sample.piece == patch.piece
         and sample.part == patch.part {
-      is_truly_labeled(sample, terms, roles)
+      is_truly_labeled(sampler, sample, terms, roles)
     }
   } by {
     patch_is_from_its_shape(sampler.territory, terms, roles, tolerance, patch)

@@ -15,8 +15,8 @@ import ../geometry/shape { has_size, slack_share }
 import ./territory {
   Scratch, Spot, Territory, every_part_has_a_patch, parts_of, patch_is_from_its_shape, stands_for,
 }
-import ./layout { Layout, Patch }
-import ./roles { Role }
+import ./layout { Layout, Patch, is_touching }
+import ./roles { Role, first_source }
 import ./term { Term, shapes_before, shapes_of }
 import ./lottery { Fraction, Lottery }
 
@@ -59,14 +59,20 @@ pub type Sampler {
 pub type Snapping { grid: Grid, slacks: List<F64> }
 
 pub fn Snapping.new(step: F64, terms: [Term]) -> Snapping {
+  claim identical(result.step(), step)
+
   roundings = terms.flat_map(term => term.roundings())
   Snapping { grid: Grid.new(step), slacks: roundings.map(rounding => rounding * slack_share) }
 }
 
+pub spec fn Snapping.step(self) -> F64 { @grid.step }
+
 // Returns none if there's nothing to draw from.
 pub fn prepare(take territory: Territory, take snapping: Snapping?) -> Sampler? {
   claim (result is none) == source_patches(territory).is_empty()
-  claim if result is some(sampler) { identical(sampler.territory, territory) }
+  claim if result is some(sampler) {
+    identical(sampler.territory, territory) and identical(sampler.snapping, snapping)
+  }
 
   layout = territory.layout
   var sources = List<Int>()
@@ -110,7 +116,7 @@ pub fn Sampler.sample(
   claim Sampler.attempt.calls.size <= allowed
   claim if fails OutOfAttempts(report) { is_true_report(report, count, allowed) }
   claim if succeeds {
-    every sample in result { is_rightful(self, sample) }
+    every sample in result { is_rightful(self, sample) and is_on_grid(self, sample.point) }
   }
 
   @sample_with(() => rng.float(), count, max_attempts)
@@ -129,7 +135,7 @@ pub fn Sampler.sample_with(
   claim Sampler.attempt.calls.size <= allowed
   claim if fails OutOfAttempts(report) { is_true_report(report, count, allowed) }
   claim if succeeds {
-    every sample in result { is_rightful(self, sample) }
+    every sample in result { is_rightful(self, sample) and is_on_grid(self, sample.point) }
   }
 
   budget = max_attempts else default_budget(count)
@@ -173,22 +179,39 @@ fn Sampler.attempt(
   numbers: [Fraction; 4],
   edit scratch: Scratch,
 ) -> Sample? {
-  claim if result is some(sample) { is_rightful(self, sample) }
+  claim if result is some(sample) { is_rightful(self, sample) and is_on_grid(self, sample.point) }
 
-  // It only misses if the element does, or if the point isn't the patch's own.
+  // It only misses if the element does, if the point isn't the patch's own, or if snapping takes it
+  // out of the region.
   claim if result is none and @sources.get(@lottery.pick(choice)) is some(index) {
-    if @draw(index, numbers) is some(point) { not @territory.owns(index, point) }
+    if @draw(index, numbers) is some(point) {
+      not @territory.owns(index, point) or is_snapped_out(self, index, point)
+    }
   }
 
   drawn = @sources[@lottery.pick(choice)]
   var spot = try @territory.settle(drawn, try @draw(drawn, numbers), edit scratch)
-  if @snapping is some(snapping) { spot = try snapping.snap(spot, @territory, edit scratch) }
+  prove is_earned(@territory, spot)
+  prove is_kept(@territory.layout, @territory.layout.patches[spot.patch])
+  prove is_point_of(@territory.layout.patches[spot.patch].element, spot.point)
+  if @snapping is some(snapping) {
+    spec before = spot
+    spot = try snapping.snap(spot, @territory, edit scratch)
+    proof snapping_keeps_rights(self, before, spot)
+  }
+
+  prove is_outcome(self, spot)
   patch = @territory.layout.patches[spot.patch]
   Sample { point: spot.point, piece: patch.piece, part: patch.part }
 }
 
 // Returns none if the grid's nearest point isn't in the region. It may be in another piece.
 fn Snapping.snap(self, spot: Spot, territory: Territory, edit scratch: Scratch) -> Spot? {
+  proved require 0 <= spot.patch < territory.layout.patches.size
+
+  claim if result is some(after) { @grid.has(after.point) and @moves(territory, spot, after) }
+  claim if result is none { @loses(territory, spot) }
+
   point = @grid.snap(spot.point)
   if point == spot.point { return Spot { ..spot, point } }
   margin = territory.layout.patches[spot.patch].margin
