@@ -181,10 +181,6 @@ pub fn Layout.find_touched(self, point: Point, margin: F64, slacks: [F64], edit 
 
   @index.find(box_around(point, margin), edit hits.patches)
   spec near = hits.patches
-  prove every index, patch in @patches {
-    near.has(index) == do_meet(patch.box(), box_around(point, margin))
-  }
-
   hits.patches.retain(index => @touches(@patches[index], point, margin, slacks))
   prove every index in hits.patches { near.has(index) and 0 <= index < @patches.size }
   prove every index, patch in @patches {

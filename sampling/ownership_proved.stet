@@ -22,6 +22,8 @@ pub proof fn no_point_has_two_owners(territory: Territory, a: Int, b: Int, point
 
   // Whichever came first would hide the other.
   prove not territory.is_earlier(a, b) by { hides_later(territory, a, b, point) }
+
+  // The same goes the other way around.
   prove not territory.is_earlier(b, a) by { hides_later(territory, b, a, point) }
 
   if territory.is_rim(a) and territory.layout.patches[a].term == territory.layout.patches[b].term {
