@@ -20,6 +20,9 @@ fn main() {
     Console.print("({tree.point.x}, {tree.point.y}) in piece {tree.piece}")
   }
 
+  // Survey stakes in that park, to the centimeter.
+  for stake in park.prepare(step: 0.01).sample(edit rng, 5) { Console.print("{stake.point}") }
+
   // The surface of an egg with a bite out of it. Prepare once, and draw as often as you like.
   egg = scatter.ellipsoid(vec3(0.0, 0.0, 0.0), vec3(3.0, 2.0, 2.0))
   shell = egg.minus(scatter.ball(vec3(3.0, 0.0, 0.0), 1.0)).boundary().prepare()
@@ -53,7 +56,7 @@ Circles, rectangles, disks, ellipses and polygons take `Vec2`s and lie in the pl
 | `a.within(mask)`, `a.outside(mask)` | The part of `a` that's in the mask, or the rest of `a`. The mask is any region of `a`'s dimension or a higher one |
 | `a.boundary()` | The surface of a solid, or the edge of flat shapes in one plane, without what's buried. For the whole of two surfaces, use `a.boundary().union(b.boundary())` |
 | `a.transformed(affine)` | The region moved, turned or stretched by an `Affine` of extra/space. Points are uniform on the result |
-| `a.prepare()` | A `Sampler`. If surfaces are meant to coincide but the data is inexact, pass `tolerance`, the largest gap to ignore |
+| `a.prepare()` | A `Sampler`. If surfaces are meant to coincide but the data is inexact, pass `tolerance`, the largest gap to ignore. To snap points to a grid, pass `step` |
 
 The tolerance is measured straight off each triangle or segment, so it doesn't reach around a crease. Just outside one there's a wedge that neither side covers, and a mesh that's subtracted from a slightly fatter one leaves thin strips along its edges.
 
@@ -67,7 +70,19 @@ A masked region has `a`'s dimension, and its points keep the piece and the part 
 
 **Attempts.** `within` and its boundary only try each side about the bounding box of the other's part that it can reach. So a small plot in a huge terrain takes few attempts, and so does a huge box as a half-space, up to about 1e12 times the width of what's kept. But that's one box along the axes, so a mask of small shapes that are far apart may run out of attempts, and so may a thin, slanted one. Then mask by each shape, or by each short stretch, and unite the results: `a.within(p).union(a.within(q))` in place of `a.within(p.union(q))`. Each copy of `a` has its own piece numbers, and adds to the memory and to the time for an attempt. `outside` tries all of `a`, as `minus` does.
 
-**Nothing left.** A mask's shape of zero size holds nothing. If the mask has zero size, or the two bounding boxes are clearly further apart than the tolerance, `within` has zero size: it takes no attempts in a union, and can't be prepared alone. Any other empty result may do the same, or run out of attempts. Solids that only touch share no points and no boundary.
+**Nothing left.** A mask's shape of zero size holds nothing. If the mask has zero size, or the two bounding boxes are clearly further apart than the tolerance, `within` has zero size: it takes no attempts in a union, and can't be prepared alone. Any other empty result may do the same, or run out of attempts. Solids that only touch share no boundary, and no points but snapped ones.
+
+## Snapping to a grid
+
+With `prepare(step: 0.01)`, each coordinate of every point becomes the nearest whole multiple of the step. The grid starts at the origin and runs along the axes, after all transforms. Steps of 0.1, 0.01 and 0.001 give the very numbers that their decimals would be read as, and zero is never negative. A step of 0 snaps nothing, and one that's too fine to change a coordinate leaves it as it is.
+
+A step is for solids and flat shapes. A region that keeps a curve, a sphere, a mesh surface or a boundary fails with `:cannot_snap`, though those may be subtracted or be masks. A step that's negative or not finite is refused too.
+
+**Points stay in the region.** If the nearest grid point is outside it, in a hole or masked away, the attempt misses. So a region that has no grid point runs out of attempts. That includes most flat shapes that are tilted, or lie between two levels of the grid, whatever the tolerance. Snap such a shape where it's level, and transform its points afterward.
+
+**Chances** are judged before snapping, so each of the region's grid points has a chance in proportion to the area or volume that's nearest to it. Two points may land on the same spot. A point is labeled with the first piece that it lands in and that's left there.
+
+**Edges.** Each shape includes its edge. So the rectangle from (0, 0) to (2, 2) has nine points with a step of 1, and those on its edge are less likely. For equal chances, put its edges halfway between grid lines. A grid point on the edge of a subtracted shape is subtracted, and one on the edge of a mask's shape is within that shape.
 
 ## Drawing points
 
@@ -77,9 +92,9 @@ A masked region has `a`'s dimension, and its points keep the piece and the part 
 - `piece`, the shape that it came from. Shapes count from 0, left to right as you combined them, including subtracted ones and those of masks. An overlap goes to the first. The face that a cut or a mask leaves goes to the piece just inside if that ends there, and otherwise to the first subtracted or masking shape that does.
 - `part`, the number of the triangle or segment, for a point on a mesh or a polyline.
 
-An attempt draws a point from one piece, and misses if that point was subtracted or masked away, is buried or belongs to an earlier piece. The budget is `max_attempts`, or by default 1,000 for each point and 10,000 more. It runs out if little or nothing is left of the pieces. A `boundary` only tries a subtracted shape's surface about the bounding box of what it's subtracted from, so a huge box will do for a half-space. But rounding grows with a shape's coordinates, so keep a cutter's within about 1e12 times the width of what it cuts. At 1e13 it blurs the cut's edge, and at 1e14 it hides the whole boundary. A solid mesh is tried in its bounding box or in cones from its middle, so it misses often if it's mostly hollow, or if its shells are far apart. Shells that cancel in any other way than triangle by triangle still take attempts, and may use them all up.
+An attempt draws a point from one piece, and misses if that point was subtracted or masked away, is buried, belongs to an earlier piece or is snapped out of the region. The budget is `max_attempts`, or by default 1,000 for each point and 10,000 more. It runs out if little or nothing is left of the pieces. A `boundary` only tries a subtracted shape's surface about the bounding box of what it's subtracted from, so a huge box will do for a half-space. But rounding grows with a shape's coordinates, so keep a cutter's within about 1e12 times the width of what it cuts. At 1e13 it blurs the cut's edge, and at 1e14 it hides the whole boundary. A solid mesh is tried in its bounding box or in cones from its middle, so it misses often if it's mostly hollow, or if its shells are far apart. Shells that cancel in any other way than triangle by triangle still take attempts, and may use them all up.
 
-In benchmark/, a million points take about 0.1 s from one shape, 0.5 s from a polygon of a million vertices, and 2 to 4 s on or in a mesh of a million triangles. Each is prepared in about 2 s or less. Masking one of those, or using it as a mask, takes up to two or three times as long. A polygon takes longer to prepare the more edges a level line crosses at once, up to the square of its size for one that's all long spikes (18 s for 100,000 vertices), and up to the cube if its edges cross each other (6 s for 2,000 random vertices). Combining `a` with `b` takes time for each shape in `b`, so grow a large region as `region.union(piece)`. The other way around takes 12 s for 40,000 pieces.
+In benchmark/, a million points take about 0.1 s from one shape, 0.5 s from a polygon of a million vertices, and 2 to 4 s on or in a mesh of a million triangles. Each is prepared in about 2 s or less. Masking one of those, or using it as a mask, takes up to two or three times as long. With a step, a point takes a second search: a million take 0.2 s from one shape, 3 s from that polygon and 7 s in that mesh. A polygon takes longer to prepare the more edges a level line crosses at once, up to the square of its size for one that's all long spikes (18 s for 100,000 vertices), and up to the cube if its edges cross each other (6 s for 2,000 random vertices). Combining `a` with `b` takes time for each shape in `b`, so grow a large region as `region.union(piece)`. The other way around takes 12 s for 40,000 pieces.
 
 An attempt takes time for each shape, triangle or segment whose bounding box holds its point. So it's slow where many are nested (0.1 ms among 1,000 rings, one inside the next), or are long and slanted (1 ms on a mesh that's a fan of 100,000 slivers). If curves or surfaces are subtracted, an attempt in an overlap takes a second search, and if they lie a little apart there, up to one more for each that overlaps. With a mask of higher dimension, it may take those in any overlap.
 
@@ -109,6 +124,12 @@ The proofs cover the bookkeeping, from building a region to the samples that you
 - Of any number of rims of one `boundary` that face the same way and all agree, exactly one keeps its point, so long as each would if it were alone, and no other rim comes first.
 - Two parts of one `boundary` that find each other, and face the same way, never both keep points that are exactly across from each other.
 
+**Steps**
+- `prepare` accepts no step that's negative or not finite, and none above 0 for a region that keeps anything but solids and flat shapes. It gives `:cannot_snap` for no other region.
+- A sampler snaps exactly if its step is above 0. Then each coordinate of each point is worked out from a whole number of steps, or is at least 2^53 steps from the origin. The arithmetic is only tested: that it gives a true multiple, that it's the nearest, and that decimals and zeros come out right.
+- With a step, what's said of requests above goes for each point before it's snapped. If snapping leaves it where it is, it keeps its labels. If not, it's kept exactly if a search of every shape finds a kept piece that has it and isn't cut or masked away there, and it's labeled with the first. That piece wasn't measured to have zero size.
+- Whether a shape has a snapped point in it or on its edge, and the slack that's allowed for rounding there, are only tested.
+
 **Where the proofs stop**
 - They take the geometry as given: how the other shapes are built, which of a mesh's triangles cancel, how a shape is transformed and broken into parts, its margin for rounding, a part's size, bounds and normal, whether it holds a point, which of its points is across from another, the point that it draws, where a piece is tried, and the range check itself.
 - They don't say that a shape's parts cover all of it, or that some part keeps each point of the region. That no point is left out is only tested.
@@ -126,6 +147,7 @@ All of that geometry, and so that points are really in the region, are uniform, 
 - compare stacks of nearly coinciding faces with a row of cells, and finely divided polygons with plain ones;
 - compare the faces that huge cutters and masks leave with where random lines cross them, within a small budget;
 - compare stacks of close curves and surfaces, some of them subtracted, with a model of their heights, and meshes that have opposite triangles with ones that don't;
+- compare snapped points, one by one, with a model that rounds unsnapped ones and judges them in whole numbers;
 - check that long chains of transforms neither join nor part figures;
 - try the tolerance, for overlaps and for ties with masks, and the limits for rounding, zero size and range, from both sides;
 - aim round numbers at the seams between a shape's parts;
