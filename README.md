@@ -100,43 +100,46 @@ An attempt takes time for each shape, triangle or segment whose bounding box hol
 
 ## What's proved
 
-The proofs cover the bookkeeping, from building a region to the samples that you get. They're about calls that return, and rely on the claims of Stet's own libraries.
+The proofs cover the bookkeeping, from building a region to the samples that you get. They take the geometry as given, so **they don't show that points are really in the region, or are uniform.** They're about calls that return, and rely on the claims of Stet's own libraries.
+
+Below, a shape is *kept* unless it's subtracted or is part of a mask, and a `boundary` counts as one kept piece, with all of its shapes. A shape's *parts* are its triangles or segments, or else the whole of it. Its *rim* is its own edge or surface, which a `boundary` draws from.
 
 **Building**
 - A polyline or a mesh keeps the corners that it was given, with its segments or triangles in their order.
-- `union` and `minus` fail exactly when the dimensions differ, and no region ever mixes dimensions, apart from a mask's being higher.
-- They keep every shape, in the order given. `transformed` and `boundary` keep the shapes, their order and what's subtracted from what. `transformed` keeps the dimension, and `boundary` lowers it by one.
-- Given which pieces hold a point, it's in a union if it's in either side, and in a difference if it's in the left and not the right, however they nest.
-- `prepare` accepts no tolerance that's negative or not finite, and no region with a shape that fails the range check, even inside a `boundary` or a mask.
-- In a region that has no `within`, every part of every kept shape takes part in the draw, with its own labels. For a `boundary`, that's every part of each shape's rim. Such a region is only refused for zero size if it has no such part. The weight that each part gets is only tested.
+- `union` and `minus` fail exactly when the dimensions differ, and `within` and `outside` exactly when the mask's is lower. No region mixes dimensions, except that a mask's may be higher.
+- Those four keep every shape, in the order given. So do `transformed` and `boundary`, which also keep what's subtracted from what. `boundary` lowers the dimension by one, and the others keep it.
+- `prepare` accepts no tolerance that's negative or not finite, and no shape that it finds too large, even inside a `boundary` or a mask.
+- In a region that has no `within`, every part of every kept shape is on the list that attempts pick from, with its own labels. That it's ever picked is only tested. Such a region is only refused for zero size if it has no such part.
 
-**Masks**
-- `within` and `outside` fail exactly when the mask's dimension is lower. They keep `a`'s dimension, and every shape in the order given.
-- Given which pieces hold a point, it's within a mask if it's in both sides, and outside if it's in the left and not the mask, however they nest. So each piece that has the point in `a` has it in exactly one of the two, and no other piece has it in either. A mask of higher dimension counts as one piece here.
-- If a shape was put `within` masks, its point only counts if a piece of the first of them holds it. That leaves out a mask that's inside a `boundary`.
-- Whether a mask of higher dimension holds a point is only tested, and that includes all ties. So is where each piece of a region that has a `within` is tried: that it leaves nothing out, that it takes few attempts, and when it has zero size.
+**Combining,** given which pieces hold a point, and however the calls nest
+- The point is in a union if it's in either side, and in a difference if it's in the left and not the right.
+- It's `within` a mask if it's in both sides, and `outside` if it's in the left and not the mask. So the two split a region, and the same pieces have the point.
+- A point of a shape that was put `within` masks only counts if a piece of the first mask holds it. That isn't proved for a mask inside a `boundary`.
 
-**Requests,** by `sample` or `sample_with`
+**Requests,** by `sample` or `sample_with`. With a step, what's said of a point goes for it before it's snapped.
 - A request returns exactly as many points as were asked for, or fails. It makes no more attempts than its budget, and only fails once it has made them all. The failure's `requested`, `found` and `attempts` are right.
-- Each point was drawn from the shape that its `piece` names, and from the triangle or segment that its `part` names. Neither was measured to have zero size. Or else, where a rim labels a face that it isn't tried on, the point was drawn from another rim of that boundary, and moved straight across onto the shape and the part that it names.
-- That shape wasn't subtracted and isn't in a mask, unless it's inside a `boundary`, where those leave faces.
-- A point that was drawn is kept exactly if it belongs to the part that it came from, as a search of every part of every shape would decide. A cutter's rim, or any piece of a region that has a `within`, only keeps points where it's tried. A point belongs to the first piece that holds it and isn't cut or masked away there, where a `boundary` counts as one piece, and holds it only if the inside ends there. Where curves or surfaces lie a little apart, whether an earlier one is cut away is judged at its own point, straight across. So two parts that agree on what holds a point, and aren't cut away at their own points, never both keep it. That includes two rims of one `boundary`, if they face the same way and *agree*: each finds the other, and judges it as it judges itself.
-- Of any number of rims of one `boundary` that face the same way and all agree, exactly one keeps its point, so long as each would if it were alone, and no other rim comes first.
-- Two parts of one `boundary` that find each other, and face the same way, never both keep points that are exactly across from each other.
+- A point's `piece` and `part` name the kept shape and the part that it was drawn from, and neither was measured to have zero size. On a `boundary`, it may instead have been drawn from another rim, and moved straight across onto the one that it names.
+- A point belongs to the first piece that holds it and isn't cut or masked away there, as a search of every part of every shape would decide. A `boundary` only holds it if the inside ends there. Where curves or surfaces lie a little apart, each is judged at its own point, straight across.
+- An attempt keeps its point exactly if the point belongs to the part that it was drawn from, and is where that piece is tried. Only a `within`, or a cut in a `boundary`, narrows where a piece is tried.
+
+**Overlaps.** Two parts *agree* if they find the same things at a point. Two rims of one `boundary` also have to face the same way, and each has to judge the other as that one judges itself.
+- Two parts that agree, and aren't cut away at their own points, never both keep a point.
+- Of any number of rims that all agree, exactly one keeps its point, so long as each would if it were alone, and no other rim comes first.
+- Two rims of one `boundary` that find each other, and face the same way, never both keep points that are exactly across from each other.
 
 **Steps**
 - `prepare` accepts no step that's negative or not finite, and none above 0 for a region that keeps anything but solids and flat shapes. It gives `:cannot_snap` for no other region.
-- A sampler snaps exactly if its step is above 0. Then each coordinate of each point is worked out from a whole number of steps, or is at least 2^53 steps from the origin. The arithmetic is only tested: that it gives a true multiple, that it's the nearest, and that decimals and zeros come out right.
-- With a step, what's said of requests above goes for each point before it's snapped. If snapping leaves it where it is, it keeps its labels. If not, it's kept exactly if a search of every shape finds a kept piece that has it and isn't cut or masked away there, and it's labeled with the first. That piece wasn't measured to have zero size.
-- Whether a shape has a snapped point in it or on its edge, and the slack that's allowed for rounding there, are only tested.
+- A sampler snaps exactly if its step is above 0. Then each coordinate is worked out from a whole number of steps, or is at least 2^53 steps from the origin. The arithmetic is only tested: that it gives a true multiple, that it's the nearest, and that decimals and zeros come out right.
+- A point that snapping moves is kept exactly if a search of every shape finds a kept piece that has it and isn't cut or masked away there. It's labeled with the first, which wasn't measured to have zero size.
+- A point that's already on the grid keeps its labels and isn't judged again, so the rule for the edges of subtracted shapes isn't proved for it.
 
-**Where the proofs stop**
-- They take the geometry as given: how the other shapes are built, which of a mesh's triangles cancel, how a shape is transformed and broken into parts, its margin for rounding, a part's size, bounds and normal, whether it holds a point, which of its points is across from another, the point that it draws, where a piece is tried, and the range check itself.
-- They don't say that a shape's parts cover all of it, or that some part keeps each point of the region. That no point is left out is only tested.
-- That rims which all overlap really do agree depends on the geometry, so it's only tested, with up to 20 at a time. Rims that face opposite ways are left out.
-- Where every curve or surface near a point is within half the tolerance of it, and there's no mask of higher dimension, they're all judged at that point. That this comes to the same is only tested. So is which cutter labels a point that's moved across.
-- A region of one shape skips the search, unless it's a polyline or a mesh surface. So does the boundary of one ellipse, box or ellipsoid. That those are the safe cases is only tested.
-- Nothing is proved about chances, so uniformity is only tested.
+**Where the proofs stop.** These are only tested:
+- **Geometry.** That's how the other shapes are built, which of a mesh's triangles cancel, and how a shape is transformed, broken into parts and found too large. It's also a part's size, bounds and normal, the points that it draws, which points it holds, and which is across from another.
+- **Edges and ties.** That's whether a mask of higher dimension holds a point, whether a snapped point is in a shape or on its edge, and the room that's left for rounding. REVIEWS.md lists cases that go wrong with a step.
+- **Chances,** and so each part's weight, and uniformity.
+- **That no point is left out.** The proofs don't say that a shape's parts cover it, that a piece is tried everywhere that it's left, or that some part keeps each point. Nor do they say that `within` takes few attempts, or when it has zero size.
+- **That rims which overlap really do agree,** which is tested with up to 20 at a time. Nothing is proved of rims that face opposite ways, or of which cutter labels a point that's moved across.
+- **That two shortcuts are safe.** A region of one shape skips the search for overlaps, unless it's a polyline or a mesh surface, and so does the boundary of one ellipse, box or ellipsoid. And curves or surfaces that are all within half the tolerance of a point are judged at that point, unless there's a mask of higher dimension.
 
 ## What's only tested
 
