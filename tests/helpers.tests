@@ -149,3 +149,11 @@ pub fn has_spots(samples: [Sample], spots: [(Point, F64)]) -> Bool {
   samples.all(sample => spots.any(spot => spot.0 == sample.point))
     and spots.all(((spot, weight)) => has_share(samples, weight / total, point => point == spot))
 }
+
+pub fn spin(axis: Point, angle: F64) -> Transform {
+  rotation = space.Quat.from_axis_angle(axis, angle) else panic("the axis isn't 0")
+  Transform.from_scale_rotation_translation(ones, rotation, origin)
+}
+
+pub const x_axis = Point { x: 1.0, y: 0.0, z: 0.0 }
+pub const z_axis = Point { x: 0.0, y: 0.0, z: 1.0 }

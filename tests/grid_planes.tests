@@ -1,0 +1,77 @@
+// A step is refused unless each flat shape that's kept lies in one of the grid's planes.
+
+import math { pi }
+import random
+import scatter { Problem, Region, Transform }
+import vectors { vec2, vec3 }
+import extra/space
+import ./helpers { draw, has_spots, move, ones, origin, rectangle, snapped, spin, x_axis, z_axis }
+
+fn floor() -> Region { rectangle(0.0, 0.0, 10.0, 6.0) }
+
+fn roof() -> Region { floor().transformed(spin(x_axis, 0.5)) }
+
+fn ramp(slope: F64) -> Region {
+  linear = space.Mat3 { ..space.Mat3<F64>.identity(), y: vec3(0.0, 1.0, slope) }
+  floor().transformed(Transform { linear, at: origin })
+}
+
+fn tiles() -> Region { rectangle(-0.5, -0.5, 3.5, 1.5) }
+
+test "a flat shape that's off the grid's planes refuses a step, whatever the tolerance" {
+  region = each(
+    roof(),
+    roof().union(floor()),
+    floor().union(roof()),
+    floor().transformed(move(z_axis * 2.745)).union(floor()),
+    ramp(1.0 / 50.0),
+    ramp(1.0),
+  )
+  expect region.prepare(each(0.0, 0.01), 0.01) fails _
+  expect draw(region, 100).size == 100
+}
+
+test "so does one that's all cut or masked away" {
+  rest = each(roof().minus(roof()), roof().within(scatter.ball(ones * 99.0, 1.0)))
+  expect rest.union(floor()).prepare(step: 0.01) fails _
+}
+
+test "a level that's only off by rounding is in the grid" {
+  raised = tiles().transformed(move(z_axis * 0.1)).transformed(move(z_axis * 0.2))
+  expect snapped(raised, 0.1).all(sample => sample.point.z == 0.3)
+}
+
+test "so is a wall that was stood up by a quarter turn" {
+  wall = rectangle(0.0, 0.0, 3.0, 2.0).transformed(spin(x_axis, pi / 2.0))
+  (widths, heights) = ([1.0, 2.0, 2.0, 1.0], [1.0, 2.0, 1.0])
+  spots = List.filled_by(12, i => {
+    (vec3(F64(i % 4), 0.0, F64(i / 4)), widths[i % 4] * heights[i / 4])
+  })
+
+  expect has_spots(snapped(wall), spots)
+}
+
+test "a flat shape may lie anywhere if it's subtracted, is a mask or has zero size" {
+  far_roof = roof().transformed(move(x_axis * 20.0))
+  region = each(
+    tiles().minus(far_roof),
+    tiles().within(far_roof.union(tiles())),
+    tiles().union(scatter.disk(vec2(0.0, 0.0), 0.0).transformed(spin(x_axis, 0.5))),
+  )
+  expect has_spots(
+    snapped(region),
+    List.filled_by(8, i => (vec3(F64(i % 4), F64(i / 4), 0.0), 1.0)),
+  )
+}
+
+test "a flat shape may be turned in its plane, and a solid in any way" {
+  region = each(
+    floor().transformed(spin(z_axis, 0.5)),
+    scatter.box(origin, vec3(10.0, 6.0, 1.0)).transformed(spin(x_axis, 0.5)),
+  )
+  expect snapped(region, 0.01).size == 10_000
+}
+
+test "a step that's too fine to change a tilted shape's points is accepted" {
+  expect snapped(roof(), 1e-300) == draw(roof(), 10_000)
+}
