@@ -2,10 +2,12 @@
 
 import math { pi }
 import random
-import scatter { Problem, Region, Transform }
+import scatter { Point, Region, Transform }
 import vectors { vec2, vec3 }
 import extra/space
-import ./helpers { draw, has_spots, move, ones, origin, rectangle, snapped, spin, x_axis, z_axis }
+import ./helpers {
+  draw, has_spots, move, ones, origin, rectangle, snapped, spin, undo, x_axis, z_axis,
+}
 
 fn floor() -> Region { rectangle(0.0, 0.0, 10.0, 6.0) }
 
@@ -74,4 +76,47 @@ test "a flat shape may be turned in its plane, and a solid in any way" {
 
 test "a step that's too fine to change a tilted shape's points is accepted" {
   expect snapped(roof(), 1e-300) == draw(roof(), 10_000)
+}
+
+fn any_flat(edit rng: random.Rng) -> Region {
+  if rng.chance(0.5) { floor() } else { scatter.ellipse(vec2(5.0, 3.0), vec2(5.0, 3.0)) }
+}
+
+fn any_axis(edit rng: random.Rng) -> Point { [x_axis, vec3(0.0, 1.0, 0.0), z_axis][rng.below(3)] }
+
+// Each power of ten from 1e-18 to 1 is as likely.
+fn any_scale(edit rng: random.Rng) -> F64 { (10.0).pow(-18.0 * rng.float()) }
+
+test "however a flat shape lies, a step is refused or leaves it its points" {
+  var rng = random.new(each(0..400))
+  step = if rng.chance(0.5) { 0.01 } else { 0.01 * any_scale(edit rng) }
+  (slant, lift) = match rng.below(3) {
+    0 => (any_scale(edit rng), 0.0)
+    1 => (0.0, any_scale(edit rng))
+    else => (rng.float(), rng.float())
+  }
+
+  placed = move(each(origin, vec3(500_000.0, 4_100_000.0, 300.0)))
+    .times(spin(any_axis(edit rng), pi / 2.0))
+    .times(move(z_axis * lift))
+    .times(spin(vec3(rng.float(), rng.float(), 0.0), slant))
+  sampler = any_flat(edit rng).transformed(placed).prepare(each(0.0, 0.001), step) catch _ {
+    return
+  }
+
+  // Only the few attempts that are within a step of the edge may miss.
+  samples = sampler.sample(edit rng, 100, max_attempts: 105)
+  rounding = 2e-14 * (placed.at.max_abs_component() + 12.0)
+  expect samples.all(sample => undo(placed, sample.point).z.abs() <= rounding)
+}
+
+test "a flat shape stays in the grid through any number of quarter turns and whole steps" {
+  var rng = random.new(each(0..40)), region = any_flat(edit rng)
+  for _ in 0..rng.between(1, 20) {
+    (axis, parts) = (any_axis(edit rng), [1, 9, 90][rng.below(3)])
+    next = if rng.chance(0.5) { spin(axis, pi / 2.0 / F64(parts)) } else { move(axis * 0.1) }
+    for _ in 0..parts { region = region.transformed(next) }
+  }
+
+  expect region.prepare(step: 0.01).sample(edit rng, 100, max_attempts: 105).size == 100
 }
