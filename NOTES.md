@@ -1,8 +1,7 @@
 # Notes
 
 ## Open questions
-1. **May a snapped point leave the region?** The nearest grid point may be outside it, in a hole or masked away, and rule 1 forbids that. So such an attempt misses, and the other grid points keep their chances in proportion. A flat shape that's tilted, or lies between two levels of the grid, then only gives the grid points that are in its plane, and runs out of attempts if there are none. To get those points anyway, rules 1 and 4 would need an exception.
-2. **Is a grid point on the edge of a subtracted shape subtracted?** It's taken to be, since that's the safe side of rule 1, and `within` and `outside` then never share a grid point.
+None.
 
 ## Rules that must always hold
 1. Every point is in the region that I built, and none is in a hole, in what I subtracted or in what I masked away.
@@ -13,6 +12,7 @@
 6. Regions of different dimensions are never united or subtracted, nothing is masked by a lower dimension, and input that has no meaning is refused.
 7. `within` and `outside` split a region: each bit of its length, area or volume is in exactly one of the two.
 8. With a step, every coordinate of every point is a whole multiple of it. Without one, nothing is snapped.
+9. With a step, no flat shape is silently lost for how it lies to the grid, and no snapped point leaves the region.
 
 ## Other rules
 - Points have three coordinates, and there's no fourth dimension.
@@ -43,6 +43,7 @@
 - A transform is refused if it has no inverse, or is so extreme that none can be computed, as when it scales every axis by 1e-110.
 - With a step, each coordinate goes to the nearest multiple, after all transforms, and exactly halfway may go either way. A multiple is right to within rounding, and is the very number that its decimals would be read as if the step is 0.1, 0.01 or 0.001. Zero is never negative. A step that's too fine to change a coordinate leaves it as it is.
 - A step that's negative or not finite is refused. So is any step but 0 for a region that keeps a curve, a sphere, a mesh surface or a boundary, even one of zero size.
+- Whether a flat shape is in one of the grid's planes, or a step is too fine for that to matter, is judged for each shape by its own largest coordinate, and by all of its area before any cut or mask. The refusal names the first piece that fails, and comes before one for zero size.
 - A snapped point is labeled where it lands, which needn't be in the piece that it was drawn from. Two points may land on the same spot.
 - For a snapped point, each shape includes its edge, to within about 2e-15 of its largest coordinate, and a polygon includes the edges of its holes. A solid that masks a flat shape has its usual ties, and its corners too. On a crease of a boundary that's subtracted or is a mask, a point may go to either result.
-- The tolerance never lets a snapped point be off the shape that labels it, but it applies to cutters and masks as usual.
+- The tolerance never lets a snapped point be further off the shape that labels it than rounding does, but it applies to cutters and masks as usual.

@@ -78,7 +78,9 @@ With `prepare(step: 0.01)`, each coordinate of every point becomes the nearest w
 
 A step is for solids and flat shapes. A region that keeps a curve, a sphere, a mesh surface or a boundary fails with `:cannot_snap`, though those may be subtracted or be masks. A step that's negative or not finite is refused too.
 
-**Points stay in the region.** If the nearest grid point is outside it, in a hole or masked away, the attempt misses. So a region that has no grid point runs out of attempts. That includes most flat shapes that are tilted, or lie between two levels of the grid, whatever the tolerance. Snap such a shape where it's level, and transform its points afterward.
+**Flat shapes have to lie in the grid's planes,** where x, y or z is a single multiple of the step, to within about 7e-15 of the shape's largest coordinate. If one that's kept is tilted, or lies between two levels, `prepare` fails with `:off_grid(piece)`. That's so even if it passes through some grid points, or is all cut or masked away, and whatever the tolerance. Snap such a shape where it's level, and transform its points afterward. Solids, flat shapes of zero size, and shapes that are subtracted or are masks may lie anywhere. So may a shape for which the step is too fine to take a point off it by more than rounding, which is a step of up to about 7e-15 of its largest coordinate.
+
+**Points stay in the region.** If the nearest grid point is outside it, in a hole or masked away, the attempt misses. So a region that has no grid point runs out of attempts.
 
 **Chances** are judged before snapping, so each of the region's grid points has a chance in proportion to the area or volume that's nearest to it. Two points may land on the same spot. A point is labeled with the first piece that it lands in and that's left there.
 
@@ -128,7 +130,7 @@ Below, a shape is *kept* unless it's subtracted or is part of a mask, and a `bou
 - Two rims of one `boundary` that find each other, and face the same way, never both keep points that are exactly across from each other.
 
 **Steps**
-- `prepare` accepts no step that's negative or not finite, and none above 0 for a region that keeps anything but solids and flat shapes. It gives `:cannot_snap` for no other region.
+- `prepare` accepts no step that's negative or not finite, and none above 0 for a region that keeps anything but solids and flat shapes. It gives `:cannot_snap` for no other region, and never `:off_grid` without a step. Whether a flat shape is in one of the grid's planes is only tested.
 - A sampler snaps exactly if its step is above 0. Then each coordinate is worked out from a whole number of steps, or is at least 2^53 steps from the origin. The arithmetic is only tested: that it gives a true multiple, that it's the nearest, and that decimals and zeros come out right.
 - A point that snapping moves is kept exactly if a search of every shape finds a kept piece that has it and isn't cut or masked away there. It's labeled with the first, which wasn't measured to have zero size.
 - A point that's already on the grid keeps its labels and isn't judged again, so the rule for the edges of subtracted shapes isn't proved for it.

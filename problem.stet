@@ -13,6 +13,8 @@ pub type Problem =
   | zero_size
   | negative_step
   | cannot_snap
+  // This holds the number of the piece.
+  | off_grid(Size)
 
 Problem is Shown {
   fn text(self) -> Text {
@@ -35,6 +37,8 @@ Problem is Shown {
       :cannot_snap =>
         "a step is only for solids and flat shapes, since snapping would take points off a curve, "
           + "a sphere, a mesh surface or a boundary"
+      :off_grid(piece) => "piece {piece} is a flat shape that isn't in one of the grid's planes, where x, y or z is a "
+        + "single multiple of the step, so snapping would take its points off it"
     }
   }
 }

@@ -286,7 +286,7 @@ pub fn Region.transformed(take self, transform: Transform) -> Region fails Probl
 //
 // With a `step` above 0, each coordinate of a point is snapped to the nearest multiple of it, and
 // an attempt misses if that takes its point out of the region. Only solids and flat shapes take
-// one.
+// one, and each flat shape that's kept has to lie in one of the grid's planes.
 pub fn Region.prepare(self, tolerance: F64 = 0.0, step: F64 = 0.0) -> Sampler fails Problem {
   claim if succeeds { sampler.is_made_of(result, @terms, @roles, tolerance) }
   claim if succeeds { tolerance.is_finite() and tolerance >= 0.0 }
@@ -306,6 +306,8 @@ pub fn Region.prepare(self, tolerance: F64 = 0.0, step: F64 = 0.0) -> Sampler fa
   claim if fails Problem(problem) and problem is :cannot_snap {
     step > 0.0 and not keeps_only_solids_or_flats(@terms, @roles)
   }
+
+  claim if fails Problem(problem) and problem is :off_grid(_) { step > 0.0 }
 
   // Only `within` may leave a part of a kept shape out of the draw.
   claim if not has_within(@terms, @roles) {
@@ -328,6 +330,10 @@ pub fn Region.prepare(self, tolerance: F64 = 0.0, step: F64 = 0.0) -> Sampler fa
   }
 
   snapping: sampler.Snapping? = if step > 0.0 { sampler.Snapping.new(step, @terms) } else { none }
+  if snapping is some(own) and own.find_off_grid(territory.layout) is some(piece) {
+    fail :off_grid(piece)
+  }
+
   sampler.prepare(territory, snapping) else fail :zero_size
 }
 

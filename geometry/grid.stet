@@ -1,7 +1,7 @@
 // The points whose coordinates are all whole multiples of a step.
 
 import vectors { vec3 }
-import ./measures { Point }
+import ./measures { Bounds, Point }
 
 pub type Grid {
   pub readonly step: F64,
@@ -30,6 +30,13 @@ pub fn Grid.snap(self, point: Point) -> Point {
   claim @has(result)
 
   vec3(@nearest(point.x), @nearest(point.y), @nearest(point.z))
+}
+
+// Whether all of a box is within `limit` of a plane where one coordinate is a single multiple.
+pub fn Grid.has_plane_through(self, box: Bounds, limit: F64) -> Bool {
+  levels = @snap(box.center())
+  gaps = (box.low - levels).abs().max((box.high - levels).abs())
+  gaps.x <= limit or gaps.y <= limit or gaps.z <= limit
 }
 
 pub spec fn Grid.has(self, point: Point) -> Bool {

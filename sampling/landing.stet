@@ -1,7 +1,7 @@
 // Finds the piece that a snapped point has landed in, if it's still in the region.
 //
-// Here each shape includes its edge, whether it's kept, is subtracted or is in a mask. `slacks` say
-// how far rounding may put a point past each piece's edge.
+// Here each shape includes its edge, whether it's kept, is subtracted or is in a mask. `roundings`
+// say how far rounding may move a point off each piece.
 
 part of territory
 
@@ -11,18 +11,18 @@ pub fn Territory.home_of(
   self,
   point: Point,
   margin: F64,
-  slacks: [F64],
+  roundings: [F64],
   edit scratch: Scratch,
 ) -> Int? {
-  spec found = @holders_of_snapped(point, margin, slacks)
+  spec found = @holders_of_snapped(point, margin, roundings)
 
   claim (result is none) == (first_source(@layout.roles, @layout.terms_of(found)) is none)
-  claim if result is some(index) { @is_home(index, point, margin, slacks) }
+  claim if result is some(index) { @is_home(index, point, margin, roundings) }
 
-  @layout.find_touched(point, margin, slacks, edit scratch.here)
+  @layout.find_touched(point, margin, roundings, edit scratch.here)
   widest = max(margin, @widest_of(scratch.here.patches))
   @keep_stakes(edit scratch.here.patches, point, widest, edit scratch.beside)
-  @keep_admitted(edit scratch.here.patches, point, margin, slacks)
+  @keep_admitted(edit scratch.here.patches, point, margin, roundings)
   term = try @layout.owner(edit scratch.here)
   for index in scratch.here.patches {
     if @layout.patches[index].term == term { return index }
@@ -36,16 +36,16 @@ fn Territory.keep_admitted(
   edit holders: List<Int>,
   point: Point,
   margin: F64,
-  slacks: [F64],
+  roundings: [F64],
 ) {
-  claim holders == @admitted(old holders, point, margin, slacks)
+  claim holders == @admitted(old holders, point, margin, roundings)
 
-  holders.retain(holder => @admits(holder, point, margin, slacks))
+  holders.retain(holder => @admits(holder, point, margin, roundings))
 }
 
 // Like `passes`, but a mask also holds its corners, where a grid's points often are.
-fn Territory.admits(self, index: Int, point: Point, margin: F64, slacks: [F64]) -> Bool {
-  claim result == @is_admitted(index, point, margin, slacks)
+fn Territory.admits(self, index: Int, point: Point, margin: F64, roundings: [F64]) -> Bool {
+  claim result == @is_admitted(index, point, margin, roundings)
 
   patch = @layout.patches[index]
   mask = @masks.get(patch.term) else return true
@@ -54,25 +54,36 @@ fn Territory.admits(self, index: Int, point: Point, margin: F64, slacks: [F64]) 
 
   // The mask is a solid, and its zone has the number of its first piece.
   var hits = Hits {}
-  mask.territory.layout.find_touched(point, margin, slacks[patch.piece..], edit hits)
+  mask.territory.layout.find_touched(point, margin, roundings[patch.piece..], edit hits)
   mask.territory.layout.owner(edit hits) is not none
 }
 
 // Whether a patch has the point, and its term is the first that's kept and is left there.
-pub spec fn Territory.is_home(self, index: Int, point: Point, margin: F64, slacks: [F64]) -> Bool {
+pub spec fn Territory.is_home(
+  self,
+  index: Int,
+  point: Point,
+  margin: F64,
+  roundings: [F64],
+) -> Bool {
   opaque
 
-  holders = @holders_of_snapped(point, margin, slacks)
+  holders = @holders_of_snapped(point, margin, roundings)
   @layout.patches.get(index) is some(patch)
     and @layout.roles.get(patch.term) == :kept
-    and @layout.is_touched(patch, point, margin, slacks)
+    and @layout.is_touched(patch, point, margin, roundings)
     and first_source(@layout.roles, @layout.terms_of(holders)) == patch.term
 }
 
-pub spec fn Territory.holders_of_snapped(self, point: Point, margin: F64, slacks: [F64]) -> [Int] {
-  touched = @layout.touchers(point, margin, slacks)
+pub spec fn Territory.holders_of_snapped(
+  self,
+  point: Point,
+  margin: F64,
+  roundings: [F64],
+) -> [Int] {
+  touched = @layout.touchers(point, margin, roundings)
   widest = max(margin, widest_margin(@layout.patches, touched))
-  @admitted(@with_stakes(touched, point, widest), point, margin, slacks)
+  @admitted(@with_stakes(touched, point, widest), point, margin, roundings)
 }
 
 spec fn Territory.admitted(
@@ -80,12 +91,18 @@ spec fn Territory.admitted(
   holders: [Int],
   point: Point,
   margin: F64,
-  slacks: [F64],
+  roundings: [F64],
 ) -> [Int] {
-  holders.filter(holder => @is_admitted(holder, point, margin, slacks))
+  holders.filter(holder => @is_admitted(holder, point, margin, roundings))
 }
 
-spec fn Territory.is_admitted(self, index: Int, point: Point, margin: F64, slacks: [F64]) -> Bool {
+spec fn Territory.is_admitted(
+  self,
+  index: Int,
+  point: Point,
+  margin: F64,
+  roundings: [F64],
+) -> Bool {
   opaque
 
   patch = @layout.patches.get(index) else return false
@@ -93,10 +110,10 @@ spec fn Territory.is_admitted(self, index: Int, point: Point, margin: F64, slack
   if mask.holds(point, margin) { return true }
   layout = mask.territory.layout
   mask.has_crease_at(point, margin)
-    and patch.piece <= slacks.size
+    and patch.piece <= roundings.size
     and first_source(
       layout.roles,
-      layout.terms_of(layout.touchers(point, margin, slacks[patch.piece..])),
+      layout.terms_of(layout.touchers(point, margin, roundings[patch.piece..])),
     ) is not none
 }
 
@@ -108,9 +125,9 @@ pub proof fn no_snapped_point_is_in_a_cut(
   cutter: Int,
   point: Point,
   margin: F64,
-  slacks: [F64],
+  roundings: [F64],
 ) {
-  require territory.is_home(home, point, margin, slacks)
+  require territory.is_home(home, point, margin, roundings)
   require 0 <= home < territory.layout.patches.size, 0 <= cutter < territory.layout.patches.size
 
   spec roles = territory.layout.roles
@@ -124,14 +141,14 @@ pub proof fn no_snapped_point_is_in_a_cut(
     if is_nearest(roles, head, theirs.term) { is_nearest(roles, head, ours.term) }
   }
 
-  claim not (territory.layout.is_touched(theirs, point, margin, slacks)
-    and territory.is_admitted(cutter, point, margin, slacks))
+  claim not (territory.layout.is_touched(theirs, point, margin, roundings)
+    and territory.is_admitted(cutter, point, margin, roundings))
 
-  holders = territory.holders_of_snapped(point, margin, slacks)
+  holders = territory.holders_of_snapped(point, margin, roundings)
   terms = territory.layout.terms_of(holders)
   prove is_live(roles, terms, 0, ours.term)
-  if territory.layout.is_touched(theirs, point, margin, slacks)
-      and territory.is_admitted(cutter, point, margin, slacks) {
+  if territory.layout.is_touched(theirs, point, margin, roundings)
+      and territory.is_admitted(cutter, point, margin, roundings) {
     prove holders.has(cutter)
     prove is_live(roles, terms, 0, theirs.term)
   }

@@ -2,7 +2,7 @@
 
 import ../geometry/element { Element }
 import ../geometry/measures { Bounds, Point }
-import ../geometry/shape { Part }
+import ../geometry/shape { Part, slack_share }
 import ./box_index { BoxIndex, do_meet }
 import ./roles { Role, are_masks_of, first_source, is_left, is_source, nearest_masks, owner }
 
@@ -176,42 +176,44 @@ pub fn Layout.find(self, point: Point, margin: F64, drawn: Int?, edit hits: Hits
 }
 
 // Finds the patches that have a snapped point in them or on their edges, in order.
-pub fn Layout.find_touched(self, point: Point, margin: F64, slacks: [F64], edit hits: Hits) {
-  claim hits.patches == @touchers(point, margin, slacks)
+pub fn Layout.find_touched(self, point: Point, margin: F64, roundings: [F64], edit hits: Hits) {
+  claim hits.patches == @touchers(point, margin, roundings)
 
   @index.find(box_around(point, margin), edit hits.patches)
   spec near = hits.patches
-  hits.patches.retain(index => @touches(@patches[index], point, margin, slacks))
+  hits.patches.retain(index => @touches(@patches[index], point, margin, roundings))
   prove every index in hits.patches { near.has(index) and 0 <= index < @patches.size }
   prove every index, patch in @patches {
-    hits.patches.has(index) == (near.has(index) and @is_within_slack(patch, point, margin, slacks))
+    hits.patches.has(index)
+      == (near.has(index) and @is_within_rounding(patch, point, margin, roundings))
   }
 
   prove every index, patch in @patches {
-    hits.patches.has(index) == @is_touched(patch, point, margin, slacks)
+    hits.patches.has(index) == @is_touched(patch, point, margin, roundings)
   }
 
   hits.patches.sort()
   hits.patches.dedup()
   prove every index in hits.patches { 0 <= index < @patches.size }
   prove every index, patch in @patches {
-    hits.patches.has(index) == @is_touched(patch, point, margin, slacks)
+    hits.patches.has(index) == @is_touched(patch, point, margin, roundings)
   }
 
-  proof same_members_sorted(hits.patches, @touchers(point, margin, slacks), (a, b) => a < b)
+  proof same_members_sorted(hits.patches, @touchers(point, margin, roundings), (a, b) => a < b)
 }
 
 // The same, as a search of them all would find them.
-pub spec fn Layout.touchers(self, point: Point, margin: F64, slacks: [F64]) -> [Int] {
+pub spec fn Layout.touchers(self, point: Point, margin: F64, roundings: [F64]) -> [Int] {
   opaque
 
   claim result.strictly_sorted((a, b) => a < b)
   claim every index in result { 0 <= index < @patches.size }
   claim every index, patch in @patches {
-    result.has(index) == @is_touched(patch, point, margin, slacks)
+    result.has(index) == @is_touched(patch, point, margin, roundings)
   }
 
-  range_list(0, @patches.size).filter(index => @is_touched(@patches[index], point, margin, slacks))
+  range_list(0, @patches.size)
+    .filter(index => @is_touched(@patches[index], point, margin, roundings))
 }
 
 pub spec fn Layout.is_touched(
@@ -219,25 +221,26 @@ pub spec fn Layout.is_touched(
   patch: Patch,
   point: Point,
   margin: F64,
-  slacks: [F64],
+  roundings: [F64],
 ) -> Bool {
   opaque
 
-  do_meet(patch.box(), box_around(point, margin)) and @is_within_slack(patch, point, margin, slacks)
+  do_meet(patch.box(), box_around(point, margin))
+    and @is_within_rounding(patch, point, margin, roundings)
 }
 
-spec fn Layout.is_within_slack(
+spec fn Layout.is_within_rounding(
   self,
   patch: Patch,
   point: Point,
   margin: F64,
-  slacks: [F64],
+  roundings: [F64],
 ) -> Bool {
   opaque
 
-  slack = slacks.get(patch.piece) else return false
-  gap = if @roles.get(patch.term) == :kept { slack } else { reach(max(margin, patch.margin)) }
-  is_touching(patch.element, point, gap, slack)
+  rounding = roundings.get(patch.piece) else return false
+  gap = if @roles.get(patch.term) == :kept { rounding } else { reach(max(margin, patch.margin)) }
+  is_touching(patch.element, point, gap, rounding * slack_share)
 }
 
 pub spec fn is_touching(element: Element, point: Point, gap: F64, slack: F64) -> Bool {
@@ -247,12 +250,12 @@ pub spec fn is_touching(element: Element, point: Point, gap: F64, slack: F64) ->
 }
 
 // The tolerance lets a cutter or a mask reach a point. It doesn't let a point leave its own shape.
-fn Layout.touches(self, patch: Patch, point: Point, margin: F64, slacks: [F64]) -> Bool {
-  claim result == @is_within_slack(patch, point, margin, slacks)
+fn Layout.touches(self, patch: Patch, point: Point, margin: F64, roundings: [F64]) -> Bool {
+  claim result == @is_within_rounding(patch, point, margin, roundings)
 
-  slack = slacks[patch.piece]
-  gap = if @roles[patch.term] is :kept { slack } else { reach(max(margin, patch.margin)) }
-  patch.element.touches(point, gap, slack)
+  rounding = roundings[patch.piece]
+  gap = if @roles[patch.term] is :kept { rounding } else { reach(max(margin, patch.margin)) }
+  patch.element.touches(point, gap, rounding * slack_share)
 }
 
 // Returns the one term that the point belongs to, or none if it's outside the region. Drawing it

@@ -89,7 +89,7 @@ spec fn Snapping.moves(self, territory: Territory, before: Spot, after: Spot) ->
     and if after.point == before.point {
       after.patch == before.patch
     } else {
-      territory.is_home(after.patch, after.point, patch.margin, @slacks)
+      territory.is_home(after.patch, after.point, patch.margin, @roundings)
     }
 }
 
@@ -114,7 +114,7 @@ spec fn Snapping.loses(self, territory: Territory, spot: Spot) -> Bool {
 
   (point, layout) = (@grid.snap(spot.point), territory.layout)
   patch = layout.patches.get(spot.patch) else return false
-  holders = territory.holders_of_snapped(point, patch.margin, @slacks)
+  holders = territory.holders_of_snapped(point, patch.margin, @roundings)
   point != spot.point and first_source(layout.roles, layout.terms_of(holders)) is none
 }
 
@@ -137,7 +137,8 @@ spec fn is_placed(sampler: Sampler, piece: Int, element: Element, point: Point) 
 
   snapping = sampler.snapping else return is_point_of(element, point)
   (any same: Point { same == point and is_point_of(element, same) })
-    or (snapping.slacks.get(piece) is some(slack) and is_touching(element, point, slack, slack))
+    or (snapping.roundings.get(piece) is some(rounding)
+      and is_touching(element, point, rounding, rounding * slack_share))
 }
 
 spec fn is_earned(territory: Territory, spot: Spot) -> Bool {

@@ -55,14 +55,25 @@ pub type Sampler {
     if @crops[index] is some(crop) { is_crop_of(crop, patch.element) }
   }
 
-// A grid, and for each piece, how far past its edge a point of that grid may be.
-pub type Snapping { grid: Grid, slacks: List<F64> }
+// A grid, and how far rounding may move a point off each piece.
+pub type Snapping { grid: Grid, roundings: List<F64> }
 
 pub fn Snapping.new(step: F64, terms: [Term]) -> Snapping {
   claim identical(result.step(), step)
 
-  roundings = terms.flat_map(term => term.roundings())
-  Snapping { grid: Grid.new(step), slacks: roundings.map(rounding => rounding * slack_share) }
+  Snapping { grid: Grid.new(step), roundings: terms.flat_map(term => term.roundings()) }
+}
+
+// Returns the first kept piece that's flat, and that snapping would take points off.
+pub fn Snapping.find_off_grid(self, layout: Layout) -> Size? {
+  layout.patches.first_where(patch => {
+    // A snapped point may be a whole rounding off its shape, and drawing it uses some of that.
+    limit = @roundings[patch.piece] / 2.0
+    layout.roles[patch.term] is :kept
+      and patch.element is :polygon(_) | :disk(_)
+      and @grid.step > limit
+      and not @grid.has_plane_through(patch.element.bounds(), limit)
+  })?.piece
 }
 
 pub spec fn Snapping.step(self) -> F64 { @grid.step }
@@ -215,7 +226,7 @@ fn Snapping.snap(self, spot: Spot, territory: Territory, edit scratch: Scratch) 
   point = @grid.snap(spot.point)
   if point == spot.point { return Spot { ..spot, point } }
   margin = territory.layout.patches[spot.patch].margin
-  Spot { patch: try territory.home_of(point, margin, @slacks, edit scratch), point }
+  Spot { patch: try territory.home_of(point, margin, @roundings, edit scratch), point }
 }
 
 fn Sampler.draw(self, index: Int, numbers: [Fraction; 4]) -> Point? {

@@ -2,7 +2,7 @@
 
 import math { pi }
 import random
-import scatter { Point, Region, Transform }
+import scatter { Point, Problem, Region, Transform }
 import vectors { vec2, vec3 }
 import extra/space
 import ./helpers {
@@ -29,13 +29,23 @@ test "a flat shape that's off the grid's planes refuses a step, whatever the tol
     ramp(1.0 / 50.0),
     ramp(1.0),
   )
-  expect region.prepare(each(0.0, 0.01), 0.01) fails _
+  expect region.prepare(each(0.0, 0.01), 0.01) fails :off_grid(_)
   expect draw(region, 100).size == 100
 }
 
 test "so does one that's all cut or masked away" {
   rest = each(roof().minus(roof()), roof().within(scatter.ball(ones * 99.0, 1.0)))
-  expect rest.union(floor()).prepare(step: 0.01) fails _
+  expect rest.union(floor()).prepare(step: 0.01) fails :off_grid(0)
+}
+
+test "the refusal names the piece, and says why" {
+  expect floor()
+    .outside(scatter.ball(origin, 1.0))
+    .union(roof())
+    .prepare(step: 0.01) fails :off_grid(2)
+  expect "{Problem.off_grid(2)}".starts_with(
+    "piece 2 is a flat shape that isn't in one of the grid's"
+  )
 }
 
 test "a level that's only off by rounding is in the grid" {
@@ -78,6 +88,13 @@ test "a step that's too fine to change a tilted shape's points is accepted" {
   expect snapped(roof(), 1e-300) == draw(roof(), 10_000)
 }
 
+test "the limit for a step, and for a gap to a plane, is about 7e-15 of the largest coordinate" {
+  expect snapped(roof(), 7e-14).size == 10_000
+  expect roof().prepare(step: 7.2e-14) fails :off_grid(0)
+  expect snapped(floor().transformed(move(z_axis * 7e-14))).all(sample => sample.point.z == 0.0)
+  expect floor().transformed(move(z_axis * 7.2e-14)).prepare(step: 1.0) fails :off_grid(0)
+}
+
 fn any_flat(edit rng: random.Rng) -> Region {
   if rng.chance(0.5) { floor() } else { scatter.ellipse(vec2(5.0, 3.0), vec2(5.0, 3.0)) }
 }
@@ -100,7 +117,9 @@ test "however a flat shape lies, a step is refused or leaves it its points" {
     .times(spin(any_axis(edit rng), pi / 2.0))
     .times(move(z_axis * lift))
     .times(spin(vec3(rng.float(), rng.float(), 0.0), slant))
-  sampler = any_flat(edit rng).transformed(placed).prepare(each(0.0, 0.001), step) catch _ {
+  sampler = any_flat(edit rng)
+      .transformed(placed)
+      .prepare(each(0.0, 0.001), step) catch :off_grid(_) {
     return
   }
 

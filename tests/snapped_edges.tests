@@ -80,14 +80,14 @@ test "a piece of zero size labels no point, and cuts none" {
 }
 
 test "a region that has no grid point runs out of attempts, whatever the tolerance" {
-  region = each(scatter.ball(ones * 0.5, 0.8), strip().transformed(move(vec3(0.0, 0.0, 1e-9))))
+  region = each(scatter.ball(ones * 0.5, 0.8), rectangle(1e-9, 0.0, 0.9, 1.0))
   expect runs_out(region, each(0.0, 0.5))
 }
 
-test "a tilted shape gives the grid points that are in its plane" {
+test "a shape that's tilted or raised is refused, even if it has grid points or is close to them" {
   ramp = space.Mat3 { ..space.Mat3.from_scale(ones), x: vec3(1.0, 0.0, 0.5) }
-  region = strip().transformed(scatter.Transform { linear: ramp, at: origin })
-  expect has_spots(snapped(region), [(origin, 1.0), (vec3(2.0, 0.0, 1.0), 1.0)])
+  placed = each(scatter.Transform { linear: ramp, at: origin }, move(vec3(0.0, 0.0, 1e-9)))
+  expect strip().transformed(placed).prepare(each(0.0, 0.5), 1.0) fails :off_grid(0)
 }
 
 test "the tolerance lets a cutter reach a snapped point, but not a label" {
@@ -95,5 +95,8 @@ test "the tolerance lets a cutter reach a snapped point, but not a label" {
   cutter = scatter.disk(vec2(1.0, 0.0), 0.01).transformed(above)
   expect has_weights(strip().minus(cutter), [1.0, 1.0, 1.0])
   expect has_weights(strip().minus(cutter), [1.0, 0.0, 1.0], 0.01)
-  expect snapped(strip().transformed(above).union(strip()), 1.0, 0.01).all(s => s.piece == 1)
+
+  // The upper floor is within the tolerance of one of the lower one's grid points.
+  upper = rectangle(-0.1, -0.5, 0.1, 0.5).transformed(move(vec3(0.0, 0.0, 1.0)))
+  expect snapped(upper.union(strip()), 1.0, 2.0).all(s => F64(s.piece) == 1.0 - s.point.z)
 }
