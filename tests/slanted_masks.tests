@@ -1,9 +1,14 @@
 // `within` and `outside` split a region, however close to an axis it runs and wherever it is.
 
+import math { tau }
+import random
 import scatter { Point, Region, Transform }
-import vectors { vec3 }
+import vectors { vec2, vec3 }
 import extra/space
-import ./helpers { draw_briskly, has_share, piece_has_share, rectangle, x_axis }
+import ./helpers {
+  box_mesh, draw_briskly, has_share, move, ones, origin, piece_has_share, rectangle, spin, stretch,
+  x_axis, z_axis,
+}
 
 const survey = Point { x: 500_000.0, y: 4_100_000.0, z: 0.0 }
 
@@ -29,4 +34,49 @@ test "a wall that's nearly upright keeps its part in a small ball" {
   center = survey + vec3(500.0, 0.0, 1.0 + 10.0 * F64(each(0..100)))
   samples = draw_briskly(wall.within(scatter.ball(center, 0.002)), count: 100)
   expect has_share(samples, 1.0, p => (p - center).length() <= 0.002 + 1e-6)
+}
+
+type Figure = segment | side | arc | polygon | disk | triangle | face | mesh_face | globe
+
+// Each passes through the origin, along the x axis or the plane z = 0, and reaches about 1 from it.
+fn figure(kind: Figure) -> Region {
+  (low, high) = (vec3(-0.7, -0.4, 0.0), vec3(0.9, 1.0, 1.0))
+  corners = [low, vec3(1.0, -0.5, 0.0), vec3(0.1, 1.0, 0.0)]
+  match kind {
+    :segment => scatter.segment(x_axis * -0.7, x_axis)
+    :side => rectangle(-0.7, 0.0, 1.0, 1.0).boundary()
+    :arc => scatter.circle(vec2(0.0, 1.0), 1.0)
+    :polygon => rectangle(-0.7, -0.4, 1.0, 1.0)
+    :disk => scatter.disk(vec2(0.2, 0.1), 1.0)
+    :triangle => scatter.mesh_surface(corners, [[0, 1, 2]])
+    :face => scatter.box(low, high).boundary()
+    :mesh_face => box_mesh(low, high).solid().boundary()
+    :globe => scatter.sphere(z_axis, 1.0)
+  }
+}
+
+fn any_mask(center: Point, radius: F64, kind: Int) -> Region {
+  match kind {
+    0 => scatter.ball(center, radius)
+    1 => scatter.box(center - ones * radius, center + ones * radius)
+    else => box_mesh(center - ones * radius, center + ones * radius).solid()
+  }
+}
+
+test "a small mask splits any curve or surface that runs through it, at any slant" {
+  (kind, site) = (each(Figure.all), each(origin, survey))
+  var rng = random.new(100 * each(0..40) + Int(kind))
+  (size, slant) = ((10.0).pow(1.0 + 3.0 * rng.float()), (10.0).pow(-2.0 - 14.0 * rng.float()))
+  placed = move(site)
+    .times(spin(ones, tau / 3.0 * F64(rng.below(3))))
+    .times(spin(vec3(rng.float(), rng.float(), rng.float()), slant))
+    .times(stretch(ones * size))
+  (radius, shape) = ((10.0).pow(-1.0 - 3.0 * rng.float()), rng.below(3))
+  near = figure(kind).transformed(placed).within(any_mask(site, radius, shape))
+  mask = any_mask(site, radius / 2.0, shape)
+
+  tolerance = if rng.chance(0.3) { radius / 1000.0 } else { 0.0 }
+  samples = draw_briskly(near.within(mask).union(near.outside(mask)), tolerance, 200)
+  share = if near.dimension == 1 { 0.5 } else { 0.25 }
+  expect piece_has_share(samples, 0, share)
 }
