@@ -95,11 +95,17 @@ pub fn Element.bounds_in(self, window: Bounds) -> Bounds {
   }
 }
 
+// A coordinate that changes more slowly than this along an element can't show how narrow a part of
+// it is. Rounding may give both ends of a long part the same value.
+const least_slope = 1.0 / 16.0
+
 // Whether a part that has these bounds is narrower than `blur`, though the element is much wider.
 pub fn Element.is_fringe(self, part: Bounds, blur: F64) -> Bool {
-  (depth, least, whole) = (part.size(), @slopes() * blur, @bounds().size())
+  (depth, slopes, whole) = (part.size(), @slopes(), @bounds().size())
   any axis in 0..3 {
-    depth.component(axis) < least.component(axis) and whole.component(axis) > 100.0 * blur
+    slopes.component(axis) >= least_slope
+      and depth.component(axis) < slopes.component(axis) * blur
+      and whole.component(axis) > 100.0 * blur
   }
 }
 

@@ -20,7 +20,9 @@ test "a fence that's nearly due east keeps its stretch in a gate" {
   gate = scatter.box(vec3(505_000.0, 4_099_990.0, -10.0), vec3(505_000.1, 4_100_010.0, 10.0))
   (askew, tolerance) = (fence(4_100_000.0, 4_100_000.000_02), each(0.0, 0.001))
   samples = draw_briskly(askew.within(gate), tolerance)
-  expect has_share(samples, 1.0, p => p.x.is_near(505_000.05, 0.05 + 1e-6))
+
+  // As with any curve that crosses a mask's wall, the tolerance lets in a strip that wide.
+  expect has_share(samples, 1.0, p => p.x.is_near(505_000.05, 0.05 + tolerance + 1e-6))
   expect has_share(samples, 0.5, p => p.x < 505_000.05)
 
   both = draw_briskly(askew.union(fence(4_100_005.0, 4_100_005.0)).within(gate), tolerance)
