@@ -62,3 +62,26 @@ test "it holds the corners of a doorway in a mesh" {
   held = spots_from((1, 1), (5, 3)).difference(Set.of([(3, 1)]))
   expect splits((0, 0), (6, 4), wall.minus(doorway), held)
 }
+
+fn block() -> Region { scatter.box(origin, vec3(6.0, 4.0, 3.0)) }
+
+test "a face that a cut falls just short of holds none of its edges" {
+  mask = block().minus(scatter.box(vec3(-1.0, -1.0, 0.0006), ones * 9.0))
+  expect splits((0, 0), (6, 4), mask, Set(), tolerance: 0.001)
+}
+
+test "a mask of which nothing is left holds none of its corners" {
+  twin = box_mesh(origin, vec3(6.0, 4.0, 3.0)).solid()
+  expect splits((0, 0), (6, 4), block().minus(twin), Set())
+}
+
+test "nor does one that's cut away by a larger box" {
+  low = vec3(0.2, 0.4, 0.0)
+  mask = scatter.box(low, vec3(0.5, 0.5, 0.2)).minus(scatter.box(low, vec3(0.5, 0.7, 0.4)))
+  expect splits((0, 0), (10, 10), mask, Set(), 0.1)
+}
+
+test "a grid point on the edge of a subtracted flat shape is subtracted" {
+  half = rectangle(0.0, 0.0, 4.0, 4.0).minus(rectangle(2.0, 0.0, 4.0, 4.0))
+  expect spots_of(half, 1.0, 0.0) == spots_from((0, 0), (1, 4))
+}
