@@ -1,10 +1,12 @@
 // A solid mask holds a flat shape's grid point if what's left of the mask has it inside, or on a
 // face, an edge or a corner.
 
+import math { tau }
 import random
-import scatter { Point, Region }
+import scatter { Point, Region, Transform }
 import vectors { vec3 }
-import ./helpers { box_mesh, has_no_points, ones, origin, rectangle }
+import extra/space
+import ./helpers { box_mesh, move, ones, origin, rectangle, spin, stretch, undo, x_axis }
 
 type Spot = (Int, Int)
 
@@ -17,14 +19,17 @@ fn spots_from(low: Spot, high: Spot) -> Set<Spot> {
   spots
 }
 
-// Returns the grid points that a floor gives, in steps.
-fn spots_of(floor: Region, step: F64, tolerance: F64) -> Set<Spot> {
-  if has_no_points(floor, tolerance, 500) { return Set() }
-  var rng = random.new(1)
-  Set.of(floor.prepare(tolerance, step).sample(edit rng, 2500).map(sample => {
-    at = (sample.point / step).map(F64.round)
-    (at.x.to_int_clamped(), at.y.to_int_clamped())
-  }))
+// Returns the grid points that some thousands of attempts find, in steps from `site`.
+fn spots_of(floor: Region, step: F64, tolerance: F64, site: Point = origin) -> Set<Spot> {
+  var rng = random.new(1), spots = Set<Spot>()
+  sampler = floor.prepare(tolerance, step) catch :zero_size { return spots }
+  for _ in 0..2000 {
+    samples = sampler.sample(edit rng, 1, max_attempts: 1) catch _ { continue }
+    at = ((samples[0].point - site) / step).map(F64.round)
+    spots.add((at.x.to_int_clamped(), at.y.to_int_clamped()))
+  }
+
+  spots
 }
 
 // Whether a floor of whole tiles, from `low` to `high`, has just these points within the mask, and
@@ -84,4 +89,142 @@ test "nor does one that's cut away by a larger box" {
 test "a grid point on the edge of a subtracted flat shape is subtracted" {
   half = rectangle(0.0, 0.0, 4.0, 4.0).minus(rectangle(2.0, 0.0, 4.0, 4.0))
   expect spots_of(half, 1.0, 0.0) == spots_from((0, 0), (1, 4))
+}
+
+// A model of solids whose walls are in the planes where x, y, z, or the sum or the difference of
+// two of them, is whole. Those planes make 48 wedges around each grid point, and a solid has all of
+// a wedge or none of it. So the point is on what's left exactly if some wedge is left.
+data Model { region: Region, wedges: Set<(Spot, Int)> }
+
+const last_spot: Spot = (3, 3)
+
+fn octant(number: Int) -> Point {
+  vec3(F64(number % 2), F64(number / 2 % 2), F64(number / 4)) * 2.0 - ones
+}
+
+// Returns a point in each wedge around the origin. The first 16 are beside the plane z = 0.
+fn wedge_points() -> List<Point> {
+  orders = [
+    (0.3, 0.2, 0.1),
+    (0.2, 0.3, 0.1),
+    (0.3, 0.1, 0.2),
+    (0.1, 0.3, 0.2),
+    (0.2, 0.1, 0.3),
+    (0.1, 0.2, 0.3),
+  ]
+  orders.flat_map(((x, y, z)) => List.filled_by(8, i => vec3(x, y, z) * octant(i)))
+}
+
+fn wedges_where(is_in: fn(Point) -> Bool) -> Set<(Spot, Int)> {
+  var wedges = Set<(Spot, Int)>()
+  offsets = wedge_points()
+  for (x, y) in spots_from((0, 0), last_spot) {
+    for number, offset in offsets {
+      if is_in(vec3(F64(x), F64(y), 0.0) + offset) { wedges.add(((x, y), number)) }
+    }
+  }
+
+  wedges
+}
+
+fn any_corner(edit rng: random.Rng) -> Point {
+  vec3(F64(rng.between(0, 2)), F64(rng.between(0, 2)), F64(rng.between(-1, 0)))
+}
+
+fn any_box(edit rng: random.Rng) -> space.Bounds<F64> {
+  low = any_corner(edit rng)
+  sides = vec3(F64(rng.between(1, 3)), F64(rng.between(1, 3)), F64(rng.between(1, 2)))
+  space.Bounds { low, high: low + sides }
+}
+
+fn any_solid(edit rng: random.Rng) -> Model {
+  box = any_box(edit rng)
+  match rng.below(4) {
+    0 => Model {
+      region: scatter.box(box.low, box.high),
+      wedges: wedges_where(p => box.contains_point(p)),
+    }
+    1 => Model {
+      region: box_mesh(box.low, box.high).solid(),
+      wedges: wedges_where(p => box.contains_point(p)),
+    }
+    2 => {
+      // The second shell faces inward, so the two cancel where they overlap.
+      var mesh = box_mesh(box.low, box.high)
+      other = any_box(edit rng)
+      mesh.add_box(other.high, other.low)
+      Model {
+        region: mesh.solid(),
+        wedges: wedges_where(p => box.contains_point(p) != other.contains_point(p)),
+      }
+    }
+    else => {
+      placed = move(box.low)
+        .times(stretch(octant(rng.below(8)) * 2.0))
+        .times(spin(ones, tau / 3.0 * F64(rng.below(3))))
+      corners = [origin, x_axis, vec3(1.0, 1.0, 0.0), ones]
+      tetrahedron = scatter.mesh_solid(corners, [[0, 2, 1], [0, 1, 3], [0, 3, 2], [1, 2, 3]])
+      Model {
+        region: tetrahedron.transformed(placed),
+        wedges: wedges_where(p => {
+          own = undo(placed, p)
+          0.0 < own.z < own.y < own.x < 1.0
+        }),
+      }
+    }
+  }
+}
+
+// Each solid is moved by up to `error`. They all go one way, so that no grid point is really inside
+// a sliver that this leaves.
+fn any_mask(solids: Int, error: F64, edit rng: random.Rng) -> Model {
+  if solids == 1 {
+    Model { region, wedges } = any_solid(edit rng)
+    return Model {
+      region: region.transformed(move(vec3(0.2, 0.5, 0.8) * error * rng.float())),
+      wedges,
+    }
+  }
+
+  split = rng.between(1, solids - 1)
+  (a, b) = (any_mask(split, error, edit rng), any_mask(solids - split, error, edit rng))
+  match rng.below(6) {
+    0 | 1 => Model { region: a.region.union(b.region), wedges: a.wedges.union(b.wedges) }
+    2 => Model { region: a.region.within(b.region), wedges: a.wedges.intersection(b.wedges) }
+    else => Model { region: a.region.minus(b.region), wedges: a.wedges.difference(b.wedges) }
+  }
+}
+
+fn agrees(model: Model, step: F64, tolerance: F64, site: Point = origin) -> Bool {
+  floor = rectangle(-0.5, -0.5, F64(last_spot.0) + 0.5, F64(last_spot.1) + 0.5)
+  placed = move(site).times(stretch(ones * step))
+  inside = spots_of(floor.within(model.region).transformed(placed), step, tolerance, site)
+  rest = spots_of(floor.outside(model.region).transformed(placed), step, tolerance, site)
+
+  // A point that the mask only has a tip or an edge on has no area to give it a chance.
+  held = Set.of(model.wedges.map(wedge => wedge.0))
+  likely = Set.of(model.wedges.filter(wedge => wedge.1 < 16).map(wedge => wedge.0))
+  rest == spots_from((0, 0), last_spot).difference(held)
+    and held.has_all(inside)
+    and inside.has_all(likely)
+}
+
+test "any mask with flat faces holds just the grid points that are on what's left of it" {
+  var rng = random.new(each(0..40))
+  (step, site) =
+    each((1.0, origin), (0.1, ones * 0.3), (0.01, vec3(500_000.01, 4_100_000.07, 33.33)))
+  expect agrees(any_mask(rng.between(1, 4), 0.0, edit rng), step, 0.0, site)
+}
+
+test "so it does if its solids are out of place by less than the tolerance" {
+  var rng = random.new(100 + each(0..40))
+  expect agrees(any_mask(rng.between(2, 4), each(0.0, 0.0009), edit rng), 1.0, 0.001)
+}
+
+test "so it does if it's sheared, and squashed until its edges are very sharp" {
+  var rng = random.new(200 + each(0..40))
+  lean = vec3(rng.float(), rng.float(), (10.0).pow(-6.0 * rng.float()))
+  shear = Transform { linear: space.Mat3 { ..space.Mat3<F64>.identity(), z: lean }, at: origin }
+  Model { region, wedges } = any_mask(rng.between(1, 4), 0.0, edit rng)
+  expect agrees(Model { region: region.transformed(shear), wedges }, 1.0, 0.0)
 }
