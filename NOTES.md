@@ -4,13 +4,13 @@
 None.
 
 ## Rules that must always hold
-1. Every point is in the region that I built, and none is in a hole, in what I subtracted or in what I masked away.
+1. Every point is in the region that I built, and none is in a hole, in what I subtracted or in what I masked away. What I cut out of a mask masks nothing.
 2. Equal lengths, areas or volumes are equally likely, however a shape is curved or stretched and however a mask's pieces overlap, and none of a cut's face is left out, however large the cutter. With a step, chances are judged before snapping.
 3. Where pieces overlap, the overlap counts once: never twice, and never not at all. Of a boundary's rims that face the same way and all overlap each other, exactly one counts, however many there are.
 4. A point's label names a piece that the point is in, and never a piece of zero size.
 5. I get exactly as many points as I asked for, or I'm told that the attempt budget ran out, and no more attempts are made than the budget allows.
 6. Regions of different dimensions are never united or subtracted, nothing is masked by a lower dimension, and input that has no meaning is refused.
-7. `within` and `outside` split a region: each bit of its length, area or volume is in exactly one of the two.
+7. `within` and `outside` split a region: each bit of its length, area or volume is in exactly one of the two, at any slant and at survey coordinates.
 8. With a step, every coordinate of every point is a whole multiple of it. Without one, nothing is snapped.
 9. With a step, no flat shape is silently lost for how it lies to the grid, and no snapped point leaves the region.
 
@@ -45,5 +45,5 @@ None.
 - A step that's negative or not finite is refused. So is any step but 0 for a region that keeps a curve, a sphere, a mesh surface or a boundary, even one of zero size.
 - Whether a flat shape is in one of the grid's planes, or a step is too fine for that to matter, is judged for each shape by its own largest coordinate, and by all of its area before any cut or mask. The refusal names the first piece that fails, and comes before one for zero size.
 - A snapped point is labeled where it lands, which needn't be in the piece that it was drawn from. Two points may land on the same spot.
-- For a snapped point, each shape includes its edge, to within about 2e-15 of its largest coordinate, and a polygon includes the edges of its holes. A solid that masks a flat shape has its usual ties, and its corners too. On a crease of a boundary that's subtracted or is a mask, a point may go to either result.
+- For a snapped point, each shape includes its edge, to within about 2e-15 of its largest coordinate, and a polygon includes the edges of its holes. An edge or a corner of a solid that masks a flat shape counts if one of the faces that meet there does, by the usual ties. So with a tolerance, a wedge that a cut leaves has no edge if it stays thinner than that for about a quarter of the way to the next wall. On a crease of a boundary that's subtracted or is a mask, a point may go to either result.
 - The tolerance never lets a snapped point be further off the shape that labels it than rounding does, but it applies to cutters and masks as usual.

@@ -86,6 +86,8 @@ A step is for solids and flat shapes. A region that keeps a curve, a sphere, a m
 
 **Edges.** Each shape includes its edge. So the rectangle from (0, 0) to (2, 2) has nine points with a step of 1, and those on its edge are less likely. For equal chances, put its edges halfway between grid lines. A grid point on the edge of a subtracted shape is subtracted, and one on the edge of a mask's shape is within that shape.
 
+A solid mask with flat faces holds a flat shape's grid point if what's left of the mask has it inside, or on a face, an edge or a corner. An edge or a corner that was cut away counts no more than a face that was. Where solids only touch, or curved faces meet, a point may go to either result, but never both. A point that the mask only touches with an edge or a tip has no area nearest to it within the mask, so neither result gives it.
+
 ## Drawing points
 
 `sampler.sample(edit rng, count)` returns exactly `count` samples, or fails with `OutOfAttempts { requested, found, attempts }`. `sample_with(next, count)` takes its numbers, each at least 0 and under 1, from your own function. A `Sample` has:
@@ -152,7 +154,8 @@ All of that geometry, and so that points are really in the region, are uniform, 
 - compare stacks of nearly coinciding faces with a row of cells, and finely divided polygons with plain ones;
 - compare the faces that huge cutters and masks leave with where random lines cross them, within a small budget;
 - compare stacks of close curves and surfaces, some of them subtracted, with a model of their heights, and meshes that have opposite triangles with ones that don't;
-- compare snapped points, one by one, with a model that rounds unsnapped ones and judges them in whole numbers;
+- compare snapped points, one by one, with a model that rounds unsnapped ones and judges them in whole numbers, and the grid points that a solid mask holds with a model of the wedges around each;
+- try flat shapes against the grid, and small masks against curves and surfaces, at slants down to rounding;
 - check that long chains of transforms neither join nor part figures;
 - try the tolerance, for overlaps and for ties with masks, and the limits for rounding, zero size and range, from both sides;
 - aim round numbers at the seams between a shape's parts;

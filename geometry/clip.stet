@@ -23,7 +23,8 @@ pub fn clipped_by(
   ring
 }
 
-fn part_below(ring: [Point], height_of: fn(Point) -> F64) -> List<Point> {
+// Returns the part of a convex ring whose height is at most 0.
+pub fn part_below(ring: [Point], height_of: fn(Point) -> F64) -> List<Point> {
   var kept = List<Point>()
   for at, from in ring {
     to = ring[(at + 1) % ring.size]

@@ -22,7 +22,7 @@ pub fn Territory.home_of(
   @layout.find_touched(point, margin, roundings, edit scratch.here)
   widest = max(margin, @widest_of(scratch.here.patches))
   @keep_stakes(edit scratch.here.patches, point, widest, edit scratch.beside)
-  @keep_admitted(edit scratch.here.patches, point, margin, roundings)
+  @keep_admitted(edit scratch.here.patches, point, margin)
   term = try @layout.owner(edit scratch.here)
   for index in scratch.here.patches {
     if @layout.patches[index].term == term { return index }
@@ -31,31 +31,18 @@ pub fn Territory.home_of(
   panic("an owner is one of the holders")
 }
 
-fn Territory.keep_admitted(
-  self,
-  edit holders: List<Int>,
-  point: Point,
-  margin: F64,
-  roundings: [F64],
-) {
-  claim holders == @admitted(old holders, point, margin, roundings)
+fn Territory.keep_admitted(self, edit holders: List<Int>, point: Point, margin: F64) {
+  claim holders == @admitted(old holders, point, margin)
 
-  holders.retain(holder => @admits(holder, point, margin, roundings))
+  holders.retain(holder => @admits(holder, point, margin))
 }
 
-// Like `passes`, but a mask also holds its corners, where a grid's points often are.
-fn Territory.admits(self, index: Int, point: Point, margin: F64, roundings: [F64]) -> Bool {
-  claim result == @is_admitted(index, point, margin, roundings)
+// Like `passes`, but a mask is also sure of its edges and corners.
+fn Territory.admits(self, index: Int, point: Point, margin: F64) -> Bool {
+  claim result == @is_admitted(index, point, margin)
 
-  patch = @layout.patches[index]
-  mask = @masks.get(patch.term) else return true
-  if mask.holds(point, margin) { return true }
-  if not mask.has_crease_at(point, margin) { return false }
-
-  // The mask is a solid, and its zone has the number of its first piece.
-  var hits = Hits {}
-  mask.territory.layout.find_touched(point, margin, roundings[patch.piece..], edit hits)
-  mask.territory.layout.owner(edit hits) is not none
+  mask = @masks.get(@layout.patches[index].term) else return true
+  mask.holds_snapped(point, margin)
 }
 
 // Whether a patch has the point, and its term is the first that's kept and is left there.
@@ -83,38 +70,19 @@ pub spec fn Territory.holders_of_snapped(
 ) -> [Int] {
   touched = @layout.touchers(point, margin, roundings)
   widest = max(margin, widest_margin(@layout.patches, touched))
-  @admitted(@with_stakes(touched, point, widest), point, margin, roundings)
+  @admitted(@with_stakes(touched, point, widest), point, margin)
 }
 
-spec fn Territory.admitted(
-  self,
-  holders: [Int],
-  point: Point,
-  margin: F64,
-  roundings: [F64],
-) -> [Int] {
-  holders.filter(holder => @is_admitted(holder, point, margin, roundings))
+spec fn Territory.admitted(self, holders: [Int], point: Point, margin: F64) -> [Int] {
+  holders.filter(holder => @is_admitted(holder, point, margin))
 }
 
-spec fn Territory.is_admitted(
-  self,
-  index: Int,
-  point: Point,
-  margin: F64,
-  roundings: [F64],
-) -> Bool {
+spec fn Territory.is_admitted(self, index: Int, point: Point, margin: F64) -> Bool {
   opaque
 
   patch = @layout.patches.get(index) else return false
   mask = @masks.get(patch.term) else return true
-  if mask.holds(point, margin) { return true }
-  layout = mask.territory.layout
-  mask.has_crease_at(point, margin)
-    and patch.piece <= roundings.size
-    and first_source(
-      layout.roles,
-      layout.terms_of(layout.touchers(point, margin, roundings[patch.piece..])),
-    ) is not none
+  mask.holds_snapped(point, margin)
 }
 
 // A snapped point is never in a shape that was subtracted from the one that labels it, or on its
@@ -142,13 +110,13 @@ pub proof fn no_snapped_point_is_in_a_cut(
   }
 
   claim not (territory.layout.is_touched(theirs, point, margin, roundings)
-    and territory.is_admitted(cutter, point, margin, roundings))
+    and territory.is_admitted(cutter, point, margin))
 
   holders = territory.holders_of_snapped(point, margin, roundings)
   terms = territory.layout.terms_of(holders)
   prove is_live(roles, terms, 0, ours.term)
   if territory.layout.is_touched(theirs, point, margin, roundings)
-      and territory.is_admitted(cutter, point, margin, roundings) {
+      and territory.is_admitted(cutter, point, margin) {
     prove holders.has(cutter)
     prove is_live(roles, terms, 0, theirs.term)
   }

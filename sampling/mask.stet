@@ -3,9 +3,14 @@
 // Away from the mask's walls, that's whether the mask has the point. On a wall, rounding would
 // decide that, and could find something left of a face that was cut away. So there, it's whether a
 // short step to either side ends in the mask.
+//
+// Where walls meet, a step may run along one of them, or miss a sharp corner. That's left to chance
+// for a random point, but a grid's points are often there. So one of those is within the mask if a
+// face that's left reaches it.
 
 import ../geometry/measures { Bounds, Point }
 import ../geometry/shape { Part }
+import ./corner { Corner, Facet }
 import ./layout { Hits, reach }
 import ./roles { Role }
 import ./term { Term }
@@ -42,35 +47,72 @@ pub fn Mask.zone(self) -> List<Part> {
 
 // The point may be `margin` from where it should be.
 pub fn Mask.holds(self, point: Point, margin: F64) -> Bool {
-  walls = @walls.at(point, margin)
+  @holds_on(@walls.at(point, margin), point, margin)
+}
+
+fn Mask.holds_on(self, walls: [Wall], point: Point, margin: F64) -> Bool {
   if walls.is_empty() { return @territory.contains(point, margin) }
 
+  tie = Tie.new(walls, margin)
+  crease = if @walls.is_solid { crease_of(walls, point, 1e-3) } else { none }
+  walls.any(wall => {
+    ways = ways_off(wall.normal(point), crease)
+    @is_beside(tie, wall, point, ways) or @surrounds(tie, wall, point, ways)
+  })
+}
+
+// Like `holds`, for a solid mask and a point that was snapped.
+pub fn Mask.holds_snapped(self, point: Point, margin: F64) -> Bool {
+  walls = @walls.at(point, margin)
+  if walls.is_empty() or crease_of(walls, point, 1e-9) is none {
+    return @holds_on(walls, point, margin)
+  }
+
+  tie = Tie.new(walls, margin)
+  corner = Corner.new(@walls, point, tie.widest)
+  var has_facets = false
+  for wall in walls {
+    for facet in corner.facets(wall) {
+      if @has_facet(tie, wall, facet, point) { return true }
+      has_facets = true
+    }
+  }
+
+  // There may be none where meshes that are finer than the tolerance cross.
+  not has_facets and @holds_on(walls, point, margin)
+}
+
+// Whether the mask holds what's on a facet, or really has the point on the edge of a thin part.
+fn Mask.has_facet(self, tie: Tie, wall: Wall, facet: Facet, point: Point) -> Bool {
+  Facet { middle, nearest } = facet
+  normal = wall.normal(middle)
+  if @is_beside(tie, wall, middle, [normal, -normal]) { return true }
+
+  inward = (middle - nearest) * min(1.0, 1e3 * tie.nudge / (middle - nearest).length())
+  normal.cross(point - nearest).length() <= tie.nudge
+    and @surrounds(tie, wall, point + inward, [normal])
+}
+
+// How to judge a point that's on some walls. A step crosses all of them, and a nudge only outdoes
+// their rounding.
+data Tie { margin: F64, widest: F64, step: F64, nudge: F64 }
+
+fn Tie.new(walls: [Wall], margin: F64) -> Tie {
   var widest = margin, rounding = 0.0
   for wall in walls {
     (widest, rounding) = (max(widest, wall.margin), max(rounding, wall.rounding))
   }
 
-  tie = Tie { point, margin, step: reach(widest) + overshoot * rounding, nudge: rounding }
-  crease = if @walls.is_solid { crease_of(walls, point) } else { none }
-  walls.any(wall => @is_beside(tie, wall, ways_off(wall.normal(point), crease)))
+  Tie { margin, widest, step: reach(widest) + overshoot * rounding, nudge: rounding }
 }
 
-// Whether walls meet at a point. At a corner or a sharp crease, all of `holds`'s steps may miss.
-pub fn Mask.has_crease_at(self, point: Point, margin: F64) -> Bool {
-  walls = @walls.at(point, margin)
-  not walls.is_empty() and crease_of(walls, point) is not none
-}
-
-// A point that's on some walls. A step crosses all of them, and a nudge only outdoes their
-// rounding.
-data Tie { point: Point, margin: F64, step: F64, nudge: F64 }
-
-// Returns the direction of a line where the walls meet, unless they're all about parallel.
-fn crease_of(walls: [Wall], point: Point) -> Point? {
+// Returns the direction of a line where the walls meet, unless they're all parallel to within this
+// sine.
+fn crease_of(walls: [Wall], point: Point, sine: F64) -> Point? {
   first = walls[0].normal(point)
   lines = walls.map(wall => first.cross(wall.normal(point)))
   line = try lines.max_by(own => own.length())
-  if line.length() > 1e-3 { line.normalize() } else { none }
+  if line.length() > sine { line.normalize() } else { none }
 }
 
 // At a crease, a step straight off one wall may run along another.
@@ -80,21 +122,28 @@ fn ways_off(normal: Point, crease: Point?) -> List<Point> {
 }
 
 // Whether the mask lies in one of these directions from a wall.
-fn Mask.is_beside(self, tie: Tie, wall: Wall, ways: [Point]) -> Bool {
-  Tie { point, margin, step, nudge } = tie
+fn Mask.is_beside(self, tie: Tie, wall: Wall, point: Point, ways: [Point]) -> Bool {
+  Tie { margin, step, nudge, .. } = tie
   foot = wall.foot(point)
   if ways.any(way => @has_both(point + way * step, foot + way * step, margin)) { return true }
 
-  // A nudge from a boundary's crease leaves the point on the next face too. That face is judged by
-  // steps along this one, so rounding would decide unless they were lifted off it.
-  lift = if @walls.is_solid { Point.zero() } else { wall.up * (nudge / 2.0) }
-  (near, on) = (point + lift, foot + lift)
-
-  // What's thinner than a step holds what's really inside it. If it's a whole shape, it holds
-  // what's on it too. If it's what an inexact cut left behind, that face was meant to be cut away.
-  if ways.any(way => @has_both(near + way * nudge, near - way * nudge, margin)) { return true }
+  // A whole shape that's thinner than a step holds what's on it. If it's what an inexact cut left
+  // behind, that face was meant to be cut away.
+  on = foot + @lift(tie, wall)
   ways.any(way => @territory.contains(on + way * nudge, margin))
     and not ways.any(way => @is_in_term(wall.term, foot + way * step, margin))
+}
+
+// Whatever is thinner than a step still holds what's really inside it.
+fn Mask.surrounds(self, tie: Tie, wall: Wall, point: Point, ways: [Point]) -> Bool {
+  near = point + @lift(tie, wall)
+  ways.any(way => @has_both(near + way * tie.nudge, near - way * tie.nudge, tie.margin))
+}
+
+// A nudge from a boundary's crease leaves the point on the next face too. That face is judged by
+// steps along this one, so rounding would decide unless they were lifted off it.
+fn Mask.lift(self, tie: Tie, wall: Wall) -> Point {
+  if @walls.is_solid { Point.zero() } else { wall.up * (tie.nudge / 2.0) }
 }
 
 fn Mask.has_both(self, a: Point, b: Point, margin: F64) -> Bool {

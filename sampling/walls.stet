@@ -54,6 +54,23 @@ pub fn Walls.at(self, point: Point, margin: F64) -> List<Wall> {
   found
 }
 
+// Returns how far one can go from a point of a solid, and find no walls but the planes of those
+// that are within `gap` of it. That's at least `gap`.
+pub fn Walls.room_at(self, point: Point, gap: F64) -> F64 {
+  max(gap, @index.least_distance(point, index => @walls[index].room_at(point, gap)))
+}
+
+fn Wall.room_at(self, point: Point, gap: F64) -> F64 {
+  if @element is :sphere(frame) {
+    // One that's near soon curves away from its plane, and any other is at least this far.
+    if @is_near(point, gap) { return (gap * frame.thickness).sqrt() / 2.0 }
+    return (frame.locate(point).length() - 1.0).abs() / frame.steepest
+  }
+
+  distance = (@foot(point) - point).length()
+  if distance > gap { distance } else { F64.infinity() }
+}
+
 // A triangle reaches past its edges here, so that a point on a crease finds both of its sides.
 fn Wall.is_near(self, point: Point, gap: F64) -> Bool {
   if @element is not :triangle(_, _, _) { return @element.holds(point, gap) }

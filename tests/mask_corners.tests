@@ -6,7 +6,7 @@ import random
 import scatter { Point, Region, Transform }
 import vectors { vec3 }
 import extra/space
-import ./helpers { box_mesh, move, ones, origin, rectangle, spin, stretch, undo, x_axis }
+import ./helpers { Mesh, box_mesh, move, ones, origin, rectangle, spin, stretch, undo, x_axis }
 
 type Spot = (Int, Int)
 
@@ -89,6 +89,56 @@ test "nor does one that's cut away by a larger box" {
 test "a grid point on the edge of a subtracted flat shape is subtracted" {
   half = rectangle(0.0, 0.0, 4.0, 4.0).minus(rectangle(2.0, 0.0, 4.0, 4.0))
   expect spots_of(half, 1.0, 0.0) == spots_from((0, 0), (1, 4))
+}
+
+fn slab(bottom: F64, top: F64) -> Region {
+  scatter.box(vec3(1.0, 1.0, bottom), vec3(3.0, 3.0, top))
+}
+
+test "what's thinner than the tolerance has its edges and corners if it has its face" {
+  mask = each(
+    slab(0.0, 0.0002),
+    slab(0.0005, 0.0007),
+    slab(-1.0, 0.0002).within(slab(-0.0002, 1.0)),
+    scatter.box(vec3(1.0, 1.0, 0.0), vec3(4.0, 3.0, 0.0002))
+      .minus(scatter.box(vec3(3.0, 0.0, 0.0), ones * 9.0)),
+  )
+  expect splits((0, 0), (4, 4), mask, spots_from((1, 1), (3, 3)), tolerance: 0.001)
+}
+
+// Its base is a ring of this many sides about the point (2, 2).
+fn cone(sides: Size, radius: F64, base: F64, tip: F64) -> Region {
+  var mesh = Mesh { vertices: [vec3(2.0, 2.0, tip), vec3(2.0, 2.0, base)] }
+  for i in 0..sides {
+    angle = tau * F64(i) / F64(sides)
+    mesh.vertices.push(vec3(2.0 + radius * angle.cos(), 2.0 + radius * angle.sin(), base))
+    mesh.triangles.append([[0, 2 + i, 2 + (i + 1) % sides], [1, 2 + (i + 1) % sides, 2 + i]])
+  }
+
+  mesh.solid()
+}
+
+test "an inexact cut leaves no edges where it's uneven, or where the walls slope" {
+  var rng = random.new(each(0..10)), cutter = box_mesh(vec3(1.0, 1.0, 0.0), vec3(3.0, 3.0, 2.0))
+  for edit corner in cutter.vertices { corner.z += 0.0009 * rng.float() }
+  mask = each(slab(0.0, 1.0), cone(4, 1.0, 0.0, 1.0)).minus(cutter.solid())
+  expect splits((0, 0), (4, 4), mask, Set(), tolerance: 0.001)
+}
+
+test "a tip that stands on a grid point holds it, unless it was cut off" {
+  (top, tolerance) = (cone(each(3, 24), each(0.01, 2.0), 6.0, 0.0), each(0.0, 0.001))
+  (floor, all) = (rectangle(1.5, 1.5, 3.5, 3.5), spots_from((2, 2), (3, 3)))
+  expect spots_of(floor.outside(top), 1.0, tolerance) == all.difference(Set.of([(2, 2)]))
+  expect spots_of(floor.outside(top.minus(slab(0.0, 1.0))), 1.0, tolerance) == all
+}
+
+test "a dome holds its rim, and a corner that a ball cut off holds nothing" {
+  center = vec3(1.0, 1.0, 0.0)
+  dome = scatter.ball(center, 1.0).within(scatter.box(origin, ones * 3.0))
+  expect splits((0, 0), (4, 4), dome, Set.of([(1, 1), (0, 1), (2, 1), (1, 0), (1, 2)]))
+
+  rest = spots_from((1, 1), (3, 3)).difference(Set.of([(1, 1)]))
+  expect splits((0, 0), (4, 4), slab(0.0, 1.0).minus(scatter.ball(center, each(0.01, 1.0))), rest)
 }
 
 // A model of solids whose walls are in the planes where x, y, z, or the sum or the difference of

@@ -75,6 +75,7 @@ fn any_model(dimension: Int, terms: Int, edit rng: random.Rng) -> Model {
   }
 
   // A mask of higher dimension holds the walls of its own cuts, which the model doesn't know of.
+  // mask_corners.tests has one that does.
   mask = if dimension == 2 and rng.chance(0.5) {
     united(any_shape(3, edit rng), any_shape(3, edit rng))
   } else {
