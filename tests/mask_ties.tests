@@ -5,7 +5,8 @@ import scatter { Point, Region, Sample, Transform }
 import vectors { vec2, vec3 }
 import extra/space
 import ./helpers {
-  box_mesh, draw_briskly, has_no_points, has_share, is_likely, move, ones, origin, tilt, undo,
+  box_mesh, draw_briskly, has_no_points, has_share, hollow_mesh, is_likely, move, ones, origin,
+  tilt, undo,
 }
 
 const tolerance = 0.001
@@ -190,4 +191,10 @@ test "a curve that crosses a surface only loses a strip about as wide as the tol
   post = scatter.segment(vec3(0.5, 0.5, -0.01), vec3(0.5, 0.5, 0.01))
   samples = draw_briskly(post.outside(ground(0.0)), tolerance, 2000)
   expect has_share(samples, 1.0 / 9.0, p => p.z.abs() < 2.0 * tolerance)
+}
+
+test "a face stays cut away where a mesh whose shells cancel has a wall on it" {
+  sliver = block(0.0, 1.0).minus(block(0.0, 1.0, 0.0006))
+  mask = sliver.union(hollow_mesh(origin, ones).solid())
+  expect goes(false, ground(0.0), mask, tolerance, any_transform())
 }
