@@ -198,3 +198,18 @@ test "a face stays cut away where a mesh whose shells cancel has a wall on it" {
   mask = sliver.union(hollow_mesh(origin, ones).solid())
   expect goes(false, ground(0.0), mask, tolerance, any_transform())
 }
+
+test "shells that cancel make no difference to any stack of faces and inexact cuts" {
+  var rng = random.new(each(0..100))
+  heights = List.filled_by(5, _ => 0.0003 * F64(rng.between(-2, 2)))
+  var mask = block(0.0, 1.0, heights[0])
+  for height in heights[1..3] {
+    other = block(0.0, 1.0, height, if rng.chance(0.7) { 1.0 } else { -1.0 })
+    mask = if rng.chance(0.7) { mask.minus(other) } else { mask.union(other) }
+  }
+
+  (land, nothing) = (ground(heights[3]), hollow_mesh(vec3(0.0, 0.0, heights[4]), ones).solid())
+  is_within = has_no_points(land.outside(mask), tolerance, 10)
+  both = each(mask.union(nothing), mask.minus(nothing))
+  expect has_no_points(land.outside(both), tolerance, 10) == is_within
+}
