@@ -129,8 +129,8 @@ fn Mask.is_beside(self, tie: Tie, wall: Wall, point: Point, ways: [Point]) -> Bo
 
   // A whole shape that's thinner than a step holds what's on it. If it's what an inexact cut left
   // behind, that face was meant to be cut away.
-  on = foot + @lift(tie, wall)
-  ways.any(way => @territory.contains(on + way * nudge, margin))
+  spots = ways.map(way => foot + @lift(tie, wall) + way * nudge)
+  spots.any(spot => @territory.contains(spot, margin) and @is_in_term(wall.term, spot, margin))
     and not ways.any(way => @is_in_term(wall.term, foot + way * step, margin))
 }
 
