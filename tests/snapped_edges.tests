@@ -100,3 +100,22 @@ test "the tolerance lets a cutter reach a snapped point, but not a label" {
   upper = rectangle(-0.1, -0.5, 0.1, 0.5).transformed(move(vec3(0.0, 0.0, 1.0)))
   expect snapped(upper.union(strip()), 1.0, 2.0).all(s => F64(s.piece) == 1.0 - s.point.z)
 }
+
+// Returns what one attempt with these five numbers finds.
+fn attempt(sampler: scatter.Sampler, numbers: [F64]) -> scatter.Sample? {
+  var rest = numbers.reversed()
+  samples = sampler.sample_with(() => rest.pop() else panic("it takes five"), 1, 1) catch _ {
+    return none
+  }
+
+  samples[0]
+}
+
+test "a point that's drawn right on the grid is subtracted by an edge, like any other" {
+  sampler = scatter.box(origin, ones * 64.0).minus(scatter.ball(origin, 13.0)).prepare(step: 1.0)
+  expect attempt(sampler, [0.5, each(5.1, 5.0) / 64.0, 12.0 / 64.0, 0.0, 0.0]) is none
+
+  cube = box_mesh(ones * 4.0, ones * 12.0).solid()
+  hollow = scatter.box(origin, ones * 16.0).minus(cube).prepare(step: 1.0)
+  expect attempt(hollow, [0.5, 0.25, 0.5, 0.5, 0.5]) is none
+}
