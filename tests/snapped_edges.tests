@@ -119,3 +119,17 @@ test "a point that's drawn right on the grid is subtracted by an edge, like any 
   hollow = scatter.box(origin, ones * 16.0).minus(cube).prepare(step: 1.0)
   expect attempt(hollow, [0.5, 0.25, 0.5, 0.5, 0.5]) is none
 }
+
+test "round numbers give no grid point or label that random ones don't" {
+  (low, high) = (vec3(1.0, 1.0, 0.0), vec3(3.0, 2.0, 2.0))
+  block = each(scatter.box(low, high), box_mesh(low, high).solid(), scatter.ball(low, 1.0))
+  mask = each(block, block.minus(scatter.box(vec3(2.0, 0.0, 0.0), ones * 4.0)))
+  region = each(rectangle(0.0, 0.0, 4.0, 4.0), scatter.box(origin, vec3(4.0, 4.0, 1.0)))
+  sampler = region.outside(mask).union(region.within(mask)).prepare(step: 1.0)
+  var rng = random.new(1)
+  usual = sampler.sample(edit rng, 2000)
+  for _ in 0..500 {
+    sample = attempt(sampler, List.filled_by(5, _ => F64(rng.below(4)) / 4.0)) else continue
+    expect usual.has(sample)
+  }
+}
