@@ -82,11 +82,12 @@ spec fn is_outcome(sampler: Sampler, spot: Spot) -> Bool {
   }
 }
 
-// A spot goes to the grid's nearest point. If that's elsewhere, it's labeled by where it lands.
+// A spot goes to the grid's nearest point. Unless the step is too fine to move it, it's labeled by
+// where it lands.
 spec fn Snapping.moves(self, territory: Territory, before: Spot, after: Spot) -> Bool {
   identical(after.point, @grid.snap(before.point))
     and territory.layout.patches.get(before.patch) is some(patch)
-    and if after.point == before.point {
+    and if @is_too_fine(patch, before.point, after.point) {
       after.patch == before.patch
     } else {
       territory.is_home(after.patch, after.point, patch.margin, @roundings)
@@ -115,7 +116,8 @@ spec fn Snapping.loses(self, territory: Territory, spot: Spot) -> Bool {
   (point, layout) = (@grid.snap(spot.point), territory.layout)
   patch = layout.patches.get(spot.patch) else return false
   holders = territory.holders_of_snapped(point, patch.margin, @roundings)
-  point != spot.point and first_source(layout.roles, layout.terms_of(holders)) is none
+  not @is_too_fine(patch, spot.point, point)
+    and first_source(layout.roles, layout.terms_of(holders)) is none
 }
 
 spec fn is_snapped_out(sampler: Sampler, drawn: Int, point: Point) -> Bool {

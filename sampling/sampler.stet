@@ -64,11 +64,14 @@ pub fn Snapping.new(step: F64, terms: [Term]) -> Snapping {
   Snapping { grid: Grid.new(step), roundings: terms.flat_map(term => term.roundings()) }
 }
 
+// Returns how far snapping may take a point off its shape. It may end up a whole rounding off, but
+// drawing it uses some of that.
+fn leeway(rounding: F64) -> F64 { rounding / 2.0 }
+
 // Returns the first kept piece that's flat, and that snapping would take points off.
 pub fn Snapping.find_off_grid(self, layout: Layout) -> Size? {
   layout.patches.first_where(patch => {
-    // A snapped point may be a whole rounding off its shape, and drawing it uses some of that.
-    limit = @roundings[patch.piece] / 2.0
+    limit = leeway(@roundings[patch.piece])
     layout.roles[patch.term] is :kept
       and patch.element is :polygon(_) | :disk(_)
       and @grid.step > limit
@@ -224,9 +227,17 @@ fn Snapping.snap(self, spot: Spot, territory: Territory, edit scratch: Scratch) 
   claim if result is none { @loses(territory, spot) }
 
   point = @grid.snap(spot.point)
-  if point == spot.point { return Spot { ..spot, point } }
-  margin = territory.layout.patches[spot.patch].margin
-  Spot { patch: try territory.home_of(point, margin, @roundings, edit scratch), point }
+  patch = territory.layout.patches[spot.patch]
+  if @is_too_fine(patch, spot.point, point) { return Spot { ..spot, point } }
+  Spot { patch: try territory.home_of(point, patch.margin, @roundings, edit scratch), point }
+}
+
+// Whether the step left a point as it was by being too fine. One that was drawn right on a coarser
+// grid may well be on an edge.
+fn Snapping.is_too_fine(self, patch: Patch, before: Point, after: Point) -> Bool {
+  after == before
+    and @roundings.get(patch.piece) is some(rounding)
+    and @grid.step <= leeway(rounding)
 }
 
 fn Sampler.draw(self, index: Int, numbers: [Fraction; 4]) -> Point? {
