@@ -4,6 +4,7 @@
 import random
 import scatter { Point, Region, Sample }
 import vectors { vec3 }
+import extra/space
 
 data Failed { check: Text }
 
@@ -49,7 +50,74 @@ fn has_share(samples: [Sample], piece: Int, share: F64) -> Bool {
   (hits - count * share).abs() <= 5.0 * (count * share * (1.0 - share)).sqrt()
 }
 
+type Stack =
+  | slot
+  | one_cut
+  | copies
+  | inexact_copies
+  | many_slots
+  | filled_first
+  | turned_and_masked
+  | united_boundaries
+  | buried_cutter
+
+// Each has `count` faces or more at most of the places where it's tried.
+fn stack(kind: Stack, count: Int) -> Region {
+  match kind {
+    :slot => slot(count).boundary()
+    :one_cut => block().minus(united(count, number => cutter(number, count))).boundary()
+    :copies => copies(count).boundary()
+    :inexact_copies => {
+      var rng = random.new(2)
+      united(count, _ => {
+        scatter.ball(vec3(rng.float(), rng.float(), rng.float()) * (tolerance / 4.0), 1.0)
+      }).boundary()
+    }
+    :many_slots => united(count, _ => block().minus(cutter(0, 2))).boundary()
+    :filled_first => {
+      var region = block().union(united(count, number => cutter(number, count)))
+      for number in 0..count { region = region.minus(cutter(number, count)) }
+      region.boundary()
+    }
+    :turned_and_masked => {
+      turn = space.Quat.from_axis_angle(vec3(0.3, -0.5, 0.8), 1.1) else panic("the axis isn't 0")
+      placed =
+        scatter.Transform.from_scale_rotation_translation(vec3(1.0, 1.0, 1.0), turn, Point.zero())
+      slot(count).boundary().outside(scatter.ball(vec3(20.0, 10.0, 5.0), 6.0)).transformed(placed)
+    }
+    :united_boundaries => filled(count).boundary().union(slot(count).boundary())
+    :buried_cutter => slot(count).boundary().minus(filled(count).boundary())
+  }
+}
+
+// The slot's faces are all buried in this.
+fn filled(count: Int) -> Region { slot(count).union(block()) }
+
+const tolerance = 1e-6
+
+// Returns the least time that a few thousand attempts take, in seconds.
+fn time_for_attempts(region: Region) -> F64 {
+  sampler = region.prepare(tolerance)
+  var least = F64.infinity()
+  for _ in 0..3 {
+    var rng = random.new(1)
+    start = Clock.monotonic()
+    _ = sampler.sample(edit rng, 2001, max_attempts: 2000) catch _ {}
+    least = min(least, (Clock.monotonic() - start).float_seconds())
+  }
+
+  least
+}
+
 fn main() {
+  // Twice the shapes take up to twice the attempts, so an attempt may only take about twice as
+  // long. For 16 times the shapes, that's 16 times, where the square would be 256.
+  for kind in Stack.all {
+    growth = time_for_attempts(stack(kind, 320)) / time_for_attempts(stack(kind, 20))
+    Console.print("{kind}: {growth.to_fixed(1)} times as long")
+    check("{kind} grows in proportion", growth < 48.0)
+  }
+
   walls = draw_in_time("a slot of 201 cutters", slot(201).boundary(), 10_000)
   check("the slot's shares", has_share(walls, 0, 25.0 / 32.0) and has_share(walls, 1, 5.0 / 64.0))
 
