@@ -100,7 +100,7 @@ An attempt draws a point from one piece, and misses if that point was subtracted
 
 In benchmark/, a million points take about 0.1 s from one shape, 0.5 s from a polygon of a million vertices, and 2 to 4 s on or in a mesh of a million triangles. Each is prepared in about 2 s or less. Masking one of those, or using it as a mask, takes up to two or three times as long. With a step, a point takes a second search: a million take 0.2 s from one shape, 3 s from that polygon and 7 s in that mesh. A polygon takes longer to prepare the more edges a level line crosses at once, up to the square of its size for one that's all long spikes (18 s for 100,000 vertices), and up to the cube if its edges cross each other (6 s for 2,000 random vertices). Combining `a` with `b` takes time for each shape in `b`, so grow a large region as `region.union(piece)`. The other way around takes 12 s for 40,000 pieces.
 
-An attempt takes time for each shape, triangle or segment whose bounding box holds its point. So it's slow where many are nested (0.1 ms among 1,000 rings, one inside the next), or are long and slanted (1 ms on a mesh that's a fan of 100,000 slivers). If curves or surfaces are subtracted, an attempt in an overlap takes a second search, and if they lie a little apart there, up to one more for each that overlaps. With a mask of higher dimension, it may take those in any overlap.
+An attempt takes time for each shape, triangle or segment whose bounding box holds its point. So it's slow where many are nested (0.1 ms among 1,000 rings, one inside the next), or are long and slanted (1 ms on a mesh that's a fan of 100,000 slivers). If curves or surfaces are subtracted, an attempt in an overlap takes a second search, and if they lie a little apart there, up to one more for each that overlaps. With a mask of higher dimension, it may take those in any overlap. On a boundary, it takes about seven searches on average, however many faces coincide. So twice as many shapes in one place take about four times as long, as they also take twice the attempts: 5 s for 10,000 points on a slot that's milled by 201 cutters. A mask of higher dimension takes a few searches for each of its walls that a point is on, until one holds it.
 
 ## What's proved
 
@@ -159,6 +159,7 @@ All of that geometry, and so that points are really in the region, are uniform, 
 - check that long chains of transforms neither join nor part figures;
 - try the tolerance, for overlaps and for ties with masks, and the limits for rounding, zero size and range, from both sides;
 - aim round numbers at the seams between a shape's parts;
+- time boundaries where hundreds of faces coincide;
 - try extreme numbers.
 
 Indexes, and the range of the numbers that `next` returns, are checked at run time.

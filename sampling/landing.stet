@@ -21,8 +21,9 @@ pub fn Territory.home_of(
 
   @layout.find_touched(point, margin, roundings, edit scratch.here)
   widest = max(margin, @widest_of(scratch.here.patches))
-  @keep_stakes(edit scratch.here.patches, point, widest, edit scratch.beside)
+  @keep_stakes(edit scratch.here.patches, none, point, widest, edit scratch.beside)
   @keep_admitted(edit scratch.here.patches, point, margin)
+  proof stand_ins_agree(self, scratch.here.patches, found)
   term = try @layout.owner(edit scratch.here)
   for index in scratch.here.patches {
     if @layout.patches[index].term == term { return index }

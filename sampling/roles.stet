@@ -110,14 +110,24 @@ fn owner_from(roles: [Role], masks: [Size], holders: [Size], start: Size) -> Siz
       if is_live(roles, holders, 0, later) {
         match roles[later] {
           :kept => first is some(found) and found <= later
-          :cuts(_, _) => cutters.has(later)
-          :masks(_, _) => maskers.has(later)
+          :cuts(from, _) => from > holders[at]
+            or any other in cutters { other >= later and roles[other] == roles[later] }
+          :masks(from, _) => from > holders[at] or maskers.has(later)
         }
       }
     }
 
     if term < start { break }
     role = roles[term]
+
+    // Hundreds of terms may hold the point, so those that are past their ranges are dropped.
+    cutters.retain(later => roles[later] is :cuts(from, _) and from <= term)
+    while maskers.last() is some(later) and roles[later] is :masks(from, _) and from > term {
+      decreases maskers.size
+
+      _ = maskers.pop()
+    }
+
     if cutters.any(
       later => later > term and roles[later] is :cuts(from, to) and from <= term < to
     ) {
@@ -133,7 +143,7 @@ fn owner_from(roles: [Role], masks: [Size], holders: [Size], start: Size) -> Siz
 
     match role {
       :kept => first = term
-      :cuts(_, _) => cutters.push(term)
+      :cuts(_, _) => if cutters.all(later => roles[later] != role) { cutters.push(term) }
       :masks(_, _) => maskers.push(term)
     }
   }

@@ -94,6 +94,20 @@ pub proof fn a_mask_splits_a_region(
   difference_removes_right(outside, left, right, cut, holders)
 }
 
+// It makes no difference how often a term is among the holders.
+pub proof fn only_members_matter(roles: [Role], ours: [Size], theirs: [Size], from: Int) {
+  require every term in ours { theirs.has(term) }
+  require every term in theirs { ours.has(term) }
+  require 0 <= from <= roles.size
+  decreases roles.size - from
+
+  claim every term in from..roles.size {
+    is_live(roles, ours, 0, term) == is_live(roles, theirs, 0, term)
+  }
+
+  if from < roles.size { only_members_matter(roles, ours, theirs, from + 1) }
+}
+
 proof fn left_is_masked_away(
   joined: [Role],
   left: [Role],

@@ -10,13 +10,16 @@
 // Several rims may pass that test for one face. Each is judged where it lies, and they're put in
 // one order, so the first keeps its points and the rest give way to it.
 //
+// Each step is a search among all the shapes there, so where hundreds of rims coincide, an attempt
+// has to get by with the stakes of just a few. Only the one that keeps its point asks all the rest.
+//
 // A subtracted shape's rim is only tried in its window, so no rim gives way to it elsewhere. If it
 // comes first there, it still labels the point. In a region that has a `within`, every piece has a
 // window, which is its limit.
 //
 // A mask of higher dimension has one patch, its zone, and is only asked about points in that.
 
-part landing, limits, makeup, ownership, ownership_proved
+part landing, limits, makeup, ownership, ownership_proved, stakes
 
 import vectors { vec3 }
 import ../geometry/measures { Bounds, Point }
@@ -26,6 +29,7 @@ import ./layout { Hits, Layout, Patch, Piece, is_clear, is_held, is_in_pieces, r
 import ./mask { Mask }
 import ./term { Term, has_within, shapes_before, shapes_of }
 import ./roles { Role, first_source, is_live, is_nearest, is_source }
+import ./roles_proved { only_members_matter }
 import ./windows { windows_of }
 
 // What a boundary encloses.
@@ -56,6 +60,7 @@ pub data Scratch {
   here: Hits = Hits {},
   beside: Hits = Hits {},
   rivals: Hits = Hits {},
+  across: Hits = Hits {},
   earlier: List<Int> = [],
 }
 
@@ -170,12 +175,12 @@ fn Territory.tries(self, index: Int, point: Point) -> Bool {
 
 // Whether the region has a point, which may be `margin` from where it should be.
 pub fn Territory.contains(self, point: Point, margin: F64) -> Bool {
-  var holders = Hits {}, beside = Hits {}, widest = margin
+  var holders = Hits {}, beside = Hits {}
   @layout.find(point, margin, none, edit holders)
-  for holder in holders.patches { widest = max(widest, @layout.patches[holder].margin) }
+  widest = max(margin, @widest_of(holders.patches))
+  @keep_stakes(edit holders.patches, none, point, widest, edit beside)
   holders.patches.retain(holder => {
-    mask = @masks.get(@layout.patches[holder].term)
-      else return @has_stake(holder, point, widest, edit beside)
+    mask = @masks.get(@layout.patches[holder].term) else return true
     mask.holds(point, margin)
   })
 
@@ -211,7 +216,9 @@ pub fn Territory.settle(self, drawn: Int, point: Point, edit scratch: Scratch) -
     foot = @layout.patches[rival].element.foot(point) else continue  // It's a zone.
     if @tries(rival, foot) { continue }
     margin = @find_holders(best.patch, best.point, edit scratch.here)
-    if @loses_to(rival, best.patch, best.point, margin, edit scratch.here, edit scratch.beside) {
+    ours = @stake(best.patch, best.point, margin, edit scratch.here)
+      else panic("only a rim with a stake has rivals")
+    if @loses_to(rival, best.patch, best.point, ours, edit scratch.here, edit scratch.beside) {
       best = Spot { patch: rival, point: foot }
     }
   }
@@ -228,13 +235,15 @@ fn Territory.counts(self, drawn: Int, point: Point, edit scratch: Scratch) -> Bo
   if @is_tiled { return true }
   if not @tries(drawn, point) { return false }
   margin = @find_holders(drawn, point, edit scratch.here)
+  stake = @stake(drawn, point, margin, edit scratch.beside)
+  if stake is none and @has_interior(drawn) { return false }
   scratch.earlier.clear()
   scratch.earlier.extend(scratch.here.patches)
   scratch.earlier.retain(rival => @precedes(rival, drawn))
   prove scratch.earlier == @earlier_holders(drawn, point)
   if not @is_left(drawn, point, margin, edit scratch.here, edit scratch.beside) { return false }
-  if @is_covered(drawn, point, margin, edit scratch) { return false }
-  not @has_interior(drawn) or not @gives_way(drawn, point, margin, edit scratch)
+  if stake is some(ours) and @gives_way(drawn, point, ours, edit scratch) { return false }
+  not @is_covered(drawn, point, margin, edit scratch)
 }
 
 // Whether an earlier patch hides this point.
@@ -248,19 +257,20 @@ fn Territory.is_covered(
   proved require 0 <= drawn < @layout.patches.size
   proved require scratch.earlier == @earlier_holders(drawn, point)
   proved require identical(margin, @margin_at(drawn, point))
-  proved require scratch.here.patches == @stakes_at(drawn, point)
+  proved require @stand_in_for(scratch.here.patches, @stakes_at(drawn, point))
 
   claim result == @is_hidden(drawn, point)
 
   earlier = scratch.earlier[..]
   if earlier.is_empty() { return false }
-  if @finds_layers(earlier, point, margin, edit scratch.rivals) {
+  if @finds_layers(earlier, point, margin, edit scratch.beside) {
     return earlier.any(
       rival => @is_in_reach(rival, point, margin)
         and @is_left_across(rival, point, edit scratch.here, edit scratch.beside)
     )
   }
 
+  proof stand_ins_agree(self, scratch.here.patches, @stakes_at(drawn, point))
   term = @layout.patches[drawn].term
   @layout.owner(edit scratch.here) != term
     or earlier.any(rival => @layout.patches[rival].term == term)
@@ -281,8 +291,8 @@ fn Territory.precedes(self, rival: Int, drawn: Int) -> Bool {
     and @layout.roles[theirs] is :kept
 }
 
-// Whether a patch is in the region at one of its points. `holders` and `margin` are from
-// `find_holders`, and the holders that have no stake in the point are dropped.
+// Whether a patch is in the region at a point that it has a stake in. `holders` and `margin` are
+// from `find_holders`, and the holders that make no difference there are dropped.
 fn Territory.is_left(
   self,
   index: Int,
@@ -294,28 +304,18 @@ fn Territory.is_left(
   proved require 0 <= index < @layout.patches.size
   proved require holders.patches == @layout.holders(point, @layout.patches[index].margin, index)
   proved require identical(margin, @margin_at(index, point))
+  proved require @has_stake_at(index, point, margin)
 
-  claim holders.patches == @stakes_at(index, point)
+  claim @stand_in_for(holders.patches, @stakes_at(index, point))
   claim result == @stands(index, point)
 
-  @keep_stakes(edit holders.patches, point, margin, edit beside)
+  @keep_stakes(edit holders.patches, index, point, margin, edit beside)
   if not @masks.is_empty() {
     @keep_passed(edit holders.patches, point, @layout.patches[index].margin)
   }
 
+  proof stand_ins_agree(self, holders.patches, @stakes_at(index, point))
   holders.patches.has(index) and @layout.leaves(@layout.patches[index].term, edit holders)
-}
-
-fn Territory.keep_stakes(
-  self,
-  edit holders: List<Int>,
-  point: Point,
-  margin: F64,
-  edit beside: Hits,
-) {
-  claim holders == @with_stakes(old holders, point, margin)
-
-  holders.retain(holder => @has_stake(holder, point, margin, edit beside))
 }
 
 fn Territory.keep_passed(self, edit holders: List<Int>, point: Point, margin: F64) {
@@ -338,7 +338,8 @@ fn Territory.is_left_across(
 
   foot = @layout.patches[index].element.foot(point) else point
   margin = @find_holders(index, foot, edit holders)
-  @is_left(index, foot, margin, edit holders, edit beside)
+  @has_stake(index, foot, margin, edit beside)
+    and @is_left(index, foot, margin, edit holders, edit beside)
 }
 
 // Whether the earlier patches may fare differently at their own points than at this one. They can't
@@ -386,15 +387,28 @@ fn Territory.widest_of(self, holders: [Int]) -> F64 {
 }
 
 // Whether another rim of the same boundary stands for the face that this point is on.
-fn Territory.gives_way(self, drawn: Int, point: Point, margin: F64, edit scratch: Scratch) -> Bool {
+fn Territory.gives_way(self, drawn: Int, point: Point, ours: Stake, edit scratch: Scratch) -> Bool {
   proved require 0 <= drawn < @layout.patches.size
+  proved require identical(@stake_at(drawn, point, ours.margin), ours)
 
-  claim result == any rival in @rivals(drawn, point, margin) { @beats(rival, drawn, point, margin) }
+  claim result
+    == any rival in @rivals(drawn, point, ours.margin) { @beats(rival, drawn, point, ours.margin) }
+  claim identical(scratch.here, old scratch.here) and scratch.earlier == old scratch.earlier
 
   // A rim with a stake is within a step of where the inside ends, and a rival may be as far beyond.
-  @layout.find(point, 2.0 * margin, drawn, edit scratch.rivals)
+  @layout.find(point, 2.0 * ours.margin, drawn, edit scratch.rivals)
+
+  // Of rims that are alike, each beats the next, so the nearest earlier ones are tried first.
+  for rival in reverse scratch.rivals.patches {
+    if rival < drawn
+        and @gives_way_to(rival, drawn, point, ours, edit scratch.across, edit scratch.beside) {
+      return true
+    }
+  }
+
   scratch.rivals.patches.any(rival => {
-    @gives_way_to(rival, drawn, point, margin, edit scratch.here, edit scratch.beside)
+    rival >= drawn
+      and @gives_way_to(rival, drawn, point, ours, edit scratch.across, edit scratch.beside)
   })
 }
 
@@ -403,30 +417,33 @@ fn Territory.gives_way_to(
   rival: Int,
   drawn: Int,
   point: Point,
-  margin: F64,
+  ours: Stake,
   edit hits: Hits,
   edit beside: Hits,
 ) -> Bool {
   proved require 0 <= rival < @layout.patches.size
+  proved require identical(@stake_at(drawn, point, ours.margin), ours)
 
-  claim result == @beats(rival, drawn, point, margin)
+  claim result == @beats(rival, drawn, point, ours.margin)
 
   foot = @layout.patches[rival].element.foot(point) else return false  // It's a zone.
-  @tries(rival, foot) and @loses_to(rival, drawn, point, margin, edit hits, edit beside)
+  @tries(rival, foot) and @loses_to(rival, drawn, point, ours, edit hits, edit beside)
 }
 
+// `ours` is the stake of the rim that was drawn.
 fn Territory.loses_to(
   self,
   rival: Int,
   drawn: Int,
   point: Point,
-  margin: F64,
+  ours: Stake,
   edit hits: Hits,
   edit beside: Hits,
 ) -> Bool {
   proved require 0 <= rival < @layout.patches.size
+  proved require identical(@stake_at(drawn, point, ours.margin), ours)
 
-  claim result == @comes_before(rival, drawn, point, margin)
+  claim result == @comes_before(rival, drawn, point, ours.margin)
   claim if result {
     @layout.patches.get(drawn)?.term == @layout.patches[rival].term
   }
@@ -436,7 +453,6 @@ fn Territory.loses_to(
   foot = patch.element.foot(point) else panic("no rim has such a part")
   their_margin = @find_holders(rival, foot, edit hits)
   theirs = @stake(rival, foot, their_margin, edit hits) else return false
-  ours = @stake(drawn, point, margin, edit hits) else panic("only a rim with a stake has rivals")
   theirs.faces_with(ours)
     and (theirs.outranks(ours) or (not ours.outranks(theirs) and rival < drawn))
     and (not @layout.has_cutters or @is_left_across(rival, point, edit hits, edit beside))

@@ -56,6 +56,7 @@ type Stack =
   | copies
   | inexact_copies
   | many_slots
+  | many_masks
   | filled_first
   | turned_and_masked
   | united_boundaries
@@ -74,6 +75,7 @@ fn stack(kind: Stack, count: Int) -> Region {
       }).boundary()
     }
     :many_slots => united(count, _ => block().minus(cutter(0, 2))).boundary()
+    :many_masks => united(count, number => block().within(cutter(number, count))).boundary()
     :filled_first => {
       var region = block().union(united(count, number => cutter(number, count)))
       for number in 0..count { region = region.minus(cutter(number, count)) }
