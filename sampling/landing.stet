@@ -22,6 +22,13 @@ pub fn Territory.home_of(
   @layout.find_touched(point, margin, roundings, edit scratch.here)
   widest = max(margin, @widest_of(scratch.here.patches))
   @keep_stakes(edit scratch.here.patches, none, point, widest, edit scratch.beside)
+  proof stand_ins_pass(
+    self,
+    scratch.here.patches,
+    @with_stakes(@layout.touchers(point, margin, roundings), point, widest),
+    point,
+    margin,
+  )
   @keep_admitted(edit scratch.here.patches, point, margin)
   proof stand_ins_agree(self, scratch.here.patches, found)
   term = try @layout.owner(edit scratch.here)

@@ -182,6 +182,8 @@ pub fn Layout.find_touched(self, point: Point, margin: F64, roundings: [F64], ed
   @index.find(box_around(point, margin), edit hits.patches)
   spec near = hits.patches
   hits.patches.retain(index => @touches(@patches[index], point, margin, roundings))
+  prove hits.patches
+    == near.filter(index => @is_within_rounding(@patches[index], point, margin, roundings))
   prove every index in hits.patches { near.has(index) and 0 <= index < @patches.size }
   prove every index, patch in @patches {
     hits.patches.has(index)

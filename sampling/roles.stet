@@ -122,7 +122,13 @@ fn owner_from(roles: [Role], masks: [Size], holders: [Size], start: Size) -> Siz
 
     // Hundreds of terms may hold the point, so those that are past their ranges are dropped.
     cutters.retain(later => roles[later] is :cuts(from, _) and from <= term)
+    spec before = maskers
     while maskers.last() is some(later) and roles[later] is :masks(from, _) and from > term {
+      invariant every other in maskers { is_live(roles, holders, 0, other) }
+      invariant every other in before {
+        maskers.has(other) or (roles[other] is :masks(start_of, _) and start_of > term)
+      }
+
       decreases maskers.size
 
       _ = maskers.pop()

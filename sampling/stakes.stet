@@ -20,26 +20,76 @@ fn Territory.keep_stakes(
   claim @stand_in_for(holders, @with_stakes(old holders, point, margin))
   claim if known is some(index) { holders.has(index) }
 
-  var found = known, buried: Steps? = none
-  holders.retain(holder => {
-    if holder == known or not @has_interior(holder) { return true }
-    if @share_a_term(holder, known) or @share_a_term(holder, found) { return false }
+  if holders.all(holder => holder == known or not @has_interior(holder)) { return }
 
-    // Rims that coincide mostly take the very same steps.
-    steps = @steps_off(holder, point, margin)
-    if buried is some(last) and last.are_like(steps) { return false }
-    if @has_stake(holder, point, margin, edit beside) {
-      found = holder
-      return true
+  var kept = List<Int>(), buried: Steps? = none
+  for at, holder in holders {
+    invariant every index in kept { holders.has(index) and @has_stake_at(index, point, margin) }
+    invariant every index in holders[..at] {
+      kept.has(index) or (index != known and @is_needless(index, kept, known, point, margin))
     }
 
-    if @is_buried(steps, margin, edit beside) { buried = steps }
-    false
-  })
+    invariant if buried is some(steps) { @are_buried(steps, margin) }
+
+    if holder == known or not @has_interior(holder) {
+      kept.push(holder)
+    } else if not (@share_a_term(holder, known) or @share_a_term(holder, kept.last())) {
+      if @has_stake_after(edit buried, holder, point, margin, edit beside) { kept.push(holder) }
+    }
+  }
+
+  holders = kept
 }
+
+spec fn Territory.is_needless(
+  self,
+  index: Int,
+  kept: [Int],
+  known: Int?,
+  point: Point,
+  margin: F64,
+) -> Bool {
+  not @has_stake_at(index, point, margin)
+    or (@is_rim(index)
+      and ((known is some(own) and @term_of(own) == @term_of(index))
+        or any other in kept { @term_of(other) == @term_of(index) }))
+}
+
+spec fn Territory.term_of(self, index: Int) -> Size? { @layout.patches.get(index)?.term }
 
 fn Territory.share_a_term(self, index: Int, other: Int?) -> Bool {
   other is some(own) and @layout.patches[own].term == @layout.patches[index].term
+}
+
+// Like `has_stake`, for a rim. Those that coincide mostly take the very same steps, so it remembers
+// the last that were found not to cross the boundary.
+fn Territory.has_stake_after(
+  self,
+  edit buried: Steps?,
+  rim: Int,
+  point: Point,
+  margin: F64,
+  edit hits: Hits,
+) -> Bool {
+  proved require if buried is some(steps) { @are_buried(steps, margin) }
+
+  claim result == @has_stake_at(rim, point, margin)
+  claim if buried is some(steps) { @are_buried(steps, margin) }
+
+  term = @layout.patches[rim].term
+  interior = @interiors[term] else panic("it's a rim")
+  normal =
+    @layout.patches[rim].element.normal(point, interior.up) else panic("no rim has such a part")
+  step = normal * reach(margin)
+  steps = Steps { term, ahead: point + step, behind: point - step }
+  if buried is some(last) and last.are_like(steps) { return false }
+  if @has_stake(rim, point, margin, edit hits) { return true }
+
+  if interior.has(steps.ahead, margin, edit hits) == interior.has(steps.behind, margin, edit hits) {
+    buried = steps
+  }
+
+  false
 }
 
 // Where a step each way off a rim ends, and the term of its boundary.
@@ -57,18 +107,11 @@ fn is_same(a: Point, b: Point) -> Bool {
   a.x.bits() == b.x.bits() and a.y.bits() == b.y.bits() and a.z.bits() == b.z.bits()
 }
 
-fn Territory.steps_off(self, rim: Int, point: Point, margin: F64) -> Steps {
-  patch = @layout.patches[rim]
-  interior = @interiors[patch.term] else panic("it's a rim")
-  normal = patch.element.normal(point, interior.up) else panic("no rim has such a part")
-  step = normal * reach(margin)
-  Steps { term: patch.term, ahead: point + step, behind: point - step }
-}
-
 // Whether the steps both end inside their boundary, or both outside.
-fn Territory.is_buried(self, steps: Steps, margin: F64, edit hits: Hits) -> Bool {
-  interior = @interiors[steps.term] else panic("it's a rim's")
-  interior.has(steps.ahead, margin, edit hits) == interior.has(steps.behind, margin, edit hits)
+spec fn Territory.are_buried(self, steps: Steps, margin: F64) -> Bool {
+  @interiors.get(steps.term) is some(some(interior))
+    and (interior.owner_at(steps.ahead, margin) is none)
+      == (interior.owner_at(steps.behind, margin) is none)
 }
 
 fn Interior.has(self, point: Point, margin: F64, edit hits: Hits) -> Bool {
@@ -80,11 +123,41 @@ fn Interior.has(self, point: Point, margin: F64, edit hits: Hits) -> Bool {
 
 // Whether the patches are some of `all`, and leave out only rims whose boundaries they have.
 spec fn Territory.stand_in_for(self, patches: [Int], all: [Int]) -> Bool {
+  opaque
+
   (every index in patches { all.has(index) }) and every index in all {
     patches.has(index)
-      or (@is_rim(index) and any other in patches {
-        @layout.patches.get(other)?.term == @layout.patches.get(index)?.term
-      })
+      or (@is_rim(index) and any other in patches { @term_of(other) == @term_of(index) })
+  }
+}
+
+// A mask passes all of a term's patches or none, so those that it passes still stand in.
+proof fn stand_ins_pass(
+  territory: Territory,
+  patches: [Int],
+  all: [Int],
+  point: Point,
+  margin: F64,
+) {
+  require territory.stand_in_for(patches, all)
+
+  claim territory.stand_in_for(
+    territory.passed(patches, point, margin),
+    territory.passed(all, point, margin),
+  )
+  claim territory.stand_in_for(
+    territory.admitted(patches, point, margin),
+    territory.admitted(all, point, margin),
+  )
+
+  prove every index in all {
+    every other in patches {
+      if territory.term_of(other) == territory.term_of(index) {
+        territory.is_passed(other, point, margin) == territory.is_passed(index, point, margin)
+          and territory.is_admitted(other, point, margin)
+            == territory.is_admitted(index, point, margin)
+      }
+    }
   }
 }
 

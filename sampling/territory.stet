@@ -236,6 +236,8 @@ fn Territory.counts(self, drawn: Int, point: Point, edit scratch: Scratch) -> Bo
   if not @tries(drawn, point) { return false }
   margin = @find_holders(drawn, point, edit scratch.here)
   stake = @stake(drawn, point, margin, edit scratch.beside)
+  prove @has_stake_at(drawn, point, margin) == (stake is not none or not @is_rim(drawn))
+  prove if @stands(drawn, point) { @has_stake_at(drawn, point, margin) }
   if stake is none and @has_interior(drawn) { return false }
   scratch.earlier.clear()
   scratch.earlier.extend(scratch.here.patches)
@@ -311,6 +313,13 @@ fn Territory.is_left(
 
   @keep_stakes(edit holders.patches, index, point, margin, edit beside)
   if not @masks.is_empty() {
+    proof stand_ins_pass(
+      self,
+      holders.patches,
+      @with_stakes(old holders.patches, point, margin),
+      point,
+      @layout.patches[index].margin,
+    )
     @keep_passed(edit holders.patches, point, @layout.patches[index].margin)
   }
 
@@ -399,17 +408,28 @@ fn Territory.gives_way(self, drawn: Int, point: Point, ours: Stake, edit scratch
   @layout.find(point, 2.0 * ours.margin, drawn, edit scratch.rivals)
 
   // Of rims that are alike, each beats the next, so the nearest earlier ones are tried first.
-  for rival in reverse scratch.rivals.patches {
-    if rival < drawn
-        and @gives_way_to(rival, drawn, point, ours, edit scratch.across, edit scratch.beside) {
+  rivals = scratch.rivals.patches[..]
+  for at, rival in reverse rivals {
+    invariant every other in rivals[at..] {
+      other >= drawn or not @beats(other, drawn, point, ours.margin)
+    }
+
+    if rival >= drawn { continue }
+    if @gives_way_to(rival, drawn, point, ours, edit scratch.across, edit scratch.beside) {
       return true
     }
   }
 
-  scratch.rivals.patches.any(rival => {
-    rival >= drawn
-      and @gives_way_to(rival, drawn, point, ours, edit scratch.across, edit scratch.beside)
-  })
+  for at, rival in rivals {
+    invariant every other in rivals[..at] { not @beats(other, drawn, point, ours.margin) }
+
+    if rival < drawn { continue }
+    if @gives_way_to(rival, drawn, point, ours, edit scratch.across, edit scratch.beside) {
+      return true
+    }
+  }
+
+  false
 }
 
 fn Territory.gives_way_to(
