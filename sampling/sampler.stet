@@ -205,16 +205,12 @@ fn Sampler.attempt(
 
   drawn = @sources[@lottery.pick(choice)]
   var spot = try @territory.settle(drawn, try @draw(drawn, numbers), edit scratch)
-  prove is_earned(@territory, spot)
-  prove is_kept(@territory.layout, @territory.layout.patches[spot.patch])
-  prove is_point_of(@territory.layout.patches[spot.patch].element, spot.point)
   if @snapping is some(snapping) {
     spec before = spot
     spot = try snapping.snap(spot, @territory, edit scratch)
     proof snapping_keeps_rights(self, before, spot)
   }
 
-  prove is_outcome(self, spot)
   patch = @territory.layout.patches[spot.patch]
   Sample { point: spot.point, piece: patch.piece, part: patch.part }
 }

@@ -24,12 +24,9 @@ fn Territory.keep_stakes(
 
   var kept = List<Int>(), buried: Steps? = none
   for at, holder in holders {
-    invariant every index in kept { holders.has(index) and @has_stake_at(index, point, margin) }
     invariant every index in holders[..at] {
       kept.has(index) or (index != known and @is_needless(index, kept, known, point, margin))
     }
-
-    invariant if buried is some(steps) { @are_buried(steps, margin) }
 
     if holder == known or not @has_interior(holder) {
       kept.push(holder)

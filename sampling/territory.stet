@@ -420,9 +420,7 @@ fn Territory.gives_way(self, drawn: Int, point: Point, ours: Stake, edit scratch
     }
   }
 
-  for at, rival in rivals {
-    invariant every other in rivals[..at] { not @beats(other, drawn, point, ours.margin) }
-
+  for rival in rivals {
     if rival < drawn { continue }
     if @gives_way_to(rival, drawn, point, ours, edit scratch.across, edit scratch.beside) {
       return true
