@@ -18,7 +18,7 @@ None.
 - Points have three coordinates, and there's no fourth dimension.
 - Where pieces overlap, the label is the first one that was given and hasn't been cut or masked away there. On a boundary, it's the piece just inside if that ends there, and otherwise the first subtracted or masking shape that does. That may be one that cut nothing there: in `a.minus(drill).union(b.minus(drill)).boundary()`, the walls of both holes are piece 1.
 - The default budget needn't be enough for every region, but neither a cutter's reach nor a mesh's canceled triangles may use it up. Nor, for `within` and its boundary, may how far either side reaches beyond the other's bounding box.
-- Where many of a boundary's faces coincide, twice as many shapes take about four times as long at most.
+- Where many of a boundary's faces coincide, twice as many shapes take about four times as long at most. A mask of higher dimension that has as many cut-away walls there may double that, and so may another boundary's curved faces that are buried there and don't coincide exactly.
 - Rounding wins where a cutter, or either side of a mask, reaches past about 1e12 times the width of what's cut or kept.
 - A cutter's or a mask's own cutters and masks are judged at the point that's being cut. With sheets a, c and d at heights of 0, 0.6 and 1.2 tolerances, `a.minus(c.minus(d))` has no points, though `c.minus(d)` has none either.
 - A curve or a surface is within a mask of higher dimension where it's inside the mask, or overlaps its boundary or a seam between its pieces. A face that was cut away doesn't count, even if the cut falls short of it by less than the tolerance. A wall that's left that thin only holds what's really inside it, but a whole shape that thin holds what's on it too.

@@ -84,9 +84,9 @@ A step is for solids and flat shapes. A region that keeps a curve, a sphere, a m
 
 **Chances** are judged before snapping, so each of the region's grid points has a chance in proportion to the area or volume that's nearest to it. Two points may land on the same spot. A point is labeled with the first piece that it lands in and that's left there.
 
-**Edges.** Each shape includes its edge. So the rectangle from (0, 0) to (2, 2) has nine points with a step of 1, and those on its edge are less likely. For equal chances, put its edges halfway between grid lines. A grid point on the edge of a subtracted shape is subtracted, and one on the edge of a mask's shape is within that shape.
+**Edges.** Each shape includes its edge. So the rectangle from (0, 0) to (2, 2) has nine points with a step of 1, and those on its edge are less likely. For equal chances, put its edges halfway between grid lines. A grid point on the edge of a subtracted shape is subtracted. In a mask of the same dimension, one on the edge of a shape is within that shape.
 
-A solid mask with flat faces holds a flat shape's grid point if what's left of the mask has it inside, or on a face, an edge or a corner. An edge or a corner that was cut away counts no more than a face that was. Where solids only touch, or curved faces meet, a point may go to either result, but never both. A point that the mask only touches with an edge or a tip has no area nearest to it within the mask, so neither result gives it.
+A solid mask with flat faces holds a flat shape's grid point if what's left of the mask has it inside, or on a face, an edge or a corner. An edge or a corner that was cut away counts no more than a face that was. Where solids only touch, or curved faces meet, a point may go to either result, but never both. Chances still go by area, so `within` may never give a point that the mask only touches with an edge or a tip, though `outside` leaves it out.
 
 ## Drawing points
 
@@ -139,7 +139,7 @@ Below, a shape is *kept* unless it's subtracted or is part of a mask, and a `bou
 
 **Where the proofs stop.** These are only tested:
 - **Geometry.** That's how the other shapes are built, which of a mesh's triangles cancel, and how a shape is transformed, broken into parts and found too large. It's also a part's size, bounds and normal, the points that it draws, which points it holds, and which is across from another.
-- **Edges and ties.** That's whether a mask of higher dimension holds a point, whether a snapped point is in a shape or on its edge, and the room that's left for rounding. REVIEWS.md lists cases that go wrong with a step.
+- **Edges and ties.** That's whether a mask of higher dimension holds a point, whether a snapped point is in a shape or on its edge, and the room that's left for rounding. REVIEWS.md says which of its cases still go wrong.
 - **Chances,** and so each part's weight, and uniformity.
 - **That no point is left out.** The proofs don't say that a shape's parts cover it, that a piece is tried everywhere that it's left, or that some part keeps each point. Nor do they say that `within` takes few attempts, or when it has zero size.
 - **That rims which overlap really do agree,** which is tested with up to 20 at a time. Nothing is proved of rims that face opposite ways, or of which cutter labels a point that's moved across.

@@ -1,5 +1,7 @@
 # Reviews
 
+Of the bugs below, three are still open: the first review's bug 4, and the second's bugs 3 and 4. The first review's gaps 1 and 2 are settled.
+
 ## 2027-01-07, at eec0808
 
 I found five bugs, and all of them need a `step`. I found none without one.

@@ -1,7 +1,8 @@
 // Finds the piece that a snapped point has landed in, if it's still in the region.
 //
-// Here each shape includes its edge, whether it's kept, is subtracted or is in a mask. `roundings`
-// say how far rounding may move a point off each piece.
+// Here each shape includes its edge, whether it's kept, is subtracted or is in a mask. But a mask
+// of higher dimension is judged as a whole, by what's left of it. `roundings` say how far rounding
+// may move a point off each piece.
 
 part of territory
 

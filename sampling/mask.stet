@@ -88,6 +88,7 @@ fn Mask.has_facet(self, tie: Tie, wall: Wall, facet: Facet, point: Point) -> Boo
   normal = wall.normal(middle)
   if @is_beside(tie, wall, middle, [normal, -normal]) { return true }
 
+  // The point is moved a little way over the facet, to take it off the walls that cross this one.
   inward = (middle - nearest) * min(1.0, 1e3 * tie.nudge / (middle - nearest).length())
   normal.cross(point - nearest).length() <= tie.nudge
     and @surrounds(tie, wall, point + inward, [normal])

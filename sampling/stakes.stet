@@ -20,6 +20,7 @@ fn Territory.keep_stakes(
   claim @stand_in_for(holders, @with_stakes(old holders, point, margin))
   claim if known is some(index) { holders.has(index) }
 
+  // Most points are on no other rim, and this saves making a list for them.
   if holders.all(holder => holder == known or not @has_interior(holder)) { return }
 
   var kept = List<Int>(), buried: Steps? = none
@@ -38,6 +39,7 @@ fn Territory.keep_stakes(
   holders = kept
 }
 
+// Whether a patch has no stake, or is a rim of a boundary that's already known to have one.
 spec fn Territory.is_needless(
   self,
   index: Int,
