@@ -82,3 +82,10 @@ test "a small mask splits any curve or surface that runs through it, at any slan
   share = if near.dimension == 1 { 0.5 } else { 0.25 }
   expect piece_has_share(samples, 0, share)
 }
+
+test "a fence keeps its stretch in a gate when it also grazes a shed that's in the mask" {
+  gate = scatter.box(survey + vec3(20.0, -1.0, -1.0), survey + vec3(20.1, 1.0, 1.0))
+  shed = scatter.box(survey + vec3(15.0, -3.0, -1.0), survey + vec3(19.9, 0.0, 1.0))
+  samples = draw_briskly(fence(4_100_000.0, 4_100_000.000_02).within(gate.union(shed)))
+  expect has_share(samples, 0.02, p => p.x > 500_019.95)
+}
