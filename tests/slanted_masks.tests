@@ -89,3 +89,14 @@ test "a fence keeps its stretch in a gate when it also grazes a shed that's in t
   samples = draw_briskly(fence(4_100_000.0, 4_100_000.000_02).within(gate.union(shed)))
   expect has_share(samples, 0.02, p => p.x > 500_019.95)
 }
+
+test "a curve or a surface that slowly leaves a mask's side has each stretch in one result" {
+  slant = (10.0).pow(-3.0 - F64(each(0..12)) / 2.0)
+  placed = move(survey).times(spin(z_axis, slant))
+  upright = rectangle(0.0, -0.5, 1.0, 0.5).transformed(spin(x_axis, tau / 4.0))
+  wire = each(scatter.segment(origin, x_axis), upright).transformed(placed)
+  (low, high) = (survey - ones, survey + vec3(20.0, 0.0, 1.0))
+  parcel = each(scatter.box(low, high), box_mesh(low, high).solid())
+  samples = draw_briskly(wire.within(parcel).union(wire.outside(parcel)), count: 2000)
+  expect has_share(samples, 0.05, p => p.x < survey.x + 0.05)
+}
