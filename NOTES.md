@@ -22,7 +22,7 @@ None.
 - Rounding wins where a cutter, or either side of a mask, reaches past about 1e12 times the width of what's cut or kept.
 - A cutter's or a mask's own cutters and masks are judged at the point that's being cut. With sheets a, c and d at heights of 0, 0.6 and 1.2 tolerances, `a.minus(c.minus(d))` has no points, though `c.minus(d)` has none either.
 - A curve or a surface is within a mask of higher dimension where it's inside the mask, or overlaps its boundary or a seam between its pieces. A face that was cut away doesn't count, even if the cut falls short of it by less than the tolerance. A wall that's left that thin only holds what's really inside it, but a whole shape that thin holds what's on it too.
-- What only reaches into a mask by about 3e-14 of their largest coordinates may be in neither result. With a tolerance, a curve or a surface that ends at a mask of higher dimension, or crosses a curve or a surface, may give points from a strip that wide.
+- What only reaches into a mask by about 3e-14 of their largest coordinates may be in neither result, unless it runs along the mask for more than about 1e3 times that. If the region or the mask has round shapes, that length is up to about 3e-6 of those coordinates, and less the smaller their radii. With a tolerance, a curve or a surface that ends at a mask of higher dimension, or crosses a curve or a surface, may give points from a strip that wide.
 - A mask's shape of zero size holds nothing. `within` has zero size if its mask has, or if the two bounding boxes are clearly further apart than the tolerance. Any other empty result may have zero size or run out of attempts. Solids that only touch share no boundary, and no points but snapped ones.
 - There's no limit on the size of the input.
 - A point may be off its shape by a rounding error.

@@ -8,8 +8,8 @@ import ./solid_mesh { SolidMesh }
 import ./tiling { Tiling }
 import ./frame { Frame }
 import ./measures {
-  Bounds, Point, area_vector, in_triangle, is_over, leads_along, least_height, overlap, slack_of,
-  touches_triangle,
+  Bounds, Point, area_vector, in_triangle, is_over, largest_stretch, leads_along, least_height,
+  overlap, slack_of, touches_triangle,
 }
 
 // Those with only a frame are unit figures in its coordinates.
@@ -53,6 +53,13 @@ pub fn Element.thickness(self) -> F64 {
     :mesh(mesh) => mesh.thickness
     :zone(_) => 0.0
   }
+}
+
+// Returns about the radius of a round element's curve where that's flattest, or 0 for any other.
+pub fn Element.flattest_radius(self) -> F64 {
+  (:circle(frame) | :disk(frame) | :sphere(frame) | :ball(frame)) = self else return 0.0
+  longest = largest_stretch(frame.axes.x, frame.axes.y, frame.axes.z)
+  longest * longest * frame.steepest
 }
 
 pub fn Element.bounds(self) -> Bounds {

@@ -53,19 +53,33 @@ fn Territory.find_limits(self, is_solid: Bool, tolerance: F64) -> List<Limit> {
   }
 
   extents = @piece_extents(Padding { gap: tolerance, share: 1.0, tolerance })
-  List.filled_by(extents.size, piece => limit_of(extents[piece], cores[piece].bounds, tolerance))
+  radius = @flattest_radius()
+  List.filled_by(extents.size, piece => {
+    limit_of(extents[piece], cores[piece].bounds, tolerance, radius)
+  })
 }
 
-fn limit_of(extent: Extent, core: Bounds, tolerance: F64) -> Limit {
+fn limit_of(extent: Extent, core: Bounds, tolerance: F64, radius: F64) -> Limit {
   (bounds, blur) = (extent.bounds, reach(extent.margin) - tolerance)
 
-  // Rounding widens bounds the most where a sphere touches a plane, by its square root. A core
-  // that's lost more than that has missed something that coincides with a mask.
+  // Rounding widens bounds where straight shapes touch at a slant, and by its square root where a
+  // round one touches. A core that's lost more than that has missed something that runs along a
+  // mask.
+  spread = min(1e3 * blur + 16.0 * (blur * radius).sqrt(), 1e8 * blur)
   Limit {
     bounds,
-    core: if core.expand(1e8 * blur).contains_bounds(bounds) { core } else { bounds },
+    core: if core.expand(spread).contains_bounds(bounds) { core } else { bounds },
     blur,
   }
+}
+
+fn Territory.flattest_radius(self) -> F64 {
+  var radius = 0.0
+  for patch in @layout.patches { radius = max(radius, patch.element.flattest_radius()) }
+
+  // allow(deep-input): each level has a higher dimension.
+  for _, mask in @masks { radius = max(radius, mask.territory.flattest_radius()) }
+  radius
 }
 
 fn Territory.piece_extents(self, padding: Padding) -> List<Extent> {
