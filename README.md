@@ -135,7 +135,7 @@ Below, a shape is *kept* unless it's subtracted or is part of a mask, and a `bou
 - `prepare` accepts no step that's negative or not finite, and none above 0 for a region that keeps anything but solids and flat shapes. It gives `:cannot_snap` for no other region, and never `:off_grid` without a step. Whether a flat shape is in one of the grid's planes is only tested.
 - A sampler snaps exactly if its step is above 0. Then each coordinate is worked out from a whole number of steps, or is at least 2^53 steps from the origin. The arithmetic is only tested: that it gives a true multiple, that it's the nearest, and that decimals and zeros come out right.
 - A snapped point is kept exactly if a search of every shape finds a kept piece that has it and isn't cut or masked away there. It's labeled with the first, which wasn't measured to have zero size.
-- The exception is a point that stays where it was drawn, with a step of up to about 7e-15 of its shape's largest coordinate. It keeps its labels and isn't judged again.
+- The exception is a point that stays where it was drawn, with a step that's found to be too fine for its shape. It keeps its labels and isn't judged again. That limit is only tested.
 
 **Where the proofs stop.** These are only tested:
 - **Geometry.** That's how the other shapes are built, which of a mesh's triangles cancel, and how a shape is transformed, broken into parts and found too large. It's also a part's size, bounds and normal, the points that it draws, which points it holds, and which is across from another.
