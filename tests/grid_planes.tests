@@ -48,6 +48,17 @@ test "the refusal names the piece, and says why" {
   )
 }
 
+test "the refusal names the first piece that's off the grid" {
+  region = floor().union(roof()).union(floor().transformed(move(z_axis * 2.745)))
+  expect region.prepare(step: 0.01) fails :off_grid(1)
+}
+
+test "being off the grid is refused before having zero size" {
+  nothing = roof().within(scatter.ball(ones * 99.0, 1.0))
+  expect nothing.prepare(step: 0.01) fails :off_grid(0)
+  expect nothing.prepare() fails :zero_size
+}
+
 test "a level that's only off by rounding is in the grid" {
   raised = tiles().transformed(move(z_axis * 0.1)).transformed(move(z_axis * 0.2))
   expect snapped(raised, 0.1).all(sample => sample.point.z == 0.3)

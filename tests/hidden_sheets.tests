@@ -140,3 +140,11 @@ test "a sheet that only its own rounding lets a cutter reach hides nothing" {
   region = plain.minus(layers([1e-12])).union(layers([0.0]))
   expect piece_has_share(draw_briskly(region, count: 100), 2, 1.0)
 }
+
+test "a cutter's own cutter is judged at the point that's being cut" {
+  (a, c, d) = (sheet(false, 0.0), sheet(false, 0.0006), sheet(false, 0.0012))
+  var rng = random.new(1)
+  nothing = each(c.minus(d), a.minus(c.minus(d))).prepare(tolerance)
+  expect nothing.sample(edit rng, 1, 5000) fails OutOfAttempts { found: 0, attempts: 5000, .. }
+  expect piece_has_share(a.minus(d).prepare(tolerance).sample(edit rng, 10_000), 0, 1.0)
+}

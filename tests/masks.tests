@@ -2,7 +2,9 @@
 
 import scatter { Region, Transform }
 import vectors { vec2, vec3 }
-import ./helpers { draw_briskly, has_share, move, ones, origin, piece_has_share, tilt }
+import ./helpers {
+  draw, draw_briskly, has_share, is_likely, move, ones, origin, piece_has_share, tilt,
+}
 
 fn ball() -> Region { scatter.ball(origin, 1.0) }
 
@@ -67,6 +69,16 @@ test "a masked region can be masked again, or be a mask" {
   rest = draw_briskly(s.outside(p.within(q)))
   expect has_share(rest, 0.25, point => point.x < 2.0)
   expect has_share(rest, 0.0, point => 2.0 <= point.x <= 4.0)
+}
+
+test "the shapes of a nested mask take up piece numbers" {
+  mask = disk().outside(scatter.ball(on_x(1.0), 0.5).union(scatter.ball(on_x(-1.0), 0.5)))
+  path = scatter.polyline([origin, on_x(1.0), vec3(1.0, 1.0, 0.0)])
+  samples = draw(scatter.segment(on_x(-2.0), on_x(2.0)).within(mask).union(path), 10_000)
+  expect piece_has_share(samples, 0, 0.4) and samples.all(sample => sample.piece is 0 | 4)
+  for part, share in [0.2, 0.4] {
+    expect is_likely(samples.count(s => s.piece == 4 and s.part == part), samples.size, share)
+  }
 }
 
 test "a sheet hides another exactly where it isn't itself masked away" {

@@ -1,6 +1,6 @@
 // Tries each refusal on every kind of shape, and in every place that a region can hold one.
 
-import scatter { Point, Region }
+import scatter { Point, Problem, Region }
 import vectors { vec2, vec3 }
 import ./helpers { box_mesh, draw, move, ones, origin, stretch }
 
@@ -90,4 +90,41 @@ test "any of a triangle's corners may be the one that's missing" {
   triangle[each(0..3)] = each(-1, 1)
   expect scatter.mesh_surface([origin], [triangle]) fails :missing_vertex(0)
   expect scatter.mesh_solid([origin], [triangle]) fails :missing_vertex(0)
+}
+
+test "each problem has its message" {
+  messages: List<(Problem, Text)> = [
+    (:not_finite, "a number is infinite or NaN"),
+    (:negative_radius, "a radius is negative"),
+    (:negative_tolerance, "the tolerance is negative"),
+    (:missing_vertex(7), "triangle 7 refers to a vertex that the mesh doesn't have"),
+    (
+      :open_mesh,
+      "the mesh has no inside, since it has a gap or its triangles don't all face one way",
+    ),
+    (
+      :mixed_dimensions,
+      "a union or a difference needs equal dimensions, and a mask can't have a lower one",
+    ),
+    (:flattening_transform, "the transform has no inverse"),
+    (
+      :no_boundary,
+      "only a solid, or flat shapes that lie in one plane with their masks, can give a boundary",
+    ),
+    (:too_large, "a coordinate is beyond 1e60, where sizes would overflow"),
+    (:zero_size, "every piece that points could come from has zero size"),
+    (:negative_step, "the step is negative"),
+    (
+      :cannot_snap,
+      "a step is only for solids and flat shapes, since snapping would take points off a curve, "
+        + "a sphere, a mesh surface or a boundary",
+    ),
+    (
+      :off_grid(3),
+      "piece 3 is a flat shape that isn't in one of the grid's planes, where x, y or z is a "
+        + "single multiple of the step, so snapping would take its points off it",
+    ),
+  ]
+
+  for (problem, text) in messages { expect "{problem}" == text }
 }

@@ -1,5 +1,5 @@
 import random
-import scatter { OutOfAttempts }
+import scatter { Fraction, OutOfAttempts }
 import vectors { vec3 }
 import ./helpers { draw, origin }
 
@@ -25,15 +25,31 @@ test "a seed gives the same points, however they're split into requests" {
   expect first + sampler.sample(edit rng, 7) == draw(region, 10)
 }
 
+fn quarter(edit calls: Int) -> Fraction {
+  calls += 1
+  0.25
+}
+
 test "the caller can supply the numbers" {
   sampler = scatter.box(origin, vec3(2.0, 4.0, 8.0)).prepare()
   var calls = 0
-  samples = sampler.sample_with(() => {
-    calls += 1
-    0.25
-  }, 2)
-
+  samples = sampler.sample_with(() => quarter(edit calls), 2)
   expect calls == 10 and samples.all(sample => sample.point == vec3(0.5, 1.0, 2.0))
+}
+
+test "a miss takes five numbers too, and a request for no points takes none" {
+  ball = scatter.ball(origin, 1.0)
+  sampler = ball.minus(ball).prepare()
+  var calls = 0
+  expect sampler.sample_with(() => quarter(edit calls), 2, 7) fails OutOfAttempts {
+    requested: 2,
+    found: 0,
+    attempts: 7,
+  }
+
+  expect calls == 35
+  expect sampler.sample_with(() => quarter(edit calls), 0, each(7, none)).is_empty()
+  expect calls == 35
 }
 
 test "a region with nothing left runs out of attempts, and says so" {

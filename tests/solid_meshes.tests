@@ -2,7 +2,7 @@ import random
 import scatter
 import vectors { vec3 }
 import ./helpers {
-  Mesh, box_mesh, draw, has_share, hollow_mesh, is_even, ones, origin, piece_has_share,
+  Mesh, box_mesh, draw, has_share, hollow_mesh, is_even, is_likely, ones, origin, piece_has_share,
 }
 
 test "a mesh is filled evenly, whichever way it faces" {
@@ -42,6 +42,18 @@ test "a cavity gets no points" {
     depth.1,
     p => vec3(p.x, p.y, p.z - slope * p.x).max_abs_component() < depth.0,
   )
+}
+
+test "an inner shell that faces outward is no cavity, and has no surface" {
+  var mesh = box_mesh(ones * -2.0, ones * 2.0)
+  mesh.add_box(-ones, ones)
+  expect has_share(draw(mesh.solid(), 10_000), 1.0 / 8.0, p => p.max_abs_component() < 1.0)
+
+  samples = draw(mesh.solid().boundary(), 10_000)
+  expect samples.all(sample => sample.part is some(0..=11))
+  for part in 0..12 {
+    expect is_likely(samples.count(sample => sample.part == part), samples.size, 1.0 / 12.0)
+  }
 }
 
 test "a mesh is weighed by its volume, and can cut and be cut" {

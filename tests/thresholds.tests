@@ -111,3 +111,11 @@ test "a shape of any kind has zero size once it's moved 1e16 times its size away
   placement = each(move(ones), tilt(ones, ones))
   expect slab(each(Slab.all), size, size).transformed(placement).prepare() fails :zero_size
 }
+
+test "a surface that's subtracted from a slightly fatter one leaves strips along its creases" {
+  fat = scatter.box(ones * -0.0005, ones * 1.0005).boundary()
+  var rng = random.new(1)
+  samples = fat.minus(scatter.box(origin, ones).boundary()).prepare(0.001).sample(edit rng, 200)
+  expect samples.size == 200 and piece_has_share(samples, 0, 1.0)
+  expect has_share(samples, 1.0, p => [p.x, p.y, p.z].count(x => not (0.0 < x < 1.0)) >= 2)
+}
