@@ -158,6 +158,30 @@ fn extent_of(patches: [Patch], room: Extent, padding: Padding) -> Extent {
   Extent { bounds: bounds.expand(padding.around(margin)), margin }.within(room)
 }
 
+// Returns none if all of the patch is tried.
+fn Territory.window(self, patch: Patch) -> Bounds? {
+  claim identical(result, @window_of(patch))
+
+  if @limits.get(patch.piece) is some(limit) { return limit.bounds }
+  interior = try @interiors[patch.term]
+  interior.windows[patch.piece - interior.first_piece]
+}
+
+// Returns a box that has all the points of a patch that may count, with room for rounding, or none
+// if any may.
+pub fn Territory.range_of(self, patch: Patch) -> Bounds? {
+  if @limits.get(patch.piece) is some(limit) { return limit.bounds.expand(limit.blur / 2.0) }
+  (try @window(patch)).expand(patch.margin)
+}
+
+// Whether a patch is tried at one of its points.
+fn Territory.tries(self, index: Int, point: Point) -> Bool {
+  claim result == @is_tried(index, point)
+
+  window = @window(@layout.patches[index]) else return true
+  window.contains_point(point)
+}
+
 // Returns false if a patch is masked away all around a point, as its limit shows. That saves a
 // search for each copy, where a region is masked by many shapes in turn and the results are united.
 fn Territory.is_in_reach(self, index: Int, point: Point, margin: F64) -> Bool {

@@ -1,6 +1,67 @@
-// Finds the boundaries that a point is on, without asking each of the rims that coincide there.
+// Decides whether a point of a rim is on its boundary.
+//
+// A boundary is drawn from the rims of all the shapes that it encloses. A rim has a *stake* in a
+// point if the enclosed region is on just one side of it there, which a short step each way tells.
+//
+// Each step is a search among all the shapes there, so where hundreds of rims coincide, an attempt
+// has to get by with the stakes of just a few.
 
 part of territory
+
+// What a rim is to its boundary, at a point. The first case has the best right to label it.
+type Face =
+  // It's the end of the piece that the boundary has just inside it.
+  | own
+  // It's the rim of a shape that was subtracted, or is in a mask.
+  | cut
+  // It's the rim of a kept shape that's been cut away there, or that an earlier one overlaps.
+  | spare
+  // It's the rim of a shape that's thinner there than the step.
+  | thin
+
+// A rim's standing at a point where its boundary's inside ends, as a step of this margin found it.
+data Stake { margin: F64, face: Face, outward: Point }
+
+fn Territory.has_interior(self, index: Int) -> Bool {
+  claim result == @is_rim(index)
+
+  @interiors[@layout.patches[index].term] is not none
+}
+
+// Only a rim may have no stake in a point that it holds.
+fn Territory.has_stake(self, index: Int, point: Point, margin: F64, edit hits: Hits) -> Bool {
+  claim result == @has_stake_at(index, point, margin)
+
+  @interiors[@layout.patches[index].term] is none
+    or @stake(index, point, margin, edit hits) is not none
+}
+
+// Returns none unless the interior ends at this point of a rim. The rim's own piece has to end
+// there too, so that a buried rim doesn't lend its label to another piece's surface.
+fn Territory.stake(self, rim: Int, point: Point, margin: F64, edit hits: Hits) -> Stake? {
+  claim identical(result, @stake_at(rim, point, margin))
+
+  patch = @layout.patches[rim]
+  interior = try @interiors[patch.term]
+  normal = patch.element.normal(point, interior.up) else panic("no rim has such a part")
+  (step, piece) = (normal * reach(margin), patch.piece - interior.first_piece)
+  ahead = interior.probe(piece, point + step, margin, edit hits)
+  behind = interior.probe(piece, point - step, margin, edit hits)
+  if (ahead.owner is none) == (behind.owner is none) { return none }
+
+  face: Face = if ahead.is_in_piece == behind.is_in_piece {
+    if not interior.ends_nearer(piece, point, step, margin, edit hits) { return none }
+    :thin
+  } else if (ahead.owner else behind.owner) == piece {
+    :own
+  } else if interior.layout.roles[piece] is :kept {
+    :spare
+  } else {
+    :cut
+  }
+
+  Stake { margin, face, outward: if ahead.owner is none { normal } else { -normal } }
+}
 
 // Drops the rims that have no stake in a point. One that has is enough for its whole boundary, and
 // `known` is a holder that's known to have one.
@@ -111,13 +172,6 @@ spec fn Territory.are_buried(self, steps: Steps, margin: F64) -> Bool {
   @interiors.get(steps.term) is some(some(interior))
     and (interior.owner_at(steps.ahead, margin) is none)
       == (interior.owner_at(steps.behind, margin) is none)
-}
-
-fn Interior.has(self, point: Point, margin: F64, edit hits: Hits) -> Bool {
-  claim result == (@owner_at(point, margin) is not none)
-
-  @layout.find(point, margin, none, edit hits)
-  @layout.owner(edit hits) is not none
 }
 
 // Whether the patches are some of `all`, and leave out only rims whose boundaries they have.
