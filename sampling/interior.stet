@@ -26,13 +26,6 @@ fn Interior.probe(self, piece: Int, point: Point, margin: F64, edit hits: Hits) 
   }
 }
 
-fn Interior.has(self, point: Point, margin: F64, edit hits: Hits) -> Bool {
-  claim result == (@owner_at(point, margin) is not none)
-
-  @layout.find(point, margin, none, edit hits)
-  @layout.owner(edit hits) is not none
-}
-
 // The shares of a step that are tried, to find a piece that the whole step jumps over.
 const shorter_steps = [1e-1, 1e-2, 1e-4, 1e-8]
 

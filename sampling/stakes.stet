@@ -36,21 +36,61 @@ fn Territory.has_stake(self, index: Int, point: Point, margin: F64, edit hits: H
     or @stake(index, point, margin, edit hits) is not none
 }
 
-// Returns none unless the interior ends at this point of a rim. The rim's own piece has to end
-// there too, so that a buried rim doesn't lend its label to another piece's surface.
+// Returns none unless the patch is a rim that has a stake in this point.
 fn Territory.stake(self, rim: Int, point: Point, margin: F64, edit hits: Hits) -> Stake? {
   claim identical(result, @stake_at(rim, point, margin))
 
+  steps = try @steps_off(rim, point, margin)
+  if @take_steps(rim, point, margin, steps, edit hits) is :stake(found) { found } else { none }
+}
+
+// A step each way off a point of a rim, and where the two end. `term` is the rim's boundary.
+data Steps { term: Size, normal: Point, step: Point, ahead: Point, behind: Point }
+
+// Returns none unless the patch is a rim.
+fn Territory.steps_off(self, rim: Int, point: Point, margin: F64) -> Steps? {
   patch = @layout.patches[rim]
   interior = try @interiors[patch.term]
   normal = patch.element.normal(point, interior.up) else panic("no rim has such a part")
-  (step, piece) = (normal * reach(margin), patch.piece - interior.first_piece)
-  ahead = interior.probe(piece, point + step, margin, edit hits)
-  behind = interior.probe(piece, point - step, margin, edit hits)
-  if (ahead.owner is none) == (behind.owner is none) { return none }
+  step = normal * reach(margin)
+  Steps { term: patch.term, normal, step, ahead: point + step, behind: point - step }
+}
+
+// What a rim's steps find.
+type Finding =
+  // Both end in the interior, or both outside it. So no rim that takes these steps has a stake.
+  | buried
+  // The interior ends there, but the rim's own piece doesn't, and mustn't lend it its label.
+  | bystander
+  | stake(Stake)
+
+fn Territory.take_steps(
+  self,
+  rim: Int,
+  point: Point,
+  margin: F64,
+  steps: Steps,
+  edit hits: Hits,
+) -> Finding {
+  proved require 0 <= rim < @layout.patches.size
+  proved require identical(@steps_off(rim, point, margin), steps)
+
+  claim if result is :stake(found) {
+    identical(@stake_at(rim, point, margin), found)
+  } else {
+    @stake_at(rim, point, margin) is none
+  }
+
+  claim if result is :buried { @are_buried(steps, margin) }
+
+  interior = @interiors[steps.term] else panic("only a rim takes steps")
+  piece = @layout.patches[rim].piece - interior.first_piece
+  ahead = interior.probe(piece, steps.ahead, margin, edit hits)
+  behind = interior.probe(piece, steps.behind, margin, edit hits)
+  if (ahead.owner is none) == (behind.owner is none) { return :buried }
 
   face: Face = if ahead.is_in_piece == behind.is_in_piece {
-    if not interior.ends_nearer(piece, point, step, margin, edit hits) { return none }
+    if not interior.ends_nearer(piece, point, steps.step, margin, edit hits) { return :bystander }
     :thin
   } else if (ahead.owner else behind.owner) == piece {
     :own
@@ -60,7 +100,8 @@ fn Territory.stake(self, rim: Int, point: Point, margin: F64, edit hits: Hits) -
     :cut
   }
 
-  Stake { margin, face, outward: if ahead.owner is none { normal } else { -normal } }
+  outward = if ahead.owner is none { steps.normal } else { -steps.normal }
+  :stake(Stake { margin, face, outward })
 }
 
 // Drops the rims that have no stake in a point. One that has is enough for its whole boundary, and
@@ -136,24 +177,12 @@ fn Territory.has_stake_after(
   claim result == @has_stake_at(rim, point, margin)
   claim if buried is some(steps) { @are_buried(steps, margin) }
 
-  term = @layout.patches[rim].term
-  interior = @interiors[term] else panic("it's a rim")
-  normal =
-    @layout.patches[rim].element.normal(point, interior.up) else panic("no rim has such a part")
-  step = normal * reach(margin)
-  steps = Steps { term, ahead: point + step, behind: point - step }
+  steps = @steps_off(rim, point, margin) else panic("it's a rim")
   if buried is some(last) and last.are_like(steps) { return false }
-  if @has_stake(rim, point, margin, edit hits) { return true }
-
-  if interior.has(steps.ahead, margin, edit hits) == interior.has(steps.behind, margin, edit hits) {
-    buried = steps
-  }
-
-  false
+  finding = @take_steps(rim, point, margin, steps, edit hits)
+  if finding is :buried { buried = steps }
+  finding is :stake(_)
 }
-
-// Where a step each way off a rim ends, and the term of its boundary.
-data Steps { term: Size, ahead: Point, behind: Point }
 
 fn Steps.are_like(self, other: Steps) -> Bool {
   @term == other.term
