@@ -6,6 +6,18 @@
 
 part of territory
 
+// Replaces `earlier` with those of a point's holders that come before the patch it was drawn from.
+fn Territory.list_earlier(self, drawn: Int, point: Point, holders: Hits, edit earlier: List<Int>) {
+  proved require 0 <= drawn < @layout.patches.size
+  proved require holders.patches == @layout.holders(point, @layout.patches[drawn].margin, drawn)
+
+  claim earlier == @earlier_holders(drawn, point)
+
+  earlier.clear()
+  earlier.extend(holders.patches)
+  earlier.retain(rival => @precedes(rival, drawn))
+}
+
 // Whether a patch is kept and comes first. The rims of one boundary have an order of their own.
 fn Territory.precedes(self, rival: Int, drawn: Int) -> Bool {
   claim result == @is_earlier(rival, drawn)
@@ -15,34 +27,35 @@ fn Territory.precedes(self, rival: Int, drawn: Int) -> Bool {
     and @layout.roles[theirs] is :kept
 }
 
-// Whether an earlier patch hides this point.
+// Whether an earlier patch hides this point. `holders` are those that `is_left` kept.
 fn Territory.is_covered(
   self,
   drawn: Int,
   point: Point,
   margin: F64,
-  edit scratch: Scratch,
+  earlier: [Int],
+  edit holders: Hits,
+  edit across: Hits,
+  edit beside: Hits,
 ) -> Bool {
   proved require 0 <= drawn < @layout.patches.size
-  proved require scratch.earlier == @earlier_holders(drawn, point)
+  proved require earlier == @earlier_holders(drawn, point)
   proved require identical(margin, @margin_at(drawn, point))
-  proved require @stand_in_for(scratch.here.patches, @stakes_at(drawn, point))
+  proved require @stand_in_for(holders.patches, @stakes_at(drawn, point))
 
   claim result == @is_hidden(drawn, point)
 
-  earlier = scratch.earlier[..]
   if earlier.is_empty() { return false }
-  if @finds_layers(earlier, point, margin, edit scratch.beside) {
+  if @finds_layers(earlier, point, margin, edit beside) {
     return earlier.any(
       rival => @is_in_reach(rival, point, margin)
-        and @is_left_across(rival, point, edit scratch.here, edit scratch.beside)
+        and @is_left_across(rival, point, edit across, edit beside)
     )
   }
 
-  proof stand_ins_agree(self, scratch.here.patches, @stakes_at(drawn, point))
+  proof stand_ins_agree(self, holders.patches, @stakes_at(drawn, point))
   term = @layout.patches[drawn].term
-  @layout.owner(edit scratch.here) != term
-    or earlier.any(rival => @layout.patches[rival].term == term)
+  @layout.owner(edit holders) != term or earlier.any(rival => @layout.patches[rival].term == term)
 }
 
 // Whether the earlier patches may fare differently at their own points than at this one. They can't

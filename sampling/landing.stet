@@ -20,20 +20,20 @@ pub fn Territory.home_of(
   claim (result is none) == (first_source(@layout.roles, @layout.terms_of(found)) is none)
   claim if result is some(index) { @is_home(index, point, margin, roundings) }
 
-  @layout.find_touched(point, margin, roundings, edit scratch.here)
-  widest = max(margin, @widest_of(scratch.here.patches))
-  @keep_stakes(edit scratch.here.patches, none, point, widest, edit scratch.beside)
+  @layout.find_touched(point, margin, roundings, edit scratch.holders)
+  widest = max(margin, @widest_of(scratch.holders.patches))
+  @keep_stakes(edit scratch.holders.patches, none, point, widest, edit scratch.beside)
   proof stand_ins_pass(
     self,
-    scratch.here.patches,
+    scratch.holders.patches,
     @with_stakes(@layout.touchers(point, margin, roundings), point, widest),
     point,
     margin,
   )
-  @keep_admitted(edit scratch.here.patches, point, margin)
-  proof stand_ins_agree(self, scratch.here.patches, found)
-  term = try @layout.owner(edit scratch.here)
-  for index in scratch.here.patches {
+  @keep_admitted(edit scratch.holders.patches, point, margin)
+  proof stand_ins_agree(self, scratch.holders.patches, found)
+  term = try @layout.owner(edit scratch.holders)
+  for index in scratch.holders.patches {
     if @layout.patches[index].term == term { return index }
   }
 

@@ -1,4 +1,4 @@
-// Which patch a point belongs to, worked out slowly, by asking every patch. `Territory.counts` is
+// Which patch a point belongs to, worked out slowly, by asking every patch. `Territory.settle` is
 // proved to agree.
 
 part of territory

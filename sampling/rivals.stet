@@ -8,36 +8,45 @@
 
 part of territory
 
-// Whether another rim of the same boundary stands for the face that this point is on.
-fn Territory.gives_way(self, drawn: Int, point: Point, ours: Stake, edit scratch: Scratch) -> Bool {
+// A rim with a stake is within a step of where the inside ends, and a rival may be as far beyond.
+fn Territory.find_rivals(self, drawn: Int, point: Point, ours: Stake, edit hits: Hits) {
   proved require 0 <= drawn < @layout.patches.size
+
+  claim hits.patches == @rivals(drawn, point, ours.margin)
+
+  @layout.find(point, 2.0 * ours.margin, drawn, edit hits)
+}
+
+// Whether another rim of the same boundary stands for the face that this point is on.
+fn Territory.gives_way(
+  self,
+  drawn: Int,
+  point: Point,
+  ours: Stake,
+  rivals: [Int],
+  edit across: Hits,
+  edit beside: Hits,
+) -> Bool {
+  proved require 0 <= drawn < @layout.patches.size
+  proved require rivals == @rivals(drawn, point, ours.margin)
   proved require identical(@stake_at(drawn, point, ours.margin), ours)
 
   claim result
     == any rival in @rivals(drawn, point, ours.margin) { @beats(rival, drawn, point, ours.margin) }
-  claim identical(scratch.here, old scratch.here) and scratch.earlier == old scratch.earlier
-
-  // A rim with a stake is within a step of where the inside ends, and a rival may be as far beyond.
-  @layout.find(point, 2.0 * ours.margin, drawn, edit scratch.rivals)
 
   // Of rims that are alike, each beats the next, so the nearest earlier ones are tried first.
-  rivals = scratch.rivals.patches[..]
   for at, rival in reverse rivals {
     invariant every other in rivals[at..] {
       other >= drawn or not @beats(other, drawn, point, ours.margin)
     }
 
     if rival >= drawn { continue }
-    if @gives_way_to(rival, drawn, point, ours, edit scratch.across, edit scratch.beside) {
-      return true
-    }
+    if @gives_way_to(rival, drawn, point, ours, edit across, edit beside) { return true }
   }
 
   for rival in rivals {
     if rival < drawn { continue }
-    if @gives_way_to(rival, drawn, point, ours, edit scratch.across, edit scratch.beside) {
-      return true
-    }
+    if @gives_way_to(rival, drawn, point, ours, edit across, edit beside) { return true }
   }
 
   false
@@ -49,7 +58,7 @@ fn Territory.gives_way_to(
   drawn: Int,
   point: Point,
   ours: Stake,
-  edit hits: Hits,
+  edit across: Hits,
   edit beside: Hits,
 ) -> Bool {
   proved require 0 <= rival < @layout.patches.size
@@ -58,7 +67,38 @@ fn Territory.gives_way_to(
   claim result == @beats(rival, drawn, point, ours.margin)
 
   foot = @layout.patches[rival].element.foot(point) else return false  // It's a zone.
-  @tries(rival, foot) and @loses_to(rival, drawn, point, ours, edit hits, edit beside)
+  @tries(rival, foot) and @loses_to(rival, drawn, point, ours, edit across, edit beside)
+}
+
+// Returns the rim that labels a point that counts, and the point on it. No rival that's tried here
+// came before the rim that was drawn, but one whose window ends short of here may.
+fn Territory.label_of(
+  self,
+  drawn: Int,
+  point: Point,
+  rivals: [Int],
+  edit across: Hits,
+  edit beside: Hits,
+) -> Spot {
+  proved require 0 <= drawn < @layout.patches.size
+  proved require rivals == @rivals(drawn, point, @margin_at(drawn, point))
+
+  claim @may_label(result, drawn, point)
+
+  var best = Spot { patch: drawn, point }
+  if @window(@layout.patches[drawn]) is none { return best }
+  for rival in rivals {
+    foot = @layout.patches[rival].element.foot(point) else continue  // It's a zone.
+    if @tries(rival, foot) { continue }
+    margin = @find_holders(best.patch, best.point, edit across)
+    ours = @stake(best.patch, best.point, margin, edit across)
+      else panic("only a rim with a stake has rivals")
+    if @loses_to(rival, best.patch, best.point, ours, edit across, edit beside) {
+      best = Spot { patch: rival, point: foot }
+    }
+  }
+
+  best
 }
 
 // `ours` is the stake of the rim that was drawn.
@@ -68,7 +108,7 @@ fn Territory.loses_to(
   drawn: Int,
   point: Point,
   ours: Stake,
-  edit hits: Hits,
+  edit across: Hits,
   edit beside: Hits,
 ) -> Bool {
   proved require 0 <= rival < @layout.patches.size
@@ -82,11 +122,11 @@ fn Territory.loses_to(
   patch = @layout.patches[rival]
   if rival == drawn or patch.term != @layout.patches[drawn].term { return false }
   foot = patch.element.foot(point) else panic("no rim has such a part")
-  their_margin = @find_holders(rival, foot, edit hits)
-  theirs = @stake(rival, foot, their_margin, edit hits) else return false
+  their_margin = @find_holders(rival, foot, edit across)
+  theirs = @stake(rival, foot, their_margin, edit across) else return false
   theirs.faces_with(ours)
     and (theirs.outranks(ours) or (not ours.outranks(theirs) and rival < drawn))
-    and (not @layout.has_cutters or @is_left_across(rival, point, edit hits, edit beside))
+    and (not @layout.has_cutters or @is_left_across(rival, point, edit across, edit beside))
 }
 
 // Whether they're within 60 degrees. If not, they're two sides of a wall, a gap or a corner, and

@@ -8,13 +8,24 @@ part of territory
 // A point, and the patch that labels it.
 pub data Spot { patch: Int, point: Point }
 
-// The space that a search needs.
+// The lists that an attempt fills, which a request reuses so that its attempts don't allocate.
+// Nothing in them is good from one call of `settle` or `home_of` to the next. Only those two take a
+// whole Scratch, and they pass each helper just the lists that it reads or overwrites.
 pub data Scratch {
-  here: Hits = Hits {},
-  beside: Hits = Hits {},
-  rivals: Hits = Hits {},
-  across: Hits = Hits {},
+  // The patches at the point. `find_holders` fills it, and `is_left` then drops those that make no
+  // difference. It's good until `settle` returns. `home_of` fills it anew for the snapped point.
+  holders: Hits = Hits {},
+  // The holders that may hide the point. `list_earlier` fills it before any are dropped, and it's
+  // good until `settle` returns.
   earlier: List<Int> = [],
+  // The patches near a rim's point. `find_rivals` fills it, only for a rim that has a stake, and
+  // it's good until `settle` returns.
+  rivals: Hits = Hits {},
+  // The patches at another patch's point, straight across. Any helper that's given it overwrites
+  // it, and it means nothing once that helper returns.
+  across: Hits = Hits {},
+  // The same, for what's a step away from a point.
+  beside: Hits = Hits {},
 }
 
 // Returns none unless a point that was drawn from a patch counts.
@@ -24,47 +35,34 @@ pub fn Territory.settle(self, drawn: Int, point: Point, edit scratch: Scratch) -
   claim (result is not none) == @owns(drawn, point)
   claim if result is some(spot) { @may_label(spot, drawn, point) }
 
-  if not @counts(drawn, point, edit scratch) { return none }
-  var best = Spot { patch: drawn, point }
-  if @is_tiled or not @has_interior(drawn) or @window(@layout.patches[drawn]) is none {
-    return best
-  }
+  if @is_tiled { return Spot { patch: drawn, point } }
+  if not @tries(drawn, point) { return none }
 
-  // `counts` ended by finding this rim's rivals, and none that's tried here came before it.
-  for rival in scratch.rivals.patches {
-    foot = @layout.patches[rival].element.foot(point) else continue  // It's a zone.
-    if @tries(rival, foot) { continue }
-    margin = @find_holders(best.patch, best.point, edit scratch.here)
-    ours = @stake(best.patch, best.point, margin, edit scratch.here)
-      else panic("only a rim with a stake has rivals")
-    if @loses_to(rival, best.patch, best.point, ours, edit scratch.here, edit scratch.beside) {
-      best = Spot { patch: rival, point: foot }
+  edit holders = scratch.holders
+  edit across = scratch.across
+  edit beside = scratch.beside
+  margin = @find_holders(drawn, point, edit holders)
+  stake = @stake(drawn, point, margin, edit beside)
+  prove @has_stake_at(drawn, point, margin) == (stake is not none or not @is_rim(drawn))
+  prove if @stands(drawn, point) { @has_stake_at(drawn, point, margin) }
+  if stake is none and @has_interior(drawn) { return none }
+
+  @list_earlier(drawn, point, holders, edit scratch.earlier)
+  if not @is_left(drawn, point, margin, edit holders, edit beside) { return none }
+
+  if stake is some(ours) {
+    @find_rivals(drawn, point, ours, edit scratch.rivals)
+    if @gives_way(drawn, point, ours, scratch.rivals.patches, edit across, edit beside) {
+      return none
     }
   }
 
-  best
-}
+  if @is_covered(drawn, point, margin, scratch.earlier, edit holders, edit across, edit beside) {
+    return none
+  }
 
-// Whether a point that was drawn from a patch is in the region, and belongs to that patch.
-fn Territory.counts(self, drawn: Int, point: Point, edit scratch: Scratch) -> Bool {
-  proved require 0 <= drawn < @layout.patches.size
-
-  claim result == @owns(drawn, point)
-
-  if @is_tiled { return true }
-  if not @tries(drawn, point) { return false }
-  margin = @find_holders(drawn, point, edit scratch.here)
-  stake = @stake(drawn, point, margin, edit scratch.beside)
-  prove @has_stake_at(drawn, point, margin) == (stake is not none or not @is_rim(drawn))
-  prove if @stands(drawn, point) { @has_stake_at(drawn, point, margin) }
-  if stake is none and @has_interior(drawn) { return false }
-  scratch.earlier.clear()
-  scratch.earlier.extend(scratch.here.patches)
-  scratch.earlier.retain(rival => @precedes(rival, drawn))
-  prove scratch.earlier == @earlier_holders(drawn, point)
-  if not @is_left(drawn, point, margin, edit scratch.here, edit scratch.beside) { return false }
-  if stake is some(ours) and @gives_way(drawn, point, ours, edit scratch) { return false }
-  not @is_covered(drawn, point, margin, edit scratch)
+  if stake is none { return Spot { patch: drawn, point } }
+  @label_of(drawn, point, scratch.rivals.patches, edit across, edit beside)
 }
 
 // Whether a patch is in the region at a point that it has a stake in. `holders` and `margin` are
