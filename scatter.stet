@@ -329,7 +329,7 @@ pub fn Region.prepare(self, tolerance: F64 = 0.0, step: F64 = 0.0) -> Sampler fa
     sampler.no_part_is_left_out(territory, @terms, @roles, tolerance)
   }
 
-  snapping: sampler.Snapping? = if step > 0.0 { sampler.Snapping.new(step, @terms) } else { none }
+  snapping: sampler.Snapping? = if step > 0.0 { sampler.Snapping.new(step) } else { none }
   if snapping is some(own) and own.find_off_grid(territory.layout) is some(piece) {
     fail :off_grid(piece)
   }

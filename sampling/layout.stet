@@ -8,10 +8,17 @@ import ./roles { Role, are_masks_of, first_source, is_left, is_source, nearest_m
 
 // One of the caller's shapes. A point may be `margin` off it, and two pieces coincide where the gap
 // between them is within twice the larger of their margins.
-pub data Piece { term: Size, margin: F64, parts: List<Part> }
+pub data Piece { term: Size, rounding: F64, margin: F64, parts: List<Part> }
 
 // An element, and where in the region it came from.
-pub data Patch { element: Element, term: Size, piece: Size, part: Size?, margin: F64 }
+pub data Patch {
+  element: Element,
+  term: Size,
+  piece: Size,
+  part: Size?,
+  rounding: F64,
+  margin: F64,
+}
 
 pub type Layout {
   // These are in the order of their pieces, and so of their terms.
@@ -111,6 +118,7 @@ pub spec fn is_in_pieces(patch: Patch, pieces: [Piece]) -> Bool {
 
 pub spec fn is_patch_of(patch: Patch, number: Int, piece: Piece, part: Part) -> Bool {
   identical(patch.element, part.element)
+    and identical(patch.rounding, piece.rounding)
     and identical(patch.margin, piece.margin)
     and patch.term == piece.term
     and patch.piece == number
@@ -121,12 +129,19 @@ pub fn Layout.new(pieces: [Piece], take roles: List<Role>) -> Layout {
   claim result.roles == roles and identical(result.pieces, pieces)
 
   var patches = List<Patch>()
-  for piece, Piece { term, margin, parts } in pieces {
+  for piece, Piece { term, rounding, margin, parts } in pieces {
     spec before = patches
     for at, part in parts {
       invariant patches.size == before.size + at and identical(patches[..before.size], before)
 
-      patches.push(Patch { element: part.element, term, piece, part: part.number, margin })
+      patches.push(Patch {
+        element: part.element,
+        term,
+        piece,
+        part: part.number,
+        rounding,
+        margin,
+      })
     }
   }
 
@@ -176,71 +191,53 @@ pub fn Layout.find(self, point: Point, margin: F64, drawn: Int?, edit hits: Hits
 }
 
 // Finds the patches that have a snapped point in them or on their edges, in order.
-pub fn Layout.find_touched(self, point: Point, margin: F64, roundings: [F64], edit hits: Hits) {
-  claim hits.patches == @touchers(point, margin, roundings)
+pub fn Layout.find_touched(self, point: Point, margin: F64, edit hits: Hits) {
+  claim hits.patches == @touchers(point, margin)
 
   @index.find(box_around(point, margin), edit hits.patches)
   spec near = hits.patches
-  hits.patches.retain(index => @touches(@patches[index], point, margin, roundings))
-  prove hits.patches
-    == near.filter(index => @is_within_rounding(@patches[index], point, margin, roundings))
+  hits.patches.retain(index => @touches(@patches[index], point, margin))
+  prove hits.patches == near.filter(index => @is_within_rounding(@patches[index], point, margin))
   prove every index in hits.patches { near.has(index) and 0 <= index < @patches.size }
   prove every index, patch in @patches {
-    hits.patches.has(index)
-      == (near.has(index) and @is_within_rounding(patch, point, margin, roundings))
+    hits.patches.has(index) == (near.has(index) and @is_within_rounding(patch, point, margin))
   }
 
   prove every index, patch in @patches {
-    hits.patches.has(index) == @is_touched(patch, point, margin, roundings)
+    hits.patches.has(index) == @is_touched(patch, point, margin)
   }
 
   hits.patches.sort()
   hits.patches.dedup()
   prove every index in hits.patches { 0 <= index < @patches.size }
   prove every index, patch in @patches {
-    hits.patches.has(index) == @is_touched(patch, point, margin, roundings)
+    hits.patches.has(index) == @is_touched(patch, point, margin)
   }
 
-  proof same_members_sorted(hits.patches, @touchers(point, margin, roundings), (a, b) => a < b)
+  proof same_members_sorted(hits.patches, @touchers(point, margin), (a, b) => a < b)
 }
 
 // The same, as a search of them all would find them.
-pub spec fn Layout.touchers(self, point: Point, margin: F64, roundings: [F64]) -> [Int] {
+pub spec fn Layout.touchers(self, point: Point, margin: F64) -> [Int] {
   opaque
 
   claim result.strictly_sorted((a, b) => a < b)
   claim every index in result { 0 <= index < @patches.size }
-  claim every index, patch in @patches {
-    result.has(index) == @is_touched(patch, point, margin, roundings)
-  }
+  claim every index, patch in @patches { result.has(index) == @is_touched(patch, point, margin) }
 
-  range_list(0, @patches.size)
-    .filter(index => @is_touched(@patches[index], point, margin, roundings))
+  range_list(0, @patches.size).filter(index => @is_touched(@patches[index], point, margin))
 }
 
-pub spec fn Layout.is_touched(
-  self,
-  patch: Patch,
-  point: Point,
-  margin: F64,
-  roundings: [F64],
-) -> Bool {
+pub spec fn Layout.is_touched(self, patch: Patch, point: Point, margin: F64) -> Bool {
   opaque
 
-  do_meet(patch.box(), box_around(point, margin))
-    and @is_within_rounding(patch, point, margin, roundings)
+  do_meet(patch.box(), box_around(point, margin)) and @is_within_rounding(patch, point, margin)
 }
 
-spec fn Layout.is_within_rounding(
-  self,
-  patch: Patch,
-  point: Point,
-  margin: F64,
-  roundings: [F64],
-) -> Bool {
+spec fn Layout.is_within_rounding(self, patch: Patch, point: Point, margin: F64) -> Bool {
   opaque
 
-  rounding = roundings.get(patch.piece) else return false
+  rounding = patch.rounding
   gap = if @roles.get(patch.term) == :kept { rounding } else { reach(max(margin, patch.margin)) }
   is_touching(patch.element, point, gap, rounding * slack_share)
 }
@@ -252,10 +249,10 @@ pub spec fn is_touching(element: Element, point: Point, gap: F64, slack: F64) ->
 }
 
 // The tolerance lets a cutter or a mask reach a point. It doesn't let a point leave its own shape.
-fn Layout.touches(self, patch: Patch, point: Point, margin: F64, roundings: [F64]) -> Bool {
-  claim result == @is_within_rounding(patch, point, margin, roundings)
+fn Layout.touches(self, patch: Patch, point: Point, margin: F64) -> Bool {
+  claim result == @is_within_rounding(patch, point, margin)
 
-  rounding = roundings[patch.piece]
+  rounding = patch.rounding
   gap = if @roles[patch.term] is :kept { rounding } else { reach(max(margin, patch.margin)) }
   patch.element.touches(point, gap, rounding * slack_share)
 }

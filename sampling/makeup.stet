@@ -49,6 +49,7 @@ spec fn is_piece_of(piece: Piece, shape: Shape, term: Int, is_rim: Bool, toleran
   opaque
 
   piece.term == term
+    and identical(piece.rounding, shape.rounding())
     and identical(piece.margin, shape.rounding() + tolerance / 2.0)
     and identical(piece.parts, parts_of(shape, is_rim))
 }
@@ -87,6 +88,7 @@ pub proof fn patch_is_from_its_shape(
   claim terms.get(patch.term) is some(term)
     and shapes_of(term).get(patch.piece - shapes_before(terms, patch.term)) is some(shape)
     and not shape.parts().is_empty()
+    and identical(patch.rounding, shape.rounding())
     and any part in parts_of(shape, term is :boundary(_, _)) {
       has_size(part.element)
         and part.number == patch.part

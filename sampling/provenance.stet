@@ -66,7 +66,7 @@ spec fn is_rightful(sampler: Sampler, sample: Sample) -> Bool {
   territory = sampler.territory
   any index, patch in territory.layout.patches {
     is_kept(territory.layout, patch)
-      and is_placed(sampler, patch.piece, patch.element, sample.point)
+      and is_placed(sampler, patch.rounding, patch.element, sample.point)
       and sample.piece == patch.piece
       and sample.part == patch.part
       and is_outcome(sampler, Spot { patch: index, point: sample.point })
@@ -90,7 +90,7 @@ spec fn Snapping.moves(self, territory: Territory, before: Spot, after: Spot) ->
     and if @is_too_fine(patch, before.point, after.point) {
       after.patch == before.patch
     } else {
-      territory.is_home(after.patch, after.point, patch.margin, @roundings)
+      territory.is_home(after.patch, after.point, patch.margin)
     }
 }
 
@@ -106,7 +106,7 @@ proof fn snapping_keeps_rights(sampler: Sampler, before: Spot, after: Spot) {
   claim is_outcome(sampler, after)
   claim layout.patches.get(after.patch) is some(patch)
     and is_kept(layout, patch)
-    and is_placed(sampler, patch.piece, patch.element, after.point)
+    and is_placed(sampler, patch.rounding, patch.element, after.point)
 }
 
 // Whether snapping moves a spot to where no kept shape is left.
@@ -115,7 +115,7 @@ spec fn Snapping.loses(self, territory: Territory, spot: Spot) -> Bool {
 
   (point, layout) = (@grid.snap(spot.point), territory.layout)
   patch = layout.patches.get(spot.patch) else return false
-  holders = territory.holders_of_snapped(point, patch.margin, @roundings)
+  holders = territory.holders_of_snapped(point, patch.margin)
   not @is_too_fine(patch, spot.point, point)
     and first_source(layout.roles, layout.terms_of(holders)) is none
 }
@@ -134,13 +134,12 @@ spec fn is_on_grid(sampler: Sampler, point: Point) -> Bool {
 pub spec fn step_of(sampler: Sampler) -> F64? { sampler.snapping?.grid.step }
 
 // Whether the point is one of the element's own, or was snapped and is still in it or on its edge.
-spec fn is_placed(sampler: Sampler, piece: Int, element: Element, point: Point) -> Bool {
+spec fn is_placed(sampler: Sampler, rounding: F64, element: Element, point: Point) -> Bool {
   opaque
 
-  snapping = sampler.snapping else return is_point_of(element, point)
+  if sampler.snapping is none { return is_point_of(element, point) }
   (any same: Point { same == point and is_point_of(element, same) })
-    or (snapping.roundings.get(piece) is some(rounding)
-      and is_touching(element, point, rounding, rounding * slack_share))
+    or is_touching(element, point, rounding, rounding * slack_share)
 }
 
 spec fn is_earned(territory: Territory, spot: Spot) -> Bool {
@@ -171,7 +170,7 @@ pub spec fn is_truly_labeled(
       and any part in parts_of(shape, term is :boundary(_, _)) {
         has_size(part.element)
           and part.number == sample.part
-          and is_placed(sampler, sample.piece, part.element, sample.point)
+          and is_placed(sampler, shape.rounding(), part.element, sample.point)
       }
   }
 }
@@ -196,7 +195,7 @@ pub proof fn labels_are_true(
 
   prove every patch in sampler.territory.layout.patches {
     if is_kept(sampler.territory.layout, patch)
-        and is_placed(sampler, patch.piece, patch.element, sample.point)
+        and is_placed(sampler, patch.rounding, patch.element, sample.point)
         and sample.piece == patch.piece
         and sample.part == patch.part {
       is_truly_labeled(sampler, sample, terms, roles)

@@ -55,13 +55,12 @@ pub type Sampler {
     if @crops[index] is some(crop) { is_crop_of(crop, patch.element) }
   }
 
-// A grid, and how far rounding may move a point off each piece.
-pub type Snapping { grid: Grid, roundings: List<F64> }
+pub type Snapping { grid: Grid }
 
-pub fn Snapping.new(step: F64, terms: [Term]) -> Snapping {
+pub fn Snapping.new(step: F64) -> Snapping {
   claim identical(result.step(), step)
 
-  Snapping { grid: Grid.new(step), roundings: terms.flat_map(term => term.roundings()) }
+  Snapping { grid: Grid.new(step) }
 }
 
 // Returns how far snapping may take a point off its shape. It may end up a whole rounding off, but
@@ -71,7 +70,7 @@ fn leeway(rounding: F64) -> F64 { rounding / 2.0 }
 // Returns the first kept piece that's flat, and that snapping would take points off.
 pub fn Snapping.find_off_grid(self, layout: Layout) -> Size? {
   layout.patches.first_where(patch => {
-    limit = leeway(@roundings[patch.piece])
+    limit = leeway(patch.rounding)
     layout.roles[patch.term] is :kept
       and patch.element is :polygon(_) | :disk(_)
       and @grid.step > limit
@@ -225,15 +224,13 @@ fn Snapping.snap(self, spot: Spot, territory: Territory, edit scratch: Scratch) 
   point = @grid.snap(spot.point)
   patch = territory.layout.patches[spot.patch]
   if @is_too_fine(patch, spot.point, point) { return Spot { ..spot, point } }
-  Spot { patch: try territory.home_of(point, patch.margin, @roundings, edit scratch), point }
+  Spot { patch: try territory.home_of(point, patch.margin, edit scratch), point }
 }
 
 // Whether the step left a point as it was by being too fine. One that was drawn right on a coarser
 // grid may well be on an edge.
 fn Snapping.is_too_fine(self, patch: Patch, before: Point, after: Point) -> Bool {
-  after == before
-    and @roundings.get(patch.piece) is some(rounding)
-    and @grid.step <= leeway(rounding)
+  after == before and @grid.step <= leeway(patch.rounding)
 }
 
 fn Sampler.draw(self, index: Int, numbers: [Fraction; 4]) -> Point? {

@@ -23,22 +23,21 @@ spec fn shapes_in(terms: [Term], count: Int) -> [Shape] {
   }
 }
 
-// Returns how far rounding may move a point off each of the term's shapes.
-pub fn Term.roundings(self) -> List<F64> {
-  claim result.size == shapes_of(self).size
+pub fn Term.shape_count(self) -> Int {
+  claim result == shapes_of(self).size
 
   match self {
-    :whole(shape) => [shape.rounding()]
-    :boundary(shapes, _) => shapes.map(shape => shape.rounding())
+    :whole(_) => 1
+    :boundary(shapes, _) => shapes.size
     :mask(terms, _) => {
-      var found = List<F64>()
+      var count = 0
       for done, inner in terms {
-        invariant found.size == shapes_in(terms, done).size
+        invariant count == shapes_in(terms, done).size
 
-        found.append(inner.roundings())
+        count += inner.shape_count()
       }
 
-      found
+      count
     }
   }
 }

@@ -73,10 +73,11 @@ pub fn Territory.new(terms: [Term], take roles: List<Role>, tolerance: F64) -> T
       }
       :mask(inner_terms, inner_roles) => {
         mask = Mask.new(inner_terms, inner_roles, tolerance)
-        for index in 0..content.roundings().size {
+        for index in 0..content.shape_count() {
           invariant every i in 0..index { pieces[before.size + i].term == term }
 
-          pieces.push(Piece { term, margin: 0.0, parts: if index == 0 { mask.zone() } else { [] } })
+          parts = if index == 0 { mask.zone() } else { [] }
+          pieces.push(Piece { term, rounding: 0.0, margin: 0.0, parts })
         }
 
         interiors.push(none)
@@ -94,7 +95,8 @@ pub fn Territory.new(terms: [Term], take roles: List<Role>, tolerance: F64) -> T
 fn piece_of(shape: Shape, term: Size, tolerance: F64) -> Piece {
   claim is_piece_of(result, shape, term, false, tolerance)
 
-  Piece { term, margin: shape.rounding() + tolerance / 2.0, parts: shape.parts() }
+  rounding = shape.rounding()
+  Piece { term, rounding, margin: rounding + tolerance / 2.0, parts: shape.parts() }
 }
 
 // `filled` is the shape's own piece.
@@ -107,6 +109,7 @@ fn rim_of(filled: Piece, shape: Shape, term: Size) -> Piece {
 
   Piece {
     term,
+    rounding: filled.rounding,
     margin: filled.margin,
     parts: if filled.parts.is_empty() { [] } else { shape.rim() },
   }

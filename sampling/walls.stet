@@ -17,9 +17,8 @@ pub type Walls { walls: List<Wall>, index: BoxIndex, pub readonly is_solid: Bool
 // The layout is that of the terms.
 pub fn Walls.new(terms: [Term], layout: Layout) -> Walls {
   var walls = List<Wall>()
-  roundings = terms.flat_map(term => term.roundings())
   for patch in layout.patches {
-    (term, margin, rounding) = (patch.term, patch.margin, roundings[patch.piece])
+    (term, margin, rounding) = (patch.term, patch.margin, patch.rounding)
     if patch.element is :triangle(a, b, c) {
       up = area_vector(b - a, c - a).normalize_or_zero()
       walls.push(Wall { element: patch.element, term, margin, rounding, up })
