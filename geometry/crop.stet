@@ -192,6 +192,6 @@ fn about_ball(box: Bounds) -> Bounds? {
   if nearest.length_squared() > 1.0 { return none }
 
   // A coordinate is largest where the other two are smallest.
-  reach = nearest.map(own => (1.0 - nearest.length_squared() + own * own).sqrt())
-  overlap(box, Bounds { low: -reach, high: reach })
+  half_size = nearest.map(own => (1.0 - nearest.length_squared() + own * own).sqrt())
+  overlap(box, Bounds { low: -half_size, high: half_size })
 }

@@ -4,12 +4,13 @@ import math { pi, tau }
 import vectors { vec3 }
 import ../sampling/lottery { Fraction }
 import ./clip { ball_bounds_in, clipped, cube_in }
+import ./rounding { overhang_of, slack_of }
 import ./solid_mesh { SolidMesh }
 import ./tiling { Tiling }
 import ./frame { Frame }
 import ./measures {
   Bounds, Point, area_vector, in_triangle, is_over, largest_stretch, leads_along, least_height,
-  overlap, slack_of, touches_triangle,
+  overlap, touches_triangle,
 }
 
 // Those with only a frame are unit figures in its coordinates.
@@ -106,21 +107,21 @@ pub fn Element.bounds_in(self, window: Bounds) -> Bounds {
 // it is. Rounding may give both ends of a long part the same value.
 const least_slope = 1.0 / 16.0
 
-// Whether a part that has these bounds is narrower than `blur`, though the element is much wider.
-pub fn Element.is_fringe(self, part: Bounds, blur: F64) -> Bool {
+// Whether a part that has these bounds is narrower than `gap`, though the element is much wider.
+pub fn Element.is_fringe(self, part: Bounds, gap: F64) -> Bool {
   (depth, slopes, whole) = (part.size(), @slopes(), @bounds().size())
   any axis in 0..3 {
     slopes.component(axis) >= least_slope
-      and depth.component(axis) < slopes.component(axis) * blur
-      and whole.component(axis) > 100.0 * blur
+      and depth.component(axis) < slopes.component(axis) * gap
+      and whole.component(axis) > 100.0 * gap
   }
 }
 
-// Whether a polygon or a mesh reaches less than half of `blur` in through a window's sides. One may
+// Whether a polygon or a mesh reaches less than half of `gap` in through a window's sides. One may
 // wrap around a corner, and then the bounds of its part don't show how thin that is.
-pub fn Element.only_skirts(self, window: Bounds, blur: F64) -> Bool {
+pub fn Element.only_skirts(self, window: Bounds, gap: F64) -> Bool {
   if self is not (:polygon(_) | :mesh(_)) { return false }
-  (whole, inset) = (@bounds(), @slopes() * (blur / 2.0))
+  (whole, inset) = (@bounds(), @slopes() * (gap / 2.0))
 
   // Only the sides that it passes through are moved in.
   middle = Bounds {
@@ -145,67 +146,68 @@ fn Element.slopes(self) -> Point {
   vec3(normal.y.hypot(normal.z), normal.z.hypot(normal.x), normal.x.hypot(normal.y))
 }
 
-// Whether the point is in the element. It may be up to `margin` off a curve or a surface, but the
-// margin doesn't extend one past its edge, where it would take points from its neighbor.
-pub fn Element.holds(self, point: Point, margin: F64) -> Bool {
+// Whether the point is in the element. It may be up to `gap` off a curve or a surface, but the
+// gap doesn't extend one past its edge, where it would take points from its neighbor.
+pub fn Element.holds(self, point: Point, gap: F64) -> Bool {
   match self {
     :segment(a, b) => {
       (along, slack) = ((point - a).dot(b - a) / (b - a).length_squared(), slack_of([a, b]))
       leads_along(b - a, point - a, slack)
         and leads_along(a - b, point - b, slack)
-        and (point - a - (b - a) * along).length() <= margin
+        and (point - a - (b - a) * along).length() <= gap
     }
     :triangle(a, b, c) => {
       normal = area_vector(b - a, c - a)
       is_over([a, b, c], normal, point, slack_of([a, b, c]))
-        and normal.dot(point - a).abs() <= margin * normal.length()
+        and normal.dot(point - a).abs() <= gap * normal.length()
     }
-    :polygon(tiling) => tiling.holds(point, margin)
+    :polygon(tiling) => tiling.holds(point, gap)
     :disk(frame) => {
       local = frame.locate(point)
-      local.xy().length_squared() <= 1.0 and local.z.abs() <= margin
+      local.xy().length_squared() <= 1.0 and local.z.abs() <= gap
     }
     :circle(frame) => {
       local = frame.locate(point)
-      is_on_shell(frame, Point.of(local.xy(), 0.0), margin) and local.z.abs() <= margin
+      is_on_shell(frame, Point.of(local.xy(), 0.0), gap) and local.z.abs() <= gap
     }
-    :sphere(frame) => is_on_shell(frame, frame.locate(point), margin)
+    :sphere(frame) => is_on_shell(frame, frame.locate(point), gap)
     :box(frame) => (frame.locate(point) - 0.5).max_abs_component() <= 0.5
     :ball(frame) => frame.locate(point).length_squared() <= 1.0
     :mesh(mesh) => mesh.holds(point)
-    :zone(bounds) => bounds.expand(margin).contains_point(point)
+    :zone(bounds) => bounds.expand(gap).contains_point(point)
   }
 }
 
-// Like `holds`, but it takes in the element's edge, and about `slack` beyond. A random point is
+// Like `holds`, but it takes in the element's edge, and the overhang beyond. A random point is
 // hardly ever on an edge, but a grid's points often are, and rounding mustn't decide for them.
-pub fn Element.touches(self, point: Point, margin: F64, slack: F64) -> Bool {
+pub fn Element.touches(self, point: Point, gap: F64, rounding: F64) -> Bool {
+  overhang = overhang_of(rounding)
   match self {
-    :triangle(a, b, c) => touches_triangle([a, b, c], point, margin, slack)
-    :polygon(tiling) => tiling.holds(point, margin, slack)
+    :triangle(a, b, c) => touches_triangle([a, b, c], point, gap, overhang)
+    :polygon(tiling) => tiling.holds(point, gap, overhang)
     :disk(frame) => {
       local = frame.locate(point)
-      touches_ball(frame, Point.of(local.xy(), 0.0), slack) and local.z.abs() <= margin
+      touches_ball(frame, Point.of(local.xy(), 0.0), overhang) and local.z.abs() <= gap
     }
     :box(frame) => {
       (past, gradients) = ((frame.locate(point) - 0.5).abs() - 0.5, frame.gradients)
-      past.x <= slack * gradients.x.length()
-        and past.y <= slack * gradients.y.length()
-        and past.z <= slack * gradients.z.length()
+      past.x <= overhang * gradients.x.length()
+        and past.y <= overhang * gradients.y.length()
+        and past.z <= overhang * gradients.z.length()
     }
-    :ball(frame) => touches_ball(frame, frame.locate(point), slack)
-    :mesh(mesh) => mesh.touches(point, slack)
-    :segment(_, _) | :circle(_) | :sphere(_) | :zone(_) => @holds(point, margin)
+    :ball(frame) => touches_ball(frame, frame.locate(point), overhang)
+    :mesh(mesh) => mesh.touches(point, overhang)
+    :segment(_, _) | :circle(_) | :sphere(_) | :zone(_) => @holds(point, gap)
   }
 }
 
-fn touches_ball(frame: Frame, local: Point, slack: F64) -> Bool {
-  local.length_squared() <= 1.0 or is_on_shell(frame, local, slack)
+fn touches_ball(frame: Frame, local: Point, overhang: F64) -> Bool {
+  local.length_squared() <= 1.0 or is_on_shell(frame, local, overhang)
 }
 
 // Close to the shell, the distance from it is the error in its equation over that error's slope.
-fn is_on_shell(frame: Frame, local: Point, margin: F64) -> Bool {
-  (local.length_squared() - 1.0).abs() <= 2.0 * margin * frame.gradients.apply(local).length()
+fn is_on_shell(frame: Frame, local: Point, gap: F64) -> Bool {
+  (local.length_squared() - 1.0).abs() <= 2.0 * gap * frame.gradients.apply(local).length()
 }
 
 // Returns the unit vector that leads straight off a rim, at one of its points. For a segment,

@@ -97,7 +97,7 @@ test "an element and its bounds hold the points that it gives" (seed: u32) {
   }
 }
 
-test "a rim's normal leads straight off it, and its margin is a true distance" (seed: u32) {
+test "a rim's normal leads straight off it, and its gap is a true distance" (seed: u32) {
   var rng = random.new(seed)
   kind = each(Kind.segment, :circle, :triangle, :sphere)
   (element, numbers) = (skewed(kind, edit rng), any_numbers(edit rng))
@@ -127,7 +127,7 @@ test "a point that's straight off a flat shape has its foot where it left" (seed
   expect element.foot(point + off) is some(foot) and (foot - point).length() < 1e-10
 }
 
-test "a margin doesn't make a segment longer" {
+test "a gap doesn't make a segment longer" {
   (a, b) = (vec3(1.0, 2.0, 3.0), vec3(2.0, 4.0, 5.0))
   expect not Element.segment(a, b).holds(a + (b - a) * each(-1e-9, 1.0 + 1e-9), 1e-6)
 }

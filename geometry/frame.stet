@@ -3,7 +3,7 @@
 
 import vectors { vec3 }
 import extra/space
-import ./measures { Bounds, Point, area_vector, ellipsoid_reach, largest_stretch }
+import ./measures { Bounds, Point, area_vector, ellipsoid_half_size, largest_stretch }
 
 pub type Frame {
   pub readonly origin: Point,
@@ -124,8 +124,8 @@ pub fn Frame.measure(self) -> space.Mat3<F64> {
 pub fn Frame.locate_bounds(self, box: Bounds) -> Bounds {
   (center, half) = (@measure().apply(box.center() - @origin), box.size() / 2.0)
   space.Mat3 { x, y, z } = @measure().transpose()
-  reach = vec3(x.abs().dot(half), y.abs().dot(half), z.abs().dot(half))
-  Bounds { low: center - reach, high: center + reach }
+  half_size = vec3(x.abs().dot(half), y.abs().dot(half), z.abs().dot(half))
+  Bounds { low: center - half_size, high: center + half_size }
 }
 
 // Returns the closest point of a flat frame's plane.
@@ -136,12 +136,12 @@ pub fn Frame.onto_plane(self, point: Point) -> Point {
 // Returns the bounds of the cube from 0 to 1 on each axis.
 pub fn Frame.cube_bounds(self) -> Bounds {
   center = @place(vec3(0.5, 0.5, 0.5))
-  reach = (@axes.x.abs() + @axes.y.abs() + @axes.z.abs()) / 2.0
-  Bounds { low: center - reach, high: center + reach }
+  half_size = (@axes.x.abs() + @axes.y.abs() + @axes.z.abs()) / 2.0
+  Bounds { low: center - half_size, high: center + half_size }
 }
 
 // Returns the bounds of the unit ball, or the unit disk if the frame is flat.
 pub fn Frame.ball_bounds(self) -> Bounds {
-  reach = ellipsoid_reach(@axes)
-  Bounds { low: @origin - reach, high: @origin + reach }
+  half_size = ellipsoid_half_size(@axes)
+  Bounds { low: @origin - half_size, high: @origin + half_size }
 }

@@ -33,7 +33,7 @@ pub fn largest_stretch(a: Point, b: Point, c: Point) -> F64 {
 }
 
 // Returns how far an ellipsoid with these axes reaches from its center, along x, y and z.
-pub fn ellipsoid_reach(axes: space.Mat3<F64>) -> Point {
+pub fn ellipsoid_half_size(axes: space.Mat3<F64>) -> Point {
   (axes.x * axes.x + axes.y * axes.y + axes.z * axes.z).map(F64.sqrt)
 }
 
@@ -43,15 +43,11 @@ pub fn overlap(a: Bounds, b: Bounds) -> Bounds? {
 }
 
 // Returns the largest size of each coordinate.
-pub fn reach_of(points: [Point]) -> Point {
-  var reach = Point.zero()
-  for point in points { reach = reach.max(point.abs()) }
-  reach
+pub fn largest_coordinates(points: [Point]) -> Point {
+  var largest = Point.zero()
+  for point in points { largest = largest.max(point.abs()) }
+  largest
 }
-
-// Returns how far rounding may move a point between these corners, along each axis. A part reaches
-// that far past its ends, or a point on a seam could be outside both of the parts that meet there.
-pub fn slack_of(corners: [Point]) -> Point { reach_of(corners) * (4.0 * F64.epsilon()) }
 
 // Whether `offset` leads along `direction`, or would if it were moved by `slack`.
 pub fn leads_along(direction: Point, offset: Point, slack: Point) -> Bool {
@@ -67,12 +63,12 @@ pub fn is_over(corners: Triangle, up: Point, point: Point, slack: Point) -> Bool
     and leads_along(up.cross(a - c), point - c, slack)
 }
 
-// Whether a point is within `margin` of a triangle's plane, and about `slack` of being over it.
-pub fn touches_triangle(corners: Triangle, point: Point, margin: F64, slack: F64) -> Bool {
+// Whether a point is within `gap` of a triangle's plane, and about `overhang` of being over it.
+pub fn touches_triangle(corners: Triangle, point: Point, gap: F64, overhang: F64) -> Bool {
   [a, b, c] = corners
   normal = area_vector(b - a, c - a)
-  is_over(corners, normal, point, Point { x: slack, y: slack, z: slack })
-    and normal.dot(point - a).abs() <= margin * normal.length()
+  is_over(corners, normal, point, Point { x: overhang, y: overhang, z: overhang })
+    and normal.dot(point - a).abs() <= gap * normal.length()
 }
 
 pub fn volume_of(corners: Tetrahedron) -> F64 {

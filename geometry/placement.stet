@@ -4,14 +4,14 @@
 import vectors { vec2, vec3 }
 import extra/space { Mat3 }
 import ./frame { Frame }
-import ./measures { FlatPoint, Point, Triangle, area_vector, ellipsoid_reach }
+import ./measures { FlatPoint, Point, Triangle, area_vector, ellipsoid_half_size }
 
 pub type Transform = space.Affine<F64>
 
 pub type Placement {
   transform: Transform,
   // The largest size of each of the shape's own coordinates.
-  pub readonly reach: Point,
+  pub readonly largest: Point,
   // Each transform rounds in proportion to the numbers that go into it, and later ones stretch or
   // shrink that error along with the shape. These are the axes of an ellipsoid that sums up those
   // numbers. A ball or a box wouldn't do, since it would grow with each stretch or turn, and never
@@ -19,15 +19,18 @@ pub type Placement {
   history: Mat3<F64>,
 }
 
-pub fn Placement.new(reach: Point) -> Placement {
-  Placement { transform: Transform.identity(), reach, history: Mat3.from_scale(Point.zero()) }
+pub fn Placement.new(largest: Point) -> Placement {
+  Placement { transform: Transform.identity(), largest, history: Mat3.from_scale(Point.zero()) }
 }
 
 pub fn Placement.followed_by(self, next: Transform) -> Placement {
   Placement {
     transform: next.times(@transform),
-    reach: @reach,
-    history: widened(next.linear.times(@history), extent(next, extent(@transform, @reach))),
+    largest: @largest,
+    history: widened(
+      next.linear.times(@history),
+      largest_after(next, largest_after(@transform, @largest)),
+    ),
   }
 }
 
@@ -36,7 +39,7 @@ pub fn Placement.followed_by(self, next: Transform) -> Placement {
 // overflowed.
 pub fn Placement.magnitude(self) -> F64 {
   // A margin allows for many roundings of this size, and each step of the history only has a few.
-  (now, before) = (extent(@transform, @reach), ellipsoid_reach(@history) / 4.0)
+  (now, before) = (largest_after(@transform, @largest), ellipsoid_half_size(@history) / 4.0)
   if now.is_finite() and before.is_finite() {
     now.max(before).max_abs_component()
   } else {
@@ -44,14 +47,14 @@ pub fn Placement.magnitude(self) -> F64 {
   }
 }
 
-// Returns a bound on the numbers that go into transforming a point that's within `reach`.
-fn extent(transform: Transform, reach: Point) -> Point {
+// Returns a bound on the numbers that go into transforming a point that's within `largest`.
+fn largest_after(transform: Transform, largest: Point) -> Point {
   Mat3 { x, y, z } = transform.linear
-  x.abs() * reach.x + y.abs() * reach.y + z.abs() * reach.z + transform.at.abs()
+  x.abs() * largest.x + y.abs() * largest.y + z.abs() * largest.z + transform.at.abs()
 }
 
-// Returns the axes of an ellipsoid whose reach in any direction is the hypotenuse of two others'.
-// Those are the one with `axes`, and an upright one with `radii`.
+// Returns the axes of an ellipsoid whose half width in any direction is the hypotenuse of two
+// others'. Those are the one with `axes`, and an upright one with `radii`.
 fn widened(axes: Mat3<F64>, radii: Point) -> Mat3<F64> {
   Mat3 { x, y, z } = Mat3.from_scale(radii)
   var sums = [x, y, z]

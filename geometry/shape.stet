@@ -4,19 +4,16 @@ import vectors { vec3 }
 import extra/space { Mat3 }
 import ./frame { Frame }
 import ./element { Element }
-import ./measures { FlatPoint, Point, Triangle, reach_of }
+import ./measures { FlatPoint, Point, Triangle, largest_coordinates }
 import ./placement { Placement }
 import ./polygon { triangulate }
+import ./rounding { false_thickness_of, rounding_of }
 import ./solid_mesh { SolidMesh }
 import ./tiling { Tiling }
 
 // Areas are squared on the way to their lengths, and these keep the results within an F64's range.
 const max_coordinate = 1e60
 const min_thickness = 1e-60
-
-// A grid's point is on a shape's edge if it's within this share of the shape's rounding. It's
-// small, since a point that's let in may be that far outside.
-pub const slack_share = 1.0 / 8.0
 
 pub type Form =
   | polyline(List<Point>)
@@ -40,7 +37,7 @@ pub spec fn dimension_of(form: Form) -> Int {
 pub data Shape { form: Form, placement: Placement }
 
 pub fn Shape.new(take form: Form) -> Shape {
-  placement = Placement.new(form.reach())
+  placement = Placement.new(form.largest_coordinates())
   Shape { form, placement }
 }
 
@@ -49,12 +46,12 @@ pub data Part { element: Element, number: Size? = none }
 
 // Whether the coordinates are small enough, both as they were given and once they're placed.
 pub fn Shape.is_in_range(self) -> Bool {
-  @placement.reach.max_abs_component() <= max_coordinate
+  @placement.largest.max_abs_component() <= max_coordinate
     and @placement.magnitude() <= max_coordinate
 }
 
 // Returns how far rounding may move a point off the shape.
-pub fn Shape.rounding(self) -> F64 { 64.0 * F64.epsilon() * @placement.magnitude() }
+pub fn Shape.rounding(self) -> F64 { rounding_of(@placement.magnitude()) }
 
 pub fn Shape.is_solid(self) -> Bool { @form is :box(_, _) | :ellipsoid(_, _) | :mesh_solid(_, _) }
 
@@ -80,10 +77,10 @@ pub fn share_a_plane(shapes: [Shape]) -> Bool {
   (origin, up) = (setter.placement.point(Point.zero()), setter.placement.up())
   (rounding, squareness) = (setter.rounding(), setter.placement.squareness())
   shapes.all(shape => {
-    reach = shape.placement.reach
+    largest = shape.placement.largest
     limit = (rounding + shape.rounding()) / 4.0
     shape.is_flat()
-      and [Point.zero(), vec3(reach.x, 0.0, 0.0), vec3(0.0, reach.y, 0.0)].all(corner => {
+      and [Point.zero(), vec3(largest.x, 0.0, 0.0), vec3(0.0, largest.y, 0.0)].all(corner => {
         // What's beyond the limit has to be explained by the angle that `up` may be tipped.
         offset = shape.placement.point(corner) - origin
         (offset.dot(up).abs() - limit) * squareness <= 8.0 * F64.epsilon() * offset.length()
@@ -92,14 +89,17 @@ pub fn share_a_plane(shapes: [Shape]) -> Bool {
 }
 
 // Returns the largest size of each coordinate.
-fn Form.reach(self) -> Point {
+fn Form.largest_coordinates(self) -> Point {
   match self {
-    :polyline(points) => reach_of(points)
+    :polyline(points) => largest_coordinates(points)
     :ellipse(center, radii) => Point.of(center.abs() + radii, 0.0)
-    :polygon(rings) => reach_of(rings.flat_map(ring => ring.map(point => Point.of(point, 0.0))))
-    :mesh_surface(triangles) => reach_of(triangles.map(triangle => reach_of(triangle)))
-    :mesh_solid(triangles, numbers) => reach_of(numbers.map(number => reach_of(triangles[number])))
-    :box(low, high) => reach_of([low, high])
+    :polygon(rings) =>
+      largest_coordinates(rings.flat_map(ring => ring.map(point => Point.of(point, 0.0))))
+    :mesh_surface(triangles) =>
+      largest_coordinates(triangles.map(triangle => largest_coordinates(triangle)))
+    :mesh_solid(triangles, numbers) =>
+      largest_coordinates(numbers.map(number => largest_coordinates(triangles[number])))
+    :box(low, high) => largest_coordinates([low, high])
     :ellipsoid(center, radii) => center.abs() + radii
   }
 }
@@ -132,7 +132,7 @@ pub fn Shape.parts(self) -> List<Part> {
   claim every part in result { has_size(part.element) and @is_numbered(part) }
 
   place = @placement
-  with_size(@noise(), match @form {
+  with_size(@least_thickness(), match @form {
     :polyline(points) => List.filled_by(max(points.size - 1, 0), number => {
       Part {
         element: :segment(place.point(points[number]), place.point(points[number + 1])),
@@ -158,7 +158,7 @@ pub fn Shape.rim(self) -> List<Part> {
   claim every part in result { has_size(part.element) and @is_numbered(part) }
 
   place = @placement
-  with_size(@noise(), match @form {
+  with_size(@least_thickness(), match @form {
     :ellipse(center, radii) => whole(:circle(place.flat_frame(center, radii) else return []))
     :polygon(rings) => @sides(rings)
     :box(low, high) => box_faces(place.frame(low, high - low) else return [])
@@ -213,18 +213,18 @@ fn Shape.mesh_part(self, triangles: [Triangle], number: Size) -> Part {
   Part { element: :triangle(a, b, c), number }
 }
 
-// Rounding gives a flat figure a little thickness, which mustn't be taken for a real one.
-fn Shape.noise(self) -> F64 {
-  max(4.0 * F64.epsilon() * @placement.magnitude(), min_thickness)
+// A part has zero size unless it's thicker than this.
+fn Shape.least_thickness(self) -> F64 {
+  max(false_thickness_of(@placement.magnitude()), min_thickness)
 }
 
-fn with_size(noise: F64, take parts: List<Part>) -> List<Part> {
-  proved require not (noise < 0.0)
+fn with_size(least_thickness: F64, take parts: List<Part>) -> List<Part> {
+  proved require not (least_thickness < 0.0)
 
   claim every part in result {
     has_size(part.element) and any given in parts { identical(given, part) }
   }
 
-  parts.retain(part => part.element.thickness() > noise)
+  parts.retain(part => part.element.thickness() > least_thickness)
   parts
 }

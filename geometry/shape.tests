@@ -3,6 +3,7 @@ import random
 import vectors { vec2, vec3 }
 import ./figures { any_point }
 import ./placement { Transform }
+import ./rounding { overhang_of }
 
 // Estimates the size of a shape's rim from the attempts that find a point, each of which has to be
 // on the part that it came from.
@@ -68,9 +69,14 @@ test "a shape touches its edges and corners, and nothing just beyond, however it
     shape.placement = shape.placement.followed_by(Transform { linear, at })
   }
 
-  (element, slack) = (shape.parts()[0].element, shape.rounding() * slack_share)
+  (element, rounding) = (shape.parts()[0].element, shape.rounding())
+  overhang = overhang_of(rounding)
   for point in edge {
-    expect element.touches(shape.placement.point(point), slack, slack)
-    expect not element.touches(shape.placement.point(point * (1.0 + 20.0 * slack)), slack, slack)
+    expect element.touches(shape.placement.point(point), overhang, rounding)
+    expect not element.touches(
+      shape.placement.point(point * (1.0 + 20.0 * overhang)),
+      overhang,
+      rounding,
+    )
   }
 }

@@ -9,8 +9,9 @@ import ./clip { clipped }
 import ./frame { Frame }
 import ./measures {
   Bounds, FlatPoint, Point, Tetrahedron, Triangle, area_vector, in_tetrahedron, leads_along,
-  slack_of, touches_triangle,
+  touches_triangle,
 }
+import ./rounding { slack_of }
 
 // Points are tried in the bounding box, or in the cones from a central apex to each triangle,
 // whichever has less volume. The cones cover any mesh, and fit a convex one exactly however thin or
@@ -124,25 +125,25 @@ pub fn SolidMesh.bounds(self) -> Bounds { @tree.bounds() }
 
 pub fn SolidMesh.holds(self, point: Point) -> Bool { @way_out(point, odd_direction) is not none }
 
-// Whether a point is inside, or is within about `slack` of a wall.
-pub fn SolidMesh.touches(self, point: Point, slack: F64) -> Bool {
+// Whether a point is inside, or is within about `overhang` of a wall.
+pub fn SolidMesh.touches(self, point: Point, overhang: F64) -> Bool {
   if @holds(point) { return true }
   var near = List<Int>()
-  @tree.query_box(Bounds { low: point, high: point }.expand(slack), edit near)
+  @tree.query_box(Bounds { low: point, high: point }.expand(overhang), edit near)
   near.any(index => {
     triangle = @triangles[index]
-    touches_triangle(triangle, point, slack, slack) and @is_wall(triangle, point, slack)
+    touches_triangle(triangle, point, overhang, overhang) and @is_wall(triangle, point, overhang)
   })
 }
 
 // Whether the solid is on either side of a triangle, near one of its points. It isn't where shells
 // cancel. The sides are tried a little toward the middle, since a sharp corner leaves them no room.
-fn SolidMesh.is_wall(self, triangle: Triangle, point: Point, slack: F64) -> Bool {
+fn SolidMesh.is_wall(self, triangle: Triangle, point: Point, overhang: F64) -> Bool {
   [a, b, c] = triangle
   normal = area_vector(b - a, c - a).normalize() else return false
   middle = (a + b + c) / 3.0
-  spot = point.mix(middle, min(1.0, 1e4 * slack / (middle - point).length()))
-  @holds(spot + normal * (3.0 * slack)) or @holds(spot - normal * (3.0 * slack))
+  spot = point.mix(middle, min(1.0, 1e4 * overhang / (middle - point).length()))
+  @holds(spot + normal * (3.0 * overhang)) or @holds(spot - normal * (3.0 * overhang))
 }
 
 // Returns the corners of the part of the solid that's in the window.

@@ -9,7 +9,8 @@ import extra/space/bvh
 import ../sampling/lottery { Fraction, Lottery }
 import ./clip { clipped_by }
 import ./frame { Frame }
-import ./measures { Bounds, Point, Triangle, in_triangle, is_over, least_height, slack_of }
+import ./measures { Bounds, Point, Triangle, in_triangle, is_over, least_height }
+import ./rounding { slack_of }
 
 pub type Tiling {
   // Its axes are square and of length 1.
@@ -42,12 +43,12 @@ pub fn Tiling.new(plane: Frame, take tiles: List<Triangle>, perimeter: F64) -> T
 
 fn area_of(tile: Triangle) -> F64 { (tile[1] - tile[0]).cross(tile[2] - tile[0]).z / 2.0 }
 
-// The point may be up to `margin` off the plane, and about `beyond` past an edge.
-pub fn Tiling.holds(self, point: Point, margin: F64, beyond: F64 = 0.0) -> Bool {
+// The point may be up to `gap` off the plane, and about `overhang` past an edge.
+pub fn Tiling.holds(self, point: Point, gap: F64, overhang: F64 = 0.0) -> Bool {
   local = @plane.locate(point)
-  if not (local.z.abs() <= margin) { return false }
+  if not (local.z.abs() <= gap) { return false }
 
-  (flat, slack) = (Point { ..local, z: 0.0 }, @slack + vec3(beyond, beyond, beyond))
+  (flat, slack) = (Point { ..local, z: 0.0 }, @slack + vec3(overhang, overhang, overhang))
   var near = List<Int>()
   @tree.query_box(Bounds { low: flat - slack, high: flat + slack }, edit near)
   near.any(index => is_over(@tiles[index], vec3(0.0, 0.0, 1.0), flat, slack))

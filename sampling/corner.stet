@@ -6,7 +6,7 @@
 import extra/space/shapes { closest_point_on_segment }
 import ../geometry/clip { clipped, part_below }
 import ../geometry/measures { Bounds, Point }
-import ./layout { reach }
+import ../geometry/rounding { gap_of }
 import ./walls { Wall, Walls }
 
 // Within `room` of the point, there are no walls but those of these planes.
@@ -42,7 +42,7 @@ pub fn Corner.new(walls: Walls, point: Point, margin: F64) -> Corner {
     }
   })
 
-  Corner { point, gap: reach(margin), room: walls.room_at(point, reach(4.0 * margin)), planes }
+  Corner { point, gap: gap_of(margin), room: walls.room_at(point, gap_of(4.0 * margin)), planes }
 }
 
 // Returns those of a wall's facets that reach the corner.
@@ -54,7 +54,7 @@ pub fn Corner.facets(self, wall: Wall) -> List<Facet> {
 
   var rings: List<List<Point>> = [whole]
   for plane in planes {
-    rounding = reach(max(wall.rounding, plane.rounding))
+    rounding = gap_of(max(wall.rounding, plane.rounding))
     for at in reverse 0..rings.size {
       if not plane.crosses(rings[at], rounding) { continue }
       ring = rings.swap_remove(at)
@@ -98,7 +98,7 @@ fn Corner.is_worth_judging(self, ring: [Point], wall: Wall, planes: [Plane]) -> 
 
 // The tolerance doesn't join the walls of one shape, which may be as thin as it likes.
 fn Corner.gap_to(self, plane: Plane, wall: Wall) -> F64 {
-  if plane.term == wall.term { reach(wall.rounding) } else { @gap }
+  if plane.term == wall.term { gap_of(wall.rounding) } else { @gap }
 }
 
 // The ring is convex, and runs counterclockwise about `normal`.

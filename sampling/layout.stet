@@ -2,12 +2,12 @@
 
 import ../geometry/element { Element }
 import ../geometry/measures { Bounds, Point }
-import ../geometry/shape { Part, slack_share }
+import ../geometry/rounding { gap_of }
+import ../geometry/shape { Part }
 import ./box_index { BoxIndex, do_meet }
 import ./roles { Role, are_masks_of, first_source, is_left, is_source, nearest_masks, owner }
 
-// One of the caller's shapes. A point may be `margin` off it, and two pieces coincide where the gap
-// between them is within twice the larger of their margins.
+// One of the caller's shapes. geometry/rounding.stet says what its rounding and its margin are.
 pub data Piece { term: Size, rounding: F64, margin: F64, parts: List<Part> }
 
 // An element, and where in the region it came from.
@@ -40,13 +40,10 @@ pub type Layout {
 // The patches that hold a point. One is reused for many searches, so that they don't allocate.
 pub data Hits { patches: List<Int> = [], terms: List<Size> = [] }
 
-// Returns the widest gap that a margin closes.
-pub fn reach(margin: F64) -> F64 { 2.0 * margin }
-
-fn Patch.box(self) -> Bounds { @element.bounds().expand(reach(@margin)) }
+fn Patch.box(self) -> Bounds { @element.bounds().expand(gap_of(@margin)) }
 
 fn box_around(point: Point, margin: F64) -> Bounds {
-  Bounds { low: point, high: point }.expand(reach(margin))
+  Bounds { low: point, high: point }.expand(gap_of(margin))
 }
 
 // Whether a patch holds a point that may be `margin` from where it should be.
@@ -59,13 +56,13 @@ pub spec fn is_held(patch: Patch, point: Point, margin: F64) -> Bool {
 spec fn is_on(patch: Patch, point: Point, margin: F64) -> Bool {
   opaque
 
-  patch.element.holds(point, reach(max(margin, patch.margin)))
+  patch.element.holds(point, gap_of(max(margin, patch.margin)))
 }
 
 fn Patch.holds(self, point: Point, margin: F64) -> Bool {
   claim result == is_on(self, point, margin)
 
-  @element.holds(point, reach(max(margin, @margin)))
+  @element.holds(point, gap_of(max(margin, @margin)))
 }
 
 // Whether a point is more than the margin off a curve or a surface. Two patches that hold a point
@@ -238,14 +235,14 @@ spec fn Layout.is_within_rounding(self, patch: Patch, point: Point, margin: F64)
   opaque
 
   rounding = patch.rounding
-  gap = if @roles.get(patch.term) == :kept { rounding } else { reach(max(margin, patch.margin)) }
-  is_touching(patch.element, point, gap, rounding * slack_share)
+  gap = if @roles.get(patch.term) == :kept { rounding } else { gap_of(max(margin, patch.margin)) }
+  is_touching(patch.element, point, gap, rounding)
 }
 
-pub spec fn is_touching(element: Element, point: Point, gap: F64, slack: F64) -> Bool {
+pub spec fn is_touching(element: Element, point: Point, gap: F64, rounding: F64) -> Bool {
   opaque
 
-  element.touches(point, gap, slack) returns _ and element.touches(point, gap, slack)
+  element.touches(point, gap, rounding) returns _ and element.touches(point, gap, rounding)
 }
 
 // The tolerance lets a cutter or a mask reach a point. It doesn't let a point leave its own shape.
@@ -253,8 +250,8 @@ fn Layout.touches(self, patch: Patch, point: Point, margin: F64) -> Bool {
   claim result == @is_within_rounding(patch, point, margin)
 
   rounding = patch.rounding
-  gap = if @roles[patch.term] is :kept { rounding } else { reach(max(margin, patch.margin)) }
-  patch.element.touches(point, gap, rounding * slack_share)
+  gap = if @roles[patch.term] is :kept { rounding } else { gap_of(max(margin, patch.margin)) }
+  patch.element.touches(point, gap, rounding)
 }
 
 // Returns the one term that the point belongs to, or none if it's outside the region. Drawing it

@@ -3,17 +3,17 @@
 part of territory
 
 // A piece is tried in `bounds`, which leave room for all that coincides with a mask. Its `core` is
-// found with far less room for rounding, and what reaches no more than `blur` into that only
+// found with far less room for rounding, and what reaches no more than `bare_gap` into that only
 // touches a mask.
-data Limit { bounds: Bounds, core: Bounds, blur: F64 }
+data Limit { bounds: Bounds, core: Bounds, bare_gap: F64 }
 
-// Extents leave room around shapes for a `gap`, and for a `share` of their rounding.
-data Padding { gap: F64, share: F64, tolerance: F64 }
+// Extents leave room around shapes for a `fixed` distance, and for a `share` of their bare gap.
+data Padding { fixed: F64, share: F64, tolerance: F64 }
 
 // This is enough for the rounding of the bounds themselves.
 const least_share = 1.0 / 16.0
 
-fn Padding.around(self, margin: F64) -> F64 { @gap + @share * (reach(margin) - @tolerance) }
+fn Padding.around(self, margin: F64) -> F64 { @fixed + @share * bare_gap_of(margin, @tolerance) }
 
 // Gives each piece its limit, unless there's no `within` to set any.
 pub fn Territory.limited(take self, is_solid: Bool, tolerance: F64) -> Territory {
@@ -43,16 +43,20 @@ pub proof fn only_within_needs_limits(
 pub fn Territory.has_limits(self) -> Bool { not @limits.is_empty() }
 
 fn Territory.find_limits(self, is_solid: Bool, tolerance: F64) -> List<Limit> {
-  gap = if is_solid { 0.0 } else { tolerance }
-  cores = @piece_extents(Padding { gap, share: least_share, tolerance })
+  fixed = if is_solid { 0.0 } else { tolerance }
+  cores = @piece_extents(Padding { fixed, share: least_share, tolerance })
   if is_solid {
-    // Solids never coincide, so they need no more room than that.
+    // Solids never coincide, so they need no more room than that, and half the gap will do.
     return cores.map(core => {
-      Limit { bounds: core.bounds, core: core.bounds, blur: core.margin - tolerance / 2.0 }
+      Limit {
+        bounds: core.bounds,
+        core: core.bounds,
+        bare_gap: bare_gap_of(core.margin, tolerance) / 2.0,
+      }
     })
   }
 
-  extents = @piece_extents(Padding { gap: tolerance, share: 1.0, tolerance })
+  extents = @piece_extents(Padding { fixed: tolerance, share: 1.0, tolerance })
   radius = @flattest_radius()
   List.filled_by(extents.size, piece => {
     limit_of(extents[piece], cores[piece].bounds, tolerance, radius)
@@ -60,16 +64,16 @@ fn Territory.find_limits(self, is_solid: Bool, tolerance: F64) -> List<Limit> {
 }
 
 fn limit_of(extent: Extent, core: Bounds, tolerance: F64, radius: F64) -> Limit {
-  (bounds, blur) = (extent.bounds, reach(extent.margin) - tolerance)
+  (bounds, bare_gap) = (extent.bounds, bare_gap_of(extent.margin, tolerance))
 
   // Rounding widens bounds where straight shapes touch at a slant, and by its square root where a
   // round one touches. A core that's lost more than that has missed something that runs along a
   // mask.
-  spread = min(1e3 * blur + 16.0 * (blur * radius).sqrt(), 1e8 * blur)
+  spread = min(1e3 * bare_gap + 16.0 * (bare_gap * radius).sqrt(), 1e8 * bare_gap)
   Limit {
     bounds,
     core: if core.expand(spread).contains_bounds(bounds) { core } else { bounds },
-    blur,
+    bare_gap,
   }
 }
 
@@ -170,7 +174,7 @@ fn Territory.window(self, patch: Patch) -> Bounds? {
 // Returns a box that has all the points of a patch that may count, with room for rounding, or none
 // if any may.
 pub fn Territory.range_of(self, patch: Patch) -> Bounds? {
-  if @limits.get(patch.piece) is some(limit) { return limit.bounds.expand(limit.blur / 2.0) }
+  if @limits.get(patch.piece) is some(limit) { return limit.bounds.expand(limit.bare_gap / 2.0) }
   (try @window(patch)).expand(patch.margin)
 }
 
@@ -188,7 +192,7 @@ fn Territory.is_in_reach(self, index: Int, point: Point, margin: F64) -> Bool {
   claim result == @may_reach(index, point, margin)
 
   limit = @limits.get(@layout.patches[index].piece) else return true
-  @tries(index, point) or limit.bounds.expand(reach(margin)).contains_point(point)
+  @tries(index, point) or limit.bounds.expand(gap_of(margin)).contains_point(point)
 }
 
 // Whether a patch misses its limit, or only touches it. To draw from just where it touches would
@@ -206,13 +210,13 @@ pub spec fn Territory.is_left_out(self, patch: Patch) -> Bool {
 }
 
 fn Limit.excludes(self, patch: Patch) -> Bool {
-  Limit { bounds, core, blur } = self
+  Limit { bounds, core, bare_gap } = self
   (outer, inner) = (patch.element.bounds_in(bounds), patch.element.bounds_in(core))
   if outer.is_empty() { return true }
   if inner.is_empty() { return false }
 
   // Where it touches at one point, all that's there shrinks with the room that's left for rounding.
   3.0 * inner.size().length() < outer.size().length()
-    or patch.element.is_fringe(inner, blur)
-    or patch.element.only_skirts(core, blur)
+    or patch.element.is_fringe(inner, bare_gap)
+    or patch.element.only_skirts(core, bare_gap)
 }

@@ -9,9 +9,10 @@
 // face that's left reaches it.
 
 import ../geometry/measures { Bounds, Point }
+import ../geometry/rounding { bare_gap_of, gap_of }
 import ../geometry/shape { Part }
 import ./corner { Corner, Facet }
-import ./layout { Hits, reach }
+import ./layout { Hits }
 import ./roles { Role }
 import ./term { Term }
 import ./territory { Territory }
@@ -38,7 +39,7 @@ pub fn Mask.zone(self) -> List<Part> {
   var bounds = Bounds.empty()
   for patch in layout.patches {
     if layout.roles[patch.term] is :kept {
-      bounds = bounds.union(patch.element.bounds().expand(reach(patch.margin) - @tolerance))
+      bounds = bounds.union(patch.element.bounds().expand(bare_gap_of(patch.margin, @tolerance)))
     }
   }
 
@@ -104,7 +105,7 @@ fn Tie.new(walls: [Wall], margin: F64) -> Tie {
     (widest, rounding) = (max(widest, wall.margin), max(rounding, wall.rounding))
   }
 
-  Tie { margin, widest, step: reach(widest) + overshoot * rounding, nudge: rounding }
+  Tie { margin, widest, step: gap_of(widest) + overshoot * rounding, nudge: rounding }
 }
 
 // Returns the direction of a line where the walls meet, unless they're all parallel to within this

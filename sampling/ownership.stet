@@ -64,7 +64,7 @@ spec fn Territory.may_reach(self, index: Int, point: Point, margin: F64) -> Bool
 
   patch = @layout.patches.get(index) else return false
   limit = @limits.get(patch.piece) else return true
-  @is_tried(index, point) or limit.bounds.expand(reach(margin)).contains_point(point)
+  @is_tried(index, point) or limit.bounds.expand(gap_of(margin)).contains_point(point)
 }
 
 spec fn Territory.earlier_holders(self, drawn: Int, point: Point) -> [Int] {
@@ -212,7 +212,7 @@ spec fn Territory.stake_at(self, rim: Int, point: Point, margin: F64) -> Stake? 
   patch = try @layout.patches.get(rim)
   interior = try (try @interiors.get(patch.term))
   normal = try patch.element.normal(point, interior.up)
-  (step, piece) = (normal * reach(margin), patch.piece - interior.first_piece)
+  (step, piece) = (normal * gap_of(margin), patch.piece - interior.first_piece)
   (inside, outward) = match (
     interior.owner_at(point + step, margin),
     interior.owner_at(point - step, margin),

@@ -139,7 +139,7 @@ spec fn is_placed(sampler: Sampler, rounding: F64, element: Element, point: Poin
 
   if sampler.snapping is none { return is_point_of(element, point) }
   (any same: Point { same == point and is_point_of(element, same) })
-    or is_touching(element, point, rounding, rounding * slack_share)
+    or is_touching(element, point, rounding, rounding)
 }
 
 spec fn is_earned(territory: Territory, spot: Spot) -> Bool {

@@ -11,7 +11,8 @@ import ../geometry/crop { Crop, Fit }
 import ../geometry/element { Element }
 import ../geometry/grid { Grid }
 import ../geometry/measures { Bounds, Point }
-import ../geometry/shape { has_size, slack_share }
+import ../geometry/rounding { snap_share }
+import ../geometry/shape { has_size }
 import ./territory {
   Scratch, Spot, Territory, every_part_has_a_patch, parts_of, patch_is_from_its_shape, stands_for,
 }
@@ -63,14 +64,10 @@ pub fn Snapping.new(step: F64) -> Snapping {
   Snapping { grid: Grid.new(step) }
 }
 
-// Returns how far snapping may take a point off its shape. It may end up a whole rounding off, but
-// drawing it uses some of that.
-fn leeway(rounding: F64) -> F64 { rounding / 2.0 }
-
 // Returns the first kept piece that's flat, and that snapping would take points off.
 pub fn Snapping.find_off_grid(self, layout: Layout) -> Size? {
   layout.patches.first_where(patch => {
-    limit = leeway(patch.rounding)
+    limit = snap_share * patch.rounding
     layout.roles[patch.term] is :kept
       and patch.element is :polygon(_) | :disk(_)
       and @grid.step > limit
@@ -230,7 +227,7 @@ fn Snapping.snap(self, spot: Spot, territory: Territory, edit scratch: Scratch) 
 // Whether the step left a point as it was by being too fine. One that was drawn right on a coarser
 // grid may well be on an edge.
 fn Snapping.is_too_fine(self, patch: Patch, before: Point, after: Point) -> Bool {
-  after == before and @grid.step <= leeway(patch.rounding)
+  after == before and @grid.step <= snap_share * patch.rounding
 }
 
 fn Sampler.draw(self, index: Int, numbers: [Fraction; 4]) -> Point? {

@@ -52,7 +52,7 @@ fn Territory.steps_off(self, rim: Int, point: Point, margin: F64) -> Steps? {
   patch = @layout.patches[rim]
   interior = try @interiors[patch.term]
   normal = patch.element.normal(point, interior.up) else panic("no rim has such a part")
-  step = normal * reach(margin)
+  step = normal * gap_of(margin)
   Steps { term: patch.term, normal, step, ahead: point + step, behind: point - step }
 }
 

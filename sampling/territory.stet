@@ -6,9 +6,10 @@ part makeup, ownership, ownership_proved
 
 import vectors { vec3 }
 import ../geometry/measures { Bounds, Point }
+import ../geometry/rounding { bare_gap_of, gap_of, margin_of }
 import ../geometry/shape { Part, Shape, has_size, plane_setter }
 import ./extents { Extent, extents_of }
-import ./layout { Hits, Layout, Patch, Piece, is_clear, is_held, is_in_pieces, reach }
+import ./layout { Hits, Layout, Patch, Piece, is_clear, is_held, is_in_pieces }
 import ./mask { Mask }
 import ./term { Term, has_within, shapes_before, shapes_of }
 import ./roles { Role, first_source, is_live, is_nearest, is_source }
@@ -96,7 +97,7 @@ fn piece_of(shape: Shape, term: Size, tolerance: F64) -> Piece {
   claim is_piece_of(result, shape, term, false, tolerance)
 
   rounding = shape.rounding()
-  Piece { term, rounding, margin: rounding + tolerance / 2.0, parts: shape.parts() }
+  Piece { term, rounding, margin: margin_of(rounding, tolerance), parts: shape.parts() }
 }
 
 // `filled` is the shape's own piece.

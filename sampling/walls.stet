@@ -4,8 +4,9 @@
 import extra/space/shapes { closest_point_on_segment }
 import ../geometry/element { Element }
 import ../geometry/measures { Bounds, Point, area_vector, is_over }
+import ../geometry/rounding { gap_of }
 import ./box_index { BoxIndex }
-import ./layout { Layout, reach }
+import ./layout { Layout }
 import ./term { Term }
 
 // `up` is the normal of the surface, if the wall is an edge.
@@ -30,17 +31,17 @@ pub fn Walls.new(terms: [Term], layout: Layout) -> Walls {
     }
   }
 
-  index = BoxIndex.new(walls.map(wall => wall.element.bounds().expand(reach(wall.margin))))
+  index = BoxIndex.new(walls.map(wall => wall.element.bounds().expand(gap_of(wall.margin))))
   Walls { walls, index, is_solid: terms[0].is_solid() }
 }
 
 // Returns the walls that a point is on, if it may be `margin` from where it should be.
 pub fn Walls.at(self, point: Point, margin: F64) -> List<Wall> {
   var near = List<Int>(), found = List<Wall>()
-  @index.find(Bounds { low: point, high: point }.expand(reach(margin)), edit near)
+  @index.find(Bounds { low: point, high: point }.expand(gap_of(margin)), edit near)
   for index in near {
     wall = @walls[index]
-    gap = reach(max(margin, wall.margin))
+    gap = gap_of(max(margin, wall.margin))
     if not @is_solid and wall.element is :triangle(a, b, c) {
       for element in [Element.segment(a, b), :segment(b, c), :segment(c, a)] {
         if element.holds(point, gap) { found.push(Wall { ..wall, element }) }

@@ -2,8 +2,9 @@
 // That's its *window*, and its rim is only tried there.
 
 import ../geometry/measures { Bounds }
+import ../geometry/rounding { gap_of }
 import ./extents { Extent, Runs }
-import ./layout { Piece, reach }
+import ./layout { Piece }
 import ./roles { Role }
 
 // Returns each piece's window, which may be empty, or none for a piece that's kept.
@@ -15,11 +16,11 @@ pub fn windows_of(pieces: [Piece], roles: [Role]) -> List<Bounds?> {
   for number, piece in pieces {
     var extent = Bounds.empty()
     for part in piece.parts {
-      extent = extent.union(part.element.bounds().expand(reach(piece.margin)))
+      extent = extent.union(part.element.bounds().expand(gap_of(piece.margin)))
     }
 
     if runs.target_of(roles[number], extents) is some(target) {
-      windows.push(target.bounds.expand(reach(piece.margin)))
+      windows.push(target.bounds.expand(gap_of(piece.margin)))
       extents.push(Extent { bounds: extent }.within(target))
     } else {
       windows.push(none)
