@@ -107,13 +107,17 @@ pub fn Element.bounds_in(self, window: Bounds) -> Bounds {
 // it is. Rounding may give both ends of a long part the same value.
 const least_slope = 1.0 / 16.0
 
+// An element has to be this many gaps wide to have a fringe. If it's narrower, a part that's a gap
+// wide may be much of it, and mustn't be dropped.
+const least_fringed_width = 100.0
+
 // Whether a part that has these bounds is narrower than `gap`, though the element is much wider.
 pub fn Element.is_fringe(self, part: Bounds, gap: F64) -> Bool {
   (depth, slopes, whole) = (part.size(), @slopes(), @bounds().size())
   any axis in 0..3 {
     slopes.component(axis) >= least_slope
       and depth.component(axis) < slopes.component(axis) * gap
-      and whole.component(axis) > 100.0 * gap
+      and whole.component(axis) > least_fringed_width * gap
   }
 }
 

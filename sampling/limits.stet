@@ -63,13 +63,28 @@ fn Territory.find_limits(self, is_solid: Bool, tolerance: F64) -> List<Limit> {
   })
 }
 
+// Straight shapes that touch at a slope of 1 in this many are within a gap of each other for as
+// many gaps. Any that are more nearly parallel are taken to run along each other.
+const straight_spread = 1e3
+
+// A round shape is within a gap of what it touches for about 3 times the square root of the gap
+// times its radius. This leaves room for the several gaps that pad an extent.
+const round_spread = 16.0
+
+// A thin ellipsoid's flattest radius has no limit. This many gaps is about the round spread of a
+// radius that's as large as the coordinates, and no touch is taken to spread further.
+const widest_spread = 1e8
+
 fn limit_of(extent: Extent, core: Bounds, tolerance: F64, radius: F64) -> Limit {
   (bounds, bare_gap) = (extent.bounds, bare_gap_of(extent.margin, tolerance))
 
   // Rounding widens bounds where straight shapes touch at a slant, and by its square root where a
   // round one touches. A core that's lost more than that has missed something that runs along a
   // mask.
-  spread = min(1e3 * bare_gap + 16.0 * (bare_gap * radius).sqrt(), 1e8 * bare_gap)
+  spread = min(
+    straight_spread * bare_gap + round_spread * (bare_gap * radius).sqrt(),
+    widest_spread * bare_gap,
+  )
   Limit {
     bounds,
     core: if core.expand(spread).contains_bounds(bounds) { core } else { bounds },
@@ -120,6 +135,10 @@ fn Interior.extents(self, room: Extent, padding: Padding) -> List<Extent> {
   })
 }
 
+// A step off a mask's wall overshoots the gap, and at a crease it goes sideways too. Either makes
+// it nearly this many times as long, and the padding that every extent has covers the rest.
+const step_stretch = 1.5
+
 fn Territory.measure(self, term: Size, room: Extent, padding: Padding) -> Extent {
   if room.bounds.is_empty() { return Extent {} }
   if @interiors[term] is some(interior) {
@@ -132,7 +151,7 @@ fn Territory.measure(self, term: Size, room: Extent, padding: Padding) -> Extent
 
   // A mask of higher dimension also holds points that are a step away from it.
   Extent { bounds, margin } = widened(extent, mask.territory.layout)
-  step = 1.5 * padding.around(margin)
+  step = step_stretch * padding.around(margin)
   inner = mask.territory.extents(Extent { bounds: bounds.expand(step), margin }, padding)
   found = kept_extent(mask.territory.layout, inner)
   Extent { ..found, bounds: found.bounds.expand(step) }.within(extent)
@@ -209,6 +228,10 @@ pub spec fn Territory.is_left_out(self, patch: Patch) -> Bool {
   @limits.get(patch.piece) is some(limit) and limit.excludes(patch)
 }
 
+// A core has a sixteenth of the room for rounding. So a touch at one point is 16 times shorter in
+// it if the shapes are straight, and 4 times if one is round. This is safely under both.
+const touch_shrinkage = 3.0
+
 fn Limit.excludes(self, patch: Patch) -> Bool {
   Limit { bounds, core, bare_gap } = self
   (outer, inner) = (patch.element.bounds_in(bounds), patch.element.bounds_in(core))
@@ -216,7 +239,7 @@ fn Limit.excludes(self, patch: Patch) -> Bool {
   if inner.is_empty() { return false }
 
   // Where it touches at one point, all that's there shrinks with the room that's left for rounding.
-  3.0 * inner.size().length() < outer.size().length()
+  touch_shrinkage * inner.size().length() < outer.size().length()
     or patch.element.is_fringe(inner, bare_gap)
     or patch.element.only_skirts(core, bare_gap)
 }

@@ -25,6 +25,14 @@ pub type Mask { pub readonly territory: Territory, walls: Walls, tolerance: F64 
 const overshoot = 0.6139
 const sidestep = 1.0731
 
+// Walls that meet at less than this sine are stepped off as one. A step straight off one of them
+// crosses the others too, so there's no need to go sideways.
+const crease_sine = 1e-3
+
+// A grid point may be right on the edge of a far sharper wedge than that. So for a snapped point,
+// walls are only one if rounding could account for the angle between them.
+const snapped_crease_sine = 1e-9
+
 pub fn Mask.new(terms: [Term], roles: [Role], tolerance: F64) -> Mask {
   claim result.territory.is_made_of(terms, roles, tolerance)
 
@@ -55,7 +63,7 @@ fn Mask.holds_on(self, walls: [Wall], point: Point, margin: F64) -> Bool {
   if walls.is_empty() { return @territory.contains(point, margin) }
 
   tie = Tie.new(walls, margin)
-  crease = if @walls.is_solid { crease_of(walls, point, 1e-3) } else { none }
+  crease = if @walls.is_solid { crease_of(walls, point, crease_sine) } else { none }
   walls.any(wall => {
     ways = ways_off(wall.normal(point), crease)
     @is_beside(tie, wall, point, ways) or @surrounds(tie, wall, point, ways)
@@ -65,7 +73,7 @@ fn Mask.holds_on(self, walls: [Wall], point: Point, margin: F64) -> Bool {
 // Like `holds`, for a solid mask and a point that was snapped.
 pub fn Mask.holds_snapped(self, point: Point, margin: F64) -> Bool {
   walls = @walls.at(point, margin)
-  if walls.is_empty() or crease_of(walls, point, 1e-9) is none {
+  if walls.is_empty() or crease_of(walls, point, snapped_crease_sine) is none {
     return @holds_on(walls, point, margin)
   }
 
