@@ -25,18 +25,13 @@ fn Territory.widest_of(self, holders: [Int]) -> F64 {
   margin
 }
 
-fn Territory.keep_passed(self, edit holders: List<Int>, point: Point, margin: F64) {
-  claim holders == @passed(old holders, point, margin)
-
-  holders.retain(holder => @passes(holder, point, margin))
-}
-
-// Only a zone may fail to pass a point that it holds.
-fn Territory.passes(self, index: Int, point: Point, margin: F64) -> Bool {
-  claim result == @is_passed(index, point, margin)
-
-  mask = @masks.get(@layout.patches[index].term) else return true
-  mask.holds(point, margin)
+// Drops the zones whose masks fail `holds`. Callers pass that in and prove the outcome themselves,
+// since a mask calls `contains` in turn, and a claim here could not mention it.
+fn Territory.keep_passed(self, edit holders: List<Int>, holds: fn(Mask) -> Bool) {
+  holders.retain(holder => {
+    mask = @masks.get(@layout.patches[holder].term) else return true
+    holds(mask)
+  })
 }
 
 // Whether the region has a point, which may be `margin` from where it should be.
@@ -45,10 +40,6 @@ pub fn Territory.contains(self, point: Point, margin: F64) -> Bool {
   @layout.find(point, margin, none, edit holders)
   widest = max(margin, @widest_of(holders.patches))
   @keep_stakes(edit holders.patches, none, point, widest, edit beside)
-  holders.patches.retain(holder => {
-    mask = @masks.get(@layout.patches[holder].term) else return true
-    mask.holds(point, margin)
-  })
-
+  @keep_passed(edit holders.patches, mask => mask.holds(point, margin))
   @layout.owner(edit holders) is not none
 }

@@ -22,8 +22,11 @@ pub fn Territory.home_of(self, point: Point, margin: F64, edit scratch: Scratch)
     @with_stakes(@layout.touchers(point, margin), point, widest),
     point,
     margin,
+    :snapped,
   )
-  @keep_admitted(edit scratch.holders.patches, point, margin)
+  spec staked = scratch.holders.patches
+  @keep_passed(edit scratch.holders.patches, mask => mask.holds_snapped(point, margin))
+  prove scratch.holders.patches == @passed(staked, point, margin, :snapped)
   proof stand_ins_agree(self, scratch.holders.patches, found)
   term = try @layout.owner(edit scratch.holders)
   for index in scratch.holders.patches {
@@ -31,20 +34,6 @@ pub fn Territory.home_of(self, point: Point, margin: F64, edit scratch: Scratch)
   }
 
   panic("an owner is one of the holders")
-}
-
-fn Territory.keep_admitted(self, edit holders: List<Int>, point: Point, margin: F64) {
-  claim holders == @admitted(old holders, point, margin)
-
-  holders.retain(holder => @admits(holder, point, margin))
-}
-
-// Like `passes`, but a mask is also sure of its edges and corners.
-fn Territory.admits(self, index: Int, point: Point, margin: F64) -> Bool {
-  claim result == @is_admitted(index, point, margin)
-
-  mask = @masks.get(@layout.patches[index].term) else return true
-  mask.holds_snapped(point, margin)
 }
 
 // Whether a patch has the point, and its term is the first that's kept and is left there.
@@ -61,19 +50,7 @@ pub spec fn Territory.is_home(self, index: Int, point: Point, margin: F64) -> Bo
 pub spec fn Territory.holders_of_snapped(self, point: Point, margin: F64) -> [Int] {
   touched = @layout.touchers(point, margin)
   widest = max(margin, widest_margin(@layout.patches, touched))
-  @admitted(@with_stakes(touched, point, widest), point, margin)
-}
-
-spec fn Territory.admitted(self, holders: [Int], point: Point, margin: F64) -> [Int] {
-  holders.filter(holder => @is_admitted(holder, point, margin))
-}
-
-spec fn Territory.is_admitted(self, index: Int, point: Point, margin: F64) -> Bool {
-  opaque
-
-  patch = @layout.patches.get(index) else return false
-  mask = @masks.get(patch.term) else return true
-  mask.holds_snapped(point, margin)
+  @passed(@with_stakes(touched, point, widest), point, margin, :snapped)
 }
 
 // A snapped point is never in a shape that was subtracted from the one that labels it, or on its
@@ -100,13 +77,13 @@ pub proof fn no_snapped_point_is_in_a_cut(
   }
 
   claim not (territory.layout.is_touched(theirs, point, margin)
-    and territory.is_admitted(cutter, point, margin))
+    and territory.is_passed(cutter, point, margin, :snapped))
 
   holders = territory.holders_of_snapped(point, margin)
   terms = territory.layout.terms_of(holders)
   prove is_live(roles, terms, 0, ours.term)
   if territory.layout.is_touched(theirs, point, margin)
-      and territory.is_admitted(cutter, point, margin) {
+      and territory.is_passed(cutter, point, margin, :snapped) {
     prove holders.has(cutter)
     prove is_live(roles, terms, 0, theirs.term)
   }

@@ -104,20 +104,29 @@ spec fn Territory.stakes_at(self, index: Int, point: Point) -> [Int] {
   holders = @layout.holders(point, @layout.patches[index].margin, index)
   stakes = @with_stakes(holders, point, @margin_at(index, point))
   if @masks.is_empty() { return stakes }
-  @passed(stakes, point, @layout.patches[index].margin)
+  @passed(stakes, point, @layout.patches[index].margin, :unsnapped)
 }
 
-spec fn Territory.passed(self, holders: [Int], point: Point, margin: F64) -> [Int] {
-  holders.filter(holder => @is_passed(holder, point, margin))
+// A snapped point is often right on a mask's edge or corner, so it's judged with more care there.
+spec type PointKind = unsnapped | snapped
+
+spec fn Territory.passed(
+  self,
+  holders: [Int],
+  point: Point,
+  margin: F64,
+  kind: PointKind,
+) -> [Int] {
+  holders.filter(holder => @is_passed(holder, point, margin, kind))
 }
 
 // A mask of higher dimension has to hold the point itself, and not just have it in its zone.
-spec fn Territory.is_passed(self, index: Int, point: Point, margin: F64) -> Bool {
+spec fn Territory.is_passed(self, index: Int, point: Point, margin: F64, kind: PointKind) -> Bool {
   opaque
 
   patch = @layout.patches.get(index) else return false
   mask = @masks.get(patch.term) else return true
-  mask.holds(point, margin)
+  if kind is :snapped { mask.holds_snapped(point, margin) } else { mask.holds(point, margin) }
 }
 
 spec fn widest_margin(patches: [Patch], indexes: [Int]) -> F64 {

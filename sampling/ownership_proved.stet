@@ -200,12 +200,13 @@ pub proof fn no_point_is_in_a_cut(territory: Territory, drawn: Int, cutter: Int,
 
   // A mask of higher dimension has to hold the point, as well as its zone.
   claim not (is_held(theirs, point, ours.margin)
-    and territory.is_passed(cutter, point, ours.margin))
+    and territory.is_passed(cutter, point, ours.margin, :unsnapped))
 
   stakes = territory.stakes_at(drawn, point)
   terms = territory.layout.terms_of(stakes)
   prove is_live(roles, terms, 0, ours.term)
-  if is_held(theirs, point, ours.margin) and territory.is_passed(cutter, point, ours.margin) {
+  if is_held(theirs, point, ours.margin)
+      and territory.is_passed(cutter, point, ours.margin, :unsnapped) {
     prove stakes.has(cutter)
     prove is_live(roles, terms, 0, theirs.term)
   }
@@ -229,7 +230,7 @@ pub proof fn no_point_is_outside_its_mask(
   claim any index, theirs in territory.layout.patches {
     roles.get(theirs.term) == roles[head]
       and is_held(theirs, point, ours.margin)
-      and territory.is_passed(index, point, ours.margin)
+      and territory.is_passed(index, point, ours.margin, :unsnapped)
   }
 
   stakes = territory.stakes_at(drawn, point)
@@ -237,7 +238,7 @@ pub proof fn no_point_is_outside_its_mask(
   prove every index in stakes {
     territory.layout.patches.get(index) is some(theirs)
       and (index == drawn or is_held(theirs, point, ours.margin))
-      and territory.is_passed(index, point, ours.margin)
+      and territory.is_passed(index, point, ours.margin, :unsnapped)
   }
 
   prove any index in stakes {

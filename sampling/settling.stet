@@ -91,8 +91,11 @@ fn Territory.is_left(
       @with_stakes(old holders.patches, point, margin),
       point,
       @layout.patches[index].margin,
+      :unsnapped,
     )
-    @keep_passed(edit holders.patches, point, @layout.patches[index].margin)
+    spec staked = holders.patches
+    @keep_passed(edit holders.patches, mask => mask.holds(point, @layout.patches[index].margin))
+    prove holders.patches == @passed(staked, point, @layout.patches[index].margin, :unsnapped)
   }
 
   proof stand_ins_agree(self, holders.patches, @stakes_at(index, point))

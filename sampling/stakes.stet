@@ -220,24 +220,20 @@ proof fn stand_ins_pass(
   all: [Int],
   point: Point,
   margin: F64,
+  kind: PointKind,
 ) {
   require territory.stand_in_for(patches, all)
 
   claim territory.stand_in_for(
-    territory.passed(patches, point, margin),
-    territory.passed(all, point, margin),
-  )
-  claim territory.stand_in_for(
-    territory.admitted(patches, point, margin),
-    territory.admitted(all, point, margin),
+    territory.passed(patches, point, margin, kind),
+    territory.passed(all, point, margin, kind),
   )
 
   prove every index in all {
     every other in patches {
       if territory.term_of(other) == territory.term_of(index) {
-        territory.is_passed(other, point, margin) == territory.is_passed(index, point, margin)
-          and territory.is_admitted(other, point, margin)
-            == territory.is_admitted(index, point, margin)
+        territory.is_passed(other, point, margin, kind)
+          == territory.is_passed(index, point, margin, kind)
       }
     }
   }
