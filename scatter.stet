@@ -7,6 +7,7 @@
 pub module
 
 import vectors { vec2, vec3 }
+import ./geometry/grid { Grid }
 import ./geometry/measures { Triangle }
 import ./geometry/shape { Form, Shape, dimension_of, share_a_plane }
 import ./geometry/solid_mesh { corners_of, is_closed, uncanceled }
@@ -329,12 +330,10 @@ pub fn Region.prepare(self, tolerance: F64 = 0.0, step: F64 = 0.0) -> Sampler fa
     sampler.no_part_is_left_out(territory, @terms, @roles, tolerance)
   }
 
-  snapping: sampler.Snapping? = if step > 0.0 { sampler.Snapping.new(step) } else { none }
-  if snapping is some(own) and own.find_off_grid(territory.layout) is some(piece) {
-    fail :off_grid(piece)
-  }
+  grid: Grid? = if step > 0.0 { Grid.new(step) } else { none }
+  if grid is some(own) and territory.find_off_grid(own) is some(piece) { fail :off_grid(piece) }
 
-  sampler.prepare(territory, snapping) else fail :zero_size
+  sampler.prepare(territory, grid) else fail :zero_size
 }
 
 fn Region.can_snap(self) -> Bool {

@@ -184,7 +184,7 @@ pub fn Element.holds(self, point: Point, gap: F64) -> Bool {
 
 // Like `holds`, but it takes in the element's edge, and the overhang beyond. A random point is
 // hardly ever on an edge, but a grid's points often are, and rounding mustn't decide for them.
-pub fn Element.touches(self, point: Point, gap: F64, rounding: F64) -> Bool {
+pub fn Element.holds_snapped(self, point: Point, gap: F64, rounding: F64) -> Bool {
   overhang = overhang_of(rounding)
   match self {
     :triangle(a, b, c) => touches_triangle([a, b, c], point, gap, overhang)

@@ -72,8 +72,8 @@ test "a shape touches its edges and corners, and nothing just beyond, however it
   (element, rounding) = (shape.parts()[0].element, shape.rounding())
   overhang = overhang_of(rounding)
   for point in edge {
-    expect element.touches(shape.placement.point(point), overhang, rounding)
-    expect not element.touches(
+    expect element.holds_snapped(shape.placement.point(point), overhang, rounding)
+    expect not element.holds_snapped(
       shape.placement.point(point * (1.0 + 20.0 * overhang)),
       overhang,
       rounding,

@@ -187,71 +187,16 @@ pub fn Layout.find(self, point: Point, margin: F64, drawn: Int?, edit hits: Hits
   proof same_members_sorted(hits.patches, @holders(point, margin, drawn), (a, b) => a < b)
 }
 
-// Finds the patches that have a snapped point in them or on their edges, in order.
-pub fn Layout.find_touched(self, point: Point, margin: F64, edit hits: Hits) {
-  claim hits.patches == @touchers(point, margin)
+// Replaces `found` with the patches whose boxes are near a point, in any order.
+pub fn Layout.find_near(self, point: Point, margin: F64, edit found: List<Int>) {
+  claim every index in found { 0 <= index < @patches.size }
+  claim every index, patch in @patches { found.has(index) == is_near(patch, point, margin) }
 
-  @index.find(box_around(point, margin), edit hits.patches)
-  spec near = hits.patches
-  hits.patches.retain(index => @touches(@patches[index], point, margin))
-  prove hits.patches == near.filter(index => @is_within_rounding(@patches[index], point, margin))
-  prove every index in hits.patches { near.has(index) and 0 <= index < @patches.size }
-  prove every index, patch in @patches {
-    hits.patches.has(index) == (near.has(index) and @is_within_rounding(patch, point, margin))
-  }
-
-  prove every index, patch in @patches {
-    hits.patches.has(index) == @is_touched(patch, point, margin)
-  }
-
-  hits.patches.sort()
-  hits.patches.dedup()
-  prove every index in hits.patches { 0 <= index < @patches.size }
-  prove every index, patch in @patches {
-    hits.patches.has(index) == @is_touched(patch, point, margin)
-  }
-
-  proof same_members_sorted(hits.patches, @touchers(point, margin), (a, b) => a < b)
+  @index.find(box_around(point, margin), edit found)
 }
 
-// The same, as a search of them all would find them.
-pub spec fn Layout.touchers(self, point: Point, margin: F64) -> [Int] {
-  opaque
-
-  claim result.strictly_sorted((a, b) => a < b)
-  claim every index in result { 0 <= index < @patches.size }
-  claim every index, patch in @patches { result.has(index) == @is_touched(patch, point, margin) }
-
-  range_list(0, @patches.size).filter(index => @is_touched(@patches[index], point, margin))
-}
-
-pub spec fn Layout.is_touched(self, patch: Patch, point: Point, margin: F64) -> Bool {
-  opaque
-
-  do_meet(patch.box(), box_around(point, margin)) and @is_within_rounding(patch, point, margin)
-}
-
-spec fn Layout.is_within_rounding(self, patch: Patch, point: Point, margin: F64) -> Bool {
-  opaque
-
-  rounding = patch.rounding
-  gap = if @roles.get(patch.term) == :kept { rounding } else { gap_of(max(margin, patch.margin)) }
-  is_touching(patch.element, point, gap, rounding)
-}
-
-pub spec fn is_touching(element: Element, point: Point, gap: F64, rounding: F64) -> Bool {
-  opaque
-
-  element.touches(point, gap, rounding) returns _ and element.touches(point, gap, rounding)
-}
-
-// The tolerance lets a cutter or a mask reach a point. It doesn't let a point leave its own shape.
-fn Layout.touches(self, patch: Patch, point: Point, margin: F64) -> Bool {
-  claim result == @is_within_rounding(patch, point, margin)
-
-  rounding = patch.rounding
-  gap = if @roles[patch.term] is :kept { rounding } else { gap_of(max(margin, patch.margin)) }
-  patch.element.touches(point, gap, rounding)
+pub spec fn is_near(patch: Patch, point: Point, margin: F64) -> Bool {
+  do_meet(patch.box(), box_around(point, margin))
 }
 
 // Returns the one term that the point belongs to, or none if it's outside the region. Drawing it

@@ -76,28 +76,16 @@ spec fn is_rightful(sampler: Sampler, sample: Sample) -> Bool {
 spec fn is_outcome(sampler: Sampler, spot: Spot) -> Bool {
   opaque
 
-  snapping = sampler.snapping else return is_earned(sampler.territory, spot)
+  grid = sampler.grid else return is_earned(sampler.territory, spot)
   any before: Spot {
-    is_earned(sampler.territory, before) and snapping.moves(sampler.territory, before, spot)
+    is_earned(sampler.territory, before) and sampler.territory.snaps_to(grid, before, spot)
   }
-}
-
-// A spot goes to the grid's nearest point. Unless the step is too fine to move it, it's labeled by
-// where it lands.
-spec fn Snapping.moves(self, territory: Territory, before: Spot, after: Spot) -> Bool {
-  identical(after.point, @grid.snap(before.point))
-    and territory.layout.patches.get(before.patch) is some(patch)
-    and if @is_too_fine(patch, before.point, after.point) {
-      after.patch == before.patch
-    } else {
-      territory.is_home(after.patch, after.point, patch.margin)
-    }
 }
 
 proof fn snapping_keeps_rights(sampler: Sampler, before: Spot, after: Spot) {
   spec layout = sampler.territory.layout
 
-  require sampler.snapping is some(snapping) and snapping.moves(sampler.territory, before, after)
+  require sampler.grid is some(grid) and sampler.territory.snaps_to(grid, before, after)
   require is_earned(sampler.territory, before)
   require layout.patches.get(before.patch) is some(patch)
     and is_kept(layout, patch)
@@ -109,37 +97,26 @@ proof fn snapping_keeps_rights(sampler: Sampler, before: Spot, after: Spot) {
     and is_placed(sampler, patch.rounding, patch.element, after.point)
 }
 
-// Whether snapping moves a spot to where no kept shape is left.
-spec fn Snapping.loses(self, territory: Territory, spot: Spot) -> Bool {
-  opaque
-
-  (point, layout) = (@grid.snap(spot.point), territory.layout)
-  patch = layout.patches.get(spot.patch) else return false
-  holders = territory.holders_of_snapped(point, patch.margin)
-  not @is_too_fine(patch, spot.point, point)
-    and first_source(layout.roles, layout.terms_of(holders)) is none
-}
-
 spec fn is_snapped_out(sampler: Sampler, drawn: Int, point: Point) -> Bool {
-  sampler.snapping is some(snapping) and any spot: Spot {
-    sampler.territory.may_label(spot, drawn, point) and snapping.loses(sampler.territory, spot)
+  sampler.grid is some(grid) and any spot: Spot {
+    sampler.territory.may_label(spot, drawn, point) and sampler.territory.snaps_out(grid, spot)
   }
 }
 
 spec fn is_on_grid(sampler: Sampler, point: Point) -> Bool {
-  if sampler.snapping is some(snapping) { snapping.grid.has(point) }
+  if sampler.grid is some(grid) { grid.has(point) }
 }
 
 // Returns none if the sampler doesn't snap.
-pub spec fn step_of(sampler: Sampler) -> F64? { sampler.snapping?.grid.step }
+pub spec fn step_of(sampler: Sampler) -> F64? { sampler.grid?.step }
 
 // Whether the point is one of the element's own, or was snapped and is still in it or on its edge.
 spec fn is_placed(sampler: Sampler, rounding: F64, element: Element, point: Point) -> Bool {
   opaque
 
-  if sampler.snapping is none { return is_point_of(element, point) }
+  if sampler.grid is none { return is_point_of(element, point) }
   (any same: Point { same == point and is_point_of(element, same) })
-    or is_touching(element, point, rounding, rounding)
+    or has_snapped(element, point, rounding, rounding)
 }
 
 spec fn is_earned(territory: Territory, spot: Spot) -> Bool {

@@ -11,13 +11,13 @@ import ../geometry/crop { Crop, Fit }
 import ../geometry/element { Element }
 import ../geometry/grid { Grid }
 import ../geometry/measures { Bounds, Point }
-import ../geometry/rounding { snap_share }
 import ../geometry/shape { has_size }
 import ./territory {
-  Scratch, Spot, Territory, every_part_has_a_patch, parts_of, patch_is_from_its_shape, stands_for,
+  Scratch, Spot, Territory, every_part_has_a_patch, has_snapped, parts_of, patch_is_from_its_shape,
+  stands_for,
 }
-import ./layout { Layout, Patch, is_touching }
-import ./roles { Role, first_source }
+import ./layout { Layout, Patch }
+import ./roles { Role }
 import ./term { Term, shapes_before, shapes_of }
 import ./lottery { Fraction, Lottery }
 
@@ -47,7 +47,8 @@ pub type Sampler {
   // For each patch, what's drawn from in its place, if only a part of it is.
   crops: List<Frozen<Crop>?>,
   lottery: Lottery,
-  snapping: Snapping?,
+  // This is none unless points are snapped.
+  grid: Grid?,
 }
   // Each patch of a kept term is in the lottery once, unless it's off limits, and no other one is.
   claim @sources == source_patches(@territory)
@@ -56,32 +57,11 @@ pub type Sampler {
     if @crops[index] is some(crop) { is_crop_of(crop, patch.element) }
   }
 
-pub type Snapping { grid: Grid }
-
-pub fn Snapping.new(step: F64) -> Snapping {
-  claim identical(result.step(), step)
-
-  Snapping { grid: Grid.new(step) }
-}
-
-// Returns the first kept piece that's flat, and that snapping would take points off.
-pub fn Snapping.find_off_grid(self, layout: Layout) -> Size? {
-  layout.patches.first_where(patch => {
-    limit = snap_share * patch.rounding
-    layout.roles[patch.term] is :kept
-      and patch.element is :polygon(_) | :disk(_)
-      and @grid.step > limit
-      and not @grid.has_plane_through(patch.element.bounds(), limit)
-  })?.piece
-}
-
-pub spec fn Snapping.step(self) -> F64 { @grid.step }
-
 // Returns none if there's nothing to draw from.
-pub fn prepare(take territory: Territory, take snapping: Snapping?) -> Sampler? {
+pub fn prepare(take territory: Territory, take grid: Grid?) -> Sampler? {
   claim (result is none) == source_patches(territory).is_empty()
   claim if result is some(sampler) {
-    identical(sampler.territory, territory) and identical(sampler.snapping, snapping)
+    identical(sampler.territory, territory) and identical(sampler.grid, grid)
   }
 
   layout = territory.layout
@@ -103,7 +83,7 @@ pub fn prepare(take territory: Territory, take snapping: Snapping?) -> Sampler? 
     if crops[index] is some(crop) { crop.weight() } else { layout.patches[index].element.weight() }
   }))
 
-  Sampler { territory, sources, crops, lottery, snapping }
+  Sampler { territory, sources, crops, lottery, grid }
 }
 
 fn crop_of(element: Element, range: Bounds?, fit: Fit) -> Frozen<Crop>? {
@@ -201,33 +181,14 @@ fn Sampler.attempt(
 
   drawn = @sources[@lottery.pick(choice)]
   var spot = try @territory.settle(drawn, try @draw(drawn, numbers), edit scratch)
-  if @snapping is some(snapping) {
+  if @grid is some(grid) {
     spec before = spot
-    spot = try snapping.snap(spot, @territory, edit scratch)
+    spot = try @territory.snap(spot, grid, edit scratch)
     proof snapping_keeps_rights(self, before, spot)
   }
 
   patch = @territory.layout.patches[spot.patch]
   Sample { point: spot.point, piece: patch.piece, part: patch.part }
-}
-
-// Returns none if the grid's nearest point isn't in the region. It may be in another piece.
-fn Snapping.snap(self, spot: Spot, territory: Territory, edit scratch: Scratch) -> Spot? {
-  proved require 0 <= spot.patch < territory.layout.patches.size
-
-  claim if result is some(after) { @grid.has(after.point) and @moves(territory, spot, after) }
-  claim if result is none { @loses(territory, spot) }
-
-  point = @grid.snap(spot.point)
-  patch = territory.layout.patches[spot.patch]
-  if @is_too_fine(patch, spot.point, point) { return Spot { ..spot, point } }
-  Spot { patch: try territory.home_of(point, patch.margin, edit scratch), point }
-}
-
-// Whether the step left a point as it was by being too fine. One that was drawn right on a coarser
-// grid may well be on an edge.
-fn Snapping.is_too_fine(self, patch: Patch, before: Point, after: Point) -> Bool {
-  after == before and @grid.step <= snap_share * patch.rounding
 }
 
 fn Sampler.draw(self, index: Int, numbers: [Fraction; 4]) -> Point? {

@@ -9,7 +9,7 @@ part of territory
 pub data Spot { patch: Int, point: Point }
 
 // The lists that an attempt fills, which a request reuses so that its attempts don't allocate.
-// Nothing in them is good from one call of `settle` or `home_of` to the next. Only those two take a
+// Nothing in them is good from one call of `settle` or `snap` to the next. Only those two take a
 // whole Scratch, and they pass each helper just the lists that it reads or overwrites.
 pub data Scratch {
   // The patches at the point. `find_holders` fills it, and `is_left` then drops those that make no

@@ -1,15 +1,17 @@
 // A region that's been broken into patches, with all that it takes to judge a point of one. This
 // file builds it, and its parts do the judging, starting from settling.stet.
 
-part hiding, holders, interior, landing, limits, rivals, settling, stakes
-part makeup, ownership, ownership_proved
+part hiding, holders, interior, limits, rivals, settling, snapping, stakes
+part makeup, ownership, ownership_proved, snapping_proved
 
 import vectors { vec3 }
+import ../geometry/element { Element }
+import ../geometry/grid { Grid }
 import ../geometry/measures { Bounds, Point }
-import ../geometry/rounding { bare_gap_of, gap_of, margin_of }
+import ../geometry/rounding { bare_gap_of, gap_of, margin_of, snap_share }
 import ../geometry/shape { Part, Shape, has_size, plane_setter }
 import ./extents { Extent, extents_of }
-import ./layout { Hits, Layout, Patch, Piece, is_clear, is_held, is_in_pieces }
+import ./layout { Hits, Layout, Patch, Piece, is_clear, is_held, is_in_pieces, is_near }
 import ./mask { Mask }
 import ./term { Term, has_within, shapes_before, shapes_of }
 import ./roles { Role, first_source, is_live, is_nearest, is_source }
