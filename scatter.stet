@@ -41,7 +41,7 @@ pub type Region { pub readonly dimension: Dimension, terms: List<Term>, roles: L
   claim @roles.first() == :kept
   // No points come from a mask of higher dimension.
   claim every i, term in @terms {
-    if term is :mask(_, _) { @roles[i] != :kept }
+    if term is :higher_mask(_, _) { @roles[i] != :kept }
   }
   // No region mixes dimensions, however it was built.
   claim every term in @terms { has_dimension(term, @dimension) }
@@ -218,7 +218,7 @@ fn Region.lowered_to(take self, dimension: Dimension) -> (List<Term>, List<Role>
   proved require dimension <= @dimension
 
   if dimension == @dimension { return (take @terms, take @roles) }
-  ([:mask(take @terms, take @roles)], [:kept])
+  ([:higher_mask(take @terms, take @roles)], [:kept])
 }
 
 // Whether `masked` has the region's terms and then the mask's, which play this role.
@@ -229,7 +229,7 @@ spec fn is_masked(masked: Region, region: Region, mask: Region, role: Role) -> B
         and identical(masked.terms, region.terms + mask.terms)
     } else {
       is_joined(masked.roles, region.roles, [:kept], role)
-        and identical(masked.terms, region.terms + [Term.mask(mask.terms, mask.roles)])
+        and identical(masked.terms, region.terms + [Term.higher_mask(mask.terms, mask.roles)])
     }
 }
 

@@ -18,11 +18,11 @@ pub fn Extent.within(self, other: Extent) -> Extent {
   Extent { bounds, margin: max(@margin, other.margin) }
 }
 
-// Returns each term's extent within `room`. `masks` are the terms' nearest masks, and `measure`
+// Returns each term's extent within `room`. `mask_heads` are as a Layout has them, and `measure`
 // finds the extent of the part of one term that's in a smaller room.
 pub fn extents_of(
   roles: [Role],
-  masks: [Size],
+  mask_heads: [Size],
   room: Extent,
   measure: fn(Size, Extent) -> Extent,
 ) -> List<Extent> {
@@ -36,7 +36,10 @@ pub fn extents_of(
     before = copy extents
     var by_head = List.filled(roles.size, Extent {})
     for term, role in reverse roles {
-      if by_head.get(masks[term]) is some(mask) { narrow(edit extents[term], term, mask, measure) }
+      if by_head.get(mask_heads[term]) is some(mask) {
+        narrow(edit extents[term], term, mask, measure)
+      }
+
       if role is :masks(_, head) { by_head[head] = by_head[head].union(extents[term]) }
     }
 

@@ -71,9 +71,9 @@ fn Territory.finds_layers(
 ) -> Bool {
   claim result == @is_layered(earlier, point, margin)
 
-  if not @masks.is_empty() { return true }
+  if not @higher_masks.is_empty() { return true }
   may_differ = earlier.any(rival => {
-    (@layout.has_cutters or @has_interior(rival))
+    (@layout.has_cutters_or_masks or @has_interior(rival))
       and @layout.patches[rival].element.foot(point) is not none
   })
 

@@ -27,9 +27,9 @@ fn Territory.widest_of(self, holders: [Int]) -> F64 {
 
 // Drops the zones whose masks fail `holds`. Callers pass that in and prove the outcome themselves,
 // since a mask calls `contains` in turn, and a claim here could not mention it.
-fn Territory.keep_passed(self, edit holders: List<Int>, holds: fn(Mask) -> Bool) {
+fn Territory.keep_passed(self, edit holders: List<Int>, holds: fn(HigherMask) -> Bool) {
   holders.retain(holder => {
-    mask = @masks.get(@layout.patches[holder].term) else return true
+    mask = @higher_masks.get(@layout.patches[holder].term) else return true
     holds(mask)
   })
 }

@@ -5,7 +5,7 @@ import ../geometry/measures { Bounds, Point }
 import ../geometry/rounding { gap_of }
 import ../geometry/shape { Part }
 import ./box_index { BoxIndex, do_meet }
-import ./roles { Role, are_masks_of, first_source, is_left, is_source, nearest_masks, owner }
+import ./roles { Role, are_mask_heads_of, first_source, is_left, is_source, mask_heads_of, owner }
 
 // One of the caller's shapes. geometry/rounding.stet says what its rounding and its margin are.
 pub data Piece { term: Size, rounding: F64, margin: F64, parts: List<Part> }
@@ -24,16 +24,15 @@ pub type Layout {
   // These are in the order of their pieces, and so of their terms.
   pub readonly patches: List<Patch>,
   pub readonly roles: List<Role>,
-  // The first term of each term's nearest mask.
-  pub readonly masks: List<Size>,
-  // Whether any term cuts or masks another.
-  pub readonly has_cutters: Bool,
+  // For each term, the first term of the nearest mask that it's `within`.
+  pub readonly mask_heads: List<Size>,
+  pub readonly has_cutters_or_masks: Bool,
   pub readonly pieces: ProofOnly<List<Piece>>,
   index: BoxIndex,
 }
   claim are_patches_of(@patches, @pieces)
-  claim are_masks_of(@masks, @roles)
-  claim @has_cutters == any role in @roles { role is not :kept }
+  claim are_mask_heads_of(@mask_heads, @roles)
+  claim @has_cutters_or_masks == any role in @roles { role is not :kept }
   claim @index.boxes.size == @patches.size
   claim every i, patch in @patches { identical(@index.boxes[i], patch.box()) }
 
@@ -143,12 +142,12 @@ pub fn Layout.new(pieces: [Piece], take roles: List<Role>) -> Layout {
   }
 
   index = BoxIndex.new(patches.map(patch => patch.box()))
-  has_cutters = roles.any(role => role is not :kept)
-  masks = nearest_masks(roles)
-  Layout { patches, roles, masks, has_cutters, pieces: proof_only(pieces), index }
+  has_cutters_or_masks = roles.any(role => role is not :kept)
+  mask_heads = mask_heads_of(roles)
+  Layout { patches, roles, mask_heads, has_cutters_or_masks, pieces: proof_only(pieces), index }
 }
 
-pub fn Layout.has_masks(self) -> Bool { @roles.any(role => role is :masks(_, _)) }
+pub fn Layout.has_within(self) -> Bool { @roles.any(role => role is :masks(_, _)) }
 
 pub fn Layout.patches_of(self, term: Size) -> [Patch] {
   from = @patches.partition_point(patch => patch.term < term)
@@ -206,7 +205,7 @@ pub fn Layout.owner(self, edit hits: Hits) -> Size? {
   claim result == first_source(@roles, @terms_of(hits.patches))
 
   @list_terms(edit hits)
-  owner(@roles, @masks, hits.terms)
+  owner(@roles, @mask_heads, hits.terms)
 }
 
 // Whether a term is kept, holds the point and isn't cut away there.
@@ -215,7 +214,7 @@ pub fn Layout.leaves(self, term: Size, edit hits: Hits) -> Bool {
   claim result == is_source(@roles, @terms_of(hits.patches), 0, term)
 
   @list_terms(edit hits)
-  is_left(@roles, @masks, hits.terms, term)
+  is_left(@roles, @mask_heads, hits.terms, term)
 }
 
 fn Layout.list_terms(self, edit hits: Hits) {

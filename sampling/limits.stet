@@ -25,8 +25,8 @@ pub fn Territory.limited(take self, is_solid: Bool, tolerance: F64) -> Territory
 }
 
 pub fn Territory.needs_limits(self) -> Bool {
-  @layout.has_masks()
-    or @interiors.any(interior => interior is some(own) and own.layout.has_masks())
+  @layout.has_within()
+    or @interiors.any(interior => interior is some(own) and own.layout.has_within())
 }
 
 pub proof fn only_within_needs_limits(
@@ -97,7 +97,7 @@ fn Territory.flattest_radius(self) -> F64 {
   for patch in @layout.patches { radius = max(radius, patch.element.flattest_radius()) }
 
   // allow(deep-input): each level has a higher dimension.
-  for _, mask in @masks { radius = max(radius, mask.territory.flattest_radius()) }
+  for _, mask in @higher_masks { radius = max(radius, mask.territory.flattest_radius()) }
   radius
 }
 
@@ -112,7 +112,7 @@ fn Territory.piece_extents(self, padding: Padding) -> List<Extent> {
   for term, extent in extents {
     patches = @layout.patches_of(term)
     if @interiors[term] is some(interior) {
-      room = if @layout.masks[term] < extents.size { extent } else { everywhere }
+      room = if @layout.mask_heads[term] < extents.size { extent } else { everywhere }
       inner = interior.extents(room, padding)
       for patch in patches {
         found[patch.piece] = inner[patch.piece - interior.first_piece]
@@ -126,11 +126,11 @@ fn Territory.piece_extents(self, padding: Padding) -> List<Extent> {
 }
 
 fn Territory.extents(self, room: Extent, padding: Padding) -> List<Extent> {
-  extents_of(@layout.roles, @layout.masks, room, (term, own) => @measure(term, own, padding))
+  extents_of(@layout.roles, @layout.mask_heads, room, (term, own) => @measure(term, own, padding))
 }
 
 fn Interior.extents(self, room: Extent, padding: Padding) -> List<Extent> {
-  extents_of(@layout.roles, @layout.masks, room, (term, own) => {
+  extents_of(@layout.roles, @layout.mask_heads, room, (term, own) => {
     extent_of(@layout.patches_of(term), own, padding)
   })
 }
@@ -147,7 +147,7 @@ fn Territory.measure(self, term: Size, room: Extent, padding: Padding) -> Extent
   }
 
   extent = extent_of(@layout.patches_of(term), room, padding)
-  mask = @masks.get(term) else return extent
+  mask = @higher_masks.get(term) else return extent
 
   // A mask of higher dimension also holds points that are a step away from it.
   Extent { bounds, margin } = widened(extent, mask.territory.layout)

@@ -8,7 +8,7 @@ pub spec fn Territory.is_made_of(self, terms: [Term], roles: [Role], tolerance: 
     and has_pieces(@layout.pieces, terms, terms.size, tolerance)
     and @interiors.size == terms.size
     and (every term in 0..terms.size { is_interior_of(@interiors[term], terms, term, tolerance) })
-    and has_masks_of(@masks, terms, terms.size, tolerance)
+    and has_higher_masks_of(@higher_masks, terms, terms.size, tolerance)
     and @is_tiled == (terms is [only] and only.is_tiled())
 }
 
@@ -17,14 +17,19 @@ pub spec fn Territory.has_same_makeup(self, other: Territory) -> Bool {
 }
 
 // Whether these are just the masks of the first `count` terms, each made of its own terms.
-spec fn has_masks_of(masks: Map<Size, Mask>, terms: [Term], count: Int, tolerance: F64) -> Bool {
+spec fn has_higher_masks_of(
+  higher_masks: Map<Size, HigherMask>,
+  terms: [Term],
+  count: Int,
+  tolerance: F64,
+) -> Bool {
   opaque
 
-  (every term, _ in masks { term < count and terms.get(term) is some(:mask(_, _)) })
+  (every term, _ in higher_masks { term < count and terms.get(term) is some(:higher_mask(_, _)) })
     and every term, content in terms {
-      if term < count and content is :mask(inner, roles) {
+      if term < count and content is :higher_mask(inner, roles) {
         Size.of(term) is some(key)
-          and masks.get(key) is some(mask)
+          and higher_masks.get(key) is some(mask)
           and mask.territory.is_made_of(inner, roles, tolerance)
       }
     }
@@ -36,7 +41,7 @@ spec fn has_pieces(pieces: [Piece], terms: [Term], count: Int, tolerance: F64) -
   every term in 0..min(count, terms.size) {
     every index, shape in shapes_of(terms[term]) {
       pieces.get(shapes_before(terms, term) + index) is some(piece)
-        and if terms[term] is :mask(_, _) {
+        and if terms[term] is :higher_mask(_, _) {
           piece.term == term
         } else {
           is_piece_of(piece, shape, term, terms[term] is :boundary(_, _), tolerance)
@@ -83,7 +88,7 @@ pub proof fn patch_is_from_its_shape(
 ) {
   require territory.is_made_of(terms, roles, tolerance),
     is_in_pieces(patch, territory.layout.pieces)
-  require terms.get(patch.term) is not some(:mask(_, _))
+  require terms.get(patch.term) is not some(:higher_mask(_, _))
 
   claim terms.get(patch.term) is some(term)
     and shapes_of(term).get(patch.piece - shapes_before(terms, patch.term)) is some(shape)
@@ -111,7 +116,7 @@ pub proof fn every_part_has_a_patch(
   require territory.is_made_of(terms, roles, tolerance)
 
   claim every number, term in terms {
-    term is :mask(_, _) or every index, shape in shapes_of(term) {
+    term is :higher_mask(_, _) or every index, shape in shapes_of(term) {
       every part in parts_of(shape, term is :boundary(_, _)) {
         any patch in territory.layout.patches {
           patch.term == number and stands_for(patch, shapes_before(terms, number) + index, part)

@@ -86,9 +86,9 @@ spec fn Territory.is_earlier(self, rival: Int, drawn: Int) -> Bool {
 spec fn Territory.is_layered(self, earlier: [Int], point: Point, margin: F64) -> Bool {
   opaque
 
-  if not @masks.is_empty() { return true }
+  if not @higher_masks.is_empty() { return true }
   may_differ = any rival in earlier {
-    (@layout.has_cutters or @is_rim(rival))
+    (@layout.has_cutters_or_masks or @is_rim(rival))
       and @layout.patches.get(rival) is some(patch)
       and patch.element.foot(point) is not none
   }
@@ -103,7 +103,7 @@ spec fn Territory.stakes_at(self, index: Int, point: Point) -> [Int] {
 
   holders = @layout.holders(point, @layout.patches[index].margin, index)
   stakes = @with_stakes(holders, point, @margin_at(index, point))
-  if @masks.is_empty() { return stakes }
+  if @higher_masks.is_empty() { return stakes }
   @passed(stakes, point, @layout.patches[index].margin, :unsnapped)
 }
 
@@ -125,7 +125,7 @@ spec fn Territory.is_passed(self, index: Int, point: Point, margin: F64, kind: P
   opaque
 
   patch = @layout.patches.get(index) else return false
-  mask = @masks.get(patch.term) else return true
+  mask = @higher_masks.get(patch.term) else return true
   if kind is :snapped { mask.holds_snapped(point, margin) } else { mask.holds(point, margin) }
 }
 
@@ -200,7 +200,7 @@ spec fn Territory.comes_before(self, rival: Int, drawn: Int, point: Point, margi
     and @stake_at(drawn, point, margin) is some(ours)
     and theirs.faces_with(ours)
     and (theirs.outranks(ours) or (not ours.outranks(theirs) and rival < drawn))
-    and (not @layout.has_cutters or @stands_across(rival, point))
+    and (not @layout.has_cutters_or_masks or @stands_across(rival, point))
 }
 
 spec fn Territory.margin_at(self, index: Int, point: Point) -> F64 {

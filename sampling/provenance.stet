@@ -45,7 +45,7 @@ pub proof fn no_part_is_left_out(
 ) {
   require territory.is_made_of(terms, roles, tolerance), not territory.has_limits()
   require every i, term in terms {
-    if term is :mask(_, _) { roles.get(i) != :kept }
+    if term is :higher_mask(_, _) { roles.get(i) != :kept }
   }
 
   claim has_every_part(territory.layout, source_patches(territory), terms, roles)
@@ -154,7 +154,7 @@ pub spec fn is_truly_labeled(
 
 pub spec fn is_made_of(sampler: Sampler, terms: [Term], roles: [Role], tolerance: F64) -> Bool {
   sampler.territory.is_made_of(terms, roles, tolerance) and every i, term in terms {
-    if term is :mask(_, _) { roles.get(i) != :kept }
+    if term is :higher_mask(_, _) { roles.get(i) != :kept }
   }
 }
 

@@ -126,7 +126,8 @@ fn Territory.loses_to(
   theirs = @stake(rival, foot, their_margin, edit across) else return false
   theirs.faces_with(ours)
     and (theirs.outranks(ours) or (not ours.outranks(theirs) and rival < drawn))
-    and (not @layout.has_cutters or @is_left_across(rival, point, edit across, edit beside))
+    and (not @layout.has_cutters_or_masks
+      or @is_left_across(rival, point, edit across, edit beside))
 }
 
 // Whether they're within 60 degrees. If not, they're two sides of a wall, a gap or a corner, and

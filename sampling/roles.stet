@@ -9,7 +9,7 @@
 // roles_proved.stet shows that this gives all three their usual meanings.
 
 // A term cuts or masks the terms in `from..to`, which all come before it. A mask is all the terms
-// that have the same role, and the first of them is term `to`.
+// that have the same role, and the first of them, its *head*, is term `to`.
 pub type Role = kept | cuts(Size, Size) | masks(Size, Size)
 
 pub fn unite(edit roles: List<Role>, other: [Role]) {
@@ -43,13 +43,13 @@ fn append(edit roles: List<Role>, other: [Role], in_place_of_kept: Role) {
   }
 }
 
-// Returns the first term of each term's nearest mask, or `roles.size` for a term that has none.
-pub fn nearest_masks(roles: [Role]) -> List<Size> {
-  claim are_masks_of(result, roles)
+// Returns the head of each term's nearest mask, or `roles.size` for a term that has none.
+pub fn mask_heads_of(roles: [Role]) -> List<Size> {
+  claim are_mask_heads_of(result, roles)
 
-  var masks: List<Size> = List.filled(roles.size, roles.size)
+  var mask_heads: List<Size> = List.filled(roles.size, roles.size)
   for term in reverse 0..roles.size {
-    invariant every done in term..roles.size { is_nearest(roles, masks[done], done) }
+    invariant every done in term..roles.size { is_nearest(roles, mask_heads[done], done) }
 
     var head: Size = term + 1
     while roles.get(head) is some(role)
@@ -59,39 +59,39 @@ pub fn nearest_masks(roles: [Role]) -> List<Size> {
       decreases roles.size - head
 
       // A later mask of this term is also one of every term in between.
-      head = masks[head]
+      head = mask_heads[head]
     }
 
-    masks[term] = head
+    mask_heads[term] = head
   }
 
-  masks
+  mask_heads
 }
 
 // Returns the first kept term that's live at a point, or none if the point is outside the region.
 // `holders` are the terms that hold the point, in ascending order, with or without repeats.
-pub fn owner(roles: [Role], masks: [Size], holders: [Size]) -> Size? {
-  proved require are_masks_of(masks, roles)
+pub fn owner(roles: [Role], mask_heads: [Size], holders: [Size]) -> Size? {
+  proved require are_mask_heads_of(mask_heads, roles)
   require every i in 1..holders.size { holders[i - 1] <= holders[i] }
 
   claim result == first_source(roles, holders)
 
-  owner_from(roles, masks, holders, 0)
+  owner_from(roles, mask_heads, holders, 0)
 }
 
 // Whether a term is kept and is live at a point.
-pub fn is_left(roles: [Role], masks: [Size], holders: [Size], term: Size) -> Bool {
-  proved require are_masks_of(masks, roles)
+pub fn is_left(roles: [Role], mask_heads: [Size], holders: [Size], term: Size) -> Bool {
+  proved require are_mask_heads_of(mask_heads, roles)
   require every i in 1..holders.size { holders[i - 1] <= holders[i] }
 
   claim result == is_source(roles, holders, 0, term)
 
-  owner_from(roles, masks, holders, term) == term
+  owner_from(roles, mask_heads, holders, term) == term
 }
 
 // Leaves out the terms before `start`, which can't cut or mask any of the others.
-fn owner_from(roles: [Role], masks: [Size], holders: [Size], start: Size) -> Size? {
-  proved require are_masks_of(masks, roles)
+fn owner_from(roles: [Role], mask_heads: [Size], holders: [Size], start: Size) -> Size? {
+  proved require are_mask_heads_of(mask_heads, roles)
   require every i in 1..holders.size { holders[i - 1] <= holders[i] }
 
   claim if result is some(term) { start <= term and is_source(roles, holders, 0, term) }
@@ -141,7 +141,7 @@ fn owner_from(roles: [Role], masks: [Size], holders: [Size], start: Size) -> Siz
     }
 
     // In a long chain of masks, the nearest is the last that was found.
-    head = masks[term]
+    head = mask_heads[term]
     if roles.get(head) is some(needed)
         and maskers.find_last_where(later => later >= head and roles[later] == needed) is none {
       continue
@@ -186,10 +186,10 @@ pub spec fn is_nearest(roles: [Role], head: Int, term: Int) -> Bool {
     and every nearer in term + 1..head { not starts_mask(roles, nearer, term) }
 }
 
-pub spec fn are_masks_of(masks: [Size], roles: [Role]) -> Bool {
+pub spec fn are_mask_heads_of(mask_heads: [Size], roles: [Role]) -> Bool {
   opaque
 
-  masks.size == roles.size and every term, head in masks { is_nearest(roles, head, term) }
+  mask_heads.size == roles.size and every term, head in mask_heads { is_nearest(roles, head, term) }
 }
 
 pub spec fn is_source(roles: [Role], holders: [Size], base: Int, term: Int) -> Bool {

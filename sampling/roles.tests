@@ -49,14 +49,14 @@ test "the flat list means what the tree does, for every tree of up to six terms"
   terms = each(1..=6)
   for tree in all_trees(terms) {
     roles = roles_of(tree)
-    masks = nearest_masks(roles)
+    mask_heads = mask_heads_of(roles)
     for bits in 0..(1 << terms) {
       var holders = List<Size>(), next: Size = 0
       for term in 0..terms {
         if ((bits >> term) & 1) == 1 { holders.push(term) }
       }
 
-      expect owner(roles, masks, holders) == plain_owner(tree, holders, edit next)
+      expect owner(roles, mask_heads, holders) == plain_owner(tree, holders, edit next)
     }
   }
 }

@@ -84,7 +84,7 @@ fn Territory.is_left(
   claim result == @stands(index, point)
 
   @keep_stakes(edit holders.patches, index, point, margin, edit beside)
-  if not @masks.is_empty() {
+  if not @higher_masks.is_empty() {
     proof stand_ins_pass(
       self,
       holders.patches,

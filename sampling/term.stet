@@ -4,13 +4,16 @@ import ./roles { Role }
 
 // What a region combines: a shape, the boundary of a combination of shapes, or a mask that's a
 // whole region of a higher dimension. So terms nest at most three deep.
-pub type Term = whole(Shape) | boundary(List<Shape>, List<Role>) | mask(List<Term>, List<Role>)
+pub type Term =
+  | whole(Shape)
+  | boundary(List<Shape>, List<Role>)
+  | higher_mask(List<Term>, List<Role>)
 
 pub spec fn shapes_of(term: Term) -> [Shape] {
   match term {
     :whole(shape) => [shape]
     :boundary(shapes, _) => shapes
-    :mask(terms, _) => shapes_in(terms, terms.size)
+    :higher_mask(terms, _) => shapes_in(terms, terms.size)
   }
 }
 
@@ -29,7 +32,7 @@ pub fn Term.shape_count(self) -> Int {
   match self {
     :whole(_) => 1
     :boundary(shapes, _) => shapes.size
-    :mask(terms, _) => {
+    :higher_mask(terms, _) => {
       var count = 0
       for done, inner in terms {
         invariant count == shapes_in(terms, done).size
@@ -58,7 +61,7 @@ pub spec fn has_dimension(term: Term, dimension: Int) -> Bool {
     :whole(shape) => dimension_of(shape.form) == dimension
     :boundary(shapes, _) => dimension < 3
       and every shape in shapes { dimension_of(shape.form) == dimension + 1 }
-    :mask(terms, _) => any higher in dimension + 1..4 {
+    :higher_mask(terms, _) => any higher in dimension + 1..4 {
       every inner in terms { has_dimension(inner, higher) }
     }
   }
@@ -79,7 +82,7 @@ pub spec fn is_moved(after: Term, before: Term, transform: Transform) -> Bool {
       and same_roles == roles
       and moved.size == shapes.size
       and every i in 0..shapes.size { is_shape_moved(moved[i], shapes[i], transform) }
-    :mask(terms, roles) => after is :mask(moved, same_roles)
+    :higher_mask(terms, roles) => after is :higher_mask(moved, same_roles)
       and same_roles == roles
       and moved.size == terms.size
       and every i in 0..terms.size { is_moved(moved[i], terms[i], transform) }
@@ -101,7 +104,7 @@ pub fn Term.transform(edit self, transform: Transform) {
       shape.placement = shape.placement.followed_by(transform)
     }
     // allow(deep-input): each level has a higher dimension.
-    :mask(terms, _) => for edit inner in terms { inner.transform(transform) }
+    :higher_mask(terms, _) => for edit inner in terms { inner.transform(transform) }
   }
 }
 
@@ -111,7 +114,7 @@ pub fn Term.is_in_range(self) -> Bool {
   match self {
     :whole(shape) => shape.is_in_range()
     :boundary(shapes, _) => shapes.all(shape => shape.is_in_range())
-    :mask(terms, _) => {
+    :higher_mask(terms, _) => {
       var are_all = true
       for done, inner in terms {
         invariant are_all == every shape in shapes_in(terms, done) { shape.is_in_range() }
@@ -131,6 +134,6 @@ pub fn Term.is_tiled(self) -> Bool {
   match self {
     :whole(shape) => shape.is_tiled()
     :boundary(shapes, _) => shapes is [only] and only.is_convex()
-    :mask(_, _) => false
+    :higher_mask(_, _) => false
   }
 }

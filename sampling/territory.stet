@@ -11,8 +11,8 @@ import ../geometry/measures { Bounds, Point }
 import ../geometry/rounding { bare_gap_of, gap_of, margin_of, snap_share }
 import ../geometry/shape { Part, Shape, has_size, plane_setter }
 import ./extents { Extent, extents_of }
+import ./higher_mask { HigherMask }
 import ./layout { Hits, Layout, Patch, Piece, is_clear, is_held, is_in_pieces, is_near }
-import ./mask { Mask }
 import ./term { Term, has_within, shapes_before, shapes_of }
 import ./roles { Role, first_source, is_live, is_nearest, is_source }
 import ./roles_proved { only_members_matter }
@@ -22,8 +22,8 @@ pub type Territory {
   pub readonly layout: Layout,
   // There's one for each term, unless all of that term's patches count.
   interiors: List<Interior?>,
-  // These are the masks of higher dimension, by their terms.
-  masks: Map<Size, Mask>,
+  // The masks of higher dimension, by the numbers of their terms.
+  higher_masks: Map<Size, HigherMask>,
   // There's one for each piece, or else there are none.
   limits: List<Limit> = [],
   // Whether every point that's drawn counts, so that there's no need to search.
@@ -33,7 +33,7 @@ pub type Territory {
 pub fn Territory.new(terms: [Term], take roles: List<Role>, tolerance: F64) -> Territory {
   claim result.is_made_of(terms, roles, tolerance) and not result.has_limits()
 
-  var pieces = List<Piece>(), interiors = List<Interior?>(), masks = Map<Size, Mask>()
+  var pieces = List<Piece>(), interiors = List<Interior?>(), higher_masks = Map<Size, HigherMask>()
   for term, content in terms {
     invariant pieces.size == shapes_before(terms, term) and interiors.size == term
 
@@ -74,8 +74,8 @@ pub fn Territory.new(terms: [Term], take roles: List<Role>, tolerance: F64) -> T
           pieces.push(rim_of(piece, shapes[index], term))
         }
       }
-      :mask(inner_terms, inner_roles) => {
-        mask = Mask.new(inner_terms, inner_roles, tolerance)
+      :higher_mask(inner_terms, inner_roles) => {
+        mask = HigherMask.new(inner_terms, inner_roles, tolerance)
         for index in 0..content.shape_count() {
           invariant every i in 0..index { pieces[before.size + i].term == term }
 
@@ -84,7 +84,7 @@ pub fn Territory.new(terms: [Term], take roles: List<Role>, tolerance: F64) -> T
         }
 
         interiors.push(none)
-        masks[term] = mask
+        higher_masks[term] = mask
       }
     }
 
@@ -92,7 +92,7 @@ pub fn Territory.new(terms: [Term], take roles: List<Role>, tolerance: F64) -> T
   }
 
   is_tiled = terms is [only] and only.is_tiled()
-  Territory { layout: Layout.new(pieces, roles), interiors, masks, is_tiled }
+  Territory { layout: Layout.new(pieces, roles), interiors, higher_masks, is_tiled }
 }
 
 fn piece_of(shape: Shape, term: Size, tolerance: F64) -> Piece {

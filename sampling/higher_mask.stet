@@ -18,7 +18,7 @@ import ./term { Term }
 import ./territory { Territory }
 import ./walls { Wall, Walls }
 
-pub type Mask { pub readonly territory: Territory, walls: Walls, tolerance: F64 }
+pub type HigherMask { pub readonly territory: Territory, walls: Walls, tolerance: F64 }
 
 // A step goes this share of the rounding past the widest gap that counts, and at a crease it goes
 // this far sideways for its length. They're odd numbers, so that it doesn't end on another wall.
@@ -33,16 +33,16 @@ const crease_sine = 1e-3
 // walls are only one if rounding could account for the angle between them.
 const snapped_crease_sine = 1e-9
 
-pub fn Mask.new(terms: [Term], roles: [Role], tolerance: F64) -> Mask {
+pub fn HigherMask.new(terms: [Term], roles: [Role], tolerance: F64) -> HigherMask {
   claim result.territory.is_made_of(terms, roles, tolerance)
 
   territory = Territory.new(terms, roles, tolerance)
-  Mask { walls: Walls.new(terms, territory.layout), territory, tolerance }
+  HigherMask { walls: Walls.new(terms, territory.layout), territory, tolerance }
 }
 
 // Returns the part that stands in for the mask, unless it has zero size. The tolerance is left out,
 // since a search adds it.
-pub fn Mask.zone(self) -> List<Part> {
+pub fn HigherMask.zone(self) -> List<Part> {
   layout = @territory.layout
   var bounds = Bounds.empty()
   for patch in layout.patches {
@@ -55,11 +55,11 @@ pub fn Mask.zone(self) -> List<Part> {
 }
 
 // The point may be `margin` from where it should be.
-pub fn Mask.holds(self, point: Point, margin: F64) -> Bool {
+pub fn HigherMask.holds(self, point: Point, margin: F64) -> Bool {
   @holds_on(@walls.at(point, margin), point, margin)
 }
 
-fn Mask.holds_on(self, walls: [Wall], point: Point, margin: F64) -> Bool {
+fn HigherMask.holds_on(self, walls: [Wall], point: Point, margin: F64) -> Bool {
   if walls.is_empty() { return @territory.contains(point, margin) }
 
   tie = Tie.new(walls, margin)
@@ -71,7 +71,7 @@ fn Mask.holds_on(self, walls: [Wall], point: Point, margin: F64) -> Bool {
 }
 
 // Like `holds`, for a solid mask and a point that was snapped.
-pub fn Mask.holds_snapped(self, point: Point, margin: F64) -> Bool {
+pub fn HigherMask.holds_snapped(self, point: Point, margin: F64) -> Bool {
   walls = @walls.at(point, margin)
   if walls.is_empty() or crease_of(walls, point, snapped_crease_sine) is none {
     return @holds_on(walls, point, margin)
@@ -92,7 +92,7 @@ pub fn Mask.holds_snapped(self, point: Point, margin: F64) -> Bool {
 }
 
 // Whether the mask holds what's on a facet, or really has the point on the edge of a thin part.
-fn Mask.has_facet(self, tie: Tie, wall: Wall, facet: Facet, point: Point) -> Bool {
+fn HigherMask.has_facet(self, tie: Tie, wall: Wall, facet: Facet, point: Point) -> Bool {
   Facet { middle, nearest } = facet
   normal = wall.normal(middle)
   if @is_beside(tie, wall, middle, [normal, -normal]) { return true }
@@ -132,7 +132,7 @@ fn ways_off(normal: Point, crease: Point?) -> List<Point> {
 }
 
 // Whether the mask lies in one of these directions from a wall.
-fn Mask.is_beside(self, tie: Tie, wall: Wall, point: Point, ways: [Point]) -> Bool {
+fn HigherMask.is_beside(self, tie: Tie, wall: Wall, point: Point, ways: [Point]) -> Bool {
   Tie { margin, step, nudge, .. } = tie
   foot = wall.foot(point)
   if ways.any(way => @has_both(point + way * step, foot + way * step, margin)) { return true }
@@ -145,22 +145,22 @@ fn Mask.is_beside(self, tie: Tie, wall: Wall, point: Point, ways: [Point]) -> Bo
 }
 
 // Whatever is thinner than a step still holds what's really inside it.
-fn Mask.surrounds(self, tie: Tie, wall: Wall, point: Point, ways: [Point]) -> Bool {
+fn HigherMask.surrounds(self, tie: Tie, wall: Wall, point: Point, ways: [Point]) -> Bool {
   near = point + @lift(tie, wall)
   ways.any(way => @has_both(near + way * tie.nudge, near - way * tie.nudge, tie.margin))
 }
 
 // A nudge from a boundary's crease leaves the point on the next face too. That face is judged by
 // steps along this one, so rounding would decide unless they were lifted off it.
-fn Mask.lift(self, tie: Tie, wall: Wall) -> Point {
+fn HigherMask.lift(self, tie: Tie, wall: Wall) -> Point {
   if @walls.is_solid { Point.zero() } else { wall.up * (tie.nudge / 2.0) }
 }
 
-fn Mask.has_both(self, a: Point, b: Point, margin: F64) -> Bool {
+fn HigherMask.has_both(self, a: Point, b: Point, margin: F64) -> Bool {
   @territory.contains(a, margin) and @territory.contains(b, margin)
 }
 
-fn Mask.is_in_term(self, term: Size, point: Point, margin: F64) -> Bool {
+fn HigherMask.is_in_term(self, term: Size, point: Point, margin: F64) -> Bool {
   var hits = Hits {}
   @territory.layout.find(point, margin, none, edit hits)
   hits.patches.any(index => @territory.layout.patches[index].term == term)
