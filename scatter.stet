@@ -14,7 +14,7 @@ import ./geometry/solid_mesh { corners_of, is_closed, uncanceled }
 import ./geometry/placement
 import ./problem
 import ./sampling/term { Term, has_dimension, has_within, is_moved, shapes_of }
-import ./sampling/territory { Territory, only_within_needs_limits }
+import ./sampling/territory { Territory, only_within_narrows }
 import ./sampling/lottery
 import ./sampling/roles { Role, intersect, is_joined, subtract, unite }
 import ./sampling/sampler
@@ -324,8 +324,8 @@ pub fn Region.prepare(self, tolerance: F64 = 0.0, step: F64 = 0.0) -> Sampler fa
   if step > 0.0 and not @can_snap() { fail :cannot_snap }
   if not @terms.all(term => term.is_in_range()) { fail :too_large }
   whole = Territory.new(@terms, @roles, tolerance)
-  proof only_within_needs_limits(whole, @terms, @roles, tolerance)
-  territory = whole.limited(@dimension == 3, tolerance)
+  proof only_within_narrows(whole, @terms, @roles, tolerance)
+  territory = whole.narrowed(@dimension == 3, tolerance)
   proof if not has_within(@terms, @roles) {
     sampler.no_part_is_left_out(territory, @terms, @roles, tolerance)
   }

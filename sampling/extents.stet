@@ -1,3 +1,5 @@
+// Measures how much room each term takes up, which is what windows are worked out from.
+//
 // A term's *extent* is a box around all the points where it holds a point and that matters. A
 // masked term only matters near its mask, and a mask or a cutter only near what it acts on, so each
 // narrows the other in turn.

@@ -15,15 +15,15 @@ fn Territory.list_earlier(self, drawn: Int, point: Point, holders: Hits, edit ea
 
   earlier.clear()
   earlier.extend(holders.patches)
-  earlier.retain(rival => @precedes(rival, drawn))
+  earlier.retain(other => @precedes(other, drawn))
 }
 
 // Whether a patch is kept and comes first. The rims of one boundary have an order of their own.
-fn Territory.precedes(self, rival: Int, drawn: Int) -> Bool {
-  claim result == @is_earlier(rival, drawn)
+fn Territory.precedes(self, other: Int, drawn: Int) -> Bool {
+  claim result == @is_earlier(other, drawn)
 
-  (theirs, ours) = (@layout.patches[rival].term, @layout.patches[drawn].term)
-  (theirs < ours or (theirs == ours and rival < drawn and not @has_interior(drawn)))
+  (theirs, ours) = (@layout.patches[other].term, @layout.patches[drawn].term)
+  (theirs < ours or (theirs == ours and other < drawn and not @has_interior(drawn)))
     and @layout.roles[theirs] is :kept
 }
 
@@ -48,14 +48,14 @@ fn Territory.is_covered(
   if earlier.is_empty() { return false }
   if @finds_layers(earlier, point, margin, edit beside) {
     return earlier.any(
-      rival => @is_in_reach(rival, point, margin)
-        and @is_left_across(rival, point, edit across, edit beside)
+      other => @is_near_window(other, point, margin)
+        and @is_left_across(other, point, edit across, edit beside)
     )
   }
 
   proof stand_ins_agree(self, holders.patches, @stakes_at(drawn, point))
   term = @layout.patches[drawn].term
-  @layout.owner(edit holders) != term or earlier.any(rival => @layout.patches[rival].term == term)
+  @layout.owner(edit holders) != term or earlier.any(other => @layout.patches[other].term == term)
 }
 
 // Whether the earlier patches may fare differently at their own points than at this one. They can't
@@ -72,9 +72,9 @@ fn Territory.finds_layers(
   claim result == @is_layered(earlier, point, margin)
 
   if not @higher_masks.is_empty() { return true }
-  may_differ = earlier.any(rival => {
-    (@layout.has_cutters_or_masks or @has_interior(rival))
-      and @layout.patches[rival].element.foot(point) is not none
+  may_differ = earlier.any(other => {
+    (@layout.has_cutters_or_masks or @has_interior(other))
+      and @layout.patches[other].element.foot(point) is not none
   })
 
   if not may_differ { return false }

@@ -10,7 +10,7 @@ type Interior {
   // The normal of its plane, if it's flat.
   up: Point,
   // There's one for each piece that's subtracted.
-  windows: List<Bounds?>,
+  cutter_windows: List<Bounds?>,
 }
 
 data Side { is_in_piece: Bool, owner: Size? }

@@ -13,7 +13,7 @@ pub spec fn Territory.is_made_of(self, terms: [Term], roles: [Role], tolerance: 
 }
 
 pub spec fn Territory.has_same_makeup(self, other: Territory) -> Bool {
-  identical(self, Territory { ..other, limits: @limits })
+  identical(self, Territory { ..other, within_windows: @within_windows })
 }
 
 // Whether these are just the masks of the first `count` terms, each made of its own terms.

@@ -50,36 +50,36 @@ spec fn Territory.is_hidden(self, drawn: Int, point: Point) -> Bool {
   if earlier.is_empty() {
     false
   } else if @is_layered(earlier, point, @margin_at(drawn, point)) {
-    any rival in earlier {
-      @may_reach(rival, point, @margin_at(drawn, point)) and @stands_across(rival, point)
+    any other in earlier {
+      @may_be_left_near(other, point, @margin_at(drawn, point)) and @stands_across(other, point)
     }
   } else {
     first_source(@layout.roles, @layout.terms_of(@stakes_at(drawn, point))) != patch.term
-      or any rival in earlier { @layout.patches.get(rival)?.term == patch.term }
+      or any other in earlier { @layout.patches.get(other)?.term == patch.term }
   }
 }
 
-spec fn Territory.may_reach(self, index: Int, point: Point, margin: F64) -> Bool {
+spec fn Territory.may_be_left_near(self, index: Int, point: Point, margin: F64) -> Bool {
   opaque
 
   patch = @layout.patches.get(index) else return false
-  limit = @limits.get(patch.piece) else return true
-  @is_tried(index, point) or limit.bounds.expand(gap_of(margin)).contains_point(point)
+  window = @within_windows.get(patch.piece) else return true
+  @is_tried(index, point) or window.bounds.expand(gap_of(margin)).contains_point(point)
 }
 
 spec fn Territory.earlier_holders(self, drawn: Int, point: Point) -> [Int] {
   require 0 <= drawn < @layout.patches.size
 
   holders = @layout.holders(point, @layout.patches[drawn].margin, drawn)
-  holders.filter(rival => @is_earlier(rival, drawn))
+  holders.filter(other => @is_earlier(other, drawn))
 }
 
-spec fn Territory.is_earlier(self, rival: Int, drawn: Int) -> Bool {
+spec fn Territory.is_earlier(self, other: Int, drawn: Int) -> Bool {
   opaque
 
-  @layout.patches.get(rival)?.term is some(theirs)
+  @layout.patches.get(other)?.term is some(theirs)
     and @layout.patches.get(drawn)?.term is some(ours)
-    and (theirs < ours or (theirs == ours and rival < drawn and not @is_rim(drawn)))
+    and (theirs < ours or (theirs == ours and other < drawn and not @is_rim(drawn)))
     and @layout.roles.get(theirs) == :kept
 }
 
@@ -87,9 +87,9 @@ spec fn Territory.is_layered(self, earlier: [Int], point: Point, margin: F64) ->
   opaque
 
   if not @higher_masks.is_empty() { return true }
-  may_differ = any rival in earlier {
-    (@layout.has_cutters_or_masks or @is_rim(rival))
-      and @layout.patches.get(rival) is some(patch)
+  may_differ = any other in earlier {
+    (@layout.has_cutters_or_masks or @is_rim(other))
+      and @layout.patches.get(other) is some(patch)
       and patch.element.foot(point) is not none
   }
 
@@ -157,9 +157,9 @@ spec fn Territory.rivals(self, drawn: Int, point: Point, margin: F64) -> [Int] {
 spec fn Territory.window_of(self, patch: Patch) -> Bounds? {
   opaque
 
-  if @limits.get(patch.piece) is some(limit) { return limit.bounds }
+  if @within_windows.get(patch.piece) is some(window) { return window.bounds }
   interior = try (try @interiors.get(patch.term))
-  try interior.windows.get(patch.piece - interior.first_piece)
+  try interior.cutter_windows.get(patch.piece - interior.first_piece)
 }
 
 spec fn Territory.is_tried(self, index: Int, point: Point) -> Bool {

@@ -36,14 +36,14 @@ pub spec fn has_kept_part(terms: [Term], roles: [Role]) -> Bool {
   }
 }
 
-// Only a limit can keep a part out of the lottery.
+// Only a `within` can keep a part out of the lottery.
 pub proof fn no_part_is_left_out(
   territory: Territory,
   terms: [Term],
   roles: [Role],
   tolerance: F64,
 ) {
-  require territory.is_made_of(terms, roles, tolerance), not territory.has_limits()
+  require territory.is_made_of(terms, roles, tolerance), not territory.is_narrowed()
   require every i, term in terms {
     if term is :higher_mask(_, _) { roles.get(i) != :kept }
   }

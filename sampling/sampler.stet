@@ -50,7 +50,8 @@ pub type Sampler {
   // This is none unless points are snapped.
   grid: Grid?,
 }
-  // Each patch of a kept term is in the lottery once, unless it's off limits, and no other one is.
+  // Each patch of a kept term is in the lottery once, unless it misses its window, and no other one
+  // is.
   claim @sources == source_patches(@territory)
   claim @crops.size == @territory.layout.patches.size
   claim every index, patch in @territory.layout.patches {
@@ -67,16 +68,16 @@ pub fn prepare(take territory: Territory, take grid: Grid?) -> Sampler? {
   layout = territory.layout
   var sources = List<Int>()
   for index, patch in layout.patches {
-    if layout.roles[patch.term] is :kept and not territory.is_off_limits(patch) {
+    if layout.roles[patch.term] is :kept and not territory.misses_window(patch) {
       sources.push(index)
     }
   }
 
-  fit: Fit = if territory.has_limits() { :close } else { :plain }
+  fit: Fit = if territory.is_narrowed() { :close } else { :plain }
   var crops: List<Frozen<Crop>?> = List.filled(layout.patches.size, none)
   for index in sources {
     patch = layout.patches[index]
-    crops[index] = crop_of(patch.element, territory.range_of(patch), fit)
+    crops[index] = crop_of(patch.element, territory.padded_window(patch), fit)
   }
 
   lottery = try Lottery.new(sources.map(index => {
@@ -86,10 +87,10 @@ pub fn prepare(take territory: Territory, take grid: Grid?) -> Sampler? {
   Sampler { territory, sources, crops, lottery, grid }
 }
 
-fn crop_of(element: Element, range: Bounds?, fit: Fit) -> Frozen<Crop>? {
+fn crop_of(element: Element, window: Bounds?, fit: Fit) -> Frozen<Crop>? {
   claim if result is some(crop) { is_crop_of(crop, element) }
 
-  Crop.new(element, try range, fit)
+  Crop.new(element, try window, fit)
 }
 
 // Returns exactly `count` independent, uniform points, or fails. Unless `max_attempts` is given,

@@ -1,7 +1,7 @@
 // A region that's been broken into patches, with all that it takes to judge a point of one. This
 // file builds it, and its parts do the judging, starting from settling.stet.
 
-part hiding, holders, interior, limits, rivals, settling, snapping, stakes
+part hiding, holders, interior, rivals, settling, snapping, stakes, windows, within_windows
 part makeup, ownership, ownership_proved, snapping_proved
 
 import vectors { vec3 }
@@ -10,13 +10,13 @@ import ../geometry/grid { Grid }
 import ../geometry/measures { Bounds, Point }
 import ../geometry/rounding { bare_gap_of, gap_of, margin_of, snap_share }
 import ../geometry/shape { Part, Shape, has_size, plane_setter }
+import ./cutter_windows { cutter_windows_of }
 import ./extents { Extent, extents_of }
 import ./higher_mask { HigherMask }
 import ./layout { Hits, Layout, Patch, Piece, is_clear, is_held, is_in_pieces, is_near }
 import ./term { Term, has_within, shapes_before, shapes_of }
 import ./roles { Role, first_source, is_live, is_nearest, is_source }
 import ./roles_proved { only_members_matter }
-import ./windows { windows_of }
 
 pub type Territory {
   pub readonly layout: Layout,
@@ -24,14 +24,14 @@ pub type Territory {
   interiors: List<Interior?>,
   // The masks of higher dimension, by the numbers of their terms.
   higher_masks: Map<Size, HigherMask>,
-  // There's one for each piece, or else there are none.
-  limits: List<Limit> = [],
+  // There's one for each piece if the region has a `within`, and otherwise there are none.
+  within_windows: List<WithinWindow> = [],
   // Whether every point that's drawn counts, so that there's no need to search.
   is_tiled: Bool,
 }
 
 pub fn Territory.new(terms: [Term], take roles: List<Role>, tolerance: F64) -> Territory {
-  claim result.is_made_of(terms, roles, tolerance) and not result.has_limits()
+  claim result.is_made_of(terms, roles, tolerance) and not result.is_narrowed()
 
   var pieces = List<Piece>(), interiors = List<Interior?>(), higher_masks = Map<Size, HigherMask>()
   for term, content in terms {
@@ -61,7 +61,7 @@ pub fn Territory.new(terms: [Term], take roles: List<Role>, tolerance: F64) -> T
               layout: Layout.new(enclosed, inner_roles),
               first_piece: pieces.size,
               up: plane_setter(shapes).placement.up(),
-              windows: windows_of(enclosed, inner_roles),
+              cutter_windows: cutter_windows_of(enclosed, inner_roles),
             }
           }
         )

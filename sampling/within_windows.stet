@@ -1,11 +1,12 @@
-// In a region that has a `within`, each piece is only tried in its extent.
+// Works out the windows of a region that has a `within`. Each piece's is its extent, which is
+// measured twice: with all the room for rounding, and with hardly any.
 
 part of territory
 
 // A piece is tried in `bounds`, which leave room for all that coincides with a mask. Its `core` is
 // found with far less room for rounding, and what reaches no more than `bare_gap` into that only
 // touches a mask.
-data Limit { bounds: Bounds, core: Bounds, bare_gap: F64 }
+data WithinWindow { bounds: Bounds, core: Bounds, bare_gap: F64 }
 
 // Extents leave room around shapes for a `fixed` distance, and for a `share` of their bare gap.
 data Padding { fixed: F64, share: F64, tolerance: F64 }
@@ -15,21 +16,21 @@ const least_share = 1.0 / 16.0
 
 fn Padding.around(self, margin: F64) -> F64 { @fixed + @share * bare_gap_of(margin, @tolerance) }
 
-// Gives each piece its limit, unless there's no `within` to set any.
-pub fn Territory.limited(take self, is_solid: Bool, tolerance: F64) -> Territory {
+// Gives each piece its window, unless there's no `within` to set any.
+pub fn Territory.narrowed(take self, is_solid: Bool, tolerance: F64) -> Territory {
   claim result.has_same_makeup(old self)
-  claim if not (old self).needs_limits() { identical(result, old self) }
+  claim if not (old self).needs_narrowing() { identical(result, old self) }
 
-  if @needs_limits() { @limits = @find_limits(is_solid, tolerance) }
+  if @needs_narrowing() { @within_windows = @find_within_windows(is_solid, tolerance) }
   self
 }
 
-pub fn Territory.needs_limits(self) -> Bool {
+pub fn Territory.needs_narrowing(self) -> Bool {
   @layout.has_within()
     or @interiors.any(interior => interior is some(own) and own.layout.has_within())
 }
 
-pub proof fn only_within_needs_limits(
+pub proof fn only_within_narrows(
   territory: Territory,
   terms: [Term],
   roles: [Role],
@@ -37,18 +38,18 @@ pub proof fn only_within_needs_limits(
 ) {
   require territory.is_made_of(terms, roles, tolerance)
 
-  claim if territory.needs_limits() { has_within(terms, roles) }
+  claim if territory.needs_narrowing() { has_within(terms, roles) }
 }
 
-pub fn Territory.has_limits(self) -> Bool { not @limits.is_empty() }
+pub fn Territory.is_narrowed(self) -> Bool { not @within_windows.is_empty() }
 
-fn Territory.find_limits(self, is_solid: Bool, tolerance: F64) -> List<Limit> {
+fn Territory.find_within_windows(self, is_solid: Bool, tolerance: F64) -> List<WithinWindow> {
   fixed = if is_solid { 0.0 } else { tolerance }
   cores = @piece_extents(Padding { fixed, share: least_share, tolerance })
   if is_solid {
     // Solids never coincide, so they need no more room than that, and half the gap will do.
     return cores.map(core => {
-      Limit {
+      WithinWindow {
         bounds: core.bounds,
         core: core.bounds,
         bare_gap: bare_gap_of(core.margin, tolerance) / 2.0,
@@ -59,7 +60,7 @@ fn Territory.find_limits(self, is_solid: Bool, tolerance: F64) -> List<Limit> {
   extents = @piece_extents(Padding { fixed: tolerance, share: 1.0, tolerance })
   radius = @flattest_radius()
   List.filled_by(extents.size, piece => {
-    limit_of(extents[piece], cores[piece].bounds, tolerance, radius)
+    window_from(extents[piece], cores[piece].bounds, tolerance, radius)
   })
 }
 
@@ -75,7 +76,7 @@ const round_spread = 16.0
 // radius that's as large as the coordinates, and no touch is taken to spread further.
 const widest_spread = 1e8
 
-fn limit_of(extent: Extent, core: Bounds, tolerance: F64, radius: F64) -> Limit {
+fn window_from(extent: Extent, core: Bounds, tolerance: F64, radius: F64) -> WithinWindow {
   (bounds, bare_gap) = (extent.bounds, bare_gap_of(extent.margin, tolerance))
 
   // Rounding widens bounds where straight shapes touch at a slant, and by its square root where a
@@ -85,7 +86,7 @@ fn limit_of(extent: Extent, core: Bounds, tolerance: F64, radius: F64) -> Limit 
     straight_spread * bare_gap + round_spread * (bare_gap * radius).sqrt(),
     widest_spread * bare_gap,
   )
-  Limit {
+  WithinWindow {
     bounds,
     core: if core.expand(spread).contains_bounds(bounds) { core } else { bounds },
     bare_gap,
@@ -175,65 +176,18 @@ fn kept_extent(layout: Layout, extents: [Extent]) -> Extent {
 fn extent_of(patches: [Patch], room: Extent, padding: Padding) -> Extent {
   if patches.is_empty() or room.bounds.is_empty() { return Extent {} }
   margin = max(room.margin, patches[0].margin)
-  window = room.bounds.expand(padding.around(margin))
+  padded = room.bounds.expand(padding.around(margin))
   var bounds = Bounds.empty()
-  for patch in patches { bounds = bounds.union(patch.element.bounds_in(window)) }
+  for patch in patches { bounds = bounds.union(patch.element.bounds_in(padded)) }
   Extent { bounds: bounds.expand(padding.around(margin)), margin }.within(room)
-}
-
-// Returns none if all of the patch is tried.
-fn Territory.window(self, patch: Patch) -> Bounds? {
-  claim identical(result, @window_of(patch))
-
-  if @limits.get(patch.piece) is some(limit) { return limit.bounds }
-  interior = try @interiors[patch.term]
-  interior.windows[patch.piece - interior.first_piece]
-}
-
-// Returns a box that has all the points of a patch that may count, with room for rounding, or none
-// if any may.
-pub fn Territory.range_of(self, patch: Patch) -> Bounds? {
-  if @limits.get(patch.piece) is some(limit) { return limit.bounds.expand(limit.bare_gap / 2.0) }
-  (try @window(patch)).expand(patch.margin)
-}
-
-// Whether a patch is tried at one of its points.
-fn Territory.tries(self, index: Int, point: Point) -> Bool {
-  claim result == @is_tried(index, point)
-
-  window = @window(@layout.patches[index]) else return true
-  window.contains_point(point)
-}
-
-// Returns false if a patch is masked away all around a point, as its limit shows. That saves a
-// search for each copy, where a region is masked by many shapes in turn and the results are united.
-fn Territory.is_in_reach(self, index: Int, point: Point, margin: F64) -> Bool {
-  claim result == @may_reach(index, point, margin)
-
-  limit = @limits.get(@layout.patches[index].piece) else return true
-  @tries(index, point) or limit.bounds.expand(gap_of(margin)).contains_point(point)
-}
-
-// Whether a patch misses its limit, or only touches it. To draw from just where it touches would
-// find points that only rounding lets in.
-pub fn Territory.is_off_limits(self, patch: Patch) -> Bool {
-  claim result == @is_left_out(patch)
-
-  @limits.get(patch.piece) is some(limit) and limit.excludes(patch)
-}
-
-pub spec fn Territory.is_left_out(self, patch: Patch) -> Bool {
-  opaque
-
-  @limits.get(patch.piece) is some(limit) and limit.excludes(patch)
 }
 
 // A core has a sixteenth of the room for rounding. So a touch at one point is 16 times shorter in
 // it if the shapes are straight, and 4 times if one is round. This is safely under both.
 const touch_shrinkage = 3.0
 
-fn Limit.excludes(self, patch: Patch) -> Bool {
-  Limit { bounds, core, bare_gap } = self
+fn WithinWindow.excludes(self, patch: Patch) -> Bool {
+  WithinWindow { bounds, core, bare_gap } = self
   (outer, inner) = (patch.element.bounds_in(bounds), patch.element.bounds_in(core))
   if outer.is_empty() { return true }
   if inner.is_empty() { return false }
