@@ -64,7 +64,8 @@ type Finding =
   | bystander
   | stake(Stake)
 
-fn Territory.take_steps(
+// A call of this adds about a hundredth to the work of drawing from a boundary.
+inline fn Territory.take_steps(
   self,
   rim: Int,
   point: Point,
