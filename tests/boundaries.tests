@@ -4,7 +4,8 @@ import scatter { Region }
 import vectors { vec2, vec3 }
 import extra/space
 import ./helpers {
-  box_mesh, draw, has_share, is_even, ones, origin, piece_has_share, stretch, tilt, turn, undo,
+  box_mesh, draw, has_share, is_even, ones, origin, piece_has_share, slab, stretch, tilt, turn,
+  undo,
 }
 
 test "a sphere isn't crowded at its poles" {
@@ -104,8 +105,7 @@ test "a tolerance closes a seam that inexact data leaves open" {
   pair =
     scatter.box(origin, ones).union(scatter.box(vec3(1.0 + 1e-7, 0.0, 0.0), vec3(2.0, 1.0, 1.0)))
   (tolerance, share) = each((0.0, 2.0 / 12.0), (1e-6, 0.0))
-  var rng = random.new(1)
-  samples = pair.boundary().prepare(tolerance).sample(edit rng, 5000)
+  samples = draw(pair.boundary(), 5000, tolerance)
   expect has_share(samples, share, p => p.x.is_near(1.0, 2e-7))
 }
 
@@ -158,8 +158,6 @@ test "a tiny polygon that was scaled up has its edge" {
   tile = scaled(scatter.rectangle(vec2(0.0, 0.0), vec2(1e-160, 1e-160)), 1e80, 2)
   expect has_share(draw(tile.boundary(), 1000), 0.25, p => p.y == 0.0)
 }
-
-fn slab(from: F64, to: F64) -> Region { scatter.box(vec3(from, 0.0, 0.0), vec3(to, 1.0, 1.0)) }
 
 test "a peg's surface is its own, and not that of the hole that it fills" {
   plate = scatter.box(vec3(1.0, -1.0, -1.0), ones * 2.0)

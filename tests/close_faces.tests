@@ -3,16 +3,9 @@
 
 import math { tau }
 import random
-import scatter { Region, Sample, Transform }
+import scatter { Region, Transform }
 import vectors { vec2, vec3 }
-import ./helpers { box_mesh, draw_briskly, has_share, ones, origin, tilt }
-
-fn edge_of(take region: Region, tolerance: F64, count: Size = 2000) -> List<Sample> {
-  var rng = random.new(1)
-  region.boundary().prepare(tolerance).sample(edit rng, count)
-}
-
-fn slab(from: F64, to: F64) -> Region { scatter.box(vec3(from, 0.0, 0.0), vec3(to, 1.0, 1.0)) }
+import ./helpers { attempt, box_mesh, draw, draw_briskly, has_share, ones, origin, slab, tilt }
 
 test "a brush stroke of many disks keeps its sides when there's a tolerance" {
   var stroke = scatter.disk(vec2(0.0, 0.0), 1.0)
@@ -20,13 +13,17 @@ test "a brush stroke of many disks keeps its sides when there's a tolerance" {
     stroke = stroke.union(scatter.disk(vec2(F64(i) / 50.0, 0.0), 1.0))
   }
 
-  expect has_share(edge_of(stroke, 1e-3, 1000), 4.0 / (4.0 + tau), p => 0.0 < p.x < 2.0)
+  expect has_share(
+    draw(stroke.boundary(), 1000, tolerance: 1e-3),
+    4.0 / (4.0 + tau),
+    p => 0.0 < p.x < 2.0,
+  )
 }
 
 test "three faces that are each a little past the last make one" {
   (tolerance, gap) = each((1e-6, 0.6e-6), (0.0, 2e-14))
   stairs = slab(0.0, 1.0).union(slab(0.0, 1.0 + gap)).union(slab(0.0, 1.0 + 2.0 * gap))
-  expect has_share(edge_of(stairs, tolerance), 1.0 / 6.0, p => p.x >= 1.0)
+  expect has_share(draw(stairs.boundary(), 2000, tolerance), 1.0 / 6.0, p => p.x >= 1.0)
 }
 
 test "a coat that's thinner than the tolerance doesn't take away the face under it" {
@@ -35,17 +32,21 @@ test "a coat that's thinner than the tolerance doesn't take away the face under 
     slab(1.0 + 0.999e-6, 1.0 + 1.001e-6),
     slab(1.0, 1.0 + 7e-7).union(slab(1.0 + 7e-7, 1.0 + 14e-7)),
   )
-  expect has_share(edge_of(slab(0.0, 1.0).union(coat), 1e-6), 1.0 / 6.0, p => p.x >= 1.0)
+  expect has_share(
+    draw(slab(0.0, 1.0).union(coat).boundary(), 2000, tolerance: 1e-6),
+    1.0 / 6.0,
+    p => p.x >= 1.0,
+  )
 }
 
 test "two faces that both coincide with a much larger piece's make one" {
   three = slab(0.0, 1.0).union(slab(0.0, 1.0 + 2e-13)).union(slab(-19.0, 1.0 + 1e-13))
-  expect has_share(edge_of(three, 0.0, 10_000), 1.0 / 82.0, p => p.x >= 1.0)
+  expect has_share(draw(three.boundary(), 10_000), 1.0 / 82.0, p => p.x >= 1.0)
 }
 
 test "a face counts once when only the one under it coincides with a much larger piece's" {
   three = slab(0.0, 1.0).union(slab(0.0, 1.0 + 2e-13)).union(slab(-19.0, 1.0 - 4.5e-13))
-  expect has_share(edge_of(three, 0.0, 10_000), 1.0 / 82.0, p => p.x > 0.999999)
+  expect has_share(draw(three.boundary(), 10_000), 1.0 / 82.0, p => p.x > 0.999999)
 }
 
 // A unit square whose right side has been built up and cut back. `cells` says which of the narrow
@@ -92,7 +93,7 @@ test "wherever the inside ends there's a face, and never more faces than there r
   columns.dedup()
 
   // Each of the other three sides is as long as a face.
-  near = edge_of(region, tolerance, 1000).count(sample => sample.point.x > 0.999999)
+  near = draw(region.boundary(), 1000, tolerance).count(sample => sample.point.x > 0.999999)
   faces = (3.0 * F64(near) / F64(1000 - near)).round()
   expect 1.0 <= faces <= F64(columns.size - 1)
 }
@@ -109,7 +110,7 @@ test "coats and cuts that are all within the tolerance leave exactly one face" {
   var rng = random.new(each(0..60))
   (tolerance, width, sizes) = each((1e-6, 0.08e-6, [1.0, 1.0, 1.0]), (0.0, 2e-15, [1.0, 4.0, 16.0]))
   region = any_stack(width, sizes, edit rng).region
-  expect has_share(edge_of(region, tolerance, 500), 0.25, p => p.x > 0.999999)
+  expect has_share(draw(region.boundary(), 500, tolerance), 0.25, p => p.x > 0.999999)
 }
 
 type Solid = box | mesh | ball
@@ -139,12 +140,7 @@ test "of any number of rims that all overlap, exactly one keeps each point" {
     offset = numbers[0]
     for piece in 0..count {
       numbers[0] = (F64(piece) + offset) / F64(count)
-      var rest = numbers.reversed()
-      _ = sampler.sample_with(() => rest.pop() else panic("it takes five"), 1, 1) catch _ {
-        continue
-      }
-
-      keepers += 1
+      if attempt(sampler, numbers) is not none { keepers += 1 }
     }
 
     expect keepers == 1
@@ -179,7 +175,7 @@ test "no face is lost or added where a cutter's window ends" {
   var columns: List<Bool> = [true] + cells
   columns.dedup()
 
-  samples = edge_of(strip(0.0, 1.0, 1.0).union(region), 1e-6, 600)
+  samples = draw(strip(0.0, 1.0, 1.0).union(region).boundary(), 600, tolerance: 1e-6)
   near = F64(samples.count(sample => sample.point.x > 0.999999))
   faces = F64(columns.size - 1)
 

@@ -5,13 +5,9 @@ import scatter { Region, Transform }
 import vectors { vec2, vec3 }
 import extra/space
 import ./helpers {
-  box_mesh, draw, draw_briskly, has_no_points, has_share, move, ones, origin, piece_has_share,
-  square, tilt,
+  ball, box_mesh, disk, draw, draw_briskly, has_no_points, has_share, move, ones, origin,
+  piece_has_share, square, tilt,
 }
-
-fn ball() -> Region { scatter.ball(origin, 1.0) }
-
-fn disk() -> Region { scatter.disk(origin.xy(), 1.0) }
 
 fn cube() -> Region { scatter.box(origin, ones) }
 

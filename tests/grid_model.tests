@@ -3,8 +3,8 @@
 
 import random
 import scatter { FlatPoint, Point, Region, Transform }
-import vectors { vec2, vec3 }
-import ./helpers { box_mesh, is_likely, ones, tilt, undo }
+import vectors { vec2 }
+import ./helpers { box_mesh, is_likely, ones, point_of, tilt, undo }
 
 // A unit cube, square or segment of the grid, as twice the coordinates of its center.
 type Cell = [Int; 3]
@@ -73,8 +73,6 @@ fn compound(dimension: Int, edit rng: random.Rng) -> Model {
   region = if dimension == 2 { scatter.polygon(first.ring(), holes) } else { mesh.solid() }
   Model { region, cells, blocks: [Block { cells }] }
 }
-
-fn point_of(cell: [Int; 3]) -> Point { vec3(F64(cell[0]), F64(cell[1]), F64(cell[2])) }
 
 fn combine(left: Model, right: Model, is_union: Bool) -> Model {
   var cells = copy left.cells

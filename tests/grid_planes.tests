@@ -6,7 +6,8 @@ import scatter { Point, Problem, Region, Transform }
 import vectors { vec2, vec3 }
 import extra/space
 import ./helpers {
-  draw, has_spots, move, ones, origin, rectangle, snapped, spin, undo, x_axis, z_axis,
+  draw, eight_tiles, has_spots, move, ones, origin, rectangle, snapped, spin, tiles, undo, x_axis,
+  z_axis,
 }
 
 fn floor() -> Region { rectangle(0.0, 0.0, 10.0, 6.0) }
@@ -17,8 +18,6 @@ fn ramp(slope: F64) -> Region {
   linear = space.Mat3 { ..space.Mat3<F64>.identity(), y: vec3(0.0, 1.0, slope) }
   floor().transformed(Transform { linear, at: origin })
 }
-
-fn tiles() -> Region { rectangle(-0.5, -0.5, 3.5, 1.5) }
 
 test "a flat shape that's off the grid's planes refuses a step, whatever the tolerance" {
   region = each(
@@ -81,10 +80,7 @@ test "a flat shape may lie anywhere if it's subtracted, is a mask or has zero si
     tiles().within(far_roof.union(tiles())),
     tiles().union(scatter.disk(vec2(0.0, 0.0), 0.0).transformed(spin(x_axis, 0.5))),
   )
-  expect has_spots(
-    snapped(region),
-    List.filled_by(8, i => (vec3(F64(i % 4), F64(i / 4), 0.0), 1.0)),
-  )
+  expect has_spots(snapped(region), eight_tiles())
 }
 
 test "a flat shape may be turned in its plane, and a solid in any way" {

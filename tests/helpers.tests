@@ -5,9 +5,9 @@ import extra/space
 
 pub const origin = Point { x: 0.0, y: 0.0, z: 0.0 }
 
-pub fn draw(region: Region, count: Size = 20_000) -> List<Sample> {
+pub fn draw(region: Region, count: Size = 20_000, tolerance: F64 = 0.0) -> List<Sample> {
   var rng = random.new(1)
-  region.prepare().sample(edit rng, count)
+  region.prepare(tolerance).sample(edit rng, count)
 }
 
 // Whether `hits` of `count` is within five standard deviations of `share`. A share of 0 or 1 has to
@@ -117,6 +117,16 @@ pub fn has_no_points(region: Region, tolerance: F64 = 0.0, attempts: Size = 5000
   false
 }
 
+// Returns what one attempt with these five numbers finds.
+pub fn attempt(sampler: scatter.Sampler, numbers: [F64]) -> Sample? {
+  var rest = numbers.reversed()
+  samples = sampler.sample_with(() => rest.pop() else panic("it takes five"), 1, 1) catch _ {
+    return none
+  }
+
+  samples[0]
+}
+
 // Whether two sets of samples fall alike, to five standard deviations, in each octant of each
 // piece.
 pub fn are_alike(ours: [Sample], theirs: [Sample]) -> Bool {
@@ -137,6 +147,21 @@ pub fn are_alike(ours: [Sample], theirs: [Sample]) -> Bool {
 pub fn rectangle(left: F64, bottom: F64, right: F64, top: F64) -> Region {
   scatter.rectangle(vec2(left, bottom), vec2(right, top))
 }
+
+pub fn ball() -> Region { scatter.ball(origin, 1.0) }
+
+pub fn disk() -> Region { scatter.disk(origin.xy(), 1.0) }
+
+pub fn slab(from: F64, to: F64) -> Region { scatter.box(vec3(from, 0.0, 0.0), vec3(to, 1.0, 1.0)) }
+
+// With a step of 1, each of `eight_tiles` has the same share of this.
+pub fn tiles() -> Region { rectangle(-0.5, -0.5, 3.5, 1.5) }
+
+pub fn eight_tiles() -> List<(Point, F64)> {
+  List.filled_by(8, i => (vec3(F64(i % 4), F64(i / 4), 0.0), 1.0))
+}
+
+pub fn point_of(spot: [Int; 3]) -> Point { vec3(F64(spot[0]), F64(spot[1]), F64(spot[2])) }
 
 pub fn snapped(region: Region, step: F64 = 1.0, tolerance: F64 = 0.0) -> List<Sample> {
   var rng = random.new(1)

@@ -3,7 +3,7 @@
 import random
 import scatter { OutOfAttempts, Region, Sample, Transform }
 import vectors { vec2, vec3 }
-import ./helpers { draw_briskly, is_likely, move, ones, origin, piece_has_share, tilt }
+import ./helpers { draw, draw_briskly, is_likely, move, ones, origin, piece_has_share, tilt }
 
 const tolerance = 0.001
 
@@ -146,5 +146,5 @@ test "a cutter's own cutter is judged at the point that's being cut" {
   var rng = random.new(1)
   nothing = each(c.minus(d), a.minus(c.minus(d))).prepare(tolerance)
   expect nothing.sample(edit rng, 1, 5000) fails OutOfAttempts { found: 0, attempts: 5000, .. }
-  expect piece_has_share(a.minus(d).prepare(tolerance).sample(edit rng, 10_000), 0, 1.0)
+  expect piece_has_share(draw(a.minus(d), 10_000, tolerance), 0, 1.0)
 }

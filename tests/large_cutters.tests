@@ -6,12 +6,9 @@ import scatter { Point, Region, Sample, Transform }
 import vectors { vec2, vec3 }
 import extra/space
 import ./helpers {
-  are_alike, box_mesh, draw_briskly, has_share, move, ones, origin, piece_has_share, stretch, tilt,
+  are_alike, ball, box_mesh, disk, draw_briskly, has_share, move, ones, origin, piece_has_share,
+  stretch, tilt,
 }
-
-fn ball() -> Region { scatter.ball(origin, 1.0) }
-
-fn disk() -> Region { scatter.disk(origin.xy(), 1.0) }
 
 test "a ball can be halved by a box or a mesh of any width" {
   (w, is_mesh) = (each(100.0, 1e6), each(false, true))

@@ -5,11 +5,9 @@ import scatter { Region, Transform }
 import vectors { vec2, vec3 }
 import extra/space
 import ./helpers {
-  box_mesh, draw_briskly, has_share, is_even, is_likely, ones, origin, piece_has_share, square,
-  stretch, tilt, turn, undo,
+  ball, box_mesh, draw_briskly, has_share, is_even, is_likely, ones, origin, piece_has_share,
+  square, stretch, tilt, turn, undo,
 }
-
-fn ball() -> Region { scatter.ball(origin, 1.0) }
 
 fn field(reach: F64) -> Region { scatter.rectangle(vec2(-reach, -reach), vec2(reach, reach)) }
 

@@ -91,15 +91,15 @@ test "a grid point on the edge of a subtracted flat shape is subtracted" {
   expect spots_of(half, 1.0, 0.0) == spots_from((0, 0), (1, 4))
 }
 
-fn slab(bottom: F64, top: F64) -> Region {
+fn plate(bottom: F64, top: F64) -> Region {
   scatter.box(vec3(1.0, 1.0, bottom), vec3(3.0, 3.0, top))
 }
 
 test "what's thinner than the tolerance has its edges and corners if it has its face" {
   mask = each(
-    slab(0.0, 0.0002),
-    slab(0.0005, 0.0007),
-    slab(-1.0, 0.0002).within(slab(-0.0002, 1.0)),
+    plate(0.0, 0.0002),
+    plate(0.0005, 0.0007),
+    plate(-1.0, 0.0002).within(plate(-0.0002, 1.0)),
     scatter.box(vec3(1.0, 1.0, 0.0), vec3(4.0, 3.0, 0.0002))
       .minus(scatter.box(vec3(3.0, 0.0, 0.0), ones * 9.0)),
   )
@@ -121,7 +121,7 @@ fn cone(sides: Size, radius: F64, base: F64, tip: F64) -> Region {
 test "an inexact cut leaves no edges where it's uneven, or where the walls slope" {
   var rng = random.new(each(0..10)), cutter = box_mesh(vec3(1.0, 1.0, 0.0), vec3(3.0, 3.0, 2.0))
   for edit corner in cutter.vertices { corner.z += 0.0009 * rng.float() }
-  mask = each(slab(0.0, 1.0), cone(4, 1.0, 0.0, 1.0)).minus(cutter.solid())
+  mask = each(plate(0.0, 1.0), cone(4, 1.0, 0.0, 1.0)).minus(cutter.solid())
   expect splits((0, 0), (4, 4), mask, Set(), tolerance: 0.001)
 }
 
@@ -129,7 +129,7 @@ test "a tip that stands on a grid point holds it, unless it was cut off" {
   (top, tolerance) = (cone(each(3, 24), each(0.01, 2.0), 6.0, 0.0), each(0.0, 0.001))
   (floor, all) = (rectangle(1.5, 1.5, 3.5, 3.5), spots_from((2, 2), (3, 3)))
   expect spots_of(floor.outside(top), 1.0, tolerance) == all.difference(Set.of([(2, 2)]))
-  expect spots_of(floor.outside(top.minus(slab(0.0, 1.0))), 1.0, tolerance) == all
+  expect spots_of(floor.outside(top.minus(plate(0.0, 1.0))), 1.0, tolerance) == all
 }
 
 test "a dome holds its rim, and a corner that a ball cut off holds nothing" {
@@ -138,7 +138,7 @@ test "a dome holds its rim, and a corner that a ball cut off holds nothing" {
   expect splits((0, 0), (4, 4), dome, Set.of([(1, 1), (0, 1), (2, 1), (1, 0), (1, 2)]))
 
   rest = spots_from((1, 1), (3, 3)).difference(Set.of([(1, 1)]))
-  expect splits((0, 0), (4, 4), slab(0.0, 1.0).minus(scatter.ball(center, each(0.01, 1.0))), rest)
+  expect splits((0, 0), (4, 4), plate(0.0, 1.0).minus(scatter.ball(center, each(0.01, 1.0))), rest)
 }
 
 // A model of solids whose walls are in the planes where x, y, z, or the sum or the difference of

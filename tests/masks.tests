@@ -3,20 +3,15 @@
 import scatter { Region, Transform }
 import vectors { vec2, vec3 }
 import ./helpers {
-  draw, draw_briskly, has_share, is_likely, move, ones, origin, piece_has_share, tilt,
+  ball, disk, draw, draw_briskly, has_share, is_likely, move, ones, origin, piece_has_share, slab,
+  tilt,
 }
 
-fn ball() -> Region { scatter.ball(origin, 1.0) }
-
 fn sphere() -> Region { scatter.sphere(origin, 1.0) }
-
-fn disk() -> Region { scatter.disk(origin.xy(), 1.0) }
 
 fn lid(w: F64 = 2.0) -> Region { scatter.box(vec3(-w, -w, 0.5), ones * w) }
 
 fn on_x(x: F64) -> scatter.Point { vec3(x, 0.0, 0.0) }
-
-fn slab(from: F64, to: F64) -> Region { scatter.box(vec3(from, 0.0, 0.0), vec3(to, 1.0, 1.0)) }
 
 test "a ball within another is a lens, and each leaves half of its surface" {
   other = vec3(1.0, 0.0, 0.0)

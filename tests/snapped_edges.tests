@@ -4,7 +4,7 @@ import random
 import scatter { OutOfAttempts, Region }
 import vectors { vec2, vec3 }
 import extra/space
-import ./helpers { box_mesh, has_spots, move, ones, origin, rectangle, snapped, square, stretch }
+import ./helpers { attempt, box_mesh, has_spots, move, ones, origin, rectangle, snapped, square }
 
 fn strip() -> Region { rectangle(-0.5, -0.5, 2.5, 0.5) }
 
@@ -99,16 +99,6 @@ test "the tolerance lets a cutter reach a snapped point, but not a label" {
   // The upper floor is within the tolerance of one of the lower one's grid points.
   upper = rectangle(-0.1, -0.5, 0.1, 0.5).transformed(move(vec3(0.0, 0.0, 1.0)))
   expect snapped(upper.union(strip()), 1.0, 2.0).all(s => F64(s.piece) == 1.0 - s.point.z)
-}
-
-// Returns what one attempt with these five numbers finds.
-fn attempt(sampler: scatter.Sampler, numbers: [F64]) -> scatter.Sample? {
-  var rest = numbers.reversed()
-  samples = sampler.sample_with(() => rest.pop() else panic("it takes five"), 1, 1) catch _ {
-    return none
-  }
-
-  samples[0]
 }
 
 test "a point that's drawn right on the grid is subtracted by an edge, like any other" {

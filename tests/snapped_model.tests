@@ -2,17 +2,15 @@
 // rounds the points that the same seed gives without a step, and judges them in whole numbers.
 
 import random
-import scatter { Point, Region, Transform }
+import scatter { Region, Transform }
 import vectors { vec3 }
 import extra/space
-import ./helpers { box_mesh, ones }
+import ./helpers { box_mesh, ones, point_of }
 
 type Spot = [Int; 3]
 
 // For each of the region's grid points, the piece that labels it.
 data Model { region: Region, spots: Map<Spot, Int>, pieces: Int = 1 }
-
-fn point_of(spot: Spot) -> Point { vec3(F64(spot[0]), F64(spot[1]), F64(spot[2])) }
 
 fn spots_where(dimension: Int, is_in: fn(Spot) -> Bool) -> Map<Spot, Int> {
   all = List.filled_by(11 * 11 * 11, i => [i % 11 - 5, i / 11 % 11 - 5, i / 121 - 5])

@@ -1,11 +1,7 @@
-import scatter { Point, Problem, Region, Sample }
+import scatter { Problem, Region, Sample }
 import vectors { vec2, vec3 }
-import ./helpers { box_mesh, draw, has_spots, move, ones, origin, rectangle, snapped, stretch }
-
-fn tiles() -> Region { rectangle(-0.5, -0.5, 3.5, 1.5) }
-
-fn eight_tiles() -> List<(Point, F64)> {
-  List.filled_by(8, i => (vec3(F64(i % 4), F64(i / 4), 0.0), 1.0))
+import ./helpers {
+  box_mesh, draw, eight_tiles, has_spots, move, ones, origin, rectangle, snapped, stretch, tiles,
 }
 
 test "whole tiles are equally likely, and no zero is negative" {

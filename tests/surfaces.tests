@@ -1,4 +1,3 @@
-import random
 import scatter { Point, Region }
 import vectors { vec2, vec3 }
 import ./helpers { draw, has_share, is_even, origin, piece_has_share, turn }
@@ -51,8 +50,7 @@ test "a disk and a triangle overlap only if they're in one plane" {
 test "a tolerance joins surfaces that inexact data keeps apart" {
   lifted = triangle(vec3(0.0, 0.0, 1e-7), vec3(0.5, 0.0, 0.0), vec3(0.0, 0.5, -1e-7))
   region = scatter.disk(vec2(0.0, 0.0), 1.0).union(lifted)
-  var rng = random.new(1)
-  expect piece_has_share(region.prepare(tolerance: 2e-7).sample(edit rng, 5000), 1, 0.0)
+  expect piece_has_share(draw(region, 5000, tolerance: 2e-7), 1, 0.0)
   expect region.prepare(tolerance: -1.0) fails :negative_tolerance
   expect region.prepare(tolerance: F64.nan()) fails :not_finite
 }

@@ -1,13 +1,10 @@
 // Tries each distance that NOTES.md gives from both sides.
 
 import random
-import scatter { Region, Sample, Transform }
+import scatter { Region, Transform }
 import vectors { vec2, vec3 }
-import ./helpers { box_mesh, has_share, move, ones, origin, piece_has_share, stretch, tilt, undo }
-
-fn draw_within(tolerance: F64, region: Region) -> List<Sample> {
-  var rng = random.new(1)
-  region.prepare(tolerance).sample(edit rng, 2000)
+import ./helpers {
+  box_mesh, draw, has_share, move, ones, origin, piece_has_share, stretch, tilt, undo,
 }
 
 type Figure = segment | circle | lifted_circle | triangle | polygon | disk | sphere
@@ -36,7 +33,7 @@ test "figures are one if the gap between them is within the tolerance, and other
 
   // Once they're tilted, their bounding boxes no longer tell them apart.
   transform = each(Transform.identity(), tilt(ones))
-  expect piece_has_share(draw_within(1e-6, pair.transformed(transform)), 1, share)
+  expect piece_has_share(draw(pair.transformed(transform), 2000, tolerance: 1e-6), 1, share)
 }
 
 test "a figure only cuts what's within the tolerance" {
@@ -54,7 +51,7 @@ test "with no tolerance, figures are one within about 3e-14 of their coordinates
   (gap, share) = each((2e-14, 0.0), (4e-14, 0.5))
   scale = stretch(ones * each(1e-30, 1.0, 1e30))
   pair = figure(kind, 0.0).union(figure(kind, gap)).transformed(scale)
-  expect piece_has_share(draw_within(0.0, pair), 1, share)
+  expect piece_has_share(draw(pair, 2000), 1, share)
 }
 
 test "a boundary leaves out a gap or a wall only if it's thinner than the tolerance" {
@@ -65,7 +62,7 @@ test "a boundary leaves out a gap or a wall only if it's thinner than the tolera
   (region, x, area) = each((gap, 1.0, 12.0), (wall, 2.0, 8.0))
 
   // What's counted is the middle quarter of both sides.
-  samples = draw_within(1e-6, region.boundary().transformed(transform))
+  samples = draw(region.boundary().transformed(transform), 2000, tolerance: 1e-6)
   expect has_share(samples, share * 0.5 / area, point => {
     p = undo(transform, point)
     p.x.is_near(x, 1e-5) and p.y.is_near(0.5, 0.25) and p.z.is_near(0.5, 0.25)
@@ -73,20 +70,20 @@ test "a boundary leaves out a gap or a wall only if it's thinner than the tolera
 }
 
 test "a lone box keeps its whole surface, however thin it is" {
-  samples = draw_within(1e-6, scatter.box(origin, vec3(1.0, 1.0, 1e-9)).boundary())
+  samples = draw(scatter.box(origin, vec3(1.0, 1.0, 1e-9)).boundary(), 2000, tolerance: 1e-6)
   expect has_share(samples, 0.5, p => p.z == 0.0)
 }
 
 test "a thin box's two sides count once when its surface is combined with another" {
   thin = scatter.box(origin, vec3(1.0, 1.0, 1e-9)).boundary()
   far = scatter.rectangle(vec2(2.0, 0.0), vec2(3.0, 1.0))
-  expect piece_has_share(draw_within(1e-6, thin.union(far)), 0, 0.5)
+  expect piece_has_share(draw(thin.union(far), 2000, tolerance: 1e-6), 0, 0.5)
 }
 
-type Slab = segment | rectangle | ellipse | triangle | box | ellipsoid | mesh
+type Thin = segment | rectangle | ellipse | triangle | box | ellipsoid | mesh
 
 // Returns a shape whose largest coordinate is `size`, and which is about `thin` across.
-fn slab(kind: Slab, size: F64, thin: F64) -> Region {
+fn thin_shape(kind: Thin, size: F64, thin: F64) -> Region {
   corner = vec3(size, thin, size)
   match kind {
     :segment => scatter.segment(vec3(size, 0.0, 0.0), vec3(size, thin, 0.0))
@@ -100,22 +97,21 @@ fn slab(kind: Slab, size: F64, thin: F64) -> Region {
 }
 
 test "a shape has zero size if it's thinner than about 1e-15 of its coordinates, or than 1e-60" {
-  kind = each(Slab.all)
+  kind = each(Thin.all)
   (size, limit) = each((1.0, 1e-15), (1e40, 1e25), (1e-55, 1e-60))
-  expect slab(kind, size, limit / 2.0).prepare() fails :zero_size
-  expect draw_within(0.0, slab(kind, size, limit * 3.0)).all(sample => sample.point.is_finite())
+  expect thin_shape(kind, size, limit / 2.0).prepare() fails :zero_size
+  expect draw(thin_shape(kind, size, limit * 3.0), 2000).all(sample => sample.point.is_finite())
 }
 
 test "a shape of any kind has zero size once it's moved 1e16 times its size away, or further" {
   size = each(1e-16, 1e-17, 1e-20, 1e-59)
   placement = each(move(ones), tilt(ones, ones))
-  expect slab(each(Slab.all), size, size).transformed(placement).prepare() fails :zero_size
+  expect thin_shape(each(Thin.all), size, size).transformed(placement).prepare() fails :zero_size
 }
 
 test "a surface that's subtracted from a slightly fatter one leaves strips along its creases" {
   fat = scatter.box(ones * -0.0005, ones * 1.0005).boundary()
-  var rng = random.new(1)
-  samples = fat.minus(scatter.box(origin, ones).boundary()).prepare(0.001).sample(edit rng, 200)
+  samples = draw(fat.minus(scatter.box(origin, ones).boundary()), 200, tolerance: 0.001)
   expect samples.size == 200 and piece_has_share(samples, 0, 1.0)
   expect has_share(samples, 1.0, p => [p.x, p.y, p.z].count(x => not (0.0 < x < 1.0)) >= 2)
 }
