@@ -1,7 +1,8 @@
 import random
 import vectors { vec3 }
 import extra/space { Mat3 }
-import ./figures { Kind, any_element, any_numbers, any_point, any_window }
+import ../tests/helpers { any_point }
+import ./figures { Kind, any_element, any_numbers, any_window }
 
 fn any_rim(edit rng: random.Rng) -> Element {
   (origin, x) = (any_point(edit rng), any_point(edit rng) * 3.0)

@@ -2,6 +2,7 @@
 // cell of numbers, which shows an error of a millionth.
 
 import random
+import ../tests/helpers { any_point }
 
 type Kind = segment | circle | triangle | polygon | disk | sphere | box | ball
 
@@ -11,10 +12,6 @@ fn Kind.dimension(self) -> Int {
     :triangle | :polygon | :disk | :sphere => 2
     :box | :ball => 3
   }
-}
-
-fn any_point(edit rng: random.Rng) -> Point {
-  vec3(rng.float(), rng.float(), rng.float()) * 2.0 - 1.0
 }
 
 // Returns an element that's stretched, sheared and maybe mirrored, but is far from flat.

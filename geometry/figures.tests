@@ -4,16 +4,13 @@ import random
 import vectors { vec2, vec3 }
 import extra/space { Mat3 }
 import ../sampling/lottery { Fraction }
+import ../tests/helpers { any_point }
 import ./element { Element }
 import ./measures { Bounds, Point, Triangle }
 import ./placement { Transform }
 import ./shape { Form, Shape }
 
 pub type Kind = segment | triangle | circle | sphere | polygon | disk | box | ball | mesh
-
-pub fn any_point(edit rng: random.Rng) -> Point {
-  vec3(rng.float(), rng.float(), rng.float()) * 2.0 - 1.0
-}
 
 pub fn any_numbers(edit rng: random.Rng) -> [Fraction; 4] {
   [rng.float(), rng.float(), rng.float(), rng.float()]

@@ -1,7 +1,7 @@
 import math { pi }
 import random
 import vectors { vec2, vec3 }
-import ./figures { any_point }
+import ../tests/helpers { any_point }
 import ./placement { Transform }
 import ./rounding { overhang_of }
 

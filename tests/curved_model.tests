@@ -4,24 +4,23 @@
 import random
 import scatter { Point, Region, Sample, Transform }
 import vectors { vec3 }
-import extra/space
-import ./helpers { Mesh, are_alike, box_mesh, ones, origin, undo }
+import ./helpers { Mesh, any_point, are_alike, box_mesh, ones, origin, spin, undo, z_axis }
 
 // The unit ball or the cube around it, after a transform. In a flat model, a disk or a square.
 data Figure { number: Int, is_round: Bool, transform: Transform }
 
 type Model = figure(Figure) | union(Model, Model) | minus(Model, Model) | within(Model, Model)
 
-fn any_point(is_flat: Bool, edit rng: random.Rng) -> Point {
-  vec3(rng.float() - 0.5, rng.float() - 0.5, if is_flat { 0.0 } else { rng.float() - 0.5 })
+fn any_offset(is_flat: Bool, edit rng: random.Rng) -> Point {
+  if is_flat { vec3(rng.float() - 0.5, rng.float() - 0.5, 0.0) } else { any_point(edit rng, 0.5) }
 }
 
 // Every figure is within 3 of the origin on each axis.
 fn any_figure(number: Int, is_flat: Bool, edit rng: random.Rng) -> Figure {
-  axis = if is_flat { vec3(0.0, 0.0, 1.0) } else { any_point(false, edit rng) }
-  rotation = space.Quat.from_axis_angle(axis, 6.0 * rng.float()) else panic("the axis isn't 0")
-  (scale, move) = (any_point(is_flat, edit rng) * 0.8 + 0.9, any_point(is_flat, edit rng) * 1.4)
-  transform = Transform.from_scale_rotation_translation(scale, rotation, move)
+  axis = if is_flat { z_axis } else { any_point(edit rng, 0.5) }
+  angle = 6.0 * rng.float()
+  (scale, at) = (any_offset(is_flat, edit rng) * 0.8 + 0.9, any_offset(is_flat, edit rng) * 1.4)
+  transform = spin(axis, angle, scale, at)
   Figure { number, is_round: rng.chance(0.6), transform }
 }
 
@@ -90,7 +89,7 @@ test "points fall as they do when they're tried all over space" {
 
   var plain = List<Sample>()
   for _ in 0..if is_flat { 10_000 } else { 40_000 } {
-    point = any_point(is_flat, edit rng) * 6.0
+    point = any_offset(is_flat, edit rng) * 6.0
     if model.label(point) is some(piece) { plain.push(Sample { point, piece, part: none }) }
   }
 
@@ -121,7 +120,7 @@ test "a boundary is the part of the figures' rims where the model ends" {
 
 // Returns a curve or a surface, which is in the plane z = 0 if `is_flat`.
 fn any_thin_region(is_flat: Bool, edit rng: random.Rng) -> Region {
-  points = List.filled_by(8, _ => any_point(is_flat, edit rng) * 3.0)
+  points = List.filled_by(8, _ => any_offset(is_flat, edit rng) * 3.0)
   Mesh { triangles, .. } = box_mesh(origin, ones)
   region = match each(0..if is_flat { 2 } else { 7 }) {
     0 => scatter.polyline(points)

@@ -3,10 +3,9 @@
 import random
 import scatter { Region, Transform }
 import vectors { vec2, vec3 }
-import extra/space
 import ./helpers {
   ball, box_mesh, disk, draw, draw_briskly, has_no_points, has_share, move, ones, origin,
-  piece_has_share, square, tilt,
+  piece_has_share, spin, square, swivel, tilt, z_axis,
 }
 
 fn cube() -> Region { scatter.box(origin, ones) }
@@ -59,10 +58,9 @@ test "solids that only touch share no points and no boundary" {
 }
 
 test "nor do solids where an edge touches a slanted face" {
-  linear = space.Mat3 { x: vec3(0.6, 0.8, 0.0), y: vec3(-0.8, 0.6, 0.0), z: vec3(0.0, 0.0, 1.0) }
   other =
     each(scatter.box(vec3(0.0, -5.0, -5.0), ones * 5.0), scatter.ball(vec3(2.0, 0.0, 0.0), 2.0))
-  common = cube().within(other.transformed(Transform { linear, at: vec3(1.0, 1.0, 0.5) }))
+  common = cube().within(other.transformed(swivel(vec3(1.0, 1.0, 0.5))))
   expect has_no_points(common, 0.0, 200_000) and has_no_points(common.boundary())
 }
 
@@ -98,8 +96,7 @@ test "a sheet or a segment that only ends at a mask has no points within it" {
   common = figure.within(each(cube(), scatter.rectangle(origin.xy(), ones.xy())))
   var rng = random.new(each(0..12))
   axis = each(vec3(0.0, 1.0, 0.0), vec3(rng.float(), rng.float(), rng.float()))
-  turn = space.Quat.from_axis_angle(axis, 6.0 * rng.float()) else panic("the axis isn't 0")
-  turned = common.transformed(Transform.from_scale_rotation_translation(ones, turn, ones))
+  turned = common.transformed(spin(axis, 6.0 * rng.float(), move: ones))
   expect has_no_points(common) and has_no_points(turned, 0.0, 300)
 }
 
@@ -107,13 +104,8 @@ test "nor do two edges that both end at one, however they're turned" {
   edge = scatter.rectangle(vec2(1.0, 2.0), vec2(3.0, 3.0)).boundary()
   rails = edge.within(edge.transformed(move(vec3(-1.0, 0.0, 0.0))))
   common = rails.within(scatter.box(vec3(2.0, 1.0, 0.0), vec3(3.0, 3.0, 2.0)))
-  turn = space.Quat.from_axis_angle(vec3(0.0, 0.0, 1.0), 0.05 * F64(each(0..32)))
-    else panic("the axis isn't 0")
-  expect has_no_points(
-    common.transformed(Transform.from_scale_rotation_translation(ones, turn, ones)),
-    0.0,
-    100,
-  )
+  turned = common.transformed(spin(z_axis, 0.05 * F64(each(0..32)), move: ones))
+  expect has_no_points(turned, 0.0, 100)
 }
 
 test "a cap of no height has no points" {

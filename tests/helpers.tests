@@ -4,6 +4,14 @@ import vectors { vec2, vec3 }
 import extra/space
 
 pub const origin = Point { x: 0.0, y: 0.0, z: 0.0 }
+pub const ones = Point { x: 1.0, y: 1.0, z: 1.0 }
+pub const x_axis = Point { x: 1.0, y: 0.0, z: 0.0 }
+pub const z_axis = Point { x: 0.0, y: 0.0, z: 1.0 }
+
+// Returns a point of the cube that reaches this far from the origin on each axis.
+pub fn any_point(edit rng: random.Rng, half_side: F64 = 1.0) -> Point {
+  (vec3(rng.float(), rng.float(), rng.float()) * 2.0 - 1.0) * half_side
+}
 
 pub fn draw(region: Region, count: Size = 20_000, tolerance: F64 = 0.0) -> List<Sample> {
   var rng = random.new(1)
@@ -91,17 +99,26 @@ pub fn stretch(scale: Point) -> Transform {
   Transform { linear: space.Mat3.from_scale(scale), at: origin }
 }
 
-// Scales, then turns about an axis that lines up with nothing, and then moves.
-pub fn tilt(scale: Point, move: Point = origin) -> Transform {
-  rotation = space.Quat.from_axis_angle(vec3(0.3, -0.5, 0.8), 1.1) else panic("the axis isn't 0")
+// Scales, then turns about an axis through the origin, and then moves.
+pub fn spin(axis: Point, angle: F64, scale: Point = ones, move: Point = origin) -> Transform {
+  rotation = space.Quat.from_axis_angle(axis, angle) else panic("the axis isn't 0")
   Transform.from_scale_rotation_translation(scale, rotation, move)
+}
+
+// The same, about an axis that lines up with nothing.
+pub fn tilt(scale: Point, move: Point = origin) -> Transform {
+  spin(vec3(0.3, -0.5, 0.8), 1.1, scale, move)
+}
+
+// Turns about the z axis by a 3-4-5 triangle's angle, whose sine and cosine are short decimals.
+pub fn swivel(move: Point = origin) -> Transform {
+  linear = space.Mat3 { x: vec3(0.6, 0.8, 0.0), y: vec3(-0.8, 0.6, 0.0), z: z_axis }
+  Transform { linear, at: move }
 }
 
 pub fn undo(transform: Transform, point: Point) -> Point {
   (transform.inverse() else panic("tests don't flatten")).transform_point(point)
 }
-
-pub const ones = Point { x: 1.0, y: 1.0, z: 1.0 }
 
 // Fails if it takes more than 20 attempts for each point.
 pub fn draw_briskly(region: Region, tolerance: F64 = 0.0, count: Size = 10_000) -> List<Sample> {
@@ -174,11 +191,3 @@ pub fn has_spots(samples: [Sample], spots: [(Point, F64)]) -> Bool {
   samples.all(sample => spots.any(spot => spot.0 == sample.point))
     and spots.all(((spot, weight)) => has_share(samples, weight / total, point => point == spot))
 }
-
-pub fn spin(axis: Point, angle: F64) -> Transform {
-  rotation = space.Quat.from_axis_angle(axis, angle) else panic("the axis isn't 0")
-  Transform.from_scale_rotation_translation(ones, rotation, origin)
-}
-
-pub const x_axis = Point { x: 1.0, y: 0.0, z: 0.0 }
-pub const z_axis = Point { x: 0.0, y: 0.0, z: 1.0 }

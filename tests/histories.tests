@@ -4,19 +4,15 @@
 import random
 import scatter { Point, Region, Transform }
 import vectors { vec2, vec3 }
-import extra/space
-import ./helpers { draw, move, ones, origin, piece_has_share, stretch, tilt }
-
-fn any_point(edit rng: random.Rng) -> Point { vec3(rng.float(), rng.float(), rng.float()) - 0.5 }
-
-fn spin(axis: Point, edit rng: random.Rng) -> Transform {
-  rotation = space.Quat.from_axis_angle(axis, 6.0 * rng.float()) else panic("the axis isn't 0")
-  Transform.from_scale_rotation_translation(ones, rotation, origin)
+import ./helpers {
+  any_point, draw, move, ones, origin, piece_has_share, spin, stretch, tilt, z_axis,
 }
+
+fn any_spin(axis: Point, edit rng: random.Rng) -> Transform { spin(axis, 6.0 * rng.float()) }
 
 // Scaling by these rounds nothing.
 fn powers_of_two(edit rng: random.Rng) -> Point {
-  any_point(edit rng).map(x => F64(2).pow((x * 80.0).round()))
+  any_point(edit rng, 0.5).map(x => F64(2).pow((x * 80.0).round()))
 }
 
 test "lines 1e-11 apart stay apart, however often they're moved, turned and scaled" (seed: u32) {
@@ -26,9 +22,9 @@ test "lines 1e-11 apart stay apart, however often they're moved, turned and scal
   for _ in 0..rng.below(100) {
     scale = powers_of_two(edit rng)
     pair = pair
-      .transformed(spin(vec3(0.0, 0.0, 1.0), edit rng))
+      .transformed(any_spin(z_axis, edit rng))
       .transformed(stretch(scale))
-      .transformed(move(Point.of(any_point(edit rng).xy(), 0.0) * scale))
+      .transformed(move(Point.of(any_point(edit rng, 0.5).xy(), 0.0) * scale))
       .transformed(stretch(ones / scale))
   }
 
@@ -41,8 +37,8 @@ test "lines 1e-11 apart stay apart, however often they're moved, turned and scal
 fn twins(kind: Int, edit rng: random.Rng) -> Region {
   (figure, symmetry) = match kind {
     0 => (scatter.sphere(origin, 1.0), tilt(ones))
-    1 => (scatter.circle(vec2(0.0, 0.0), 1.0), spin(vec3(0.0, 0.0, 1.0), edit rng))
-    else => (scatter.disk(vec2(0.0, 0.0), 1.0), spin(vec3(0.0, 0.0, 1.0), edit rng))
+    1 => (scatter.circle(vec2(0.0, 0.0), 1.0), any_spin(z_axis, edit rng))
+    else => (scatter.disk(vec2(0.0, 0.0), 1.0), any_spin(z_axis, edit rng))
   }
 
   figure.union(figure.transformed(symmetry))
@@ -53,8 +49,9 @@ test "figures that coincide count once, whatever is done to them both" (seed: u3
   var pair = twins(each(0..3), edit rng)
   distance = each(0.0, 1e3)
   for _ in 0..=rng.below(10) {
-    (turn, away) = (spin(any_point(edit rng), edit rng), move(any_point(edit rng) * distance))
-    scale = any_point(edit rng).map(x => F64(1e4).pow(x))
+    (turn, away) =
+      (any_spin(any_point(edit rng, 0.5), edit rng), move(any_point(edit rng, 0.5) * distance))
+    scale = any_point(edit rng, 0.5).map(x => F64(1e4).pow(x))
     there = turn.times(away).times(stretch(scale))
     pair = pair.transformed(there).transformed(there.inverse() else panic("it doesn't flatten"))
   }
@@ -71,17 +68,17 @@ fn any_flat_shape(edit rng: random.Rng) -> Region {
   }
 
   shape
-    .transformed(spin(vec3(0.0, 0.0, 1.0), edit rng))
+    .transformed(any_spin(z_axis, edit rng))
     .transformed(stretch(vec3(1.0, F64(0.1).powi(rng.below(9)), 1.0)))
-    .transformed(spin(vec3(0.0, 0.0, 1.0), edit rng))
-    .transformed(move(Point.of(any_point(edit rng).xy() * 10.0, 0.0)))
+    .transformed(any_spin(z_axis, edit rng))
+    .transformed(move(Point.of(any_point(edit rng, 0.5).xy() * 10.0, 0.0)))
 }
 
 test "shapes have an edge if they were placed in one plane, and not if one is lifted" (seed: u32) {
   var rng = random.new(seed)
   var region = any_flat_shape(edit rng)
   for _ in 0..rng.below(4) { region = region.union(any_flat_shape(edit rng)) }
-  turn = spin(any_point(edit rng), edit rng).times(move(any_point(edit rng)))
+  turn = any_spin(any_point(edit rng, 0.5), edit rng).times(move(any_point(edit rng, 0.5)))
   expect region.transformed(turn).boundary().dimension == 1
 
   lifted = any_flat_shape(edit rng).transformed(move(vec3(0.0, 0.0, 1e-3)))

@@ -4,10 +4,9 @@ import math { pi, tau }
 import random
 import scatter { Point, Region, Sample, Transform }
 import vectors { vec2, vec3 }
-import extra/space
 import ./helpers {
   are_alike, ball, box_mesh, disk, draw_briskly, has_share, move, ones, origin, piece_has_share,
-  stretch, tilt,
+  spin, stretch, tilt, z_axis,
 }
 
 test "a ball can be halved by a box or a mesh of any width" {
@@ -140,30 +139,29 @@ fn any_direction(kind: Kind, edit rng: random.Rng) -> Point {
 }
 
 fn any_turn(kind: Kind, edit rng: random.Rng) -> Transform {
-  axis = if kind.is_flat() { vec3(0.0, 0.0, 1.0) } else { any_direction(kind, edit rng) }
+  axis = if kind.is_flat() { z_axis } else { any_direction(kind, edit rng) }
   angle = if rng.chance(0.3) { 0.0 } else { tau * rng.float() }
-  rotation = space.Quat.from_axis_angle(axis, angle) else panic("the axis isn't 0")
-  Transform.from_scale_rotation_translation(ones, rotation, origin)
+  spin(axis, angle)
 }
 
 // It's `reach` long on one, two or three axes, and its rim passes near the origin.
 fn any_cutter(kind: Kind, reach: F64, edit rng: random.Rng) -> Cutter {
   long = rng.between(1, 7)
   [x, y, z] = [1, 2, 4].map(bit => if (long & bit) == 0 { 0.4 } else { reach }) else panic("three")
-  (spin, scale, turn) = (any_turn(kind, edit rng), vec3(x, y, z), any_turn(kind, edit rng))
+  (first_turn, scale, turn) = (any_turn(kind, edit rng), vec3(x, y, z), any_turn(kind, edit rng))
 
   // The end of an axis is a needle's tip, or on a pancake's edge.
   toward = if rng.chance(0.3) {
-    spin.linear.transpose().x * if rng.chance(0.5) { 1.0 } else { -1.0 }
+    first_turn.linear.transpose().x * if rng.chance(0.5) { 1.0 } else { -1.0 }
   } else {
     any_direction(kind, edit rng)
   }
 
   on_rim = if kind.is_round() { toward } else { toward / toward.max_abs_component() }
-  linear = turn.times(stretch(scale)).times(spin)
+  linear = turn.times(stretch(scale)).times(first_turn)
   at = any_direction(kind, edit rng) * 0.4 - linear.transform_point(on_rim)
   var inverse = Transform.identity()
-  for step in [spin, stretch(scale), turn, move(at)] {
+  for step in [first_turn, stretch(scale), turn, move(at)] {
     inverse = inverse.times(step.inverse() else panic("no step flattens"))
   }
 

@@ -6,7 +6,7 @@ import vectors { vec2, vec3 }
 import extra/space
 import ./helpers {
   ball, box_mesh, draw_briskly, has_share, is_even, is_likely, ones, origin, piece_has_share,
-  square, stretch, tilt, turn, undo,
+  square, stretch, swivel, tilt, turn, undo,
 }
 
 fn field(reach: F64) -> Region { scatter.rectangle(vec2(-reach, -reach), vec2(reach, reach)) }
@@ -111,11 +111,10 @@ test "a thin band of a huge sphere takes few attempts at any height" {
 }
 
 test "so do the two places where a narrow column passes through a huge sphere or circle" {
-  spin = space.Mat3 { x: vec3(0.6, 0.8, 0.0), y: vec3(-0.8, 0.6, 0.0), z: vec3(0.0, 0.0, 1.0) }
   round = each(scatter.sphere(origin, 1e6), scatter.circle(origin.xy(), 1e6))
   y = each(0.0, 7e5, 999_000.0)
   column = scatter.box(vec3(-2e6, y, -0.5), vec3(2e6, y + 1.0, 0.5))
-  spun = round.transformed(Transform { linear: spin, at: origin })
+  spun = round.transformed(swivel())
   samples = draw_briskly(spun.within(column), count: 2000)
   expect has_share(samples, 0.5, p => p.x > 0.0) and is_even(samples, p => [p.y - y])
 }

@@ -3,10 +3,9 @@
 import random
 import scatter { Point, Region, Sample, Transform }
 import vectors { vec2, vec3 }
-import extra/space
 import ./helpers {
   box_mesh, draw_briskly, has_no_points, has_share, hollow_mesh, is_likely, move, ones, origin,
-  tilt, undo,
+  spin, tilt, undo,
 }
 
 const tolerance = 0.001
@@ -159,8 +158,7 @@ test "a road along the foot of a box is within it, unless that edge was cut away
 test "nor is it within a boundary where that edge was cut away" {
   var rng = random.new(each(0..20))
   axis = vec3(rng.float(), rng.float(), rng.float())
-  turn = space.Quat.from_axis_angle(axis, 6.0 * rng.float()) else panic("the axis isn't 0")
-  placed = Transform.from_scale_rotation_translation(ones, turn, ones)
+  placed = spin(axis, 6.0 * rng.float(), move: ones)
   solid = each(block(0.0, 3.0), box_mesh(origin, vec3(3.0, 1.0, 1.0)).solid())
   road = scatter.segment(vec3(1.1, 0.0, 0.0), vec3(1.9, 0.0, 0.0))
   expect goes(false, road, solid.minus(block(1.0, 2.0)).boundary(), each(0.0, tolerance), placed)

@@ -4,7 +4,7 @@
 import random
 import scatter { OutOfAttempts, Point, Region, Transform }
 import vectors { vec2, vec3 }
-import ./helpers { Mesh, box_mesh, hollow_mesh, ones, tilt }
+import ./helpers { Mesh, any_point, box_mesh, hollow_mesh, ones, tilt }
 
 fn is_empty_for_round_numbers(region: Region, edit rng: random.Rng) -> Bool {
   _ = region.prepare().sample_with(() => F64(rng.below(8)) / 8.0, 1, 300) catch OutOfAttempts(_) {
@@ -49,10 +49,8 @@ test "round numbers find nothing in a solid mesh that's only two fins" {
   expect is_empty_for_round_numbers(split, edit rng)
 }
 
-fn any_point(edit rng: random.Rng) -> Point { vec3(rng.float(), rng.float(), rng.float()) - 0.5 }
-
 fn any_transform(edit rng: random.Rng) -> Transform {
-  tilt(any_point(edit rng) + 1.0, any_point(edit rng) * each(0.0, 1e3))
+  tilt(any_point(edit rng, 0.5) + 1.0, any_point(edit rng, 0.5) * each(0.0, 1e3))
 }
 
 type Cover = polyline | zigzag | polygon | keyhole | sheet | shell | shells
@@ -65,7 +63,7 @@ fn covered(cover: Cover, edit rng: random.Rng) -> Region {
     :polyline => scatter.segment(-ones, ones)
       .minus(scatter.polyline([-2.0, -0.5, 0.0, 0.25, 0.75, 2.0].map(at => ones * at)))
     :zigzag => {
-      points = List.filled_by(6, _ => any_point(edit rng))
+      points = List.filled_by(6, _ => any_point(edit rng, 0.5))
       scatter.polyline(points[1..5]).minus(scatter.polyline(points.reversed()))
     }
     :polygon => square.minus(scatter.polygon(corners))
@@ -74,7 +72,7 @@ fn covered(cover: Cover, edit rng: random.Rng) -> Region {
       square.minus(scatter.mesh_surface(corners.map(p => Point.of(p, 0.0)), [[0, 1, 3], [1, 2, 3]]))
     :shell => {
       Mesh { vertices, triangles } = box_mesh(-ones, ones)
-      bent = vertices.map(vertex => vertex + any_point(edit rng))
+      bent = vertices.map(vertex => vertex + any_point(edit rng, 0.5))
       scatter.mesh_surface(bent, triangles[..5]).minus(scatter.mesh_surface(bent, triangles))
     }
     :shells => {

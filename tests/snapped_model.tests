@@ -5,7 +5,7 @@ import random
 import scatter { Region, Transform }
 import vectors { vec3 }
 import extra/space
-import ./helpers { box_mesh, ones, point_of }
+import ./helpers { box_mesh, ones, point_of, spin, x_axis }
 
 type Spot = [Int; 3]
 
@@ -85,12 +85,10 @@ fn any_model(dimension: Int, terms: Int, edit rng: random.Rng) -> Model {
 
 // Each of these takes the model's grid onto the step's, and all but the first round as they do.
 fn any_fit() -> (F64, Transform) {
-  quarter = space.Quat.from_axis_angle(vec3(1.0, 0.0, 0.0), 90.0.to_radians())
-    else panic("the axis isn't 0")
   far = vec3(500_000.01, 4_100_000.07, 33.33)
   each(
     (1.0, Transform.identity()),
-    (0.1, Transform.from_scale_rotation_translation(ones * 0.1, quarter, ones * 0.3)),
+    (0.1, spin(x_axis, 90.0.to_radians(), ones * 0.1, ones * 0.3)),
     (0.01, Transform { linear: space.Mat3.from_scale(ones * 0.01), at: far }),
   )
 }
