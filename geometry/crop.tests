@@ -41,7 +41,7 @@ test "in its window, a crop's points are on its element, and as dense as the ele
   expect is_as_dense(crop, element, window, edit rng)
 }
 
-test "that goes for every kind of element, and for thin and long windows" {
+test "a close crop of any kind of element is on it and as dense, even in thin and long windows" {
   var rng = random.new(each(0..6))
   element = any_element(each(Kind.all), edit rng)
   window = any_window(

@@ -57,7 +57,7 @@ test "solids that only touch share no points and no boundary" {
   expect has_no_points(each(placed, placed.boundary()), each(0.0, 1e-12, 0.001), 1000)
 }
 
-test "nor do solids where an edge touches a slanted face" {
+test "solids share no points and no boundary where an edge touches a slanted face" {
   other =
     each(scatter.box(vec3(0.0, -5.0, -5.0), ones * 5.0), scatter.ball(vec3(2.0, 0.0, 0.0), 2.0))
   common = cube().within(other.transformed(swivel(vec3(1.0, 1.0, 0.5))))
@@ -72,7 +72,7 @@ fn bracket() -> Region {
   mesh.solid()
 }
 
-test "nor does a mesh or a polygon that touches a mask on two sides" {
+test "a mesh or a polygon that only touches a mask on two sides has no points within it" {
   corner = move(vec3(2.0, 1.0, 0.0))
   notched = scatter.polygon(square(0.0, 0.0, 3.0), [square(2.0, 0.0, 2.0)])
   tile = scatter.polygon(square(0.0, 0.0, 1.0))
@@ -84,7 +84,7 @@ test "nor does a mesh or a polygon that touches a mask on two sides" {
   expect has_share(draw(region.within(pushed), 200), 0.5, p => p.y < 2.0)
 }
 
-test "nor does a mesh whose triangles of no area reach into a mask" {
+test "a mesh has no points within a mask that only its triangles of no area reach into" {
   var mesh = box_mesh(vec3(0.0, 0.0, 2.0), vec3(3.0, 2.0, 2.0))
   mesh.add_box(vec3(1.0, 0.0, 0.0), vec3(2.0, 1.0, 2.0))
   expect has_no_points(mesh.solid().within(cube().transformed(move(ones))))
@@ -100,7 +100,7 @@ test "a sheet or a segment that only ends at a mask has no points within it" {
   expect has_no_points(common) and has_no_points(turned, 0.0, 300)
 }
 
-test "nor do two edges that both end at one, however they're turned" {
+test "two edges that both end at a mask have no points within it, however they're turned" {
   edge = scatter.rectangle(vec2(1.0, 2.0), vec2(3.0, 3.0)).boundary()
   rails = edge.within(edge.transformed(move(vec3(-1.0, 0.0, 0.0))))
   common = rails.within(scatter.box(vec3(2.0, 1.0, 0.0), vec3(3.0, 3.0, 2.0)))

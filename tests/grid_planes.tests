@@ -32,12 +32,12 @@ test "a flat shape that's off the grid's planes refuses a step, whatever the tol
   expect draw(region, 100).size == 100
 }
 
-test "so does one that's all cut or masked away" {
+test "a flat shape that's off the grid's planes refuses a step, even if it's all cut or masked away" {
   rest = each(roof().minus(roof()), roof().within(scatter.ball(ones * 99.0, 1.0)))
   expect rest.union(floor()).prepare(step: 0.01) fails :off_grid(0)
 }
 
-test "the refusal names the piece, and says why" {
+test "the refusal for being off the grid names the piece, and says why" {
   expect floor()
     .outside(scatter.ball(origin, 1.0))
     .union(roof())
@@ -47,7 +47,7 @@ test "the refusal names the piece, and says why" {
   )
 }
 
-test "the refusal names the first piece that's off the grid" {
+test "a step's refusal names the first piece that's off the grid" {
   region = floor().union(roof()).union(floor().transformed(move(z_axis * 2.745)))
   expect region.prepare(step: 0.01) fails :off_grid(1)
 }
@@ -63,7 +63,7 @@ test "a level that's only off by rounding is in the grid" {
   expect snapped(raised, 0.1).all(sample => sample.point.z == 0.3)
 }
 
-test "so is a wall that was stood up by a quarter turn" {
+test "a wall that was stood up by a quarter turn is in the grid" {
   wall = rectangle(0.0, 0.0, 3.0, 2.0).transformed(spin(x_axis, pi / 2.0))
   (widths, heights) = ([1.0, 2.0, 2.0, 1.0], [1.0, 2.0, 1.0])
   spots = List.filled_by(12, i => {

@@ -115,14 +115,14 @@ test "in any stack of figures, those count that are left and overlap no earlier 
     and is_shared_by(whole, visible(stack).map(at => pieces[at]), sample => sample.piece)
 }
 
-test "the same goes for the triangles of one mesh" {
+test "of a mesh's stacked triangles, those count that are left and overlap no earlier one that is" {
   var rng = random.new(each(0..30))
   (heights, cutters) = (any_heights(4, edit rng), any_heights(1, edit rng))
   parts = visible(heights.map(height => Layer { height, cutters }))
   expect is_shared_by(layers(heights).minus(layers(cutters)), parts, sample => sample.part)
 }
 
-test "the same goes for two close rims of one boundary" {
+test "of two close rims of one boundary, the first that isn't cut away counts" {
   heights = each([0.0, 0.0006], [0.0006, 0.0])
   cutter = each(-0.0006, 0.0003, 0.0012)
   balls = scatter.ball(origin, 1.0 + heights[0]).union(scatter.ball(origin, 1.0 + heights[1]))

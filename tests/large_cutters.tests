@@ -243,7 +243,7 @@ test "any cutter's face is covered evenly in few attempts, however far it reache
   expect are_alike(sampler.sample(edit rng, plain.size, max_attempts: 20_000), plain)
 }
 
-test "so is the boundary of an intersection with it, whichever of the two is the mask" {
+test "the boundary of an intersection with any huge shape is covered evenly, whichever is the mask" {
   (kind, digits, is_mask) = (each(Kind.all), each(0, 1, 3, 7), each(false, true))
   var rng = random.new(1000 * Int(kind) + 100 * digits + 50 * Int(is_mask) + each(0..4))
   cutter = any_cutter(kind, 10.0.powi(digits), edit rng)
@@ -255,7 +255,7 @@ test "so is the boundary of an intersection with it, whichever of the two is the
   expect are_alike(draw_briskly(common.boundary(), count: 1000), plain)
 }
 
-test "and so is the inside of that intersection" {
+test "the inside of an intersection with any huge shape is covered evenly in few attempts" {
   (kind, digits) = (each(Kind.all), each(0, 1, 3, 7))
   var rng = random.new(1000 * Int(kind) + 100 * digits + each(0..6)), plain = List<Sample>()
   cutter = any_cutter(kind, 10.0.powi(digits), edit rng)

@@ -50,7 +50,7 @@ test "a long, thin, slanted rod takes few attempts in a ball" {
   expect is_even(samples, p => [(undo(tilt(ones), p).z + 1.0) / 2.0])
 }
 
-test "so does a mesh's rod when the rest of the mesh is far away" {
+test "a mesh's thin rod takes few attempts in a ball when the rest of the mesh is far away" {
   var mesh = box_mesh(vec3(-1e-3, -1e-3, -1e6), vec3(1e-3, 1e-3, 1e6))
   mesh.add_box(ones * 1e5, ones * 1e6)
   samples = draw_briskly(mesh.solid().transformed(tilt(ones)).within(ball()), count: 2000)
@@ -110,7 +110,7 @@ test "a thin band of a huge sphere takes few attempts at any height" {
   expect is_even(draw_briskly(band, count: 2000), p => [p.z - z, turn(p)])
 }
 
-test "so do the two places where a narrow column passes through a huge sphere or circle" {
+test "a huge sphere or circle takes few attempts where a narrow column passes through it twice" {
   round = each(scatter.sphere(origin, 1e6), scatter.circle(origin.xy(), 1e6))
   y = each(0.0, 7e5, 999_000.0)
   column = scatter.box(vec3(-2e6, y, -0.5), vec3(2e6, y + 1.0, 0.5))
@@ -119,7 +119,7 @@ test "so do the two places where a narrow column passes through a huge sphere or
   expect has_share(samples, 0.5, p => p.x > 0.0) and is_even(samples, p => [p.y - y])
 }
 
-test "so does the surface of a huge, slanted pancake in a thin slab" {
+test "the surface of a huge, slanted pancake takes few attempts in a thin slab" {
   (spin, reach) = (each(Transform.identity(), tilt(ones)), each(1e6, 1e8))
   pancake = ball().boundary().transformed(spin).transformed(tilt(vec3(reach, reach, 1e-3)))
   slab = scatter.box(vec3(-1.0, -1.0, 0.0), vec3(1.0, 1.0, 1e-3))
@@ -133,7 +133,7 @@ test "a thin slab keeps its slice however wide it is, until rounding wins" {
   expect has_share(draw_briskly(slice, count: 1000), 0.5, p => p.z > 0.025)
 }
 
-test "a thousand such plots don't take a search for each" {
+test "a thousand plots that are each a mask of their own don't take a search for each" {
   land = field(1e4)
   var plots = land.within(ball())
   for i in 1..1000 {

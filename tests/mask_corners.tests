@@ -54,14 +54,14 @@ test "a mask holds the corners of a cut's wall" {
   expect splits((0, 0), (10, 10), mask, spots_from((1, 0), (3, 7)), 0.1)
 }
 
-test "it holds a corner where two cuts meet" {
+test "a mask holds a corner where two cuts meet" {
   mask = scatter.box(vec3(3.0, 3.0, 0.0), vec3(4.0, 6.0, 2.0))
     .minus(scatter.box(vec3(2.0, 2.0, 0.0), vec3(3.0, 5.0, 1.0)))
     .minus(scatter.box(vec3(3.0, 2.0, 0.0), vec3(7.0, 4.0, 1.0)))
   expect splits((-1, -1), (8, 8), mask, spots_from((3, 4), (4, 6)))
 }
 
-test "it holds the corners of a doorway in a mesh" {
+test "a mesh mask holds the corners of a doorway in it" {
   wall = box_mesh(vec3(1.0, 1.0, 0.0), vec3(5.0, 3.0, 4.0)).solid()
   doorway = box_mesh(vec3(2.0, 0.0, 0.0), vec3(4.0, 2.0, 2.0)).solid()
   held = spots_from((1, 1), (5, 3)).difference(Set.of([(3, 1)]))
@@ -80,7 +80,7 @@ test "a mask of which nothing is left holds none of its corners" {
   expect splits((0, 0), (6, 4), block().minus(twin), Set())
 }
 
-test "nor does one that's cut away by a larger box" {
+test "a mask that's cut away by a larger box holds none of its corners" {
   low = vec3(0.2, 0.4, 0.0)
   mask = scatter.box(low, vec3(0.5, 0.5, 0.2)).minus(scatter.box(low, vec3(0.5, 0.7, 0.4)))
   expect splits((0, 0), (10, 10), mask, Set(), 0.1)
@@ -266,12 +266,12 @@ test "any mask with flat faces holds just the grid points that are on what's lef
   expect agrees(any_mask(rng.between(1, 4), 0.0, edit rng), step, 0.0, site)
 }
 
-test "so it does if its solids are out of place by less than the tolerance" {
+test "a mask holds just the grid points on what's left of it, if it's inexact within the tolerance" {
   var rng = random.new(100 + each(0..40))
   expect agrees(any_mask(rng.between(2, 4), each(0.0, 0.0009), edit rng), 1.0, 0.001)
 }
 
-test "so it does if it's sheared, and squashed until its edges are very sharp" {
+test "a mask holds just the grid points on what's left of it, if it's sheared to very sharp edges" {
   var rng = random.new(200 + each(0..40))
   lean = vec3(rng.float(), rng.float(), (10.0).pow(-6.0 * rng.float()))
   shear = Transform { linear: space.Mat3 { ..space.Mat3<F64>.identity(), z: lean }, at: origin }

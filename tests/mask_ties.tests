@@ -66,7 +66,7 @@ test "the ground is within the boxes that stand on it, but not where their floor
   expect units_have_shares(draw_briskly(land.outside(boxes), gap), [0.0, 0.5, 0.0, 0.5])
 }
 
-test "with no tolerance, ground that's a little lower is all outside them" {
+test "with no tolerance, ground that's a little below some boxes is all outside them" {
   (land, boxes) = (ground(-0.0005, 4.0), block(0.0, 3.0).minus(block(1.0, 2.0)))
   expect has_no_points(land.within(boxes))
   expect units_have_shares(draw_briskly(land.outside(boxes)), [0.25; 4])
@@ -100,7 +100,7 @@ test "a figure is within a mask if the gap between them is within the tolerance"
   expect goes(is_within, figure, mask, 1e-6, any_transform())
 }
 
-test "with no tolerance, that's about 3e-14 of their coordinates" {
+test "with no tolerance, a figure is within a mask if their gap is about 3e-14 of their coordinates" {
   (gap, is_within) = each((-2e-14, true), (0.0, true), (2e-14, true), (4e-14, false))
   (figure, mask) = pair(each(Pair.all), gap)
   expect goes(is_within, figure, mask, 0.0, Transform.identity())
@@ -138,7 +138,7 @@ test "a mask that's thinner than the tolerance holds what's in it, and a shape w
   expect goes(true, ground(height), mask, tolerance, any_transform())
 }
 
-test "so does a strip that's narrower than the tolerance" {
+test "a strip that's narrower than the tolerance holds a road that's in it or on it" {
   y = each(0.0001, 0.0, -0.0005)
   road = scatter.segment(vec3(0.1, y, 0.0), vec3(0.9, y, 0.0))
   strip = scatter.rectangle(origin.xy(), vec2(1.0, 0.0002))
@@ -155,7 +155,7 @@ test "a road along the foot of a box is within it, unless that edge was cut away
   ])
 }
 
-test "nor is it within a boundary where that edge was cut away" {
+test "a road along the foot of a box isn't within its boundary where that edge was cut away" {
   var rng = random.new(each(0..20))
   axis = vec3(rng.float(), rng.float(), rng.float())
   placed = spin(axis, 6.0 * rng.float(), move: ones)

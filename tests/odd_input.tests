@@ -62,7 +62,7 @@ fn any_odd_region(masks: Int, edit rng: random.Rng) -> Region {
   if rng.chance(0.7) { region.within(mask) } else { region.outside(mask) }
 }
 
-test "the same goes for masks" (seed: u32) {
+test "masks with extreme numbers give finite points or a failure" (seed: u32) {
   var rng = random.new(seed)
   for _ in 0..100 {
     samples = {
@@ -79,7 +79,7 @@ test "the same goes for masks" (seed: u32) {
   }
 }
 
-test "the same goes for steps" (seed: u32) {
+test "extreme steps give finite points on the grid, or a failure" (seed: u32) {
   var rng = random.new(seed)
   for _ in 0..100 {
     step = odd_number(edit rng).abs()

@@ -94,7 +94,7 @@ test "a region that keeps a curve, a sphere, a mesh surface or a boundary refuse
   expect "{Problem.cannot_snap}".starts_with("a step is only for solids and flat shapes, since")
 }
 
-test "those may be subtracted, or be masks" {
+test "with a step, a sphere, a mesh surface or a boundary may be subtracted, or be a mask" {
   shell = any_shell()
   region = each(tiles().minus(shell), tiles().outside(shell), tiles().within(tiles().union(shell)))
   expect has_spots(snapped(region), eight_tiles())
