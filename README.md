@@ -1,46 +1,95 @@
 # scatter
 
-A Stet package that draws uniform random points inside or on shapes and their combinations. Equal lengths, areas or volumes are equally likely, overlaps count once, and each point is labeled with the piece that it came from.
+scatter is a Stet package that draws random points inside or on shapes. You might use it to plant trees in a park, to put specks on the surface of a model, or to pick places to take soil samples.
 
-Add it to your project with `stet add PATH/TO/THIS/FOLDER local/scatter`.
+You build a region from segments, boxes, balls, polygons with holes or triangle meshes, and you can join them, cut one out of another, or keep just the part of one that's inside another. The points are spread evenly, so they don't crowd at the center of a disk or where two shapes overlap. Each point tells you which shape it came from.
+
+## Draw your first points
+
+Make a program next to this package's folder, and add the package to it. These commands take that folder to be called `scatter`.
+
+```sh
+stet new park tool empty
+cd park
+stet add ../scatter local/scatter
+```
+
+Put this in src/main.stet:
 
 ```stet
 import random
 import local/scatter
-import vectors { vec2, vec3 }
+import vectors { vec2 }
 
 fn main() {
+  // A field that's 10 by 6, joined to a round meadow that overlaps its east side.
+  field = scatter.rectangle(vec2(0.0, 0.0), vec2(10.0, 6.0))
+  meadow = scatter.disk(vec2(10.0, 3.0), 3.0)
+  sampler = field.union(meadow).prepare()
+
   var rng = random.new(7)
-
-  // A field with a pond in it, joined to a round meadow. They're pieces 0 and 1.
-  outline = [vec2(0.0, 0.0), vec2(10.0, 0.0), vec2(10.0, 6.0), vec2(0.0, 8.0)]
-  pond = [vec2(2.0, 2.0), vec2(4.0, 2.0), vec2(3.0, 4.0)]
-  park = scatter.polygon(outline, [pond]).union(scatter.disk(vec2(10.0, 3.0), 3.0))
-  for tree in park.prepare().sample(edit rng, 5) {
-    Console.print("({tree.point.x}, {tree.point.y}) in piece {tree.piece}")
+  for tree in sampler.sample(edit rng, 5) {
+    Console.print("({tree.point.x.to_fixed(2)}, {tree.point.y.to_fixed(2)}) in piece {tree.piece}")
   }
-
-  // Survey stakes in that park, to the centimeter.
-  for stake in park.prepare(step: 0.01).sample(edit rng, 5) { Console.print("{stake.point}") }
-
-  // The surface of an egg with a bite out of it. Prepare once, and draw as often as you like.
-  egg = scatter.ellipsoid(vec3(0.0, 0.0, 0.0), vec3(3.0, 2.0, 2.0))
-  shell = egg.minus(scatter.ball(vec3(3.0, 0.0, 0.0), 1.0)).boundary().prepare()
-  specks = shell.sample(edit rng, 1000, max_attempts: 5000)
-  Console.print("{specks.count(speck => speck.piece == 1)} of {specks.size} are in the bite")
-
-  // The part of a hillside that's in a 20 m plot, away from a well. The hillside is piece 0.
-  corners = [vec3(0.0, 0.0, 0.0), vec3(1e4, 0.0, 0.0), vec3(1e4, 1e4, 0.0), vec3(0.0, 1e4, 2e3)]
-  terrain = scatter.mesh_surface(corners, [[0, 1, 2], [0, 2, 3]])
-  plot = scatter.box(vec3(5000.0, 5000.0, -1e6), vec3(5020.0, 5020.0, 1e6))
-  lawn = terrain.within(plot).outside(scatter.ball(vec3(5010.0, 5010.0, 0.0), 2.0))
-  for daisy in lawn.prepare().sample(edit rng, 5) { Console.print("{daisy.point}") }
 }
 ```
 
-For a picture, run `stet build demo/main.stet -o tmp/demo && tmp/demo > tmp/points.svg`.
+Then `stet run` prints five points:
 
-## Building a region
+```text
+(10.90, 3.36) in piece 1
+(3.29, 0.37) in piece 0
+(7.23, 2.80) in piece 0
+(3.49, 4.09) in piece 0
+(6.31, 3.54) in piece 0
+```
+
+The shapes are numbered in the order that you combined them, so piece 0 is the field and piece 1 is the meadow. A point in the overlap goes to the field, since that came first. The seed of 7 gives the same points each time.
+
+`prepare` does the slow work once, and you can then call `sample` as often as you like. It tries points at random, and throws away those that miss the region. You get exactly as many as you asked for, or it fails and says that its budget of attempts ran out.
+
+From here, you can change the region in these ways:
+
+- `field.minus(pond)` cuts one shape out of another.
+- `field.boundary()` gives points on the edge of a flat region, or on the surface of a solid one.
+- `terrain.within(plot)` keeps the part of a region that's in another, which is called a mask, and `terrain.outside(plot)` keeps the rest.
+- `field.prepare(step: 0.01)` snaps each point to a grid, here to the nearest hundredth.
+
+To see a picture of six regions, run this in the package's folder, and open tmp/points.svg:
+
+```sh
+stet build demo/main.stet -o tmp/demo && tmp/demo > tmp/points.svg
+```
+
+## What's proved, and what's only tested
+
+Stet's compiler proves the package's bookkeeping, for every call that returns:
+
+- You get exactly as many points as you asked for, or a failure that truly says how many were found. A request never makes more attempts than its budget, and never gives up sooner.
+- Joining, cutting and masking mean what they say, however you nest them, given the right answer to which shapes a point is in.
+- A point is labeled with the shape that it was drawn from, and never with one that was measured to have zero size. On a boundary, it may instead be moved onto the face of another shape at the same place, and take that one's label. A snapped point is labeled where it lands.
+- Two shapes that overlap never both keep the same point, so long as they agree on what lies there. On a boundary, their faces also have to face the same way.
+- Regions of different dimensions can't be joined or cut, and a tolerance or a step that's negative or not finite is refused.
+
+**The geometry is only tested.** So it isn't proved that the points are really in the region, that they're evenly spread, or that every part of the region can get one. Nor is it proved that a snapped point is the grid's nearest, or that a request is quick. The tests compare the points with known lengths, areas and volumes, and with simple models of random regions.
+
+The fine print ends with the exact conditions of each proof, and with what the tests cover.
+
+## Known limits
+
+These cases still go wrong:
+
+- An ellipsoid that's about as thin as the tolerance masks or cuts the wrong points.
+- With a step, a polygon may hold the grid points across a notch that a hole makes in a slanted side.
+- With a step, a solid mesh may lose the grid points on a very sharp edge, or on a corner where its shells partly cancel.
+- A huge box that's used as a half-space can use up the budget on a thin, slanted shape's boundary.
+- A cutter or a mask that reaches far past the limit of 1e12 times the width of what it cuts may remove nothing, with no warning.
+
+## The fine print
+
+This is the reference for each call. NOTES.md has the rules for rounding and for rarer cases, and ARCHITECTURE.md is for those who want to change the code.
+
+### Building a region
 
 | Dimension | Shapes |
 |-|-|
@@ -62,7 +111,7 @@ The tolerance is measured straight off each triangle or segment, so it doesn't r
 
 These calls fail with a `Problem` if the input has no meaning, and `prepare` fails with `:zero_size` if no piece that points could come from has any size.
 
-## Masks
+### Masks
 
 A masked region has `a`'s dimension, and its points keep the piece and the part that they have in `a`. It can be united, subtracted, transformed, masked again or used as a mask. With equal dimensions, `within` is an intersection and `outside` is `minus`. Solids masked by solids have a `boundary`, and so do flat shapes masked by flat shapes in their plane. Anything masked by a higher dimension has none.
 
@@ -72,7 +121,7 @@ A masked region has `a`'s dimension, and its points keep the piece and the part 
 
 **Nothing left.** A mask's shape of zero size holds nothing. If the mask has zero size, or the two bounding boxes are clearly further apart than the tolerance, `within` has zero size: it takes no attempts in a union, and can't be prepared alone. Any other empty result may do the same, or run out of attempts. Solids that only touch share no boundary, and no points but snapped ones.
 
-## Snapping to a grid
+### Snapping to a grid
 
 With `prepare(step: 0.01)`, each coordinate of every point becomes the nearest whole multiple of the step. The grid starts at the origin and runs along the axes, after all transforms. Steps of 0.1, 0.01 and 0.001 give the very numbers that their decimals would be read as, and zero is never negative. A step of 0 snaps nothing, and one that's too fine to change a coordinate leaves it as it is.
 
@@ -88,7 +137,7 @@ A step is for solids and flat shapes. A region that keeps a curve, a sphere, a m
 
 A solid mask with flat faces holds a flat shape's grid point if what's left of the mask has it inside, or on a face, an edge or a corner. An edge or a corner that was cut away counts no more than a face that was. Where solids only touch, or curved faces meet, a point may go to either result, but never both. Chances still go by area, so `within` may never give a point that the mask only touches with an edge or a tip, though `outside` leaves it out.
 
-## Drawing points
+### Drawing points
 
 `sampler.sample(edit rng, count)` returns exactly `count` samples, or fails with `OutOfAttempts { requested, found, attempts }`. `sample_with(next, count)` takes its numbers, each at least 0 and under 1, from your own function. A `Sample` has:
 
@@ -96,13 +145,19 @@ A solid mask with flat faces holds a flat shape's grid point if what's left of t
 - `piece`, the shape that it came from. Shapes count from 0, left to right as you combined them, including subtracted ones and those of masks. An overlap goes to the first. The face that a cut or a mask leaves goes to the piece just inside if that ends there, and otherwise to the first subtracted or masking shape that does.
 - `part`, the number of the triangle or segment, for a point on a mesh or a polyline.
 
-An attempt draws a point from one piece, and misses if that point was subtracted or masked away, is buried, belongs to an earlier piece or is snapped out of the region. The budget is `max_attempts`, or by default 1,000 for each point and 10,000 more. It runs out if little or nothing is left of the pieces. A `boundary` only tries a subtracted shape's surface about the bounding box of what it's subtracted from, so a huge box will do for a half-space. But rounding grows with a shape's coordinates, so keep a cutter's within about 1e12 times the width of what it cuts. At 1e13 it blurs the cut's edge, and at 1e14 it hides the whole boundary. A solid mesh is tried in its bounding box or in cones from its middle, so it misses often if it's mostly hollow, or if its shells are far apart. Shells that cancel in any other way than triangle by triangle still take attempts, and may use them all up.
+An attempt takes five numbers and draws a point from one piece. It misses if that point was subtracted or masked away, is buried, belongs to an earlier piece or is snapped out of the region. The budget is `max_attempts`, or by default 1,000 for each point and 10,000 more. It runs out if little or nothing is left of the pieces.
+
+A `boundary` only tries a subtracted shape's surface about the bounding box of what it's subtracted from, so a huge box will do for a half-space. But rounding grows with a shape's coordinates, so keep a cutter's within about 1e12 times the width of what it cuts, and likewise for either side of a mask. At 1e13 it blurs the cut's edge, and at 1e14 it hides the whole boundary.
+
+A solid mesh is tried in its bounding box or in cones from its middle, so it misses often if it's mostly hollow, or if its shells are far apart. Shells that cancel in any other way than triangle by triangle still take attempts, and may use them all up.
+
+### Speed
 
 In benchmark/, a million points take about 0.1 s from one shape, 0.5 s from a polygon of a million vertices, and 2 to 4 s on or in a mesh of a million triangles. Each is prepared in about 2 s or less. Masking one of those, or using it as a mask, takes up to two or three times as long. With a step, a point takes a second search: a million take 0.2 s from one shape, 3 s from that polygon and 7 s in that mesh. A polygon takes longer to prepare the more edges a level line crosses at once, up to the square of its size for one that's all long spikes (18 s for 100,000 vertices), and up to the cube if its edges cross each other (6 s for 2,000 random vertices). Combining `a` with `b` takes time for each shape in `b`, so grow a large region as `region.union(piece)`. The other way around takes 12 s for 40,000 pieces.
 
 An attempt takes time for each shape, triangle or segment whose bounding box holds its point. So it's slow where many are nested (0.1 ms among 1,000 rings, one inside the next), or are long and slanted (1 ms on a mesh that's a fan of 100,000 slivers). If curves or surfaces are subtracted, an attempt in an overlap takes a second search, and if they lie a little apart there, up to one more for each that overlaps. With a mask of higher dimension, it may take those in any overlap. On a boundary, it takes about seven searches on average, however many faces coincide. So twice as many shapes in one place take about four times as long, as they also take twice the attempts: 5 s for 10,000 points on a slot that's milled by 201 cutters. A mask of higher dimension takes a few searches for each of its walls that a point is on, until one holds it.
 
-## What's proved
+### The proofs in detail
 
 The proofs cover the bookkeeping, from building a region to the samples that you get. They take the geometry as given, so **they don't show that points are really in the region, or are uniform.** They're about calls that return, and rely on the claims of Stet's own libraries.
 
@@ -139,15 +194,15 @@ Below, a shape is *kept* unless it's subtracted or is part of a mask, and a `bou
 
 **Where the proofs stop.** These are only tested:
 - **Geometry.** That's how the other shapes are built, which of a mesh's triangles cancel, and how a shape is transformed, broken into parts and found too large. It's also a part's size, bounds and normal, the points that it draws, which points it holds, and which is across from another.
-- **Edges and ties.** That's whether a mask of higher dimension holds a point, whether a snapped point is in a shape or on its edge, and the room that's left for rounding. REVIEWS.md says which of its cases still go wrong.
+- **Edges and ties.** That's whether a mask of higher dimension holds a point, whether a snapped point is in a shape or on its edge, and the room that's left for rounding. The known limits above say which cases still go wrong.
 - **Chances,** and so each part's weight, and uniformity.
 - **That no point is left out.** The proofs don't say that a shape's parts cover it, that a piece is tried everywhere that it's left, or that some part keeps each point. Nor do they say that `within` takes few attempts, or when it has zero size.
 - **That rims which overlap really do agree,** which is tested with up to 20 at a time. Nothing is proved of rims that face opposite ways, or of which cutter labels a point that's moved across.
 - **That two shortcuts are safe.** A region of one shape skips the search for overlaps, unless it's a polyline or a mesh surface, and so does the boundary of one ellipse, box or ellipsoid. And curves or surfaces that are all within half the tolerance of a point are judged at that point, unless there's a mask of higher dimension.
 
-## What's only tested
+### The tests in detail
 
-All of that geometry, and so that points are really in the region, are uniform, and are no denser in overlaps. So are the other refusals, and that valid input is accepted. The tests:
+Only tests show that points are really in the region, are uniform, and are no denser in overlaps. The same goes for the refusals that aren't listed above, and for accepting valid input. The tests:
 
 - measure each simple figure's density against its weight to a millionth, and compare counts of points with known lengths, areas and volumes;
 - compare random combinations, their masks and their boundaries with two models, one of grid cells and one of each shape's equation, and tangled polygons with a plain winding test;
@@ -159,7 +214,7 @@ All of that geometry, and so that points are really in the region, are uniform, 
 - check that long chains of transforms neither join nor part figures;
 - try the tolerance, for overlaps and for ties with masks, and the limits for rounding, zero size and range, from both sides;
 - aim round numbers at the seams between a shape's parts;
-- time boundaries where hundreds of faces coincide;
+- time boundaries where hundreds of faces coincide, and snapping at a tip of a thousand sides;
 - try extreme numbers.
 
 Indexes, and the range of the numbers that `next` returns, are checked at run time.

@@ -1,7 +1,7 @@
 import random
 import scatter { Fraction, OutOfAttempts }
-import vectors { vec3 }
-import ./helpers { draw, origin }
+import vectors { vec2, vec3 }
+import ./helpers { draw, origin, rectangle }
 
 test "a request gets all its points, or is told that its budget ran out" (count: u8, budget: u8) {
   sampler = scatter.ball(origin, 1.0).prepare()
@@ -67,4 +67,20 @@ test "failures explain themselves" {
   expect "{report}" == "max_attempts ran out: 50 attempts found 2 of 9 points"
   expect "{scatter.Problem.missing_vertex(4)}"
     == "triangle 4 refers to a vertex that the mesh doesn't have"
+}
+
+test "README.md's example gives the points that it shows" {
+  var rng = random.new(7)
+  sampler = rectangle(0.0, 0.0, 10.0, 6.0).union(scatter.disk(vec2(10.0, 3.0), 3.0)).prepare()
+  lines = sampler.sample(edit rng, 5).map(tree => {
+    "({tree.point.x.to_fixed(2)}, {tree.point.y.to_fixed(2)}) in piece {tree.piece}"
+  })
+
+  expect lines == [
+    "(10.90, 3.36) in piece 1",
+    "(3.29, 0.37) in piece 0",
+    "(7.23, 2.80) in piece 0",
+    "(3.49, 4.09) in piece 0",
+    "(6.31, 3.54) in piece 0",
+  ]
 }
