@@ -26,7 +26,7 @@ fn Territory.widest_of(self, holders: [Int]) -> F64 {
 }
 
 // Drops the zones whose masks fail `holds`. Callers pass that in and prove the outcome themselves,
-// since a mask calls `contains` in turn, and a claim here could not mention it.
+// since a mask calls `contains` in turn, and a claim here couldn't mention it.
 fn Territory.keep_passed(self, edit holders: List<Int>, holds: fn(HigherMask) -> Bool) {
   holders.retain(holder => {
     mask = @higher_masks.get(@layout.patches[holder].term) else return true

@@ -175,7 +175,10 @@ pub proof fn no_face_has_two_owners(
 
   claim a == b
 
+  // Each owns its point, so the other doesn't beat it there.
   prove not territory.beats(b, a, on_a, territory.margin_at(a, on_a))
+
+  // The same goes the other way around.
   prove not territory.beats(a, b, on_b, territory.margin_at(b, on_b))
   prove territory.has_stake_at(a, on_a, territory.margin_at(a, on_a))
   prove territory.has_stake_at(b, on_b, territory.margin_at(b, on_b))

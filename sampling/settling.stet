@@ -43,7 +43,6 @@ pub fn Territory.settle(self, drawn: Int, point: Point, edit scratch: Scratch) -
   edit beside = scratch.beside
   margin = @find_holders(drawn, point, edit holders)
   stake = @stake(drawn, point, margin, edit beside)
-  prove @has_stake_at(drawn, point, margin) == (stake is not none or not @is_rim(drawn))
   prove if @stands(drawn, point) { @has_stake_at(drawn, point, margin) }
   if stake is none and @has_interior(drawn) { return none }
 

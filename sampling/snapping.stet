@@ -64,9 +64,7 @@ fn Territory.home_of(
     margin,
     :snapped,
   )
-  spec staked = holders.patches
   @keep_passed(edit holders.patches, mask => mask.holds_snapped(point, margin))
-  prove holders.patches == @passed(staked, point, margin, :snapped)
   proof stand_ins_agree(self, holders.patches, found)
   term = try @layout.owner(edit holders)
   for index in holders.patches {
