@@ -68,7 +68,7 @@ Stet's compiler proves the package's bookkeeping, for every call that returns:
 - You get exactly as many points as you asked for, or a failure that truly says how many were found. A request never makes more attempts than its budget, and never gives up sooner.
 - Joining, cutting and masking mean what they say, however you nest them, given the right answer to which shapes a point is in.
 - A point is labeled with the shape that it was drawn from, and never with one that was measured to have zero size. On a boundary, it may instead be moved onto the face of another shape at the same place, and take that one's label. A snapped point is labeled where it lands.
-- Two shapes that overlap never both keep the same point, so long as they agree on what lies there. On a boundary, their faces also have to face the same way.
+- Two shapes that overlap never both keep the same point, so long as they agree on what lies there and neither is cut away. On a boundary, their faces also have to face the same way.
 - Regions of different dimensions can't be joined or cut, and a tolerance or a step that's negative or not finite is refused.
 
 **The geometry is only tested.** So it isn't proved that the points are really in the region, that they're evenly spread, or that every part of the region can get one. Nor is it proved that a snapped point is the grid's nearest, or that a request is quick. The tests compare the points with known lengths, areas and volumes, and with simple models of random regions.

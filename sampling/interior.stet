@@ -2,7 +2,6 @@
 
 part of territory
 
-// What a boundary encloses.
 type Interior {
   layout: Layout,
   // The number that its first piece has in the whole region.
